@@ -1,0 +1,185 @@
+// Common factors of polynomials.
+import big { Integer }
+import ./polynomial { Letter, Polynomial, Power, Term }
+
+// Returns the greatest common divisor, which starts with a positive term.
+pub fn common_factor(a: Polynomial, b: Polynomial) -> Polynomial {
+  if a.is_zero() { return b.upright() }
+  if b.is_zero() { return a.upright() }
+
+  (term_of_a, term_of_b) = (common_term(a.terms), common_term(b.terms))
+  both = common_term(term_of_a.terms + term_of_b.terms)
+  if a.terms.size == 1 or b.terms.size == 1 { return both }
+
+  both.times(common_sum(quotient(a, term_of_a).upright(), quotient(b, term_of_b).upright()))
+}
+
+// Returns the largest factor that doesn't mention `letter`.
+pub fn content(value: Polynomial, letter: Letter) -> Polynomial {
+  common_to_all(coefficients(value, letter))
+}
+
+// Divides by something that's known to be a factor.
+pub fn quotient(value: Polynomial, factor: Polynomial) -> Polynomial {
+  value.divided_by(factor) else panic("a factor divides exactly")
+}
+
+fn coefficients(value: Polynomial, letter: Letter) -> List<Polynomial> {
+  value.collected(letter).map(((_, coefficient)) => coefficient)
+}
+
+fn common_to_all(take values: List<Polynomial>) -> Polynomial {
+  values.sort_by(value => value.terms.size)  // A short one is likely to settle it cheaply.
+  var common = polynomial.whole(0)
+  for value in values {
+    common = common_factor(common, value)
+    if common.is_one() { break }
+  }
+
+  common
+}
+
+// Returns the largest single term that divides all of these.
+fn common_term(terms: [Term]) -> Polynomial {
+  require not terms.is_empty()
+
+  var number = terms[0].coefficient.magnitude, powers = terms[0].powers
+  for term in terms[1..] {
+    number = number.gcd(term.coefficient.magnitude)
+    for edit power in powers {
+      power.exponent = min(power.exponent, term.degree(power.letter))
+    }
+
+    powers.retain(power => power.exponent > 0)
+  }
+
+  Polynomial.of([Term { coefficient: number.to_integer(), powers }])
+}
+
+// The greatest common divisor of two upright sums, neither of which has a term as a factor.
+// Euclid's algorithm swells badly with many letters, so it comes after every cheaper way.
+fn common_sum(a: Polynomial, b: Polynomial) -> Polynomial {
+  if a == b { return a }
+
+  (letters_of_a, letters_of_b) = (a.letters(), b.letters())
+  if letters_of_a.first_where(letter => not letters_of_b.has(letter)) is some(letter) {
+    return common_to_all(coefficients(a, letter) + [b])
+  }
+
+  if letters_of_a != letters_of_b { return common_sum(b, a) }
+  if a.divided_by(b) is not none { return b }
+  if b.divided_by(a) is not none { return a }
+
+  if letters_of_a.size > 1
+      and letters_of_a.first_where(letter => cannot_share(a, b, letter)) is some(letter) {
+    return common_to_all(coefficients(a, letter) + coefficients(b, letter))
+  }
+
+  letter = letters_of_a.min_by(letter => max(a.degree(letter), b.degree(letter)))
+    else panic("a sum has a letter")
+
+  common_factor(content(a, letter), content(b, letter)).times(euclid(a, b, letter))
+}
+
+// Returns true only if no common factor mentions `letter`. One that did would still be a common
+// factor with numbers in place of the other letters, so long as the leading term survives.
+fn cannot_share(a: Polynomial, b: Polynomial, letter: Letter) -> Bool {
+  (simple_a, simple_b) = (with_only(a, letter), with_only(b, letter))
+  simple_a.degree(letter) == a.degree(letter)
+    and not common_factor(simple_a, simple_b).mentions(letter)
+}
+
+// Puts an arbitrary number in place of each letter but one.
+fn with_only(value: Polynomial, kept: Letter) -> Polynomial {
+  Polynomial.of(value.terms.map(term => {
+    var coefficient = term.coefficient
+    for power in term.without(kept).powers {
+      number = Integer.from_int(power.letter).mul_int(power.letter).mul_int(14).add_int(101)
+      coefficient = coefficient.mul(number.pow(power.exponent))
+    }
+
+    Term { coefficient, powers: term.powers.filter(power => power.letter == kept) }
+  }))
+}
+
+// Returns the part of the greatest common divisor that's left when its content is taken out.
+fn euclid(a: Polynomial, b: Polynomial, letter: Letter) -> Polynomial {
+  var larger = a, smaller = b
+  while not smaller.is_zero() {
+    smaller = quotient(smaller, content(smaller, letter))
+    larger = scaled_remainder(larger, smaller, letter)
+    swap(edit larger, edit smaller)
+  }
+
+  larger.upright()
+}
+
+// Returns the remainder of a long division in `letter`, multiplied up to avoid fractions.
+fn scaled_remainder(dividend: Polynomial, divisor: Polynomial, letter: Letter) -> Polynomial {
+  (degree, leading) = (divisor.degree(letter), divisor.leading(letter))
+  var remainder = dividend
+  while not remainder.is_zero() and remainder.degree(letter) >= degree {
+    shift = polynomial.power_of(letter, remainder.degree(letter) - degree)
+    taken = divisor.times(remainder.leading(letter)).times(shift)
+    remainder = remainder.times(leading).minus(taken)
+  }
+
+  remainder
+}
+
+pub data Factor { base: Polynomial, exponent: Int }
+
+// A number times powers of upright factors, no two of which have anything in common.
+pub data Factored { number: Integer, factors: List<Factor> }
+
+// Separates single letters, repeated factors and factors that lack one of the letters. That's
+// enough to find every square, though it leaves a^2 - b^2 whole.
+pub fn factored(value: Polynomial) -> Factored {
+  if value.is_zero() { return Factored { number: Integer.from_int(0), factors: [] } }
+
+  common = common_term(value.terms)
+  term = common.terms[0]
+  letters = term.powers.map(power => {
+    Factor { base: polynomial.power_of(power.letter), exponent: power.exponent }
+  })
+
+  Factored {
+    number: if value.starts_negative() { term.coefficient.neg() } else { term.coefficient },
+    factors: letters + factors_of_sum(quotient(value, common).upright()),
+  }
+}
+
+fn factors_of_sum(value: Polynomial) -> List<Factor> {
+  letters = value.letters()
+  first = letters.first() else return []
+  for letter in letters {
+    part = content(value, letter)
+    if not part.is_one() {
+      return factors_of_sum(quotient(value, part)) + factors_of_sum(part)
+    }
+  }
+
+  // The derivative has each repeated factor once less often.
+  repeated = common_factor(value, derivative(value, first))
+  var rest = quotient(value, repeated), found = factors_of_sum(repeated)
+  for edit factor in found {
+    factor.exponent += 1
+    rest = quotient(rest, factor.base)
+  }
+
+  if rest.is_one() { return found }
+  if found.is_empty() { [Factor { base: rest, exponent: 1 }] } else { found + factors_of_sum(rest) }
+}
+
+fn derivative(value: Polynomial, letter: Letter) -> Polynomial {
+  Polynomial.of(value.terms.filter(term => term.degree(letter) > 0).map(term => {
+    lowered = term.powers.map(power => {
+      if power.letter == letter { Power { letter, exponent: power.exponent - 1 } } else { power }
+    })
+
+    Term {
+      coefficient: term.coefficient.mul_int(term.degree(letter)),
+      powers: lowered.filter(power => power.exponent > 0),
+    }
+  }))
+}
