@@ -1,0 +1,96 @@
+// Quotients of polynomials, and substitution into them.
+import ./factors { common_factor, quotient }
+import ./polynomial { Letter, Polynomial }
+
+// A fraction is in lowest terms, and its denominator is upright and not zero. So `==` compares
+// values. Cancelling forgets what was divided by, so it's up to the caller to list that first.
+pub type Fraction { pub readonly numerator: Polynomial, pub readonly denominator: Polynomial }
+
+pub data DividesByZero {}
+
+pub fn Fraction.of(take value: Polynomial) -> Fraction {
+  Fraction { numerator: value, denominator: polynomial.whole(1) }
+}
+
+pub fn ratio(numerator: Polynomial, denominator: Polynomial) -> Fraction {
+  if denominator.is_zero() { fail DividesByZero {} }
+  in_lowest_terms(numerator, denominator)
+}
+
+fn in_lowest_terms(numerator: Polynomial, denominator: Polynomial) -> Fraction {
+  require not denominator.is_zero()
+
+  var common = common_factor(numerator, denominator)
+  if denominator.starts_negative() { common = common.negated() }
+  Fraction { numerator: quotient(numerator, common), denominator: quotient(denominator, common) }
+}
+
+pub fn Fraction.is_zero(self) -> Bool { @numerator.is_zero() }
+
+pub fn Fraction.mentions(self, letter: Letter) -> Bool {
+  @numerator.mentions(letter) or @denominator.mentions(letter)
+}
+
+pub fn Fraction.letters(self) -> List<Letter> {
+  Set.of(@numerator.letters() + @denominator.letters()).keys()
+}
+
+pub fn Fraction.negated(self) -> Fraction { Fraction { ..self, numerator: @numerator.negated() } }
+
+pub fn Fraction.plus(self, other: Fraction) -> Fraction {
+  common = common_factor(@denominator, other.denominator)
+  (mine, theirs) = (quotient(@denominator, common), quotient(other.denominator, common))
+  numerator = @numerator.times(theirs).plus(other.numerator.times(mine))
+  in_lowest_terms(numerator, @denominator.times(theirs))
+}
+
+pub fn Fraction.minus(self, other: Fraction) -> Fraction { @plus(other.negated()) }
+
+pub fn Fraction.times(self, other: Fraction) -> Fraction {
+  in_lowest_terms(@numerator.times(other.numerator), @denominator.times(other.denominator))
+}
+
+pub fn Fraction.over(self, other: Fraction) -> Fraction {
+  ratio(@numerator.times(other.denominator), @denominator.times(other.numerator))
+}
+
+pub fn Fraction.power(self, exponent: Int) -> Fraction {
+  Fraction { numerator: @numerator.power(exponent), denominator: @denominator.power(exponent) }
+}
+
+// Says that `letter` to the power `exponent` equals `value`. The value's numerator may have lower
+// powers of the letter, as in x^2 = x + 1.
+pub data Substitution { letter: Letter, exponent: Int = 1, value: Fraction }
+  where exponent >= 1
+    and value.numerator.degree(letter) < exponent
+    and not value.denominator.mentions(letter)
+
+pub fn Substitution.applies_to(self, target: Fraction) -> Bool {
+  max(target.numerator.degree(@letter), target.denominator.degree(@letter)) >= @exponent
+}
+
+// Substitutes until only lower powers of the letter are left.
+pub fn Substitution.applied_to(self, target: Fraction) -> Fraction {
+  var result = target
+  while @applies_to(result) {
+    (top, top_scale) = @applied_once(result.numerator)
+    (bottom, bottom_scale) = @applied_once(result.denominator)
+    result = ratio(top.times(bottom_scale), bottom.times(top_scale))
+  }
+
+  result
+}
+
+// Returns a numerator and a denominator.
+fn Substitution.applied_once(self, target: Polynomial) -> (Polynomial, Polynomial) {
+  most_uses = target.degree(@letter) / @exponent
+  var total = polynomial.whole(0)
+  for (exponent, coefficient) in target.collected(@letter) {
+    count = exponent / @exponent
+    replaced = @value.numerator.power(count).times(@value.denominator.power(most_uses - count))
+    kept = coefficient.times(polynomial.power_of(@letter, exponent % @exponent))
+    total = total.plus(kept.times(replaced))
+  }
+
+  (total, @value.denominator.power(most_uses))
+}

@@ -1,0 +1,105 @@
+// Converts between expressions, which people read, and fractions, which are calculated with.
+import big { Integer }
+import ./expression { Expression }
+import ./factors { Factor }
+import ./fraction { Fraction }
+import ./polynomial { Letter, Polynomial, Term }
+
+// What each letter stands for. The sheet's names come first, and the letters after those stand for
+// the square roots of `radicands`. A radicand has only known letters and earlier roots in it.
+pub data Alphabet { names: List<Text>, radicands: List<Fraction> = [] }
+
+pub fn Alphabet.letter(self, name: Str) -> Letter {
+  @names.find_where(each => each == name) else panic("every name was checked against the sheet")
+}
+
+// Returns what's under the square root that this letter stands for, or none if it's a name.
+pub fn Alphabet.radicand(self, letter: Letter) -> read Fraction? {
+  @radicands.get(letter - @names.size)
+}
+
+pub fn Alphabet.value_of(self, written: Expression) -> Fraction {
+  match written {
+    :number(number) => {
+      digits = Fraction.of(polynomial.constant(number.digits.to_integer()))
+      scale = Fraction.of(polynomial.whole(10).power(number.scale.abs()))
+      if number.scale < 0 { digits.over(scale) } else { digits.times(scale) }
+    }
+    :letter(name) => Fraction.of(polynomial.power_of(@letter(name)))
+    :sum(terms) => {
+      var total = Fraction.of(polynomial.whole(0))
+      for term in terms { total = total.plus(@value_of(term)) }
+      total
+    }
+    :product(parts) => {
+      var total = Fraction.of(polynomial.whole(1))
+      for part in parts { total = total.times(@value_of(part)) }
+      total
+    }
+    :negative(inner) => @value_of(inner).negated()
+    :reciprocal(inner) => Fraction.of(polynomial.whole(1)).over(@value_of(inner))
+    :power(base, exponent) => @value_of(base).power(exponent)
+    :square_root(_) => panic("a sheet has no square roots")
+  }
+}
+
+// Returns the fraction as a product of factors over another.
+pub fn Alphabet.formula(self, value: Fraction) -> Expression {
+  var top = factors.factored(value.numerator), bottom = factors.factored(value.denominator)
+  is_negative = top.number.negative
+    and not flip_a_difference(edit top.factors)
+    and not flip_a_difference(edit bottom.factors)
+
+  var parts = @written_factors(top.number, top.factors)
+  if not value.denominator.is_one() {
+    if parts.is_empty() { parts.push(expression.product_of([])) }
+    parts.push(:reciprocal(expression.product_of(@written_factors(bottom.number, bottom.factors))))
+  }
+
+  product = expression.product_of(parts)
+  if is_negative { :negative(product) } else { product }
+}
+
+// Turns one a - b into b - a, to absorb a minus sign. Returns false if there's none to turn.
+fn flip_a_difference(edit found: List<Factor>) -> Bool {
+  at = found.find_where(factor => {
+    factor.exponent % 2 == 1 and factor.base.terms.any(term => term.coefficient.negative)
+  }) else return false
+
+  found[at].base = found[at].base.negated()
+  true
+}
+
+fn Alphabet.written_factors(self, number: Integer, found: [Factor]) -> List<Expression> {
+  written_size(number) + found.map(factor => raised(@expanded(factor.base), factor.exponent))
+}
+
+// Returns the polynomial as a sum of terms, which starts with a positive one if it has any.
+pub fn Alphabet.expanded(self, value: Polynomial) -> Expression {
+  var terms = value.terms
+  if terms.find_where(term => not term.coefficient.negative) is some(at) {
+    terms.insert(0, terms.remove(at))
+  }
+
+  expression.sum_of(terms.map(term => @written_term(term)))
+}
+
+fn Alphabet.written_term(self, term: Term) -> Expression {
+  powers = term.powers.map(power => raised(@written_letter(power.letter), power.exponent))
+  product = expression.product_of(written_size(term.coefficient) + powers)
+  if term.coefficient.negative { :negative(product) } else { product }
+}
+
+fn Alphabet.written_letter(self, letter: Letter) -> Expression {
+  radicand = @radicand(letter) else return :letter(@names[letter])
+  :square_root(@formula(radicand))
+}
+
+// Returns a coefficient without its sign, as a list of factors. That's empty for 1.
+fn written_size(number: Integer) -> List<Expression> {
+  if number.magnitude.to_u64() == 1 { [] } else { [expression.whole_number(number.magnitude)] }
+}
+
+fn raised(take base: Expression, exponent: Int) -> Expression {
+  if exponent == 1 { base } else { :power(base, exponent) }
+}
