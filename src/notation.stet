@@ -2,7 +2,7 @@
 import big { Integer }
 import ./expression { Expression }
 import ./factors { Factor }
-import ./fraction { Fraction }
+import ./fraction { Fraction, Substitution }
 import ./polynomial { Letter, Polynomial, Term }
 
 // What each letter stands for. The sheet's names come first, and the letters after those stand for
@@ -16,6 +16,25 @@ pub fn Alphabet.letter(self, name: Str) -> Letter {
 // Returns what's under the square root that this letter stands for, or none if it's a name.
 pub fn Alphabet.radicand(self, letter: Letter) -> read Fraction? {
   @radicands.get(letter - @names.size)
+}
+
+// Returns the letter for the square root of `radicand`, and adds one if there's none yet.
+pub fn Alphabet.square_root(edit self, radicand: Fraction) -> Letter {
+  if @radicands.find(radicand) is some(at) { return @names.size + at }
+
+  @radicands.push(radicand)
+  @names.size + @radicands.size - 1
+}
+
+// Replaces the square of each square root by its radicand.
+pub fn Alphabet.reduced(self, value: Fraction) -> Fraction {
+  var result = value
+  for at, radicand in reverse @radicands {
+    square = Substitution { letter: @names.size + at, exponent: 2, value: radicand }
+    result = square.applied_to(result)
+  }
+
+  result
 }
 
 pub fn Alphabet.value_of(self, written: Expression) -> Fraction {

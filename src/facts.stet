@@ -1,0 +1,140 @@
+// Works out the signs that a formula can have, given some assumptions. The answer may include
+// signs that can't really occur, but never leaves out one that can. So a doubtful root is kept.
+import ./factors { Factor }
+import ./fraction { Fraction }
+import ./notation { Alphabet }
+import ./polynomial { Letter, Polynomial, Term }
+import ./signs { Relation, Signs }
+
+// How many facts may be chained, as a > b and b > c are to show that a > c.
+const longest_chain = 2
+
+type Fact { value: Polynomial, signs: Signs }
+
+pub type Facts {
+  alphabet: Alphabet,
+  of_letters: Map<Letter, Signs> = Map(),
+  of_others: List<Fact> = [],
+}
+
+pub fn Facts.new(take alphabet: Alphabet) -> Facts { Facts { alphabet } }
+
+// Learns that `value` exists, and compares with zero in this way.
+pub fn Facts.add(edit self, value: Fraction, relation: Relation) {
+  (top, bottom) = (factors.factored(value.numerator), factors.factored(value.denominator))
+  nonzero = if relation.signs.zero { bottom.factors } else { bottom.factors + top.factors }
+  for factor in nonzero { @record(factor.base, Relation.unequal.signs) }
+  if relation == :unequal or value.is_zero() { return }
+
+  parts = @separate(top.factors + bottom.factors)
+  @record(parts.rest, relation.signs.times(parts.settled).times(signs.of(top.number.sign())))
+}
+
+pub fn Facts.implies(self, value: Fraction, relation: Relation) -> Bool {
+  @signs_of(value).is_within(relation.signs)
+}
+
+pub fn Facts.contradicts(self, value: Fraction, relation: Relation) -> Bool {
+  @signs_of(value).narrowed(relation.signs).is_impossible()
+}
+
+// Returns the signs that `value` can have wherever it exists.
+pub fn Facts.signs_of(self, value: Fraction) -> Signs {
+  (top, bottom) = (factors.factored(value.numerator), factors.factored(value.denominator))
+  parts = @separate(top.factors + bottom.factors)
+  of_rest = parts.of_rest.narrowed(@by_comparing(parts.rest, longest_chain))
+  of_rest.times(parts.settled).times(signs.of(top.number.sign()))
+}
+
+fn Facts.record(edit self, value: Polynomial, allowed: Signs) {
+  if value.is_constant() { return }
+
+  fact = Fact { value, signs: allowed }
+  if @of_others.has(fact) { return }
+
+  @of_others.push(fact)
+  for letter in value.letters() {
+    @of_letters[letter] = @by_comparing(polynomial.power_of(letter), 1)
+  }
+}
+
+// A product, split into the factors that have one sure sign and the rest.
+type Parts { settled: Signs, rest: Polynomial, of_rest: Signs }
+
+fn Facts.separate(self, product: [Factor]) -> Parts {
+  var parts = Parts { settled: signs.of(1), rest: polynomial.whole(1), of_rest: signs.of(1) }
+  for factor in product {
+    of_base = @by_comparing(factor.base, longest_chain).narrowed(@by_squaring(factor.base))
+    of_factor = of_base.power(factor.exponent)
+    if of_factor == signs.of(1) or of_factor == signs.of(-1) {
+      parts.settled = parts.settled.times(of_factor)
+    } else {
+      parts.rest = parts.rest.times(factor.base.power(2 - factor.exponent % 2))
+      parts.of_rest = parts.of_rest.times(of_factor)
+    }
+  }
+
+  parts
+}
+
+// Adds up the signs of the terms. If that leaves a doubt, it tries the value as a multiple of each
+// fact plus a remainder.
+fn Facts.by_comparing(self, value: Polynomial, chain: Int) -> Signs {
+  var found = signs.of(0)
+  for term in value.terms { found = found.plus(@of_term(term)) }
+  if chain == 0 { return found }
+
+  for fact in @of_others {
+    if found == signs.of(1) or found == signs.of(-1) or found == signs.of(0) { break }
+
+    (of_multiple, remainder) = fact.taken_from(value) else continue
+    if remainder.is_zero() or not (of_multiple.negative and of_multiple.positive) {
+      found = found.narrowed(of_multiple.plus(@by_comparing(remainder, chain - 1)))
+    }
+  }
+
+  found
+}
+
+// Splits a positive multiple of `value` into a multiple of this fact and a remainder, so that a
+// term which they share drops out. Returns the signs of the first, and the remainder.
+fn Fact.taken_from(self, value: Polynomial) -> (Signs, Polynomial)? {
+  for mine in @value.terms {
+    if mine.powers.is_empty() { continue }
+
+    theirs = value.terms.first_where(term => term.powers == mine.powers) else continue
+    multiple = theirs.coefficient.mul_int(mine.coefficient.sign())
+    scaled = value.times(polynomial.constant(mine.coefficient.abs()))
+    remainder = scaled.minus(@value.times(polynomial.constant(multiple)))
+    return (@signs.times(signs.of(multiple.sign())), remainder)
+  }
+
+  none
+}
+
+// Finds the signs of x + y*sqrt(z) by comparing x^2 with y^2*z.
+fn Facts.by_squaring(self, value: Polynomial) -> Signs {
+  root = value.letters().last() else return signs.anything
+  radicand = @alphabet.radicand(root) else return signs.anything
+  if value.degree(root) > 1 { return signs.anything }
+
+  (x, y) = (Fraction.of(value.coefficient(root, 0)), Fraction.of(value.coefficient(root, 1)))
+  of_radicand = @signs_of(radicand)
+  of_root = @of_letter(root).narrowed(Signs { ..of_radicand, negative: false })
+  squares = @alphabet.reduced(x.power(2).minus(y.power(2).times(radicand)))
+  @signs_of(x).plus_by_size(@signs_of(y).times(of_root), @signs_of(squares))
+}
+
+fn Facts.of_term(self, term: Term) -> Signs {
+  var found = signs.of(term.coefficient.sign())
+  for power in term.powers {
+    found = found.times(@of_letter(power.letter).power(power.exponent))
+  }
+
+  found
+}
+
+fn Facts.of_letter(self, letter: Letter) -> Signs {
+  if @of_letters.get(letter) is some(known) { return known }
+  if @alphabet.radicand(letter) is none { signs.anything } else { Relation.at_least.signs }
+}
