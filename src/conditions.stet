@@ -1,0 +1,80 @@
+// What a rearrangement depends on. Conditions are only ever added, and never taken away.
+import ./expression { Expression }
+import ./facts { Facts }
+import ./fraction { DividesByZero, Fraction, Substitution }
+import ./notation { Alphabet }
+import ./sheet { Comparison }
+import ./signs { Relation }
+
+// Steps are counted from 1, as they're printed.
+pub type StepNumber = Int
+
+pub type Source =
+  | assumed(Comparison)
+  | written_divisor(Expression, line: Int?)  // A divisor in an assumption has no line.
+  | divisor(StepNumber)
+  | real_root(StepNumber)
+  | left_over(StepNumber)  // An equation that came down to known quantities alone.
+
+// Says how a value compares with zero. `stated` is the value as it first arose, and `current` is
+// what the substitutions since then have made of it.
+pub data Condition { source: Source, relation: Relation, stated: Fraction, current: Fraction }
+
+pub data Broken { condition: Condition }
+
+pub fn Condition.new(take source: Source, relation: Relation, value: Fraction) -> Condition {
+  Condition { source, relation, stated: value, current: value }
+}
+
+pub fn Condition.is_divisor(self) -> Bool { @source is :written_divisor(_, _) | :divisor(_) }
+
+pub fn Condition.is_unchanged(self) -> Bool { @current == @stated }
+
+// Substitutes into every condition, and fails if one of them can't be met any more.
+pub fn substitute(edit all: List<Condition>, substitution: Substitution, alphabet: Alphabet) {
+  var has_changed = false
+  for edit condition in all {
+    if not substitution.applies_to(condition.current) { continue }
+
+    has_changed = true
+    condition.current = alphabet.reduced(
+      substitution.applied_to(condition.current)
+    ) catch DividesByZero {} {
+      fail Broken { condition }
+    }
+
+    if condition.current.is_zero() and not condition.relation.signs.zero {
+      fail Broken { condition }
+    }
+  }
+
+  if has_changed { check(all, alphabet) }
+}
+
+// Fails if the conditions are seen to contradict each other.
+pub fn check(all: [Condition], alphabet: Alphabet) {
+  // Without an inequality, a value can only be seen to be zero by being 0, which is tested first.
+  if all.first_where(each => each.relation == :unequal and each.current.is_zero()) is some(zero) {
+    fail Broken { condition: zero }
+  }
+
+  if all.all(condition => condition.relation == :unequal) { return }
+
+  // The blame should go to a condition that a root went into, so those are learned last. The
+  // second pass lets the earlier conditions benefit from the later ones.
+  in_order = all.sorted_by(condition => not condition.is_unchanged())
+  var known = Facts(alphabet)
+  for condition in in_order + in_order.reversed() {
+    if known.contradicts(condition.current, condition.relation) { fail Broken { condition } }
+    known.add(condition.current, condition.relation)
+  }
+}
+
+pub fn facts_from(all: [Condition], alphabet: Alphabet) -> Facts {
+  var known = Facts(alphabet)
+  for _pass in 0..2 {
+    for condition in all { known.add(condition.current, condition.relation) }
+  }
+
+  known
+}

@@ -1,0 +1,32 @@
+// The record of a rearrangement: its steps, and how each of its cases ended.
+import ./conditions { Condition, StepNumber }
+import ./fraction { Fraction, Substitution }
+import ./notation { Alphabet }
+import ./polynomial { Letter, Polynomial }
+import ./sheet { Equation }
+
+// A polynomial named `result` stands for the equation which says that it's zero.
+pub type Step =
+  | taken(Equation, result: Polynomial)
+  | collected(from: StepNumber, Letter, result: Polynomial)
+  | cancelled(from: StepNumber, factor: Polynomial, Letter?, result: Polynomial)
+  | isolated(from: StepNumber, divisor: Polynomial, Substitution)
+  | dead_end(Objection)
+
+// Why a case has no solution.
+pub type Objection = breaks(Condition) | false_equation(StepNumber) | zero_divisor
+
+pub data Root { value: Fraction, conditions: List<Condition> }
+
+pub data DeadEnd { step: StepNumber, objection: Objection, conditions: List<Condition> }
+
+pub data Derivation {
+  wanted: Letter,
+  alphabet: Alphabet,
+  steps: List<Step> = [],
+  roots: List<Root> = [],
+  dead_ends: List<DeadEnd> = [],
+}
+
+// Why some equations gave no formula.
+pub type Stuck = undetermined | too_high(Letter, degree: Int)

@@ -1,0 +1,102 @@
+// A sheet and what's known, checked and turned into polynomials.
+import ./conditions { Broken, Condition }
+import ./fraction { DividesByZero, Fraction }
+import ./notation { Alphabet }
+import ./polynomial { Letter, Polynomial, PowerTooLarge }
+import ./sheet { Comparison, Equation, Sheet }
+
+// An equation from the sheet. Wherever its divisors aren't zero, it says that `value` is zero.
+pub data Premise { equation: Equation, value: Polynomial, divisors: List<Condition> }
+
+pub data Problem {
+  alphabet: Alphabet,
+  known: Set<Letter>,
+  premises: List<Premise>,
+  assumptions: List<Condition>,
+}
+
+// A mistake in what the user gave.
+pub data Invalid { message: Text }
+
+// A known name that isn't on the sheet does no harm, and is left out.
+pub fn Problem.new(given: Sheet, known: [Text]) -> Problem {
+  alphabet = Alphabet { names: given.letters() }
+  premises = given.equations.map(equation => {
+    (difference, divisors) = evaluate(equation.sides, equation.line, alphabet)
+    Premise { equation, value: difference.numerator, divisors }
+  })
+
+  known_letters = Set.of(known.filter_map(name => alphabet.names.find(name)).map(at => Int(at)))
+  assumptions = assumed(given.assumptions, alphabet)
+  Problem { alphabet, known: known_letters, premises, assumptions }
+}
+
+// Returns the letter of a quantity to solve for.
+pub fn Problem.wanted(self, name: Text) -> Letter {
+  letter = @alphabet.names.find(name) else fail Invalid { message: "no equation has {name} in it" }
+  if @known.has(letter) {
+    fail Invalid { message: "{name} can't be both known and wanted" }
+  }
+
+  letter
+}
+
+// Square roots are only ever taken of known quantities, so they count as known.
+pub fn Problem.is_unknown(self, letter: Letter) -> Bool {
+  letter < @alphabet.names.size and not @known.has(letter)
+}
+
+pub fn Problem.unknowns(self, value: Polynomial) -> List<Letter> {
+  value.letters().filter(letter => @is_unknown(letter))
+}
+
+// Returns the assumptions that bear on these letters, directly or through another assumption.
+pub fn Problem.assumptions_about(self, letters: [Letter]) -> List<Condition> {
+  var reached = Set.of(letters)
+  loop {
+    found = @assumptions.filter(each => reached.has_any(Set.of(each.stated.letters())))
+    size_before = reached.size
+    reached.extend(found.flat_map(assumption => assumption.stated.letters()))
+    if reached.size == size_before { return found }
+  }
+}
+
+fn assumed(assumptions: [Comparison], alphabet: Alphabet) -> List<Condition> {
+  var all = List<Condition>()
+  for assumption in assumptions {
+    if assumption.letters().first_where(name => not alphabet.names.has(name)) is some(name) {
+      fail Invalid {
+        message: "{assumption.written()} is assumed, but no equation has {name} in it",
+      }
+    }
+
+    (difference, divisors) = evaluate(assumption, none, alphabet)
+    all.append(divisors)
+    all.push(Condition(:assumed(assumption), assumption.relation, difference))
+    conditions.check(all, alphabet) catch Broken { .. } {
+      fail Invalid { message: "the assumptions can't all be true, once {assumption.written()} is" }
+    }
+  }
+
+  all
+}
+
+// Returns the left side minus the right, and a condition for each divisor that has a letter in it.
+// The divisors are taken from the equation as it's written, before anything can cancel.
+fn evaluate(sides: Comparison, line: Int?, alphabet: Alphabet) -> (Fraction, List<Condition>) {
+  place = if line is some(number) { "line {number}" } else { "the assumption {sides.written()}" }
+  {
+    divisors = sides.divisors().filter(divisor => not divisor.letters().is_empty()).map(divisor => {
+      Condition(:written_divisor(divisor, line), :unequal, alphabet.value_of(divisor))
+    })
+
+    (alphabet.value_of(sides.left).minus(alphabet.value_of(sides.right)), divisors)
+  } catch failure {
+    fail Invalid {
+      message: match failure {
+        DividesByZero(_) => "{place} divides by zero"
+        PowerTooLarge(_) => "{place} has a power that's too large"
+      },
+    }
+  }
+}

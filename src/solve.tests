@@ -1,0 +1,46 @@
+import ./sheet
+
+// Solves all of the sheet's equations together.
+fn derived(text: Str, known: Str, wanted: Str) -> Derivation {
+  given = Problem(sheet.parse_sheet(text), known.words().map(name => copy name))
+  derive(given, List.filled_by(given.premises.size, at => at), given.wanted(wanted))
+}
+
+fn roots(text: Str, known: Str, wanted: Str) -> List<Text> {
+  found = derived(text, known, wanted)
+  found.roots.map(root => found.alphabet.formula(root.value).written())
+}
+
+// Returns the first root's divisors, as they were when they were divided by.
+fn divisors(text: Str, known: Str, wanted: Str) -> List<Text> {
+  found = derived(text, known, wanted)
+  listed = found.roots[0].conditions.filter(condition => condition.is_divisor())
+  listed.map(condition => found.alphabet.formula(condition.stated).written())
+}
+
+test "a letter to the first power is isolated" {
+  expect roots("F = 9/5*C + 32", "F", "C") == ["5*(F - 32)/9"]
+  expect roots("a*x + b = c*x + d", "a b c d", "x") == ["(d - b)/(a - c)"]
+  expect roots("1/f = 1/u + 1/v", "f u", "v") == ["f*u/(u - f)"]
+}
+
+test "a factor that cancels is still listed" {
+  expect roots("(a - b)*x = a^2 - b^2", "a b", "x") == ["a + b"]
+  expect divisors("(a - b)*x = a^2 - b^2", "a b", "x") == ["a - b"]
+  expect divisors("x = a*b/b", "a", "x") == ["b"]
+}
+
+test "a value that makes a divisor zero isn't a root" {
+  expect roots("x^2/(x - 1) = 1/(x - 1)", "", "x") == ["-1"]
+  expect roots("x/(x - a) = a/(x - a)", "a", "x").is_empty()
+}
+
+test "an assumption can rule out the only root" {
+  expect roots("x + a = 0\nassume x > 0\nassume a > 0", "a", "x").is_empty()
+}
+
+test "there's no formula in letters that aren't known" {
+  expect roots("x = a + b", "a", "x") fails Stuck.undetermined
+  expect roots("x + a = x + b", "a b", "x") fails Stuck.undetermined
+  expect roots("x^3 = a", "a", "x") fails Stuck.too_high(0, 3)
+}
