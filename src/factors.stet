@@ -19,6 +19,11 @@ pub fn content(value: Polynomial, letter: Letter) -> Polynomial {
   common_to_all(coefficients(value, letter))
 }
 
+// Returns the largest whole number that divides every term of a polynomial that isn't zero.
+pub fn common_number(value: Polynomial) -> Polynomial {
+  polynomial.constant(common_term(value.terms).terms[0].coefficient)
+}
+
 // Divides by something that's known to be a factor.
 pub fn quotient(value: Polynomial, factor: Polynomial) -> Polynomial {
   value.divided_by(factor) else panic("a factor divides exactly")

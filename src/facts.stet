@@ -1,7 +1,7 @@
 // Works out the signs that a formula can have, given some assumptions. The answer may include
 // signs that can't really occur, but never leaves out one that can. So a doubtful root is kept.
 import ./factors { Factor }
-import ./fraction { Fraction }
+import ./fraction { DividesByZero, Fraction }
 import ./notation { Alphabet }
 import ./polynomial { Letter, Polynomial, Term }
 import ./signs { Relation, Signs }
@@ -121,7 +121,10 @@ fn Facts.by_squaring(self, value: Polynomial) -> Signs {
   (x, y) = (Fraction.of(value.coefficient(root, 0)), Fraction.of(value.coefficient(root, 1)))
   of_radicand = @signs_of(radicand)
   of_root = @of_letter(root).narrowed(Signs { ..of_radicand, negative: false })
-  squares = @alphabet.reduced(x.power(2).minus(y.power(2).times(radicand)))
+  squares = @alphabet.reduced(x.power(2).minus(y.power(2).times(radicand))) catch DividesByZero {} {
+    return signs.anything
+  }  // Only if some radicand doesn't exist.
+
   @signs_of(x).plus_by_size(@signs_of(y).times(of_root), @signs_of(squares))
 }
 

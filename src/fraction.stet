@@ -37,6 +37,16 @@ pub fn Fraction.letters(self) -> List<Letter> {
 
 pub fn Fraction.negated(self) -> Fraction { Fraction { ..self, numerator: @numerator.negated() } }
 
+// Takes out the positive number that multiplies the whole fraction, which leaves its sign alone.
+pub fn Fraction.without_numbers(self) -> Fraction {
+  if @is_zero() { return self }
+
+  Fraction {
+    numerator: quotient(@numerator, factors.common_number(@numerator)),
+    denominator: quotient(@denominator, factors.common_number(@denominator)),
+  }
+}
+
 pub fn Fraction.plus(self, other: Fraction) -> Fraction {
   common = common_factor(@denominator, other.denominator)
   (mine, theirs) = (quotient(@denominator, common), quotient(other.denominator, common))

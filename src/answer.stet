@@ -1,0 +1,77 @@
+// Answers a question about a sheet, from text to text.
+import scan { ParseError }
+import ./derivation { Stuck }
+import ./polynomial { Letter, PowerTooLarge }
+import ./problem { Invalid, Problem }
+import ./report
+import ./sheet
+import ./solve
+
+pub data Question { known: List<Text>, wanted: List<Text>, assumptions: List<Text> = [] }
+
+// `is_complete` is true if every wanted letter has a formula.
+pub data Answer { text: Text, is_complete: Bool }
+
+pub fn answer(sheet_text: Str, question: Question) -> Answer {
+  problem = problem_from(sheet_text, question)
+  letters = question.wanted.map(name => problem.wanted(name))
+  parts = letters.map(letter => answer_for(problem, letter))
+  Answer {
+    text: parts.map(part => part.text).join("\n----\n\n"),
+    is_complete: parts.all(part => part.is_complete),
+  }
+}
+
+fn problem_from(sheet_text: Str, question: Question) -> Problem {
+  var given = sheet.parse_sheet(sheet_text) catch ParseError(e) {
+    fail Invalid { message: "line {e.line}, column {e.column}: {e.message}" }
+  }
+
+  for text in question.assumptions {
+    links = sheet.parse_assumptions(text) catch ParseError(e) {
+      fail Invalid { message: "the assumption {text}, column {e.column}: {e.message}" }
+    }
+
+    given.assumptions.append(links)
+  }
+
+  Problem(given, question.known) catch PowerTooLarge {} {
+    fail Invalid { message: "an assumption has a power that's too large" }
+  }
+}
+
+fn answer_for(problem: Problem, wanted: Letter) -> Answer {
+  reason = {
+    found = solve.derive(problem, List.filled_by(problem.premises.size, at => at), wanted)
+    return Answer { text: report.written(problem, found), is_complete: not found.roots.is_empty() }
+  } catch failure {
+    match failure {
+      Stuck(stuck) => explanation(problem, wanted, stuck)
+      PowerTooLarge(_) => "a power grew too large.\n"
+    }
+  }
+
+  Answer { text: "No formula for {problem.alphabet.names[wanted]}: {reason}", is_complete: false }
+}
+
+fn explanation(problem: Problem, wanted: Letter, stuck: Stuck) -> Text {
+  names = problem.alphabet.names
+  if stuck is :too_high(letter, degree) {
+    return "{names[letter]} comes out to the power {degree}, and only 1 and 2 can be solved.\n"
+  }
+
+  var text = "no way was found to get it from the known quantities.\n"
+  for premise in problem.premises {
+    if not premise.equation.sides.letters().has(names[wanted]) { continue }
+
+    others = problem.unknowns(premise.value).filter(letter => letter != wanted)
+    if not premise.value.mentions(wanted) {
+      text.add("  It cancels out of line {premise.equation.line}.\n")
+    } else if not others.is_empty() {
+      needed = others.map(letter => names[letter]).join(", ")
+      text.add("  Line {premise.equation.line} also needs {needed}.\n")
+    }
+  }
+
+  text
+}

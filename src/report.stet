@@ -1,0 +1,116 @@
+// Lays out an answer: the formulas, their conditions, what was ruled out and the steps.
+import ./conditions { Condition }
+import ./derivation { Derivation, Root }
+import ./expression { Expression }
+import ./notation { Alphabet }
+import ./problem { Problem }
+import ./wording
+
+// A condition as it's printed.
+data Entry { statement: Text, origin: Text }
+
+pub fn written(problem: Problem, found: Derivation) -> Text {
+  name = found.alphabet.names[found.wanted]
+  of_roots = found.roots.map(root => entries(problem, root.conditions, found.alphabet))
+  of_dead_ends = found.dead_ends.map(end => divisor_entries(end.conditions, found.alphabet))
+  everywhere = in_all(if of_roots.is_empty() { of_dead_ends } else { of_roots })
+
+  var text = if of_roots.is_empty() { "No real value of {name} fits.\n" } else { "" }
+  known = problem.known.map(letter => problem.alphabet.names[letter])
+  var shown = Set<Text>()
+  for at, root in found.roots {
+    block = "{name} = {final_formula(root, found.alphabet, known).written()}\n"
+      + provisos(of_roots[at], everywhere)
+
+    if not shown.has(block) {
+      text.add(if at == 0 { block } else { "or {block}" })
+    }
+
+    shown.add(block)
+  }
+
+  text.add("\nConditions\n")
+  for entry in everywhere { text.add("  {entry.statement}  [{entry.origin}]\n") }
+  if everywhere.is_empty() { text.add("  none\n") }
+
+  if not found.dead_ends.is_empty() { text.add("\nRuled out\n") }
+  for at, end in found.dead_ends {
+    text.add("  In step {end.step}: {wording.objection(end.objection, found.alphabet)}\n")
+    text.add(provisos(of_dead_ends[at], everywhere))
+  }
+
+  text.add("\nSteps\n")
+  for at, step in found.steps {
+    text.add("  ({at + 1}) {wording.step(step, found.alphabet)}\n")
+  }
+
+  text
+}
+
+// Every formula that's given as an answer comes through here.
+fn final_formula(root: Root, alphabet: Alphabet, known: [Text]) -> Expression {
+  claim if succeeds {
+    every name in result.letters() { known.has(name) }
+  }
+
+  formula = alphabet.formula(root.value)
+  if not formula.letters().all(name => known.has(name)) { panic("a formula has an unknown in it") }
+  formula
+}
+
+// Lists the conditions as they arose. Then it restates those about unknown quantities in terms of
+// known ones, so that the user can check them, unless they already follow from the others.
+fn entries(problem: Problem, all: [Condition], alphabet: Alphabet) -> List<Entry> {
+  var listed = all.map(condition => entry_for(condition, alphabet))
+  granted = conditions.facts_from(all.filter(condition => condition.is_unchanged()), alphabet)
+  for condition in all {
+    (value, relation) = (condition.current, condition.relation)
+    if condition.is_unchanged() or value.letters().any(letter => problem.is_unknown(letter)) {
+      continue
+    }
+
+    if granted.implies(value, relation) { continue }
+
+    listed.push(Entry {
+      statement: wording.against_zero(value, relation, alphabet),
+      origin: "so that {wording.statement(condition, alphabet)}",
+    })
+  }
+
+  without_repeats(listed)
+}
+
+fn divisor_entries(all: [Condition], alphabet: Alphabet) -> List<Entry> {
+  without_repeats(all.filter(each => each.is_divisor()).map(each => entry_for(each, alphabet)))
+}
+
+fn entry_for(condition: Condition, alphabet: Alphabet) -> Entry {
+  Entry { statement: wording.statement(condition, alphabet), origin: wording.origin(condition) }
+}
+
+fn without_repeats(listed: [Entry]) -> List<Entry> {
+  claim every entry in listed { is_among(entry, result) }
+
+  var kept = List<Entry>()
+  for entry in listed {
+    if not is_among(entry, kept) { kept.push(entry) }
+  }
+
+  kept
+}
+
+fn is_among(entry: Entry, listed: [Entry]) -> Bool {
+  listed.any(other => other.statement == entry.statement)
+}
+
+// Returns the conditions that every case has.
+fn in_all(cases: [List<Entry>]) -> List<Entry> {
+  first = cases.first() else return []
+  first.filter(entry => cases.all(listed => is_among(entry, listed)))
+}
+
+// Writes the conditions that one case has beyond those that are listed for all.
+fn provisos(listed: [Entry], everywhere: [Entry]) -> Text {
+  extra = listed.filter(entry => not is_among(entry, everywhere))
+  extra.map(entry => "    if {entry.statement}  [{entry.origin}]\n").join("")
+}

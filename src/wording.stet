@@ -1,0 +1,104 @@
+// Puts steps and conditions into words.
+import ./conditions { Condition }
+import ./derivation { Objection, Step }
+import ./expression { Expression }
+import ./fraction { Fraction }
+import ./notation { Alphabet }
+import ./polynomial { Letter, Polynomial }
+import ./signs { Relation }
+
+pub fn step(done: Step, alphabet: Alphabet) -> Text {
+  match done {
+    :taken(equation, result) => {
+      (given, tidied) = (equation.sides.written(), balanced(result, alphabet))
+      ending = if given == tidied { "" } else { ", which multiplies out to {tidied}" }
+      "Take line {equation.line}: {given}{ending}"
+    }
+    :collected(from, letter, result) =>
+      "Collect {alphabet.names[letter]} in ({from}): {gathered(result, letter, alphabet)}"
+    :cancelled(from, factor, letter, result) => {
+      rest = if letter is some(subject) {
+        gathered(result, subject, alphabet)
+      } else {
+        balanced(result, alphabet)
+      }
+
+      "Cancel the common factor {product(factor, alphabet)} in ({from}): {rest}"
+    }
+    :isolated(from, divisor, substitution) => {
+      left = product(polynomial.power_of(substitution.letter, substitution.exponent), alphabet)
+      right = alphabet.formula(substitution.value).written()
+      "Divide ({from}) by {product(divisor, alphabet)}: {left} = {right}"
+    }
+    :dead_end(reason) => "Rule this out: {objection(reason, alphabet)}"
+  }
+}
+
+pub fn objection(reason: Objection, alphabet: Alphabet) -> Text {
+  match reason {
+    :breaks(broken) => "it breaks {statement(broken, alphabet)}, {origin(broken)}"
+    :false_equation(step) => "({step}) can't be true"
+    :zero_divisor => "it makes a divisor zero"
+  }
+}
+
+// Returns the condition as it first arose. One from the sheet is given as the user wrote it.
+pub fn statement(condition: Condition, alphabet: Alphabet) -> Text {
+  match condition.source {
+    :assumed(comparison) => comparison.written()
+    :written_divisor(divisor, _) => "{divisor.written()} != 0"
+    :divisor(_) | :real_root(_) | :left_over(_) =>
+      against_zero(condition.stated, condition.relation, alphabet)
+  }
+}
+
+pub fn origin(condition: Condition) -> Text {
+  match condition.source {
+    :assumed(_) => "assumed"
+    :written_divisor(_, some(line)) => "divided by on line {line}"
+    :written_divisor(_, none) => "divided by in an assumption"
+    :divisor(step) => "divided by in step {step}"
+    :real_root(step) => "for a real root in step {step}"
+    :left_over(step) => "left over in step {step}"
+  }
+}
+
+// Writes a comparison with zero, less any number that multiplies the whole of it.
+pub fn against_zero(value: Fraction, relation: Relation, alphabet: Alphabet) -> Text {
+  match alphabet.formula(value.without_numbers()) {
+    :negative(inner) => "{inner.written()} {relation.flipped().symbol} 0"
+    plain => "{plain.written()} {relation.symbol} 0"
+  }
+}
+
+fn product(value: Polynomial, alphabet: Alphabet) -> Text {
+  alphabet.formula(Fraction.of(value)).written()
+}
+
+// Writes `value = 0` with the negative terms moved to the right.
+fn balanced(value: Polynomial, alphabet: Alphabet) -> Text {
+  left = Polynomial.of(value.terms.filter(term => not term.coefficient.negative))
+  "{alphabet.expanded(left).written()} = {alphabet.expanded(left.minus(value)).written()}"
+}
+
+// Writes `value = 0` with the powers of `letter` on the left, and everything else on the right.
+fn gathered(value: Polynomial, letter: Letter, alphabet: Alphabet) -> Text {
+  var terms = List<Expression>()
+  for (exponent, coefficient) in value.collected(letter) {
+    if exponent == 0 { continue }
+
+    power = alphabet.expanded(polynomial.power_of(letter, exponent))
+    terms.push(multiplied(alphabet.formula(Fraction.of(coefficient)), power))
+  }
+
+  right = alphabet.expanded(value.coefficient(letter, 0).negated())
+  "{expression.sum_of(terms).written()} = {right.written()}"
+}
+
+fn multiplied(coefficient: Expression, power: Expression) -> Expression {
+  match coefficient {
+    :negative(size) => :negative(multiplied(size, power))
+    :number(number) if number.written == "1" => power
+    else => :product([coefficient, power])
+  }
+}
