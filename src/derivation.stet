@@ -11,14 +11,26 @@ pub type Step =
   | collected(from: StepNumber, Letter, result: Polynomial)
   | cancelled(from: StepNumber, factor: Polynomial, Letter?, result: Polynomial)
   | isolated(from: StepNumber, divisor: Polynomial, Substitution)
+  | solved_square(from: StepNumber, divisor: Polynomial, Letter, roots: List<Fraction>)
+  | tried_root(from: StepNumber, Substitution)
   | dead_end(Objection)
 
 // Why a case has no solution.
-pub type Objection = breaks(Condition) | false_equation(StepNumber) | zero_divisor
+pub type Objection =
+  | breaks(Condition)
+  | breaks_unless_double(Condition)  // It can only be met where this root equals the other one.
+  | false_equation(StepNumber)
+  | zero_divisor
 
 pub data Root { value: Fraction, conditions: List<Condition> }
 
-pub data DeadEnd { step: StepNumber, objection: Objection, conditions: List<Condition> }
+// `tried` is the last root that the case took, if it took any.
+pub data DeadEnd {
+  step: StepNumber,
+  tried: Substitution?,
+  objection: Objection,
+  conditions: List<Condition>,
+}
 
 pub data Derivation {
   wanted: Letter,

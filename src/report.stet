@@ -35,7 +35,13 @@ pub fn written(problem: Problem, found: Derivation) -> Text {
 
   if not found.dead_ends.is_empty() { text.add("\nRuled out\n") }
   for at, end in found.dead_ends {
-    text.add("  In step {end.step}: {wording.objection(end.objection, found.alphabet)}\n")
+    what = if end.tried is some(root) {
+      wording.equality(root, found.alphabet)
+    } else {
+      "Any value"
+    }
+
+    text.add("  {what}, in step {end.step}: {wording.objection(end.objection, found.alphabet)}\n")
     text.add(provisos(of_dead_ends[at], everywhere))
   }
 

@@ -2,15 +2,21 @@
 import ./conditions { Broken, Condition, StepNumber }
 import ./derivation { DeadEnd, Derivation, Objection, Root, Step, Stuck }
 import ./factors
+import ./facts { Facts }
 import ./fraction { DividesByZero, Fraction, Substitution }
 import ./polynomial { Letter, Polynomial }
 import ./problem { Premise, Problem }
+import ./quadratic
 
 // An equation that's still to be used: `value` is zero, as was last shown in `step`.
 data Pending { value: Polynomial, step: StepNumber }
 
-// One line of reasoning.
+// How a case begins.
+type Opening = sheet | root(from: StepNumber, Substitution, objection: Objection?)
+
+// One line of reasoning. A quadratic forks it into one for each root.
 type Case {
+  opening: Opening = :sheet,
   equations: List<Pending> = [],
   conditions: List<Condition> = [],
   substitutions: List<Substitution> = [],
@@ -24,16 +30,21 @@ pub fn derive(problem: Problem, chosen: [Int], wanted: Letter) -> Derivation {
   premises = chosen.map(at => problem.premises[at])
   record = Derivation { wanted, alphabet: problem.alphabet }
   var solver = Solver { problem, premises, record }
-  solver.follow(Case {})
+  solver.explore(Case {})
   take solver.record
 }
 
-// Takes a case to its end, which is a root or an objection.
-fn Solver.follow(edit self, take case: Case) {
+// Follows a case and all of its forks, each to its end before the next begins.
+fn Solver.explore(edit self, take start: Case) {
+  var waiting: List<Case> = [start]
+  while waiting.pop() is some(case) { waiting.append(@follow(case).reversed()) }
+}
+
+// Takes a case as far as a root, an objection or a fork. Returns the cases that it forks into.
+fn Solver.follow(edit self, take case: Case) -> List<Case> {
   objection: Objection = {
     @open(edit case)
-    @work_through(edit case)
-    return
+    return @work_through(edit case)
   } catch failure {
     match failure {
       Objection(objection) => objection
@@ -44,7 +55,9 @@ fn Solver.follow(edit self, take case: Case) {
   }
 
   step = @note(:dead_end(objection))
-  @record.dead_ends.push(DeadEnd { step, objection, conditions: case.conditions })
+  tried = if case.opening is :root(_, root, _) { some(root) } else { none }
+  @record.dead_ends.push(DeadEnd { step, tried, objection, conditions: case.conditions })
+  []
 }
 
 fn Solver.note(edit self, take step: Step) -> StepNumber {
@@ -53,6 +66,17 @@ fn Solver.note(edit self, take step: Step) -> StepNumber {
 }
 
 fn Solver.open(edit self, edit case: Case) {
+  match copy case.opening {
+    :sheet => @take_premises(edit case)
+    :root(from, root, objection) => {
+      _ = @note(:tried_root(from, root))
+      if objection is some(reason) { fail reason }
+      @commit(edit case, root)
+    }
+  }
+}
+
+fn Solver.take_premises(edit self, edit case: Case) {
   names = @premises.flat_map(premise => premise.equation.sides.letters())
   case.conditions = @problem.assumptions_about(names.map(name => @record.alphabet.letter(name)))
     + @premises.flat_map(premise => premise.divisors)
@@ -63,19 +87,21 @@ fn Solver.open(edit self, edit case: Case) {
   }
 }
 
-fn Solver.work_through(edit self, edit case: Case) {
+fn Solver.work_through(edit self, edit case: Case) -> List<Case> {
   letter = @record.wanted
-  at = case.equations.find_where(equation => @problem.unknowns(equation.value) == [letter])
-    else fail Stuck.undetermined
+  if case.equations.find_where(equation => @problem.unknowns(equation.value) == [letter])
+      is some(at) {
+    degree = case.equations[at].value.degree(letter)
+    if degree > 2 { fail Stuck.too_high(letter, degree) }
 
-  degree = case.equations[at].value.degree(letter)
-  if degree > 1 { fail Stuck.too_high(letter, degree) }
-
-  equation = @collect(edit case, case.equations.remove(at), letter)
-  @isolate(edit case, equation, letter)
+    equation = @collect(edit case, case.equations.remove(at), letter)
+    if degree == 2 { return @solve_square(edit case, equation, letter) }
+    @isolate(edit case, equation, letter)
+  }
 
   value = case.answer else fail Stuck.undetermined
   @record.roots.push(Root { value, conditions: case.conditions })
+  []
 }
 
 // Adds an equation to the case, less any factor that's already listed as nonzero.
@@ -138,6 +164,61 @@ fn Solver.isolate(edit self, edit case: Case, equation: Pending, letter: Letter)
 
   case.divide_by(divisor, step)
   @commit(edit case, substitution)
+}
+
+// Returns a case for each root.
+fn Solver.solve_square(
+  edit self,
+  edit case: Case,
+  equation: Pending,
+  letter: Letter,
+) -> List<Case> {
+  (divisor, step) = (equation.value.leading(letter), @record.steps.size + 1)
+  case.divide_by(divisor, step)
+  known = conditions.facts_from(case.conditions, @record.alphabet)
+  found = quadratic.roots(equation.value, letter, known, edit @record.alphabet)
+  var values: List<Fraction> = [found.center.plus(found.spread)]
+  if not found.spread.is_zero() { values.push(found.center.minus(found.spread)) }
+  values = values.map(value => @record.alphabet.reduced(value))
+  _ = @note(:solved_square(equation.step, divisor, letter, values))
+  @require_real(edit case, found.radicand, step)
+
+  // x >= 0 excludes -sqrt(a), though that's allowed when a is 0, as the other root then covers it.
+  // So only one of the two may be dropped in this way.
+  roots = values.map(value => Substitution { letter, value })
+  var objections = List.filled<Objection?>(roots.size, none)
+  for at, root in reverse roots {
+    if roots.size == 2 and objections.all(objection => objection is none) {
+      objections[at] = @objection_if_distinct(case, root, found.spread)
+    }
+  }
+
+  List.filled_by(roots.size, at => Case { ..case, opening: :root(step, roots[at], objections[at]) })
+}
+
+fn Solver.require_real(self, edit case: Case, radicand: Fraction, step: StepNumber) {
+  if Facts(@record.alphabet).implies(radicand, :at_least) { return }
+
+  case.conditions.push(Condition(:real_root(step), :at_least, radicand))
+  conditions.check(case.conditions, @record.alphabet)
+}
+
+// Returns an objection if the root is allowed only where the two roots are equal.
+fn Solver.objection_if_distinct(
+  self,
+  case: Case,
+  root: Substitution,
+  spread: Fraction,
+) -> Objection? {
+  var trial = case.conditions
+  conditions.substitute(edit trial, root, @record.alphabet) catch Broken { .. } { return none }
+
+  trial.insert(0, Condition(:divisor(@record.steps.size), :unequal, spread))
+  conditions.check(trial, @record.alphabet) catch Broken(broken) {
+    if broken.condition.source is :assumed(_) { return :breaks_unless_double(broken.condition) }
+  }
+
+  none
 }
 
 // Makes a substitution final.

@@ -44,3 +44,34 @@ test "there's no formula in letters that aren't known" {
   expect roots("x + a = x + b", "a b", "x") fails Stuck.undetermined
   expect roots("x^3 = a", "a", "x") fails Stuck.too_high(0, 3)
 }
+
+test "both roots of a quadratic are kept" {
+  expect roots("E = m*v^2/2", "E m", "v") == ["sqrt(2*E/m)", "-sqrt(2*E/m)"]
+  expect roots("a*x^2 + b*x + c = 0", "a b c", "x")
+    == ["(sqrt(b^2 - 4*a*c) - b)/(2*a)", "-(b + sqrt(b^2 - 4*a*c))/(2*a)"]
+
+  expect roots("x^2 = a*x", "a", "x") == ["a", "0"]
+  expect roots("x^2 - 2*x = 1", "", "x") == ["sqrt(2) + 1", "1 - sqrt(2)"]
+  expect roots("(x - a)^2 = 0", "a", "x") == ["a"]
+  expect roots("x^2 + a^2 + 1 = 0", "a", "x").is_empty()
+}
+
+test "an assumption excludes a root only where that's certain" {
+  fall = "s = u*t + a*t^2/2\nassume t > 0\nassume a > 0"
+  expect roots(fall, "s u a", "t").size == 2
+  expect roots("{fall}\nassume s > 0", "s u a", "t") == ["(sqrt(2*s*a + u^2) - u)/a"]
+  expect roots("x^2 = a^2\nassume x > 0", "a", "x") == ["a", "-a"]
+  expect roots("x^2 = a^2\nassume x > 0 > a", "a", "x") == ["-a"]
+}
+
+test "a root that's allowed only as a double root is dropped, but never both" {
+  expect roots("x^2 = a\nassume x >= 0", "a", "x") == ["sqrt(a)"]
+  expect roots("x^2 = a\nassume x <= 0", "a", "x") == ["-sqrt(a)"]
+  expect roots("x^2 = a\nassume 0 <= x <= 0", "a", "x") == ["sqrt(a)"]
+}
+
+test "a factor leaves the square root only if its sign is known" {
+  pendulum = "T^2 = 4*pi^2*L/g\nassume T > 0"
+  expect roots(pendulum, "pi L g", "T") == ["2*sqrt(pi^2*L/g)"]
+  expect roots("{pendulum}\nassume pi > 0", "pi L g", "T") == ["2*pi*sqrt(L/g)"]
+}

@@ -2,7 +2,7 @@
 import ./conditions { Condition }
 import ./derivation { Objection, Step }
 import ./expression { Expression }
-import ./fraction { Fraction }
+import ./fraction { Fraction, Substitution }
 import ./notation { Alphabet }
 import ./polynomial { Letter, Polynomial }
 import ./signs { Relation }
@@ -25,18 +25,28 @@ pub fn step(done: Step, alphabet: Alphabet) -> Text {
 
       "Cancel the common factor {product(factor, alphabet)} in ({from}): {rest}"
     }
-    :isolated(from, divisor, substitution) => {
-      left = product(polynomial.power_of(substitution.letter, substitution.exponent), alphabet)
-      right = alphabet.formula(substitution.value).written()
-      "Divide ({from}) by {product(divisor, alphabet)}: {left} = {right}"
+    :isolated(from, divisor, substitution) =>
+      "Divide ({from}) by {product(divisor, alphabet)}: {equality(substitution, alphabet)}"
+    :solved_square(from, divisor, letter, roots) => {
+      how = if divisor.is_one() { "" } else { ", dividing by {product(divisor, alphabet)}" }
+      values = roots.map(value => equality(Substitution { letter, value }, alphabet))
+      "Solve the quadratic ({from}){how}: {values.join(" or ")}"
     }
+    :tried_root(from, root) => "From ({from}), try {equality(root, alphabet)}"
     :dead_end(reason) => "Rule this out: {objection(reason, alphabet)}"
   }
 }
 
+pub fn equality(substitution: Substitution, alphabet: Alphabet) -> Text {
+  left = product(polynomial.power_of(substitution.letter, substitution.exponent), alphabet)
+  "{left} = {alphabet.formula(substitution.value).written()}"
+}
+
 pub fn objection(reason: Objection, alphabet: Alphabet) -> Text {
   match reason {
-    :breaks(broken) => "it breaks {statement(broken, alphabet)}, {origin(broken)}"
+    :breaks(broken) => "it breaks {statement(broken, alphabet)} ({origin(broken)})"
+    :breaks_unless_double(broken) =>
+      "{objection(:breaks(broken), alphabet)}, except where it equals the other root"
     :false_equation(step) => "({step}) can't be true"
     :zero_divisor => "it makes a divisor zero"
   }
