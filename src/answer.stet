@@ -56,8 +56,8 @@ fn answer_for(problem: Problem, wanted: Letter) -> Answer {
 
 fn explanation(problem: Problem, wanted: Letter, stuck: Stuck) -> Text {
   names = problem.alphabet.names
-  if stuck is :too_high(letter, degree) {
-    return "{names[letter]} comes out to the power {degree}, and only 1 and 2 can be solved.\n"
+  if stuck is :too_high(degree) {
+    return "it comes out to the power {degree}, and only 1 and 2 can be solved.\n"
   }
 
   var text = "no way was found to get it from the known quantities.\n"

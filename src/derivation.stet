@@ -11,6 +11,7 @@ pub type Step =
   | collected(from: StepNumber, Letter, result: Polynomial)
   | cancelled(from: StepNumber, factor: Polynomial, Letter?, result: Polynomial)
   | isolated(from: StepNumber, divisor: Polynomial, Substitution)
+  | substituted(into: StepNumber, Substitution, result: Polynomial)
   | solved_square(from: StepNumber, divisor: Polynomial, Letter, roots: List<Fraction>)
   | tried_root(from: StepNumber, Substitution)
   | dead_end(Objection)
@@ -41,4 +42,4 @@ pub data Derivation {
 }
 
 // Why some equations gave no formula.
-pub type Stuck = undetermined | too_high(Letter, degree: Int)
+pub type Stuck = undetermined | too_high(degree: Int)

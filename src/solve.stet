@@ -4,6 +4,7 @@ import ./derivation { DeadEnd, Derivation, Objection, Root, Step, Stuck }
 import ./factors
 import ./facts { Facts }
 import ./fraction { DividesByZero, Fraction, Substitution }
+import ./pivot { Pivot, Plan, Position }
 import ./polynomial { Letter, Polynomial }
 import ./problem { Premise, Problem }
 import ./quadratic
@@ -23,13 +24,19 @@ type Case {
   answer: Fraction? = none,
 }
 
-type Solver { problem: read Problem, premises: List<Premise>, record: Derivation }
+type Solver { problem: read Problem, premises: List<Premise>, plan: Plan, record: Derivation }
 
 // `chosen` has positions in the problem's premises.
 pub fn derive(problem: Problem, chosen: [Int], wanted: Letter) -> Derivation {
+  derive_by(problem, chosen, wanted, :roots_last) catch Stuck.too_high(_) {
+    derive_by(problem, chosen, wanted, :roots_first)
+  }
+}
+
+fn derive_by(problem: Problem, chosen: [Int], wanted: Letter, plan: Plan) -> Derivation {
   premises = chosen.map(at => problem.premises[at])
   record = Derivation { wanted, alphabet: problem.alphabet }
-  var solver = Solver { problem, premises, record }
+  var solver = Solver { problem, premises, plan, record }
   solver.explore(Case {})
   take solver.record
 }
@@ -88,20 +95,35 @@ fn Solver.take_premises(edit self, edit case: Case) {
 }
 
 fn Solver.work_through(edit self, edit case: Case) -> List<Case> {
-  letter = @record.wanted
-  if case.equations.find_where(equation => @problem.unknowns(equation.value) == [letter])
-      is some(at) {
-    degree = case.equations[at].value.degree(letter)
-    if degree > 2 { fail Stuck.too_high(letter, degree) }
-
-    equation = @collect(edit case, case.equations.remove(at), letter)
-    if degree == 2 { return @solve_square(edit case, equation, letter) }
-    @isolate(edit case, equation, letter)
+  while pivot.choose(@problem, @position(case)) is some(next) {
+    equation = @collect(edit case, case.equations.remove(next.equation), next.letter)
+    if next.move is :root | :early_root { return @solve_square(edit case, equation, next.letter) }
+    @isolate(edit case, equation, next)
   }
 
-  value = case.answer else fail Stuck.undetermined
+  value = case.answer else fail @obstacle(case)
   @record.roots.push(Root { value, conditions: case.conditions })
   []
+}
+
+fn Solver.position(self, case: Case) -> Position {
+  Position {
+    equations: case.equations.map(equation => equation.value),
+    wanted: @record.wanted,
+    has_answer: case.answer is not none,
+    plan: @plan,
+  }
+}
+
+// Says why a case that has no move left has no answer.
+fn Solver.obstacle(self, case: Case) -> Stuck {
+  wanted = @record.wanted
+  for equation in case.equations {
+    core = factors.quotient(equation.value, factors.content(equation.value, wanted))
+    if @problem.unknowns(core) == [wanted] { return :too_high(core.degree(wanted)) }
+  }
+
+  :undetermined
 }
 
 // Adds an equation to the case, less any factor that's already listed as nonzero.
@@ -152,8 +174,9 @@ fn Solver.collect(edit self, edit case: Case, equation: Pending, letter: Letter)
   Pending { value: rest, step }
 }
 
-// Gets the highest power of `letter` by itself.
-fn Solver.isolate(edit self, edit case: Case, equation: Pending, letter: Letter) {
+// Gets the highest power of the letter by itself, and takes it out of the other equations.
+fn Solver.isolate(edit self, edit case: Case, equation: Pending, next: Pivot) {
+  letter = next.letter
   (exponent, divisor) = (equation.value.degree(letter), equation.value.leading(letter))
   other_side = divisor.times(polynomial.power_of(letter, exponent)).minus(equation.value)
   substitution = Substitution { letter, exponent, value: fraction.ratio(other_side, divisor) }
@@ -163,7 +186,35 @@ fn Solver.isolate(edit self, edit case: Case, equation: Pending, letter: Letter)
   }
 
   case.divide_by(divisor, step)
+
+  // The other equations may keep lower powers of the letter, so this one is still needed.
+  if next.move == :lowering {
+    @substitute(edit case, substitution)
+    return case.equations.push(equation)
+  }
+
+  if exponent == 2 {
+    @require_real(edit case, quadratic.discriminant(equation.value, letter, @record.alphabet), step)
+  } else if exponent % 2 == 0 and not substitution.value.mentions(letter) {
+    @require_real(edit case, substitution.value, step)
+  }
+
   @commit(edit case, substitution)
+}
+
+// Substitutes into the equations that are still to be used.
+fn Solver.substitute(edit self, edit case: Case, substitution: Substitution) {
+  for equation in take replace(edit case.equations, []) {
+    before = Fraction.of(equation.value)
+    if not substitution.applies_to(before) {
+      case.equations.push(equation)
+      continue
+    }
+
+    value = @record.alphabet.reduced(substitution.applied_to(before)).numerator
+    step = @note(:substituted(equation.step, substitution, value))
+    @admit(edit case, Pending { value, step })
+  }
 }
 
 // Returns a case for each root.
@@ -221,9 +272,10 @@ fn Solver.objection_if_distinct(
   none
 }
 
-// Makes a substitution final.
+// Makes a substitution everywhere, and for good.
 fn Solver.commit(edit self, edit case: Case, substitution: Substitution) {
   case.substitutions.push(substitution)
   if substitution.letter == @record.wanted { case.answer = substitution.value }
   conditions.substitute(edit case.conditions, substitution, @record.alphabet)
+  @substitute(edit case, substitution)
 }

@@ -42,7 +42,7 @@ test "an assumption can rule out the only root" {
 test "there's no formula in letters that aren't known" {
   expect roots("x = a + b", "a", "x") fails Stuck.undetermined
   expect roots("x + a = x + b", "a b", "x") fails Stuck.undetermined
-  expect roots("x^3 = a", "a", "x") fails Stuck.too_high(0, 3)
+  expect roots("x^3 = a", "a", "x") fails Stuck.too_high(3)
 }
 
 test "both roots of a quadratic are kept" {
@@ -74,4 +74,37 @@ test "a factor leaves the square root only if its sign is known" {
   pendulum = "T^2 = 4*pi^2*L/g\nassume T > 0"
   expect roots(pendulum, "pi L g", "T") == ["2*sqrt(pi^2*L/g)"]
   expect roots("{pendulum}\nassume pi > 0", "pi L g", "T") == ["2*pi*sqrt(L/g)"]
+}
+
+test "unknowns are substituted away" {
+  expect roots("V = I*R\nP = V*I", "V R", "P") == ["V^2/R"]
+  expect roots("V = I*R\nP = V*I", "P R", "V") == ["sqrt(R*P)", "-sqrt(R*P)"]
+  expect roots("a*x + b*y = e\nc*x + d*y = f", "a b c d e f", "x") == ["(e*d - b*f)/(a*d - b*c)"]
+}
+
+test "an unknown that cancels is listed as nonzero" {
+  fall = "E = m*g*h\nE = m*v^2/2\nassume v > 0"
+  expect roots(fall, "g h", "v") == ["sqrt(2*g*h)"]
+  expect divisors(fall, "g h", "v") == ["m"]
+}
+
+test "a power that's only ever used whole needs no root" {
+  expect roots("V = s^3\nm = d*s^3", "m d", "V") == ["m/d"]
+  expect roots("v^2 = 2*g*h\nE = m*v^2/2", "m g h", "E") == ["g*h*m"]
+}
+
+test "two circles are crossed by lowering a square" {
+  circles = "x^2 + y^2 = 25\n(x - 1)^2 + (y - 1)^2 = 13"
+  expect roots(circles, "", "x") == ["4", "3"]
+}
+
+test "a root of a root is taken where substituting first would give a fourth power" {
+  expect roots("u^2 = a\nx^2 = u + b\nassume u > 0", "a b", "x")
+    == ["sqrt(b + sqrt(a))", "-sqrt(b + sqrt(a))"]
+
+  expect roots("u^2 = 4\nx^2 = u", "", "x") == ["sqrt(2)", "-sqrt(2)"]
+}
+
+test "an assumption about a substituted letter excludes a root" {
+  expect roots("p = m*v\nv^2 = w\nassume v < 0 < m", "m w", "p") == ["-m*sqrt(w)"]
 }

@@ -27,6 +27,8 @@ pub fn step(done: Step, alphabet: Alphabet) -> Text {
     }
     :isolated(from, divisor, substitution) =>
       "Divide ({from}) by {product(divisor, alphabet)}: {equality(substitution, alphabet)}"
+    :substituted(into, substitution, result) =>
+      "Put {equality(substitution, alphabet)} into ({into}): {balanced(result, alphabet)}"
     :solved_square(from, divisor, letter, roots) => {
       how = if divisor.is_one() { "" } else { ", dividing by {product(divisor, alphabet)}" }
       values = roots.map(value => equality(Substitution { letter, value }, alphabet))

@@ -1,0 +1,123 @@
+// Decides which letter to take out of which equation next. Any choice gives a correct answer, so
+// this only affects whether one is found and how tidy it is.
+import ./factors
+import ./polynomial { Letter, Polynomial }
+import ./problem { Problem }
+
+// The ways to use an equation, from the most welcome to the least.
+pub type Move =
+  | direct      // The letter is to the first power, and it's the only unknown.
+  | early_root  // As for `root`, but under the plan `roots_first`.
+  | linear      // The letter is to the first power, and other unknowns take its place.
+  | pure_power  // The letter only ever appears as this power, so the power is substituted whole.
+  | root        // The letter is squared, and it's the only unknown.
+  | lowering    // Its highest power is substituted, which leaves lower ones in other equations.
+  | set_aside   // The answer is found, and this equation only says what the letter is.
+
+// Leaving square roots till last gives tidier formulas, but can end in a fourth power.
+pub type Plan = roots_last | roots_first
+
+pub data Pivot { equation: Int, letter: Letter, move: Move }
+
+// Where the solver has got to. Each equation says that a polynomial is zero.
+pub data Position { equations: List<Polynomial>, wanted: Letter, has_answer: Bool, plan: Plan }
+
+// Something to sort pivots by, with the best first.
+data Rank {
+  is_last_resort: Bool,
+  divides_by_unknown: Bool,
+  move: Int,
+  other_unknowns: Int,
+  has_wanted: Bool,
+  divisor_terms: Int,
+  terms: Int,
+}
+
+Rank is Ordered
+
+// How a letter appears across all of the equations.
+data Usage { equations: Int = 0, common_exponent: Int = 0, lowest_degree: Int = Int.max_value() }
+
+pub fn choose(problem: Problem, position: Position) -> Pivot? {
+  usage = usage_of(problem, position.equations)
+
+  // Lowering one letter can raise another, so it keeps to a fixed order to be sure of ending.
+  shared = usage.keys().filter(letter => letter != position.wanted and usage[letter].equations > 1)
+  to_lower = shared.min()
+
+  var options = List<(Rank, Pivot)>()
+  for at, value in position.equations {
+    for letter in problem.unknowns(value) {
+      content = factors.content(value, letter)
+      core = factors.quotient(value, content)
+      is_alone = problem.unknowns(core).size == 1
+      move = move_for(position, letter, core.degree(letter), is_alone, usage[letter]) else continue
+      if move == :lowering and letter != to_lower { continue }
+
+      rank = rank_of(problem, position.wanted, letter, move, content, core)
+      options.push((rank, Pivot { equation: at, letter, move }))
+    }
+  }
+
+  options.min_by(option => option.0)?.1
+}
+
+fn usage_of(problem: Problem, equations: [Polynomial]) -> Map<Letter, Usage> {
+  var all = Map<Letter, Usage>()
+  for value in equations {
+    for letter in problem.unknowns(value) {
+      edit usage = all.get_or_insert(letter, Usage {})
+      usage.equations += 1
+      usage.lowest_degree = min(usage.lowest_degree, value.degree(letter))
+      for term in value.terms {
+        usage.common_exponent = usage.common_exponent.gcd(term.degree(letter))
+      }
+    }
+  }
+
+  all
+}
+
+// `is_alone` says that the equation has no other unknown, once common factors are cancelled.
+fn move_for(
+  position: Position,
+  letter: Letter,
+  degree: Int,
+  is_alone: Bool,
+  usage: Usage,
+) -> Move? {
+  is_wanted = letter == position.wanted
+  if not is_wanted and usage.equations == 1 {
+    return if position.has_answer { :set_aside } else { none }
+  }
+
+  if is_alone and degree == 1 { return :direct }
+  if is_alone and degree == 2 and position.plan == :roots_first { return :early_root }
+  if not is_wanted and degree == 1 { return :linear }
+  if not is_wanted and degree == usage.common_exponent { return :pure_power }
+  if is_alone and degree == 2 { return :root }
+  if not is_wanted and degree == usage.lowest_degree { :lowering } else { none }
+}
+
+fn rank_of(
+  problem: Problem,
+  wanted: Letter,
+  letter: Letter,
+  move: Move,
+  content: Polynomial,
+  core: Polynomial,
+) -> Rank {
+  // In m*(a - g) = 0, it's more useful to cancel m than to cancel a - g and find that m is 0.
+  cancels_unknown = not problem.unknowns(content).is_empty()
+  cancels_too_much = cancels_unknown and (core.terms.size == 1 or content.mentions(wanted))
+  divisor = core.leading(letter)
+  Rank {
+    is_last_resort: cancels_too_much or Int(move) >= Int(Move.lowering),
+    divides_by_unknown: cancels_unknown or not problem.unknowns(divisor).is_empty(),
+    move: Int(move),
+    other_unknowns: problem.unknowns(core).size - 1,
+    has_wanted: core.mentions(wanted),
+    divisor_terms: divisor.terms.size,
+    terms: core.terms.size,
+  }
+}
