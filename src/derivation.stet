@@ -14,6 +14,8 @@ pub type Step =
   | substituted(into: StepNumber, Substitution, result: Polynomial)
   | solved_square(from: StepNumber, divisor: Polynomial, Letter, roots: List<Fraction>)
   | tried_root(from: StepNumber, Substitution)
+  | supposed_zero(divided_in: StepNumber, Polynomial)
+  | remaining(from: StepNumber, result: Polynomial)  // What's left once a coefficient is zero.
   | dead_end(Objection)
 
 // Why a case has no solution.
@@ -21,6 +23,7 @@ pub type Objection =
   | breaks(Condition)
   | breaks_unless_double(Condition)  // It can only be met where this root equals the other one.
   | false_equation(StepNumber)
+  | needs_coincidence(StepNumber)
   | zero_divisor
 
 pub data Root { value: Fraction, conditions: List<Condition> }
@@ -39,6 +42,7 @@ pub data Derivation {
   steps: List<Step> = [],
   roots: List<Root> = [],
   dead_ends: List<DeadEnd> = [],
+  has_gap: Bool = false,  // These equations don't say what happens if some unknown divisor is zero.
 }
 
 // Why some equations gave no formula.

@@ -11,6 +11,7 @@ pub type Move =
   | linear      // The letter is to the first power, and other unknowns take its place.
   | pure_power  // The letter only ever appears as this power, so the power is substituted whole.
   | root        // The letter is squared, and it's the only unknown.
+  | zero_root   // The letter is the only unknown, its power is too high, and it's a factor.
   | lowering    // Its highest power is substituted, which leaves lower ones in other equations.
   | set_aside   // The answer is found, and this equation only says what the letter is.
 
@@ -51,7 +52,7 @@ pub fn choose(problem: Problem, position: Position) -> Pivot? {
       content = factors.content(value, letter)
       core = factors.quotient(value, content)
       is_alone = problem.unknowns(core).size == 1
-      move = move_for(position, letter, core.degree(letter), is_alone, usage[letter]) else continue
+      move = move_for(position, letter, core, is_alone, usage[letter]) else continue
       if move == :lowering and letter != to_lower { continue }
 
       rank = rank_of(problem, position.wanted, letter, move, content, core)
@@ -78,11 +79,12 @@ fn usage_of(problem: Problem, equations: [Polynomial]) -> Map<Letter, Usage> {
   all
 }
 
-// `is_alone` says that the equation has no other unknown, once common factors are cancelled.
+// `core` is the equation with its common factors cancelled. `is_alone` says that it has no other
+// unknown.
 fn move_for(
   position: Position,
   letter: Letter,
-  degree: Int,
+  core: Polynomial,
   is_alone: Bool,
   usage: Usage,
 ) -> Move? {
@@ -91,11 +93,13 @@ fn move_for(
     return if position.has_answer { :set_aside } else { none }
   }
 
+  degree = core.degree(letter)
   if is_alone and degree == 1 { return :direct }
   if is_alone and degree == 2 and position.plan == :roots_first { return :early_root }
   if not is_wanted and degree == 1 { return :linear }
   if not is_wanted and degree == usage.common_exponent { return :pure_power }
   if is_alone and degree == 2 { return :root }
+  if is_alone and core.coefficient(letter, 0).is_zero() { return :zero_root }
   if not is_wanted and degree == usage.lowest_degree { :lowering } else { none }
 }
 

@@ -13,10 +13,15 @@ import ./quadratic
 data Pending { value: Polynomial, step: StepNumber }
 
 // How a case begins.
-type Opening = sheet | root(from: StepNumber, Substitution, objection: Objection?)
+type Opening =
+  | sheet
+  | root(from: StepNumber, Substitution, objection: Objection?)
+  | zero(divided_in: StepNumber, divisor: Polynomial, rest: Pending?)
 
-// One line of reasoning. A quadratic forks it into one for each root.
+// One line of reasoning. A quadratic forks it into one for each root, and dividing by an unknown
+// quantity leaves a *zero case*, in which that divisor is zero after all.
 type Case {
+  is_zero_case: Bool = false,
   opening: Opening = :sheet,
   equations: List<Pending> = [],
   conditions: List<Condition> = [],
@@ -24,7 +29,13 @@ type Case {
   answer: Fraction? = none,
 }
 
-type Solver { problem: read Problem, premises: List<Premise>, plan: Plan, record: Derivation }
+type Solver {
+  problem: read Problem,
+  premises: List<Premise>,
+  plan: Plan,
+  record: Derivation,
+  zero_cases: List<Case> = [],
+}
 
 // `chosen` has positions in the problem's premises.
 pub fn derive(problem: Problem, chosen: [Int], wanted: Letter) -> Derivation {
@@ -45,6 +56,22 @@ fn derive_by(problem: Problem, chosen: [Int], wanted: Letter, plan: Plan) -> Der
 fn Solver.explore(edit self, take start: Case) {
   var waiting: List<Case> = [start]
   while waiting.pop() is some(case) { waiting.append(@follow(case).reversed()) }
+  for case in take replace(edit @zero_cases, []) { @explore_zero_case(case) }
+}
+
+// Dividing x*y = a*x by x would lose any root where x is 0. So that case is tried too, but it's
+// only shown if it has a new root. Either way, the divisor stays listed for the roots that relied
+// on it.
+fn Solver.explore_zero_case(edit self, take case: Case) {
+  before = copy @record
+  @explore(case) catch Stuck(_) {
+    @zero_cases.clear()
+    @record = Derivation { ..before, has_gap: true }
+    return
+  }
+
+  is_news = @record.roots.any(root => not before.roots.any(earlier => earlier.value == root.value))
+  if not is_news { @record = Derivation { ..before, has_gap: @record.has_gap } }
 }
 
 // Takes a case as far as a root, an objection or a fork. Returns the cases that it forks into.
@@ -80,6 +107,18 @@ fn Solver.open(edit self, edit case: Case) {
       if objection is some(reason) { fail reason }
       @commit(edit case, root)
     }
+    :zero(divided_in, divisor, rest) => {
+      supposed = Condition(:left_over(divided_in), :equal, Fraction.of(divisor))
+      conditions.check(case.conditions + [supposed], @record.alphabet)
+      @admit(edit case, Pending {
+        value: divisor,
+        step: @note(:supposed_zero(divided_in, divisor)),
+      })
+
+      if rest is some(Pending { value, step }) {
+        @admit(edit case, Pending { value, step: @note(:remaining(step, value)) })
+      }
+    }
   }
 }
 
@@ -97,8 +136,12 @@ fn Solver.take_premises(edit self, edit case: Case) {
 fn Solver.work_through(edit self, edit case: Case) -> List<Case> {
   while pivot.choose(@problem, @position(case)) is some(next) {
     equation = @collect(edit case, case.equations.remove(next.equation), next.letter)
-    if next.move is :root | :early_root { return @solve_square(edit case, equation, next.letter) }
-    @isolate(edit case, equation, next)
+    match next.move {
+      :root | :early_root => return @solve_square(edit case, equation, next.letter)
+      :zero_root => @cancel_letter(edit case, equation, next.letter)
+      :direct | :linear | :pure_power | :lowering | :set_aside =>
+        @isolate(edit case, equation, next)
+    }
   }
 
   value = case.answer else fail @obstacle(case)
@@ -144,18 +187,36 @@ fn Solver.admit(edit self, edit case: Case, take equation: Pending) {
   if rest != equation.value {
     factor = factors.quotient(equation.value, rest)
     equation = Pending { value: rest, step: @note(:cancelled(equation.step, factor, none, rest)) }
-    case.divide_by(factor, equation.step)
+    case.list_divisor(factor, equation.step)
   }
 
   if rest.is_constant() { fail Objection.false_equation(equation.step) }
   if not @problem.unknowns(rest).is_empty() { return case.equations.push(equation) }
 
+  // A zero case that needs a coincidence among the known quantities is no general answer.
+  if case.is_zero_case { fail Objection.needs_coincidence(equation.step) }
+
   case.conditions.push(Condition(:left_over(equation.step), :equal, Fraction.of(rest)))
   conditions.check(case.conditions, @record.alphabet)
 }
 
-// Every step that divides calls this.
-fn Case.divide_by(edit self, divisor: Polynomial, step: StepNumber) {
+// Lists a divisor, and leaves a zero case if it has an unknown in it. `rest` is what the equation
+// comes to in that case, if it says anything more.
+fn Solver.divide_by(
+  edit self,
+  edit case: Case,
+  divisor: Polynomial,
+  step: StepNumber,
+  rest: Pending? = none,
+) {
+  if case.answer is none and not @problem.unknowns(divisor).is_empty() {
+    @zero_cases.push(Case { ..case, opening: :zero(step, divisor, rest), is_zero_case: true })
+  }
+
+  case.list_divisor(divisor, step)
+}
+
+fn Case.list_divisor(edit self, divisor: Polynomial, step: StepNumber) {
   if divisor.is_constant() { return }
   @conditions.push(Condition(:divisor(step), :unequal, Fraction.of(divisor)))
 }
@@ -170,8 +231,18 @@ fn Solver.collect(edit self, edit case: Case, equation: Pending, letter: Letter)
 
   rest = factors.quotient(value, factor)
   step = @note(:cancelled(collected.step, factor, letter, rest))
-  case.divide_by(factor, step)
+  @divide_by(edit case, factor, step)
   Pending { value: rest, step }
+}
+
+// Turns x^3 = a*x into x^2 = a. The zero case has the other root.
+fn Solver.cancel_letter(edit self, edit case: Case, equation: Pending, letter: Letter) {
+  lowest = equation.value.terms.map(term => term.degree(letter)).min() else panic("it has terms")
+  factor = polynomial.power_of(letter, lowest)
+  rest = factors.quotient(equation.value, factor)
+  step = @note(:cancelled(equation.step, factor, none, rest))
+  @divide_by(edit case, polynomial.power_of(letter), step)
+  @admit(edit case, Pending { value: rest, step })
 }
 
 // Gets the highest power of the letter by itself, and takes it out of the other equations.
@@ -185,7 +256,8 @@ fn Solver.isolate(edit self, edit case: Case, equation: Pending, next: Pivot) {
     step = @note(:isolated(equation.step, divisor, substitution))
   }
 
-  case.divide_by(divisor, step)
+  rest = if other_side.is_zero() { none } else { some(Pending { ..equation, value: other_side }) }
+  @divide_by(edit case, divisor, step, rest)
 
   // The other equations may keep lower powers of the letter, so this one is still needed.
   if next.move == :lowering {
@@ -225,7 +297,7 @@ fn Solver.solve_square(
   letter: Letter,
 ) -> List<Case> {
   (divisor, step) = (equation.value.leading(letter), @record.steps.size + 1)
-  case.divide_by(divisor, step)
+  case.list_divisor(divisor, step)
   known = conditions.facts_from(case.conditions, @record.alphabet)
   found = quadratic.roots(equation.value, letter, known, edit @record.alphabet)
   var values: List<Fraction> = [found.center.plus(found.spread)]

@@ -108,3 +108,15 @@ test "a root of a root is taken where substituting first would give a fourth pow
 test "an assumption about a substituted letter excludes a root" {
   expect roots("p = m*v\nv^2 = w\nassume v < 0 < m", "m w", "p") == ["-m*sqrt(w)"]
 }
+
+test "dividing by an unknown doesn't lose the root where it's zero" {
+  expect roots("x*y = a*x\nx*y + y = x + b", "a b", "y") == ["a", "b"]
+  expect roots("y*(x - 2) = 0\nx*y + x = 5", "", "x") == ["2", "5"]
+  expect roots("x^3 = a*x", "a", "x") == ["sqrt(a)", "-sqrt(a)", "0"]
+  expect roots("x^3 = 0", "", "x") == ["0"]
+}
+
+test "a zero case that says nothing about the wanted letter is a gap" {
+  expect derived("m*a = m*g", "g", "a").has_gap
+  expect not derived("m*a = m*g\nassume m > 0", "g", "a").has_gap
+}

@@ -35,6 +35,8 @@ pub fn step(done: Step, alphabet: Alphabet) -> Text {
       "Solve the quadratic ({from}){how}: {values.join(" or ")}"
     }
     :tried_root(from, root) => "From ({from}), try {equality(root, alphabet)}"
+    :supposed_zero(step, divisor) => "Step {step} divided by {product(divisor, alphabet)}, so now try {balanced(divisor, alphabet)}"
+    :remaining(from, result) => "Then ({from}) becomes {balanced(result, alphabet)}"
     :dead_end(reason) => "Rule this out: {objection(reason, alphabet)}"
   }
 }
@@ -50,6 +52,7 @@ pub fn objection(reason: Objection, alphabet: Alphabet) -> Text {
     :breaks_unless_double(broken) =>
       "{objection(:breaks(broken), alphabet)}, except where it equals the other root"
     :false_equation(step) => "({step}) can't be true"
+    :needs_coincidence(step) => "({step}) is only true for special values of the known quantities"
     :zero_divisor => "it makes a divisor zero"
   }
 }
