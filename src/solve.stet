@@ -4,6 +4,7 @@ import ./derivation { DeadEnd, Derivation, Objection, Root, Step, Stuck }
 import ./factors
 import ./facts { Facts }
 import ./fraction { DividesByZero, Fraction, Substitution }
+import ./notation { Alphabet }
 import ./pivot { Pivot, Plan, Position }
 import ./polynomial { Letter, Polynomial }
 import ./problem { Premise, Problem }
@@ -145,8 +146,39 @@ fn Solver.work_through(edit self, edit case: Case) -> List<Case> {
   }
 
   value = case.answer else fail @obstacle(case)
+  @check_answer(edit case)
   @record.roots.push(Root { value, conditions: case.conditions })
   []
+}
+
+// Puts what was found back into the sheet's own equations, as a check on all of the steps.
+fn Solver.check_answer(self, edit case: Case) {
+  left_over = case.conditions.first_where(condition => condition.source is :left_over(_))
+  source = left_over?.source
+  for premise in @premises {
+    rest = residue(premise.value, case.substitutions, @record.alphabet)
+    if rest.is_zero() { continue }
+
+    // Where the known quantities have to obey an equation, what remains is zero only if they do.
+    reason = source else panic("the answer doesn't satisfy line {premise.equation.line}")
+    if not case.conditions.any(condition => makes_zero(condition, rest)) {
+      case.conditions.push(Condition(reason, :equal, Fraction.of(rest)))
+    }
+  }
+}
+
+fn residue(value: Polynomial, substitutions: [Substitution], alphabet: Alphabet) -> Polynomial {
+  var rest = Fraction.of(value)
+  for substitution in substitutions {
+    if substitution.applies_to(rest) { rest = substitution.applied_to(rest) }
+  }
+
+  alphabet.reduced(rest).numerator
+}
+
+fn makes_zero(condition: Condition, value: Polynomial) -> Bool {
+  condition.relation == :equal
+    and value.divided_by(condition.current.without_numbers().numerator) is not none
 }
 
 fn Solver.position(self, case: Case) -> Position {

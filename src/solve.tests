@@ -120,3 +120,16 @@ test "a zero case that says nothing about the wanted letter is a gap" {
   expect derived("m*a = m*g", "g", "a").has_gap
   expect not derived("m*a = m*g\nassume m > 0", "g", "a").has_gap
 }
+
+test "the check passes a right answer and catches a wrong one" {
+  given = Problem(sheet.parse_sheet("x^2 = 4"), [])
+  x = each(-3..=3)
+  guess = Substitution { letter: 0, value: Fraction.of(polynomial.whole(x)) }
+  expect residue(given.premises[0].value, [guess], given.alphabet).is_zero() == (x.abs() == 2)
+}
+
+test "a spare equation becomes a condition on the known quantities" {
+  found = derived("x = a\n2*x = b", "a b", "x")
+  expect found.roots[0].conditions is [only] and only.relation == :equal
+  expect found.alphabet.formula(found.roots[0].conditions[0].stated).written() == "2*a - b"
+}
