@@ -1,11 +1,11 @@
 // Answers a question about a sheet, from text to text.
 import scan { ParseError }
+import ./choose
 import ./derivation { Stuck }
 import ./polynomial { Letter, PowerTooLarge }
 import ./problem { Invalid, Problem }
 import ./report
 import ./sheet
-import ./solve
 
 pub data Question { known: List<Text>, wanted: List<Text>, assumptions: List<Text> = [] }
 
@@ -42,7 +42,7 @@ fn problem_from(sheet_text: Str, question: Question) -> Problem {
 
 fn answer_for(problem: Problem, wanted: Letter) -> Answer {
   reason = {
-    found = solve.derive(problem, List.filled_by(problem.premises.size, at => at), wanted)
+    found = choose.best_derivation(problem, wanted)
     return Answer { text: report.written(problem, found), is_complete: not found.roots.is_empty() }
   } catch failure {
     match failure {

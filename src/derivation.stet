@@ -26,7 +26,8 @@ pub type Objection =
   | needs_coincidence(StepNumber)
   | zero_divisor
 
-pub data Root { value: Fraction, conditions: List<Condition> }
+// `sources` has the positions of the premises that went into the value.
+pub data Root { value: Fraction, conditions: List<Condition>, sources: Set<Int> }
 
 // `tried` is the last root that the case took, if it took any.
 pub data DeadEnd {
@@ -38,6 +39,7 @@ pub data DeadEnd {
 
 pub data Derivation {
   wanted: Letter,
+  chosen: List<Int>,  // positions in the problem's premises
   alphabet: Alphabet,
   steps: List<Step> = [],
   roots: List<Root> = [],

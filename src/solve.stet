@@ -10,14 +10,15 @@ import ./polynomial { Letter, Polynomial }
 import ./problem { Premise, Problem }
 import ./quadratic
 
-// An equation that's still to be used: `value` is zero, as was last shown in `step`.
-data Pending { value: Polynomial, step: StepNumber }
+// An equation that's still to be used: `value` is zero, as was last shown in `step`. `sources` has
+// the positions of the premises that went into it.
+data Pending { value: Polynomial, step: StepNumber, sources: Set<Int> }
 
 // How a case begins.
 type Opening =
   | sheet
-  | root(from: StepNumber, Substitution, objection: Objection?)
-  | zero(divided_in: StepNumber, divisor: Polynomial, rest: Pending?)
+  | root(from: Pending, Substitution, objection: Objection?)
+  | zero(divisor: Pending, rest: Pending?)
 
 // One line of reasoning. A quadratic forks it into one for each root, and dividing by an unknown
 // quantity leaves a *zero case*, in which that divisor is zero after all.
@@ -28,6 +29,7 @@ type Case {
   conditions: List<Condition> = [],
   substitutions: List<Substitution> = [],
   answer: Fraction? = none,
+  answer_sources: Set<Int> = Set(),
 }
 
 type Solver {
@@ -47,7 +49,7 @@ pub fn derive(problem: Problem, chosen: [Int], wanted: Letter) -> Derivation {
 
 fn derive_by(problem: Problem, chosen: [Int], wanted: Letter, plan: Plan) -> Derivation {
   premises = chosen.map(at => problem.premises[at])
-  record = Derivation { wanted, alphabet: problem.alphabet }
+  record = Derivation { wanted, chosen, alphabet: problem.alphabet }
   var solver = Solver { problem, premises, plan, record }
   solver.explore(Case {})
   take solver.record
@@ -104,20 +106,18 @@ fn Solver.open(edit self, edit case: Case) {
   match copy case.opening {
     :sheet => @take_premises(edit case)
     :root(from, root, objection) => {
-      _ = @note(:tried_root(from, root))
+      _ = @note(:tried_root(from.step, root))
       if objection is some(reason) { fail reason }
-      @commit(edit case, root)
+      @commit(edit case, root, from.sources)
     }
-    :zero(divided_in, divisor, rest) => {
-      supposed = Condition(:left_over(divided_in), :equal, Fraction.of(divisor))
+    :zero(divisor, rest) => {
+      supposed = Condition(:left_over(divisor.step), :equal, Fraction.of(divisor.value))
       conditions.check(case.conditions + [supposed], @record.alphabet)
-      @admit(edit case, Pending {
-        value: divisor,
-        step: @note(:supposed_zero(divided_in, divisor)),
-      })
-
-      if rest is some(Pending { value, step }) {
-        @admit(edit case, Pending { value, step: @note(:remaining(step, value)) })
+      step = @note(:supposed_zero(divisor.step, divisor.value))
+      @admit(edit case, Pending { ..divisor, step })
+      if rest is some(equation) {
+        remaining_step = @note(:remaining(equation.step, equation.value))
+        @admit(edit case, Pending { ..equation, step: remaining_step })
       }
     }
   }
@@ -128,9 +128,9 @@ fn Solver.take_premises(edit self, edit case: Case) {
   case.conditions = @problem.assumptions_about(names.map(name => @record.alphabet.letter(name)))
     + @premises.flat_map(premise => premise.divisors)
 
-  for premise in copy @premises {
+  for at, premise in copy @premises {
     step = @note(:taken(premise.equation, premise.value))
-    @admit(edit case, Pending { value: premise.value, step })
+    @admit(edit case, Pending { value: premise.value, step, sources: Set.of([@record.chosen[at]]) })
   }
 }
 
@@ -147,7 +147,7 @@ fn Solver.work_through(edit self, edit case: Case) -> List<Case> {
 
   value = case.answer else fail @obstacle(case)
   @check_answer(edit case)
-  @record.roots.push(Root { value, conditions: case.conditions })
+  @record.roots.push(Root { value, conditions: case.conditions, sources: case.answer_sources })
   []
 }
 
@@ -218,7 +218,8 @@ fn Solver.admit(edit self, edit case: Case, take equation: Pending) {
 
   if rest != equation.value {
     factor = factors.quotient(equation.value, rest)
-    equation = Pending { value: rest, step: @note(:cancelled(equation.step, factor, none, rest)) }
+    equation.value = rest
+    equation.step = @note(:cancelled(equation.step, factor, none, rest))
     case.list_divisor(factor, equation.step)
   }
 
@@ -234,18 +235,12 @@ fn Solver.admit(edit self, edit case: Case, take equation: Pending) {
 
 // Lists a divisor, and leaves a zero case if it has an unknown in it. `rest` is what the equation
 // comes to in that case, if it says anything more.
-fn Solver.divide_by(
-  edit self,
-  edit case: Case,
-  divisor: Polynomial,
-  step: StepNumber,
-  rest: Pending? = none,
-) {
-  if case.answer is none and not @problem.unknowns(divisor).is_empty() {
-    @zero_cases.push(Case { ..case, opening: :zero(step, divisor, rest), is_zero_case: true })
+fn Solver.divide_by(edit self, edit case: Case, divisor: Pending, rest: Pending? = none) {
+  if case.answer is none and not @problem.unknowns(divisor.value).is_empty() {
+    @zero_cases.push(Case { ..case, opening: :zero(divisor, rest), is_zero_case: true })
   }
 
-  case.list_divisor(divisor, step)
+  case.list_divisor(divisor.value, divisor.step)
 }
 
 fn Case.list_divisor(edit self, divisor: Polynomial, step: StepNumber) {
@@ -257,14 +252,14 @@ fn Case.list_divisor(edit self, divisor: Polynomial, step: StepNumber) {
 fn Solver.collect(edit self, edit case: Case, equation: Pending, letter: Letter) -> Pending {
   is_upside_down = equation.value.leading(letter).terms.all(term => term.coefficient.negative)
   value = if is_upside_down { equation.value.negated() } else { equation.value }
-  collected = Pending { value, step: @note(:collected(equation.step, letter, value)) }
+  collected = Pending { ..equation, value, step: @note(:collected(equation.step, letter, value)) }
   factor = factors.content(value, letter)
   if factor.is_one() { return collected }
 
   rest = factors.quotient(value, factor)
   step = @note(:cancelled(collected.step, factor, letter, rest))
-  @divide_by(edit case, factor, step)
-  Pending { value: rest, step }
+  @divide_by(edit case, Pending { ..equation, value: factor, step })
+  Pending { ..equation, value: rest, step }
 }
 
 // Turns x^3 = a*x into x^2 = a. The zero case has the other root.
@@ -273,8 +268,8 @@ fn Solver.cancel_letter(edit self, edit case: Case, equation: Pending, letter: L
   factor = polynomial.power_of(letter, lowest)
   rest = factors.quotient(equation.value, factor)
   step = @note(:cancelled(equation.step, factor, none, rest))
-  @divide_by(edit case, polynomial.power_of(letter), step)
-  @admit(edit case, Pending { value: rest, step })
+  @divide_by(edit case, Pending { ..equation, value: polynomial.power_of(letter), step })
+  @admit(edit case, Pending { ..equation, value: rest, step })
 }
 
 // Gets the highest power of the letter by itself, and takes it out of the other equations.
@@ -289,11 +284,11 @@ fn Solver.isolate(edit self, edit case: Case, equation: Pending, next: Pivot) {
   }
 
   rest = if other_side.is_zero() { none } else { some(Pending { ..equation, value: other_side }) }
-  @divide_by(edit case, divisor, step, rest)
+  @divide_by(edit case, Pending { ..equation, value: divisor, step }, rest)
 
   // The other equations may keep lower powers of the letter, so this one is still needed.
   if next.move == :lowering {
-    @substitute(edit case, substitution)
+    @substitute(edit case, substitution, equation.sources)
     return case.equations.push(equation)
   }
 
@@ -303,11 +298,11 @@ fn Solver.isolate(edit self, edit case: Case, equation: Pending, next: Pivot) {
     @require_real(edit case, substitution.value, step)
   }
 
-  @commit(edit case, substitution)
+  @commit(edit case, substitution, equation.sources)
 }
 
 // Substitutes into the equations that are still to be used.
-fn Solver.substitute(edit self, edit case: Case, substitution: Substitution) {
+fn Solver.substitute(edit self, edit case: Case, substitution: Substitution, sources: Set<Int>) {
   for equation in take replace(edit case.equations, []) {
     before = Fraction.of(equation.value)
     if not substitution.applies_to(before) {
@@ -317,7 +312,7 @@ fn Solver.substitute(edit self, edit case: Case, substitution: Substitution) {
 
     value = @record.alphabet.reduced(substitution.applied_to(before)).numerator
     step = @note(:substituted(equation.step, substitution, value))
-    @admit(edit case, Pending { value, step })
+    @admit(edit case, Pending { value, step, sources: equation.sources.union(sources) })
   }
 }
 
@@ -348,7 +343,8 @@ fn Solver.solve_square(
     }
   }
 
-  List.filled_by(roots.size, at => Case { ..case, opening: :root(step, roots[at], objections[at]) })
+  from = Pending { ..equation, step }
+  List.filled_by(roots.size, at => Case { ..case, opening: :root(from, roots[at], objections[at]) })
 }
 
 fn Solver.require_real(self, edit case: Case, radicand: Fraction, step: StepNumber) {
@@ -377,9 +373,13 @@ fn Solver.objection_if_distinct(
 }
 
 // Makes a substitution everywhere, and for good.
-fn Solver.commit(edit self, edit case: Case, substitution: Substitution) {
+fn Solver.commit(edit self, edit case: Case, substitution: Substitution, sources: Set<Int>) {
   case.substitutions.push(substitution)
-  if substitution.letter == @record.wanted { case.answer = substitution.value }
+  if substitution.letter == @record.wanted {
+    case.answer = substitution.value
+    case.answer_sources = sources
+  }
+
   conditions.substitute(edit case.conditions, substitution, @record.alphabet)
-  @substitute(edit case, substitution)
+  @substitute(edit case, substitution, sources)
 }

@@ -1,0 +1,157 @@
+// Chooses which of a sheet's equations to use: the fewest that give a good answer.
+import ./derivation { Derivation, Stuck }
+import ./factors
+import ./polynomial { Letter }
+import ./problem { Problem }
+import ./solve
+
+// Positions in the problem's premises, in order.
+type Selection = List<Int>
+
+// The number of selections grows exponentially. Past these, the search stops looking for the
+// smallest, and solves everything that bears on the wanted letter together.
+const most_visits = 20_000
+const most_attempts = 300
+
+// What's wrong with an answer, from the least serious to the most.
+type Flaw = flawless | has_gap | has_no_root | restricts_knowns
+
+fn flaw(found: Derivation) -> Flaw {
+  if found.roots.is_empty() { return :has_no_root }
+  if found.roots.any(root => root.conditions.any(condition => condition.relation == :equal)) {
+    return :restricts_knowns
+  }
+
+  if found.has_gap { :has_gap } else { :flawless }
+}
+
+// Something to sort answers by, with the best first.
+fn rank(found: Derivation) -> (Int, Int, Int, Int) {
+  conditions = found.roots.sum(root => root.conditions.size)
+  (Int(flaw(found)), found.chosen.size, found.roots.size, conditions)
+}
+
+// An equation as the search sees it. `may_cancel` says that an unknown might drop out of it.
+data Outline { unknowns: List<Letter>, may_cancel: Bool }
+
+type Search {
+  problem: read Problem,
+  wanted: Letter,
+  outlines: List<Outline>,
+  usable: Selection,
+  best: Derivation? = none,
+  obstacle: Stuck = :undetermined,
+  attempts: Int = 0,
+}
+
+pub fn best_derivation(problem: Problem, wanted: Letter) -> Derivation {
+  usable = List.filled_by(problem.premises.size, at => at)
+  var search = Search { problem, wanted, outlines: outlines(problem), usable }
+  search.drop_loose_equations()
+  search.try_smallest_first()
+  if not search.is_settled() { search.try_all_together() }
+  search.best else fail search.obstacle
+}
+
+fn outlines(problem: Problem) -> List<Outline> {
+  // After h = 0, the m in m*g*h needn't be known.
+  zeros = problem.premises
+    .filter(premise => premise.value.terms.size == 1)
+    .flat_map(premise => problem.unknowns(premise.value))
+
+  problem.premises.map(premise => {
+    unknowns = problem.unknowns(premise.value)
+    has_unknown_factor = unknowns.any(letter => {
+      not problem.unknowns(factors.content(premise.value, letter)).is_empty()
+    })
+
+    Outline { unknowns, may_cancel: has_unknown_factor or unknowns.any(each => zeros.has(each)) }
+  })
+}
+
+fn Search.is_settled(self) -> Bool { @best is some(found) and flaw(found) == :flawless }
+
+fn Search.try_smallest_first(edit self) {
+  var level = Set.of(@having([@wanted]).map(at => List.filled(1, at))), visits = 0
+  while not level.is_empty() and not @is_settled() {
+    var next = Set<Selection>()
+    for selection in level {
+      visits += 1
+      if visits > most_visits or @attempts >= most_attempts { return }
+
+      // A loose letter has to be in the next equation. Otherwise any shared letter will do.
+      loose = @loose_letters(selection)
+      if loose.is_empty() { @attempt(selection) }
+      links = if loose.is_empty() { @unknowns_in(selection) } else { copy loose[..1] }
+      for at in @having(links) {
+        if not selection.has(at) { next.add((selection + [at]).sorted()) }
+      }
+    }
+
+    level = next
+  }
+}
+
+// Solves all of the connected equations at once, to see which of them the answer comes from.
+fn Search.try_all_together(edit self) {
+  var selection = List<Int>()
+  loop {
+    reached = @having(@unknowns_in(selection) + [@wanted])
+    if reached == selection { break }
+    selection = reached
+  }
+
+  found = @derived(selection) else return
+  needed = Set.of(found.roots.flat_map(root => root.sources.keys())).keys().sorted()
+  if not needed.is_empty() and needed != selection { @attempt(needed) }
+  @consider(found)
+}
+
+fn Search.attempt(edit self, selection: Selection) {
+  if @derived(selection) is some(found) { @consider(found) }
+}
+
+fn Search.derived(edit self, selection: Selection) -> Derivation? {
+  @attempts += 1
+  solve.derive(@problem, selection, @wanted) catch Stuck(obstacle) {
+    if @obstacle == :undetermined { @obstacle = obstacle }
+    return none
+  }
+}
+
+fn Search.consider(edit self, take found: Derivation) {
+  if @best is some(best) and rank(best) <= rank(found) { return }
+  @best = found
+}
+
+// Dropping an equation with a loose letter can leave others loose, so this repeats.
+fn Search.drop_loose_equations(edit self) {
+  loop {
+    loose = Set.of(@loose_letters(@usable))
+    if loose.is_empty() { return }
+    @usable = @usable.filter(at => not @outlines[at].unknowns.any(letter => loose.has(letter)))
+  }
+}
+
+// Returns the unwanted unknowns that only one of these equations has, and that can't cancel there.
+// Such an equation says what that letter is, and nothing about the others.
+fn Search.loose_letters(self, selection: Selection) -> List<Letter> {
+  var counts = Map<Letter, Int>()
+  for at in selection {
+    for letter in @outlines[at].unknowns { counts.increment(letter) }
+  }
+
+  selection
+    .filter(at => not @outlines[at].may_cancel)
+    .flat_map(at => @outlines[at].unknowns.filter(each => each != @wanted and counts[each] == 1))
+}
+
+fn Search.unknowns_in(self, selection: Selection) -> List<Letter> {
+  selection.flat_map(at => @outlines[at].unknowns)
+}
+
+// Returns the usable equations that have any of these letters.
+fn Search.having(self, letters: [Letter]) -> Selection {
+  sought = Set.of(letters)
+  @usable.filter(at => @outlines[at].unknowns.any(letter => sought.has(letter)))
+}
