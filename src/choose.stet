@@ -45,6 +45,33 @@ type Search {
 }
 
 pub fn best_derivation(problem: Problem, wanted: Letter) -> Derivation {
+  var best = smallest_derivation(problem, wanted)
+  for assumption in problem.assumptions {
+    if best.roots.size < 2 { break }
+
+    wider = extended(problem, best, assumption.stated.letters()) else continue
+    if wider.roots.size < best.roots.size and flaw(wider) != :restricts_knowns { best = wider }
+  }
+
+  best
+}
+
+// An assumption that p > 0 can exclude a root for v, though p = m*v isn't needed to find v. This
+// solves again with the equations that give these letters, if there are any to add.
+fn extended(problem: Problem, found: Derivation, letters: [Letter]) -> Derivation? {
+  used = found.chosen.flat_map(at => problem.unknowns(problem.premises[at].value))
+  afterward = Problem { ..problem, known: problem.known.union(Set.of(used)) }
+  var selection = Set.of(found.chosen)
+  for letter in letters.filter(letter => afterward.is_unknown(letter)) {
+    link = smallest_derivation(afterward, letter) catch Stuck(_) { continue }
+    selection.extend(link.chosen)
+  }
+
+  if selection.size == found.chosen.size { return none }
+  solve.derive(problem, selection.keys().sorted(), found.wanted) catch Stuck(_) { return none }
+}
+
+fn smallest_derivation(problem: Problem, wanted: Letter) -> Derivation {
   usable = List.filled_by(problem.premises.size, at => at)
   var search = Search { problem, wanted, outlines: outlines(problem), usable }
   search.drop_loose_equations()
