@@ -53,6 +53,20 @@ pub fn Expression.divisors(self) -> List<Expression> {
   }
 }
 
+// Returns true if there are no fractions to clear and no parentheses to expand.
+pub fn Expression.is_multiplied_out(self) -> Bool {
+  match self {
+    :number(number) => number.scale == 0
+    :letter(_) => true
+    :sum(terms) => terms.all(term => term.is_term())
+    :product(parts) => parts.all(part => part.is_term())
+    :negative(inner) | :power(inner, _) => inner.is_term()
+    :reciprocal(_) | :square_root(_) => false
+  }
+}
+
+fn Expression.is_term(self) -> Bool { self is not :sum(_) and @is_multiplied_out() }
+
 // Returns the formula in the notation of a sheet, with only the parentheses that it needs.
 pub fn Expression.written(self) -> Text {
   match self {

@@ -10,9 +10,10 @@ import ./signs { Relation }
 pub fn step(done: Step, alphabet: Alphabet) -> Text {
   match done {
     :taken(equation, result) => {
-      (given, tidied) = (equation.sides.written(), balanced(result, alphabet))
-      ending = if given == tidied { "" } else { ", which multiplies out to {tidied}" }
-      "Take line {equation.line}: {given}{ending}"
+      sides = equation.sides
+      is_plain = sides.left.is_multiplied_out() and sides.right.is_multiplied_out()
+      ending = if is_plain { "" } else { ", which multiplies out to {balanced(result, alphabet)}" }
+      "Take line {equation.line}: {sides.written()}{ending}"
     }
     :collected(from, letter, result) =>
       "Collect {alphabet.names[letter]} in ({from}): {gathered(result, letter, alphabet)}"
@@ -48,6 +49,8 @@ pub fn equality(substitution: Substitution, alphabet: Alphabet) -> Text {
 
 pub fn objection(reason: Objection, alphabet: Alphabet) -> Text {
   match reason {
+    :breaks(broken) if broken.source is :real_root(step) =>
+      "{alphabet.formula(broken.stated).written()} is negative, so step {step} has no real root"
     :breaks(broken) => "it breaks {statement(broken, alphabet)} ({origin(broken)})"
     :breaks_unless_double(broken) =>
       "{objection(:breaks(broken), alphabet)}, except where it equals the other root"

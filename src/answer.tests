@@ -1,0 +1,80 @@
+fn answered(text: Str, known: Str, wanted: Str) -> Answer {
+  question = Question {
+    known: known.words().map(name => copy name),
+    wanted: wanted.words().map(name => copy name),
+  }
+
+  answer(text, question)
+}
+
+test "a root that's ruled out is shown with the reason" {
+  expect answered("E = m*g*h\nE = m*v^2/2\nassume v >= 0", "g h", "v").text == """
+    v = sqrt(2*g*h)
+
+    Conditions
+      v >= 0  [assumed]
+      m != 0  [divided by in step 6]
+      g*h >= 0  [for a real root in step 7]
+
+    Ruled out
+      v = -sqrt(2*g*h), in step 10: it breaks v >= 0 (assumed), except where it equals the other root
+
+    Steps
+      (1) Take line 1: E = m*g*h
+      (2) Take line 2: E = m*v^2/2, which multiplies out to 2*E = m*v^2
+      (3) Collect E in (1): E = m*g*h
+      (4) Put E = m*g*h into (2): 2*m*g*h = m*v^2
+      (5) Collect v in (4): m*v^2 = 2*m*g*h
+      (6) Cancel the common factor m in (5): v^2 = 2*g*h
+      (7) Solve the quadratic (6): v = sqrt(2*g*h) or v = -sqrt(2*g*h)
+      (8) From (7), try v = sqrt(2*g*h)
+      (9) From (7), try v = -sqrt(2*g*h)
+      (10) Rule this out: it breaks v >= 0 (assumed), except where it equals the other root
+
+    """
+}
+
+test "a condition on an unknown is restated for each root in known quantities" {
+  expect answered("x^2/(x - 1) = a^2/(x - 1)", "a", "x").text.starts_with("""
+    x = a
+        if a - 1 != 0  [so that x - 1 != 0]
+    or x = -a
+        if a + 1 != 0  [so that x - 1 != 0]
+
+    Conditions
+      x - 1 != 0  [divided by on line 1]
+
+    """)
+}
+
+test "with no real root, there's no formula" {
+  found = answered("x^2 = -3", "", "x")
+  expect not found.is_complete and found.text.starts_with("No real value of x fits.\n")
+  expect found.text.contains("-3 is negative, so step 3 has no real root")
+}
+
+test "each wanted letter gets its own answer" {
+  expect answered("a = b + c\nd^3 = a\ne - e = a", "a c", "d e b") == Answer {
+    is_complete: false,
+    text: """
+      No formula for d: it comes out to the power 3, and only 1 and 2 can be solved.
+
+      ----
+
+      No formula for e: no way was found to get it from the known quantities.
+        It cancels out of line 3.
+
+      ----
+
+      b = a - c
+
+      Conditions
+        none
+
+      Steps
+        (1) Take line 1: a = b + c
+        (2) Collect b in (1): b = a - c
+
+      """,
+  }
+}
