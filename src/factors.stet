@@ -1,5 +1,6 @@
 // Common factors of polynomials.
 import big { Integer }
+import ./coprime
 import ./polynomial { Letter, Polynomial, Power, Term }
 
 // Returns the greatest common divisor, which starts with a positive term.
@@ -64,47 +65,77 @@ fn common_term(terms: [Term]) -> Polynomial {
 // The greatest common divisor of two upright sums, neither of which has a term as a factor.
 // Euclid's algorithm swells badly with many letters, so it comes after every cheaper way.
 fn common_sum(a: Polynomial, b: Polynomial) -> Polynomial {
-  if a == b { return a }
+  if a == b { return copy a }
 
   (letters_of_a, letters_of_b) = (a.letters(), b.letters())
   if letters_of_a.first_where(letter => not letters_of_b.has(letter)) is some(letter) {
-    return common_to_all(coefficients(a, letter) + [b])
+    return common_to_all(coefficients(a, letter) + [copy b])
   }
 
   if letters_of_a != letters_of_b { return common_sum(b, a) }
-  if a.divided_by(b) is not none { return b }
-  if b.divided_by(a) is not none { return a }
-
-  if letters_of_a.size > 1
-      and letters_of_a.first_where(letter => cannot_share(a, b, letter)) is some(letter) {
+  if letters_of_a.first_where(letter => coprime.cannot_share(a, b, letter)) is some(letter) {
     return common_to_all(coefficients(a, letter) + coefficients(b, letter))
   }
+
+  if a.divided_by(b) is not none { return copy b }
+  if b.divided_by(a) is not none { return copy a }
 
   letter = letters_of_a.min_by(letter => max(a.degree(letter), b.degree(letter)))
     else panic("a sum has a letter")
 
+  if by_evaluating(a, b, letter) is some(common) { return common }
+
   common_factor(content(a, letter), content(b, letter)).times(euclid(a, b, letter))
 }
 
-// Returns true only if no common factor mentions `letter`. One that did would still be a common
-// factor with numbers in place of the other letters, so long as the leading term survives.
-fn cannot_share(a: Polynomial, b: Polynomial, letter: Letter) -> Bool {
-  (simple_a, simple_b) = (with_only(a, letter), with_only(b, letter))
-  simple_a.degree(letter) == a.degree(letter)
-    and not common_factor(simple_a, simple_b).mentions(letter)
+// The numbers in `by_evaluating` have about as many digits as there could be terms.
+const most_possible_terms = 20_000
+
+// Puts a large number in place of `letter`, finds the common factor of what results, and reads the
+// powers of the letter back from its digits in that base. If the base is over twice the largest
+// coefficient and the outcome divides both, it's their greatest common divisor (Char, Geddes and
+// Gonnet, 1989). Returns none if that doesn't work out.
+fn by_evaluating(a: Polynomial, b: Polynomial, letter: Letter) -> Polynomial? {
+  var possible_terms: i128 = 1
+  for each in a.letters() {
+    possible_terms *= i128(max(a.degree(each), b.degree(each))) + 1
+    if possible_terms > most_possible_terms { return none }
+  }
+
+  bits = try (a.terms + b.terms).map(term => term.coefficient.magnitude.bit_length()).max()
+  for offset in [1, 27, 115] {
+    base = Integer.from_int(1).shl(bits + 10).add_int(offset)
+    digits = common_factor(evaluated(a, letter, base), evaluated(b, letter, base))
+    guess = from_digits(digits, letter, base)
+    common = quotient(guess, common_number(guess)).upright()
+    if a.divided_by(common) is not none and b.divided_by(common) is not none { return common }
+  }
+
+  none
 }
 
-// Puts an arbitrary number in place of each letter but one.
-fn with_only(value: Polynomial, kept: Letter) -> Polynomial {
+fn evaluated(value: Polynomial, letter: Letter, number: Integer) -> Polynomial {
   Polynomial.of(value.terms.map(term => {
-    var coefficient = term.coefficient
-    for power in term.without(kept).powers {
-      number = Integer.from_int(power.letter).mul_int(power.letter).mul_int(14).add_int(101)
-      coefficient = coefficient.mul(number.pow(power.exponent))
-    }
-
-    Term { coefficient, powers: term.powers.filter(power => power.letter == kept) }
+    coefficient = term.coefficient.mul(number.pow(term.degree(letter)))
+    Term { ..term.without(letter), coefficient }
   }))
+}
+
+// Undoes `evaluated`, for coefficients that are less than half of `base` in size.
+fn from_digits(value: Polynomial, letter: Letter, base: Integer) -> Polynomial {
+  var terms = List<Term>()
+  for term in value.terms {
+    var rest = term.coefficient, exponent = 0
+    while not rest.is_zero() {
+      higher = rest.div_rounded(base, :half_even) else panic("the base is positive")
+      digit = Polynomial.of([Term { ..term, coefficient: rest.sub(higher.mul(base)) }])
+      terms.extend(digit.times(polynomial.power_of(letter, exponent)).terms)
+      rest = higher
+      exponent += 1
+    }
+  }
+
+  Polynomial.of(terms)
 }
 
 // Returns the part of the greatest common divisor that's left when its content is taken out.

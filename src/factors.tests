@@ -26,3 +26,10 @@ test "factors multiply back, and a planted square is found" (a: Sample, b: Sampl
   expect product == value
   if not value.is_zero() { expect root.divided_by(b.polynomial()) is not none }
 }
+
+test "Euclid's algorithm agrees with the quicker ways" (a: Sample, b: Sample, planted: Sample) {
+  (p, q) = (a.polynomial().times(planted.polynomial()), b.polynomial().times(planted.polynomial()))
+  if p.is_zero() or q.is_zero() { return }
+
+  expect common_factor(content(p, 0), content(q, 0)).times(euclid(p, q, 0)) == common_factor(p, q)
+}
