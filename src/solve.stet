@@ -233,14 +233,16 @@ fn Solver.admit(edit self, edit case: Case, take equation: Pending) {
   conditions.check(case.conditions, @record.alphabet)
 }
 
-// Lists a divisor, and leaves a zero case if it has an unknown in it. `rest` is what the equation
-// comes to in that case, if it says anything more.
+// Lists a divisor, and leaves its zero case for later. `rest` is what the equation comes to in that
+// case, if it says anything more.
 fn Solver.divide_by(edit self, edit case: Case, divisor: Pending, rest: Pending? = none) {
-  if case.answer is none and not @problem.unknowns(divisor.value).is_empty() {
-    @zero_cases.push(Case { ..case, opening: :zero(divisor, rest), is_zero_case: true })
-  }
-
+  @leave_zero_case(case, divisor, rest)
   case.list_divisor(divisor.value, divisor.step)
+}
+
+fn Solver.leave_zero_case(edit self, case: Case, divisor: Pending, rest: Pending?) {
+  if case.answer is not none or @problem.unknowns(divisor.value).is_empty() { return }
+  @zero_cases.push(Case { ..case, opening: :zero(divisor, rest), is_zero_case: true })
 }
 
 fn Case.list_divisor(edit self, divisor: Polynomial, step: StepNumber) {
@@ -268,7 +270,8 @@ fn Solver.cancel_letter(edit self, edit case: Case, equation: Pending, letter: L
   factor = polynomial.power_of(letter, lowest)
   rest = factors.quotient(equation.value, factor)
   step = @note(:cancelled(equation.step, factor, none, rest))
-  @divide_by(edit case, Pending { ..equation, value: polynomial.power_of(letter), step })
+  @leave_zero_case(case, Pending { ..equation, value: polynomial.power_of(letter), step }, none)
+  case.list_divisor(factor, step)
   @admit(edit case, Pending { ..equation, value: rest, step })
 }
 
