@@ -1,0 +1,169 @@
+#!/usr/bin/env python3
+"""Checks the built program's printed answers on random sheets, by plain arithmetic.
+
+Each sheet is made to be true at a planted point. The checks share no code with the program.
+usage: planted.py [FIRST_SEED [COUNT]]
+"""
+import decimal
+import os
+import random
+import re
+import subprocess
+import sys
+from collections import Counter
+from decimal import Decimal
+from fractions import Fraction
+
+decimal.getcontext().prec = 120
+TINY = Decimal("1e-25")
+RELATIONS = {">=": {0, 1}, "<=": {-1, 0}, "!=": {-1, 1}, ">": {1}, "<": {-1}, "=": {0}}
+
+
+def sign(x):
+    return 0 if abs(x) < TINY else 1 if x > 0 else -1
+
+
+def sqrt(x):
+    return Decimal(0) if abs(x) < TINY**4 else x.sqrt()
+
+
+def value(text, point, number=Decimal, root=sqrt):
+    """Returns None where the formula divides by zero or takes the root of a negative."""
+    code = re.sub(r"(?<![\w^])\d+", r"number(\g<0>)", text).replace("^", "**")
+    names = {name: number(x) for name, x in point.items()}
+    try:
+        return eval(code, {"number": number, "sqrt": root}, names)
+    except ArithmeticError:
+        return None
+
+
+def holds(comparison, point):
+    left, relation, right = re.split(r" (>=|<=|!=|>|<|=) ", comparison)
+    difference = value(f"{left} - ({right})", point)
+    return difference is not None and sign(difference) in RELATIONS[relation]
+
+
+def letters(text):
+    return set(re.findall(r"[a-z]+", text)) - {"sqrt"}
+
+
+def random_formula(rng, names, size, divisors):
+    if size == 1:
+        return rng.choice(names) + rng.choice(["", "", "", "^2"])
+    cut = rng.randrange(1, size)
+    left = random_formula(rng, names, cut, divisors)
+    right = random_formula(rng, names + ["2"], size - cut, divisors)
+    operator = rng.choice(["+", "-", "*", "*", "/"])
+    if operator == "/":
+        divisors.append(right)
+    return f"({left} {operator} {right})"
+
+
+def random_sheet(rng):
+    """Returns the planted point, the known names, the equations with their divisors, and more."""
+    unknown = ["x", "y", "z"][: rng.randint(1, 3)]
+    known = ["a", "b", "c"][: rng.randint(0, 3)]
+    point = {name: rng.choice([-3, -2, -1, 0, 1, 2, 3, 5, 7]) for name in unknown + known}
+    equations, count = [], len(unknown) + rng.choice([-1, 0, 0, 0, 0, 1])
+    while len(equations) < max(count, 1):
+        divisors = []
+        names = unknown * 2 + known
+        left = random_formula(rng, names, rng.randint(1, 4), divisors)
+        right = random_formula(rng, names, rng.randint(1, 2), divisors)
+        gap = value(f"{left} - {right}", point, Fraction)
+        if gap is not None:
+            equations.append((f"{left} = {right} + ({gap})", divisors))
+    assumptions = [
+        f"{rng.choice(unknown + known)} {rng.choice(list(RELATIONS)[:5])} {rng.choice(['0', '0', '1'] + known)}"
+        for _ in range(rng.choice([0, 0, 2, 5]))
+    ]
+    return point, known, equations, [each for each in assumptions if holds(each, point)]
+
+
+def conditions_in(text):
+    return re.findall(r"^ +(?:if )?(.*)  \[(.*)\]$", text, re.M)
+
+
+def is_listed(divisor, listed, rng):
+    """Says whether some listed divisor is a fixed multiple of this one."""
+    names = letters(" ".join(listed + [divisor]))
+    points = [{name: rng.randint(1000, 9999) for name in sorted(names)} for _ in range(2)]
+    for other in listed + ["1"]:
+        ratio = f"({divisor})/({other})"
+        first, second = (value(ratio, point, root=lambda x: sqrt(abs(x))) for point in points)
+        if other == divisor or (None not in (first, second) and sign(first / second - 1) == 0):
+            return True
+    return False
+
+
+def check(seed):
+    """Returns what kind of answer the program gave."""
+    rng = random.Random(seed)
+    point, known, equations, assumptions = random_sheet(rng)
+    lines = [text for text, _ in equations]
+    on_sheet = letters(" ".join(lines))
+    if "x" not in on_sheet:
+        return "no x"
+    lines += [f"assume {each}" for each in assumptions if letters(each) <= on_sheet]
+    command = [os.environ["PROGRAM"], "--want", "x", "--know", ",".join(known)]
+    context = f"seed {seed}, {point}, knowing {known}\n" + "\n".join(lines)
+    try:
+        run = subprocess.run(command, input="\n".join(lines), text=True, capture_output=True, timeout=60)
+    except subprocess.TimeoutExpired:
+        raise AssertionError(f"too slow: {context}") from None
+    context += f"\n{run.stdout}{run.stderr}"
+    assert run.returncode == (0 if run.stdout.startswith("x = ") else 1), context
+    if run.stdout.startswith("No formula"):
+        return "no formula"
+
+    head, steps = run.stdout.split("\nSteps\n")
+    formulas, rest = head.split("\nConditions\n")
+    shared = conditions_in(rest.split("\nRuled out\n")[0])
+    roots = [
+        (formula, shared + conditions_in(provisos))
+        for formula, provisos in re.findall(r"^(?:or )?x = (.*)\n((?:    if .*\n)*)", formulas, re.M)
+    ]
+
+    # A formula has only known letters.
+    assert all(letters(formula) <= set(known) for formula, _ in roots), context
+
+    # Everything that's divided by is listed, whether on a line that's used or in a step.
+    used = [equations[int(line) - 1] for line in re.findall(r"Take line (\d+)", steps)]
+    nonzero = [text for text, _ in conditions_in(head) if text.endswith(" != 0")]
+    divided_by = [divisor for _, divisors in used for divisor in divisors]
+    divided_by += re.findall(r"(?:Divide \(\d+\) by|dividing by) (.*?):", steps)
+    divided_by += re.findall(r"common factor (.*?) in \(", steps)
+    for divisor in divided_by:
+        listed = [text[: -len(" != 0")] for text in nonzero]
+        assert is_listed(divisor, listed, rng), f"{divisor} isn't listed: {context}"
+
+    # Where x is the only unknown, each root that meets its conditions solves the equations.
+    if letters(" ".join(text for text, _ in used + shared)) <= {"x", *known}:
+        for formula, conditions in roots:
+            trial = {name: rng.randint(-9, 9) for name in known}
+            if all(holds(text, trial) for text, _ in conditions if "x" not in letters(text)):
+                trial["x"] = value(formula, trial)
+                assert trial["x"] is not None, f"{formula} at {trial}: {context}"
+                assert all(holds(text, trial) for text, _ in used + conditions), f"{trial}: {context}"
+
+    # The planted value is one of the roots, unless a divisor that's listed is zero there.
+    is_found = any(
+        holds(f"x = {formula}", point) and all(holds(text, point) for text, _ in conditions)
+        for formula, conditions in roots
+    )
+    steps_divisors = [text for text, origin in conditions_in(head) if "divided by in step" in origin]
+    if not all(holds(text, point) for text in steps_divisors):
+        return "found at a zero divisor" if is_found else "zero divisor"
+    assert is_found, f"the planted root is lost: {context}"
+
+    # Until the steps fork, each is true at the planted point.
+    for step in re.split(r".*(?:Solve the quadratic|now try)", steps)[0].splitlines():
+        assert holds(re.split(r": |multiplies out to ", step)[-1], point), f"{step}: {context}"
+    return "found"
+
+
+if __name__ == "__main__":
+    first, count = (list(map(int, sys.argv[1:])) + [0, 1500][len(sys.argv) - 1 :])[:2]
+    kinds = Counter(check(seed) for seed in range(first, first + count))
+    print(dict(kinds))
+    assert kinds["found"] > count * 0.4, "too few sheets were solved"
