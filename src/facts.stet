@@ -9,6 +9,9 @@ import ./signs { Relation, Signs }
 // How many facts may be chained, as a > b and b > c are to show that a > c.
 const longest_chain = 2
 
+// Squaring away each square root doubles the size of a sum, so one with many is left in doubt.
+const most_roots_squared = 2
+
 type Fact { value: Polynomial, signs: Signs }
 
 pub type Facts {
@@ -116,7 +119,8 @@ fn Fact.taken_from(self, value: Polynomial) -> (Signs, Polynomial)? {
 fn Facts.by_squaring(self, value: Polynomial) -> Signs {
   root = value.letters().last() else return signs.anything
   radicand = @alphabet.radicand(root) else return signs.anything
-  if value.degree(root) > 1 { return signs.anything }
+  roots = value.letters().count(letter => @alphabet.radicand(letter) is not none)
+  if value.degree(root) > 1 or roots > most_roots_squared { return signs.anything }
 
   (x, y) = (Fraction.of(value.coefficient(root, 0)), Fraction.of(value.coefficient(root, 1)))
   of_radicand = @signs_of(radicand)

@@ -67,3 +67,11 @@ test "facts that are true at a point never rule out the sign at that point" (
     expect signs.of(value(question, place)).is_within(facts.signs_of(Fraction.of(question)))
   }
 }
+
+test "a sum of many square roots is judged quickly" {
+  names = List.filled_by(8, at => "a{at}")
+  radicands = List.filled_by(8, at => Fraction.of(polynomial.power_of(at)))
+  var total = polynomial.power_of(8).negated()
+  for root in 9..16 { total = total.plus(polynomial.power_of(root)) }
+  expect Facts(Alphabet { names, radicands }).signs_of(Fraction.of(total)) == signs.anything
+}

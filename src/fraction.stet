@@ -81,26 +81,24 @@ pub fn Substitution.applies_to(self, target: Fraction) -> Bool {
 
 // Substitutes until only lower powers of the letter are left.
 pub fn Substitution.applied_to(self, target: Fraction) -> Fraction {
-  var result = target
+  var result = copy target
   while @applies_to(result) {
-    (top, top_scale) = @applied_once(result.numerator)
-    (bottom, bottom_scale) = @applied_once(result.denominator)
-    result = ratio(top.times(bottom_scale), bottom.times(top_scale))
+    scale = max(result.numerator.degree(@letter), result.denominator.degree(@letter)) / @exponent
+    result = ratio(@applied_once(result.numerator, scale), @applied_once(result.denominator, scale))
   }
 
   result
 }
 
-// Returns a numerator and a denominator.
-fn Substitution.applied_once(self, target: Polynomial) -> (Polynomial, Polynomial) {
-  most_uses = target.degree(@letter) / @exponent
+// Substitutes, and clears fractions by multiplying by the value's denominator to the power `scale`.
+fn Substitution.applied_once(self, target: Polynomial, scale: Int) -> Polynomial {
   var total = polynomial.whole(0)
   for (exponent, coefficient) in target.collected(@letter) {
     count = exponent / @exponent
-    replaced = @value.numerator.power(count).times(@value.denominator.power(most_uses - count))
+    replaced = @value.numerator.power(count).times(@value.denominator.power(scale - count))
     kept = coefficient.times(polynomial.power_of(@letter, exponent % @exponent))
     total = total.plus(kept.times(replaced))
   }
 
-  (total, @value.denominator.power(most_uses))
+  total
 }
