@@ -49,7 +49,7 @@ test "a condition on an unknown is restated for each root in known quantities" {
 
 test "with no real root, there's no formula" {
   found = answered("x^2 = -3", "", "x")
-  expect not found.is_complete and found.text.starts_with("No real value of x fits.\n")
+  expect not found.is_complete and found.text.starts_with("No real value of x fits, given")
   expect found.text.contains("-3 is negative, so step 3 has no real root")
 }
 

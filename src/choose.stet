@@ -25,6 +25,14 @@ fn flaw(found: Derivation) -> Flaw {
   if found.has_gap { :has_gap } else { :flawless }
 }
 
+// F = m*a and F = m*g say nothing about m if a = g. With a unknown, it would mislead to answer that
+// m is 0, or that no m fits, provided that a != g. A lone x*y = 0 is taken at its word.
+fn is_hollow(found: Derivation) -> Bool {
+  found.has_gap
+    and found.roots.all(root => root.value.is_zero())
+    and (found.roots.is_empty() or found.chosen.size > 1)
+}
+
 // Something to sort answers by, with the best first.
 fn rank(found: Derivation) -> (Int, Int, Int, Int) {
   conditions = found.roots.sum(root => root.conditions.size)
@@ -50,7 +58,8 @@ pub fn best_derivation(problem: Problem, wanted: Letter) -> Derivation {
     if best.roots.size < 2 { break }
 
     wider = extended(problem, best, assumption.stated.letters()) else continue
-    if wider.roots.size < best.roots.size and flaw(wider) != :restricts_knowns { best = wider }
+    if is_hollow(wider) or flaw(wider) == :restricts_knowns { continue }
+    if wider.roots.size < best.roots.size { best = wider }
   }
 
   best
@@ -140,10 +149,12 @@ fn Search.attempt(edit self, selection: Selection) {
 
 fn Search.derived(edit self, selection: Selection) -> Derivation? {
   @attempts += 1
-  solve.derive(@problem, selection, @wanted) catch Stuck(obstacle) {
+  found = solve.derive(@problem, selection, @wanted) catch Stuck(obstacle) {
     if @obstacle == :undetermined { @obstacle = obstacle }
     return none
   }
+
+  if is_hollow(found) { none } else { found }
 }
 
 fn Search.consider(edit self, take found: Derivation) {

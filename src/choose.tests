@@ -47,3 +47,9 @@ test "an equation is added only if it lets an assumption exclude a root" {
   expect solved(moving, "w m", "v") == "1: sqrt(w), -sqrt(w)"
   expect solved("{moving}\nassume m > 0", "w m", "v") == "1 2: -sqrt(w)"
 }
+
+test "a wanted letter that would rather cancel is undetermined, and not zero or impossible" {
+  expect solved("F = m*a\nF = m*g", "g", "m") fails Stuck.undetermined
+  expect solved("m*a = m*g\nassume m > 0", "g", "m") fails Stuck.undetermined
+  expect solved("x*y = 0", "", "x") == "1: 0"
+}

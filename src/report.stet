@@ -15,7 +15,12 @@ pub fn written(problem: Problem, found: Derivation) -> Text {
   of_dead_ends = found.dead_ends.map(end => divisor_entries(end.conditions, found.alphabet))
   everywhere = in_all(if of_roots.is_empty() { of_dead_ends } else { of_roots })
 
-  var text = if of_roots.is_empty() { "No real value of {name} fits.\n" } else { "" }
+  var text = if of_roots.is_empty() {
+    "No real value of {name} fits, given the conditions below.\n"
+  } else {
+    ""
+  }
+
   known = problem.known.map(letter => problem.alphabet.names[letter])
   var shown = Set<Text>()
   for at, root in found.roots {
