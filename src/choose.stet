@@ -1,7 +1,7 @@
 // Chooses which of a sheet's equations to use: the fewest that give a good answer.
 import ./derivation { Derivation, Stuck }
 import ./factors
-import ./polynomial { Letter }
+import ./polynomial { Letter, Polynomial }
 import ./problem { Problem }
 import ./solve
 
@@ -22,13 +22,13 @@ fn flaw(found: Derivation) -> Flaw {
     return :restricts_knowns
   }
 
-  if found.has_gap { :has_gap } else { :flawless }
+  if found.gaps.is_empty() { :flawless } else { :has_gap }
 }
 
 // F = m*a and F = m*g say nothing about m if a = g. With a unknown, it would mislead to answer that
 // m is 0, or that no m fits, provided that a != g. A lone x*y = 0 is taken at its word.
 fn is_hollow(found: Derivation) -> Bool {
-  found.has_gap
+  not found.gaps.is_empty()
     and found.roots.all(root => root.value.is_zero())
     and (found.roots.is_empty() or found.chosen.size > 1)
 }
@@ -47,7 +47,7 @@ type Search {
   wanted: Letter,
   outlines: List<Outline>,
   usable: Selection,
-  best: Derivation? = none,
+  found: List<Derivation> = [],
   obstacle: Stuck = :undetermined,
   attempts: Int = 0,
 }
@@ -81,12 +81,36 @@ fn extended(problem: Problem, found: Derivation, letters: [Letter]) -> Derivatio
 }
 
 fn smallest_derivation(problem: Problem, wanted: Letter) -> Derivation {
+  search = searched(problem, wanted)
+  var verdicts = Map<Polynomial, Bool>()
+  for found in search.found.sorted_by(found => rank(found)) {
+    is_vacuous = found.gaps.any(divisor => {
+      verdicts.get_or_insert_by(divisor, () => is_forced_to_zero(problem, divisor))
+    })
+
+    if not is_vacuous { return found }
+  }
+
+  fail search.obstacle
+}
+
+// A formula that needs F - m*a to be nonzero is no use if another line says that F = m*a. So this
+// gives the divisor a letter of its own, and solves the whole sheet for that.
+fn is_forced_to_zero(problem: Problem, divisor: Polynomial) -> Bool {
+  letter = problem.alphabet.names.size
+  if divisor.letters().any(each => each >= letter) { return false }  // It has a square root.
+
+  found = searched(problem.with_definition("(divisor)", divisor), letter).found
+  found.any(each => flaw(each) == :flawless and each.roots.all(root => root.value.is_zero()))
+}
+
+fn searched(problem: Problem, wanted: Letter) -> Search {
   usable = List.filled_by(problem.premises.size, at => at)
   var search = Search { problem, wanted, outlines: outlines(problem), usable }
   search.drop_loose_equations()
   search.try_smallest_first()
   if not search.is_settled() { search.try_all_together() }
-  search.best else fail search.obstacle
+  search
 }
 
 fn outlines(problem: Problem) -> List<Outline> {
@@ -105,7 +129,7 @@ fn outlines(problem: Problem) -> List<Outline> {
   })
 }
 
-fn Search.is_settled(self) -> Bool { @best is some(found) and flaw(found) == :flawless }
+fn Search.is_settled(self) -> Bool { @found.any(found => flaw(found) == :flawless) }
 
 fn Search.try_smallest_first(edit self) {
   var level = Set.of(@having([@wanted]).map(at => List.filled(1, at))), visits = 0
@@ -140,11 +164,11 @@ fn Search.try_all_together(edit self) {
   found = @derived(selection) else return
   needed = Set.of(found.roots.flat_map(root => root.sources.keys())).keys().sorted()
   if not needed.is_empty() and needed != selection { @attempt(needed) }
-  @consider(found)
+  @found.push(found)
 }
 
 fn Search.attempt(edit self, selection: Selection) {
-  if @derived(selection) is some(found) { @consider(found) }
+  if @derived(selection) is some(found) { @found.push(found) }
 }
 
 fn Search.derived(edit self, selection: Selection) -> Derivation? {
@@ -155,11 +179,6 @@ fn Search.derived(edit self, selection: Selection) -> Derivation? {
   }
 
   if is_hollow(found) { none } else { found }
-}
-
-fn Search.consider(edit self, take found: Derivation) {
-  if @best is some(best) and rank(best) <= rank(found) { return }
-  @best = found
 }
 
 // Dropping an equation with a loose letter can leave others loose, so this repeats.

@@ -53,3 +53,9 @@ test "a wanted letter that would rather cancel is undetermined, and not zero or 
   expect solved("m*a = m*g\nassume m > 0", "g", "m") fails Stuck.undetermined
   expect solved("x*y = 0", "", "x") == "1: 0"
 }
+
+test "a factor isn't cancelled if another line says that it's zero" {
+  product = "x*(F - m*a) = b*(F - m*a)"
+  expect solved(product, "b", "x") == "1: b"
+  expect solved("{product}\nF = m*a", "b", "x") fails Stuck.undetermined
+}

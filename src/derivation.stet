@@ -44,7 +44,9 @@ pub data Derivation {
   steps: List<Step> = [],
   roots: List<Root> = [],
   dead_ends: List<DeadEnd> = [],
-  has_gap: Bool = false,  // These equations don't say what happens if some unknown divisor is zero.
+
+  // Divisors with unknowns in them. If one is zero, these equations don't give the wanted letter.
+  gaps: List<Polynomial> = [],
 }
 
 // Why some equations gave no formula.

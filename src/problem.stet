@@ -41,6 +41,19 @@ pub fn Problem.wanted(self, name: Text) -> Letter {
   letter
 }
 
+// Returns the problem with one more letter, which comes last and is defined to equal `value`.
+pub fn Problem.with_definition(self, name: Text, value: Polynomial) -> Problem {
+  sides = Comparison { left: :letter(name), relation: :equal, right: @alphabet.expanded(value) }
+  definition = Premise {
+    equation: Equation { line: 0, sides },
+    value: polynomial.power_of(@alphabet.names.size).minus(value),
+    divisors: [],
+  }
+
+  alphabet = Alphabet { names: @alphabet.names + [name] }
+  Problem { ..self, alphabet, premises: @premises + [definition] }
+}
+
 // Square roots are only ever taken of known quantities, so they count as known.
 pub fn Problem.is_unknown(self, letter: Letter) -> Bool {
   letter < @alphabet.names.size and not @known.has(letter)

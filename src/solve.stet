@@ -66,15 +66,16 @@ fn Solver.explore(edit self, take start: Case) {
 // only shown if it has a new root. Either way, the divisor stays listed for the roots that relied
 // on it.
 fn Solver.explore_zero_case(edit self, take case: Case) {
+  :zero(divisor, _) = copy case.opening else panic("a zero case opens with its divisor")
   before = copy @record
   @explore(case) catch Stuck(_) {
     @zero_cases.clear()
-    @record = Derivation { ..before, has_gap: true }
+    @record = Derivation { ..before, gaps: before.gaps + [divisor.value] }
     return
   }
 
   is_news = @record.roots.any(root => not before.roots.any(earlier => earlier.value == root.value))
-  if not is_news { @record = Derivation { ..before, has_gap: @record.has_gap } }
+  if not is_news { @record = Derivation { ..before, gaps: @record.gaps } }
 }
 
 // Takes a case as far as a root, an objection or a fork. Returns the cases that it forks into.

@@ -117,8 +117,8 @@ test "dividing by an unknown doesn't lose the root where it's zero" {
 }
 
 test "a zero case that says nothing about the wanted letter is a gap" {
-  expect derived("m*a = m*g", "g", "a").has_gap
-  expect not derived("m*a = m*g\nassume m > 0", "g", "a").has_gap
+  expect derived("m*a = m*g", "g", "a").gaps == [polynomial.power_of(0)]
+  expect derived("m*a = m*g\nassume m > 0", "g", "a").gaps.is_empty()
 }
 
 test "the check passes a right answer and catches a wrong one" {
