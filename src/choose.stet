@@ -1,6 +1,7 @@
 // Chooses which of a sheet's equations to use: the fewest that give a good answer.
 import ./derivation { Derivation, Stuck }
 import ./factors
+import ./fraction { Fraction }
 import ./polynomial { Letter, Polynomial }
 import ./problem { Problem }
 import ./solve
@@ -31,6 +32,19 @@ fn is_hollow(found: Derivation) -> Bool {
   not found.gaps.is_empty()
     and found.roots.all(root => root.value.is_zero())
     and (found.roots.is_empty() or found.chosen.size > 1)
+}
+
+// Someone who knows all of V, I and R can't use a formula that needs V - I*R to be nonzero.
+fn divides_by_a_line(problem: Problem, found: Derivation) -> Bool {
+  among_knowns = problem.premises.filter(premise => {
+    not premise.value.is_constant() and problem.unknowns(premise.value).is_empty()
+  })
+
+  lines = among_knowns.map(premise => Fraction.of(premise.value).without_numbers().numerator)
+  not found.roots.is_empty() and found.roots.all(root => root.conditions.any(condition => {
+    condition.source is :divisor(_)
+      and lines.any(line => condition.current.numerator.divided_by(line) is not none)
+  }))
 }
 
 // Something to sort answers by, with the best first.
@@ -178,7 +192,7 @@ fn Search.derived(edit self, selection: Selection) -> Derivation? {
     return none
   }
 
-  if is_hollow(found) { none } else { found }
+  if is_hollow(found) or divides_by_a_line(@problem, found) { none } else { found }
 }
 
 // Dropping an equation with a loose letter can leave others loose, so this repeats.

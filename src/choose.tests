@@ -59,3 +59,8 @@ test "a factor isn't cancelled if another line says that it's zero" {
   expect solved(product, "b", "x") == "1: b"
   expect solved("{product}\nF = m*a", "b", "x") fails Stuck.undetermined
 }
+
+test "a divisor isn't used if a line about known quantities says that it's zero" {
+  sheet_text = "V = I*R\nx*V = x*I*R\nx = y + 1\ny = b"
+  expect solved(sheet_text, "V I R b", "x") == "3 4: b + 1"
+}

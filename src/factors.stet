@@ -153,7 +153,7 @@ fn euclid(a: Polynomial, b: Polynomial, letter: Letter) -> Polynomial {
 // Returns the remainder of a long division in `letter`, multiplied up to avoid fractions.
 fn scaled_remainder(dividend: Polynomial, divisor: Polynomial, letter: Letter) -> Polynomial {
   (degree, leading) = (divisor.degree(letter), divisor.leading(letter))
-  var remainder = dividend
+  var remainder = copy dividend
   while not remainder.is_zero() and remainder.degree(letter) >= degree {
     shift = polynomial.power_of(letter, remainder.degree(letter) - degree)
     taken = divisor.times(remainder.leading(letter)).times(shift)

@@ -169,7 +169,7 @@ pub fn Polynomial.power(self, exponent: Int) -> Polynomial {
   require exponent >= 0
 
   if exponent == 0 { return whole(1) }
-  if exponent == 1 { return self }
+  if exponent == 1 { return copy self }
 
   half = @power(exponent / 2)
   square = half.times(half)
@@ -188,7 +188,7 @@ pub fn Polynomial.divided_by(self, divisor: Polynomial) -> Polynomial? {
   // The last terms have to divide too, and testing them saves most long divisions that would fail.
   if @terms.last() is some(last) { _ = try last.divided_by(try divisor.terms.last()) }
 
-  var remainder = self
+  var remainder = copy self
   while remainder.terms.first() is some(highest) {
     next = try highest.divided_by(first)
     taken = divisor.times(Polynomial { terms: [next] }).negated()
