@@ -32,8 +32,29 @@ pub fn product_of(take factors: List<Expression>) -> Expression {
   if factors.size == 1 { factors.remove(0) } else { :product(factors) }
 }
 
+pub spec fn Expression.mentions(self, sought: Text) -> Bool {
+  match self {
+    :number(_) => false
+    :letter(name) => name == sought
+    :sum(parts) | :product(parts) => any part in parts { part.mentions(sought) }
+    :negative(inner) | :reciprocal(inner) | :power(inner, _) | :square_root(inner) =>
+      inner.mentions(sought)
+  }
+}
+
+pub spec fn Expression.divides_by(self, divisor: Expression) -> Bool {
+  match self {
+    :number(_) | :letter(_) => false
+    :sum(parts) | :product(parts) => any part in parts { part.divides_by(divisor) }
+    :reciprocal(inner) => inner == divisor or inner.divides_by(divisor)
+    :negative(inner) | :power(inner, _) | :square_root(inner) => inner.divides_by(divisor)
+  }
+}
+
 // Returns each letter as often as it's written, from left to right.
 pub fn Expression.letters(self) -> List<Text> {
+  claim every name: Text { result.has(name) == @mentions(name) }
+
   match self {
     :number(_) => []
     :letter(name) => [name]
@@ -45,6 +66,8 @@ pub fn Expression.letters(self) -> List<Text> {
 
 // Returns everything that's divided by, at any depth.
 pub fn Expression.divisors(self) -> List<Expression> {
+  claim every divisor: Expression { result.has(divisor) == @divides_by(divisor) }
+
   match self {
     :number(_) | :letter(_) => []
     :sum(parts) | :product(parts) => parts.flat_map(part => part.divisors())

@@ -61,7 +61,9 @@ pub fn written(problem: Problem, found: Derivation) -> Text {
 // Every formula that's given as an answer comes through here.
 fn final_formula(root: Root, alphabet: Alphabet, known: [Text]) -> Expression {
   claim if succeeds {
-    every name in result.letters() { known.has(name) }
+    every name: Text {
+      if result.mentions(name) { known.has(name) }
+    }
   }
 
   formula = alphabet.formula(root.value)
