@@ -67,8 +67,12 @@ fn read_product(edit input: Scanner) -> Expression {
   }
 
   // People disagree about what `1/2 m` means, so a missing operator is never guessed at.
-  if input.peek() is some(next) and (continues_name(next) or next == '(') {
+  if input.peek() is some(next) and continues_name(next) {
     fail input.error("expected an operator (write * to multiply)")
+  }
+
+  if input.peek() is some('(') {
+    fail input.error("expected an operator (write * to multiply; there are no functions)")
   }
 
   expression.product_of(factors)

@@ -44,6 +44,8 @@ test "divisors are found at any depth, and under negative powers" {
 test "a mistake is reported with its column" {
   expect complaint("1/2 m") == "5: expected an operator (write * to multiply)"
   expect complaint("2e") == "2: expected an operator (write * to multiply)"
+  expect complaint("sqrt(a)")
+    == "5: expected an operator (write * to multiply; there are no functions)"
   expect complaint("a^0.5") == "3: a power has to be a whole number"
   expect complaint("a^(1/2)") == "4: a power has to be a whole number"
   expect complaint("a^b") == "3: a power has to be a whole number"
