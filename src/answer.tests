@@ -53,6 +53,11 @@ test "with no real root, there's no formula" {
   expect found.text.contains("-3 is negative, so step 3 has no real root")
 }
 
+test "an answer that nothing fits lists the assumptions that it rests on" {
+  expect answered("x^2 = a\nassume a < 0", "a", "x").text
+    .contains("Conditions\n  a < 0  [assumed]\n")
+}
+
 test "each wanted letter gets its own answer" {
   expect answered("a = b + c\nd^3 = a\ne - e = a", "a c", "d e b") == Answer {
     is_complete: false,

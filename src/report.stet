@@ -12,7 +12,7 @@ data Entry { statement: Text, origin: Text }
 pub fn written(problem: Problem, found: Derivation) -> Text {
   name = found.alphabet.names[found.wanted]
   of_roots = found.roots.map(root => entries(problem, root.conditions, found.alphabet))
-  of_dead_ends = found.dead_ends.map(end => divisor_entries(end.conditions, found.alphabet))
+  of_dead_ends = found.dead_ends.map(end => grounds(end.conditions, found.alphabet))
   everywhere = in_all(if of_roots.is_empty() { of_dead_ends } else { of_roots })
 
   var text = if of_roots.is_empty() {
@@ -93,8 +93,10 @@ fn entries(problem: Problem, all: [Condition], alphabet: Alphabet) -> List<Entry
   without_repeats(listed)
 }
 
-fn divisor_entries(all: [Condition], alphabet: Alphabet) -> List<Entry> {
-  without_repeats(all.filter(each => each.is_divisor()).map(each => entry_for(each, alphabet)))
+// Lists what the ruling out of a case rests on: the assumptions, and the divisors on the way to it.
+fn grounds(all: [Condition], alphabet: Alphabet) -> List<Entry> {
+  relied_on = all.filter(condition => condition.is_divisor() or condition.source is :assumed(_))
+  without_repeats(relied_on.map(condition => entry_for(condition, alphabet)))
 }
 
 fn entry_for(condition: Condition, alphabet: Alphabet) -> Entry {
