@@ -158,7 +158,7 @@ fn Search.try_smallest_first(edit self) {
       if loose.is_empty() { @attempt(selection) }
       links = if loose.is_empty() { @unknowns_in(selection) } else { copy loose[..1] }
       for at in @having(links) {
-        if not selection.has(at) { next.add((selection + [at]).sorted()) }
+        if not selection.has(at) { next.add(((copy selection) + [at]).sorted()) }
       }
     }
 

@@ -128,7 +128,8 @@ fn from_digits(value: Polynomial, letter: Letter, base: Integer) -> Polynomial {
     var rest = term.coefficient, exponent = 0
     while not rest.is_zero() {
       higher = rest.div_rounded(base, :half_even) else panic("the base is positive")
-      digit = Polynomial.of([Term { ..term, coefficient: rest.sub(higher.mul(base)) }])
+      digit =
+        Polynomial.of([Term { coefficient: rest.sub(higher.mul(base)), powers: copy term.powers }])
       terms.extend(digit.times(polynomial.power_of(letter, exponent)).terms)
       rest = higher
       exponent += 1

@@ -146,8 +146,8 @@ pub fn Polynomial.upright(self) -> Polynomial {
   if @starts_negative() { @negated() } else { self }
 }
 
-pub fn Polynomial.plus(self, other: Polynomial) -> Polynomial {
-  Polynomial.of(@terms + other.terms)
+pub fn Polynomial.plus(take self, other: Polynomial) -> Polynomial {
+  Polynomial.of(take @terms + other.terms)
 }
 
 pub fn Polynomial.minus(self, other: Polynomial) -> Polynomial { @plus(other.negated()) }

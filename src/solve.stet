@@ -154,16 +154,15 @@ fn Solver.work_through(edit self, edit case: Case) -> List<Case> {
 
 // Puts what was found back into the sheet's own equations, as a check on all of the steps.
 fn Solver.check_answer(self, edit case: Case) {
-  left_over = case.conditions.first_where(condition => condition.source is :left_over(_))
-  source = left_over?.source
+  left_over = case.conditions.find_where(condition => condition.source is :left_over(_))
   for premise in @premises {
     rest = residue(premise.value, case.substitutions, @record.alphabet)
     if rest.is_zero() { continue }
 
     // Where the known quantities have to obey an equation, what remains is zero only if they do.
-    reason = source else panic("the answer doesn't satisfy line {premise.equation.line}")
+    at = left_over else panic("the answer doesn't satisfy line {premise.equation.line}")
     if not case.conditions.any(condition => makes_zero(condition, rest)) {
-      case.conditions.push(Condition(reason, :equal, Fraction.of(rest)))
+      case.conditions.push(Condition(copy case.conditions[at].source, :equal, Fraction.of(rest)))
     }
   }
 }

@@ -53,7 +53,7 @@ pub fn objection(reason: Objection, alphabet: Alphabet) -> Text {
       "{alphabet.formula(broken.stated).written()} is negative, so step {step} has no real root"
     :breaks(broken) => "it breaks {statement(broken, alphabet)} ({origin(broken)})"
     :breaks_unless_double(broken) =>
-      "{objection(:breaks(broken), alphabet)}, except where it equals the other root"
+      "{objection(:breaks(copy broken), alphabet)}, except where it equals the other root"
     :false_equation(step) => "({step}) can't be true"
     :needs_coincidence(step) => "({step}) is only true for special values of the known quantities"
     :zero_divisor => "it makes a divisor zero"
@@ -113,7 +113,7 @@ fn gathered(value: Polynomial, letter: Letter, alphabet: Alphabet) -> Text {
   "{expression.sum_of(terms).written()} = {right.written()}"
 }
 
-fn multiplied(coefficient: Expression, power: Expression) -> Expression {
+fn multiplied(take coefficient: Expression, take power: Expression) -> Expression {
   match coefficient {
     :negative(size) => :negative(multiplied(size, power))
     :number(number) if number.written == "1" => power
