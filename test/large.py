@@ -1,0 +1,29 @@
+#!/usr/bin/env python3
+"""Runs the built program on sheets that are far larger than a technician's."""
+import os
+import subprocess
+
+
+def formulas(lines, known, wanted):
+    command = [os.environ["PROGRAM"], "--know", ",".join(known), "--want", wanted]
+    run = subprocess.run(command, input="\n".join(lines), text=True, capture_output=True, check=True)
+    return [line for line in run.stdout.split("\n\n")[0].splitlines() if not line.startswith(" ")]
+
+
+chain = [f"x{i + 1} = x{i} + a" for i in range(1000)]
+assert formulas(chain, ["a", "x0"], "x1000") == ["x1000 = x0 + 1000*a"]
+
+# Five equations with a letter for every coefficient. Each determinant has 120 terms.
+rows = [" + ".join(f"a{i}{j}*x{j}" for j in range(5)) + f" = b{i}" for i in range(5)]
+known = [f"a{i}{j}" for i in range(5) for j in range(5)] + [f"b{i}" for i in range(5)]
+[quotient] = formulas(rows, known, "x0")
+assert quotient.count(" + ") + quotient.count(" - ") == 2 * 119
+
+# Eight square roots have 256 choices of sign, and only one sum is sure to be negative.
+squares = [f"u{i}^2 = a{i}" for i in range(8)] + ["x = " + " + ".join(f"u{i}" for i in range(8))]
+known = [f"a{i}" for i in range(8)]
+assert len(formulas(squares, known, "x")) == 256
+assert len(formulas(squares + ["assume x > 0"], known, "x")) == 255
+
+assert formulas(["x*a^1000000000 = b"], ["a", "b"], "x") == ["x = b/a^1000000000"]
+assert formulas(["x = " + "(" * 999 + "a" + ")" * 999], ["a"], "x") == ["x = a"]
