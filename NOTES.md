@@ -11,3 +11,15 @@
 3. No root is lost. Both are kept unless one of my assumptions rules one out, or it's no real solution at all.
 4. The formula mentions only quantities that I said I know.
 5. If there's no formula, I'm told so and why, and never given a guess.
+
+## Other rules
+- Of the sets of equations that work, it prefers one that covers every case, then the fewest equations, then the fewest roots. On a very tangled sheet it stops looking for the smallest set. "No way was found" isn't a proof that there's none.
+- A root that an assumption may or may not exclude is kept, with the condition under which it applies.
+- With `x >= 0`, the root `-sqrt(a)` is dropped, since the other root covers `a = 0`.
+- After dividing by something unknown, it also tries that divisor being zero, and shows the case if it has a new root. So `x^3 = a*x` has three roots. Otherwise a third or higher power is refused, unless it's only ever used whole, as `s^3` is in `V = s^3` and `m = d*s^3`.
+- A formula is passed over if another line is seen to make one of its divisors zero. That search isn't complete, so on a sheet that says the same thing in several ways, a listed condition may be one that the other lines rule out.
+- If several equations only give "zero, unless some unknown factor is zero", there's no formula.
+- A number that multiplies a step's whole divisor is left out of its condition, so dividing by `2*a` lists `a != 0`.
+- Anything to the power 0 is 1.
+- A wanted or assumed name that's in no equation is a mistake, as is a name that's both known and wanted, a divisor that's always zero, and assumptions that are seen to contradict each other. A spare known name is ignored.
+- Parentheses nest less than 1,000 deep, and a power has to fit in 63 bits.
