@@ -12,7 +12,7 @@ pub type Move =
   | pure_power  // The letter only ever appears as this power, so the power is substituted whole.
   | root        // The letter is squared, and it's the only unknown.
   | zero_root   // The letter is the only unknown, its power is too high, and it's a factor.
-  | lowering    // Its square is substituted, which leaves its first power in other equations.
+  | lowering    // Its highest power is substituted, which leaves lower ones in other equations.
   | set_aside   // The answer is found, and this equation only says what the letter is.
 
 // Leaving square roots till last gives tidier formulas, but can end in a fourth power.
@@ -101,8 +101,10 @@ fn move_for(
   if is_alone and degree == 2 { return :root }
   if is_alone and core.coefficient(letter, 0).is_zero() { return :zero_root }
 
-  // Lowering a cube or more nearly always ends in too high a power, and can take minutes to.
-  if not is_wanted and degree == 2 and usage.lowest_degree == 2 { :lowering } else { none }
+  // Lowering a cube or more nearly always ends in too high a power, and can take minutes to. But
+  // once there's an answer, every equation that's left has to be used up, to see that it holds.
+  may_lower = degree == 2 or position.has_answer
+  if not is_wanted and may_lower and degree == usage.lowest_degree { :lowering } else { none }
 }
 
 fn rank_of(

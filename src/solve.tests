@@ -133,3 +133,9 @@ test "a spare equation becomes a condition on the known quantities" {
   expect found.roots[0].conditions is [only] and only.relation == :equal
   expect found.alphabet.formula(found.roots[0].conditions[0].stated).written() == "2*a - b"
 }
+
+test "equations with high powers that are left after the answer are still used up" {
+  expect roots("x = 1\nu^3 = u + 6\nu^4 = 16", "", "x") == ["1"]
+  expect roots("x = 1\nu^3 = u + 6\nu^4 = 17", "", "x").is_empty()
+  expect roots("x*(y + z) = x/y^2\nz^4 = z\ny*(4 - z)*y = z + 4", "", "x") == ["0"]
+}
