@@ -64,3 +64,8 @@ test "a divisor isn't used if a line about known quantities says that it's zero"
   sheet_text = "V = I*R\nx*V = x*I*R\nx = y + 1\ny = b"
   expect solved(sheet_text, "V I R b", "x") == "3 4: b + 1"
 }
+
+test "a tangle in which a divisor is zero at one root of a spare letter passes the check" {
+  tangle = "y*z*x = x\ny/z*z^2 - z^2 = y^2 - 7\nz - (z + x)*2 = z + y"
+  expect solved(tangle, "", "x") == "1: 0"
+}

@@ -4,11 +4,11 @@ import ./derivation { DeadEnd, Derivation, Objection, Root, Step, Stuck }
 import ./factors
 import ./facts { Facts }
 import ./fraction { DividesByZero, Fraction, Substitution }
-import ./notation { Alphabet }
 import ./pivot { Pivot, Plan, Position }
 import ./polynomial { Letter, Polynomial }
 import ./problem { Premise, Problem }
 import ./quadratic
+import ./verify
 
 // An equation that's still to be used: `value` is zero, as was last shown in `step`. `sources` has
 // the positions of the premises that went into it.
@@ -156,24 +156,22 @@ fn Solver.work_through(edit self, edit case: Case) -> List<Case> {
 fn Solver.check_answer(self, edit case: Case) {
   left_over = case.conditions.find_where(condition => condition.source is :left_over(_))
   for premise in @premises {
-    rest = residue(premise.value, case.substitutions, @record.alphabet)
+    rest = verify.residue(premise.value, case.substitutions, @record.alphabet)
     if rest.is_zero() { continue }
 
+    at = left_over else {
+      if verify.is_zero_given(rest, case.conditions, case.substitutions, @record.alphabet) {
+        continue
+      }
+
+      panic("the answer doesn't satisfy line {premise.equation.line}")
+    }
+
     // Where the known quantities have to obey an equation, what remains is zero only if they do.
-    at = left_over else panic("the answer doesn't satisfy line {premise.equation.line}")
     if not case.conditions.any(condition => makes_zero(condition, rest)) {
       case.conditions.push(Condition(copy case.conditions[at].source, :equal, Fraction.of(rest)))
     }
   }
-}
-
-fn residue(value: Polynomial, substitutions: [Substitution], alphabet: Alphabet) -> Polynomial {
-  var rest = Fraction.of(value)
-  for substitution in substitutions {
-    if substitution.applies_to(rest) { rest = substitution.applied_to(rest) }
-  }
-
-  alphabet.reduced(rest).numerator
 }
 
 fn makes_zero(condition: Condition, value: Polynomial) -> Bool {

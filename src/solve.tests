@@ -125,7 +125,8 @@ test "the check passes a right answer and catches a wrong one" {
   given = Problem(sheet.parse_sheet("x^2 = 4"), [])
   x = each(-3..=3)
   guess = Substitution { letter: 0, value: Fraction.of(polynomial.whole(x)) }
-  expect residue(given.premises[0].value, [guess], given.alphabet).is_zero() == (x.abs() == 2)
+  expect verify.residue(given.premises[0].value, [guess], given.alphabet).is_zero()
+    == (x.abs() == 2)
 }
 
 test "a spare equation becomes a condition on the known quantities" {
@@ -138,4 +139,12 @@ test "equations with high powers that are left after the answer are still used u
   expect roots("x = 1\nu^3 = u + 6\nu^4 = 16", "", "x") == ["1"]
   expect roots("x = 1\nu^3 = u + 6\nu^4 = 17", "", "x").is_empty()
   expect roots("x*(y + z) = x/y^2\nz^4 = z\ny*(4 - z)*y = z + 4", "", "x") == ["0"]
+}
+
+test "the check allows for a divisor, but only where it accounts for what's left" {
+  given = Problem(sheet.parse_sheet("u + 1 = 0/(u - 1)\nu + 2 = 0"), [])
+  square = Substitution { letter: 0, exponent: 2, value: Fraction.of(polynomial.whole(1)) }
+  (first, second) = (given.premises[0], given.premises[1])
+  expect verify.is_zero_given(first.value, first.divisors, [square], given.alphabet)
+  expect not verify.is_zero_given(second.value, first.divisors, [square], given.alphabet)
 }

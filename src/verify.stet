@@ -1,0 +1,37 @@
+// Puts what was found back into an equation from the sheet, as a check on all of the steps.
+import ./conditions { Condition }
+import ./fraction { Fraction, Substitution }
+import ./notation { Alphabet }
+import ./polynomial { Polynomial }
+
+// Returns what's left of an equation, which is zero if the substitutions satisfy it.
+pub fn residue(value: Polynomial, substitutions: [Substitution], alphabet: Alphabet) -> Polynomial {
+  var rest = Fraction.of(value)
+  for substitution in substitutions {
+    if substitution.applies_to(rest) { rest = substitution.applied_to(rest) }
+  }
+
+  alphabet.reduced(rest).numerator
+}
+
+// More than one round is only needed where a divisor is zero at a repeated root.
+const most_rounds = 8
+
+// Returns true if a residue is zero wherever the divisors aren't. If u^2 = 1 and u - 1 was divided
+// by, then u + 1 is zero, and that shows once it's multiplied by the divisor.
+pub fn is_zero_given(
+  value: Polynomial,
+  listed: [Condition],
+  substitutions: [Substitution],
+  alphabet: Alphabet,
+) -> Bool {
+  var rest = copy value
+  for _round in 0..most_rounds {
+    for divisor in listed.filter(condition => condition.is_divisor()) {
+      rest = residue(rest.times(divisor.current.numerator), substitutions, alphabet)
+      if rest.is_zero() { return true }
+    }
+  }
+
+  false
+}
