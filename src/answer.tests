@@ -58,6 +58,12 @@ test "an answer that nothing fits lists the assumptions that it rests on" {
     .contains("Conditions\n  a < 0  [assumed]\n")
 }
 
+test "one root's divisor is listed as a divisor, though the other root has the same condition" {
+  text = answered("b = x*z + x\nz^2 = a\nassume z != 1", "a b", "x").text
+  expect text.contains("if sqrt(a) - 1 != 0  [so that z != 1]")
+  expect text.contains("if sqrt(a) - 1 != 0  [divided by in step")
+}
+
 test "each wanted letter gets its own answer" {
   expect answered("a = b + c\nd^3 = a\ne - e = a", "a c", "d e b") == Answer {
     is_complete: false,

@@ -6,8 +6,8 @@ import ./notation { Alphabet }
 import ./problem { Problem }
 import ./wording
 
-// A condition as it's printed.
-data Entry { statement: Text, origin: Text }
+// A condition as it's printed. A restated one is another condition, put in known quantities.
+data Entry { statement: Text, origin: Text, is_restated: Bool = false }
 
 pub fn written(problem: Problem, found: Derivation) -> Text {
   name = found.alphabet.names[found.wanted]
@@ -87,6 +87,7 @@ fn entries(problem: Problem, all: [Condition], alphabet: Alphabet) -> List<Entry
     listed.push(Entry {
       statement: wording.against_zero(value, relation, alphabet),
       origin: "so that {wording.statement(condition, alphabet)}",
+      is_restated: true,
     })
   }
 
@@ -118,10 +119,13 @@ fn is_among(entry: Entry, listed: [Entry]) -> Bool {
   listed.any(other => other.statement == entry.statement)
 }
 
-// Returns the conditions that every case has.
+// Returns the conditions that every case has. One case's divisor mustn't hide behind another's
+// restatement, even if they read the same.
 fn in_all(cases: [List<Entry>]) -> List<Entry> {
   first = cases.first() else return []
-  first.filter(entry => cases.all(listed => is_among(entry, listed)))
+  first.filter(entry => cases.all(listed => listed.any(other => {
+    other.statement == entry.statement and other.is_restated == entry.is_restated
+  })))
 }
 
 // Writes the conditions that one case has beyond those that are listed for all.
