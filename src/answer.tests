@@ -64,6 +64,11 @@ test "one root's divisor is listed as a divisor, though the other root has the s
   expect text.contains("if sqrt(a) - 1 != 0  [divided by in step")
 }
 
+test "a divisor is restated even if its unknown only appears to matter" {
+  text = answered("x/(x/(x*b)) = x*b + x - a", "a b", "x").text
+  expect text.contains("b*a != 0  [so that x*b != 0]")
+}
+
 test "each wanted letter gets its own answer" {
   expect answered("a = b + c\nd^3 = a\ne - e = a", "a c", "d e b") == Answer {
     is_complete: false,

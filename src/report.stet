@@ -75,13 +75,12 @@ fn final_formula(root: Root, alphabet: Alphabet, known: [Text]) -> Expression {
 // known ones, so that the user can check them, unless they already follow from the others.
 fn entries(problem: Problem, all: [Condition], alphabet: Alphabet) -> List<Entry> {
   var listed = all.map(condition => entry_for(condition, alphabet))
-  granted = conditions.facts_from(all.filter(condition => condition.is_unchanged()), alphabet)
+  granted =
+    conditions.facts_from(all.filter(condition => is_checkable(problem, condition)), alphabet)
   for condition in all {
     (value, relation) = (condition.current, condition.relation)
-    if condition.is_unchanged() or value.letters().any(letter => problem.is_unknown(letter)) {
-      continue
-    }
-
+    if is_checkable(problem, condition) { continue }
+    if value.letters().any(letter => problem.is_unknown(letter)) { continue }
     if granted.implies(value, relation) { continue }
 
     listed.push(Entry {
@@ -92,6 +91,19 @@ fn entries(problem: Problem, all: [Condition], alphabet: Alphabet) -> List<Entry
   }
 
   without_repeats(listed)
+}
+
+// Returns true if the condition is printed in known quantities alone. That goes by how it's
+// written, since a divisor such as x/(x*b) shows a letter that its value doesn't have.
+fn is_checkable(problem: Problem, condition: Condition) -> Bool {
+  names: List<Text> = match condition.source {
+    :assumed(comparison) => comparison.letters()
+    :written_divisor(divisor, _) => divisor.letters()
+    :divisor(_) | :real_root(_) | :left_over(_) => []
+  }
+
+  letters = condition.stated.letters() + names.map(name => problem.alphabet.letter(name))
+  not letters.any(letter => problem.is_unknown(letter))
 }
 
 // Lists what the ruling out of a case rests on: the assumptions, and the divisors on the way to it.
