@@ -94,3 +94,39 @@ test "each wanted letter gets its own answer" {
       """,
   }
 }
+
+const shaft = "J = pi*d^4/32\ntau = T*d/(2*J)\nth = T*L/(G*J)"
+
+test "a letter that the known quantities don't settle is refused" {
+  expect answered(shaft, "tau L G pi", "T") == Answer {
+    is_complete: false,
+    text: """
+      No formula for T: no way was found to get it from the known quantities.
+        Line 2 also needs J, d.
+        Line 3 also needs J, th.
+
+      """,
+  }
+}
+
+test "a letter that substitution reaches is found by that alone" {
+  expect answered(shaft, "d tau pi", "T").text == """
+    T = pi*d^3*tau/16
+
+    Conditions
+      2*J != 0  [divided by on line 2]
+      d != 0  [divided by in step 6]
+      pi*d^4 != 0  [so that 2*J != 0]
+
+    Steps
+      (1) Take line 1: J = pi*d^4/32, which multiplies out to 32*J = pi*d^4
+      (2) Take line 2: tau = T*d/(2*J), which multiplies out to 2*J*tau = d*T
+      (3) Collect J in (1): 32*J = pi*d^4
+      (4) Divide (3) by 32: J = pi*d^4/32
+      (5) Put J = pi*d^4/32 into (2): pi*d^4*tau = 16*d*T
+      (6) Cancel the common factor d in (5): pi*d^3*tau = 16*T
+      (7) Collect T in (6): 16*T = pi*d^3*tau
+      (8) Divide (7) by 16: T = pi*d^3*tau/16
+
+    """
+}

@@ -1,3 +1,4 @@
+import ./notation { Alphabet }
 import ./sheet
 
 // Returns the lines that were used, and the roots.
@@ -68,4 +69,51 @@ test "a divisor isn't used if a line about known quantities says that it's zero"
 test "a tangle in which a divisor is zero at one root of a spare letter passes the check" {
   tangle = "y*z*x = x\ny/z*z^2 - z^2 = y^2 - 7\nz - (z + x)*2 = z + y"
   expect solved(tangle, "", "x") == "1: 0"
+}
+
+const shaft = "J = pi*d^4/32\ntau = T*d/(2*J)\nth = T*L/(G*J)"
+const spring = "k = G*d^4/(8*D^3*n)\nF = k*x\ntau = 8*F*D/(pi*d^3)"
+const pipe = "A = pi*D^2/4\nQ = A*v\nRe = rho*v*D/mu\nf = 64/Re\ndp = f*L*rho*v^2/(2*D)"
+
+fn every_order(lines: [Str]) -> List<Text> {
+  if lines is [only] { return [copy only] }
+
+  lines.flat_map(first => {
+    every_order(lines.filter(line => line != first)).map(rest => "{first}\n{rest}")
+  })
+}
+
+// Expects these roots and no others, in any equal form, whatever the order of the lines. `root` is
+// a square root that they may have, which they write as `r`.
+fn expect_roots(text: Str, known: Str, wanted: Str, roots: [Str], root: Str = "0") {
+  for ordered in every_order(text.lines()) {
+    given = Problem(sheet.parse_sheet(ordered), known.words().map(name => copy name))
+    found = best_derivation(given, given.wanted(wanted))
+    with_root = Alphabet { names: given.alphabet.names + ["r"] }
+    expect found.alphabet.radicands.all(radicand => radicand == value_of(root, with_root))
+    expect found.roots.size == roots.size
+    expect roots.all(each => found.roots.any(one => one.value == value_of(each, with_root)))
+  }
+}
+
+fn value_of(formula: Str, alphabet: Alphabet) -> Fraction {
+  alphabet.value_of(sheet.parse_sheet("0 = {formula}").equations[0].sides.right)
+}
+
+test "a shaft's torque is one line from its diameter and its polar moment" {
+  expect_roots(shaft, "tau th L G pi", "T", ["pi*tau^4*L^3/(2*th^3*G^3)"])
+}
+
+test "a pipe's length is one line from letters that can be found" {
+  expect_roots(pipe, "Q Re rho dp mu pi", "L", ["2*Q^3*rho^4*dp/(pi^3*Re^4*mu^5)"])
+}
+
+test "a spring's load is one line from its wire's diameter" {
+  expect_roots(spring, "G tau x D n pi", "F", ["pi^4*D^5*n^3*tau^4/(8*G^3*x^3)"])
+}
+
+test "each root of a letter on the way gives a root, unless an assumption excludes it" {
+  (known, positive) = ("A L rho dp mu pi", "rho*A*dp*r/(4*pi*mu^2*L)")
+  expect_roots(pipe, known, "Re", [positive, "-{positive}"], root: "A/pi")
+  expect_roots("{pipe}\nassume D > 0", known, "Re", [positive], root: "A/pi")
 }
