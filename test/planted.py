@@ -80,6 +80,25 @@ def random_sheet(rng):
     return point, known, equations, [each for each in assumptions if holds(each, point)]
 
 
+def textbook_sheet(rng):
+    """Like random_sheet, but most lines are products of powers, as a textbook's are."""
+    unknown, known = ["x", "y", "z", "w"][: rng.randint(2, 4)], ["a", "b", "c"]
+    point = {name: rng.choice([-2, -1, 1, 2, 3]) for name in unknown + known}
+    equations = []
+    for _ in range(len(unknown) + rng.choice([-1, 0, 0, 0, 0, 0, 1])):
+        names = rng.sample(unknown, rng.randint(1, min(3, len(unknown)))) + [rng.choice(known)]
+        powers = [name + rng.choice(["", "", "", "", "^2", "^2", "^3", "^4"]) for name in names]
+        left, *above = rng.sample(powers, len(powers))
+        divisors = [above.pop()] if len(above) > 1 and rng.random() < 0.5 else []
+        right = "/".join(["*".join(above)] + divisors)
+        if rng.random() < 0.15:
+            right = f"({right} + {rng.choice(unknown + known)}^2 + 1/7)"
+        scale = value(f"{left}/({right})", point, Fraction)
+        equations.append((f"{left} = ({scale})*{right}", divisors))
+    assumptions = [f"{name} > 0" for name in point if point[name] > 0 and rng.random() < 0.2]
+    return point, known, equations, assumptions
+
+
 def conditions_in(text):
     return re.findall(r"^ +(?:if )?(.*)  \[(.*)\]$", text, re.M)
 
@@ -96,33 +115,61 @@ def is_listed(divisor, listed, rng):
     return False
 
 
-def check(seed):
+def ask(lines, known, wanted):
+    command = [os.environ["PROGRAM"], "--want", wanted, "--know", ",".join(known)]
+    try:
+        return subprocess.run(command, input="\n".join(lines), text=True, capture_output=True, timeout=60)
+    except subprocess.TimeoutExpired:
+        raise AssertionError(f"too slow: {wanted} from {known} in {lines}") from None
+
+
+def roots_in(answer, name):
+    """Returns the conditions that all roots share, and each formula with all of its conditions."""
+    formulas, rest = answer.split("\nSteps\n")[0].split("\nConditions\n")
+    shared = conditions_in(rest.split("\nRuled out\n")[0])
+    blocks = re.findall(rf"^(?:or )?{name} = (.*)\n((?:    if .*\n)*)", formulas, re.M)
+    return shared, [(formula, shared + conditions_in(provisos)) for formula, provisos in blocks]
+
+
+def has_planted_root(roots, name, point):
+    return any(
+        holds(f"{name} = {formula}", point) and all(holds(text, point) for text, _ in conditions)
+        for formula, conditions in roots
+    )
+
+
+def finds(lines, known, name, point):
+    run = ask(lines, known, name)
+    return run.returncode == 0 and has_planted_root(roots_in(run.stdout, name)[1], name, point)
+
+
+def is_one_line_away(line, lines, known, point):
+    """Says whether a user could get x by asking for the line's other unknowns, and then for x."""
+    others = sorted(letters(line) - {"x", *known})
+    return finds([line], known + others, "x", point) and all(finds(lines, known, each, point) for each in others)
+
+
+def check(kind, seed):
     """Returns what kind of answer the program gave."""
     rng = random.Random(seed)
-    point, known, equations, assumptions = random_sheet(rng)
+    point, known, equations, assumptions = kind(rng)
     lines = [text for text, _ in equations]
     on_sheet = letters(" ".join(lines))
     if "x" not in on_sheet:
         return "no x"
     lines += [f"assume {each}" for each in assumptions if letters(each) <= on_sheet]
-    command = [os.environ["PROGRAM"], "--want", "x", "--know", ",".join(known)]
-    context = f"seed {seed}, {point}, knowing {known}\n" + "\n".join(lines)
-    try:
-        run = subprocess.run(command, input="\n".join(lines), text=True, capture_output=True, timeout=60)
-    except subprocess.TimeoutExpired:
-        raise AssertionError(f"too slow: {context}") from None
+    context = f"{kind.__name__} {seed}, {point}, knowing {known}\n" + "\n".join(lines)
+    run = ask(lines, known, "x")
     context += f"\n{run.stdout}{run.stderr}"
     assert run.returncode == (0 if run.stdout.startswith("x = ") else 1), context
     if run.stdout.startswith("No formula"):
+        # A letter isn't refused if it's one line from letters that aren't.
+        for line, _ in equations:
+            assert not is_one_line_away(line, lines, known, point), f"{line} gives x: {context}"
         return "no formula"
 
     head, steps = run.stdout.split("\nSteps\n")
-    formulas, rest = head.split("\nConditions\n")
-    shared = conditions_in(rest.split("\nRuled out\n")[0])
-    roots = [
-        (formula, shared + conditions_in(provisos))
-        for formula, provisos in re.findall(r"^(?:or )?x = (.*)\n((?:    if .*\n)*)", formulas, re.M)
-    ]
+    shared, roots = roots_in(run.stdout, "x")
 
     # A formula has only known letters.
     assert all(letters(formula) <= set(known) for formula, _ in roots), context
@@ -147,10 +194,7 @@ def check(seed):
                 assert all(holds(text, trial) for text, _ in used + conditions), f"{trial}: {context}"
 
     # The planted value is one of the roots, unless a divisor that's listed is zero there.
-    is_found = any(
-        holds(f"x = {formula}", point) and all(holds(text, point) for text, _ in conditions)
-        for formula, conditions in roots
-    )
+    is_found = has_planted_root(roots, "x", point)
     steps_divisors = [text for text, origin in conditions_in(head) if "divided by in step" in origin]
     if not all(holds(text, point) for text in steps_divisors):
         return "found at a zero divisor" if is_found else "zero divisor"
@@ -163,7 +207,8 @@ def check(seed):
 
 
 if __name__ == "__main__":
-    first, count = (list(map(int, sys.argv[1:])) + [0, 1500][len(sys.argv) - 1 :])[:2]
-    kinds = Counter(check(seed) for seed in range(first, first + count))
-    print(dict(kinds))
-    assert kinds["found"] > count * 0.4, "too few sheets were solved"
+    for kind, usual_count, least in [(random_sheet, 1500, 0.4), (textbook_sheet, 1000, 0.3)]:
+        first, count = (list(map(int, sys.argv[1:])) + [0, usual_count][len(sys.argv) - 1 :])[:2]
+        answers = Counter(check(kind, seed) for seed in range(first, first + count))
+        print(kind.__name__, dict(answers))
+        assert answers["found"] > count * least, "too few sheets were solved"
