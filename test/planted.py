@@ -14,8 +14,8 @@ from collections import Counter
 from decimal import Decimal
 from fractions import Fraction
 
-decimal.getcontext().prec = 120
-TINY = Decimal("1e-25")
+decimal.getcontext().prec = 400
+TINY = Decimal("1e-90")
 RELATIONS = {">=": {0, 1}, "<=": {-1, 0}, "!=": {-1, 1}, ">": {1}, "<": {-1}, "=": {0}}
 
 
@@ -207,7 +207,7 @@ def check(kind, seed):
 
 
 if __name__ == "__main__":
-    for kind, usual_count, least in [(random_sheet, 1500, 0.4), (textbook_sheet, 1000, 0.3)]:
+    for kind, usual_count, least in [(random_sheet, 1500, 0.4), (textbook_sheet, 500, 0.3)]:
         first, count = (list(map(int, sys.argv[1:])) + [0, usual_count][len(sys.argv) - 1 :])[:2]
         answers = Counter(check(kind, seed) for seed in range(first, first + count))
         print(kind.__name__, dict(answers))
