@@ -130,3 +130,9 @@ test "a letter that substitution reaches is found by that alone" {
 
     """
 }
+
+test "the divisors on the way to another letter are listed" {
+  text = answered(shaft, "tau th L G pi", "T").text
+  expect text.contains("(5) Divide (4) by L:") and text.contains("L != 0  [divided by in step 5]")
+  expect text.contains("2*J != 0  [divided by on line 2]\n  G*J != 0  [divided by on line 3]")
+}

@@ -1,10 +1,12 @@
 // Chooses which of a sheet's equations to use: the fewest that give a good answer.
-import ./derivation { Derivation, Stuck }
+import ./derivation { Derivation, Route, Stuck, Waypoint }
 import ./factors
 import ./fraction { Fraction }
-import ./polynomial { Letter, Polynomial }
+import ./polynomial { Letter, Polynomial, PowerTooLarge }
 import ./problem { Problem }
 import ./solve
+
+part routes
 
 // Positions in the problem's premises, in order.
 type Selection = List<Int>
@@ -26,10 +28,15 @@ fn flaw(found: Derivation) -> Flaw {
   if found.gaps.is_empty() { :flawless } else { :has_gap }
 }
 
+// Returns the gaps that weren't already accepted along with a waypoint.
+fn own_gaps(found: Derivation) -> List<Polynomial> {
+  found.gaps.filter(divisor => not found.earlier_divisors.has(divisor))
+}
+
 // F = m*a and F = m*g say nothing about m if a = g. With a unknown, it would mislead to answer that
 // m is 0, or that no m fits, provided that a != g. A lone x*y = 0 is taken at its word.
 fn is_hollow(found: Derivation) -> Bool {
-  not found.gaps.is_empty()
+  not own_gaps(found).is_empty()
     and found.roots.all(root => root.value.is_zero())
     and (found.roots.is_empty() or found.chosen.size > 1)
 }
@@ -67,7 +74,10 @@ type Search {
 }
 
 pub fn best_derivation(problem: Problem, wanted: Letter) -> Derivation {
-  var best = smallest_derivation(problem, wanted)
+  var best = smallest_derivation(problem, wanted) catch Stuck(obstacle) {
+    by_a_route(problem, wanted) else fail obstacle
+  }
+
   for assumption in problem.assumptions {
     if best.roots.size < 2 { break }
 
@@ -91,7 +101,8 @@ fn extended(problem: Problem, found: Derivation, letters: [Letter]) -> Derivatio
   }
 
   if selection.size == found.chosen.size { return none }
-  solve.derive(problem, selection.keys().sorted(), found.wanted) catch Stuck(_) { return none }
+  wider = selection.keys().sorted()
+  solve.derive(problem, wider, found.wanted, found.route) catch Stuck(_) { return none }
 }
 
 fn smallest_derivation(problem: Problem, wanted: Letter) -> Derivation {

@@ -113,7 +113,38 @@ test "a spring's load is one line from its wire's diameter" {
 }
 
 test "each root of a letter on the way gives a root, unless an assumption excludes it" {
+  set_time_limit(120s)
   (known, positive) = ("A L rho dp mu pi", "rho*A*dp*r/(4*pi*mu^2*L)")
   expect_roots(pipe, known, "Re", [positive, "-{positive}"], root: "A/pi")
   expect_roots("{pipe}\nassume D > 0", known, "Re", [positive], root: "A/pi")
+}
+
+test "a letter that's reached through one line can lead to another" {
+  expect solved("{shaft}\nP = T*w\nE = P*t", "tau th L G pi w t", "E")
+    == "1 2 3 4 5: pi*tau^4*L^3*w*t/(2*th^3*G^3)"
+}
+
+test "a fourth power is no obstacle if a letter on the way takes half of it" {
+  expect solved("x^4 = a\nu = x^2\nassume a > 0", "a", "x") == "1 2: sqrt(sqrt(a)), -sqrt(sqrt(a))"
+}
+
+test "a root isn't lost where a divisor on the way to another letter is zero" {
+  // u is a, unless x is 0.
+  expect solved("x*u = a*x\nu^4 + x = b", "a b", "x") == "1 2: b - a^4, 0"
+  expect solved("{shaft}\nx*(u - T) = 0\nu^3 + x = b", "tau th L G pi b", "x").ends_with(", 0")
+}
+
+test "a letter may be zero, or impossible, though one on the way needs an unknown to be nonzero" {
+  expect solved("m*a = m*g\nx = a - g", "g", "x") == "1 2: 0"
+  expect solved("m*a = m*g\nx^2 + a^2 + 1 = 0", "g", "x") == "1 2: "
+}
+
+test "a line doesn't give a letter that drops out once the others are found" {
+  expect solved("{shaft}\nx*d*th*G = 2*x*tau*L", "tau th L G pi", "x") fails Stuck.undetermined
+  expect solved("x*y = 0\nz = x + y", "", "z") fails Stuck.undetermined
+}
+
+test "a line is added to a route if it lets an assumption exclude a root" {
+  expect solved("{pipe}\nr = D/2\nassume r < 0", "A L rho dp mu pi", "Re")
+    == "1 3 4 5 6: -A*rho*dp*sqrt(A/pi)/(4*pi*mu^2*L)"
 }

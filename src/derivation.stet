@@ -26,8 +26,9 @@ pub type Objection =
   | needs_coincidence(StepNumber)
   | zero_divisor
 
-// `sources` has the positions of the premises that went into the value.
-pub data Root { value: Fraction, conditions: List<Condition>, sources: Set<Int> }
+// `step` is where the value was reached. `sources` has the positions of the premises that went into
+// it.
+pub data Root { value: Fraction, step: StepNumber, conditions: List<Condition>, sources: Set<Int> }
 
 // `tried` is the last root that the case took, if it took any.
 pub data DeadEnd {
@@ -37,16 +38,26 @@ pub data DeadEnd {
   conditions: List<Condition>,
 }
 
+// A letter to find on the way to the wanted one, and how it's found.
+pub data Waypoint { letter: Letter, chosen: List<Int>, route: Route? }
+
+// The letters to find before the chosen equations are solved together.
+pub data Route { waypoints: List<Waypoint> }
+
 pub data Derivation {
   wanted: Letter,
   chosen: List<Int>,  // positions in the problem's premises
   alphabet: Alphabet,
+  route: Route? = none,
   steps: List<Step> = [],
   roots: List<Root> = [],
   dead_ends: List<DeadEnd> = [],
 
   // Divisors with unknowns in them. If one is zero, these equations don't give the wanted letter.
   gaps: List<Polynomial> = [],
+
+  // What was divided by in the steps to the route's waypoints.
+  earlier_divisors: List<Polynomial> = [],
 }
 
 // Why some equations gave no formula.

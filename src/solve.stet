@@ -1,6 +1,6 @@
 // Solves a chosen set of equations for one letter.
 import ./conditions { Broken, Condition, StepNumber }
-import ./derivation { DeadEnd, Derivation, Objection, Root, Step, Stuck }
+import ./derivation { DeadEnd, Derivation, Objection, Root, Route, Step, Stuck }
 import ./factors
 import ./facts { Facts }
 import ./fraction { DividesByZero, Fraction, Substitution }
@@ -14,21 +14,27 @@ import ./verify
 // the positions of the premises that went into it.
 data Pending { value: Polynomial, step: StepNumber, sources: Set<Int> }
 
+// What a waypoint came to.
+data Finding { letter: Letter, roots: List<Root> }
+
 // How a case begins.
 type Opening =
   | sheet
   | root(from: Pending, Substitution, objection: Objection?)
   | zero(divisor: Pending, rest: Pending?)
+  | found(Letter, Root, is_only_root: Bool)
 
 // One line of reasoning. A quadratic forks it into one for each root, and dividing by an unknown
 // quantity leaves a *zero case*, in which that divisor is zero after all.
 type Case {
   is_zero_case: Bool = false,
   opening: Opening = :sheet,
+  findings: List<Finding> = [],  // those that are still to be put in
   equations: List<Pending> = [],
   conditions: List<Condition> = [],
   substitutions: List<Substitution> = [],
   answer: Fraction? = none,
+  answer_step: StepNumber = 0,
   answer_sources: Set<Int> = Set(),
 }
 
@@ -40,18 +46,53 @@ type Solver {
   zero_cases: List<Case> = [],
 }
 
-// `chosen` has positions in the problem's premises.
-pub fn derive(problem: Problem, chosen: [Int], wanted: Letter) -> Derivation {
-  derive_by(problem, chosen, wanted, :roots_last) catch Stuck.too_high(_) {
-    derive_by(problem, chosen, wanted, :roots_first)
+// `chosen` has positions in the problem's premises, and includes those of any waypoints.
+pub fn derive(problem: Problem, chosen: [Int], wanted: Letter, route: Route? = none) -> Derivation {
+  carry_on(problem, Derivation { wanted, chosen, alphabet: problem.alphabet, route })
+}
+
+// `start` says what to derive, and has any steps that come before.
+fn carry_on(problem: Problem, start: Derivation) -> Derivation {
+  route = start.route else return by_either_plan(problem, start)
+
+  // Each waypoint is found from the lines as they're written, just as if it had been asked for.
+  var record = start, findings = List<Finding>()
+  for waypoint in route.waypoints {
+    found = carry_on(problem, Derivation {
+      ..record,
+      wanted: waypoint.letter,
+      chosen: waypoint.chosen,
+      route: waypoint.route,
+    })
+
+    findings.push(Finding { letter: waypoint.letter, roots: found.roots })
+    record = Derivation {
+      ..start,
+      alphabet: found.alphabet,
+      steps: found.steps,
+      dead_ends: found.dead_ends,
+    }
+  }
+
+  // This plan always uses a line as soon as it has one unknown left, to the first or second power.
+  by_plan(problem, record, :roots_first, findings)
+}
+
+fn by_either_plan(problem: Problem, record: Derivation) -> Derivation {
+  by_plan(problem, record, :roots_last) catch Stuck.too_high(_) {
+    by_plan(problem, record, :roots_first)
   }
 }
 
-fn derive_by(problem: Problem, chosen: [Int], wanted: Letter, plan: Plan) -> Derivation {
-  premises = chosen.map(at => problem.premises[at])
-  record = Derivation { wanted, chosen, alphabet: problem.alphabet }
+fn by_plan(
+  problem: Problem,
+  take record: Derivation,
+  plan: Plan,
+  findings: [Finding] = [],
+) -> Derivation {
+  premises = record.chosen.map(at => problem.premises[at])
   var solver = Solver { problem, premises, plan, record }
-  solver.explore(Case {})
+  solver.explore(Case { findings })
   take solver.record
 }
 
@@ -93,7 +134,12 @@ fn Solver.follow(edit self, take case: Case) -> List<Case> {
   }
 
   step = @note(:dead_end(objection))
-  tried = if case.opening is :root(_, root, _) { some(root) } else { none }
+  tried: Substitution? = match case.opening {
+    :root(_, root, _) => root
+    :found(letter, root, _) => Substitution { letter, value: root.value }
+    :sheet | :zero(_, _) => none
+  }
+
   @record.dead_ends.push(DeadEnd { step, tried, objection, conditions: case.conditions })
   []
 }
@@ -105,7 +151,16 @@ fn Solver.note(edit self, take step: Step) -> StepNumber {
 
 fn Solver.open(edit self, edit case: Case) {
   match copy case.opening {
-    :sheet => @take_premises(edit case)
+    :sheet => {
+      @take_premises(edit case)
+      @leave_earlier_zero_cases(case)
+    }
+    :found(letter, root, is_only_root) => {
+      substitution = Substitution { letter, value: root.value }
+      if not is_only_root { _ = @note(:tried_root(root.step, substitution)) }
+      @rely_on(edit case, root)
+      @commit(edit case, substitution, root.sources)
+    }
     :root(from, root, objection) => {
       _ = @note(:tried_root(from.step, root))
       if objection is some(reason) { fail reason }
@@ -135,7 +190,48 @@ fn Solver.take_premises(edit self, edit case: Case) {
   }
 }
 
+// Takes on the conditions of the steps to a waypoint's root. The case has the sheet's own already.
+fn Solver.rely_on(self, edit case: Case, root: Root) {
+  var added = root.conditions.filter(condition => {
+    condition.source is :divisor(_) | :real_root(_) | :left_over(_)
+  })
+
+  for substitution in case.substitutions {
+    conditions.substitute(edit added, substitution, @record.alphabet)
+  }
+
+  case.conditions.append(added)
+  conditions.check(case.conditions, @record.alphabet)
+}
+
+// Where a divisor on the way to a waypoint is zero, the wanted letter may have another root, even
+// if the waypoint hasn't. So that case is tried again, without the findings that rely on it.
+fn Solver.leave_earlier_zero_cases(edit self, case: Case) {
+  for condition in case.findings.flat_map(finding => finding.divisors()) {
+    value = condition.stated.numerator
+    :divisor(step) = condition.source else panic("these divisors are from steps")
+    if @record.earlier_divisors.has(value) { continue }
+
+    @record.earlier_divisors.push(value)
+    var without = copy case
+    without.findings.retain(finding => {
+      finding.divisors().all(divisor => divisor.stated.numerator != value)
+    })
+
+    @leave_zero_case(without, Pending { value, step, sources: Set() }, none)
+  }
+}
+
+fn Finding.divisors(self) -> List<Condition> {
+  @roots.flat_map(root => root.conditions.filter(condition => condition.source is :divisor(_)))
+}
+
 fn Solver.work_through(edit self, edit case: Case) -> List<Case> {
+  if not case.findings.is_empty() {
+    Finding { letter, roots } = case.findings.remove(0)
+    return roots.map(root => Case { ..case, opening: :found(letter, root, roots.size == 1) })
+  }
+
   while pivot.choose(@problem, @position(case)) is some(next) {
     equation = @collect(edit case, case.equations.remove(next.equation), next.letter)
     match next.move {
@@ -148,7 +244,13 @@ fn Solver.work_through(edit self, edit case: Case) -> List<Case> {
 
   value = case.answer else fail @obstacle(case)
   @check_answer(edit case)
-  @record.roots.push(Root { value, conditions: case.conditions, sources: case.answer_sources })
+  @record.roots.push(Root {
+    value,
+    step: case.answer_step,
+    conditions: case.conditions,
+    sources: case.answer_sources,
+  })
+
   []
 }
 
@@ -378,6 +480,7 @@ fn Solver.commit(edit self, edit case: Case, substitution: Substitution, sources
   case.substitutions.push(substitution)
   if substitution.letter == @record.wanted {
     case.answer = substitution.value
+    case.answer_step = @record.steps.size
     case.answer_sources = sources
   }
 

@@ -1,0 +1,107 @@
+part of choose
+
+// Solving equations together can tangle them, though a user could ask for one letter after another
+// and so reach the wanted one. This search does what that user would.
+
+// A line that may give `letter`, once the `others` are found. `at` is its position.
+data Link { at: Int, letter: Letter, others: List<Letter> }
+
+type RouteSearch {
+  problem: read Problem,
+  links: List<Link>,     // those still to be tried, from the nearest to the wanted letter
+  missing: Set<Letter>,  // letters that only a link can give
+  reached: Map<Letter, Waypoint> = Map(),
+}
+
+// Searching for a letter is slow, so it's only done for a link that nothing else holds up.
+fn by_a_route(problem: Problem, wanted: Letter) -> Derivation? {
+  var search = RouteSearch { problem, links: links_to(problem, wanted), missing: Set.of([wanted]) }
+  loop {
+    open = search.links.filter(link => not link.others.any(other => search.missing.has(other)))
+    letter = try open.first()?.letter
+    links = open.filter(link => link.letter == letter)
+    needed = links.flat_map(link => link.others)
+    if needed.first_where(other => not search.reached.has(other)) is some(other) {
+      search.look_for(other)
+      continue
+    }
+
+    search.links.retain(link => not links.has(link))
+    options = links.filter_map(link => search.through(link))
+    found = options.min_by(option => rank(option)) else continue
+    if letter == wanted { return copy found }
+    search.keep(found)
+  }
+}
+
+// It takes powers that are 1 or 2 apart to give a letter, as in x^2 = a or x^4 = a*x^3.
+fn links_to(problem: Problem, letter: Letter) -> List<Link> {
+  var links = List<Link>()
+  for at, premise in problem.premises {
+    powers = premise.value.terms.map(term => term.degree(letter))
+    if powers.any(high => 1 <= high <= 2 or powers.any(low => 1 <= high - low <= 2)) {
+      others = problem.unknowns(premise.value).filter(other => other != letter)
+      links.push(Link { at, letter, others })
+    }
+  }
+
+  links
+}
+
+fn RouteSearch.look_for(edit self, letter: Letter) {
+  @missing.add(letter)
+  @links.append(links_to(@problem, letter))
+  found = smallest_derivation(@problem, letter) catch failure {
+    match failure {
+      Stuck(_) | PowerTooLarge(_) => return
+    }
+  }
+
+  @keep(found)
+}
+
+fn RouteSearch.keep(edit self, found: Derivation) {
+  if found.roots.is_empty() { return }
+
+  letter = found.wanted
+  @reached[letter] = Waypoint { letter, chosen: found.chosen, route: found.route }
+  @missing.retain(each => each != letter)
+  @links.retain(link => link.letter != letter)
+}
+
+// Solves the link's line together with the lines that give its other letters.
+fn RouteSearch.through(self, link: Link) -> Derivation? {
+  others = link.others.map(other => @reached[other])
+  chosen = Set.of(others.flat_map(other => other.chosen) + [link.at]).keys().sorted()
+  var options = List<Derivation>()
+  for route in routes_by(others) {
+    found = solve.derive(@problem, chosen, link.letter, route) catch Stuck(_) { continue }
+    if is_misleading(@problem, found) { continue }
+    if flaw(found) is :flawless | :has_gap { return found }
+    options.push(found)
+  }
+
+  options.min_by(found => rank(found))
+}
+
+// The last route finds all of a line's other letters, so it works whenever the line then gives its
+// own. But fewer waypoints take fewer steps, and pair up fewer roots that can't go together.
+fn routes_by(others: [Waypoint]) -> List<Route> {
+  earliest = Set.of(others.flat_map(other => other.route?.waypoints else [other])).keys()
+  var routes = Set.of([Route { waypoints: [] }])
+  routes.extend(earliest.map(waypoint => Route { waypoints: [waypoint] }))
+  routes.extend([Route { waypoints: earliest }, Route { waypoints: others }])
+  routes.keys()
+}
+
+fn is_misleading(problem: Problem, found: Derivation) -> Bool {
+  // x*y = 0 gives x if y != 0, and y if x != 0. It doesn't follow that nothing fits x + y.
+  is_self_defeating = found.roots.is_empty() and found.dead_ends.all(end => {
+    end.objection is :breaks(condition) and condition.source is :divisor(_)
+  })
+
+  is_self_defeating
+    or is_hollow(found)
+    or divides_by_a_line(problem, found)
+    or own_gaps(found).any(divisor => is_forced_to_zero(problem, divisor))
+}
