@@ -136,3 +136,22 @@ test "the divisors on the way to another letter are listed" {
   expect text.contains("(5) Divide (4) by L:") and text.contains("L != 0  [divided by in step 5]")
   expect text.contains("2*J != 0  [divided by on line 2]\n  G*J != 0  [divided by on line 3]")
 }
+
+test "a root on the way that leaves the letter open is ruled out by a listed divisor" {
+  expect answered("u^2 = a*u\nx*u^3 = b + u^4", "a b", "x").text.starts_with("""
+    x = (a^4 + b)/a^3
+
+    Conditions
+      u^3 != 0  [divided by in step 3]
+      a^3 != 0  [divided by in step 9]
+
+    Ruled out
+      u = 0, in step 11: it breaks u^3 != 0 (divided by in step 3)
+
+    """)
+}
+
+test "roots of two letters on the way aren't paired up if one letter gives the other" {
+  found = answered("y = b*z^2*x^2\nx^4 = a\ny = c*z", "a b c", "x")
+  expect found.is_complete and not found.text.contains("left over")
+}

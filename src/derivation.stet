@@ -41,8 +41,9 @@ pub data DeadEnd {
 // A letter to find on the way to the wanted one, and how it's found.
 pub data Waypoint { letter: Letter, chosen: List<Int>, route: Route? }
 
-// The letters to find before the chosen equations are solved together.
-pub data Route { waypoints: List<Waypoint> }
+// The letters to find before the chosen equations are solved together. `isolating` is the position
+// of a premise in which the wanted letter is isolated before their roots are put in.
+pub data Route { waypoints: List<Waypoint>, isolating: Int? = none }
 
 pub data Derivation {
   wanted: Letter,

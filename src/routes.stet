@@ -74,7 +74,7 @@ fn RouteSearch.through(self, link: Link) -> Derivation? {
   others = link.others.map(other => @reached[other])
   chosen = Set.of(others.flat_map(other => other.chosen) + [link.at]).keys().sorted()
   var options = List<Derivation>()
-  for route in routes_by(others) {
+  for route in routes_by(others, link.at) {
     found = solve.derive(@problem, chosen, link.letter, route) catch Stuck(_) { continue }
     if is_misleading(@problem, found) { continue }
     if flaw(found) is :flawless | :has_gap { return found }
@@ -84,14 +84,15 @@ fn RouteSearch.through(self, link: Link) -> Derivation? {
   options.min_by(found => rank(found))
 }
 
-// The last route finds all of a line's other letters, so it works whenever the line then gives its
-// own. But fewer waypoints take fewer steps, and pair up fewer roots that can't go together.
-fn routes_by(others: [Waypoint]) -> List<Route> {
+// Finding all of a line's other letters works whenever the line then gives its own. But fewer
+// waypoints take fewer steps, and pair up fewer roots that can't go together, so they come first.
+fn routes_by(others: [Waypoint], premise: Int) -> List<Route> {
   earliest = Set.of(others.flat_map(other => other.route?.waypoints else [other])).keys()
-  var routes = Set.of([Route { waypoints: [] }])
-  routes.extend(earliest.map(waypoint => Route { waypoints: [waypoint] }))
-  routes.extend([Route { waypoints: earliest }, Route { waypoints: others }])
-  routes.keys()
+  var choices = Set.of([List<Waypoint>()])
+  choices.extend(earliest.map(waypoint => List.filled(1, waypoint)))
+  choices.extend([earliest, copy others])
+  choices.map(waypoints => Route { waypoints })
+    + choices.map(waypoints => Route { waypoints, isolating: premise })
 }
 
 fn is_misleading(problem: Problem, found: Derivation) -> Bool {

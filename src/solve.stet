@@ -154,6 +154,7 @@ fn Solver.open(edit self, edit case: Case) {
     :sheet => {
       @take_premises(edit case)
       @leave_earlier_zero_cases(case)
+      if @record.route?.isolating is some(at) { @isolate_in_advance(edit case, at) }
     }
     :found(letter, root, is_only_root) => {
       substitution = Substitution { letter, value: root.value }
@@ -220,6 +221,14 @@ fn Solver.leave_earlier_zero_cases(edit self, case: Case) {
 
     @leave_zero_case(without, Pending { value, step, sources: Set() }, none)
   }
+}
+
+// If u is a or 0, then x*u = b gives no x for the second root. Dividing by u first lists u != 0,
+// which rules that root out.
+fn Solver.isolate_in_advance(edit self, edit case: Case, premise: Int) {
+  wanted = @record.wanted
+  equation = copy case.equations.first_where(each => each.sources.has(premise)) else return
+  if equation.value.mentions(wanted) { _ = @divide_by_leading(edit case, equation, wanted) }
 }
 
 fn Finding.divisors(self) -> List<Condition> {
@@ -375,9 +384,13 @@ fn Solver.cancel_letter(edit self, edit case: Case, equation: Pending, letter: L
   @admit(edit case, Pending { ..equation, value: rest, step })
 }
 
-// Gets the highest power of the letter by itself, and takes it out of the other equations.
-fn Solver.isolate(edit self, edit case: Case, equation: Pending, next: Pivot) {
-  letter = next.letter
+// Gets the highest power of the letter by itself. Returns that, and the step that shows it.
+fn Solver.divide_by_leading(
+  edit self,
+  edit case: Case,
+  equation: Pending,
+  letter: Letter,
+) -> (Substitution, StepNumber) {
   (exponent, divisor) = (equation.value.degree(letter), equation.value.leading(letter))
   other_side = divisor.times(polynomial.power_of(letter, exponent)).minus(equation.value)
   substitution = Substitution { letter, exponent, value: fraction.ratio(other_side, divisor) }
@@ -388,6 +401,13 @@ fn Solver.isolate(edit self, edit case: Case, equation: Pending, next: Pivot) {
 
   rest = if other_side.is_zero() { none } else { some(Pending { ..equation, value: other_side }) }
   @divide_by(edit case, Pending { ..equation, value: divisor, step }, rest)
+  (substitution, step)
+}
+
+// Gets the highest power of the letter by itself, and takes it out of the other equations.
+fn Solver.isolate(edit self, edit case: Case, equation: Pending, next: Pivot) {
+  (substitution, step) = @divide_by_leading(edit case, equation, next.letter)
+  (letter, exponent) = (next.letter, substitution.exponent)
 
   // The other equations may keep lower powers of the letter, so this one is still needed.
   if next.move == :lowering {
