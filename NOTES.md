@@ -1,9 +1,7 @@
 # Notes
 
 ## Open questions about the spec
-- "Both roots are kept unless a stated assumption excludes one." Quantities are taken to be real numbers, so a root is also dropped if it would make a divisor zero or a square negative, since it doesn't solve the sheet. The output says so each time.
-- "Every expression divided by is listed." A plain number such as the 2 in `m*v^2/2` isn't listed, and nor are the divisors in equations that weren't used.
-- The spec doesn't say what to do when a sheet has more equations than it needs. The unused ones aren't checked against the answer.
+None.
 
 ## Rules that must always hold
 1. The formula is right: where its conditions hold, it satisfies the equations that it came from.
@@ -11,12 +9,17 @@
 3. No root is lost. Both are kept unless one of my assumptions rules one out, or it's no real solution at all.
 4. The formula mentions only quantities that I said I know.
 5. If there's no formula, I'm told so and why, and never given a guess.
+6. If it can find every other unknown in a line from what I know, and that line then gives my letter to the first or second power, it doesn't tell me that no way was found. Rules 2 and 3 cover the way to those unknowns too.
 
 ## Other rules
+- Quantities are real numbers. A root that isn't real, or makes a divisor zero, is dropped with its reason.
+- A plain number isn't listed as a divisor, and nor are the divisors on unused lines. Unused lines aren't checked against the answer.
+- Other letters are found first only if solving the lines together gives nothing. It then uses the nearest line that works, which may not make for the fewest equations.
+- A letter that the whole sheet is seen to leave open is refused without looking for others first. So `x*y = 0` doesn't give `z = x + y`, though it gives x if `y != 0`, and y if `x != 0`.
 - Of the sets of equations that work, it prefers one that covers every case, then the fewest equations, then the fewest roots. On a very tangled sheet it stops looking for the smallest set. "No way was found" isn't a proof that there's none.
 - A root that an assumption may or may not exclude is kept, with the condition under which it applies.
 - With `x >= 0`, the root `-sqrt(a)` is dropped, since the other root covers `a = 0`.
-- After dividing by something unknown, it also tries that divisor being zero, and shows the case if it has a new root. So `x^3 = a*x` has three roots. Otherwise a third or higher power is refused, unless it's only ever used whole, as `s^3` is in `V = s^3` and `m = d*s^3`.
+- After dividing by something unknown, it also tries that divisor being zero, and shows the case if it has a new root. So `x^3 = a*x` has three roots. Otherwise a third or higher power is refused, unless it's only ever used whole, as `s^3` is in `V = s^3` and `m = d*s^3`, or another letter can be found first, as u can in `x^4 = a` and `u = x^2`.
 - A formula is passed over if another line is seen to make one of its divisors zero. That search isn't complete, so on a sheet that says the same thing in several ways, a listed condition may be one that the other lines rule out.
 - If several equations only give "zero, unless some unknown factor is zero", there's no formula.
 - A number that multiplies a step's whole divisor is left out of its condition, so dividing by `2*a` lists `a != 0`.

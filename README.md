@@ -1,6 +1,6 @@
 # rearrange
 
-Isolates a letter across a sheet of formulas. You say what you know and what you want. It chooses the equations, substitutes, collects and cancels, and prints the new formula, the conditions under which it holds, and the steps. It solves for a letter that comes out to the first or second power, and all of its arithmetic is exact.
+Isolates a letter across a sheet of formulas. You say what you know and what you want. It chooses the equations, substitutes, collects and cancels, and prints the new formula, the conditions under which it holds, and the steps. It solves for a letter that comes out to the first or second power, and all of its arithmetic is exact. If the equations tangle when they're solved together, it finds the other unknowns in a line first, and then your letter from that line.
 
 Build it with `stet release -o out/rearrange`. With this sheet, examples/motion.txt:
 
@@ -62,6 +62,6 @@ it prints:
 - Each root, put back into the equations that were used, satisfies them exactly. If those equations also tie the known quantities together, what's left over is listed as a condition instead. This check shares the solver's polynomial arithmetic.
 
 **Only tested**
-- The polynomial arithmetic, the choice of equations, that each step's divisor is listed, and that no root is lost. test/planted.py checks the printed answers to 1,500 random sheets against a planted solution, with arithmetic of its own.
+- The polynomial arithmetic, the choice of equations, that each step's divisor is listed, that no root is lost, and that a letter isn't refused when it's one line from letters that can be found. test/planted.py checks the printed answers to 2,000 random sheets against a planted solution, with arithmetic of its own.
 
-Ordinary sheets take well under a second, and a chain of 1,000 equations takes a few seconds. There's no time limit, and a tangle of cubes and higher powers can take much longer to be refused.
+Ordinary sheets take well under a second, and a chain of 1,000 equations takes a few seconds. There's no time limit, and a tangle of cubes and higher powers can take much longer, since other letters are tried before yours is refused. Now and then a refusal takes a few seconds on a sheet of dozens of lines that states its laws in several ways.

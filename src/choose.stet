@@ -130,24 +130,27 @@ fn is_forced_to_zero(problem: Problem, divisor: Polynomial) -> Bool {
 }
 
 fn searched(problem: Problem, wanted: Letter) -> Search {
-  usable = List.filled_by(problem.premises.size, at => at)
-  var search = Search { problem, wanted, outlines: outlines(problem), usable }
-  search.drop_loose_equations()
+  var search = Search(problem, wanted, outlines_of(problem, problem.equations()))
   search.try_smallest_first()
   if not search.is_settled() { search.try_all_together() }
   search
 }
 
-fn outlines(problem: Problem) -> List<Outline> {
-  // After h = 0, the m in m*g*h needn't be known.
-  zeros = problem.premises
-    .filter(premise => premise.value.terms.size == 1)
-    .flat_map(premise => problem.unknowns(premise.value))
+fn Search.new(problem: Problem, wanted: Letter, take outlines: List<Outline>) -> Search {
+  usable = List.filled_by(outlines.size, at => at)
+  var search = Search { problem, wanted, outlines, usable }
+  search.drop_loose_equations()
+  search
+}
 
-  problem.premises.map(premise => {
-    unknowns = problem.unknowns(premise.value)
+fn outlines_of(problem: Problem, equations: [Polynomial]) -> List<Outline> {
+  // After h = 0, the m in m*g*h needn't be known.
+  zeros =
+    equations.filter(value => value.terms.size == 1).flat_map(value => problem.unknowns(value))
+  equations.map(value => {
+    unknowns = problem.unknowns(value)
     has_unknown_factor = unknowns.any(letter => {
-      not problem.unknowns(factors.content(premise.value, letter)).is_empty()
+      not problem.unknowns(factors.content(value, letter)).is_empty()
     })
 
     Outline { unknowns, may_cancel: has_unknown_factor or unknowns.any(each => zeros.has(each)) }
@@ -179,17 +182,21 @@ fn Search.try_smallest_first(edit self) {
 
 // Solves all of the connected equations at once, to see which of them the answer comes from.
 fn Search.try_all_together(edit self) {
-  var selection = List<Int>()
-  loop {
-    reached = @having(@unknowns_in(selection) + [@wanted])
-    if reached == selection { break }
-    selection = reached
-  }
-
+  selection = @connected()
   found = @derived(selection) else return
   needed = Set.of(found.roots.flat_map(root => root.sources.keys())).keys().sorted()
   if not needed.is_empty() and needed != selection { @attempt(needed) }
   @found.push(found)
+}
+
+// Returns the usable equations that bear on the wanted letter, directly or through others.
+fn Search.connected(self) -> Selection {
+  var selection = List<Int>()
+  loop {
+    reached = @having(@unknowns_in(selection) + [@wanted])
+    if reached == selection { return selection }
+    selection = reached
+  }
 }
 
 fn Search.attempt(edit self, selection: Selection) {

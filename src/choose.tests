@@ -148,3 +148,15 @@ test "a line is added to a route if it lets an assumption exclude a root" {
   expect solved("{pipe}\nr = D/2\nassume r < 0", "A L rho dp mu pi", "Re")
     == "1 3 4 5 6: -A*rho*dp*sqrt(A/pi)/(4*pi*mu^2*L)"
 }
+
+fn is_open(text: Str, known: Str, name: Str) -> Bool {
+  given = Problem(sheet.parse_sheet(text), known.words().map(each => copy each))
+  is_left_open(given, given.wanted(name))
+}
+
+test "only a letter that the sheet leaves open is spared the search for a route" {
+  expect is_open(circuit, "R", "P") and is_open(shaft, "tau L G pi", "T")
+  expect is_open("x^3 + y^3 = a*x*y\n2*a*x*y = 2*x^3 + 2*y^3", "a", "x")
+  expect not is_open(shaft, "tau th L G pi", "T")
+  expect not is_open("u^2 = a*u\nx*u^3 = b + u^4", "a b", "x")
+}

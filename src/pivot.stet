@@ -15,8 +15,9 @@ pub type Move =
   | lowering    // Its highest power is substituted, which leaves lower ones in other equations.
   | set_aside   // The answer is found, and this equation only says what the letter is.
 
-// Leaving square roots till last gives tidier formulas, but can end in a fourth power.
-pub type Plan = roots_last | roots_first
+// Leaving square roots till last gives tidier formulas, but can end in a fourth power. `no_roots`
+// stops once nothing can simply be substituted.
+pub type Plan = roots_last | roots_first | no_roots
 
 pub data Pivot { equation: Int, letter: Letter, move: Move }
 
@@ -98,6 +99,7 @@ fn move_for(
   if is_alone and degree == 2 and position.plan == :roots_first { return :early_root }
   if not is_wanted and degree == 1 { return :linear }
   if not is_wanted and degree == usage.common_exponent { return :pure_power }
+  if position.plan == :no_roots { return none }
   if is_alone and degree == 2 { return :root }
   if is_alone and core.coefficient(letter, 0).is_zero() { return :zero_root }
 

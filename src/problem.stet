@@ -54,6 +54,9 @@ pub fn Problem.with_definition(self, name: Text, value: Polynomial) -> Problem {
   Problem { ..self, alphabet, premises: @premises + [definition] }
 }
 
+// Returns what each premise says is zero.
+pub fn Problem.equations(self) -> List<Polynomial> { @premises.map(premise => premise.value) }
+
 // Square roots are only ever taken of known quantities, so they count as known.
 pub fn Problem.is_unknown(self, letter: Letter) -> Bool {
   letter < @alphabet.names.size and not @known.has(letter)

@@ -15,6 +15,8 @@ type RouteSearch {
 
 // Searching for a letter is slow, so it's only done for a link that nothing else holds up.
 fn by_a_route(problem: Problem, wanted: Letter) -> Derivation? {
+  if is_left_open(problem, wanted) { return none }
+
   var search = RouteSearch { problem, links: links_to(problem, wanted), missing: Set.of([wanted]) }
   loop {
     open = search.links.filter(link => not link.others.any(other => search.missing.has(other)))
@@ -34,6 +36,24 @@ fn by_a_route(problem: Problem, wanted: Letter) -> Derivation? {
   }
 }
 
+// Returns true if the whole sheet is seen to allow a letter endlessly many values, so that nothing
+// can give it. This takes one pass, where a search may take hundreds.
+fn is_left_open(problem: Problem, letter: Letter) -> Bool {
+  chosen = Search(problem, letter, outlines_of(problem, problem.equations())).connected()
+  left = solve.left_after_substituting(problem, chosen, letter) else return false
+
+  // A law that's stated in two ways leaves one equation twice, give or take a term as a factor.
+  distinct = Map.of(left, value => (without_common_term(value), value)).values()
+  Search(problem, letter, outlines_of(problem, distinct)).connected().is_empty()
+}
+
+fn without_common_term(value: Polynomial) -> Polynomial {
+  if value.terms.size == 1 { return copy value }
+
+  common = factors.common_factor(value, Polynomial.of(copy value.terms[..1]))
+  factors.quotient(value, common).upright()
+}
+
 // It takes powers that are 1 or 2 apart to give a letter, as in x^2 = a or x^4 = a*x^3.
 fn links_to(problem: Problem, letter: Letter) -> List<Link> {
   var links = List<Link>()
@@ -50,6 +70,8 @@ fn links_to(problem: Problem, letter: Letter) -> List<Link> {
 
 fn RouteSearch.look_for(edit self, letter: Letter) {
   @missing.add(letter)
+  if is_left_open(@problem, letter) { return }
+
   @links.append(links_to(@problem, letter))
   found = smallest_derivation(@problem, letter) catch failure {
     match failure {

@@ -96,6 +96,34 @@ fn by_plan(
   take solver.record
 }
 
+// Substitutes away all that it can without taking a root, and returns the equations that are left.
+// Returns none if that's enough to give the wanted letter, or to show that nothing fits.
+pub fn left_after_substituting(
+  problem: Problem,
+  chosen: [Int],
+  wanted: Letter,
+) -> List<Polynomial>? {
+  premises = chosen.map(at => problem.premises[at])
+  record = Derivation { wanted, chosen, alphabet: problem.alphabet }
+  var solver = Solver { problem, premises, plan: :no_roots, record }, case = Case {}
+  {
+    solver.open(edit case)
+    while pivot.choose(problem, solver.position(case)) is some(next) {
+      if next.letter == wanted { return none }
+
+      equation = solver.collect(edit case, case.equations.remove(next.equation), next.letter)
+      solver.isolate(edit case, equation, next)
+    }
+  } catch failure {
+    match failure {
+      Objection(_) | Broken(_) | DividesByZero(_) => return none
+      else => fail failure
+    }
+  }
+
+  case.equations.map(equation => equation.value)
+}
+
 // Follows a case and all of its forks, each to its end before the next begins.
 fn Solver.explore(edit self, take start: Case) {
   var waiting: List<Case> = [start]
