@@ -50,6 +50,7 @@ it prints:
 ## Reading the answer
 - Each root has its own line. Those under "Conditions" apply to every root, and an indented `if` applies to the root above it.
 - A condition can mention something that you don't know, such as a mass that cancelled. Where it comes down to known quantities, it's also given in those, marked `so that`.
+- If other letters were found first, the steps to each come first too. An indented `which rules out` gives the root of your letter that's lost with one of theirs.
 - The exit code is 0 if every wanted letter has a formula, 1 if one hasn't, 2 for a mistake in the sheet or the options, and 3 if the output was lost.
 
 ## How sure it is

@@ -155,3 +155,11 @@ test "roots of two letters on the way aren't paired up if one letter gives the o
   found = answered("y = b*z^2*x^2\nx^4 = a\ny = c*z", "a b c", "x")
   expect found.is_complete and not found.text.contains("left over")
 }
+
+test "an assumption about a letter on the way shows which root it rules out" {
+  pipe = "A = pi*D^2/4\nQ = A*v\nRe = rho*v*D/mu\nf = 64/Re\ndp = f*L*rho*v^2/(2*D)\nassume D > 0"
+  text = answered(pipe, "A L rho dp mu pi", "Re").text
+  expect text.starts_with("Re = A*rho*dp*sqrt(A/pi)/(4*pi*mu^2*L)\n\nConditions\n")
+  expect text.contains("Ruled out\n  D = -2*sqrt(A/pi), in step 20: it breaks D > 0 (assumed)\n")
+  expect text.contains("\n    which rules out Re = -A*rho*dp*sqrt(A/pi)/(4*pi*mu^2*L)\n")
+}

@@ -86,7 +86,7 @@ pub fn best_derivation(problem: Problem, wanted: Letter) -> Derivation {
     if wider.roots.size < best.roots.size { best = wider }
   }
 
-  best
+  if best.route is none { best } else { solve.with_forgone_roots(problem, best) }
 }
 
 // An assumption that p > 0 can exclude a root for v, though p = m*v isn't needed to find v. This

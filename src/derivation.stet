@@ -36,6 +36,7 @@ pub data DeadEnd {
   tried: Substitution?,
   objection: Objection,
   conditions: List<Condition>,
+  forgone: List<Fraction> = [],  // what another letter's root would have made the wanted one
 }
 
 // A letter to find on the way to the wanted one, and how it's found.

@@ -47,6 +47,10 @@ pub fn written(problem: Problem, found: Derivation) -> Text {
     }
 
     text.add("  {what}, in step {end.step}: {wording.objection(end.objection, found.alphabet)}\n")
+    for value in end.forgone {
+      text.add("    which rules out {name} = {found.alphabet.formula(value).written()}\n")
+    }
+
     text.add(provisos(of_dead_ends[at], everywhere))
   }
 

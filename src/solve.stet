@@ -96,6 +96,39 @@ fn by_plan(
   take solver.record
 }
 
+// Where an assumption rules out another letter's root, works out which of the wanted letter's roots
+// go with it.
+pub fn with_forgone_roots(problem: Problem, found: Derivation) -> Derivation {
+  var noted = found
+  for at, end in found.dead_ends {
+    tried = end.tried else continue
+    source = match end.objection {
+      :breaks(broken) | :breaks_unless_double(broken) => copy broken.source
+      else => continue
+    }
+
+    if tried.letter == found.wanted or source is not :assumed(_) { continue }
+
+    assumptions = problem.assumptions.filter(each => each.source != source)
+    root = Root { value: copy tried.value, step: end.step, conditions: [], sources: Set() }
+    relaxed = by_plan(
+      Problem { ..copy problem, assumptions },
+      Derivation { wanted: found.wanted, chosen: copy found.chosen, alphabet: copy noted.alphabet },
+      :roots_first,
+      [Finding { letter: tried.letter, roots: [root] }],
+    ) catch Stuck(_) {
+      continue
+    }
+
+    values = relaxed.roots.map(each => each.value)
+    noted.dead_ends[at].forgone =
+      values.filter(value => found.roots.all(kept => kept.value != value))
+    noted.alphabet = relaxed.alphabet
+  }
+
+  noted
+}
+
 // Substitutes away all that it can without taking a root, and returns the equations that are left.
 // Returns none if that's enough to give the wanted letter, or to show that nothing fits.
 pub fn left_after_substituting(
