@@ -1,0 +1,56 @@
+"""Random sheets, each of which is made to be true at a planted point."""
+from fractions import Fraction
+
+from arithmetic import RELATIONS, holds, value
+
+
+def random_formula(rng, names, size, divisors):
+    if size == 1:
+        return rng.choice(names) + rng.choice(["", "", "", "^2"])
+    cut = rng.randrange(1, size)
+    left = random_formula(rng, names, cut, divisors)
+    right = random_formula(rng, names + ["2"], size - cut, divisors)
+    operator = rng.choice(["+", "-", "*", "*", "/"])
+    if operator == "/":
+        divisors.append(right)
+    return f"({left} {operator} {right})"
+
+
+def random_sheet(rng):
+    """Returns the planted point, the known names, the equations with their divisors, and more."""
+    unknown = ["x", "y", "z"][: rng.randint(1, 3)]
+    known = ["a", "b", "c"][: rng.randint(0, 3)]
+    point = {name: rng.choice([-3, -2, -1, 0, 1, 2, 3, 5, 7]) for name in unknown + known}
+    equations, count = [], len(unknown) + rng.choice([-1, 0, 0, 0, 0, 1])
+    while len(equations) < max(count, 1):
+        divisors = []
+        names = unknown * 2 + known
+        left = random_formula(rng, names, rng.randint(1, 4), divisors)
+        right = random_formula(rng, names, rng.randint(1, 2), divisors)
+        gap = value(f"{left} - {right}", point, Fraction)
+        if gap is not None:
+            equations.append((f"{left} = {right} + ({gap})", divisors))
+    assumptions = [
+        f"{rng.choice(unknown + known)} {rng.choice(list(RELATIONS)[:5])} {rng.choice(['0', '0', '1'] + known)}"
+        for _ in range(rng.choice([0, 0, 2, 5]))
+    ]
+    return point, known, equations, [each for each in assumptions if holds(each, point)]
+
+
+def textbook_sheet(rng):
+    """Like random_sheet, but most lines are products of powers, as a textbook's are."""
+    unknown, known = ["x", "y", "z", "w"][: rng.randint(2, 4)], ["a", "b", "c"]
+    point = {name: rng.choice([-2, -1, 1, 2, 3]) for name in unknown + known}
+    equations = []
+    for _ in range(len(unknown) + rng.choice([-1, 0, 0, 0, 0, 0, 1])):
+        names = rng.sample(unknown, rng.randint(1, min(3, len(unknown)))) + [rng.choice(known)]
+        powers = [name + rng.choice(["", "", "", "", "^2", "^2", "^3", "^4"]) for name in names]
+        left, *above = rng.sample(powers, len(powers))
+        divisors = [above.pop()] if len(above) > 1 and rng.random() < 0.5 else []
+        right = "/".join(["*".join(above)] + divisors)
+        if rng.random() < 0.15:
+            right = f"({right} + {rng.choice(unknown + known)}^2 + 1/7)"
+        scale = value(f"{left}/({right})", point, Fraction)
+        equations.append((f"{left} = ({scale})*{right}", divisors))
+    assumptions = [f"{name} > 0" for name in point if point[name] > 0 and rng.random() < 0.2]
+    return point, known, equations, assumptions
