@@ -3,6 +3,7 @@ import ./expression { Expression }
 import ./facts { Facts }
 import ./fraction { DividesByZero, Fraction, Substitution }
 import ./notation { Alphabet }
+import ./polynomial { Letter }
 import ./sheet { Comparison }
 import ./signs { Relation }
 
@@ -14,7 +15,8 @@ pub type Source =
   | written_divisor(Expression, line: Int?)  // A divisor in an assumption has no line.
   | divisor(StepNumber)
   | real_root(StepNumber)
-  | left_over(StepNumber)  // An equation that came down to known quantities alone.
+  | real_value(Letter, StepNumber)  // An equation that may have no real root, and can't be solved.
+  | left_over(StepNumber)           // An equation that came down to known quantities alone.
 
 // Says how a value compares with zero. `stated` is the value as it first arose, and `current` is
 // what the substitutions since then have made of it.

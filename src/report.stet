@@ -103,7 +103,7 @@ fn is_checkable(problem: Problem, condition: Condition) -> Bool {
   names: List<Text> = match condition.source {
     :assumed(comparison) => comparison.letters()
     :written_divisor(divisor, _) => divisor.letters()
-    :divisor(_) | :real_root(_) | :left_over(_) => []
+    :divisor(_) | :real_root(_) | :real_value(_, _) | :left_over(_) => []
   }
 
   letters = condition.stated.letters() + names.map(name => problem.alphabet.letter(name))
@@ -117,7 +117,10 @@ fn grounds(all: [Condition], alphabet: Alphabet) -> List<Entry> {
 }
 
 fn entry_for(condition: Condition, alphabet: Alphabet) -> Entry {
-  Entry { statement: wording.statement(condition, alphabet), origin: wording.origin(condition) }
+  Entry {
+    statement: wording.statement(condition, alphabet),
+    origin: wording.origin(condition, alphabet),
+  }
 }
 
 fn without_repeats(listed: [Entry]) -> List<Entry> {

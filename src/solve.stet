@@ -480,6 +480,8 @@ fn Solver.isolate(edit self, edit case: Case, equation: Pending, next: Pivot) {
     @require_real(edit case, quadratic.discriminant(equation.value, letter, @record.alphabet), step)
   } else if exponent % 2 == 0 and not substitution.value.mentions(letter) {
     @require_real(edit case, substitution.value, step)
+  } else if exponent % 2 == 0 {
+    case.conditions.push(Condition(:real_value(letter, step), :equal, Fraction.of(equation.value)))
   }
 
   @commit(edit case, substitution, equation.sources)

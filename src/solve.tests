@@ -1,4 +1,5 @@
 import ./sheet
+import ./wording
 
 // Solves all of the sheet's equations together.
 fn derived(text: Str, known: Str, wanted: Str) -> Derivation {
@@ -147,4 +148,13 @@ test "the check allows for a divisor, but only where it accounts for what's left
   (first, second) = (given.premises[0], given.premises[1])
   expect verify.is_zero_given(first.value, first.divisors, [square], given.alphabet)
   expect not verify.is_zero_given(second.value, first.divisors, [square], given.alphabet)
+}
+
+test "a spare letter's equation is listed if it may have no real root" {
+  found = derived("x = a\nu^4 + u^2 = x", "a", "x")  // No real u fits if a is negative.
+  expect found.roots[0].conditions is [only]
+    and wording.statement(only, found.alphabet) == "u^4 - a + u^2 = 0"
+    and wording.origin(only, found.alphabet) == "for some real u, in step 5"
+
+  expect derived("x = a\nu^3 + u^2 = x", "a", "x").roots[0].conditions.is_empty()
 }

@@ -51,7 +51,7 @@ pub fn objection(reason: Objection, alphabet: Alphabet) -> Text {
   match reason {
     :breaks(broken) if broken.source is :real_root(step) =>
       "{alphabet.formula(broken.stated).written()} is negative, so step {step} has no real root"
-    :breaks(broken) => "it breaks {statement(broken, alphabet)} ({origin(broken)})"
+    :breaks(broken) => "it breaks {statement(broken, alphabet)} ({origin(broken, alphabet)})"
     :breaks_unless_double(broken) =>
       "{objection(:breaks(copy broken), alphabet)}, except where it equals the other root"
     :false_equation(step) => "({step}) can't be true"
@@ -65,18 +65,19 @@ pub fn statement(condition: Condition, alphabet: Alphabet) -> Text {
   match condition.source {
     :assumed(comparison) => comparison.written()
     :written_divisor(divisor, _) => "{divisor.written()} != 0"
-    :divisor(_) | :real_root(_) | :left_over(_) =>
+    :divisor(_) | :real_root(_) | :real_value(_, _) | :left_over(_) =>
       against_zero(condition.stated, condition.relation, alphabet)
   }
 }
 
-pub fn origin(condition: Condition) -> Text {
+pub fn origin(condition: Condition, alphabet: Alphabet) -> Text {
   match condition.source {
     :assumed(_) => "assumed"
     :written_divisor(_, some(line)) => "divided by on line {line}"
     :written_divisor(_, none) => "divided by in an assumption"
     :divisor(step) => "divided by in step {step}"
     :real_root(step) => "for a real root in step {step}"
+    :real_value(letter, step) => "for some real {alphabet.names[letter]}, in step {step}"
     :left_over(step) => "left over in step {step}"
   }
 }
