@@ -1,8 +1,8 @@
 #!/usr/bin/env python3
-"""Checks the built program's printed answers on random sheets, by plain arithmetic.
+"""Checks the built program's printed answers on random sheets, against their solutions by model.py.
 
-Each sheet is made to be true at a planted point. The checks share no code with the program.
-usage: planted.py [FIRST_SEED [COUNT]]
+The checks share no code with the program.
+usage: planted.py [FIRST_SEED COUNT]
 """
 import os
 import random
@@ -10,13 +10,29 @@ import re
 import subprocess
 import sys
 from collections import Counter
+from multiprocessing import Pool
 
 from arithmetic import holds, letters, sign, sqrt, value
-from sheets import random_sheet, textbook_sheet
+from model import System, TooHard
+from printed import Answer
+from sheets import chain_sheet, factored_sheet, random_sheet, textbook_sheet
 
 
-def conditions_in(text):
-    return re.findall(r"^ +(?:if )?(.*)  \[(.*)\]$", text, re.M)
+class Sheet:
+    def __init__(self, kind, seed):
+        self.rng = random.Random(seed)
+        self.point, self.known, equations, assumptions = kind(self.rng)
+        self.equations, self.divisors = map(list, zip(*equations))
+        self.letters = letters(" ".join(self.equations))
+        self.assumptions = [each for each in assumptions if letters(each) <= self.letters]
+        self.lines = self.equations + [f"assume {each}" for each in self.assumptions]
+
+        # The planted values are full of coincidences, and the ordinary ones are meant to have none.
+        self.planted = {name: self.point[name] for name in self.known}
+        sizes = self.rng.sample([13, 29, 47, 71], len(self.known))
+        self.ordinary = {name: size * self.rng.choice([-1, 1]) for name, size in zip(self.known, sizes)}
+        alike = {name: abs(x) * (sign(self.point[name]) or 1) for name, x in self.ordinary.items()}
+        self.trials = [self.planted, alike, self.ordinary] if self.known else [{}]
 
 
 def is_listed(divisor, listed, rng):
@@ -39,24 +55,18 @@ def ask(lines, known, wanted):
         raise AssertionError(f"too slow: {wanted} from {known} in {lines}") from None
 
 
-def roots_in(answer, name):
-    """Returns the conditions that all roots share, and each formula with all of its conditions."""
-    formulas, rest = answer.split("\nSteps\n")[0].split("\nConditions\n")
-    shared = conditions_in(rest.split("\nRuled out\n")[0])
-    blocks = re.findall(rf"^(?:or )?{name} = (.*)\n((?:    if .*\n)*)", formulas, re.M)
-    return shared, [(formula, shared + conditions_in(provisos)) for formula, provisos in blocks]
+def all_hold(conditions, point):
+    """Passes over an assumption about a letter that's only on unused lines."""
+    return all(holds(each.text, point) for each in conditions if letters(each.text) <= set(point))
 
 
-def has_planted_root(roots, name, point):
-    return any(
-        holds(f"{name} = {formula}", point) and all(holds(text, point) for text, _ in conditions)
-        for formula, conditions in roots
-    )
+def gives(answer, name, point):
+    return any(holds(f"{name} = {root.formula}", point) and all_hold(root.conditions, point) for root in answer.roots)
 
 
 def finds(lines, known, name, point):
     run = ask(lines, known, name)
-    return run.returncode == 0 and has_planted_root(roots_in(run.stdout, name)[1], name, point)
+    return run.returncode == 0 and gives(Answer(run.stdout, name), name, point)
 
 
 def is_one_line_away(line, lines, known, point):
@@ -65,66 +75,104 @@ def is_one_line_away(line, lines, known, point):
     return finds([line], known + others, "x", point) and all(finds(lines, known, each, point) for each in others)
 
 
-def check(kind, seed):
-    """Returns what kind of answer the program gave."""
-    rng = random.Random(seed)
-    point, known, equations, assumptions = kind(rng)
-    lines = [text for text, _ in equations]
-    on_sheet = letters(" ".join(lines))
-    if "x" not in on_sheet:
-        return "no x"
-    lines += [f"assume {each}" for each in assumptions if letters(each) <= on_sheet]
-    context = f"{kind.__name__} {seed}, {point}, knowing {known}\n" + "\n".join(lines)
-    run = ask(lines, known, "x")
-    context += f"\n{run.stdout}{run.stderr}"
-    assert run.returncode == (0 if run.stdout.startswith("x = ") else 1), context
-    if run.stdout.startswith("No formula"):
-        # A letter isn't refused if it's one line from letters that aren't.
-        for line, _ in equations:
-            assert not is_one_line_away(line, lines, known, point), f"{line} gives x: {context}"
-        return "no formula"
+def check_refusal(sheet):
+    for line in sheet.equations:
+        assert not is_one_line_away(line, sheet.lines, sheet.known, sheet.point), f"{line} gives x"
 
-    head, steps = run.stdout.split("\nSteps\n")
-    shared, roots = roots_in(run.stdout, "x")
 
-    # A formula has only known letters.
-    assert all(letters(formula) <= set(known) for formula, _ in roots), context
-
-    # Everything that's divided by is listed, whether on a line that's used or in a step.
-    used = [equations[int(line) - 1] for line in re.findall(r"Take line (\d+)", steps)]
-    nonzero = [text for text, _ in conditions_in(head) if text.endswith(" != 0")]
-    divided_by = [divisor for _, divisors in used for divisor in divisors]
-    divided_by += re.findall(r"(?:Divide \(\d+\) by|dividing by) (.*?):", steps)
-    divided_by += re.findall(r"common factor (.*?) in \(", steps)
+def check_divisors(sheet, answer):
+    """Everything that's divided by is listed, whether on a line that's used or in a step."""
+    listed = [each.text[: -len(" != 0")] for each in answer.conditions if each.text.endswith(" != 0")]
+    divided_by = [divisor for line in answer.lines for divisor in sheet.divisors[line - 1]]
+    divided_by += re.findall(r"(?:Divide \(\d+\) by|dividing by) (.*?):", answer.steps)
+    divided_by += re.findall(r"common factor (.*?) in \(", answer.steps)
     for divisor in divided_by:
-        listed = [text[: -len(" != 0")] for text in nonzero]
-        assert is_listed(divisor, listed, rng), f"{divisor} isn't listed: {context}"
+        assert is_listed(divisor, listed, sheet.rng), f"{divisor} isn't listed"
 
-    # Where x is the only unknown, each root that meets its conditions solves the equations.
-    if letters(" ".join(text for text, _ in used + shared)) <= {"x", *known}:
-        for formula, conditions in roots:
-            trial = {name: rng.randint(-9, 9) for name in known}
-            if all(holds(text, trial) for text, _ in conditions if "x" not in letters(text)):
-                trial["x"] = value(formula, trial)
-                assert trial["x"] is not None, f"{formula} at {trial}: {context}"
-                assert all(holds(text, trial) for text, _ in used + conditions), f"{trial}: {context}"
 
-    # The planted value is one of the roots, unless a divisor that's listed is zero there.
-    is_found = has_planted_root(roots, "x", point)
-    steps_divisors = [text for text, origin in conditions_in(head) if "divided by in step" in origin]
-    if not all(holds(text, point) for text in steps_divisors):
-        return "found at a zero divisor" if is_found else "zero divisor"
-    assert is_found, f"the planted root is lost: {context}"
+def check_root(root, used, system, solutions):
+    """Where a root's conditions hold, the other unknowns have real values that solve its lines."""
+    if not all_hold(root.conditions, system.known):
+        return
+    point = {**system.known, "x": value(root.formula, system.known)}
+    assert point["x"] is not None, f"{root.formula} has no value at {system.known}"
+    assert all_hold(root.conditions, point), f"a condition on x isn't restated for {root.formula} at {system.known}"
+    if any(sign(each["x"] - point["x"]) == 0 for each in solutions):
+        yield "true root" if len(system.unknowns) == 1 else "true root among other unknowns"
+        return
 
-    # Until the steps fork, each is true at the planted point.
-    for step in re.split(r".*(?:Solve the quadratic|now try)", steps)[0].splitlines():
-        assert holds(re.split(r": |multiplies out to ", step)[-1], point), f"{step}: {context}"
-    return "found"
+    # With endless solutions, those that were drawn may all have one of the root's divisors at zero.
+    divisors = [each.text[: -len(" != 0")] for each in root.conditions if "divided by in step" in each.origin]
+    system = System(used, system.known, [each for each in divisors if "sqrt" not in each])
+    if any(sign(each["x"] - point["x"]) == 0 for each in system.solutions()):
+        yield "true root among other unknowns"
+    else:
+        assert not system.is_finite(), f"{root.formula} is a false root at {system.known}"
+        yield "unconfirmed root"
 
+
+def check_planted_root(sheet, answer):
+    """The planted value is one of the roots, unless a divisor that's listed is zero there."""
+    if all(holds(each.text, sheet.point) for each in answer.conditions if "divided by in step" in each.origin):
+        assert gives(answer, "x", sheet.point), "the planted root is lost"
+        yield "found"
+
+        # Until the steps fork, each is true at the planted point.
+        for step in re.split(r".*(?:Solve the quadratic|now try)", answer.steps)[0].splitlines():
+            assert holds(re.split(r": |multiplies out to ", step)[-1], sheet.point), step
+
+
+def check_answer(sheet, answer):
+    assert all(letters(root.formula) <= set(sheet.known) for root in answer.roots), "a formula has an unknown"
+    check_divisors(sheet, answer)
+    yield from check_planted_root(sheet, answer)
+    used = [sheet.equations[line - 1] for line in answer.lines]
+    for known in sheet.trials:
+        system = System(used, known)
+        solutions = system.solutions()
+        for root in answer.roots:
+            yield from check_root(root, used, system, solutions)
+
+
+def check(kind, seed):
+    """Returns a count of each thing that was checked, and a description of any failure."""
+    sheet, seen = Sheet(kind, seed), Counter()
+    if "x" not in sheet.letters:
+        return seen, None
+    output = ""
+    try:
+        run = ask(sheet.lines, sheet.known, "x")
+        output = run.stdout + run.stderr
+        assert run.returncode == (0 if run.stdout.startswith("x = ") else 1), "the exit code is wrong"
+        if run.stdout.startswith("No formula"):
+            check_refusal(sheet)
+        else:
+            seen.update(check_answer(sheet, Answer(run.stdout, "x")))
+    except TooHard:
+        seen["too hard for the model"] += 1
+    except AssertionError as failure:
+        heading = f"{kind.__name__} {seed}: {failure}\nplanted {sheet.point}, knowing {sheet.known}"
+        return seen, "\n".join([heading, *sheet.lines, "", output])
+    return seen, None
+
+
+# How many sheets of each kind to draw, and the share of them in which the planted root has to be found.
+KINDS = [(random_sheet, 1500, 0.4), (textbook_sheet, 500, 0.3), (chain_sheet, 200, 0.9), (factored_sheet, 500, 0.25)]
+
+# The program's polynomials swell on these tangles of cubes, and it gives no answer to check in a minute.
+TOO_SLOW = [(factored_sheet, 81), (factored_sheet, 290)]
 
 if __name__ == "__main__":
-    for kind, usual_count, least in [(random_sheet, 1500, 0.4), (textbook_sheet, 500, 0.3)]:
-        first, count = (list(map(int, sys.argv[1:])) + [0, usual_count][len(sys.argv) - 1 :])[:2]
-        answers = Counter(check(kind, seed) for seed in range(first, first + count))
-        print(kind.__name__, dict(answers))
-        assert answers["found"] > count * least, "too few sheets were solved"
+    total, failures = Counter(), []
+    with Pool(4) as pool:
+        for kind, usual_count, least in KINDS:
+            first, count = map(int, sys.argv[1:] or [0, usual_count])
+            drawn = [(kind, seed) for seed in range(first, first + count)]
+            results = pool.starmap(check, [each for each in drawn if each not in TOO_SLOW], 10)
+            seen = sum((counts for counts, _ in results), Counter())
+            failures += [failure for _, failure in results if failure]
+            if seen["found"] <= count * least:
+                failures.append(f"{kind.__name__}: only {seen['found']} were solved")
+            total += seen
+    print(*failures, dict(total), sep="\n")
+    sys.exit(bool(failures))

@@ -54,3 +54,43 @@ def textbook_sheet(rng):
         equations.append((f"{left} = ({scale})*{right}", divisors))
     assumptions = [f"{name} > 0" for name in point if point[name] > 0 and rng.random() < 0.2]
     return point, known, equations, assumptions
+
+
+def chain_sheet(rng):
+    """Each line gives one more letter from high powers of earlier ones, as in the flow through a pipe."""
+    unknown, known = ["w", "z", "y", "x"][rng.randint(0, 2) :], ["a", "b", "c"]
+    point = {name: rng.choice([-2, -1, 1, 2, 3]) for name in unknown + known}
+    equations = []
+    for at, name in enumerate(unknown):
+        left = name + rng.choice(["", "", "^2"] if at else ["^2", "^2", f"^2 + {name}/5"])
+        earlier = rng.sample(unknown[:at], min(at, rng.randint(1, 2)))
+        powers = [each + rng.choice(["", "^2", "^3", "^3"]) for each in earlier]
+        divisors = [powers.pop()] if powers and rng.random() < 0.5 else []
+        right = "/".join(["*".join([rng.choice(known)] + powers)] + divisors)
+        if at and rng.random() < 0.5:
+            right = f"({right} + {rng.choice(earlier)}^4/7)"
+        scale = value(f"({left})/({right})", point, Fraction)
+        equations.append((f"{left} = ({scale})*{right}", divisors))
+    rng.shuffle(equations)
+    assumptions = [
+        f"{name} {'>' if point[name] > 0 else '<'}{rng.choice(['', '', '='])} 0"
+        for name in point
+        if rng.random() < (0.6 if name == unknown[0] else 0.15)
+    ]
+    return point, known, equations, assumptions
+
+
+def factored_sheet(rng):
+    """Many lines have an unknown factor on both sides, so there are roots where that factor is zero."""
+    unknown, known = ["x", "y", "z", "w"][: rng.randint(2, 4)], ["a", "b"]
+    point = {name: rng.choice([-2, -1, 0, 1, 2, 3]) for name in unknown + known}
+    equations = []
+    for _ in range(len(unknown) - rng.randint(0, 1)):
+        first, second = rng.sample(unknown, 2)
+        left = first + rng.choice(["", "", "^2", "^3"])
+        right = rng.choice(known) + rng.choice(["", f"*{second}", f" + {second}", f" + {second}^2"])
+        right += f" + ({value(f'{left} - ({right})', point, Fraction)})"
+        factor = rng.choice([second, second, f"({second} - {rng.choice([first] + known)})"])
+        equations.append((rng.choice([f"{left} = {right}", f"{factor}*{left} = {factor}*({right})"]), []))
+    assumptions = [f"{name} {rng.choice(list(RELATIONS)[:5])} 0" for name in point if rng.random() < 0.3]
+    return point, known, equations, [each for each in assumptions if holds(each, point)]
