@@ -6,7 +6,6 @@ usage: planted.py [FIRST_SEED COUNT]
 """
 import os
 import random
-import re
 import subprocess
 import sys
 from collections import Counter
@@ -34,6 +33,14 @@ class Sheet:
         alike = {name: abs(x) * (sign(self.point[name]) or 1) for name, x in self.ordinary.items()}
         self.trials = [self.planted, alike, self.ordinary] if self.known else [{}]
 
+    def allows(self, point):
+        """Says whether a point meets the assumptions, with planted values for any letters that it lacks."""
+        return all(holds(each, {**self.point, **point}) for each in self.assumptions)
+
+
+def shown(point):
+    return {name: float(x) for name, x in point.items()}
+
 
 def is_listed(divisor, listed, rng):
     """Says whether some listed divisor is a fixed multiple of this one."""
@@ -45,6 +52,11 @@ def is_listed(divisor, listed, rng):
         if other == divisor or (None not in (first, second) and sign(first / second - 1) == 0):
             return True
     return False
+
+
+def is_same(formula, other, rng):
+    point = {name: rng.randint(1000, 9999) for name in sorted(letters(f"{formula} {other}"))}
+    return sign(value(f"{formula} - ({other})", point, root=lambda x: sqrt(abs(x)))) == 0
 
 
 def ask(lines, known, wanted):
@@ -80,14 +92,31 @@ def check_refusal(sheet):
         assert not is_one_line_away(line, sheet.lines, sheet.known, sheet.point), f"{line} gives x"
 
 
+def lists(conditions, divisors, rng):
+    listed = [each.text.removesuffix(" != 0") for each in conditions if each.text.endswith(" != 0")]
+    return all(is_listed(divisor, listed, rng) for divisor in divisors)
+
+
 def check_divisors(sheet, answer):
-    """Everything that's divided by is listed, whether on a line that's used or in a step."""
-    listed = [each.text[: -len(" != 0")] for each in answer.conditions if each.text.endswith(" != 0")]
-    divided_by = [divisor for line in answer.lines for divisor in sheet.divisors[line - 1]]
-    divided_by += re.findall(r"(?:Divide \(\d+\) by|dividing by) (.*?):", answer.steps)
-    divided_by += re.findall(r"common factor (.*?) in \(", answer.steps)
-    for divisor in divided_by:
-        assert is_listed(divisor, listed, sheet.rng), f"{divisor} isn't listed"
+    """Everything that's divided by is listed, and each root has the divisors of its own case."""
+
+    def divisors(steps):
+        written = [each for step in steps if step.line for each in sheet.divisors[step.line - 1]]
+        return written + [step.divisor for step in steps if step.divisor]
+
+    def fits(root, ending):
+        equations = [each for step in ending.path for each in (step.result, step.supposed) if each]
+        values = [each.removeprefix("x = ") for each in equations if each.startswith("x = ") and " or " not in each]
+        is_reached = any(is_same(root.formula, each, sheet.rng) for each in values)
+        return is_reached and lists(root.conditions, divisors(ending.path), sheet.rng)
+
+    for divisor in divisors(answer.steps.values()):
+        assert lists(answer.conditions, [divisor], sheet.rng), f"{divisor} isn't listed"
+    endings = [each for each in answer.endings if each.stage == answer.last_stage]
+    for root in answer.roots:
+        assert any(fits(root, each) for each in endings), f"{root.formula} lacks a divisor of its own"
+    for ending in endings:
+        assert any(fits(root, ending) for root in answer.roots), f"step {ending.number} has no root"
 
 
 def check_root(root, used, system, solutions):
@@ -111,27 +140,52 @@ def check_root(root, used, system, solutions):
         yield "unconfirmed root"
 
 
-def check_planted_root(sheet, answer):
-    """The planted value is one of the roots, unless a divisor that's listed is zero there."""
-    if all(holds(each.text, sheet.point) for each in answer.conditions if "divided by in step" in each.origin):
-        assert gives(answer, "x", sheet.point), "the planted root is lost"
-        yield "found"
+def follow(answer, point):
+    """Takes a solution through the steps, each of which has to be true if its case is the solution's.
 
-        # Until the steps fork, each is true at the planted point.
-        for step in re.split(r".*(?:Solve the quadratic|now try)", answer.steps)[0].splitlines():
-            assert holds(re.split(r": |multiplies out to ", step)[-1], sheet.point), step
+    Returns the steps that it passes, and those that stop it by dividing by zero.
+    """
+    passed, stopped = set(), []
+    for step in answer.steps.values():
+        if not passed.issuperset(step.path[:-1]) or (step.supposed and not holds(step.supposed, point)):
+            continue
+        if step.divisor and not holds(f"{step.divisor} != 0", point):
+            stopped.append(step)
+            continue
+        results = step.result.split(" or ") if step.result else ["0 = 0"]
+        assert any(holds(each, point) for each in results), f"step {step.number} is false at {shown(point)}"
+        passed.add(step)
+    return passed, stopped
+
+
+def check_solution(answer, point):
+    """A solution that the assumptions allow is given, unless its own case divides by zero."""
+    passed, stopped = follow(answer, point)
+    if gives(answer, "x", point):
+        yield "solution given"
+        return
+
+    # A divisor is no excuse if the steps go on to try it being zero, unless that takes a coincidence.
+    is_special = any("only true for special values" in step.text for step in passed)
+    retried = [] if is_special else [step.fork for step in passed]
+    assert any(step.number not in retried for step in stopped), f"{shown(point)} is lost"
+    yield "solution at a zero divisor"
 
 
 def check_answer(sheet, answer):
     assert all(letters(root.formula) <= set(sheet.known) for root in answer.roots), "a formula has an unknown"
     check_divisors(sheet, answer)
-    yield from check_planted_root(sheet, answer)
+    if gives(answer, "x", sheet.point):
+        yield "found"
+    yield from check_solution(answer, sheet.point)
     used = [sheet.equations[line - 1] for line in answer.lines]
     for known in sheet.trials:
         system = System(used, known)
         solutions = system.solutions()
         for root in answer.roots:
             yield from check_root(root, used, system, solutions)
+        for point in filter(sheet.allows, solutions):
+            yield from check_solution(answer, point)
 
 
 def check(kind, seed):
@@ -159,7 +213,7 @@ def check(kind, seed):
 # How many sheets of each kind to draw, and the share of them in which the planted root has to be found.
 KINDS = [(random_sheet, 1500, 0.4), (textbook_sheet, 500, 0.3), (chain_sheet, 200, 0.9), (factored_sheet, 500, 0.25)]
 
-# The program's polynomials swell on these tangles of cubes, and it gives no answer to check in a minute.
+# The program's polynomials swell on these tangles of cubes, and it takes too long for the gate.
 TOO_SLOW = [(factored_sheet, 81), (factored_sheet, 290)]
 
 if __name__ == "__main__":
