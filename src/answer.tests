@@ -163,3 +163,9 @@ test "an assumption about a letter on the way shows which root it rules out" {
   expect text.contains("Ruled out\n  D = -2*sqrt(A/pi), in step 20: it breaks D > 0 (assumed)\n")
   expect text.contains("\n    which rules out Re = -A*rho*dp*sqrt(A/pi)/(4*pi*mu^2*L)\n")
 }
+
+test "the root that's ruled out is shown even if it too takes a letter on the way" {
+  text = answered("z = 1/x\nw^2 = a\nc = z*y^4/w^3\nx = w*y^3\nassume w > 0", "a c", "x").text
+  expect text.starts_with("x = a^7*c^3/sqrt(a)\n")
+  expect text.contains("\n    which rules out x = -a^7*c^3/sqrt(a)\n")
+}

@@ -51,19 +51,26 @@ pub fn derive(problem: Problem, chosen: [Int], wanted: Letter, route: Route? = n
   carry_on(problem, Derivation { wanted, chosen, alphabet: problem.alphabet, route })
 }
 
-// `start` says what to derive, and has any steps that come before.
-fn carry_on(problem: Problem, start: Derivation) -> Derivation {
-  route = start.route else return by_either_plan(problem, start)
+// `start` says what to derive, and has any steps that come before. Anything that's `given` is
+// put in first, on the way to each waypoint too.
+fn carry_on(problem: Problem, start: Derivation, given: [Finding] = []) -> Derivation {
+  route = start.route else return by_either_plan(problem, start, given)
 
   // Each waypoint is found from the lines as they're written, just as if it had been asked for.
-  var record = start, findings = List<Finding>()
+  var record = start, findings = copy given
   for waypoint in route.waypoints {
-    found = carry_on(problem, Derivation {
-      ..record,
-      wanted: waypoint.letter,
-      chosen: waypoint.chosen,
-      route: waypoint.route,
-    })
+    if given.any(finding => finding.letter == waypoint.letter) { continue }
+
+    found = carry_on(
+      problem,
+      Derivation {
+        ..record,
+        wanted: waypoint.letter,
+        chosen: waypoint.chosen,
+        route: waypoint.route,
+      },
+      given,
+    )
 
     findings.push(Finding { letter: waypoint.letter, roots: found.roots })
     record = Derivation {
@@ -78,9 +85,9 @@ fn carry_on(problem: Problem, start: Derivation) -> Derivation {
   by_plan(problem, record, :roots_first, findings)
 }
 
-fn by_either_plan(problem: Problem, record: Derivation) -> Derivation {
-  by_plan(problem, record, :roots_last) catch Stuck.too_high(_) {
-    by_plan(problem, record, :roots_first)
+fn by_either_plan(problem: Problem, record: Derivation, given: [Finding]) -> Derivation {
+  by_plan(problem, record, :roots_last, given) catch Stuck.too_high(_) {
+    by_plan(problem, record, :roots_first, given)
   }
 }
 
@@ -111,16 +118,23 @@ pub fn with_forgone_roots(problem: Problem, found: Derivation) -> Derivation {
 
     assumptions = problem.assumptions.filter(each => each.source != source)
     root = Root { value: copy tried.value, step: end.step, conditions: [], sources: Set() }
-    relaxed = by_plan(
-      Problem { ..copy problem, assumptions },
-      Derivation { wanted: found.wanted, chosen: copy found.chosen, alphabet: copy noted.alphabet },
-      :roots_first,
-      [Finding { letter: tried.letter, roots: [root] }],
-    ) catch Stuck(_) {
-      continue
+    given = [Finding { letter: tried.letter, roots: [root] }]
+    without = Problem { ..copy problem, assumptions }
+    start = Derivation {
+      wanted: found.wanted,
+      chosen: copy found.chosen,
+      alphabet: copy noted.alphabet,
     }
 
-    values = relaxed.roots.map(each => each.value)
+    relaxed = by_plan(without, start, :roots_first, given) catch Stuck(_) {
+      carry_on(without, Derivation { ..start, route: copy found.route }, given) catch Stuck(_) {
+        continue
+      }
+    }
+
+    // These are shown without conditions, so one that needs a coincidence would pass for a root.
+    general = relaxed.roots.filter(each => each.conditions.all(one => one.relation != :equal))
+    values = (if general.is_empty() { relaxed.roots } else { general }).map(each => each.value)
     noted.dead_ends[at].forgone =
       values.filter(value => found.roots.all(kept => kept.value != value))
     noted.alphabet = relaxed.alphabet
