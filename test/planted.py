@@ -6,6 +6,7 @@ usage: planted.py [FIRST_SEED COUNT]
 """
 import os
 import random
+import re
 import subprocess
 import sys
 from collections import Counter
@@ -14,7 +15,7 @@ from multiprocessing import Pool
 from arithmetic import holds, letters, sign, sqrt, value
 from model import System, TooHard
 from printed import Answer
-from sheets import chain_sheet, factored_sheet, random_sheet, textbook_sheet
+from sheets import chain_sheet, factored_sheet, pipe_sheet, quadratic_sheet, random_sheet, textbook_sheet
 
 
 class Sheet:
@@ -117,6 +118,8 @@ def check_divisors(sheet, answer):
         assert any(fits(root, each) for each in endings), f"{root.formula} lacks a divisor of its own"
     for ending in endings:
         assert any(fits(root, ending) for root in answer.roots), f"step {ending.number} has no root"
+    for end in answer.ruled_out:
+        assert lists(end.conditions, divisors(end.step.path), sheet.rng), f"{end.what} lacks a divisor of its own"
 
 
 def check_root(root, used, system, solutions):
@@ -172,9 +175,62 @@ def check_solution(answer, point):
     yield "solution at a zero divisor"
 
 
+def check_entries(sheet, answer):
+    """What's under "Ruled out" agrees with the steps, and blames only what's really required."""
+    steps = [step for step in answer.steps.values() if step.kind == "rule out"]
+    assert [end.step for end in answer.ruled_out] == steps, "a case is dropped without being shown"
+    for end in answer.ruled_out:
+        assert end.step.text == f"Rule this out: {end.reason}", f"{end.what} has two reasons"
+        if tried := [step for step in end.step.path if end.what.startswith(f"{step.letter} = ")]:
+            assert end.what == tried[-1].supposed, f"{end.what} isn't the root that was tried"
+        if broken := re.match(r"it breaks (.*) \((assumed|divided by .*?)\)", end.reason):
+            assert broken[1] in [each.text for each in end.conditions], f"{broken[1]} isn't listed"
+            assert broken[2] != "assumed" or broken[1] in sheet.assumptions, f"{broken[1]} wasn't assumed"
+
+
+def check_ruled_out(sheet, answer, end, point):
+    """This solution of the lines is in a case that's ruled out, so the reason has to be true of it."""
+    where = f"step {end.step.number} at {shown(point)}"
+    if "only true for special values" in end.reason:
+        cited = answer.steps[int(re.match(r"\((\d+)\)", end.reason)[1])].result
+        assert letters(cited) <= set(sheet.known) and not is_same(*cited.split(" = "), sheet.rng), where
+        yield "ruled out as a coincidence"
+        return
+
+    # A real solution disproves any other reason, such as that there's no real root.
+    broken = re.match(r"it breaks (.*) \((?:assumed|divided by in step \d+)\)", end.reason)
+    everything = {**sheet.point, **point}
+    if not all_hold([each for each in end.conditions if not broken or each.text != broken[1]], everything):
+        yield "ruled out by another condition"
+    elif broken and not holds(broken[1], everything):
+        yield "ruled out for its reason"
+    else:
+        assert "except where it equals the other root" in end.reason, f"nothing rules out {where}"
+        quadratic = [step for step in end.step.path if step.kind == "solve"][-1]
+        assert all(holds(each, point) for each in quadratic.result.split(" or ")), f"no double root in {where}"
+        yield "ruled out as a double root"
+
+
+def check_forgone(answer, end, solutions, is_finite):
+    """The `which rules out` lines give just the values of x that go with the other letter's root."""
+    lost = [point for point in solutions if holds(end.what, point)]
+    for each in end.forgone:
+        if any(holds(each, point) for point in lost):
+            yield "true forgone root"
+        elif is_finite and lost:
+            assert value(each.removeprefix("x = "), lost[0]) is None, f"{each} doesn't go with {shown(lost[0])}"
+
+    others = [each for each in answer.conditions if each.origin == "assumed" and f" {each.text} (" not in end.reason]
+    named = end.forgone + [f"x = {root.formula}" for root in answer.roots]
+    for point in lost:
+        if is_finite and all_hold(others, point) and end.step in follow(answer, point)[0]:
+            assert any(holds(each, point) for each in named), f"{end.what} also rules out {shown(point)}"
+
+
 def check_answer(sheet, answer):
     assert all(letters(root.formula) <= set(sheet.known) for root in answer.roots), "a formula has an unknown"
     check_divisors(sheet, answer)
+    check_entries(sheet, answer)
     if gives(answer, "x", sheet.point):
         yield "found"
     yield from check_solution(answer, sheet.point)
@@ -186,6 +242,13 @@ def check_answer(sheet, answer):
             yield from check_root(root, used, system, solutions)
         for point in filter(sheet.allows, solutions):
             yield from check_solution(answer, point)
+        for end in answer.ruled_out:
+            for point in solutions:
+                if end.step in follow(answer, point)[0] and (end.what == "Any value" or holds(end.what, point)):
+                    yield from check_ruled_out(sheet, answer, end, point)
+            is_on_the_way = end.step.stage < answer.last_stage and "(assumed)" in end.reason and " = " in end.what
+            if (end.forgone or is_on_the_way) and known is not sheet.planted:
+                yield from check_forgone(answer, end, solutions, system.is_finite())
 
 
 def check(kind, seed):
@@ -211,7 +274,14 @@ def check(kind, seed):
 
 
 # How many sheets of each kind to draw, and the share of them in which the planted root has to be found.
-KINDS = [(random_sheet, 1500, 0.4), (textbook_sheet, 500, 0.3), (chain_sheet, 200, 0.9), (factored_sheet, 500, 0.25)]
+KINDS = [
+    (random_sheet, 1500, 0.4),
+    (textbook_sheet, 500, 0.3),
+    (chain_sheet, 200, 0.9),
+    (factored_sheet, 500, 0.25),
+    (pipe_sheet, 200, 0.5),
+    (quadratic_sheet, 400, 0.8),
+]
 
 # The program's polynomials swell on these tangles of cubes, and it takes too long for the gate.
 TOO_SLOW = [(factored_sheet, 81), (factored_sheet, 290)]

@@ -4,6 +4,7 @@ from collections import namedtuple
 
 Condition = namedtuple("Condition", "text origin")
 Root = namedtuple("Root", "formula conditions")
+RuledOut = namedtuple("RuledOut", "what step reason forgone conditions")
 
 
 def conditions_in(text):
@@ -62,12 +63,17 @@ class Answer:
     def __init__(self, text, name):
         head, steps = text.split("\nSteps\n")
         formulas, rest = head.split("\nConditions\n")
-        shared = conditions_in(rest.partition("\nRuled out\n")[0])
+        conditions, _, ruled_out = rest.partition("\nRuled out\n")
+        shared = conditions_in(conditions)
         blocks = re.findall(rf"^(?:or )?{name} = (.*)\n((?:    if .*\n)*)", formulas, re.M)
         self.roots = [Root(formula, shared + conditions_in(provisos)) for formula, provisos in blocks]
         self.conditions = conditions_in(head)
         self.steps = steps_in(steps)
         self.lines = sorted({step.line for step in self.steps.values() if step.line})
+        self.ruled_out = [
+            RuledOut(what, self.steps[int(step)], reason, re.findall(r"rules out (.*)", more), shared + conditions_in(more))
+            for what, step, reason, more in re.findall(r"^  (\S.*?), in step (\d+): (.*)\n((?:    .*\n)*)", ruled_out, re.M)
+        ]
 
         # The last step of each case that isn't ruled out.
         continued = {each for step in self.steps.values() for each in step.path[:-1]}

@@ -94,3 +94,33 @@ def factored_sheet(rng):
         equations.append((rng.choice([f"{left} = {right}", f"{factor}*{left} = {factor}*({right})"]), []))
     assumptions = [f"{name} {rng.choice(list(RELATIONS)[:5])} 0" for name in point if rng.random() < 0.3]
     return point, known, equations, [each for each in assumptions if holds(each, point)]
+
+
+def pipe_sheet(rng):
+    """A letter with two roots has to be found first, as a pipe's diameter does, and one is assumed away."""
+    point = {name: rng.choice([-2, -1, 1, 2, 3]) for name in "xyzwabc"}
+    sides = [
+        (rng.choice(["w^2", "w^2", "w^2*b", "w^2 + w/5"]), "a", []),
+        ("x", rng.choice(["y*w", "b*y*w"] * 3 + ["w*y^2", "w*y^3"]), []),
+        ("z", rng.choice(["1", "b", "w"]), [rng.choice(["x", "x", "x^2"])]),
+        ("c", rng.choice(["z*y^2"] * 4 + ["z*y^3", "z*y^4"]), [rng.choice(["w", "w", "w^2", "w^3"])]),
+    ]
+    equations = []
+    for left, above, divisors in rng.sample(sides, len(sides)):
+        right = "/".join([above] + divisors)
+        equations.append((f"{left} = ({value(f'({left})/({right})', point, Fraction)})*{right}", divisors))
+    assumed = [name for name in point if name == "w" or rng.random() < 0.1]
+    return point, ["a", "b", "c"], equations, [f"{name} {'>' if point[name] > 0 else '<'} 0" for name in assumed]
+
+
+def quadratic_sheet(rng):
+    """One quadratic, whose roots are often equal, and many assumptions that may exclude one."""
+    point = {name: rng.choice([-2, -1, 0, 1, 2, 3]) for name in "xyabc"}
+    center = rng.choice(["0", "a", "-b", "a + b", "a*b"])
+    point["y"] = int(value(center, point)) + rng.choice([-3, -1, 0, 0, 2])
+    left = rng.choice(["{0}", "a*({0})", "c*({0})"]).format(f"y^2 - 2*({center})*y")
+    sides = [(left, rng.choice(["c", "b*c", "c^2", "a - c"])), ("x", rng.choice(["y", "y", "a*y", "b - y"]))]
+    equations = [(f"{one} = {other} + ({value(f'{one} - ({other})', point, Fraction)})", []) for one, other in sides]
+    compared = [("y", center), ("y", center), ("x", "0"), ("y", "0"), ("a", "0"), ("b", "0"), ("c", "0"), ("a", "c")]
+    assumptions = [f"{one} {rng.choice(['>=', '<=', '>', '<'])} {other}" for one, other in compared]
+    return point, ["a", "b", "c"], equations, [each for each in assumptions if holds(each, point)]
