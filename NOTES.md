@@ -15,7 +15,8 @@ None.
 - Quantities are real numbers. A root that isn't real, or makes a divisor zero, is dropped with its reason.
 - A plain number isn't listed as a divisor, and nor are the divisors on unused lines. Unused lines aren't checked against the answer.
 - Other letters are found first only if solving the lines together gives nothing. It then uses the nearest line that works, which may not make for the fewest equations.
-- A letter that the whole sheet is seen to leave open is refused without looking for others first. So `x*y = 0` doesn't give `z = x + y`, though it gives x if `y != 0`, and y if `x != 0`.
+- A letter that the whole sheet is seen to leave open is refused without looking for others first, even if some of the solutions have a formula. That quick look never cancels an unknown factor.
+- `x*y = 0` doesn't give `z = x + y`, though it gives x if `y != 0`, and y if `x != 0`.
 - Of the sets of equations that work, it prefers one that covers every case, then the fewest equations, then the fewest roots. On a very tangled sheet it stops looking for the smallest set. "No way was found" isn't a proof that there's none.
 - A root that an assumption may or may not exclude is kept, with the condition under which it applies.
 - With `x >= 0`, the root `-sqrt(a)` is dropped, since the other root covers `a = 0`.

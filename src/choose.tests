@@ -160,3 +160,58 @@ test "only a letter that the sheet leaves open is spared the search for a route"
   expect not is_open(shaft, "tau th L G pi", "T")
   expect not is_open("u^2 = a*u\nx*u^3 = b + u^4", "a b", "x")
 }
+
+test "a letter isn't taken to be open because it is for special values of the known quantities" {
+  // Cancelling x from line 2 leaves only (b + 3)*(a - b - 4) = 0. But z can be found, and then x.
+  freak = "(x - z)*z = (x - z)*(a + x - 1)\nx*z = x*(b + x + 3)\nassume z != 0"
+  expect solved(freak, "a b", "x") == "1 2: 0"
+}
+
+const small_lines: List<Text> = [
+  "x*y = 0",
+  "z = x + y",
+  "y^2 = a",
+  "x*z = b*y",
+  "x*y^3 = b + y^4",
+  "z^3 = a*x^2",
+  "m*y = m*a",
+  "x*z = x*(b + x)",
+  "(x - z)*z = (x - z)*(a + x)",
+  "(y - x)*x = (y - x)*a",
+  "x^2 = y^2 + b",
+  "x*(y - a) = z - b",
+  "x*(y - a) = 2*(z - b)",
+  "z = m*x + b",
+  "m^2 = a*m",
+  "y = m^3 + z",
+]
+
+test "the quick refusal of an open letter agrees with a full search, on any three awkward lines" {
+  set_time_limit(120s)
+  var open = 0, hidden = List<Text>()
+  for third in 0..small_lines.size {
+    for second in 0..third {
+      for first in 0..second {
+        text = "{small_lines[first]}\n{small_lines[second]}\n{small_lines[third]}"
+        given = Problem(sheet.parse_sheet(text), ["a", "b"])
+        for letter, name in given.alphabet.names {
+          if not given.is_unknown(letter) or not is_left_open(given, letter) { continue }
+
+          open += 1
+          if by_a_route(given, letter, skips_open: false) is not none {
+            _ = best_derivation(given, letter) catch Stuck(_) { hidden.push("{name} in {text}") }
+          }
+        }
+      }
+    }
+  }
+
+  // In these z really is open, since y = 0 makes it b - a*x for any x. So it's meant to be refused,
+  // though a route would give b for the solutions where x is 0.
+  expect hidden == [
+    "z in x*y = 0\nx*(y - a) = z - b\nm^2 = a*m",
+    "z in x*y = 0\nx*(y - a) = 2*(z - b)\nm^2 = a*m",
+  ]
+
+  expect open > 50
+}

@@ -8,16 +8,24 @@ data Link { at: Int, letter: Letter, others: List<Letter> }
 
 type RouteSearch {
   problem: read Problem,
+  skips_open: Bool,
   links: List<Link>,     // those still to be tried, from the nearest to the wanted letter
   missing: Set<Letter>,  // letters that only a link can give
   reached: Map<Letter, Waypoint> = Map(),
 }
 
-// Searching for a letter is slow, so it's only done for a link that nothing else holds up.
-fn by_a_route(problem: Problem, wanted: Letter) -> Derivation? {
-  if is_left_open(problem, wanted) { return none }
+// Searching for a letter is slow, so it's only done for a link that nothing else holds up. Tests
+// turn `skips_open` off, to see that it only saves time.
+fn by_a_route(problem: Problem, wanted: Letter, skips_open: Bool = true) -> Derivation? {
+  if skips_open and is_left_open(problem, wanted) { return none }
 
-  var search = RouteSearch { problem, links: links_to(problem, wanted), missing: Set.of([wanted]) }
+  var search = RouteSearch {
+    problem,
+    skips_open,
+    links: links_to(problem, wanted),
+    missing: Set.of([wanted]),
+  }
+
   loop {
     open = search.links.filter(link => not link.others.any(other => search.missing.has(other)))
     letter = try open.first()?.letter
@@ -70,7 +78,7 @@ fn links_to(problem: Problem, letter: Letter) -> List<Link> {
 
 fn RouteSearch.look_for(edit self, letter: Letter) {
   @missing.add(letter)
-  if is_left_open(@problem, letter) { return }
+  if @skips_open and is_left_open(@problem, letter) { return }
 
   @links.append(links_to(@problem, letter))
   found = smallest_derivation(@problem, letter) catch failure {

@@ -144,7 +144,8 @@ pub fn with_forgone_roots(problem: Problem, found: Derivation) -> Derivation {
 }
 
 // Substitutes away all that it can without taking a root, and returns the equations that are left.
-// Returns none if that's enough to give the wanted letter, or to show that nothing fits.
+// Returns none if that's enough to give the wanted letter, or to show that nothing fits. It also
+// gives up rather than cancel an unknown factor, since the answer may be where that factor is zero.
 pub fn left_after_substituting(
   problem: Problem,
   chosen: [Int],
@@ -158,7 +159,10 @@ pub fn left_after_substituting(
     while pivot.choose(problem, solver.position(case)) is some(next) {
       if next.letter == wanted { return none }
 
-      equation = solver.collect(edit case, case.equations.remove(next.equation), next.letter)
+      taken = case.equations.remove(next.equation)
+      if not problem.unknowns(factors.content(taken.value, next.letter)).is_empty() { return none }
+
+      equation = solver.collect(edit case, taken, next.letter)
       solver.isolate(edit case, equation, next)
     }
   } catch failure {
