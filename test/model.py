@@ -97,13 +97,13 @@ class System:
 
         zeros = ["{} - ({})".format(*each.split(" = ")) for each in equations]
         zeros += [f"0/({each})" for each in nonzero]
-        tops = [value(each, {**known, **point}, number, divisor=divisor).top for each in zeros]
+        self.tops = [value(each, {**known, **point}, number, divisor=divisor).top for each in zeros]
 
         # One more letter is the reciprocal of all the divisors, which keeps them from being zero.
         product = {self.power(len(self.unknowns)): Fraction(-1)}
         for each in divisors:
             product = times(product, each)
-        self.basis = self.completed(tops + [plus(product, one)])
+        self.basis = self.completed(self.tops + [plus(product, one)])
 
     def power(self, at):
         return tuple(int(each == at) for each in range(len(self.constant)))
@@ -165,6 +165,17 @@ class System:
         return name not in self.unknowns or not self.is_impossible(
             self.fixing(self.unknowns.index(name), Fraction(1009, 101), self.basis)
         )
+
+    def letters_that_matter(self):
+        """Returns the letters whose values can't be changed freely. This is for a single equation."""
+
+        def is_spare(at):
+            slices = {}
+            for powers, coefficient in self.tops[0].items():
+                slices.setdefault(powers[at], {})[powers[:at] + (0,) + powers[at + 1 :]] = coefficient
+            return not any(self.remainder(each, self.basis) for each in slices.values())
+
+        return {name for at, name in enumerate(self.unknowns) if not is_spare(at)}
 
     def polynomial_of(self, name, basis=None):
         """Returns the lowest polynomial that a letter obeys, if it isn't open, from its constant up."""
@@ -262,3 +273,4 @@ if __name__ == "__main__":
     assert solved("x = a", "u^4 + u^2 = x", a=-1) == solved("x = 1/a", a=0) == solved("x = 1", "x = 2") == []
     assert System(["x*y = 0"], {}).leaves_open("x") and not System(["x*y = 0"], {}, ["y"]).leaves_open("x")
     assert System(["x = y^2", "y^3 = 2"], {}).polynomial_of("x") == [-4, 0, 0, 1]
+    assert System(["x*y/y + z - z = u"], {}).letters_that_matter() == {"u", "x"}

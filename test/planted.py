@@ -4,6 +4,8 @@
 The checks share no code with the program.
 usage: planted.py [FIRST_SEED COUNT]
 """
+import functools
+import itertools
 import os
 import random
 import re
@@ -16,6 +18,8 @@ from arithmetic import holds, letters, sign, sqrt, value
 from model import System, TooHard
 from printed import Answer
 from sheets import chain_sheet, factored_sheet, pipe_sheet, quadratic_sheet, random_sheet, textbook_sheet
+
+MOST_SECONDS = 60
 
 
 class Sheet:
@@ -63,7 +67,7 @@ def is_same(formula, other, rng):
 def ask(lines, known, wanted):
     command = [os.environ["PROGRAM"], "--want", wanted, "--know", ",".join(known)]
     try:
-        return subprocess.run(command, input="\n".join(lines), text=True, capture_output=True, timeout=60)
+        return subprocess.run(command, input="\n".join(lines), text=True, capture_output=True, timeout=MOST_SECONDS)
     except subprocess.TimeoutExpired:
         raise AssertionError(f"too slow: {wanted} from {known} in {lines}") from None
 
@@ -77,20 +81,74 @@ def gives(answer, name, point):
     return any(holds(f"{name} = {root.formula}", point) and all_hold(root.conditions, point) for root in answer.roots)
 
 
-def finds(lines, known, name, point):
-    run = ask(lines, known, name)
-    return run.returncode == 0 and gives(Answer(run.stdout, name), name, point)
+def check_one_line_away(sheet):
+    """x isn't refused if a user could get it by asking for a line's other unknowns, and then for x."""
 
+    @functools.cache
+    def answer_to(lines, known, name):
+        run = ask(lines, known, name)
+        return run.returncode == 0 and Answer(run.stdout, name)
 
-def is_one_line_away(line, lines, known, point):
-    """Says whether a user could get x by asking for the line's other unknowns, and then for x."""
-    others = sorted(letters(line) - {"x", *known})
-    return finds([line], known + others, "x", point) and all(finds(lines, known, each, point) for each in others)
-
-
-def check_refusal(sheet):
     for line in sheet.equations:
-        assert not is_one_line_away(line, sheet.lines, sheet.known, sheet.point), f"{line} gives x"
+        others = sorted(letters(line) - {"x", *sheet.known})
+        questions = [((line,), (*sheet.known, *others), "x")]
+        questions += [(tuple(sheet.lines), tuple(sheet.known), name) for name in others]
+        if all(answer_to(*each) for each in questions):
+            points = [point for known in sheet.trials for point in System(sheet.equations, known).solutions()]
+            for point in filter(sheet.allows, [sheet.point] + points):
+                assert not all(gives(answer_to(*each), each[2], point) for each in questions), f"{line} gives x"
+
+
+def check_needs(sheet, reasons):
+    """A refusal says of just the right lines that x cancels, or that they need other letters."""
+    expected = []
+    for number, line in enumerate(sheet.equations, 1):
+        unknowns = letters(line) - set(sheet.known)
+        if "x" in unknowns:
+            needed = System([line], sheet.ordinary).letters_that_matter()
+            if "x" not in needed:
+                expected.append(f"  It cancels out of line {number}.")
+            elif needed != {"x"}:
+                expected.append(f"  Line {number} also needs {', '.join(sorted(needed - {'x'}))}.")
+    in_order = [re.sub(r"(?<=needs ).*(?=\.)", lambda m: ", ".join(sorted(letters(m[0]))), each) for each in reasons]
+    assert in_order == expected, f"the reasons should be {expected}"
+
+
+def powers_of_x(sheet, nonzero=()):
+    """Returns the degree of x's own equation, for each choice of lines that gives it one."""
+    for count in range(1, len(sheet.equations) + 1):
+        for lines in itertools.combinations(sheet.equations, count):
+            system = System(lines, sheet.ordinary, nonzero)
+            if not system.is_impossible() and not system.leaves_open("x"):
+                yield len(system.polynomial_of("x")) - 1
+
+
+def check_power(sheet, power):
+    """Some lines really do give x to this power, if need be once some factors are cancelled.
+
+    The program may take square roots for other letters first, and each of those halves the power.
+    """
+    unknowns = sorted(sheet.letters - set(sheet.known))
+    factors = unknowns + sorted(set(re.findall(r"\(\w - \w\)", " ".join(sheet.equations))))
+    choices = [each for count in range(len(factors) + 1) for each in itertools.combinations(factors, count)]
+    before_roots = [power * 2**count for count in range(len(unknowns))]
+    is_true = any(found in before_roots for each in choices for found in powers_of_x(sheet, each))
+    assert power > 2 and is_true, f"no lines give the power {power}"
+
+
+def check_refusal(sheet, text):
+    check_one_line_away(sheet)
+    lowest = min(powers_of_x(sheet), default=None)
+    verdict = "refused as open" if lowest is None else "refused as too high" if lowest > 2 else "missed"
+    heading, *reasons = text.removeprefix("No formula for x: ").splitlines()
+    if heading == "no way was found to get it from the known quantities.":
+        check_needs(sheet, reasons)
+    else:
+        power = re.fullmatch(r"it comes out to the power (\d+), and only 1 and 2 can be solved\.", heading)
+        assert power and not reasons, "there's no such reason"
+        if verdict != "missed":
+            check_power(sheet, int(power[1]))
+    yield verdict
 
 
 def lists(conditions, divisors, rng):
@@ -262,7 +320,7 @@ def check(kind, seed):
         output = run.stdout + run.stderr
         assert run.returncode == (0 if run.stdout.startswith("x = ") else 1), "the exit code is wrong"
         if run.stdout.startswith("No formula"):
-            check_refusal(sheet)
+            seen.update(check_refusal(sheet, run.stdout))
         else:
             seen.update(check_answer(sheet, Answer(run.stdout, "x")))
     except TooHard:
@@ -273,30 +331,57 @@ def check(kind, seed):
     return seen, None
 
 
-# How many sheets of each kind to draw, and the share of them in which the planted root has to be found.
+# How many sheets of each kind the gate draws, and in how many of those the planted root is found today.
 KINDS = [
-    (random_sheet, 1500, 0.4),
-    (textbook_sheet, 500, 0.3),
-    (chain_sheet, 200, 0.9),
-    (factored_sheet, 500, 0.25),
-    (pipe_sheet, 200, 0.5),
-    (quadratic_sheet, 400, 0.8),
+    (random_sheet, 1500, 833),
+    (textbook_sheet, 500, 210),
+    (chain_sheet, 200, 200),
+    (factored_sheet, 500, 154),
+    (pipe_sheet, 200, 136),
+    (quadratic_sheet, 400, 358),
 ]
 
-# The program's polynomials swell on these tangles of cubes, and it takes too long for the gate.
+# The program's polynomials swell on these tangles of cubes, so they're left to slow/tangles.py.
 TOO_SLOW = [(factored_sheet, 81), (factored_sheet, 290)]
 
+# These are refused, though the model gets x to the first or second power. No rule promises them, since
+# x isn't one line from letters that can be found. But no other sheet may join them.
+MISSED = {
+    random_sheet: [32, 144, 145, 209, 323, 752, 767, 969, 1033, 1314],
+    textbook_sheet: [205, 444],
+    factored_sheet: [455],
+}
+
+# Every check has to be reached, and what the checks let off mustn't grow.
+AT_LEAST = {
+    "true root among other unknowns": 3500,
+    "ruled out for its reason": 550,
+    "ruled out as a double root": 90,
+    "true forgone root": 60,
+}
+AT_MOST = {"solution at a zero divisor": 742, "unconfirmed root": 11, "too hard for the model": 0}
+
 if __name__ == "__main__":
-    total, failures = Counter(), []
+    total, failures, shortfalls = Counter(), [], []
     with Pool(4) as pool:
         for kind, usual_count, least in KINDS:
             first, count = map(int, sys.argv[1:] or [0, usual_count])
-            drawn = [(kind, seed) for seed in range(first, first + count)]
-            results = pool.starmap(check, [each for each in drawn if each not in TOO_SLOW], 10)
-            seen = sum((counts for counts, _ in results), Counter())
-            failures += [failure for _, failure in results if failure]
-            if seen["found"] <= count * least:
-                failures.append(f"{kind.__name__}: only {seen['found']} were solved")
+            seeds = [seed for seed in range(first, first + count) if (kind, seed) not in TOO_SLOW]
+            seen = Counter()
+            for seed, (counts, failure) in zip(seeds, pool.map(functools.partial(check, kind), seeds, 10)):
+                seen += counts
+                if failure:
+                    failures.append(failure)
+                if counts["missed"] and seed not in MISSED.get(kind, []):
+                    shortfalls.append(f"{kind.__name__} {seed} is refused, though it has a formula")
+            print(f"found {seen['found']} of {len(seeds)} by {kind.__name__}")
+            if seen["found"] < least:
+                shortfalls.append(f"{kind.__name__}: fewer than {least} were solved")
             total += seen
+    shortfalls += [f"too few: {name}" for name, least in AT_LEAST.items() if total[name] < least]
+    shortfalls += [f"too many: {name}" for name, most in AT_MOST.items() if total[name] > most]
+
+    # The counts only apply to the gate's own seeds.
+    failures += [] if sys.argv[1:] else shortfalls
     print(*failures, dict(total), sep="\n")
     sys.exit(bool(failures))
