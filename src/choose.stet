@@ -21,7 +21,7 @@ type Flaw = flawless | has_gap | has_no_root | restricts_knowns
 
 fn flaw(found: Derivation) -> Flaw {
   if found.roots.is_empty() { return :has_no_root }
-  if found.roots.any(root => root.conditions.any(condition => condition.relation == :equal)) {
+  if found.roots.any(root => root.trail.conditions.any(condition => condition.relation == :equal)) {
     return :restricts_knowns
   }
 
@@ -48,7 +48,7 @@ fn divides_by_a_line(problem: Problem, found: Derivation) -> Bool {
   })
 
   lines = among_knowns.map(premise => Fraction.of(premise.value).without_numbers().numerator)
-  not found.roots.is_empty() and found.roots.all(root => root.conditions.any(condition => {
+  not found.roots.is_empty() and found.roots.all(root => root.trail.conditions.any(condition => {
     condition.source is :divisor(_)
       and lines.any(line => condition.current.numerator.divided_by(line) is not none)
   }))
@@ -56,7 +56,7 @@ fn divides_by_a_line(problem: Problem, found: Derivation) -> Bool {
 
 // Something to sort answers by, with the best first.
 fn rank(found: Derivation) -> (Int, Int, Int, Int) {
-  conditions = found.roots.sum(root => root.conditions.size)
+  conditions = found.roots.sum(root => root.trail.conditions.size)
   (Int(flaw(found)), found.chosen.size, found.roots.size, conditions)
 }
 

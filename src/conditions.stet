@@ -32,8 +32,19 @@ pub fn Condition.is_divisor(self) -> Bool { @source is :written_divisor(_, _) | 
 
 pub fn Condition.is_unchanged(self) -> Bool { @current == @stated }
 
+// Says that all of the earlier conditions are still there, just as they were stated.
+pub spec fn keeps(all: [Condition], earlier: [Condition]) -> Bool {
+  all.size >= earlier.size and every at in 0..earlier.size {
+    all[at].source == earlier[at].source
+      and all[at].relation == earlier[at].relation
+      and all[at].stated == earlier[at].stated
+  }
+}
+
 // Substitutes into every condition, and fails if one of them can't be met any more.
 pub fn substitute(edit all: List<Condition>, substitution: Substitution, alphabet: Alphabet) {
+  claim keeps(all, old all)  // A divisor stays listed even if it cancels.
+
   var has_changed = false
   for edit condition in all {
     if not substitution.applies_to(condition.current) { continue }

@@ -4,6 +4,7 @@ import ./fraction { Fraction, Substitution }
 import ./notation { Alphabet }
 import ./polynomial { Letter, Polynomial }
 import ./sheet { Equation }
+import ./trail { Steps, Trail }
 
 // A polynomial named `result` stands for the equation which says that it's zero.
 pub type Step =
@@ -18,6 +19,15 @@ pub type Step =
   | remaining(from: StepNumber, result: Polynomial)  // What's left once a coefficient is zero.
   | dead_end(Objection)
 
+pub fn Step.divisor(self) -> Polynomial? {
+  match self {
+    :cancelled(_, divisor, _, _) | :isolated(_, divisor, _) | :solved_square(_, divisor, _, _) =>
+      divisor
+    :taken(_, _) | :collected(_, _, _) | :substituted(_, _, _) | :tried_root(_, _) => none
+    :supposed_zero(_, _) | :remaining(_, _) | :dead_end(_) => none
+  }
+}
+
 // Why a case has no solution.
 pub type Objection =
   | breaks(Condition)
@@ -28,14 +38,14 @@ pub type Objection =
 
 // `step` is where the value was reached. `sources` has the positions of the premises that went into
 // it.
-pub data Root { value: Fraction, step: StepNumber, conditions: List<Condition>, sources: Set<Int> }
+pub data Root { value: Fraction, step: StepNumber, trail: Trail, sources: Set<Int> }
 
 // `tried` is the last root that the case took, if it took any.
 pub data DeadEnd {
   step: StepNumber,
   tried: Substitution?,
   objection: Objection,
-  conditions: List<Condition>,
+  trail: Trail,
   forgone: List<Fraction> = [],  // what another letter's root would have made the wanted one
 }
 
@@ -51,7 +61,7 @@ pub data Derivation {
   chosen: List<Int>,  // positions in the problem's premises
   alphabet: Alphabet,
   route: Route? = none,
-  steps: List<Step> = [],
+  steps: Steps = Steps(),
   roots: List<Root> = [],
   dead_ends: List<DeadEnd> = [],
 

@@ -11,8 +11,8 @@ data Entry { statement: Text, origin: Text, is_restated: Bool = false }
 
 pub fn written(problem: Problem, found: Derivation) -> Text {
   name = found.alphabet.names[found.wanted]
-  of_roots = found.roots.map(root => entries(problem, root.conditions, found.alphabet))
-  of_dead_ends = found.dead_ends.map(end => grounds(end.conditions, found.alphabet))
+  of_roots = found.roots.map(root => entries(problem, root.trail.conditions, found.alphabet))
+  of_dead_ends = found.dead_ends.map(end => grounds(end.trail.conditions, found.alphabet))
   everywhere = in_all(if of_roots.is_empty() { of_dead_ends } else { of_roots })
 
   var text = if of_roots.is_empty() {
@@ -55,7 +55,7 @@ pub fn written(problem: Problem, found: Derivation) -> Text {
   }
 
   text.add("\nSteps\n")
-  for at, step in found.steps {
+  for at, step in found.steps.list {
     text.add("  ({at + 1}) {wording.step(step, found.alphabet)}\n")
   }
 

@@ -8,6 +8,7 @@ import ./pivot { Pivot, Plan, Position }
 import ./polynomial { Letter, Polynomial }
 import ./problem { Premise, Problem }
 import ./quadratic
+import ./trail { Trail }
 import ./verify
 
 // An equation that's still to be used: `value` is zero, as was last shown in `step`. `sources` has
@@ -31,7 +32,7 @@ type Case {
   opening: Opening = :sheet,
   findings: List<Finding> = [],  // those that are still to be put in
   equations: List<Pending> = [],
-  conditions: List<Condition> = [],
+  trail: Trail = Trail(),
   substitutions: List<Substitution> = [],
   answer: Fraction? = none,
   answer_step: StepNumber = 0,
@@ -117,7 +118,7 @@ pub fn with_forgone_roots(problem: Problem, found: Derivation) -> Derivation {
     if tried.letter == found.wanted or source is not :assumed(_) { continue }
 
     assumptions = problem.assumptions.filter(each => each.source != source)
-    root = Root { value: copy tried.value, step: end.step, conditions: [], sources: Set() }
+    root = Root { value: copy tried.value, step: end.step, trail: Trail(), sources: Set() }
     given = [Finding { letter: tried.letter, roots: [root] }]
     without = Problem { ..copy problem, assumptions }
     start = Derivation {
@@ -133,7 +134,7 @@ pub fn with_forgone_roots(problem: Problem, found: Derivation) -> Derivation {
     }
 
     // These are shown without conditions, so one that needs a coincidence would pass for a root.
-    general = relaxed.roots.filter(each => each.conditions.all(one => one.relation != :equal))
+    general = relaxed.roots.filter(each => each.trail.conditions.all(one => one.relation != :equal))
     values = (if general.is_empty() { relaxed.roots } else { general }).map(each => each.value)
     noted.dead_ends[at].forgone =
       values.filter(value => found.roots.all(kept => kept.value != value))
@@ -212,20 +213,19 @@ fn Solver.follow(edit self, take case: Case) -> List<Case> {
     }
   }
 
-  step = @note(:dead_end(objection))
+  step = @note(edit case, :dead_end(objection))
   tried: Substitution? = match case.opening {
     :root(_, root, _) => root
     :found(letter, root, _) => Substitution { letter, value: root.value }
     :sheet | :zero(_, _) => none
   }
 
-  @record.dead_ends.push(DeadEnd { step, tried, objection, conditions: case.conditions })
+  @record.dead_ends.push(DeadEnd { step, tried, objection, trail: case.trail })
   []
 }
 
-fn Solver.note(edit self, take step: Step) -> StepNumber {
-  @record.steps.push(step)
-  @record.steps.size
+fn Solver.note(edit self, edit case: Case, take step: Step) -> StepNumber {
+  case.trail.note(edit @record.steps, step)
 }
 
 fn Solver.open(edit self, edit case: Case) {
@@ -237,22 +237,22 @@ fn Solver.open(edit self, edit case: Case) {
     }
     :found(letter, root, is_only_root) => {
       substitution = Substitution { letter, value: root.value }
-      if not is_only_root { _ = @note(:tried_root(root.step, substitution)) }
+      if not is_only_root { _ = @note(edit case, :tried_root(root.step, substitution)) }
       @rely_on(edit case, root)
       @commit(edit case, substitution, root.sources)
     }
     :root(from, root, objection) => {
-      _ = @note(:tried_root(from.step, root))
+      _ = @note(edit case, :tried_root(from.step, root))
       if objection is some(reason) { fail reason }
       @commit(edit case, root, from.sources)
     }
     :zero(divisor, rest) => {
       supposed = Condition(:left_over(divisor.step), :equal, Fraction.of(divisor.value))
-      conditions.check(case.conditions + [supposed], @record.alphabet)
-      step = @note(:supposed_zero(divisor.step, divisor.value))
+      conditions.check(case.trail.conditions + [supposed], @record.alphabet)
+      step = @note(edit case, :supposed_zero(divisor.step, divisor.value))
       @admit(edit case, Pending { ..divisor, step })
       if rest is some(equation) {
-        remaining_step = @note(:remaining(equation.step, equation.value))
+        remaining_step = @note(edit case, :remaining(equation.step, equation.value))
         @admit(edit case, Pending { ..equation, step: remaining_step })
       }
     }
@@ -261,18 +261,18 @@ fn Solver.open(edit self, edit case: Case) {
 
 fn Solver.take_premises(edit self, edit case: Case) {
   names = @premises.flat_map(premise => premise.equation.sides.letters())
-  case.conditions = @problem.assumptions_about(names.map(name => @record.alphabet.letter(name)))
-    + @premises.flat_map(premise => premise.divisors)
+  case.trail.add(@problem.assumptions_about(names.map(name => @record.alphabet.letter(name))))
+  case.trail.add(@premises.flat_map(premise => premise.divisors))
 
   for at, premise in copy @premises {
-    step = @note(:taken(premise.equation, premise.value))
+    step = @note(edit case, :taken(premise.equation, premise.value))
     @admit(edit case, Pending { value: premise.value, step, sources: Set.of([@record.chosen[at]]) })
   }
 }
 
 // Takes on the conditions of the steps to a waypoint's root. The case has the sheet's own already.
 fn Solver.rely_on(self, edit case: Case, root: Root) {
-  var added = root.conditions.filter(condition => {
+  var added = root.trail.conditions.filter(condition => {
     condition.source is :divisor(_) | :real_root(_) | :left_over(_)
   })
 
@@ -280,8 +280,8 @@ fn Solver.rely_on(self, edit case: Case, root: Root) {
     conditions.substitute(edit added, substitution, @record.alphabet)
   }
 
-  case.conditions.append(added)
-  conditions.check(case.conditions, @record.alphabet)
+  case.trail.add(added)
+  conditions.check(case.trail.conditions, @record.alphabet)
 }
 
 // Where a divisor on the way to a waypoint is zero, the wanted letter may have another root, even
@@ -311,7 +311,9 @@ fn Solver.isolate_in_advance(edit self, edit case: Case, premise: Int) {
 }
 
 fn Finding.divisors(self) -> List<Condition> {
-  @roots.flat_map(root => root.conditions.filter(condition => condition.source is :divisor(_)))
+  @roots.flat_map(
+    root => root.trail.conditions.filter(condition => condition.source is :divisor(_))
+  )
 }
 
 fn Solver.work_through(edit self, edit case: Case) -> List<Case> {
@@ -335,7 +337,7 @@ fn Solver.work_through(edit self, edit case: Case) -> List<Case> {
   @record.roots.push(Root {
     value,
     step: case.answer_step,
-    conditions: case.conditions,
+    trail: case.trail,
     sources: case.answer_sources,
   })
 
@@ -344,13 +346,13 @@ fn Solver.work_through(edit self, edit case: Case) -> List<Case> {
 
 // Puts what was found back into the sheet's own equations, as a check on all of the steps.
 fn Solver.check_answer(self, edit case: Case) {
-  left_over = case.conditions.find_where(condition => condition.source is :left_over(_))
+  left_over = case.trail.conditions.find_where(condition => condition.source is :left_over(_))
   for premise in @premises {
     rest = verify.residue(premise.value, case.substitutions, @record.alphabet)
     if rest.is_zero() { continue }
 
     at = left_over else {
-      if verify.is_zero_given(rest, case.conditions, case.substitutions, @record.alphabet) {
+      if verify.is_zero_given(rest, case.trail.conditions, case.substitutions, @record.alphabet) {
         continue
       }
 
@@ -358,8 +360,8 @@ fn Solver.check_answer(self, edit case: Case) {
     }
 
     // Where the known quantities have to obey an equation, what remains is zero only if they do.
-    if not case.conditions.any(condition => makes_zero(condition, rest)) {
-      case.conditions.push(Condition(copy case.conditions[at].source, :equal, Fraction.of(rest)))
+    if not case.trail.conditions.any(condition => makes_zero(condition, rest)) {
+      case.trail.add([Condition(copy case.trail.conditions[at].source, :equal, Fraction.of(rest))])
     }
   }
 }
@@ -394,7 +396,7 @@ fn Solver.admit(edit self, edit case: Case, take equation: Pending) {
   if equation.value.is_zero() { return }
 
   var rest = equation.value
-  for condition in case.conditions {
+  for condition in case.trail.conditions {
     if not condition.is_divisor() { continue }
 
     loop {
@@ -407,8 +409,7 @@ fn Solver.admit(edit self, edit case: Case, take equation: Pending) {
   if rest != equation.value {
     factor = factors.quotient(equation.value, rest)
     equation.value = rest
-    equation.step = @note(:cancelled(equation.step, factor, none, rest))
-    case.list_divisor(factor, equation.step)
+    equation.step = @note(edit case, :cancelled(equation.step, factor, none, rest))
   }
 
   if rest.is_constant() { fail Objection.false_equation(equation.step) }
@@ -417,38 +418,33 @@ fn Solver.admit(edit self, edit case: Case, take equation: Pending) {
   // A zero case that needs a coincidence among the known quantities is no general answer.
   if case.is_zero_case { fail Objection.needs_coincidence(equation.step) }
 
-  case.conditions.push(Condition(:left_over(equation.step), :equal, Fraction.of(rest)))
-  conditions.check(case.conditions, @record.alphabet)
+  case.trail.add([Condition(:left_over(equation.step), :equal, Fraction.of(rest))])
+  conditions.check(case.trail.conditions, @record.alphabet)
 }
 
-// Lists a divisor, and leaves its zero case for later. `rest` is what the equation comes to in that
-// case, if it says anything more.
-fn Solver.divide_by(edit self, edit case: Case, divisor: Pending, rest: Pending? = none) {
-  @leave_zero_case(case, divisor, rest)
-  case.list_divisor(divisor.value, divisor.step)
-}
-
+// Leaves a divisor's zero case for later. This comes before the step that divides, which lists the
+// divisor as nonzero. `rest` is what the equation comes to in that case, if it says anything more.
 fn Solver.leave_zero_case(edit self, case: Case, divisor: Pending, rest: Pending?) {
   if case.answer is not none or @problem.unknowns(divisor.value).is_empty() { return }
   @zero_cases.push(Case { ..case, opening: :zero(divisor, rest), is_zero_case: true })
-}
-
-fn Case.list_divisor(edit self, divisor: Polynomial, step: StepNumber) {
-  if divisor.is_constant() { return }
-  @conditions.push(Condition(:divisor(step), :unequal, Fraction.of(divisor)))
 }
 
 // Gathers the powers of `letter`, and cancels what all of the terms have in common.
 fn Solver.collect(edit self, edit case: Case, equation: Pending, letter: Letter) -> Pending {
   is_upside_down = equation.value.leading(letter).terms.all(term => term.coefficient.negative)
   value = if is_upside_down { equation.value.negated() } else { equation.value }
-  collected = Pending { ..equation, value, step: @note(:collected(equation.step, letter, value)) }
+  collected = Pending {
+    ..equation,
+    value,
+    step: @note(edit case, :collected(equation.step, letter, value)),
+  }
+
   factor = factors.content(value, letter)
   if factor.is_one() { return collected }
 
   rest = factors.quotient(value, factor)
-  step = @note(:cancelled(collected.step, factor, letter, rest))
-  @divide_by(edit case, Pending { ..equation, value: factor, step })
+  @leave_zero_case(case, Pending { ..equation, value: factor, step: @record.steps.next() }, none)
+  step = @note(edit case, :cancelled(collected.step, factor, letter, rest))
   Pending { ..equation, value: rest, step }
 }
 
@@ -457,9 +453,9 @@ fn Solver.cancel_letter(edit self, edit case: Case, equation: Pending, letter: L
   lowest = equation.value.terms.map(term => term.degree(letter)).min() else panic("it has terms")
   factor = polynomial.power_of(letter, lowest)
   rest = factors.quotient(equation.value, factor)
-  step = @note(:cancelled(equation.step, factor, none, rest))
+  step = @record.steps.next()
   @leave_zero_case(case, Pending { ..equation, value: polynomial.power_of(letter), step }, none)
-  case.list_divisor(factor, step)
+  _ = @note(edit case, :cancelled(equation.step, factor, none, rest))
   @admit(edit case, Pending { ..equation, value: rest, step })
 }
 
@@ -473,13 +469,12 @@ fn Solver.divide_by_leading(
   (exponent, divisor) = (equation.value.degree(letter), equation.value.leading(letter))
   other_side = divisor.times(polynomial.power_of(letter, exponent)).minus(equation.value)
   substitution = Substitution { letter, exponent, value: fraction.ratio(other_side, divisor) }
-  var step = equation.step
-  if not divisor.is_one() {
-    step = @note(:isolated(equation.step, divisor, substitution))
-  }
+  if divisor.is_one() { return (substitution, equation.step) }
 
+  step = @record.steps.next()
   rest = if other_side.is_zero() { none } else { some(Pending { ..equation, value: other_side }) }
-  @divide_by(edit case, Pending { ..equation, value: divisor, step }, rest)
+  @leave_zero_case(case, Pending { ..equation, value: divisor, step }, rest)
+  _ = @note(edit case, :isolated(equation.step, divisor, substitution))
   (substitution, step)
 }
 
@@ -499,7 +494,7 @@ fn Solver.isolate(edit self, edit case: Case, equation: Pending, next: Pivot) {
   } else if exponent % 2 == 0 and not substitution.value.mentions(letter) {
     @require_real(edit case, substitution.value, step)
   } else if exponent % 2 == 0 {
-    case.conditions.push(Condition(:real_value(letter, step), :equal, Fraction.of(equation.value)))
+    case.trail.add([Condition(:real_value(letter, step), :equal, Fraction.of(equation.value))])
   }
 
   @commit(edit case, substitution, equation.sources)
@@ -515,7 +510,7 @@ fn Solver.substitute(edit self, edit case: Case, substitution: Substitution, sou
     }
 
     value = @record.alphabet.reduced(substitution.applied_to(before)).numerator
-    step = @note(:substituted(equation.step, substitution, value))
+    step = @note(edit case, :substituted(equation.step, substitution, value))
     @admit(edit case, Pending { value, step, sources: equation.sources.union(sources) })
   }
 }
@@ -527,14 +522,14 @@ fn Solver.solve_square(
   equation: Pending,
   letter: Letter,
 ) -> List<Case> {
-  (divisor, step) = (equation.value.leading(letter), @record.steps.size + 1)
-  case.list_divisor(divisor, step)
-  known = conditions.facts_from(case.conditions, @record.alphabet)
+  (divisor, step) = (equation.value.leading(letter), @record.steps.next())
+  nonzero = Condition(:divisor(step), :unequal, Fraction.of(divisor))
+  known = conditions.facts_from(case.trail.conditions + [nonzero], @record.alphabet)
   found = quadratic.roots(equation.value, letter, known, edit @record.alphabet)
   var values: List<Fraction> = [found.center.plus(found.spread)]
   if not found.spread.is_zero() { values.push(found.center.minus(found.spread)) }
   values = values.map(value => @record.alphabet.reduced(value))
-  _ = @note(:solved_square(equation.step, divisor, letter, values))
+  _ = @note(edit case, :solved_square(equation.step, divisor, letter, values))
   @require_real(edit case, found.radicand, step)
 
   // x >= 0 excludes -sqrt(a), though that's allowed when a is 0, as the other root then covers it.
@@ -554,8 +549,8 @@ fn Solver.solve_square(
 fn Solver.require_real(self, edit case: Case, radicand: Fraction, step: StepNumber) {
   if Facts(@record.alphabet).implies(radicand, :at_least) { return }
 
-  case.conditions.push(Condition(:real_root(step), :at_least, radicand))
-  conditions.check(case.conditions, @record.alphabet)
+  case.trail.add([Condition(:real_root(step), :at_least, radicand)])
+  conditions.check(case.trail.conditions, @record.alphabet)
 }
 
 // Returns an objection if the root is allowed only where the two roots are equal.
@@ -565,10 +560,10 @@ fn Solver.objection_if_distinct(
   root: Substitution,
   spread: Fraction,
 ) -> Objection? {
-  var trial = case.conditions
+  var trial = case.trail.conditions
   conditions.substitute(edit trial, root, @record.alphabet) catch Broken { .. } { return none }
 
-  trial.insert(0, Condition(:divisor(@record.steps.size), :unequal, spread))
+  trial.insert(0, Condition(:divisor(@record.steps.list.size), :unequal, spread))
   conditions.check(trial, @record.alphabet) catch Broken(broken) {
     if broken.condition.source is :assumed(_) { return :breaks_unless_double(broken.condition) }
   }
@@ -581,10 +576,10 @@ fn Solver.commit(edit self, edit case: Case, substitution: Substitution, sources
   case.substitutions.push(substitution)
   if substitution.letter == @record.wanted {
     case.answer = substitution.value
-    case.answer_step = @record.steps.size
+    case.answer_step = @record.steps.list.size
     case.answer_sources = sources
   }
 
-  conditions.substitute(edit case.conditions, substitution, @record.alphabet)
+  case.trail.substitute(substitution, @record.alphabet)
   @substitute(edit case, substitution, sources)
 }

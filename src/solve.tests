@@ -15,7 +15,7 @@ fn roots(text: Str, known: Str, wanted: Str) -> List<Text> {
 // Returns the first root's divisors, as they were when they were divided by.
 fn divisors(text: Str, known: Str, wanted: Str) -> List<Text> {
   found = derived(text, known, wanted)
-  listed = found.roots[0].conditions.filter(condition => condition.is_divisor())
+  listed = found.roots[0].trail.conditions.filter(condition => condition.is_divisor())
   listed.map(condition => found.alphabet.formula(condition.stated).written())
 }
 
@@ -132,8 +132,8 @@ test "the check passes a right answer and catches a wrong one" {
 
 test "a spare equation becomes a condition on the known quantities" {
   found = derived("x = a\n2*x = b", "a b", "x")
-  expect found.roots[0].conditions is [only] and only.relation == :equal
-  expect found.alphabet.formula(found.roots[0].conditions[0].stated).written() == "2*a - b"
+  expect found.roots[0].trail.conditions is [only] and only.relation == :equal
+  expect found.alphabet.formula(found.roots[0].trail.conditions[0].stated).written() == "2*a - b"
 }
 
 test "equations with high powers that are left after the answer are still used up" {
@@ -152,9 +152,9 @@ test "the check allows for a divisor, but only where it accounts for what's left
 
 test "a spare letter's equation is listed if it may have no real root" {
   found = derived("x = a\nu^4 + u^2 = x", "a", "x")  // No real u fits if a is negative.
-  expect found.roots[0].conditions is [only]
+  expect found.roots[0].trail.conditions is [only]
     and wording.statement(only, found.alphabet) == "u^4 - a + u^2 = 0"
     and wording.origin(only, found.alphabet) == "for some real u, in step 5"
 
-  expect derived("x = a\nu^3 + u^2 = x", "a", "x").roots[0].conditions.is_empty()
+  expect derived("x = a\nu^3 + u^2 = x", "a", "x").roots[0].trail.conditions.is_empty()
 }
