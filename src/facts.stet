@@ -3,7 +3,7 @@
 import ./factors { Factor }
 import ./fraction { DividesByZero, Fraction }
 import ./notation { Alphabet }
-import ./polynomial { Letter, Polynomial, Term }
+import ./polynomial { Letter, Polynomial, Term, Values }
 import ./signs { Relation, Signs }
 
 // How many facts may be chained, as a > b and b > c are to show that a > c.
@@ -21,6 +21,15 @@ pub type Facts {
 }
 
 pub fn Facts.new(take alphabet: Alphabet) -> Facts { Facts { alphabet } }
+
+// Says that all that's been learned is true of these values, and that no square root is negative.
+spec fn Facts.hold_at(self, point: Values) -> Bool {
+  (every fact in @of_others { fact.signs.allows(fact.value.at(point)) })
+    and (every letter, known in @of_letters { known.allows(point.of(letter)) })
+    and every letter: Int {
+      if letter >= @alphabet.names.size { point.of(letter) >= 0 }
+    }
+}
 
 // Learns that `value` exists, and compares with zero in this way.
 pub fn Facts.add(edit self, value: Fraction, relation: Relation) {
@@ -50,6 +59,12 @@ pub fn Facts.signs_of(self, value: Fraction) -> Signs {
 }
 
 fn Facts.record(edit self, value: Polynomial, allowed: Signs) {
+  claim every point: Values {
+    if succeeds and (old self).hold_at(point) and allowed.allows(value.at(point)) {
+      @hold_at(point)
+    }
+  }
+
   if value.is_constant() { return }
 
   fact = Fact { value, signs: allowed }
@@ -57,6 +72,10 @@ fn Facts.record(edit self, value: Polynomial, allowed: Signs) {
 
   @of_others.push(fact)
   for letter in value.letters() {
+    invariant every point: Values {
+      if (old self).hold_at(point) and allowed.allows(value.at(point)) { @hold_at(point) }
+    }
+
     @of_letters[letter] = @by_comparing(polynomial.power_of(letter), 1)
   }
 }
@@ -83,11 +102,26 @@ fn Facts.separate(self, product: [Factor]) -> Parts {
 // Adds up the signs of the terms. If that leaves a doubt, it tries the value as a multiple of each
 // fact plus a remainder.
 fn Facts.by_comparing(self, value: Polynomial, chain: Int) -> Signs {
+  claim every point: Values {
+    if succeeds and @hold_at(point) { result.allows(value.at(point)) }
+  }
+
   var found = signs.of(0)
-  for term in value.terms { found = found.plus(@of_term(term)) }
+  for at, term in value.terms {
+    invariant every point: Values {
+      if @hold_at(point) { found.allows(polynomial.sum_at(value.terms[..at], point)) }
+    }
+
+    found = found.plus(@of_term(term))
+  }
+
   if chain == 0 { return found }
 
   for fact in @of_others {
+    invariant every point: Values {
+      if @hold_at(point) { found.allows(value.at(point)) }
+    }
+
     if found == signs.of(1) or found == signs.of(-1) or found == signs.of(0) { break }
 
     (of_multiple, remainder) = fact.taken_from(value) else continue
@@ -102,6 +136,17 @@ fn Facts.by_comparing(self, value: Polynomial, chain: Int) -> Signs {
 // Splits a positive multiple of `value` into a multiple of this fact and a remainder, so that a
 // term which they share drops out. Returns the signs of the first, and the remainder.
 fn Fact.taken_from(self, value: Polynomial) -> (Signs, Polynomial)? {
+  claim every point: Values {
+    every rest: Signs {
+      if succeeds
+          and result is some((of_multiple, remainder))
+          and @signs.allows(@value.at(point))
+          and rest.allows(remainder.at(point)) {
+        of_multiple.plus(rest).allows(value.at(point))
+      }
+    }
+  }
+
   for mine in @value.terms {
     if mine.powers.is_empty() { continue }
 
@@ -133,15 +178,49 @@ fn Facts.by_squaring(self, value: Polynomial) -> Signs {
 }
 
 fn Facts.of_term(self, term: Term) -> Signs {
+  claim every point: Values {
+    if @hold_at(point) { result.allows(term.at(point)) }
+  }
+
   var found = signs.of(term.coefficient.sign())
-  for power in term.powers {
-    found = found.times(@of_letter(power.letter).power(power.exponent))
+  for at, power in term.powers {
+    invariant every point: Values {
+      if @hold_at(point) { found.allows(start_of(term, at, point)) }
+    }
+
+    of_base = @of_letter(power.letter)
+    spec before = found
+    found = found.times(of_base.power(power.exponent))
+    prove every point: Values {
+      if @hold_at(point) { found.allows(start_of(term, at + 1, point)) }
+    } by {
+      prove term.powers[..at + 1][..at] == term.powers[..at]
+      prove start_of(term, at + 1, point)
+        == start_of(term, at, point) * point.of(power.letter).power(power.exponent)
+      signs.times_a_power(
+        before,
+        of_base,
+        start_of(term, at, point),
+        point.of(power.letter),
+        power.exponent,
+      )
+    }
   }
 
   found
 }
 
+// The value of a term's coefficient and its first few powers.
+spec fn start_of(term: Term, count: Int, point: Values) -> Int {
+  term.coefficient.value()
+    * polynomial.product_at(term.powers[..count.clamp(0, term.powers.size)], point)
+}
+
 fn Facts.of_letter(self, letter: Letter) -> Signs {
+  claim every point: Values {
+    if @hold_at(point) { result.allows(point.of(letter)) }
+  }
+
   if @of_letters.get(letter) is some(known) { return known }
   if @alphabet.radicand(letter) is none { signs.anything } else { Relation.at_least.signs }
 }

@@ -1,10 +1,14 @@
 // Polynomials in any number of letters, with exact whole coefficients of any size.
 import big { Integer }
 
+part polynomial_lemmas
+
 // A letter is its position in a list of names.
 pub type Letter = Int
 
-pub data Power { letter: Letter, exponent: Int }
+pub type Exponent = Int where it >= 0
+
+pub data Power { letter: Letter, exponent: Exponent }
 
 // The powers are in order of their letters, and every exponent is at least 1.
 pub data Term { coefficient: Integer, powers: List<Power> = [] }
@@ -12,14 +16,39 @@ pub data Term { coefficient: Integer, powers: List<Power> = [] }
 // Like terms are collected, none is zero, and they're sorted by `comes_before`. So a polynomial
 // has only one form, and `==` compares values.
 pub type Polynomial { pub readonly terms: List<Term> }
+  claim every term in @terms { term.coefficient.value() != 0 }
 
 // An exponent has outgrown an Int.
 pub data PowerTooLarge {}
 
+// A whole number of any size for each letter. Polynomials that agree at every such point agree for
+// all real numbers too.
+pub spec data Values { list: List<Int> }
+
+pub spec fn Values.of(self, letter: Letter) -> Int { @list.get(letter) else 0 }
+
+pub spec fn product_at(powers: [Power], point: Values) -> Int {
+  last = powers.last() else return 1
+  product_at(powers[..powers.size - 1], point) * point.of(last.letter).power(last.exponent)
+}
+
+pub spec fn Term.at(self, point: Values) -> Int {
+  @coefficient.value() * product_at(@powers, point)
+}
+
+pub spec fn sum_at(terms: [Term], point: Values) -> Int { terms.sum(term => term.at(point)) }
+
+pub spec fn Polynomial.at(self, point: Values) -> Int { sum_at(@terms, point) }
+
 pub fn Polynomial.of(take terms: List<Term>) -> Polynomial {
+  claim every point: Values { result.at(point) == sum_at(old terms, point) }
+
   terms.sort_with((a, b) => comes_before(a.powers, b.powers))
   var collected = List<Term>()
-  for term in take terms {
+  spec sorted = terms
+  for at, term in take terms {
+    invariant every point: Values { sum_at(collected, point) == sum_at(sorted[..at], point) }
+
     if edit collected.last() is some(last) and last.powers == term.powers {
       last.coefficient = last.coefficient.add(term.coefficient)
     } else {
@@ -31,12 +60,21 @@ pub fn Polynomial.of(take terms: List<Term>) -> Polynomial {
   Polynomial { terms: collected }
 }
 
-pub fn constant(value: Integer) -> Polynomial { Polynomial.of([Term { coefficient: value }]) }
+pub fn constant(value: Integer) -> Polynomial {
+  claim every point: Values { result.at(point) == value.value() }
 
-pub fn whole(value: Int) -> Polynomial { constant(Integer.from_int(value)) }
+  Polynomial.of([Term { coefficient: value }])
+}
+
+pub fn whole(value: Int) -> Polynomial {
+  claim every point: Values { result.at(point) == value }
+
+  constant(Integer.from_int(value))
+}
 
 pub fn power_of(letter: Letter, exponent: Int = 1) -> Polynomial {
   require exponent >= 0
+  claim every point: Values { result.at(point) == point.of(letter).power(exponent) }
 
   if exponent == 0 { return whole(1) }
   Polynomial.of([Term { coefficient: Integer.from_int(1), powers: [Power { letter, exponent }] }])
@@ -63,13 +101,30 @@ pub fn Term.without(self, letter: Letter) -> Term {
 }
 
 fn Term.times(self, other: Term) -> Term {
+  claim every point: Values {
+    if succeeds { result.at(point) == @at(point) * other.at(point) }
+  }
+
   var powers = @powers
-  for power in other.powers {
+  for done, power in other.powers {
+    invariant every point: Values {
+      product_at(powers, point)
+        == product_at(@powers, point) * product_at(other.powers[..done], point)
+    }
+
+    spec before = powers
     at = powers.partition_point(earlier => earlier.letter < power.letter)
     if edit powers.get(at) is some(same) and same.letter == power.letter {
       same.exponent = same.exponent.checked_add(power.exponent) else fail PowerTooLarge {}
     } else {
       powers.insert(at, power)
+    }
+
+    prove every point: Values {
+      product_at(powers, point)
+        == product_at(before, point) * point.of(power.letter).power(power.exponent)
+    } by {
+      one_more_power(before, powers, at, power, point)
     }
   }
 
@@ -138,6 +193,8 @@ pub fn Polynomial.collected(self, letter: Letter) -> List<(Int, Polynomial)> {
 }
 
 pub fn Polynomial.negated(self) -> Polynomial {
+  claim every point: Values { result.at(point) == -@at(point) }
+
   Polynomial { terms: @terms.map(term => Term { ..term, coefficient: term.coefficient.neg() }) }
 }
 
@@ -147,18 +204,55 @@ pub fn Polynomial.upright(self) -> Polynomial {
 }
 
 pub fn Polynomial.plus(take self, other: Polynomial) -> Polynomial {
+  claim every point: Values { result.at(point) == (old self).at(point) + other.at(point) }
+
   Polynomial.of(take @terms + other.terms)
 }
 
-pub fn Polynomial.minus(self, other: Polynomial) -> Polynomial { @plus(other.negated()) }
+pub fn Polynomial.minus(self, other: Polynomial) -> Polynomial {
+  claim every point: Values { result.at(point) == @at(point) - other.at(point) }
+
+  @plus(other.negated())
+}
 
 pub fn Polynomial.times(self, other: Polynomial) -> Polynomial {
+  claim every point: Values {
+    if succeeds { result.at(point) == @at(point) * other.at(point) }
+  }
+
   var sums = Map<List<Power>, Integer>()
-  for left in @terms {
-    for right in other.terms {
+  for row, left in @terms {
+    invariant every point: Values {
+      total_at(sums, point) == sum_at(@terms[..row], point) * other.at(point)
+    }
+
+    for column, right in other.terms {
+      invariant every point: Values {
+        total_at(sums, point)
+          == sum_at(@terms[..row], point) * other.at(point)
+            + left.at(point) * sum_at(other.terms[..column], point)
+      }
+
       product = left.times(right)
+      spec before = sums
       edit sum = sums.get_or_insert(product.powers, Integer.from_int(0))
       sum = sum.add(product.coefficient)
+      prove every point: Values {
+        total_at(sums, point) == total_at(before, point) + product.at(point)
+      } by {
+        one_more_term(
+          before.entry_list(),
+          sums.entry_list(),
+          before.position(product.powers) else before.size,
+          product,
+          point,
+        )
+      }
+
+      prove every point: Values {
+        sum_at(other.terms[..column + 1], point)
+          == sum_at(other.terms[..column], point) + right.at(point)
+      }
     }
   }
 
@@ -168,11 +262,21 @@ pub fn Polynomial.times(self, other: Polynomial) -> Polynomial {
 pub fn Polynomial.power(self, exponent: Int) -> Polynomial {
   require exponent >= 0
 
+  claim every point: Values {
+    if succeeds { result.at(point) == @at(point).power(exponent) }
+  }
+
   if exponent == 0 { return whole(1) }
   if exponent == 1 { return copy self }
 
   half = @power(exponent / 2)
   square = half.times(half)
+  prove every point: Values {
+    square.at(point) == @at(point).power(exponent / 2 + exponent / 2)
+  } by {
+    power_of_sum(@at(point), exponent / 2, exponent / 2)
+  }
+
   if exponent % 2 == 0 { square } else { square.times(self) }
 }
 

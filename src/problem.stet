@@ -1,5 +1,6 @@
 // A sheet and what's known, checked and turned into polynomials.
 import ./conditions { Broken, Condition }
+import ./expression { Expression }
 import ./fraction { DividesByZero, Fraction }
 import ./notation { Alphabet }
 import ./polynomial { Letter, Polynomial, PowerTooLarge }
@@ -100,6 +101,19 @@ fn assumed(assumptions: [Comparison], alphabet: Alphabet) -> List<Condition> {
 // Returns the left side minus the right, and a condition for each divisor that has a letter in it.
 // The divisors are taken from the equation as it's written, before anything can cancel.
 fn evaluate(sides: Comparison, line: Int?, alphabet: Alphabet) -> (Fraction, List<Condition>) {
+  claim if succeeds {
+    every divisor: Expression {
+      if (sides.left.divides_by(divisor) or sides.right.divides_by(divisor))
+          and (any name: Text { divisor.mentions(name) }) {
+        any condition in result.1 {
+          condition.source is :written_divisor(listed, _)
+            and listed == divisor
+            and condition.relation == :unequal
+        }
+      }
+    }
+  }
+
   place = if line is some(number) { "line {number}" } else { "the assumption {sides.written()}" }
   {
     divisors = sides.divisors().filter(divisor => not divisor.letters().is_empty()).map(divisor => {

@@ -10,23 +10,85 @@ import ./wording
 data Entry { statement: Text, origin: Text, is_restated: Bool = false }
 
 pub fn written(problem: Problem, found: Derivation) -> Text {
-  name = found.alphabet.names[found.wanted]
-  of_roots = found.roots.map(root => entries(problem, root.trail.conditions, found.alphabet))
+  // Every condition of every root is printed.
+  claim every root in found.roots {
+    every condition in root.trail.conditions {
+      if succeeds {
+        result.contains(entry_for(condition, found.alphabet).statement)
+      }
+    }
+  }
+
+  of_roots = entries_of_roots(problem, found)
   of_dead_ends = found.dead_ends.map(end => grounds(end.trail.conditions, found.alphabet))
   everywhere = in_all(if of_roots.is_empty() { of_dead_ends } else { of_roots })
 
-  var text = if of_roots.is_empty() {
-    "No real value of {name} fits, given the conditions below.\n"
-  } else {
-    ""
+  formulas = roots_section(problem, found, of_roots, everywhere)
+  shared = if everywhere.is_empty() { "  none\n" } else { lines(everywhere, "  ") }
+  ruled_out = ruled_out_section(found, of_dead_ends, everywhere)
+  "{formulas}\nConditions\n{shared}{ruled_out}{steps_section(found)}"
+}
+
+fn entries_of_roots(problem: Problem, found: Derivation) -> List<List<Entry>> {
+  claim if succeeds {
+    result.size == found.roots.size and every at, root in found.roots {
+      every condition in root.trail.conditions {
+        entry_for(condition, found.alphabet) succeeds
+          and is_among(entry_for(condition, found.alphabet), result[at])
+      }
+    }
+  }
+
+  var all = List<List<Entry>>()
+  for done, next in found.roots {
+    invariant all.size == done and every at in 0..done {
+      every condition in found.roots[at].trail.conditions {
+        entry_for(condition, found.alphabet) succeeds
+          and is_among(entry_for(condition, found.alphabet), all[at])
+      }
+    }
+
+    all.push(entries(problem, next.trail.conditions, found.alphabet))
+  }
+
+  all
+}
+
+// Roots that read just the same, conditions and all, are only shown once.
+fn roots_section(
+  problem: Problem,
+  found: Derivation,
+  of_roots: [List<Entry>],
+  everywhere: [Entry],
+) -> Text {
+  claim every listed in of_roots {
+    every entry in listed {
+      if succeeds {
+        is_among(entry, everywhere) or result.contains(entry.statement)
+      }
+    }
+  }
+
+  name = found.alphabet.names[found.wanted]
+  if of_roots.is_empty() {
+    return "No real value of {name} fits, given the conditions below.\n"
   }
 
   known = problem.known.map(letter => problem.alphabet.names[letter])
-  var shown = Set<Text>()
-  for at, root in found.roots {
-    block = "{name} = {final_formula(root, found.alphabet, known).written()}\n"
-      + provisos(of_roots[at], everywhere)
+  var text = "", shown = Set<Text>()
+  for at, listed in of_roots {
+    invariant every block: Text, part: Text {
+      if shown.has(block) and block.contains(part) { text.contains(part) }
+    }
 
+    invariant every earlier in of_roots[..at] {
+      every entry in earlier {
+        is_among(entry, everywhere) or text.contains(entry.statement)
+      }
+    }
+
+    formula = final_formula(found.roots[at], found.alphabet, known)
+    block = "{name} = {formula.written()}\n{provisos(listed, everywhere)}"
     if not shown.has(block) {
       text.add(if at == 0 { block } else { "or {block}" })
     }
@@ -34,11 +96,13 @@ pub fn written(problem: Problem, found: Derivation) -> Text {
     shown.add(block)
   }
 
-  text.add("\nConditions\n")
-  for entry in everywhere { text.add("  {entry.statement}  [{entry.origin}]\n") }
-  if everywhere.is_empty() { text.add("  none\n") }
+  text
+}
 
-  if not found.dead_ends.is_empty() { text.add("\nRuled out\n") }
+fn ruled_out_section(found: Derivation, of_dead_ends: [List<Entry>], everywhere: [Entry]) -> Text {
+  if found.dead_ends.is_empty() { return "" }
+
+  var text = "\nRuled out\n"
   for at, end in found.dead_ends {
     what = if end.tried is some(root) {
       wording.equality(root, found.alphabet)
@@ -47,6 +111,7 @@ pub fn written(problem: Problem, found: Derivation) -> Text {
     }
 
     text.add("  {what}, in step {end.step}: {wording.objection(end.objection, found.alphabet)}\n")
+    name = found.alphabet.names[found.wanted]
     for value in end.forgone {
       text.add("    which rules out {name} = {found.alphabet.formula(value).written()}\n")
     }
@@ -54,7 +119,11 @@ pub fn written(problem: Problem, found: Derivation) -> Text {
     text.add(provisos(of_dead_ends[at], everywhere))
   }
 
-  text.add("\nSteps\n")
+  text
+}
+
+fn steps_section(found: Derivation) -> Text {
+  var text = "\nSteps\n"
   for at, step in found.steps.list {
     text.add("  ({at + 1}) {wording.step(step, found.alphabet)}\n")
   }
@@ -78,6 +147,12 @@ fn final_formula(root: Root, alphabet: Alphabet, known: [Text]) -> Expression {
 // Lists the conditions as they arose. Then it restates those about unknown quantities in terms of
 // known ones, so that the user can check them, unless they already follow from the others.
 fn entries(problem: Problem, all: [Condition], alphabet: Alphabet) -> List<Entry> {
+  claim if succeeds {
+    every condition in all {
+      entry_for(condition, alphabet) succeeds and is_among(entry_for(condition, alphabet), result)
+    }
+  }
+
   var listed = all.map(condition => entry_for(condition, alphabet))
   granted =
     conditions.facts_from(all.filter(condition => is_checkable(problem, condition)), alphabet)
@@ -112,6 +187,12 @@ fn is_checkable(problem: Problem, condition: Condition) -> Bool {
 
 // Lists what the ruling out of a case rests on: the assumptions, and the divisors on the way to it.
 fn grounds(all: [Condition], alphabet: Alphabet) -> List<Entry> {
+  claim every condition in all {
+    if succeeds and condition.is_divisor() {
+      entry_for(condition, alphabet) succeeds and is_among(entry_for(condition, alphabet), result)
+    }
+  }
+
   relied_on = all.filter(condition => condition.is_divisor() or condition.source is :assumed(_))
   without_repeats(relied_on.map(condition => entry_for(condition, alphabet)))
 }
@@ -149,6 +230,22 @@ fn in_all(cases: [List<Entry>]) -> List<Entry> {
 
 // Writes the conditions that one case has beyond those that are listed for all.
 fn provisos(listed: [Entry], everywhere: [Entry]) -> Text {
-  extra = listed.filter(entry => not is_among(entry, everywhere))
-  extra.map(entry => "    if {entry.statement}  [{entry.origin}]\n").join("")
+  claim every entry in listed {
+    is_among(entry, everywhere) or result.contains(entry.statement)
+  }
+
+  lines(listed.filter(entry => not is_among(entry, everywhere)), "    if ")
+}
+
+fn lines(listed: [Entry], opening: Str) -> Text {
+  claim every entry in listed { result.contains(entry.statement) }
+
+  var text = ""
+  for at, entry in listed {
+    invariant every earlier in listed[..at] { text.contains(earlier.statement) }
+
+    text.add("{opening}{entry.statement}  [{entry.origin}]\n")
+  }
+
+  text
 }

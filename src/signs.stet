@@ -103,8 +103,28 @@ pub fn Signs.squared(self) -> Signs {
 
 pub fn Signs.power(self, exponent: Int) -> Signs {
   require exponent >= 1
+  claim every x: Int {
+    if @allows(x) { result.allows(x.power(exponent)) }
+  } by {
+    sign_of_power(x, exponent)
+  }
 
   if exponent % 2 == 0 { @squared() } else { self }
+}
+
+pub proof fn times_a_power(a: Signs, b: Signs, x: Int, y: Int, exponent: Int) {
+  require 1 <= exponent <= Int.max_value()
+  claim if a.allows(x) and b.allows(y) { a.times(b.power(exponent)).allows(x * y.power(exponent)) }
+
+  sign_of_power(y, exponent)
+}
+
+proof fn sign_of_power(x: Int, exponent: Int) {
+  require exponent >= 1
+  claim (x.power(exponent) == 0) == (x == 0)
+  claim (x.power(exponent) < 0) == (x < 0 and exponent % 2 == 1)
+
+  if exponent > 1 { sign_of_power(x, exponent - 1) }
 }
 
 // Returns the signs of x + y, where `squares` has the signs of x^2 - y^2. The larger of the two
