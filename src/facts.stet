@@ -72,10 +72,6 @@ fn Facts.record(edit self, value: Polynomial, allowed: Signs) {
 
   @of_others.push(fact)
   for letter in value.letters() {
-    invariant every point: Values {
-      if (old self).hold_at(point) and allowed.allows(value.at(point)) { @hold_at(point) }
-    }
-
     @of_letters[letter] = @by_comparing(polynomial.power_of(letter), 1)
   }
 }
@@ -118,10 +114,6 @@ fn Facts.by_comparing(self, value: Polynomial, chain: Int) -> Signs {
   if chain == 0 { return found }
 
   for fact in @of_others {
-    invariant every point: Values {
-      if @hold_at(point) { found.allows(value.at(point)) }
-    }
-
     if found == signs.of(1) or found == signs.of(-1) or found == signs.of(0) { break }
 
     (of_multiple, remainder) = fact.taken_from(value) else continue

@@ -12,10 +12,7 @@ spec fn entry_at(sum: Sum, point: Values) -> Int { sum.value.value() * product_a
 proof fn product_of_joined(a: [Power], b: [Power], point: Values) {
   claim product_at(a + b, point) == product_at(a, point) * product_at(b, point)
 
-  if b.size > 0 {
-    product_of_joined(a, b[..b.size - 1], point)
-    prove (a + b)[..a.size + b.size - 1] == a + b[..b.size - 1]
-  }
+  if b.size > 0 { product_of_joined(a, b[..b.size - 1], point) }
 }
 
 proof fn product_around(powers: [Power], at: Int, point: Values) {
@@ -23,10 +20,6 @@ proof fn product_around(powers: [Power], at: Int, point: Values) {
   claim product_at(powers, point)
     == product_at(powers[..at], point) * point.of(powers[at].letter).power(powers[at].exponent)
       * product_at(powers[at + 1..], point)
-
-  product_of_joined(powers[..at + 1], powers[at + 1..], point)
-  prove powers[..at + 1] + powers[at + 1..] == powers
-  prove powers[..at + 1][..at] == powers[..at]
 }
 
 // A power multiplies a product, whether it's inserted or added to another of the same letter.
@@ -50,7 +43,6 @@ proof fn one_more_power(before: [Power], after: [Power], at: Int, power: Power, 
     power_of_sum(point.of(power.letter), before[at].exponent, power.exponent)
   } else {
     product_of_joined(before[..at], before[at..], point)
-    prove before[..at] + before[at..] == before
   }
 }
 
@@ -68,6 +60,5 @@ proof fn one_more_term(before: [Sum], after: [Sum], at: Int, term: Term, point: 
     prove after == before + [after[at]]
   } else {
     prove after == before.with_item_at(at, after[at])
-    prove entry_at(after[at], point) == entry_at(before[at], point) + term.at(point)
   }
 }

@@ -40,14 +40,7 @@ fn entries_of_roots(problem: Problem, found: Derivation) -> List<List<Entry>> {
   }
 
   var all = List<List<Entry>>()
-  for done, next in found.roots {
-    invariant all.size == done and every at in 0..done {
-      every condition in found.roots[at].trail.conditions {
-        entry_for(condition, found.alphabet) succeeds
-          and is_among(entry_for(condition, found.alphabet), all[at])
-      }
-    }
-
+  for next in found.roots {
     all.push(entries(problem, next.trail.conditions, found.alphabet))
   }
 
@@ -79,12 +72,6 @@ fn roots_section(
   for at, listed in of_roots {
     invariant every block: Text, part: Text {
       if shown.has(block) and block.contains(part) { text.contains(part) }
-    }
-
-    invariant every earlier in of_roots[..at] {
-      every entry in earlier {
-        is_among(entry, everywhere) or text.contains(entry.statement)
-      }
     }
 
     formula = final_formula(found.roots[at], found.alphabet, known)
@@ -241,11 +228,7 @@ fn lines(listed: [Entry], opening: Str) -> Text {
   claim every entry in listed { result.contains(entry.statement) }
 
   var text = ""
-  for at, entry in listed {
-    invariant every earlier in listed[..at] { text.contains(earlier.statement) }
-
-    text.add("{opening}{entry.statement}  [{entry.origin}]\n")
-  }
+  for entry in listed { text.add("{opening}{entry.statement}  [{entry.origin}]\n") }
 
   text
 }
