@@ -24,7 +24,7 @@ None.
 - A formula is passed over if another line is seen to make one of its divisors zero. That search isn't complete, so on a sheet that says the same thing in several ways, a listed condition may be one that the other lines rule out.
 - If several equations only give "zero, unless some unknown factor is zero", there's no formula.
 - A number that multiplies a step's whole divisor is left out of its condition, so dividing by `2*a` lists `a != 0`.
-- If a spare letter is left in an equation such as `u^4 + u^2 = a`, which may have no real root, that equation is listed as a condition, "for some real u". Lines that need no such condition are preferred.
+- It prefers equations that leave no spare letter in one such as `u^4 + u^2 = a`, which may have no real root.
 - Anything to the power 0 is 1.
 - A wanted or assumed name that's in no equation is a mistake, as is a name that's both known and wanted, a divisor that's always zero, and assumptions that are seen to contradict each other. A spare known name is ignored.
 - Parentheses nest less than 1,000 deep, and a power has to fit in 63 bits.

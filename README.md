@@ -50,19 +50,31 @@ it prints:
 ## Reading the answer
 - Each root has its own line. Those under "Conditions" apply to every root, and an indented `if` applies to the root above it.
 - A condition can mention something that you don't know, such as a mass that cancelled. Where it comes down to known quantities, it's also given in those, marked `so that`.
+- A condition marked `for some real u` is an equation in a spare letter that it can't solve. The formula holds only if that has a real root.
 - If other letters were found first, the steps to each come first too. An indented `which rules out` gives the root of your letter that's lost with one of theirs.
 - The exit code is 0 if every wanted letter has a formula, 1 if one hasn't, 2 for a mistake in the sheet or the options, and 3 if the output was lost.
 
 ## How sure it is
 **Proved**
-- Every divisor in a parsed formula is found, at any depth. Parsing it, and carrying its divisors through to the printed list, are only tested.
-- The rules for the sign of a sum, a product and a square never leave out a sign that's possible. That's proved for whole numbers. Applying those rules to a root, to decide whether an assumption excludes it, is only tested.
+- Every divisor with a letter in it, at any depth of a parsed line or assumption, becomes a condition. Parsing, and handing a line's conditions to each root that uses the line, are only tested.
+- Whatever a step divides by, unless it's a plain number, is listed as nonzero for the case that took the step, and nothing later removes it. That a root keeps its own case's list, and takes on those of the letters that were found first, is only tested.
+- Each of a root's conditions appears in the answer's text. How it's worded, that it stands under the right root, and the conditions under "Ruled out" are only tested.
+- Adding, subtracting and multiplying polynomials, raising them to a power and collecting like terms give the right value. That's proved for all whole values of the letters, which settles it for real ones. Division, common factors, fractions and substitution are only tested.
+- The signs that are worked out for a polynomial, from its terms and from true facts about other polynomials, include the sign that it really has. So do the rules for the sign of a sum, a product and a power. That's proved for whole values only. Whether an assumption excludes a root also rests on factoring both of them and on squaring away square roots, and those are only tested.
 
 **Checked on every run**, which stops the program rather than print a bad answer
 - The formula mentions only known quantities.
-- Each root, put back into the equations that were used, satisfies them exactly. If those equations also tie the known quantities together, what's left over is listed as a condition instead. This check shares the solver's polynomial arithmetic.
+- Each root, put back into the equations that were used, satisfies them exactly. If those equations also tie the known quantities together, what's left over is listed as a condition instead. This check shares the solver's fractions and substitution, and doesn't see whether the other unknowns are real.
 
 **Only tested**
-- The polynomial arithmetic, the choice of equations, that each step's divisor is listed, that no root is lost, and that a letter isn't refused when it's one line from letters that can be found. test/planted.py checks the printed answers to 2,000 random sheets against a planted solution, with arithmetic of its own.
 
-Ordinary sheets take well under a second, and a chain of 1,000 equations takes a few seconds. There's no time limit, and a tangle of cubes and higher powers can take much longer, since other letters are tried before yours is refused. Now and then a refusal takes a few seconds on a sheet of dozens of lines that states its laws in several ways.
+test/planted.py checks the printed answers to about 3,300 random sheets of up to four unknowns. It shares no code with the program. test/model.py solves each sheet by another method, for three sets of known values, and gives every real solution, or a sample if they're endless.
+- A root that meets its conditions is part of a real solution. In 11 of about 6,300 trials the solutions are endless and the sample doesn't confirm it.
+- Every solution that the assumptions allow is given, unless a divisor in its own steps is zero there. Each of those steps is true of it.
+- Each root, and each that's ruled out, lists the divisors of its own steps.
+- No solution is ruled out unless it breaks a listed condition, is a double root that's still given, or needs special values of the known quantities. The `which rules out` lines give the values that really go with it.
+- A refusal names just the letters that each line needs, or a power that some of the lines really give. A letter isn't refused when it's one line from letters that can be found. 13 of the sheets are refused though the model gets the letter to the first or second power, and the test fails if another joins them.
+
+A letter that a quick look shows to be open is refused without a search. That's compared with the full search on 560 small sheets, and isn't proved. It does pass over a formula that holds for only some of an open letter's solutions: `x*y = 0` and `x*(y - a) = z - b` give no z, though it's b if `y != 0`.
+
+Ordinary sheets take well under a second, and a chain of 1,000 equations takes a few seconds. There's no time limit, and a tangle of cubes and higher powers can take much longer, since other letters are tried before yours is refused. slow/tangles.py has a four-line one that takes over a minute. Now and then a refusal takes a few seconds on a sheet of dozens of lines that states its laws in several ways.
