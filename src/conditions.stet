@@ -47,6 +47,11 @@ pub fn substitute(edit all: List<Condition>, substitution: Substitution, alphabe
 
   var has_changed = false
   for edit condition in all {
+    if condition.relation == :unequal
+        and missing_power(condition.current, substitution) is some(power) {
+      condition.current = condition.current.times(power)
+    }
+
     if not substitution.applies_to(condition.current) { continue }
 
     has_changed = true
@@ -62,6 +67,18 @@ pub fn substitute(edit all: List<Condition>, substitution: Substitution, alphabe
   }
 
   if has_changed { check(all, alphabet) }
+}
+
+// w^3 != 0 says no more than w^5 != 0, and only that has a place for w^5 = a. Returns the power of
+// the letter that makes up such a difference.
+fn missing_power(nonzero: Fraction, substitution: Substitution) -> Fraction? {
+  Substitution { letter, exponent, value } = substitution
+  if exponent == 1 or value.mentions(letter) or nonzero.denominator.mentions(letter) { return none }
+
+  degree = nonzero.numerator.degree(letter)
+  is_factor = nonzero.numerator.terms.all(term => term.degree(letter) == degree)
+  if not is_factor or degree % exponent == 0 { return none }
+  Fraction.of(polynomial.power_of(letter, exponent - degree % exponent))
 }
 
 // Fails if the conditions are seen to contradict each other.

@@ -158,3 +158,9 @@ test "a spare letter's equation is listed if it may have no real root" {
 
   expect derived("x = a\nu^3 + u^2 = x", "a", "x").roots[0].trail.conditions.is_empty()
 }
+
+test "a root is dropped if it makes a divisor zero by way of a power that's used whole" {
+  // If x is 0 then so is w.
+  expect roots("w^2 = a*x/w^3\nw^10 = c*x", "a c", "x") == ["c/a^2"]
+  expect roots("w^5 = a*x\nw^10 = c*x", "a c", "x") == ["c/a^2", "0"]
+}
