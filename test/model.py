@@ -10,10 +10,10 @@ from decimal import Decimal
 from fractions import Fraction
 from operator import add, ge, sub
 
-from arithmetic import holds, letters, sign, value
+from arithmetic import holds, letters, value
 
 # Giving up goes by work and not by time, so that every machine checks the same sheets.
-MOST_WORK = 100_000
+MOST_WORK = 500_000
 
 
 class TooHard(Exception):
@@ -108,15 +108,18 @@ class System:
     def power(self, at):
         return tuple(int(each == at) for each in range(len(self.constant)))
 
+    def spend(self, p, scale):
+        self.work += len(p) * (1 + scale.denominator.bit_length() // 200)
+        if self.work > MOST_WORK:
+            raise TooHard
+
     def remainder(self, p, basis):
         rest = {}
         while p:
             top = leading(p)
             for lead, other in basis:
                 if all(map(ge, top, lead)):
-                    self.work += len(other) * (1 + p[top].denominator.bit_length() // 200)
-                    if self.work > MOST_WORK:
-                        raise TooHard
+                    self.spend(other, p[top])
                     p = plus(p, times_term(other, tuple(map(sub, top, lead)), -p[top]))
                     break
             else:
@@ -187,6 +190,7 @@ class System:
             for lead, row, made_of in rows:
                 if lead in rest:
                     scale = -rest[lead] / row[lead]
+                    self.spend(row, scale)
                     rest = plus(rest, times_term(row, self.constant, scale))
                     recipe = plus(recipe, times_term(made_of, (0,), scale))
             if not rest:
@@ -246,13 +250,15 @@ def real_roots(p):
         count = changes(low) - changes(high)
         if count != 1:
             return between(low, (low + high) / 2) + between((low + high) / 2, high) if count else []
-        rises = height(simple, high) > 0
-        while high - low > Decimal("1e-25") and len(simple) > 2:
+        if not simple[0] and low < 0 < high:
+            return [Decimal(0)]
+        rises, width = height(simple, high) > 0, high - low
+        while high - low > min(abs(high), width) * Decimal("1e-25") and len(simple) > 2:
             middle = (low + high) / 2
             low, high = (low, middle) if (height(simple, middle) > 0) == rises else (middle, high)
         for _ in range(8):
             low -= height(simple, low) / height(slope, low)
-        return [low if sign(low) else Decimal(0)]
+        return [low]
 
     # The ends are lopsided, so that halving never lands on a root.
     bound = 1 + max(abs(c / simple[-1]) for c in simple)
@@ -274,3 +280,4 @@ if __name__ == "__main__":
     assert System(["x*y = 0"], {}).leaves_open("x") and not System(["x*y = 0"], {}, ["y"]).leaves_open("x")
     assert System(["x = y^2", "y^3 = 2"], {}).polynomial_of("x") == [-4, 0, 0, 1]
     assert System(["x*y/y + z - z = u"], {}).letters_that_matter() == {"u", "x"}
+    assert [float(each["x"]) for each in System(["10^62*x^2 = 1"], {}).solutions()] == [-1e-31, 1e-31]

@@ -1,7 +1,8 @@
 #!/usr/bin/env python3
 """Checks the built program's printed answers on random sheets, against their solutions by model.py.
 
-The checks share no code with the program.
+The checks share no code with the program. Beyond the gate's seeds, about one sheet in 200 takes seconds or
+minutes, and one in 1,000 has a refusal that's true in a way that these checks don't know.
 usage: planted.py [FIRST_SEED COUNT]
 """
 import functools
@@ -12,6 +13,7 @@ import re
 import subprocess
 import sys
 from collections import Counter
+from fractions import Fraction
 from multiprocessing import Pool
 
 from arithmetic import holds, letters, sign, sqrt, value
@@ -191,7 +193,12 @@ def check_root(root, used, system, solutions):
         yield "true root" if len(system.unknowns) == 1 else "true root among other unknowns"
         return
 
-    # With endless solutions, those that were drawn may all have one of the root's divisors at zero.
+    # Endless solutions are only sampled, so look for some that have just this x.
+    if "sqrt" not in root.formula and System(used + [f"x = {root.formula}"], system.known).solutions():
+        yield "true root among other unknowns"
+        return
+
+    # Or those that were drawn may all have one of the root's divisors at zero.
     divisors = [each.text[: -len(" != 0")] for each in root.conditions if "divided by in step" in each.origin]
     system = System(used, system.known, [each for each in divisors if "sqrt" not in each])
     if any(sign(each["x"] - point["x"]) == 0 for each in system.solutions()):
@@ -359,7 +366,7 @@ AT_LEAST = {
     "ruled out as a double root": 90,
     "true forgone root": 60,
 }
-AT_MOST = {"solution at a zero divisor": 742, "unconfirmed root": 11, "too hard for the model": 0}
+AT_MOST = {"solution at a zero divisor": 742, "unconfirmed root": 5, "too hard for the model": 0}
 
 if __name__ == "__main__":
     total, failures, shortfalls = Counter(), [], []
