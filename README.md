@@ -68,7 +68,7 @@ it prints:
 
 **Only tested**
 
-test/planted.py checks the printed answers to about 3,300 random sheets of up to four unknowns. It shares no code with the program. test/model.py solves each sheet by another method, for three sets of known values, and gives every real solution, or a sample if they're endless.
+test/planted.py checks the printed answers to about 3,000 random sheets of up to four unknowns. It shares no code with the program. test/model.py solves each sheet by another method, for three sets of known values, and gives every real solution, or a sample if they're endless.
 - A root that meets its conditions is part of a real solution. In 5 of about 6,300 trials the solutions are endless and the sample doesn't confirm it.
 - Every solution that the assumptions allow is given, unless a divisor in its own steps is zero there. Each of those steps is true of it.
 - Each root, and each that's ruled out, lists the divisors of its own steps.
