@@ -215,3 +215,22 @@ test "the quick refusal of an open letter agrees with a full search, on any thre
 
   expect open > 50
 }
+
+const series = "R = Ra + Rb\nG = 1/R\nP = V^2/R\nP = V^2*G"
+
+test "a divisor isn't used if several lines together say that it's zero" {
+  // Any V fits, though lines 3 and 4 make it 0 if G*(Ra + Rb) isn't 1.
+  expect solved(series, "G Ra Rb", "V") fails Stuck.undetermined
+  expect solved("{series}\nV = a + b\na = 2*c\nb = c*d\nd = 3*c", "G Ra Rb c", "V")
+    == "5 6 7 8: c*(3*c + 2)"
+}
+
+test "it isn't said that nothing fits, on the strength of a divisor that's always zero" {
+  expect solved("{series}\nassume V > 0", "G R", "V") fails Stuck.undetermined
+}
+
+test "a factor isn't cancelled if its square roots hide that it's zero" {
+  // Any Rb fits, but V - I*R comes to sqrt(P*R) - R*sqrt(P/R).
+  divider = "P = V^2/R\nP = I^2*R\nU = I*Rb\nU = V*Rb/R\nV = I*R"
+  expect solved(divider, "P R", "Rb") fails Stuck.undetermined
+}
