@@ -1,0 +1,100 @@
+#!/usr/bin/env python3
+"""Asks about textbook sheets that state their laws in several ways, often knowing more than is needed.
+
+The known quantities are then tied together, so a divisor that looks harmless may always be zero. Each sheet
+has a solution with no coincidences in it, and an answer is no use unless it gives that solution. Beyond
+the gate's seeds, about one question in 4,000 fails, as NOTES.md says.
+usage: restated.py [FIRST_SEED COUNT]
+"""
+import random
+import sys
+from decimal import Decimal
+from multiprocessing import Pool
+
+from arithmetic import sign, sqrt, value
+from planted import ask, gives
+from printed import Answer
+
+# Each has its free quantities, then laws that give the others in turn, and then laws that follow from those.
+TOPICS = [
+    (
+        "u a t m",
+        "v = u + a*t; s = u*t + a*t^2/2; f = m*a; k = m*v^2/2; p = m*v; w = f*s",
+        "v^2 = u^2 + 2*a*s; s = (u + v)*t/2; k = p^2/(2*m)",
+    ),
+    (
+        "r l c w v",
+        "xl = w*l; xc = 1/(w*c); z^2 = r^2 + (xl - xc)^2; i = v/z; p = i^2*r; pf = r/z; q = xl/r",
+        "p = v*i*pf",
+    ),
+    (
+        "ra rb v",
+        "r = ra + rb; g = 1/r; i = v/r; p = v*i; u = i*rb",
+        "p = v^2*g; p = i^2*r; u = v*rb*g",
+    ),
+    (
+        "m v c",
+        "g^2 = 1/(1 - v^2/c^2); e = g*m*c^2; p = g*m*v; k = e - m*c^2; b = v/c",
+        "e^2 = p^2*c^2 + m^2*c^4",
+    ),
+    (
+        "v r k w",
+        "e = k*w; i = (v - e)/r; t = k*i; out = t*w; p = v*i; eta = out/p; loss = i^2*r",
+        "p = out + loss; eta = e/v",
+    ),
+    (
+        "u f h",
+        "v = u*f/(u - f); m = v/u; hi = m*h; d = u + v; p = 1/f",
+        "1/f = 1/u + 1/v; hi = h*f/(u - f)",
+    ),
+]
+
+# How many of the gate's 3,000 questions have a formula today. Refusing them all would pass the other checks.
+LEAST_ANSWERED = 1988
+
+
+def solution(free, laws, rng):
+    """Draws values until all of the quantities are positive."""
+    while True:
+        point = {name: Decimal(rng.randrange(10**6, 10**7)) / 10**6 for name in free}
+        for law in laws:
+            left, right = law.split(" = ")
+            x = value(right, point)
+            if x is None or sign(x) <= 0:
+                break
+            point[left.removesuffix("^2")] = sqrt(x) if left.endswith("^2") else x
+        else:
+            return point
+
+
+def check(seed):
+    """Returns whether there was a formula, and a description of any failure."""
+    rng = random.Random(seed)
+    free, laws, restated = rng.choice(TOPICS)
+    free, laws, restated = free.split(), laws.split("; "), restated.split("; ")
+    point = solution(free, laws, rng)
+    wanted, *known = rng.sample(sorted(point), len(free) + rng.randint(0, 2))
+    share = rng.choice([0, 0.3, 1])
+    assumptions = [f"assume {name} > 0" for name in point if rng.random() < share]
+    lines = rng.sample(laws + restated, len(laws + restated)) + assumptions
+
+    run = ask(lines, known, wanted)
+    if run.stdout.startswith("No formula"):
+        plain = ask([line for line in lines if line not in restated], known, wanted)
+        is_right = plain.returncode == 1 or not gives(Answer(plain.stdout, wanted), wanted, point)
+        fault = "it's only found without the restated laws"
+    else:
+        is_right = run.returncode == 0 and gives(Answer(run.stdout, wanted), wanted, point)
+        fault = "the solution isn't given"
+    report = "\n".join([f"{seed}: {wanted} from {','.join(known)}: {fault}", *lines, "", run.stdout + run.stderr])
+    return run.returncode == 0, None if is_right else report
+
+
+if __name__ == "__main__":
+    first, count = map(int, sys.argv[1:] or [0, 3000])
+    with Pool(4) as pool:
+        results = pool.map(check, range(first, first + count), 10)
+    failures = [failure for _, failure in results if failure]
+    answered = sum(is_answered for is_answered, _ in results)
+    print(*failures, f"{answered} of {count} had a formula, and {len(failures)} failed", sep="\n")
+    sys.exit(bool(failures) or (not sys.argv[1:] and answered < LEAST_ANSWERED))
