@@ -75,6 +75,8 @@ test/planted.py checks the printed answers to about 3,000 random sheets of up to
 - No solution is ruled out unless it breaks a listed condition, is a double root that's still given, or needs special values of the known quantities. The `which rules out` lines give the values that really go with it.
 - A refusal names just the letters that each line needs, or a power that some of the lines really give. A letter isn't refused when it's one line from letters that can be found. 13 of the sheets are refused though the model gets the letter to the first or second power, and the test fails if another joins them.
 
+test/restated.py asks 3,000 questions about six textbook sheets that state their laws in several ways, often knowing more than is needed. Each answer has to give the sheet's solution, so it can't rest on a divisor that other lines make zero. About 1 in 2,000 other such questions still gets an answer that does, with that divisor listed.
+
 A letter that a quick look shows to be open is refused without a search. That's compared with the full search on 560 small sheets, and isn't proved. It does pass over a formula that holds for only some of an open letter's solutions: `x*y = 0` and `x*(y - a) = z - b` give no z, though it's b if `y != 0`.
 
 Ordinary sheets take well under a second, and a chain of 1,000 equations takes a few seconds. There's no time limit, and a tangle of cubes and higher powers can take much longer, since other letters are tried before yours is refused. slow/tangles.py has a four-line one that takes over a minute. Now and then a refusal takes a few seconds on a sheet of dozens of lines that states its laws in several ways.

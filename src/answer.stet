@@ -70,6 +70,10 @@ fn explanation(problem: Problem, wanted: Letter, stuck: Stuck) -> Text {
     } else if not others.is_empty() {
       needed = others.map(letter => names[letter]).join(", ")
       text.add("  Line {premise.equation.line} also needs {needed}.\n")
+    } else {
+      text.add(
+        "  Line {premise.equation.line} would divide by something that the sheet makes zero.\n"
+      )
     }
   }
 

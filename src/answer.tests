@@ -169,3 +169,10 @@ test "the root that's ruled out is shown even if it too takes a letter on the wa
   expect text.starts_with("x = a^7*c^3/sqrt(a)\n")
   expect text.contains("\n    which rules out x = -a^7*c^3/sqrt(a)\n")
 }
+
+test "a refusal says so if a line is no use because its divisor is zero" {
+  expect answered("R = Ra + Rb\nG = 1/R\nx*G*(Ra + Rb) = x", "G Ra Rb", "x").text.ends_with("""
+      Line 3 would divide by something that the sheet makes zero.
+
+    """)
+}

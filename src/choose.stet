@@ -1,12 +1,15 @@
 // Chooses which of a sheet's equations to use: the fewest that give a good answer.
+import ./conditions { Condition }
 import ./derivation { Derivation, Route, Stuck, Waypoint }
 import ./factors
 import ./fraction { Fraction }
+import ./notation { Alphabet }
 import ./polynomial { Letter, Polynomial, PowerTooLarge }
 import ./problem { Problem }
 import ./solve
+import ./trail { Trail }
 
-part routes
+part routes, zero_divisors
 
 // Positions in the problem's premises, in order.
 type Selection = List<Int>
@@ -41,19 +44,6 @@ fn is_hollow(found: Derivation) -> Bool {
     and (found.roots.is_empty() or found.chosen.size > 1)
 }
 
-// Someone who knows all of V, I and R can't use a formula that needs V - I*R to be nonzero.
-fn divides_by_a_line(problem: Problem, found: Derivation) -> Bool {
-  among_knowns = problem.premises.filter(premise => {
-    not premise.value.is_constant() and problem.unknowns(premise.value).is_empty()
-  })
-
-  lines = among_knowns.map(premise => Fraction.of(premise.value).without_numbers().numerator)
-  not found.roots.is_empty() and found.roots.all(root => root.trail.conditions.any(condition => {
-    condition.source is :divisor(_)
-      and lines.any(line => condition.current.numerator.divided_by(line) is not none)
-  }))
-}
-
 // Something to sort answers by, with the best first.
 fn rank(found: Derivation) -> (Int, Int, Int, Int) {
   conditions = found.roots.sum(root => root.trail.conditions.size)
@@ -71,6 +61,7 @@ type Search {
   found: List<Derivation> = [],
   obstacle: Stuck = :undetermined,
   attempts: Int = 0,
+  verdicts: Verdicts = Verdicts {},
 }
 
 pub fn best_derivation(problem: Problem, wanted: Letter) -> Derivation {
@@ -78,12 +69,13 @@ pub fn best_derivation(problem: Problem, wanted: Letter) -> Derivation {
     by_a_route(problem, wanted) else fail obstacle
   }
 
+  var verdicts = Verdicts {}
   for assumption in problem.assumptions {
     if best.roots.size < 2 { break }
 
     wider = extended(problem, best, assumption.stated.letters()) else continue
     if is_hollow(wider) or flaw(wider) == :restricts_knowns { continue }
-    if wider.roots.size < best.roots.size { best = wider }
+    if wider.roots.size < best.roots.size and not verdicts.is_void(problem, wider) { best = wider }
   }
 
   if best.route is none { best } else { solve.with_forgone_roots(problem, best) }
@@ -106,27 +98,12 @@ fn extended(problem: Problem, found: Derivation, letters: [Letter]) -> Derivatio
 }
 
 fn smallest_derivation(problem: Problem, wanted: Letter) -> Derivation {
-  search = searched(problem, wanted)
-  var verdicts = Map<Polynomial, Bool>()
+  var search = searched(problem, wanted)
   for found in search.found.sorted_by(found => rank(found)) {
-    is_vacuous = found.gaps.any(divisor => {
-      verdicts.get_or_insert_by(divisor, () => is_forced_to_zero(problem, divisor))
-    })
-
-    if not is_vacuous { return found }
+    if not search.verdicts.has_zero_gap(problem, found.gaps, found.alphabet) { return found }
   }
 
   fail search.obstacle
-}
-
-// A formula that needs F - m*a to be nonzero is no use if another line says that F = m*a. So this
-// gives the divisor a letter of its own, and solves the whole sheet for that.
-fn is_forced_to_zero(problem: Problem, divisor: Polynomial) -> Bool {
-  letter = problem.alphabet.names.size
-  if divisor.letters().any(each => each >= letter) { return false }  // It has a square root.
-
-  found = searched(problem.with_definition("(divisor)", divisor), letter).found
-  found.any(each => flaw(each) == :flawless and each.roots.all(root => root.value.is_zero()))
 }
 
 fn searched(problem: Problem, wanted: Letter) -> Search {
@@ -210,7 +187,7 @@ fn Search.derived(edit self, selection: Selection) -> Derivation? {
     return none
   }
 
-  if is_hollow(found) or divides_by_a_line(@problem, found) { none } else { found }
+  if is_hollow(found) or @verdicts.is_void(@problem, found) { none } else { found }
 }
 
 // Dropping an equation with a loose letter can leave others loose, so this repeats.

@@ -234,3 +234,10 @@ test "a factor isn't cancelled if its square roots hide that it's zero" {
   divider = "P = V^2/R\nP = I^2*R\nU = I*Rb\nU = V*Rb/R\nV = I*R"
   expect solved(divider, "P R", "Rb") fails Stuck.undetermined
 }
+
+test "a divisor that's zero for only one root on the way doesn't cost the other" {
+  positive = "u^2 = b\nb = a^2\nx*(a + u) = c\nassume u > 0\nassume a > 0"
+  expect solved(positive, "a b c", "x") == "1 3: c/(a + sqrt(b))"
+  expect solved("u^2 = 2\nv^2 = 1/2\nx = 1/(u + 2*v)\nassume u > 0\nassume v > 0", "", "x")
+    == "1 2 3: 1/(sqrt(2) + 2*sqrt(1/2))"
+}

@@ -2,7 +2,7 @@
 import big { Integer }
 import ./expression { Expression }
 import ./factors { Factor }
-import ./fraction { Fraction, Substitution }
+import ./fraction { DividesByZero, Fraction, Substitution }
 import ./polynomial { Letter, Polynomial, Term }
 
 // What each letter stands for. The sheet's names come first, and the letters after those stand for
@@ -16,6 +16,10 @@ pub fn Alphabet.letter(self, name: Str) -> Letter {
 // Returns what's under the square root that this letter stands for, or none if it's a name.
 pub fn Alphabet.radicand(self, letter: Letter) -> read Fraction? {
   @radicands.get(letter - @names.size)
+}
+
+pub fn Alphabet.has_square_root(self, value: Polynomial) -> Bool {
+  value.letters().any(letter => @radicand(letter) is not none)
 }
 
 // Returns the letter for the square root of `radicand`, and adds one if there's none yet.
@@ -35,6 +39,24 @@ pub fn Alphabet.reduced(self, value: Fraction) -> Fraction {
   }
 
   result
+}
+
+// Multiplies a value by what it would be with every other choice of signs for its square roots.
+// That leaves no roots, and is zero wherever one of the choices is.
+pub fn Alphabet.times_conjugates(self, value: Polynomial) -> Polynomial {
+  var product = copy value
+  for root in reverse @names.size..@names.size + @radicands.size {
+    if not product.mentions(root) { continue }
+
+    conjugate = product.coefficient(root, 0).times(polynomial.whole(2)).minus(product)
+    squares = @reduced(Fraction.of(product.times(conjugate))) catch DividesByZero {} {
+      return polynomial.whole(0)  // Some choice of signs makes a radicand's own divisor zero.
+    }
+
+    product = squares.numerator
+  }
+
+  product
 }
 
 pub fn Alphabet.value_of(self, written: Expression) -> Fraction {

@@ -131,8 +131,9 @@ fn is_misleading(problem: Problem, found: Derivation) -> Bool {
     end.objection is :breaks(condition) and condition.source is :divisor(_)
   })
 
+  var verdicts = Verdicts {}
   is_self_defeating
     or is_hollow(found)
-    or divides_by_a_line(problem, found)
-    or own_gaps(found).any(divisor => is_forced_to_zero(problem, divisor))
+    or verdicts.is_void(problem, found)
+    or verdicts.has_zero_gap(problem, own_gaps(found), found.alphabet)
 }

@@ -102,7 +102,7 @@ def check_one_line_away(sheet):
 
 
 def check_needs(sheet, reasons):
-    """A refusal says of just the right lines that x cancels, or that they need other letters."""
+    """A refusal says of just the right lines that x cancels, that they need other letters, or that they're no use."""
     expected = []
     for number, line in enumerate(sheet.equations, 1):
         unknowns = letters(line) - set(sheet.known)
@@ -112,6 +112,8 @@ def check_needs(sheet, reasons):
                 expected.append(f"  It cancels out of line {number}.")
             elif needed != {"x"}:
                 expected.append(f"  Line {number} also needs {', '.join(sorted(needed - {'x'}))}.")
+            else:
+                expected.append(f"  Line {number} would divide by something that the sheet makes zero.")
     in_order = [re.sub(r"(?<=needs ).*(?=\.)", lambda m: ", ".join(sorted(letters(m[0]))), each) for each in reasons]
     assert in_order == expected, f"the reasons should be {expected}"
 
@@ -340,7 +342,7 @@ def check(kind, seed):
 
 # How many sheets of each kind the gate draws, and in how many of those the planted root is found today.
 KINDS = [
-    (random_sheet, 1500, 833),
+    (random_sheet, 1500, 834),
     (textbook_sheet, 500, 210),
     (chain_sheet, 200, 200),
     (factored_sheet, 500, 154),

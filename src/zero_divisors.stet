@@ -1,0 +1,105 @@
+part of choose
+
+// A sheet that states a law in several ways can be solved by dividing by something that it also
+// says is zero. That gives a formula which holds for none of the sheet's solutions.
+
+// Searching is slow, so this remembers which polynomials were seen to be zero, and which weren't.
+type Verdicts { is_zero: Map<Polynomial, Bool> = Map() }
+
+// Returns true if the sheet makes one of a derivation's gaps zero.
+fn Verdicts.has_zero_gap(
+  edit self,
+  problem: Problem,
+  gaps: [Polynomial],
+  alphabet: Alphabet,
+) -> Bool {
+  gaps.any(gap => @is_forced_to_zero(problem, alphabet.times_conjugates(gap)))
+}
+
+// Returns true if the answer divides by known quantities that the sheet makes zero.
+fn Verdicts.is_void(edit self, problem: Problem, found: Derivation) -> Bool {
+  // A known divisor gets no zero case, so any one case may have lost the sheet's solutions.
+  everywhere = found.roots.flat_map(root => step_divisors(root.trail))
+    + found.dead_ends.flat_map(end => step_divisors(end.trail))
+  for divisor in everywhere {
+    known = known_factor(problem, divisor.stated.numerator)
+
+    // With square roots it may be zero for just one choice of signs, and rightly cost just that
+    // root. But if it's a factor of the whole equation, then that choice leaves the letter open.
+    if found.alphabet.has_square_root(known) and not is_common_factor(divisor, found) { continue }
+    if @is_forced_to_zero(problem, found.alphabet.times_conjugates(known)) { return true }
+  }
+
+  // An unknown divisor had its zero case, which may have given a root that doesn't need it.
+  not found.roots.is_empty() and found.roots.all(root => step_divisors(root.trail).any(divisor => {
+    known = known_factor(problem, divisor.current.numerator)
+    not found.alphabet.has_square_root(known) and @is_forced_to_zero(problem, known)
+  }))
+}
+
+fn step_divisors(case: Trail) -> List<Condition> {
+  case.conditions.filter(condition => condition.source is :divisor(_))
+}
+
+fn is_common_factor(divisor: Condition, found: Derivation) -> Bool {
+  divisor.source is :divisor(step) and found.steps.list[step - 1] is :cancelled(_, _, some(_), _)
+}
+
+fn known_factor(problem: Problem, value: Polynomial) -> Polynomial {
+  var factor = copy value
+  for letter in problem.unknowns(value) { factor = factors.content(factor, letter) }
+  factor
+}
+
+// `value` has no square roots.
+fn Verdicts.is_forced_to_zero(edit self, problem: Problem, value: Polynomial) -> Bool {
+  @is_zero.get_or_insert_by(value, () => {
+    if problem.unknowns(value).is_empty() {
+      is_tied_to_zero(problem, value)
+    } else {
+      comes_to_zero(problem, value) or comes_to_zero_knowing([], problem, value)
+    }
+  })
+}
+
+// A formula that needs F - m*a to be nonzero is no use if another line says that F = m*a. So this
+// gives the value a letter of its own, and solves the whole sheet for that.
+fn comes_to_zero(problem: Problem, value: Polynomial) -> Bool {
+  letter = problem.alphabet.names.size
+  searched(problem.with_definition("(divisor)", value), letter).found.any(found => {
+    flaw(found) == :flawless and found.roots.all(root => {
+      top = root.value.numerator
+      not found.alphabet.has_square_root(top) and is_tied_to_zero(problem, top)
+    })
+  })
+}
+
+// Someone who knows all of V, I and R can't use a formula that needs V - I*R to be nonzero. `value`
+// has only known letters.
+fn is_tied_to_zero(problem: Problem, value: Polynomial) -> Bool {
+  if value.is_constant() { return value.is_zero() }
+
+  is_on_a_line = problem.premises.any(premise => {
+    not premise.value.is_constant()
+      and problem.unknowns(premise.value).is_empty()
+      and value.divided_by(Fraction.of(premise.value).without_numbers().numerator) is not none
+  })
+
+  if is_on_a_line { return true }
+
+  // If several lines make a sum zero, then they give any one of its letters from the rest. A lone
+  // letter isn't searched for, which spares most formulas the time.
+  factors.factored(value).factors.filter(factor => factor.base.terms.size > 1).any(factor => {
+    letters = factor.base.letters()
+    freed = letters.min_by(letter => factor.base.degree(letter)) else panic("a factor has a letter")
+    comes_to_zero_knowing(letters.filter(letter => letter != freed), problem, factor.base)
+  })
+}
+
+// Lines that tie the known quantities together are only put to use once some of those are unknown.
+// The assumptions are left out, so that x > 0 doesn't turn a*x = b*x into a reason for a = b.
+fn comes_to_zero_knowing(known: [Letter], problem: Problem, value: Polynomial) -> Bool {
+  loosened = Problem { ..problem, known: Set.of(known), assumptions: [] }
+  not is_left_open(loosened.with_definition("(divisor)", value), problem.alphabet.names.size)
+    and comes_to_zero(loosened, value)
+}
