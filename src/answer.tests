@@ -176,3 +176,16 @@ test "a refusal says so if a line is no use because its divisor is zero" {
 
     """)
 }
+
+test "a divisor on the way to another letter is tested again for each root" {
+  // y is found by dividing by x - 1, so the root x = 1 can't rely on that.
+  expect answered("x^2 + x = x^3 + 1\nx^2 = y - 3", "", "x").text.starts_with("""
+    x = -1
+        if x - 1 != 0  [divided by in step 6]
+    or x = 1
+
+    Conditions
+      none
+
+    """)
+}
