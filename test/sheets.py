@@ -124,3 +124,15 @@ def quadratic_sheet(rng):
     compared = [("y", center), ("y", center), ("x", "0"), ("y", "0"), ("a", "0"), ("b", "0"), ("c", "0"), ("a", "c")]
     assumptions = [f"{one} {rng.choice(['>=', '<=', '>', '<'])} {other}" for one, other in compared]
     return point, ["a", "b", "c"], equations, [each for each in assumptions if holds(each, point)]
+
+
+def cubic_sheet(rng):
+    """x is cubed, and the way round that is to find y first, by dividing by something with x in it."""
+    point = {name: rng.choice([-2, -1, 1, 2, 3]) for name in "xyab"}
+    factor = rng.choice(["x", "(x - 1)", "(x + 2)", "(x - b)", "(x + a)"])
+    square = rng.choice(["x^2", "x^2", "x^2 + x", "x^2 - b*x"])
+    sides = [(square, rng.choice(["a", "a^2", "4"])), (square, rng.choice(["y", "b*y", "y - a"]))]
+    first, second = (f"{other} + ({value(f'{one} - ({other})', point, Fraction)})" for one, other in sides)
+    equations = [(f"{factor}*({square}) = {factor}*({first})", []), (f"{square} = {second}", [])]
+    assumptions = [f"{name} {rng.choice(['>', '<', '!='])} 0" for name in point if rng.random() < 0.3]
+    return point, ["a", "b"], rng.sample(equations, 2), [each for each in assumptions if holds(each, point)]
