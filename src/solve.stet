@@ -271,10 +271,12 @@ fn Solver.take_premises(edit self, edit case: Case) {
 }
 
 // Takes on the conditions of the steps to a waypoint's root. The case has the sheet's own already.
+// They're taken as they first arose, since this case may give their other unknowns different
+// values.
 fn Solver.rely_on(self, edit case: Case, root: Root) {
-  var added = root.trail.conditions.filter(condition => {
-    condition.source is :divisor(_) | :real_root(_) | :left_over(_)
-  })
+  var added = root.trail.conditions
+    .filter(condition => condition.source is :divisor(_) | :real_root(_) | :left_over(_))
+    .map(condition => Condition(copy condition.source, condition.relation, condition.stated))
 
   for substitution in case.substitutions {
     conditions.substitute(edit added, substitution, @record.alphabet)
