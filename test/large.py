@@ -4,9 +4,9 @@ import os
 import subprocess
 
 
-def formulas(lines, known, wanted):
+def formulas(lines, known, wanted, seconds=None):
     command = [os.environ["PROGRAM"], "--know", ",".join(known), "--want", wanted]
-    run = subprocess.run(command, input="\n".join(lines), text=True, capture_output=True, check=True)
+    run = subprocess.run(command, input="\n".join(lines), text=True, capture_output=True, check=True, timeout=seconds)
     return [line for line in run.stdout.split("\n\n")[0].splitlines() if not line.startswith(" ")]
 
 
@@ -27,3 +27,6 @@ assert len(formulas(squares + ["assume x > 0"], known, "x")) == 255
 
 assert formulas(["x*a^1000000000 = b"], ["a", "b"], "x") == ["x = b/a^1000000000"]
 assert formulas(["x = " + "(" * 999 + "a" + ")" * 999], ["a"], "x") == ["x = a"]
+
+# Thirty years of weekly interest. This takes well under a second.
+assert formulas(["A = P*(1 + r)^1560"], ["A", "r"], "P", seconds=15) == ["P = A/(r + 1)^1560"]
