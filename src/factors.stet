@@ -196,16 +196,28 @@ fn factors_of_sum(value: Polynomial) -> List<Factor> {
     }
   }
 
-  // The derivative has each repeated factor once less often.
-  repeated = common_factor(value, derivative(value, first))
-  var rest = quotient(value, repeated), found = factors_of_sum(repeated)
-  for edit factor in found {
-    factor.exponent += 1
-    rest = quotient(rest, factor.base)
+  by_exponent(value, first).reversed()
+}
+
+// Returns the product of the factors that appear once, then of those that appear twice, and so on
+// (Yun, 1976). Every factor has to mention `letter`. Only the first round works on the whole value,
+// which matters for a power such as (1 + r)^360.
+fn by_exponent(value: Polynomial, letter: Letter) -> List<Factor> {
+  // `rest` has each factor once. `slope` is like its derivative, but with each factor's part
+  // multiplied by how often that factor is still to appear.
+  repeated = common_factor(value, derivative(value, letter))
+  var rest = quotient(value, repeated), slope = quotient(derivative(value, letter), repeated)
+  var found = List<Factor>(), exponent = 0
+  while not rest.is_one() {
+    exponent += 1
+    lowered = slope.minus(derivative(rest, letter))
+    base = common_factor(rest, lowered)
+    rest = quotient(rest, base)
+    slope = quotient(lowered, base)
+    if not base.is_one() { found.push(Factor { base, exponent }) }
   }
 
-  if rest.is_one() { return found }
-  if found.is_empty() { [Factor { base: rest, exponent: 1 }] } else { found + factors_of_sum(rest) }
+  found
 }
 
 fn derivative(value: Polynomial, letter: Letter) -> Polynomial {
