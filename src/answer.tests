@@ -189,3 +189,8 @@ test "a divisor on the way to another letter is tested again for each root" {
 
     """)
 }
+
+test "a refusal leaves out a letter that cancels because it's divided by" {
+  expect answered("v^2/v = k*v", "k", "v").text.ends_with("  It cancels out of line 1.\n")
+  expect answered("x*y = z*y^2/y", "", "x").text.ends_with("  Line 1 also needs z.\n")
+}
