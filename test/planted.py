@@ -19,7 +19,16 @@ from multiprocessing import Pool
 from arithmetic import holds, letters, sign, sqrt, value
 from model import System, TooHard
 from printed import Answer
-from sheets import chain_sheet, cubic_sheet, factored_sheet, pipe_sheet, quadratic_sheet, random_sheet, textbook_sheet
+from sheets import (
+    cancelling_sheet,
+    chain_sheet,
+    cubic_sheet,
+    factored_sheet,
+    pipe_sheet,
+    quadratic_sheet,
+    random_sheet,
+    textbook_sheet,
+)
 
 MOST_SECONDS = 60
 
@@ -349,6 +358,7 @@ KINDS = [
     (pipe_sheet, 200, 136),
     (quadratic_sheet, 400, 358),
     (cubic_sheet, 200, 200),
+    (cancelling_sheet, 200, 0),
 ]
 
 # The program's polynomials swell on these tangles of cubes, so they're left to slow/tangles.py.

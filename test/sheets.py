@@ -136,3 +136,12 @@ def cubic_sheet(rng):
     equations = [(f"{factor}*({square}) = {factor}*({first})", []), (f"{square} = {second}", [])]
     assumptions = [f"{name} {rng.choice(['>', '<', '!='])} 0" for name in point if rng.random() < 0.3]
     return point, ["a", "b"], rng.sample(equations, 2), [each for each in assumptions if holds(each, point)]
+
+
+def cancelling_sheet(rng):
+    """x is refused for want of z, and the letters in a factor that's divided by may or may not be needed."""
+    point = {name: rng.choice([1, 2, 3, 5]) for name in "xyzab"}
+    factor = rng.choice(["x", "y", "x*y", "(x + y)", "(y + a)"])
+    left, right = rng.choice(["x", "x^2", "x*y", "y", "a"]), rng.choice(["z", "z^2", "b*z", "y*z"])
+    right += f" + ({value(f'{left} - {right}', point, Fraction)})"
+    return point, ["a", "b"], [(f"{left}*{factor} = ({right})*({factor})^2/({factor})", [factor])], []
