@@ -41,16 +41,18 @@ fn problem_from(sheet_text: Str, question: Question) -> Problem {
 }
 
 fn answer_for(problem: Problem, wanted: Letter) -> Answer {
-  reason = {
-    found = choose.best_derivation(problem, wanted)
-    return Answer { text: report.written(problem, found), is_complete: not found.roots.is_empty() }
-  } catch failure {
-    match failure {
-      Stuck(stuck) => explanation(problem, wanted, stuck)
-      PowerTooLarge(_) => "a power grew too large.\n"
+  {
+    found = choose.best_derivation(problem, wanted) catch Stuck(stuck) {
+      return refusal(problem, wanted, explanation(problem, wanted, stuck))
     }
-  }
 
+    Answer { text: report.written(problem, found), is_complete: not found.roots.is_empty() }
+  } catch PowerTooLarge {} {
+    refusal(problem, wanted, "a power grew too large.\n")
+  }
+}
+
+fn refusal(problem: Problem, wanted: Letter, reason: Str) -> Answer {
   Answer { text: "No formula for {problem.alphabet.names[wanted]}: {reason}", is_complete: false }
 }
 
@@ -64,8 +66,9 @@ fn explanation(problem: Problem, wanted: Letter, stuck: Stuck) -> Text {
   for premise in problem.premises {
     if not premise.equation.sides.letters().has(names[wanted]) { continue }
 
-    others = problem.unknowns(premise.value).filter(letter => letter != wanted)
-    if not premise.value.mentions(wanted) {
+    value = premise.cancelled()
+    others = problem.unknowns(value).filter(letter => letter != wanted)
+    if not value.mentions(wanted) {
       text.add("  It cancels out of line {premise.equation.line}.\n")
     } else if not others.is_empty() {
       needed = others.map(letter => names[letter]).join(", ")

@@ -30,6 +30,15 @@ pub fn quotient(value: Polynomial, factor: Polynomial) -> Polynomial {
   value.divided_by(factor) else panic("a factor divides exactly")
 }
 
+// Divides out every factor, other than a number, that a nonzero value shares with `other`.
+pub fn without_factors_of(take value: Polynomial, other: Polynomial) -> Polynomial {
+  loop {
+    common = common_factor(value, other)
+    if common.is_constant() { return value }
+    value = quotient(value, common)
+  }
+}
+
 fn coefficients(value: Polynomial, letter: Letter) -> List<Polynomial> {
   value.collected(letter).map(((_, coefficient)) => coefficient)
 }

@@ -1,6 +1,7 @@
 // A sheet and what's known, checked and turned into polynomials.
 import ./conditions { Broken, Condition }
 import ./expression { Expression }
+import ./factors
 import ./fraction { DividesByZero, Fraction }
 import ./notation { Alphabet }
 import ./polynomial { Letter, Polynomial, PowerTooLarge }
@@ -8,6 +9,18 @@ import ./sheet { Comparison, Equation, Sheet }
 
 // An equation from the sheet. Wherever its divisors aren't zero, it says that `value` is zero.
 pub data Premise { equation: Equation, value: Polynomial, divisors: List<Condition> }
+
+// Returns what the equation comes to once the factors that it divides by are cancelled.
+pub fn Premise.cancelled(self) -> Polynomial {
+  var rest = @value
+  if rest.is_zero() { return rest }
+
+  for divisor in @divisors {
+    rest = factors.without_factors_of(rest, divisor.stated.numerator)
+  }
+
+  rest
+}
 
 pub data Problem {
   alphabet: Alphabet,

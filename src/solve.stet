@@ -399,12 +399,8 @@ fn Solver.admit(edit self, edit case: Case, take equation: Pending) {
 
   var rest = equation.value
   for condition in case.trail.conditions {
-    if not condition.is_divisor() { continue }
-
-    loop {
-      common = factors.common_factor(rest, condition.current.numerator)
-      if common.is_constant() { break }
-      rest = factors.quotient(rest, common)
+    if condition.is_divisor() {
+      rest = factors.without_factors_of(rest, condition.current.numerator)
     }
   }
 
