@@ -194,3 +194,9 @@ test "a refusal leaves out a letter that cancels because it's divided by" {
   expect answered("v^2/v = k*v", "k", "v").text.ends_with("  It cancels out of line 1.\n")
   expect answered("x*y = z*y^2/y", "", "x").text.ends_with("  Line 1 also needs z.\n")
 }
+
+test "a case that needs an impossible equation isn't said to break it" {
+  expect answered("u^2 = a*u\nx*u = w\nassume w > 0", "a w", "x").text.contains(
+    "u = 0, in step 11: it needs w = 0 (left over in step 10), which can't be true here\n"
+  )
+}
