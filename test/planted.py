@@ -259,7 +259,7 @@ def check_entries(sheet, answer):
         assert end.step.text == f"Rule this out: {end.reason}", f"{end.what} has two reasons"
         if tried := [step for step in end.step.path if end.what.startswith(f"{step.letter} = ")]:
             assert end.what == tried[-1].supposed, f"{end.what} isn't the root that was tried"
-        if broken := re.match(r"it breaks (.*) \((assumed|divided by .*?)\)", end.reason):
+        if broken := re.match(r"it breaks (.*) \(((?:assumed|divided by|left over|for some).*?)\)", end.reason):
             assert broken[1] in [each.text for each in end.conditions], f"{broken[1]} isn't listed"
             assert broken[2] != "assumed" or broken[1] in sheet.assumptions, f"{broken[1]} wasn't assumed"
 
