@@ -51,6 +51,7 @@ pub fn objection(reason: Objection, alphabet: Alphabet) -> Text {
   match reason {
     :breaks(broken) if broken.source is :real_root(step) =>
       "{alphabet.formula(broken.stated).written()} is negative, so step {step} has no real root"
+    :breaks(broken) if broken.relation == :equal => "it needs {statement(broken, alphabet)} ({origin(broken, alphabet)}), which can't be true here"
     :breaks(broken) => "it breaks {statement(broken, alphabet)} ({origin(broken, alphabet)})"
     :breaks_unless_double(broken) =>
       "{objection(:breaks(copy broken), alphabet)}, except where it equals the other root"
