@@ -164,3 +164,8 @@ test "a root is dropped if it makes a divisor zero by way of a power that's used
   expect roots("w^2 = a*x/w^3\nw^10 = c*x", "a c", "x") == ["c/a^2"]
   expect roots("w^5 = a*x\nw^10 = c*x", "a c", "x") == ["c/a^2", "0"]
 }
+
+test "lowering one spare letter isn't undone by lowering another, for ever" {
+  set_time_limit(10s)
+  expect roots("x = 1\nu^2 - u = v^3\nv^5 = 1", "", "x") == ["1"]
+}
