@@ -166,6 +166,16 @@ test "a root is dropped if it makes a divisor zero by way of a power that's used
 }
 
 test "lowering one spare letter isn't undone by lowering another, for ever" {
-  set_time_limit(10s)
   expect roots("x = 1\nu^2 - u = v^3\nv^5 = 1", "", "x") == ["1"]
+}
+
+test "the solver ends, whatever the powers and the order of its spare letters" {
+  (p, q, r) = (each(2..=3), each(2..=4), each(3..=5))
+  lines: List<Text> = ["u^{p} - u = v^{q} - v", "v^{r} + v = 2"]  // Both u and v can be 1.
+  ordered = (if each(false, true) { lines } else { lines.reversed() }).join("\n")
+  expect roots("x = 1\n{ordered}", "", "x").has("1")
+
+  // Before there's an answer, only squares are lowered.
+  open = "u^2 + u = v^2 + v\n(v^2 + v)^{q} = x^{r}"
+  expect roots(open, "", "x") fails Stuck.undetermined
 }
