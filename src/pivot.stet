@@ -43,18 +43,21 @@ data Usage { equations: Int = 0, common_exponent: Int = 0, lowest_degree: Int = 
 pub fn choose(problem: Problem, position: Position) -> Pivot? {
   usage = usage_of(problem, position.equations)
 
-  // Lowering one letter can raise another, so it keeps to a fixed order to be sure of ending.
+  // Lowering one letter can raise another, so it keeps to a fixed order to be sure of ending. It
+  // takes the earliest letter that's shared, and never an equation that would spread an earlier
+  // one.
   shared = usage.keys().filter(letter => letter != position.wanted and usage[letter].equations > 1)
   to_lower = shared.min()
 
   var options = List<(Rank, Pivot)>()
   for at, value in position.equations {
+    earliest = problem.unknowns(value).filter(letter => letter != position.wanted).min()
     for letter in problem.unknowns(value) {
       content = factors.content(value, letter)
       core = factors.quotient(value, content)
       is_alone = problem.unknowns(core).size == 1
       move = move_for(position, letter, core, is_alone, usage[letter]) else continue
-      if move == :lowering and letter != to_lower { continue }
+      if move == :lowering and (letter != to_lower or letter != earliest) { continue }
 
       rank = rank_of(problem, position.wanted, letter, move, content, core)
       options.push((rank, Pivot { equation: at, letter, move }))
