@@ -88,11 +88,13 @@ fn is_tied_to_zero(problem: Problem, value: Polynomial) -> Bool {
   if is_on_a_line { return true }
 
   // If several lines make a sum zero, then they give any one of its letters from the rest. A lone
-  // letter isn't searched for, which spares most formulas the time.
+  // letter isn't searched for, which spares most formulas the time. Nor is a sum with only cubes
+  // and higher powers, which can take minutes.
   factors.factored(value).factors.filter(factor => factor.base.terms.size > 1).any(factor => {
     letters = factor.base.letters()
     freed = letters.min_by(letter => factor.base.degree(letter)) else panic("a factor has a letter")
-    comes_to_zero_knowing(letters.filter(letter => letter != freed), problem, factor.base)
+    factor.base.degree(freed) <= 2
+      and comes_to_zero_knowing(letters.filter(letter => letter != freed), problem, factor.base)
   })
 }
 
