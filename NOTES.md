@@ -1,7 +1,11 @@
 # Notes
 
 ## Open questions about the spec
-None.
+1. Should an assumption about a letter on an unused line always be carried to the roots? With `v^2 = u^2 + 2*a*s`, `v = u + a*t` and `assume t > 0`, both roots for v are given, and t isn't mentioned. Adding the second line would give each root its own `if`, but would also need `a != 0`. A root is kept in the same way if the assumed letter can't be found, as with `p = m*v`, `p > 0` and `m > 0` for an unknown m.
+2. Should lines that aren't needed be checked against the answer? `x = a` and `x = b` give `x = a`, with no word that a has to equal b. Checking them would also catch the divisors that other lines still rule out unseen, but would be much slower.
+3. Should there be a time limit, with a refusal when it's reached? There's none, so a tangle of high powers, or a slip such as `1e1000000000`, runs until it's stopped.
+4. Should a power of a sum be kept whole? Everything is multiplied out, so a loan's `(1 + r)^360 - 1` comes back as 360 terms, which is right but no use by hand.
+5. Is it enough to refuse a letter that takes more than substitution? `z = b*x*y^3`, `c = z*y^2` and `z^3 = a*x*y^4` are refused, and so is `x^4 = a`. A general method would solve more sheets, with steps that are harder to follow.
 
 ## Rules that must always hold
 1. The formula is right: where its conditions hold, it satisfies the equations that it came from.
@@ -12,13 +16,14 @@ None.
 6. If it can find every other unknown in a line from what I know, and that line then gives my letter to the first or second power, it doesn't tell me that no way was found. Rules 2 and 3 cover the way to those unknowns too.
 
 ## Other rules
-- Quantities are real numbers. A root that isn't real, or makes a divisor zero, is dropped with its reason.
+- Quantities are real numbers. A root that isn't real, or makes a divisor zero, is dropped with its reason. But different square roots aren't always seen to be equal, so a divisor such as `sqrt(2) - 2*sqrt(1/2)` may just be listed.
 - A plain number isn't listed as a divisor, and nor are the divisors on unused lines. Unused lines aren't checked against the answer.
 - Other letters are found first only if solving the lines together gives nothing. It then uses the nearest line that works, which may not make for the fewest equations.
 - A letter that the whole sheet is seen to leave open is refused without looking for others first, even if some of the solutions have a formula. That quick look never cancels an unknown factor.
 - `x*y = 0` doesn't give `z = x + y`, though it gives x if `y != 0`, and y if `x != 0`.
 - Of the sets of equations that work, it prefers one that covers every case, then the fewest equations, then the fewest roots. On a very tangled sheet it stops looking for the smallest set. "No way was found" isn't a proof that there's none.
-- A root that an assumption may or may not exclude is kept, with the condition under which it applies.
+- A root that an assumption may or may not exclude is kept, with the condition under which it applies. An assumption about a letter that's only on unused lines is left out, unless adding those lines is seen to exclude a root.
+- An assumption isn't put in known quantities if its letter is only used as a whole power. So `x = y^2`, `y^2 = 4` and `y > 3` give `x = 4`, with `y > 3` listed.
 - With `x >= 0`, the root `-sqrt(a)` is dropped, since the other root covers `a = 0`.
 - After dividing by something unknown, it also tries that divisor being zero, and shows the case if it has a new root. So `x^3 = a*x` has three roots. Otherwise a third or higher power is refused, unless it's only ever used whole, as `s^3` is in `V = s^3` and `m = d*s^3`, or another letter can be found first, as u can in `x^4 = a` and `u = x^2`.
 - A formula, or a finding that nothing fits, is passed over if other lines are seen to make one of its divisors zero, even a divisor in known quantities alone. So is one that cancels a factor which is zero for some choice of its square roots' signs. That search isn't complete, so on a sheet that says the same thing in several ways, a listed condition may be one that the other lines rule out.

@@ -57,9 +57,9 @@ it prints:
 ## How sure it is
 **Proved**
 - Every divisor with a letter in it, at any depth of a parsed line or assumption, becomes a condition. Parsing, and handing a line's conditions to each root that uses the line, are only tested.
-- Whatever a step divides by, unless it's a plain number, is listed as nonzero for the case that took the step, and nothing later removes it. That a root keeps its own case's list, and takes on those of the letters that were found first, is only tested.
-- Each of a root's conditions appears in the answer's text. How it's worded, that it stands under the right root, and the conditions under "Ruled out" are only tested.
-- Adding, subtracting and multiplying polynomials, raising them to a power and collecting like terms give the right value. That's proved for all whole values of the letters, which settles it for real ones. Division, common factors, fractions and substitution are only tested.
+- Whatever a step divides by, unless it's a plain number, is listed as nonzero for the case that took the step, and nothing later removes it. That a step names what it really divided by, that a root keeps its own case's list, and that it takes on those of the letters that were found first, are only tested.
+- Each of a root's conditions appears in the answer's text. How it's worded, that it has a line of its own under the right root, and the conditions under "Ruled out" are only tested.
+- Adding, subtracting and multiplying polynomials, raising them to a power and collecting like terms give the right value. That's proved for all whole values of the letters, which settles it for real ones. Gathering a letter's powers, division, common factors, fractions and substitution are only tested.
 - The signs that are worked out for a polynomial, from its terms and from true facts about other polynomials, include the sign that it really has. So do the rules for the sign of a sum, a product and a power. That's proved for whole values only. Whether an assumption excludes a root also rests on factoring both of them and on squaring away square roots, and those are only tested.
 
 **Checked on every run**, which stops the program rather than print a bad answer
@@ -68,15 +68,15 @@ it prints:
 
 **Only tested**
 
-test/planted.py checks the printed answers to about 3,000 random sheets of up to four unknowns. It shares no code with the program. test/model.py solves each sheet by another method, for three sets of known values, and gives every real solution, or a sample if they're endless.
-- A root that meets its conditions is part of a real solution. In 5 of about 6,300 trials the solutions are endless and the sample doesn't confirm it.
+test/planted.py checks the printed answers to about 3,500 random sheets of up to four unknowns. It shares no code with the program. test/model.py solves each sheet by another method, for three sets of known values, and gives every real solution, or a sample if they're endless.
+- A root that meets its conditions is part of a real solution. In 5 of about 7,800 trials the solutions are endless and the sample doesn't confirm it.
 - Every solution that the assumptions allow is given, unless a divisor in its own steps is zero there. Each of those steps is true of it.
 - Each root, and each that's ruled out, lists the divisors of its own steps.
-- No solution is ruled out unless it breaks a listed condition, is a double root that's still given, or needs special values of the known quantities. The `which rules out` lines give the values that really go with it.
+- No solution is ruled out unless it breaks a listed condition, is a double root that's still given, or needs special values of the known quantities. The `which rules out` lines give the values that really go with it. Beyond these sheets, one with roots inside roots is known to list a value that doesn't.
 - A refusal names just the letters that each line needs, or a power that some of the lines really give. A letter isn't refused when it's one line from letters that can be found. 13 of the sheets are refused though the model gets the letter to the first or second power, and the test fails if another joins them.
 
 test/restated.py asks 3,000 questions about six textbook sheets that state their laws in several ways, often knowing more than is needed. Each answer has to give the sheet's solution, so it can't rest on a divisor that other lines make zero. About 1 in 2,000 other such questions still gets an answer that does, with that divisor listed.
 
 A letter that a quick look shows to be open is refused without a search. That's compared with the full search on 560 small sheets, and isn't proved. It does pass over a formula that holds for only some of an open letter's solutions: `x*y = 0` and `x*(y - a) = z - b` give no z, though it's b if `y != 0`.
 
-Ordinary sheets take well under a second, and a chain of 1,000 equations takes a few seconds. There's no time limit, and a tangle of cubes and higher powers can take much longer, since other letters are tried before yours is refused. slow/tangles.py has a four-line one that takes over a minute. Now and then a refusal takes a few seconds on a sheet of dozens of lines that states its laws in several ways.
+Ordinary sheets take well under a second, and a chain of 1,000 equations takes a few seconds. There's no time limit, and a tangle of cubes and higher powers can take much longer, since other letters are tried before yours is refused. slow/tangles.py has a four-line one that takes over a minute. A power of a sum is multiplied out, so `(1 + r)^1560` takes under a second, but `(1 + r/365)^3650` and `(r + 2)^1200*(r + 1)^2` take about a minute or more. Now and then a refusal takes a few seconds on a sheet of dozens of lines that states its laws in several ways.
