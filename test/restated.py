@@ -3,7 +3,7 @@
 
 The known quantities are then tied together, so a divisor that looks harmless may always be zero. Each sheet
 has a solution with no coincidences in it, and an answer is no use unless it gives that solution. Beyond
-the gate's seeds, about one question in 2,000 fails, as NOTES.md says.
+the gate's seeds, about one question in 2,000 fails, as README.md says.
 usage: restated.py [FIRST_SEED COUNT]
 """
 import random
