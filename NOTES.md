@@ -1,11 +1,7 @@
 # Notes
 
 ## Open questions about the spec
-1. Should an assumption about a letter on an unused line always be carried to the roots? With `v^2 = u^2 + 2*a*s`, `v = u + a*t` and `assume t > 0`, both roots for v are given, and t isn't mentioned. Adding the second line would give each root its own `if`, but would also need `a != 0`. A root is kept in the same way if the assumed letter can't be found, as with `p = m*v`, `p > 0` and `m > 0` for an unknown m.
-2. Should lines that aren't needed be checked against the answer? `x = a` and `x = b` give `x = a`, with no word that a has to equal b. Checking them would also catch the divisors that other lines still rule out unseen, but would be much slower.
-3. Should there be a time limit, with a refusal when it's reached? There's none, so a tangle of high powers, or a slip such as `1e1000000000`, runs until it's stopped.
-4. Should a power of a sum be kept whole? Everything is multiplied out, so a loan's `(1 + r)^360 - 1` comes back as 360 terms, which is right but no use by hand.
-5. Is it enough to refuse a letter that takes more than substitution? `z = b*x*y^3`, `c = z*y^2` and `z^3 = a*x*y^4` are refused, and so is `x^4 = a`. A general method would solve more sheets, with steps that are harder to follow.
+1. Is a sum of plain numbers a "sum of known quantities"? It's taken not to be, so `(1 + 0.05/12)^360` is worked out to one long fraction, and `(1 + 1)^9999999` is too large. Naming the rate as a known letter keeps the power whole.
 
 ## Rules that must always hold
 1. The formula is right: where its conditions hold, it satisfies the equations that it came from.
@@ -14,6 +10,8 @@
 4. The formula mentions only quantities that I said I know.
 5. If there's no formula, I'm told so and why, and never given a guess.
 6. If it can find every other unknown in a line from what I know, and that line then gives my letter to the first or second power, it doesn't tell me that no way was found. Rules 2 and 3 cover the way to those unknowns too.
+7. Unless I'm refused, every assumption appears, as a condition or as not checked.
+8. Keeping a power whole never changes a formula's value, loses a root or hides a divisor.
 
 ## Other rules
 - Quantities are real numbers. A root that isn't real, or makes a divisor zero, is dropped with its reason. But different square roots aren't always seen to be equal, so a divisor such as `sqrt(2) - 2*sqrt(1/2)` may just be listed.
@@ -30,6 +28,7 @@
 - If several equations only give "zero, unless some unknown factor is zero", there's no formula.
 - A number that multiplies a step's whole divisor is left out of its condition, so dividing by `2*a` lists `a != 0`.
 - It prefers equations that leave no spare letter in one such as `u^4 + u^2 = a`, which may have no real root.
+- A letter that takes more than substitution may be refused, as x is in `x^4 = a`. There's no time limit.
 - Anything to the power 0 is 1.
 - A wanted or assumed name that's in no equation is a mistake, as is a name that's both known and wanted, a divisor that's always zero, and assumptions that are seen to contradict each other. A spare known name is ignored.
 - Parentheses nest less than 1,000 deep, and a power has to fit in 63 bits.
