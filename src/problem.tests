@@ -32,3 +32,10 @@ test "a question that makes no sense is refused" {
     message: "a can't be both known and wanted",
   }
 }
+
+test "a slip in a power is refused, and not worked out" {
+  slip = each("1e999999999", "2^999999999999")
+  expect problem_of("x = a\nx = {slip}*a") fails Invalid {
+    message: "line 2 has a number that's too large",
+  }
+}
