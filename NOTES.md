@@ -32,3 +32,4 @@
 - Anything to the power 0 is 1.
 - A wanted or assumed name that's in no equation is a mistake, as is a name that's both known and wanted, a divisor that's always zero, and assumptions that are seen to contradict each other. A spare known name is ignored.
 - Parentheses nest less than 1,000 deep, and a power has to fit in 63 bits.
+- A number of over a million digits is a mistake, on any line or in any assumption. That covers the top and bottom of a fraction, as in `1e-1000000`, a part that later cancels, and the numbers that a line would multiply out to. A number that only arises from putting one line into another has no limit.

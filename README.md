@@ -43,7 +43,7 @@ it prints:
 
 ## Writing a sheet
 - Each line is an equation, or an assumption such as `assume 0 < x <= L`, with `>`, `>=`, `<`, `<=` or `!=`. A `#` starts a comment. With no file named, the sheet is read from standard input.
-- Use `+ - * / ( )` and whole powers such as `r^2` or `r^-2`. Always write the `*`. Numbers may be like `9.81` or `6.674e-11`.
+- Use `+ - * / ( )` and whole powers such as `r^2` or `r^-2`. Always write the `*`. Numbers may be like `9.81` or `6.674e-11`. One of over a million digits is a mistake, however it's written.
 - A name starts with a letter of any alphabet, may go on with digits and `_`, and is case-sensitive. No name is special, so list `pi` as known like any other.
 - `--want a,b` answers for each letter in turn.
 

@@ -1,8 +1,9 @@
 // Converts between expressions, which people read, and fractions, which are calculated with.
 import big { Integer }
-import ./expression { Expression }
+import ./expression { Expression, Number }
 import ./factors { Factor }
 import ./fraction { DividesByZero, Fraction, Substitution }
+import ./number_limit { NumberTooLarge }
 import ./polynomial { Letter, Polynomial, Term }
 
 // What each letter stands for. The sheet's names come first, and the letters after those stand for
@@ -60,12 +61,8 @@ pub fn Alphabet.times_conjugates(self, value: Polynomial) -> Polynomial {
 }
 
 pub fn Alphabet.value_of(self, written: Expression) -> Fraction {
-  match written {
-    :number(number) => {
-      digits = Fraction.of(polynomial.constant(number.digits.to_integer()))
-      scale = Fraction.of(polynomial.whole(10).power(number.scale.abs()))
-      if number.scale < 0 { digits.over(scale) } else { digits.times(scale) }
-    }
+  number_limit.checked(match written {
+    :number(number) => value_of_number(number)
     :letter(name) => Fraction.of(polynomial.power_of(@letter(name)))
     :sum(terms) => {
       var total = Fraction.of(polynomial.whole(0))
@@ -74,14 +71,25 @@ pub fn Alphabet.value_of(self, written: Expression) -> Fraction {
     }
     :product(parts) => {
       var total = Fraction.of(polynomial.whole(1))
-      for part in parts { total = total.times(@value_of(part)) }
+      for part in parts { total = number_limit.checked(total.times(@value_of(part))) }
       total
     }
     :negative(inner) => @value_of(inner).negated()
     :reciprocal(inner) => Fraction.of(polynomial.whole(1)).over(@value_of(inner))
-    :power(base, exponent) => @value_of(base).power(exponent)
+    :power(base, exponent) => number_limit.power(@value_of(base), exponent)
     :square_root(_) => panic("a sheet has no square roots")
-  }
+  })
+}
+
+fn value_of_number(number: Number) -> Fraction {
+  digits = Fraction.of(polynomial.constant(number.digits.to_integer()))
+  if digits.is_zero() { return digits }
+
+  // The digits are within the limit, so they can't make up for more than that of a negative scale.
+  if number.scale.abs() > 2 * number_limit.most_digits { fail NumberTooLarge {} }
+
+  scale = Fraction.of(polynomial.whole(10).power(number.scale.abs()))
+  if number.scale < 0 { digits.over(scale) } else { digits.times(scale) }
 }
 
 // Returns the fraction as a product of factors over another.

@@ -3,6 +3,7 @@ import big { Nat }
 import scan { Scanner }
 import unicode
 import ./expression { Expression, Number }
+import ./number_limit
 
 const digits = ascii_set("0123456789")
 
@@ -124,6 +125,10 @@ fn read_number(edit input: Scanner) -> Number {
   var all_digits = copy input.eat_while(digits)
   whole_size = all_digits.size
   if input.eat(".") { all_digits.add(input.eat_while(digits)) }
+  if all_digits.size - all_digits.skip(0, "0") > number_limit.most_digits {
+    fail input.error_at(start, "this number is too large")
+  }
+
   value = Nat.parse_decimal(all_digits, all_digits.size)
     else fail input.error_at(start, "expected a digit")
 

@@ -4,6 +4,7 @@ import ./expression { Expression }
 import ./factors
 import ./fraction { DividesByZero, Fraction }
 import ./notation { Alphabet }
+import ./number_limit { NumberTooLarge }
 import ./polynomial { Letter, Polynomial, PowerTooLarge }
 import ./sheet { Comparison, Equation, Sheet }
 
@@ -138,6 +139,7 @@ fn evaluate(sides: Comparison, line: Int?, alphabet: Alphabet) -> (Fraction, Lis
     fail Invalid {
       message: match failure {
         DividesByZero(_) => "{place} divides by zero"
+        NumberTooLarge(_) => "{place} has a number that's too large"
         PowerTooLarge(_) => "{place} has a power that's too large"
       },
     }

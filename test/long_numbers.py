@@ -24,7 +24,7 @@ SPELLINGS = [
     (lambda n: f"(5e{n} + 5e{n})", LIMIT - 2),
     (lambda n: f"(a + 1e{n})^2", 499999),
 ]
-PLACES = ["y = {}*a", "{} = y", "y = a/(1 + 0*{})", "y = ({})^0", "assume y > {}"]
+PLACES = ["y = {}*a", "{} = y", "y = a/(1 + 0*({}))", "y = ({})^0", "assume y > {}"]
 
 
 def run(line, *options):
