@@ -200,3 +200,12 @@ test "a case that needs an impossible equation isn't said to break it" {
     "u = 0, in step 11: it needs w = 0 (left over in step 10), which can't be true here\n"
   )
 }
+
+test "no root is over square roots of numbers that come to zero" {
+  text = each(
+    "x*(y - 2*z) = a\ny^2 = 2\nz^2 = 1/2",
+    "x*(y*z - w) = a\ny^2 = 2\nz^2 = 3\nw^2 = 6\nassume w > 0",
+  )
+
+  expect not answered("{text}\nassume y > 0\nassume z > 0", "a", "x").is_complete
+}
