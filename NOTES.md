@@ -14,7 +14,7 @@
 8. Keeping a power whole never changes a formula's value, loses a root or hides a divisor.
 
 ## Other rules
-- Quantities are real numbers. A root that isn't real, or makes a divisor zero, is dropped with its reason. But different square roots aren't always seen to be equal, so a divisor such as `sqrt(2) - 2*sqrt(1/2)` may just be listed.
+- Quantities are real numbers. A root that isn't real, or makes a divisor zero, is dropped with its reason. Square roots of plain numbers are always seen to cancel, but those of letters aren't, so a divisor such as `sqrt(2*a) - 2*sqrt(a/2)` may just be listed.
 - A plain number isn't listed as a divisor, and nor are the divisors on unused lines. Unused lines aren't checked against the answer.
 - Other letters are found first only if solving the lines together gives nothing. It then uses the nearest line that works, which may not make for the fewest equations.
 - A letter that the whole sheet is seen to leave open is refused without looking for others first, even if some of the solutions have a formula. That quick look never cancels an unknown factor.

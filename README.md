@@ -77,6 +77,8 @@ test/planted.py checks the printed answers to about 3,500 random sheets of up to
 
 test/restated.py asks 3,000 questions about six textbook sheets that state their laws in several ways, often knowing more than is needed. Each answer has to give the sheet's solution, so it can't rest on a divisor that other lines make zero. About 1 in 2,000 other such questions still gets an answer that does, with that divisor listed.
 
+test/surds.py draws 600 divisors from square roots of numbers, some of them nested, that are zero or very nearly so. No root may be over one that's zero, or be lost to one that isn't.
+
 A letter that a quick look shows to be open is refused without a search. That's compared with the full search on 560 small sheets, and isn't proved. It does pass over a formula that holds for only some of an open letter's solutions: `x*y = 0` and `x*(y - a) = z - b` give no z, though it's b if `y != 0`.
 
 Ordinary sheets take well under a second, and a chain of 1,000 equations takes a few seconds. There's no time limit, and a tangle of cubes and higher powers can take much longer, since other letters are tried before yours is refused. slow/tangles.py has a four-line one that takes over a minute. A power of a sum is multiplied out, so `(1 + r)^1560` takes under a second, but `(1 + r/365)^3650` and `(r + 2)^1200*(r + 1)^2` take about a minute or more. Now and then a refusal takes a few seconds on a sheet of dozens of lines that states its laws in several ways.

@@ -47,6 +47,25 @@ pub fn Fraction.without_numbers(self) -> Fraction {
   }
 }
 
+// Leaves out each part in these letters that's really zero, given what the letters stand for.
+pub fn Fraction.without_parts<E>(
+  take self,
+  letters: Set<Letter>,
+  is_zero: fn(Polynomial) -> Bool fails E,
+) -> Fraction {
+  var sides = [@numerator, @denominator], has_changed = false
+  for edit side in sides {
+    for product, part in side.parts_in(letters) {
+      if is_zero(part) {
+        side = side.plus(product.times(part).negated())
+        has_changed = true
+      }
+    }
+  }
+
+  if has_changed { ratio(sides[0], sides[1]) } else { self }
+}
+
 pub fn Fraction.plus(self, other: Fraction) -> Fraction {
   common = common_factor(@denominator, other.denominator)
   (mine, theirs) = (quotient(@denominator, common), quotient(other.denominator, common))

@@ -6,6 +6,8 @@ import ./fraction { DividesByZero, Fraction, Substitution }
 import ./number_limit { NumberTooLarge }
 import ./polynomial { Letter, Polynomial, Term }
 
+part surds
+
 // What each letter stands for. The sheet's names come first, and the letters after those stand for
 // the square roots of `radicands`. A radicand has only known letters and earlier roots in it.
 pub data Alphabet { names: List<Text>, radicands: List<Fraction> = [] }
@@ -31,8 +33,14 @@ pub fn Alphabet.square_root(edit self, radicand: Fraction) -> Letter {
   @names.size + @radicands.size - 1
 }
 
-// Replaces the square of each square root by its radicand.
+// Returns the same value, using what its letters stand for. Every new value has to come through
+// here before it's tested for zero.
 pub fn Alphabet.reduced(self, value: Fraction) -> Fraction {
+  @without_zero_surds(@with_squares_replaced(value))
+}
+
+// Replaces the square of each square root by its radicand.
+fn Alphabet.with_squares_replaced(self, value: Fraction) -> Fraction {
   var result = value
   for at, radicand in reverse @radicands {
     square = Substitution { letter: @names.size + at, exponent: 2, value: radicand }
@@ -49,8 +57,7 @@ pub fn Alphabet.times_conjugates(self, value: Polynomial) -> Polynomial {
   for root in reverse @names.size..@names.size + @radicands.size {
     if not product.mentions(root) { continue }
 
-    conjugate = product.coefficient(root, 0).times(polynomial.whole(2)).minus(product)
-    squares = @reduced(Fraction.of(product.times(conjugate))) catch DividesByZero {} {
+    squares = @difference_of_squares(product, root) catch DividesByZero {} {
       return polynomial.whole(0)  // Some choice of signs makes a radicand's own divisor zero.
     }
 

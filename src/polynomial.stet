@@ -192,6 +192,20 @@ pub fn Polynomial.collected(self, letter: Letter) -> List<(Int, Polynomial)> {
   exponents.map(exponent => (exponent, @coefficient(letter, exponent)))
 }
 
+// Returns each product of the other letters that appears, with the polynomial in these `letters`
+// that multiplies it.
+pub fn Polynomial.parts_in(self, letters: Set<Letter>) -> Map<Polynomial, Polynomial> {
+  var parts = Map<List<Power>, List<Term>>()
+  for term in @terms {
+    inside = Term { ..term, powers: term.powers.filter(power => letters.has(power.letter)) }
+    parts.get_or_insert(term.powers.filter(power => not letters.has(power.letter)), []).push(inside)
+  }
+
+  Map.of_pairs(parts.map((powers, terms) => {
+    (Polynomial.of([Term { coefficient: Integer.from_int(1), powers }]), Polynomial.of(terms))
+  }))
+}
+
 pub fn Polynomial.negated(self) -> Polynomial {
   claim every point: Values { result.at(point) == -@at(point) }
 

@@ -1,7 +1,8 @@
 #!/usr/bin/env python3
 """Draws divisors that are built from square roots of numbers, and are zero for some choices of sign.
 
-Trying each choice to 400 digits gives the roots that there should be, and the answer has to have just those.
+Trying each choice to 400 digits gives the real roots. The answer may have no others, nor a divisor that's
+zero, and it has to have all that the assumptions allow.
 usage: surds.py [FIRST_SEED COUNT]
 """
 import itertools
@@ -40,10 +41,14 @@ LINES = [
     ("x*({d}) = a", ["a/({d})"]),
     ("x = a/({d})", ["a/({d})"]),
     ("x*a*({d}) = a + 1", ["(a + 1)/a/({d})"]),
-    ("x = a*({d})/({d})", ["a + 0/({d})"]),
+    ("x = (a + {d})*({d})/({d})", ["a + {d} + 0/({d})"]),
     ("x = a + {d}", ["a + {d}"]),
     ("x^2*({d}) = x", ["0", "1/({d})"]),
 ]
+
+
+def are_among(some, others):
+    return all(any(sign(x - y) == 0 for y in others) for x in some)
 
 
 def check(seed):
@@ -55,20 +60,26 @@ def check(seed):
     lines = [line.format(d=divisor), *(f"{name}^2 = {square}" for name, square in squares.items())]
     lines = rng.sample(lines, len(lines)) + [f"assume {each}" for each in assumptions]
 
-    expected, known = [], {"a": 13}
+    possible, allowed, known = [], [], {"a": 13}
     for signs in itertools.product([1, -1], repeat=len(squares)):
         point = dict(known)
         for (name, square), each in zip(squares.items(), signs):
             point[name] = each * sqrt(value(str(square), point))
-        if all(holds(each, point) for each in assumptions):
-            expected += [x for each in formulas if (x := value(each.format(d=divisor), point)) is not None]
+        found = [x for each in formulas if (x := value(each.format(d=divisor), point)) is not None]
+        possible += found
+        allowed += found if all(holds(each, point) for each in assumptions) else []
 
     run = ask(lines, ["a"], "x")
     roots = Answer(run.stdout, "x").roots if run.returncode == 0 else []
-    given = [value(root.formula, known) for root in roots]
-    is_right = run.returncode in (0, 1) and None not in given and all(all_hold(root.conditions, known) for root in roots)
-    for some, others in [(given, expected), (expected, given)]:
-        is_right = is_right and all(any(sign(x - y) == 0 for y in others) for x in some)
+    given = [value(root.formula, known) for root in roots if all_hold(root.conditions, known)]
+    divisors = [each for root in roots for each in root.conditions if each.text.endswith(" != 0")]
+    is_right = (
+        run.returncode in (0, 1)
+        and all(value(root.formula, known) is not None for root in roots)
+        and all_hold(divisors, known)
+        and are_among(allowed, given)
+        and are_among(given, possible)
+    )
     return None if is_right else "\n".join([f"{seed}:", *lines, "", run.stdout + run.stderr])
 
 
