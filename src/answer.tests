@@ -209,3 +209,13 @@ test "no root is over square roots of numbers that come to zero" {
 
   expect not answered("{text}\nassume y > 0\nassume z > 0", "a", "x").is_complete
 }
+
+test "a value that needs special known values isn't said to be ruled out" {
+  // The first root for z makes x its cube. Minus that only fits if a is 1.
+  lines = "x = y^3\ny^2 = a + z + 1\n(z - y)*y^2 = (z - y)*(a + z^2 - 1)\nassume z < 0"
+  expect answered(lines, "a", "x").text.contains("""
+      z = (sqrt(4*a + 5) + 1)/2, in step 11: it breaks z < 0 (assumed)
+        which rules out x = sqrt((2*a + sqrt(4*a + 5) + 3)/2)*(2*a + sqrt(4*a + 5) + 3)/2
+        if z^2 - z - 2 != 0
+    """)
+}
