@@ -24,6 +24,7 @@ from sheets import (
     chain_sheet,
     cubic_sheet,
     factored_sheet,
+    nested_sheet,
     pipe_sheet,
     quadratic_sheet,
     random_sheet,
@@ -358,6 +359,7 @@ KINDS = [
     (pipe_sheet, 200, 136),
     (quadratic_sheet, 400, 358),
     (cubic_sheet, 200, 200),
+    (nested_sheet, 100, 100),
     (cancelling_sheet, 200, 0),
 ]
 

@@ -138,6 +138,23 @@ def cubic_sheet(rng):
     return point, ["a", "b"], rng.sample(equations, 2), [each for each in assumptions if holds(each, point)]
 
 
+def nested_sheet(rng):
+    """z is found first and has a root that's assumed away. y is then a root of a root, and another line picks its sign."""
+    point = {"a": rng.choice([-2, -1, 1, 2, 3]), "z": rng.choice([-3, -2, -1, 1, 2, 3])}
+    tied = rng.choice(["z", "z", "2*z", "z + 1", "-z", "3 - z"])
+    point["y"] = int(value(tied, point))
+    square, other = rng.choice(["a + z", "a - z", "2*a + 3*z"]), rng.choice(["a + z^2", "a + z^2", "a*z", "z^2"])
+    power = rng.choice(["y^3", "y^3", "y^3 + z", "y^3*z"])
+    point["x"] = int(value(power, point))
+    equations = [
+        f"x = {power}",
+        f"y^2 = {square} + ({value(f'y^2 - ({square})', point, Fraction)})",
+        f"({tied} - y)*y^2 = ({tied} - y)*({other} + ({rng.randint(-2, 2)}))",
+    ]
+    assumptions = [f"z {'>' if point['z'] > 0 else '<'} 0"]
+    return point, ["a"], [(each, []) for each in rng.sample(equations, 3)], assumptions
+
+
 def cancelling_sheet(rng):
     """x is refused for want of z, and the letters in a factor that's divided by may or may not be needed."""
     point = {name: rng.choice([1, 2, 3, 5]) for name in "xyzab"}
