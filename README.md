@@ -51,7 +51,7 @@ it prints:
 - Each root has its own line. Those under "Conditions" apply to every root, and an indented `if` applies to the root above it.
 - A condition can mention something that you don't know, such as a mass that cancelled. Where it comes down to known quantities, it's also given in those, marked `so that`.
 - A condition marked `for some real u` is an equation in a spare letter that it can't solve. The formula holds only if that has a real root.
-- If other letters were found first, the steps to each come first too. An indented `which rules out` gives the root of your letter that's lost with one of theirs.
+- If other letters were found first, the steps to each come first too. An indented `which rules out` gives the root of your letter that's lost with one of theirs, unless it needs special values of the known quantities.
 - The exit code is 0 if every wanted letter has a formula, 1 if one hasn't, 2 for a mistake in the sheet or the options, and 3 if the output was lost.
 
 ## How sure it is
@@ -68,11 +68,11 @@ it prints:
 
 **Only tested**
 
-test/planted.py checks the printed answers to about 3,500 random sheets of up to four unknowns. It shares no code with the program. test/model.py solves each sheet by another method, for three sets of known values, and gives every real solution, or a sample if they're endless.
+test/planted.py checks the printed answers to about 3,800 random sheets of up to four unknowns. It shares no code with the program. test/model.py solves each sheet by another method, for three sets of known values, and gives every real solution, or a sample if they're endless.
 - A root that meets its conditions is part of a real solution. In 5 of about 7,800 trials the solutions are endless and the sample doesn't confirm it.
 - Every solution that the assumptions allow is given, unless a divisor in its own steps is zero there. Each of those steps is true of it.
 - Each root, and each that's ruled out, lists the divisors of its own steps.
-- No solution is ruled out unless it breaks a listed condition, is a double root that's still given, or needs special values of the known quantities. The `which rules out` lines give the values that really go with it. Beyond these sheets, one with roots inside roots is known to list a value that doesn't.
+- No solution is ruled out unless it breaks a listed condition, is a double root that's still given, or needs special values of the known quantities. The `which rules out` lines give the values that really go with it.
 - A refusal names just the letters that each line needs, or a power that some of the lines really give. A letter isn't refused when it's one line from letters that can be found. 13 of the sheets are refused though the model gets the letter to the first or second power, and the test fails if another joins them.
 
 test/restated.py asks 3,000 questions about six textbook sheets that state their laws in several ways, often knowing more than is needed. Each answer has to give the sheet's solution, so it can't rest on a divisor that other lines make zero. About 1 in 2,000 other such questions still gets an answer that does, with that divisor listed.

@@ -215,7 +215,7 @@ test "a value that needs special known values isn't said to be ruled out" {
   lines = "x = y^3\ny^2 = a + z + 1\n(z - y)*y^2 = (z - y)*(a + z^2 - 1)\nassume z < 0"
   expect answered(lines, "a", "x").text.contains("""
       z = (sqrt(4*a + 5) + 1)/2, in step 11: it breaks z < 0 (assumed)
-        which rules out x = sqrt((2*a + sqrt(4*a + 5) + 3)/2)*(2*a + sqrt(4*a + 5) + 3)/2
+        which rules out x = (a*sqrt(4*a + 5) + 3*a + 2*sqrt(4*a + 5) + 4)/2
         if z^2 - z - 2 != 0
     """)
 }

@@ -25,6 +25,19 @@ pub fn Alphabet.has_square_root(self, value: Polynomial) -> Bool {
   value.letters().any(letter => @radicand(letter) is not none)
 }
 
+// Returns these letters, and all that are in what they stand for, at any depth.
+pub fn Alphabet.letters_behind(self, letters: [Letter]) -> Set<Letter> {
+  var all = Set<Letter>(), waiting = copy letters
+  while waiting.pop() is some(letter) {
+    if all.has(letter) { continue }
+
+    all.add(letter)
+    if @radicand(letter) is some(radicand) { waiting.append(radicand.letters()) }
+  }
+
+  all
+}
+
 // Returns the letter for the square root of `radicand`, and adds one if there's none yet.
 pub fn Alphabet.square_root(edit self, radicand: Fraction) -> Letter {
   if @radicands.find(radicand) is some(at) { return @names.size + at }
@@ -37,6 +50,10 @@ pub fn Alphabet.square_root(edit self, radicand: Fraction) -> Letter {
 // here before it's tested for zero.
 pub fn Alphabet.reduced(self, value: Fraction) -> Fraction {
   @without_zero_surds(@with_squares_replaced(value))
+}
+
+pub fn Alphabet.are_equal(self, a: Fraction, b: Fraction) -> Bool {
+  @reduced(a.minus(b)).is_zero() catch DividesByZero {} { false }  // Then one of them has no value.
 }
 
 // Replaces the square of each square root by its radicand.

@@ -4,6 +4,7 @@ import ./derivation { DeadEnd, Derivation, Objection, Root, Route, Step, Stuck }
 import ./factors
 import ./facts { Facts }
 import ./fraction { DividesByZero, Fraction, Substitution }
+import ./notation { Alphabet }
 import ./pivot { Pivot, Plan, Position }
 import ./polynomial { Letter, Polynomial }
 import ./problem { Premise, Problem }
@@ -133,15 +134,49 @@ pub fn with_forgone_roots(problem: Problem, found: Derivation) -> Derivation {
       }
     }
 
-    // These are shown without conditions, so one that needs a coincidence would pass for a root.
-    general = relaxed.roots.filter(each => each.trail.conditions.all(one => one.relation != :equal))
-    values = (if general.is_empty() { relaxed.roots } else { general }).map(each => each.value)
-    noted.dead_ends[at].forgone =
-      values.filter(value => found.roots.all(kept => kept.value != value))
+    fixed = relaxed.alphabet.letters_behind(tried.value.letters())
+    values =
+      Set.of(relaxed.roots.filter_map(each => general_value(each, fixed, relaxed.alphabet))).keys()
+    noted.dead_ends[at].forgone = values.filter(
+      value => not found.roots.any(kept => relaxed.alphabet.are_equal(kept.value, value))
+    )
     noted.alphabet = relaxed.alphabet
   }
 
   noted
+}
+
+// Returns a root's value in a form that can be shown without the equations that were left over, or
+// none if those take special values of the known quantities.
+//
+// An equation such as sqrt(z^2) = z is true over a whole range. It has a factor that's always zero
+// for some choice of signs, which says what that square root comes to. But a `fixed` square root
+// has to keep its own sign, so an equation in one has to be seen to hold.
+fn general_value(root: Root, fixed: Set<Letter>, alphabet: Alphabet) -> Fraction? {
+  all = root.trail.conditions
+  var value = root.value
+  for equation in all.filter(each => each.source is :left_over(_) and not each.current.is_zero()) {
+    known = conditions.facts_from(all.filter(each => each.relation != :equal), alphabet)
+    bases = factors.factored(equation.current.numerator).factors.map(factor => factor.base)
+    zero = try bases.first_where(base => {
+      alphabet.times_conjugates(base).is_zero() and not known.contradicts(Fraction.of(base), :equal)
+    })
+
+    letter = try zero.letters().last_where(each => alphabet.radicand(each) is not none)
+    if fixed.has(letter) {
+      if known.implies(Fraction.of(zero), :equal) { continue }
+      return none
+    }
+
+    value = {
+      size = fraction.ratio(zero.coefficient(letter, 0).negated(), zero.coefficient(letter, 1))
+      alphabet.reduced(Substitution { letter, value: size }.applied_to(value))
+    } catch DividesByZero {} {
+      return none
+    }
+  }
+
+  value
 }
 
 // Substitutes away all that it can without taking a root, and returns the equations that are left.
