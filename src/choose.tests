@@ -231,8 +231,8 @@ test "it isn't said that nothing fits, on the strength of a divisor that's alway
 
 test "a factor isn't cancelled if its square roots hide that it's zero" {
   // Any Rb fits, but V - I*R comes to sqrt(P*R) - R*sqrt(P/R).
-  divider = "P = V^2/R\nP = I^2*R\nU = I*Rb\nU = V*Rb/R\nV = I*R"
-  expect solved(divider, "P R", "Rb") fails Stuck.undetermined
+  restated = "P = V^2/R\nP = I^2*R\nU = I*Rb\nU = V*Rb/R\nV = I*R"
+  expect solved(restated, "P R", "Rb") fails Stuck.undetermined
 }
 
 test "a divisor that's zero for only one root on the way doesn't cost the other" {
@@ -240,4 +240,28 @@ test "a divisor that's zero for only one root on the way doesn't cost the other"
   expect solved(positive, "a b c", "x") == "1 3: c/(a + sqrt(b))"
   expect solved("u^2 = 2\nv^2 = 1/2\nx = 1/(u + 2*v)\nassume u > 0\nassume v > 0", "", "x")
     == "1 2 3: 1/(sqrt(2) + 2*sqrt(1/2))"
+}
+
+const divider = "r = ra + rb\nu = i*rb\nu = v*rb*g\np = i^2*r\ng = 1/r\np = v^2*g\ni = v/r\np = v*i"
+const motor = """
+  e = k*w
+  p = v*i
+  t = k*i
+  out = t*w
+  loss = i^2*r
+  p = out + loss
+  eta = out/p
+  eta = e/v
+  i = (v - e)/r
+  """
+
+test "a divisor isn't used if it's zero for known values that the sheet itself ties together" {
+  // i - v*g can only be zero if g*r is 1, which line 5 says it is.
+  expect solved(divider, "g r ra", "v") fails Stuck.undetermined
+}
+
+test "a divisor isn't used if the sheet makes it zero for whichever square root is the true one" {
+  expect solved(divider, "i p g", "ra") fails Stuck.undetermined
+  expect solved(motor, "t r k loss", "eta") fails Stuck.undetermined
+  expect solved("{motor}\nassume out > 0", "t r k loss", "eta") fails Stuck.undetermined
 }
