@@ -6,6 +6,7 @@ has a solution with no coincidences in it, and an answer is no use unless it giv
 the gate's seeds, about one question in 2,000 fails, as README.md says.
 usage: restated.py [FIRST_SEED COUNT]
 """
+import functools
 import random
 import sys
 from decimal import Decimal
@@ -49,31 +50,83 @@ TOPICS = [
     ),
 ]
 
-# How many of the gate's 3,000 questions have a formula today. Refusing them all would pass the other checks.
-LEAST_ANSWERED = 1988
+# These only get questions whose known quantities are tied together.
+MORE_TOPICS = [
+    (
+        "m g h k",
+        "w = m*g; e = w*h; v^2 = 2*g*h; t = v/g; p = m*v; x^2 = 2*e/k; f = k*x",
+        "e = m*v^2/2; h = g*t^2/2; e = f*x/2; p = w*t",
+    ),
+    (
+        "c v r",
+        "q = c*v; e = q*v/2; tau = r*c; i = v/r; p = v*i",
+        "e = c*v^2/2; q = i*tau; e = p*tau/2; p = i^2*r; e = q^2/(2*c)",
+    ),
+    (
+        "m r w",
+        "v = w*r; a = v*w; f = m*a; j = m*r^2; l = j*w; k = l*w/2",
+        "a = v^2/r; k = m*v^2/2; l = m*v*r; f = 2*k/r",
+    ),
+    (
+        "ra rb v",
+        "ia = v/ra; ib = v/rb; i = ia + ib; r = v/i; p = v*i; pa = v*ia",
+        "1/r = 1/ra + 1/rb; p = i^2*r; pa = ia^2*ra; ia*ra = ib*rb",
+    ),
+    (
+        "r x i",
+        "z^2 = r^2 + x^2; v = i*z; p = i^2*r; q = i^2*x; s = v*i; pf = p/s",
+        "s^2 = p^2 + q^2; pf = r/z; s = v^2/z",
+    ),
+]
+
+# How many of the gate's 3,000 questions have a formula today, by whether they were drawn to be tied. Refusing
+# them all would pass the other checks.
+LEAST_ANSWERED = {False: 1988, True: 0}
+
+
+def worked_out(point, laws):
+    """Adds the other quantities to the free ones, or returns None if one of them isn't positive."""
+    for law in laws:
+        left, right = law.split(" = ")
+        x = value(right, point)
+        if x is None or sign(x) <= 0:
+            return None
+        point[left.removesuffix("^2")] = sqrt(x) if left.endswith("^2") else x
+    return point
 
 
 def solution(free, laws, rng):
     """Draws values until all of the quantities are positive."""
     while True:
-        point = {name: Decimal(rng.randrange(10**6, 10**7)) / 10**6 for name in free}
-        for law in laws:
-            left, right = law.split(" = ")
-            x = value(right, point)
-            if x is None or sign(x) <= 0:
-                break
-            point[left.removesuffix("^2")] = sqrt(x) if left.endswith("^2") else x
-        else:
+        if point := worked_out({name: Decimal(rng.randrange(10**6, 10**7)) / 10**6 for name in free}, laws):
             return point
 
 
-def check(seed):
+def tied_letters(free, laws, point, rng):
+    """Draws some letters that are tied together by the laws, since they move in fewer ways than their number."""
+    step = Decimal("1e-150")
+    moved = [worked_out({name: point[name] + step * (name == each) for name in free}, laws) for each in free]
+    while True:
+        names = rng.sample(sorted(point), rng.randint(2, len(free) + 1))
+        rows = [[(each[name] - point[name]) / step for each in moved] for name in names]
+        while rows and (at := next((at for at, x in enumerate(rows[-1]) if sign(x)), None)) is not None:
+            last = rows.pop()
+            rows = [[x - y * row[at] / last[at] for x, y in zip(row, last)] for row in rows]
+        if rows:
+            return names
+
+
+def check(is_tied, seed):
     """Returns whether there was a formula, and a description of any failure."""
     rng = random.Random(seed)
-    free, laws, restated = rng.choice(TOPICS)
+    free, laws, restated = rng.choice(TOPICS + MORE_TOPICS if is_tied else TOPICS)
     free, laws, restated = free.split(), laws.split("; "), restated.split("; ")
     point = solution(free, laws, rng)
-    wanted, *known = rng.sample(sorted(point), len(free) + rng.randint(0, 2))
+    if is_tied:
+        known = tied_letters(free, laws, point, rng)
+        wanted = rng.choice(sorted(set(point) - set(known)))
+    else:
+        wanted, *known = rng.sample(sorted(point), len(free) + rng.randint(0, 2))
     share = rng.choice([0, 0.3, 1])
     assumptions = [f"assume {name} > 0" for name in point if rng.random() < share]
     lines = rng.sample(laws + restated, len(laws + restated)) + assumptions
@@ -92,9 +145,12 @@ def check(seed):
 
 if __name__ == "__main__":
     first, count = map(int, sys.argv[1:] or [0, 3000])
-    with Pool(4) as pool:
-        results = pool.map(check, range(first, first + count), 10)
-    failures = [failure for _, failure in results if failure]
-    answered = sum(is_answered for is_answered, _ in results)
-    print(*failures, f"{answered} of {count} had a formula, and {len(failures)} failed", sep="\n")
-    sys.exit(bool(failures) or (not sys.argv[1:] and answered < LEAST_ANSWERED))
+    has_failed = False
+    for is_tied, least in LEAST_ANSWERED.items():
+        with Pool(4) as pool:
+            results = pool.map(functools.partial(check, is_tied), range(first, first + count), 10)
+        failures = [failure for _, failure in results if failure]
+        answered = sum(is_answered for is_answered, _ in results)
+        print(*failures, f"{answered} of {count} had a formula, and {len(failures)} failed", sep="\n")
+        has_failed |= bool(failures) or (not sys.argv[1:] and answered < least)
+    sys.exit(has_failed)
