@@ -24,7 +24,7 @@
 - An assumption isn't put in known quantities if its letter is only used as a whole power. So `x = y^2`, `y^2 = 4` and `y > 3` give `x = 4`, with `y > 3` listed.
 - With `x >= 0`, the root `-sqrt(a)` is dropped, since the other root covers `a = 0`.
 - After dividing by something unknown, it also tries that divisor being zero, and shows the case if it has a new root. So `x^3 = a*x` has three roots. Otherwise a third or higher power is refused, unless it's only ever used whole, as `s^3` is in `V = s^3` and `m = d*s^3`, or another letter can be found first, as u can in `x^4 = a` and `u = x^2`.
-- A formula, or a finding that nothing fits, is passed over if other lines are seen to make one of its divisors zero, even a divisor in known quantities alone. So is one that cancels a factor which is zero for some choice of its square roots' signs. That search isn't complete, so on a sheet that says the same thing in several ways, a listed condition may be one that the other lines rule out.
+- A formula, or a finding that nothing fits, is passed over if other lines are seen to make one of its divisors zero, even a divisor in known quantities alone or in their square roots. So is one that cancels a factor which is zero for some choice of its square roots' signs. That search isn't complete, so on a sheet that says the same thing in several ways, a listed condition may be one that the other lines rule out.
 - If several equations only give "zero, unless some unknown factor is zero", there's no formula.
 - A number that multiplies a step's whole divisor is left out of its condition, so dividing by `2*a` lists `a != 0`.
 - It prefers equations that leave no spare letter in one such as `u^4 + u^2 = a`, which may have no real root.

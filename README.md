@@ -75,7 +75,12 @@ test/planted.py checks the printed answers to about 3,800 random sheets of up to
 - No solution is ruled out unless it breaks a listed condition, is a double root that's still given, or needs special values of the known quantities. The `which rules out` lines give the values that really go with it.
 - A refusal names just the letters that each line needs, or a power that some of the lines really give. A letter isn't refused when it's one line from letters that can be found. 13 of the sheets are refused though the model gets the letter to the first or second power, and the test fails if another joins them.
 
-test/restated.py asks 3,000 questions about six textbook sheets that state their laws in several ways, often knowing more than is needed. Each answer has to give the sheet's solution, so it can't rest on a divisor that other lines make zero. About 1 in 2,000 other such questions still gets an answer that does, with that divisor listed.
+test/restated.py asks 6,000 questions about 11 textbook sheets that state their laws in several ways, often knowing more than is needed. Each answer has to give the sheet's solution, so it can't rest on a divisor that other lines make zero. None of 120,000 other such questions fails either. But the search isn't complete, and these kinds of zero divisor are still just listed. In each, a, b and c are known.
+- It's only zero because of an assumption: `u^2 = b; b = a^2; x*(a - u) = c`, with a and u positive.
+- It follows a root that came out without a square root: `v^2 = a^2; b = v; x*(v - b) = c`.
+- It takes several lines, and has only cubes and higher powers: `x*(a^3 - b^3) = c; y = a^3; y = b^3`.
+- It's written on a line and cancels there, so no step divides by it: `x = (a^2 - b^2)/(a - b); a = b`.
+- It has different square roots of letters that happen to cancel: `sqrt(2*a) - 2*sqrt(a/2)`.
 
 test/surds.py draws 600 divisors from square roots of numbers, some of them nested, that are zero or very nearly so. No root may be over one that's zero, or be lost to one that isn't.
 

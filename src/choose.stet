@@ -1,8 +1,8 @@
 // Chooses which of a sheet's equations to use: the fewest that give a good answer.
 import ./conditions { Condition }
-import ./derivation { Derivation, Route, Stuck, Waypoint }
+import ./derivation { Derivation, Route, Stuck, Suspect, Waypoint }
 import ./factors
-import ./fraction { Fraction }
+import ./fraction { DividesByZero, Fraction }
 import ./notation { Alphabet }
 import ./polynomial { Letter, Polynomial, PowerTooLarge }
 import ./problem { Problem }

@@ -56,6 +56,11 @@ pub data Waypoint { letter: Letter, chosen: List<Int>, route: Route? }
 // of a premise in which the wanted letter is isolated before their roots are put in.
 pub data Route { waypoints: List<Waypoint>, isolating: Int? = none }
 
+// A divisor that has square roots in it, or whose zero case gave nothing new. That case takes the
+// known quantities to be unrelated, which the sheet may deny. `found` has the substitutions that
+// had been made, which say what each square root was taken for.
+pub data Suspect { divisor: Polynomial, found: List<Substitution> }
+
 pub data Derivation {
   wanted: Letter,
   chosen: List<Int>,  // positions in the problem's premises
@@ -67,6 +72,9 @@ pub data Derivation {
 
   // Divisors with unknowns in them. If one is zero, these equations don't give the wanted letter.
   gaps: List<Polynomial> = [],
+
+  // Other divisors that only the rest of the sheet could show to be zero.
+  suspects: List<Suspect> = [],
 
   // What was divided by in the steps to the route's waypoints.
   earlier_divisors: List<Polynomial> = [],

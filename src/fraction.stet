@@ -94,6 +94,12 @@ pub data Substitution { letter: Letter, exponent: Int = 1, value: Fraction }
     and value.numerator.degree(letter) < exponent
     and not value.denominator.mentions(letter)
 
+// Returns what a letter is if `zero` is zero. It has to be there, and only to the first power.
+pub fn solved_for(letter: Letter, zero: Polynomial) -> Substitution {
+  value = ratio(zero.coefficient(letter, 0).negated(), zero.coefficient(letter, 1))
+  Substitution { letter, value }
+}
+
 pub fn Substitution.applies_to(self, target: Fraction) -> Bool {
   max(target.numerator.degree(@letter), target.denominator.degree(@letter)) >= @exponent
 }

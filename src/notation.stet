@@ -21,9 +21,12 @@ pub fn Alphabet.radicand(self, letter: Letter) -> read Fraction? {
   @radicands.get(letter - @names.size)
 }
 
-pub fn Alphabet.has_square_root(self, value: Polynomial) -> Bool {
-  value.letters().any(letter => @radicand(letter) is not none)
+// Returns the value's latest square root, which is under none of its others.
+pub fn Alphabet.last_root(self, value: Polynomial) -> Letter? {
+  value.letters().last_where(letter => @radicand(letter) is not none)
 }
+
+pub fn Alphabet.has_square_root(self, value: Polynomial) -> Bool { @last_root(value) is not none }
 
 // Returns these letters, and all that are in what they stand for, at any depth.
 pub fn Alphabet.letters_behind(self, letters: [Letter]) -> Set<Letter> {

@@ -1,6 +1,6 @@
 // Solves a chosen set of equations for one letter.
 import ./conditions { Broken, Condition, StepNumber }
-import ./derivation { DeadEnd, Derivation, Objection, Root, Route, Step, Stuck }
+import ./derivation { DeadEnd, Derivation, Objection, Root, Route, Step, Stuck, Suspect }
 import ./factors
 import ./facts { Facts }
 import ./fraction { DividesByZero, Fraction, Substitution }
@@ -162,16 +162,15 @@ fn general_value(root: Root, fixed: Set<Letter>, alphabet: Alphabet) -> Fraction
       alphabet.times_conjugates(base).is_zero() and not known.contradicts(Fraction.of(base), :equal)
     })
 
-    letter = try zero.letters().last_where(each => alphabet.radicand(each) is not none)
+    letter = try alphabet.last_root(zero)
     if fixed.has(letter) {
       if known.implies(Fraction.of(zero), :equal) { continue }
       return none
     }
 
-    value = {
-      size = fraction.ratio(zero.coefficient(letter, 0).negated(), zero.coefficient(letter, 1))
-      alphabet.reduced(Substitution { letter, value: size }.applied_to(value))
-    } catch DividesByZero {} {
+    value = alphabet.reduced(
+      fraction.solved_for(letter, zero).applied_to(value)
+    ) catch DividesByZero {} {
       return none
     }
   }
@@ -224,6 +223,7 @@ fn Solver.explore(edit self, take start: Case) {
 fn Solver.explore_zero_case(edit self, take case: Case) {
   :zero(divisor, _) = copy case.opening else panic("a zero case opens with its divisor")
   before = copy @record
+  suspect = Suspect { divisor: divisor.value, found: case.substitutions }
   @explore(case) catch Stuck(_) {
     @zero_cases.clear()
     @record = Derivation { ..before, gaps: before.gaps + [divisor.value] }
@@ -231,7 +231,9 @@ fn Solver.explore_zero_case(edit self, take case: Case) {
   }
 
   is_news = @record.roots.any(root => not before.roots.any(earlier => earlier.value == root.value))
-  if not is_news { @record = Derivation { ..before, gaps: @record.gaps } }
+  if is_news { return }
+
+  @record = Derivation { ..before, gaps: @record.gaps, suspects: before.suspects + [suspect] }
 }
 
 // Takes a case as far as a root, an objection or a fork. Returns the cases that it forks into.
@@ -260,6 +262,10 @@ fn Solver.follow(edit self, take case: Case) -> List<Case> {
 }
 
 fn Solver.note(edit self, edit case: Case, take step: Step) -> StepNumber {
+  if step.divisor() is some(divisor) and @record.alphabet.has_square_root(divisor) {
+    @record.suspects.push(Suspect { divisor, found: case.substitutions })
+  }
+
   case.trail.note(edit @record.steps, step)
 }
 

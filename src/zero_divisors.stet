@@ -4,7 +4,8 @@ part of choose
 // says is zero. That gives a formula which holds for none of the sheet's solutions.
 
 // Searching is slow, so this remembers which polynomials were seen to be zero, and which weren't.
-type Verdicts { is_zero: Map<Polynomial, Bool> = Map() }
+// `of_suspects` is apart because those get a shorter search.
+type Verdicts { is_zero: Map<Polynomial, Bool> = Map(), of_suspects: Map<Polynomial, Bool> = Map() }
 
 // Returns true if the sheet makes one of a derivation's gaps zero.
 fn Verdicts.has_zero_gap(
@@ -16,7 +17,8 @@ fn Verdicts.has_zero_gap(
   gaps.any(gap => @is_forced_to_zero(problem, alphabet.times_conjugates(gap)))
 }
 
-// Returns true if the answer divides by known quantities that the sheet makes zero.
+// Returns true if the answer divides by known quantities, or by a suspect, that the sheet makes
+// zero.
 fn Verdicts.is_void(edit self, problem: Problem, found: Derivation) -> Bool {
   // A known divisor gets no zero case, so any one case may have lost the sheet's solutions.
   everywhere = found.roots.flat_map(root => step_divisors(root.trail))
@@ -30,11 +32,47 @@ fn Verdicts.is_void(edit self, problem: Problem, found: Derivation) -> Bool {
     if @is_forced_to_zero(problem, found.alphabet.times_conjugates(known)) { return true }
   }
 
+  if found.suspects.any(suspect => @is_zero_suspect(problem, suspect, found.alphabet)) {
+    return true
+  }
+
   // An unknown divisor had its zero case, which may have given a root that doesn't need it.
   not found.roots.is_empty() and found.roots.all(root => step_divisors(root.trail).any(divisor => {
     known = known_factor(problem, divisor.current.numerator)
     not found.alphabet.has_square_root(known) and @is_forced_to_zero(problem, known)
   }))
+}
+
+fn Verdicts.is_zero_suspect(
+  edit self,
+  problem: Problem,
+  suspect: Suspect,
+  alphabet: Alphabet,
+) -> Bool {
+  // With nothing known, its own case judged it fully. This also keeps the search from recurring.
+  if problem.known.is_empty() { return false }
+
+  value = in_sheet_letters(suspect, alphabet) else return false
+  @of_suspects.get_or_insert_by(value, () => comes_to_zero_knowing([], problem, value))
+}
+
+// Puts back the letter that each square root was taken for. So if v is sqrt(p/g) in one case and
+// minus that in another, g*sqrt(p/g) - i and -g*sqrt(p/g) - i are both g*v - i.
+fn in_sheet_letters(suspect: Suspect, alphabet: Alphabet) -> Polynomial? {
+  var value = suspect.divisor
+  while alphabet.last_root(value) is some(root) {
+    taken = try suspect.found.first_where(each => each.exponent == 1 and each.value.mentions(root))
+    letter = polynomial.power_of(taken.letter)
+    equation = taken.value.numerator.minus(taken.value.denominator.times(letter))
+    if alphabet.last_root(equation) != root { return none }
+
+    value = fraction.solved_for(root, equation)
+        .applied_to(Fraction.of(value)).numerator catch DividesByZero {} {
+      return none
+    }
+  }
+
+  Fraction.of(value).without_numbers().numerator.upright()
 }
 
 fn step_divisors(case: Trail) -> List<Condition> {
@@ -93,8 +131,11 @@ fn is_tied_to_zero(problem: Problem, value: Polynomial) -> Bool {
   factors.factored(value).factors.filter(factor => factor.base.terms.size > 1).any(factor => {
     letters = factor.base.letters()
     freed = letters.min_by(letter => factor.base.degree(letter)) else panic("a factor has a letter")
-    factor.base.degree(freed) <= 2
-      and comes_to_zero_knowing(letters.filter(letter => letter != freed), problem, factor.base)
+    if factor.base.degree(freed) > 2 { return false }
+
+    // The rest may be tied together too, and then it's only seen to be zero with nothing known.
+    comes_to_zero_knowing(letters.filter(letter => letter != freed), problem, factor.base)
+      or comes_to_zero_knowing([], problem, factor.base)
   })
 }
 

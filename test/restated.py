@@ -2,8 +2,7 @@
 """Asks about textbook sheets that state their laws in several ways, often knowing more than is needed.
 
 The known quantities are then tied together, so a divisor that looks harmless may always be zero. Each sheet
-has a solution with no coincidences in it, and an answer is no use unless it gives that solution. Beyond
-the gate's seeds, about one question in 2,000 fails, as README.md says.
+has a solution with no coincidences in it, and an answer is no use unless it gives that solution.
 usage: restated.py [FIRST_SEED COUNT]
 """
 import functools
@@ -81,7 +80,7 @@ MORE_TOPICS = [
 
 # How many of the gate's 3,000 questions have a formula today, by whether they were drawn to be tied. Refusing
 # them all would pass the other checks.
-LEAST_ANSWERED = {False: 1988, True: 0}
+LEAST_ANSWERED = {False: 1988, True: 2367}
 
 
 def worked_out(point, laws):
