@@ -219,3 +219,64 @@ test "a value that needs special known values isn't said to be ruled out" {
         if z^2 - z - 2 != 0
     """)
 }
+
+test "each root gets an assumption about a letter that other lines give from it" {
+  text = answered("v^2 = u^2 + 2*a*s\nv = u + a*t\nassume t > 0", "u a s", "v").text
+  expect text.starts_with("""
+    v = sqrt(u^2 + 2*a*s)
+        if (sqrt(u^2 + 2*a*s) - u)/a > 0  [so that t > 0]
+    or v = -sqrt(u^2 + 2*a*s)
+        if (u + sqrt(u^2 + 2*a*s))/a < 0  [so that t > 0]
+
+    Conditions
+      t > 0  [assumed]
+      u^2 + 2*a*s >= 0  [for a real root in step 4]
+      a != 0  [divided by in step 8]
+
+    Steps
+
+    """)
+}
+
+test "an assumption that isn't a condition is listed once as not checked, the sheet's first" {
+  question = Question { known: ["g", "h"], wanted: ["v"], assumptions: ["m>0", "g > 0", "p > 0"] }
+  expect answer("v^2 = 2*g*h\np = m*v\nassume p > 0\n", question).text == """
+    v = sqrt(2*g*h)
+    or v = -sqrt(2*g*h)
+
+    Conditions
+      g > 0  [assumed]
+      g*h >= 0  [for a real root in step 3]
+
+    Not checked
+      p > 0
+      m > 0
+
+    Steps
+      (1) Take line 1: v^2 = 2*g*h
+      (2) Collect v in (1): v^2 = 2*g*h
+      (3) Solve the quadratic (2): v = sqrt(2*g*h) or v = -sqrt(2*g*h)
+      (4) From (3), try v = sqrt(2*g*h)
+      (5) From (3), try v = -sqrt(2*g*h)
+
+    """
+}
+
+test "with one root, no line is added for an assumption" {
+  lines = "v = u + a*t\np = m*v\nassume 0 < p <= 100\nassume t > 0"
+  expect answered(lines, "u a t m", "v").text == """
+    v = u + a*t
+
+    Conditions
+      t > 0  [assumed]
+
+    Not checked
+      0 < p
+      p <= 100
+
+    Steps
+      (1) Take line 1: v = u + a*t
+      (2) Collect v in (1): v = u + a*t
+
+    """
+}
