@@ -19,6 +19,13 @@ pub fn written(problem: Problem, found: Derivation) -> Text {
     }
   }
 
+  // So is every assumption, whether or not it's a condition.
+  claim every condition in problem.assumptions {
+    if succeeds and condition.source is :assumed(comparison) {
+      result.contains(comparison.written())
+    }
+  }
+
   of_roots = entries_of_roots(problem, found)
   of_dead_ends = found.dead_ends.map(end => grounds(end.trail.conditions, found.alphabet))
   everywhere = in_all(if of_roots.is_empty() { of_dead_ends } else { of_roots })

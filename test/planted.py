@@ -85,7 +85,7 @@ def ask(lines, known, wanted):
 
 
 def all_hold(conditions, point):
-    """Passes over an assumption about a letter that's only on unused lines."""
+    """Passes over a condition about a letter that the point lacks."""
     return all(holds(each.text, point) for each in conditions if letters(each.text) <= set(point))
 
 
@@ -304,8 +304,16 @@ def check_forgone(answer, end, solutions, is_finite):
             assert any(holds(each, point) for each in named), f"{end.what} also rules out {shown(point)}"
 
 
+def check_assumptions(assumptions, answer):
+    """Each assumption is a condition, or else it's listed as not checked, once and in order."""
+    listed = [each.text for each in answer.conditions]
+    expected = [each for each in dict.fromkeys(assumptions) if each not in listed]
+    assert answer.unchecked == expected, f"{expected} should be listed as not checked"
+
+
 def check_answer(sheet, answer):
     assert all(letters(root.formula) <= set(sheet.known) for root in answer.roots), "a formula has an unknown"
+    check_assumptions(sheet.assumptions, answer)
     check_divisors(sheet, answer)
     check_entries(sheet, answer)
     if gives(answer, "x", sheet.point):

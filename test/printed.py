@@ -62,6 +62,8 @@ class Answer:
 
     def __init__(self, text, name):
         head, steps = text.split("\nSteps\n")
+        head, _, unchecked = head.partition("\nNot checked\n")
+        self.unchecked = [line.strip() for line in unchecked.splitlines()]
         formulas, rest = head.split("\nConditions\n")
         conditions, _, ruled_out = rest.partition("\nRuled out\n")
         shared = conditions_in(conditions)

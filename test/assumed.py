@@ -1,0 +1,87 @@
+#!/usr/bin/env python3
+"""Draws sheets where x has several roots, and letters that other lines give from x are assumed about.
+
+A user who tests the conditions that are in known quantities has to be left with just the roots that model.py
+allows. An assumption may only go unchecked if it can't tell the roots apart.
+usage: assumed.py [FIRST_SEED COUNT]
+"""
+import random
+import sys
+from multiprocessing import Pool
+
+from arithmetic import holds, letters, sign, value
+from model import System
+from planted import all_hold, ask, check_assumptions
+from printed import Answer
+
+KNOWN = ["a", "b", "c"]
+FOR_X = [
+    ["x^2 = a"],
+    ["x^2 = a^2"],
+    ["x^2 + b*x = a"],
+    ["x^3 = a*x"],
+    ["y^2 = a", "x = y + b"],
+    ["y^2 = a", "x = b*y^3"],
+    ["y^2 = a", "x^2 = y^2 + b"],
+    ["y^2 = a", "x^2 = y + b"],
+    ["y*x^2 = y*a", "y = x + 100*b"],
+]
+
+# These give the letter {0} from an earlier one, {1}, or else without it.
+FOR_OTHERS = [
+    ["{0} = {1} + c"],
+    ["{1} = b + c*{0}"],
+    ["{0}*{1} = c"],
+    ["{0} = c*{1}^3"],
+    ["{0} = {1}^2 - c"],
+    ["{0}^2 = {1} + c"],
+    ["{0}^2 + c*{0} = {1}"],
+    ["{0} = c*{0}{0}", "{0}{0} = {1} - b"],
+    ["{0} = c - b"],
+]
+
+
+def check_trial(answer, equations, assumptions, known):
+    solutions = System(equations, known).solutions()
+
+    def allowed(these, x):
+        return any(sign(each["x"] - x) == 0 and all(holds(one, each) for one in these) for each in solutions)
+
+    given = [value(root.formula, known) for root in answer.roots if all_hold(root.conditions, known)]
+    xs = [each["x"] for each in solutions]
+    for x in xs:
+        is_given = any(sign(x - each) == 0 for each in given)
+        assert is_given or not allowed(assumptions, x), f"x = {float(x)} is lost at {known}"
+        for each in assumptions if len(answer.roots) > 1 else []:
+            is_telling = any(allowed([each], other) for other in xs) and not allowed([each], x)
+            assert not (is_given and is_telling), f"x = {float(x)} breaks {each} at {known}"
+
+
+def check(seed):
+    rng = random.Random(seed)
+    equations, assumptions = list(rng.choice(FOR_X)), []
+    for name in ["t", "w"][: rng.randint(1, 2)]:
+        earlier = rng.choice(sorted(letters(" ".join(equations)) - set(KNOWN)) + ["x"])
+        equations += [line.format(name, earlier) for line in rng.choice(FOR_OTHERS)]
+        if name == "t" or rng.random() < 0.7:
+            assumptions.append(f"{name} {rng.choice(['>', '>=', '<'])} {rng.choice(['0', '0', '1', 'a', 'x'])}")
+    lines = rng.sample(equations, len(equations)) + [f"assume {each}" for each in assumptions]
+    run = ask(lines, KNOWN, "x")
+    try:
+        assert "\nSteps\n" in run.stdout, "it's refused"
+        answer = Answer(run.stdout, "x")
+        check_assumptions(assumptions, answer)
+        for _ in range(3):
+            a, b, c = rng.sample([2, 3, 5, 11, 19], 3)
+            known = {"a": a + 12, "b": b * rng.choice([1, -1]), "c": c * rng.choice([7, -7])}
+            check_trial(answer, equations, assumptions, known)
+    except AssertionError as failure:
+        return "\n".join([f"{seed}: {failure}", *lines, "", run.stdout + run.stderr])
+
+
+if __name__ == "__main__":
+    first, count = map(int, sys.argv[1:] or [0, 300])
+    with Pool(4) as pool:
+        failures = list(filter(None, pool.map(check, range(first, first + count), 10)))
+    print(*failures, f"{len(failures)} of {count} failed", sep="\n")
+    sys.exit(bool(failures))
