@@ -50,6 +50,7 @@ it prints:
 ## Reading the answer
 - Each root has its own line. Those under "Conditions" apply to every root, and an indented `if` applies to the root above it.
 - A condition can mention something that you don't know, such as a mass that cancelled. Where it comes down to known quantities, it's also given in those, marked `so that`.
+- An assumption that isn't among the conditions is under "Not checked". The formula may break it.
 - A condition marked `for some real u` is an equation in a spare letter that it can't solve. The formula holds only if that has a real root.
 - If other letters were found first, the steps to each come first too. An indented `which rules out` gives the root of your letter that's lost with one of theirs, unless it needs special values of the known quantities.
 - The exit code is 0 if every wanted letter has a formula, 1 if one hasn't, 2 for a mistake in the sheet or the options, and 3 if the output was lost.
@@ -59,6 +60,7 @@ it prints:
 - Every divisor with a letter in it, at any depth of a parsed line or assumption, becomes a condition. Parsing, and handing a line's conditions to each root that uses the line, are only tested.
 - Whatever a step divides by, unless it's a plain number, is listed as nonzero for the case that took the step, and nothing later removes it. That a step names what it really divided by, that a root keeps its own case's list, and that it takes on those of the letters that were found first, are only tested.
 - Each of a root's conditions appears in the answer's text. How it's worded, that it has a line of its own under the right root, and the conditions under "Ruled out" are only tested.
+- Every assumption that was read appears in the text of any answer but a "No formula" refusal. That it's under the right heading, once and in order, is only tested.
 - Adding, subtracting and multiplying polynomials, raising them to a power and collecting like terms give the right value. That's proved for all whole values of the letters, which settles it for real ones. Gathering a letter's powers, division, common factors, fractions and substitution are only tested.
 - The signs that are worked out for a polynomial, from its terms and from true facts about other polynomials, include the sign that it really has. So do the rules for the sign of a sum, a product and a power. That's proved for whole values only. Whether an assumption excludes a root also rests on factoring both of them and on squaring away square roots, and those are only tested.
 

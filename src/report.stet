@@ -1,4 +1,5 @@
-// Lays out an answer: the formulas, their conditions, what was ruled out and the steps.
+// Lays out an answer: the formulas, their conditions, what was ruled out, what wasn't checked and
+// the steps.
 import ./conditions { Condition }
 import ./derivation { Derivation, Root }
 import ./expression { Expression }
@@ -33,7 +34,8 @@ pub fn written(problem: Problem, found: Derivation) -> Text {
   formulas = roots_section(problem, found, of_roots, everywhere)
   shared = if everywhere.is_empty() { "  none\n" } else { lines(everywhere, "  ") }
   ruled_out = ruled_out_section(found, of_dead_ends, everywhere)
-  "{formulas}\nConditions\n{shared}{ruled_out}{steps_section(found)}"
+  unchecked = unchecked_section(problem, of_roots + of_dead_ends)
+  "{formulas}\nConditions\n{shared}{ruled_out}{unchecked}{steps_section(found)}"
 }
 
 fn entries_of_roots(problem: Problem, found: Derivation) -> List<List<Entry>> {
@@ -94,6 +96,14 @@ fn roots_section(
 }
 
 fn ruled_out_section(found: Derivation, of_dead_ends: [List<Entry>], everywhere: [Entry]) -> Text {
+  claim if succeeds and of_dead_ends.size == found.dead_ends.size {
+    every listed in of_dead_ends {
+      every entry in listed {
+        is_among(entry, everywhere) or result.contains(entry.statement)
+      }
+    }
+  }
+
   if found.dead_ends.is_empty() { return "" }
 
   var text = "\nRuled out\n"
@@ -114,6 +124,33 @@ fn ruled_out_section(found: Derivation, of_dead_ends: [List<Entry>], everywhere:
   }
 
   text
+}
+
+// Lists the assumptions that no case has as a condition.
+fn unchecked_section(problem: Problem, cases: [List<Entry>]) -> Text {
+  claim every condition in problem.assumptions {
+    if condition.source is :assumed(comparison) {
+      is_listed(comparison.written(), cases) or result.contains(comparison.written())
+    }
+  }
+
+  var text = "", shown = Set<Text>()
+  for condition in problem.assumptions {
+    invariant every statement in shown { text.contains(statement) }
+
+    :assumed(comparison) = condition.source else continue
+    statement = comparison.written()
+    if is_listed(statement, cases) or shown.has(statement) { continue }
+
+    text.add("  {statement}\n")
+    shown.add(statement)
+  }
+
+  if text.is_empty() { text } else { "\nNot checked\n{text}" }
+}
+
+fn is_listed(statement: Text, cases: [List<Entry>]) -> Bool {
+  cases.any(listed => listed.any(entry => entry.statement == statement))
 }
 
 fn steps_section(found: Derivation) -> Text {
