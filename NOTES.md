@@ -20,7 +20,9 @@
 - A letter that the whole sheet is seen to leave open is refused without looking for others first, even if some of the solutions have a formula. That quick look never cancels an unknown factor.
 - `x*y = 0` doesn't give `z = x + y`, though it gives x if `y != 0`, and y if `x != 0`.
 - Of the sets of equations that work, it prefers one that covers every case, then the fewest equations, then the fewest roots. On a very tangled sheet it stops looking for the smallest set. "No way was found" isn't a proof that there's none.
-- A root that an assumption may or may not exclude is kept, with the condition under which it applies. An assumption about a letter that's only on unused lines is left out, unless adding those lines is seen to exclude a root.
+- A root that an assumption may or may not exclude is kept, with the condition under which it applies.
+- Where two or more different roots remain, and other lines give an assumed letter from the known quantities and the root, those lines are used too, and each root gets the assumption in known quantities. If the letter has two values, a root is shown for each that's allowed.
+- Such lines aren't added if the assumption is the same for every root, or if they only tie the known quantities together. It's then not checked, unless one of its letters is on a used line.
 - An assumption isn't put in known quantities if its letter is only used as a whole power. So `x = y^2`, `y^2 = 4` and `y > 3` give `x = 4`, with `y > 3` listed.
 - With `x >= 0`, the root `-sqrt(a)` is dropped, since the other root covers `a = 0`.
 - After dividing by something unknown, it also tries that divisor being zero, and shows the case if it has a new root. So `x^3 = a*x` has three roots. Otherwise a third or higher power is refused, unless it's only ever used whole, as `s^3` is in `V = s^3` and `m = d*s^3`, or another letter can be found first, as u can in `x^4 = a` and `u = x^2`.

@@ -52,6 +52,7 @@ it prints:
 - A condition can mention something that you don't know, such as a mass that cancelled. Where it comes down to known quantities, it's also given in those, marked `so that`.
 - An assumption that isn't among the conditions is under "Not checked". The formula may break it.
 - A condition marked `for some real u` is an equation in a spare letter that it can't solve. The formula holds only if that has a real root.
+- Where there are several roots, lines that give an assumed letter from them are used too. So with `v = u + a*t` and `t > 0`, each root for v gets its own `if`.
 - If other letters were found first, the steps to each come first too. An indented `which rules out` gives the root of your letter that's lost with one of theirs, unless it needs special values of the known quantities.
 - The exit code is 0 if every wanted letter has a formula, 1 if one hasn't, 2 for a mistake in the sheet or the options, and 3 if the output was lost.
 
@@ -83,6 +84,8 @@ test/restated.py asks 6,000 questions about 11 textbook sheets that state their 
 - It takes several lines, and has only cubes and higher powers: `x*(a^3 - b^3) = c; y = a^3; y = b^3`.
 - It's written on a line and cancels there, so no step divides by it: `x = (a^2 - b^2)/(a - b); a = b`.
 - It has different square roots of letters that happen to cancel: `sqrt(2*a) - 2*sqrt(a/2)`.
+
+test/assumed.py draws 300 sheets with several roots, and assumptions about letters that other lines give from them. The roots that meet their printed conditions have to be those that the model allows.
 
 test/surds.py draws 600 divisors from square roots of numbers, some of them nested, that are zero or very nearly so. No root may be over one that's zero, or be lost to one that isn't.
 

@@ -280,3 +280,25 @@ test "with one root, no line is added for an assumption" {
 
     """
 }
+
+test "an assumption that's the same for every root adds no lines" {
+  other = each("K = m*v^2/2\nassume K > 1", "K = m*v\nassume K != 0", "K = m + 1\nassume K > 0")
+  text = answered("v^2 = w\n{other}", "w m", "v").text
+  expect text.contains("\nNot checked\n  K ") and not text.contains("line 2")
+}
+
+test "an assumption reaches each root by the lines that can give its letter" {
+  // Line 2 only gives t from a mass that isn't known.
+  open = answered("m*v^2 = m*w\nt = m*v\nt = c*v\nassume t > 0", "w c", "v").text
+  expect open.contains("if c*sqrt(w) > 0  [so that t > 0]")
+
+  // Line 2 gives both roots the same two times.
+  lines = "v^2 = u^2 + 2*a*s\ns = u*t + a*t^2/2\ngain = v - u\ngain = a*t\nassume t > 0"
+  expect answered(lines, "u a s", "v").text.contains("if (sqrt(u^2 + 2*a*s) - u)/a > 0")
+}
+
+test "an answer that nothing fits lists what wasn't checked, and a refusal doesn't" {
+  expect answered("x^2 = -3\np = m*x\nassume p > 0", "", "x").text
+    .contains("Not checked\n  p > 0\n")
+  expect not answered("p = m*x\nassume p > 0", "", "x").text.contains("Not checked")
+}

@@ -1,6 +1,6 @@
 // Chooses which of a sheet's equations to use: the fewest that give a good answer.
 import ./conditions { Condition }
-import ./derivation { Derivation, Route, Stuck, Suspect, Waypoint }
+import ./derivation { Derivation, Root, Route, Stuck, Suspect, Waypoint }
 import ./factors
 import ./fraction { DividesByZero, Fraction }
 import ./notation { Alphabet }
@@ -9,7 +9,7 @@ import ./problem { Problem }
 import ./solve
 import ./trail { Trail }
 
-part routes, zero_divisors
+part assumptions, routes, zero_divisors
 
 // Positions in the problem's premises, in order.
 type Selection = List<Int>
@@ -65,36 +65,14 @@ type Search {
 }
 
 pub fn best_derivation(problem: Problem, wanted: Letter) -> Derivation {
-  var best = smallest_derivation(problem, wanted) catch Stuck(obstacle) {
-    by_a_route(problem, wanted) else fail obstacle
-  }
-
-  var verdicts = Verdicts {}
-  for assumption in problem.assumptions {
-    if best.roots.size < 2 { break }
-
-    wider = extended(problem, best, assumption.stated.letters()) else continue
-    if is_hollow(wider) or flaw(wider) == :restricts_knowns { continue }
-    if wider.roots.size < best.roots.size and not verdicts.is_void(problem, wider) { best = wider }
-  }
-
+  best = with_assumptions(problem, any_derivation(problem, wanted))
   if best.route is none { best } else { solve.with_forgone_roots(problem, best) }
 }
 
-// An assumption that p > 0 can exclude a root for v, though p = m*v isn't needed to find v. This
-// solves again with the equations that give these letters, if there are any to add.
-fn extended(problem: Problem, found: Derivation, letters: [Letter]) -> Derivation? {
-  used = found.chosen.flat_map(at => problem.unknowns(problem.premises[at].value))
-  afterward = Problem { ..problem, known: problem.known.union(Set.of(used)) }
-  var selection = Set.of(found.chosen)
-  for letter in letters.filter(letter => afterward.is_unknown(letter)) {
-    link = smallest_derivation(afterward, letter) catch Stuck(_) { continue }
-    selection.extend(link.chosen)
+fn any_derivation(problem: Problem, wanted: Letter) -> Derivation {
+  smallest_derivation(problem, wanted) catch Stuck(obstacle) {
+    by_a_route(problem, wanted) else fail obstacle
   }
-
-  if selection.size == found.chosen.size { return none }
-  wider = selection.keys().sorted()
-  solve.derive(problem, wider, found.wanted, found.route) catch Stuck(_) { return none }
 }
 
 fn smallest_derivation(problem: Problem, wanted: Letter) -> Derivation {

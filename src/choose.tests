@@ -43,9 +43,10 @@ test "equations that are too tangled to search are solved together" {
   expect solved(lines.join("\n"), "a", "x5") == "1 2 3 4 5 6 7 8 9 10 11 12: a"
 }
 
-test "an equation is added only if it lets an assumption exclude a root" {
+test "an equation is added only if it lets an assumption tell the roots apart" {
   moving = "v^2 = w\np = m*v\nassume p < 0"
-  expect solved(moving, "w m", "v") == "1: sqrt(w), -sqrt(w)"
+  expect solved(moving, "w", "v") == "1: sqrt(w), -sqrt(w)"
+  expect solved(moving, "w m", "v") == "1 2: sqrt(w), -sqrt(w)"
   expect solved("{moving}\nassume m > 0", "w m", "v") == "1 2: -sqrt(w)"
 }
 

@@ -37,8 +37,14 @@ pub type Objection =
   | zero_divisor
 
 // `step` is where the value was reached. `sources` has the positions of the premises that went into
-// it.
-pub data Root { value: Fraction, step: StepNumber, trail: Trail, sources: Set<Int> }
+// it. `settled` has the unknowns that its case left with at most two values.
+pub data Root {
+  value: Fraction,
+  step: StepNumber,
+  trail: Trail = Trail(),
+  sources: Set<Int> = Set(),
+  settled: Set<Letter> = Set(),
+}
 
 // `tried` is the last root that the case took, if it took any.
 pub data DeadEnd {
@@ -66,6 +72,11 @@ pub data Derivation {
   chosen: List<Int>,  // positions in the problem's premises
   alphabet: Alphabet,
   route: Route? = none,
+
+  // If the assumed letters are to be found from each root, the premises that were only chosen for
+  // that.
+  afterward: Set<Int>? = none,
+
   steps: Steps = Steps(),
   roots: List<Root> = [],
   dead_ends: List<DeadEnd> = [],

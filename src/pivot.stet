@@ -16,13 +16,21 @@ pub type Move =
   | set_aside   // The answer is found, and this equation only says what the letter is.
 
 // Leaving square roots till last gives tidier formulas, but can end in a fourth power. `no_roots`
-// stops once nothing can simply be substituted.
-pub type Plan = roots_last | roots_first | no_roots
+// stops once nothing can simply be substituted. `every_root` solves for a letter that could be set
+// aside, too.
+pub type Plan = roots_last | roots_first | no_roots | every_root
 
 pub data Pivot { equation: Int, letter: Letter, move: Move }
 
-// Where the solver has got to. Each equation says that a polynomial is zero.
-pub data Position { equations: List<Polynomial>, wanted: Letter, has_answer: Bool, plan: Plan }
+// Where the solver has got to. Each equation says that a polynomial is zero. `deferred` has the
+// positions of those that are only to be used if no other can be.
+pub data Position {
+  equations: List<Polynomial>,
+  deferred: Set<Int>,
+  wanted: Letter,
+  has_answer: Bool,
+  plan: Plan,
+}
 
 // Something to sort pivots by, with the best first.
 data Rank {
@@ -64,7 +72,7 @@ pub fn choose(problem: Problem, position: Position) -> Pivot? {
     }
   }
 
-  options.min_by(option => option.0)?.1
+  options.min_by(((rank, pivot)) => (position.deferred.has(pivot.equation), rank))?.1
 }
 
 fn usage_of(problem: Problem, equations: [Polynomial]) -> Map<Letter, Usage> {
@@ -92,12 +100,12 @@ fn move_for(
   is_alone: Bool,
   usage: Usage,
 ) -> Move? {
-  is_wanted = letter == position.wanted
+  (is_wanted, degree) = (letter == position.wanted, core.degree(letter))
+  if is_alone and degree == 2 and position.plan == :every_root { return :early_root }
   if not is_wanted and usage.equations == 1 {
     return if position.has_answer { :set_aside } else { none }
   }
 
-  degree = core.degree(letter)
   if is_alone and degree == 1 { return :direct }
   if is_alone and degree == 2 and position.plan == :roots_first { return :early_root }
   if not is_wanted and degree == 1 { return :linear }

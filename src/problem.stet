@@ -69,6 +69,9 @@ pub fn Problem.with_definition(self, name: Text, value: Polynomial) -> Problem {
   Problem { ..self, alphabet, premises: @premises + [definition] }
 }
 
+// Makes a premise say nothing, and leaves the others in their positions.
+pub fn Problem.set_aside(edit self, at: Int) { @premises[at].value = polynomial.whole(0) }
+
 // Returns what each premise says is zero.
 pub fn Problem.equations(self) -> List<Polynomial> { @premises.map(premise => premise.value) }
 

@@ -53,6 +53,18 @@ pub fn derive(problem: Problem, chosen: [Int], wanted: Letter, route: Route? = n
   carry_on(problem, Derivation { wanted, chosen, alphabet: problem.alphabet, route })
 }
 
+// Solves again with more premises, and goes on from each root to find the other letters.
+pub fn continued(problem: Problem, found: Derivation, more: [Int]) -> Derivation {
+  added = Set.of(more.filter(at => not found.chosen.has(at)))
+  carry_on(problem, Derivation {
+    wanted: found.wanted,
+    chosen: (found.chosen + added.keys()).sorted(),
+    alphabet: problem.alphabet,
+    route: found.route,
+    afterward: added.union(found.afterward else Set()),
+  })
+}
+
 // `start` says what to derive, and has any steps that come before. Anything that's `given` is
 // put in first, on the way to each waypoint too.
 fn carry_on(problem: Problem, start: Derivation, given: [Finding] = []) -> Derivation {
@@ -70,6 +82,7 @@ fn carry_on(problem: Problem, start: Derivation, given: [Finding] = []) -> Deriv
         wanted: waypoint.letter,
         chosen: waypoint.chosen,
         route: waypoint.route,
+        afterward: none,
       },
       given,
     )
@@ -119,13 +132,14 @@ pub fn with_forgone_roots(problem: Problem, found: Derivation) -> Derivation {
     if tried.letter == found.wanted or source is not :assumed(_) { continue }
 
     assumptions = problem.assumptions.filter(each => each.source != source)
-    root = Root { value: copy tried.value, step: end.step, trail: Trail(), sources: Set() }
+    root = Root { value: copy tried.value, step: end.step }
     given = [Finding { letter: tried.letter, roots: [root] }]
     without = Problem { ..copy problem, assumptions }
     start = Derivation {
       wanted: found.wanted,
       chosen: copy found.chosen,
       alphabet: copy noted.alphabet,
+      afterward: copy found.afterward,
     }
 
     relaxed = by_plan(without, start, :roots_first, given) catch Stuck(_) {
@@ -382,9 +396,21 @@ fn Solver.work_through(edit self, edit case: Case) -> List<Case> {
     step: case.answer_step,
     trail: case.trail,
     sources: case.answer_sources,
+    settled: @settled_by(case.substitutions),
   })
 
   []
+}
+
+fn Solver.settled_by(self, substitutions: [Substitution]) -> Set<Letter> {
+  var settled = Set<Letter>()
+  for each in reverse substitutions {
+    others =
+      each.value.letters().filter(letter => @problem.is_unknown(letter) and letter != each.letter)
+    if each.exponent <= 2 and others.all(letter => settled.has(letter)) { settled.add(each.letter) }
+  }
+
+  settled
 }
 
 // Puts what was found back into the sheet's own equations, as a check on all of the steps.
@@ -415,12 +441,22 @@ fn makes_zero(condition: Condition, value: Polynomial) -> Bool {
 }
 
 fn Solver.position(self, case: Case) -> Position {
-  Position {
+  var position = Position {
     equations: case.equations.map(equation => equation.value),
+    deferred: Set(),
     wanted: @record.wanted,
     has_answer: case.answer is not none,
     plan: @plan,
   }
+
+  afterward = @record.afterward else return position
+  if position.has_answer { return Position { ..position, plan: :every_root } }
+
+  for at, equation in case.equations {
+    if equation.sources.has_any(afterward) { position.deferred.add(at) }
+  }
+
+  position
 }
 
 // Says why a case that has no move left has no answer.

@@ -2,7 +2,7 @@
 """Draws sheets where x has several roots, and letters that other lines give from x are assumed about.
 
 A user who tests the conditions that are in known quantities has to be left with just the roots that model.py
-allows. An assumption may only go unchecked if it can't tell the roots apart.
+allows. An assumption may only go unchecked if it can't tell the roots apart, or if no root is allowed at all.
 usage: assumed.py [FIRST_SEED COUNT]
 """
 import random
@@ -42,13 +42,16 @@ FOR_OTHERS = [
 
 
 def check_trial(answer, equations, assumptions, known):
-    solutions = System(equations, known).solutions()
+    # A root where a cancelled y is zero is only promised if it's easy to find.
+    solutions = [each for each in System(equations, known).solutions() if sign(each.get("y", 1))]
 
     def allowed(these, x):
         return any(sign(each["x"] - x) == 0 and all(holds(one, each) for one in these) for each in solutions)
 
     given = [value(root.formula, known) for root in answer.roots if all_hold(root.conditions, known)]
     xs = [each["x"] for each in solutions]
+    if not any(allowed(assumptions, x) for x in xs):
+        assumptions = [each for each in assumptions if each not in answer.unchecked]
     for x in xs:
         is_given = any(sign(x - each) == 0 for each in given)
         assert is_given or not allowed(assumptions, x), f"x = {float(x)} is lost at {known}"
@@ -63,8 +66,7 @@ def check(seed):
     for name in ["t", "w"][: rng.randint(1, 2)]:
         earlier = rng.choice(sorted(letters(" ".join(equations)) - set(KNOWN)) + ["x"])
         equations += [line.format(name, earlier) for line in rng.choice(FOR_OTHERS)]
-        if name == "t" or rng.random() < 0.7:
-            assumptions.append(f"{name} {rng.choice(['>', '>=', '<'])} {rng.choice(['0', '0', '1', 'a', 'x'])}")
+        assumptions.append(f"{name} {rng.choice(['>', '>=', '<'])} {rng.choice(['0', '0', '1', 'a', 'x'])}")
     lines = rng.sample(equations, len(equations)) + [f"assume {each}" for each in assumptions]
     run = ask(lines, KNOWN, "x")
     try:

@@ -1,0 +1,118 @@
+part of choose
+
+// An assumption that p > 0 can exclude a root for v, or say when each root applies, though p = m*v
+// isn't needed to find v. So where there are several roots, lines are added for such letters.
+
+fn with_assumptions(problem: Problem, take best: Derivation) -> Derivation {
+  var verdicts = Verdicts {}
+  for assumption in problem.assumptions {
+    if best.roots.size < 2 { break }
+
+    wider = extended(problem, best, assumption.stated.letters()) else continue
+    if is_hollow(wider) or flaw(wider) == :restricts_knowns { continue }
+    if wider.roots.size < best.roots.size and not verdicts.is_void(problem, wider) { best = wider }
+  }
+
+  for assumption in problem.assumptions.filter(each => each.source is :assumed(_)) {
+    if distinct_roots(best).size < 2 { break }
+    if carried(problem, best, assumption, edit verdicts) is some(wider) { best = wider }
+  }
+
+  best
+}
+
+// Solves again with the equations that give these letters, if there are any to add.
+fn extended(problem: Problem, found: Derivation, letters: [Letter]) -> Derivation? {
+  afterward = Problem { ..problem, known: problem.known.union(used_letters(problem, found)) }
+  var selection = Set.of(found.chosen)
+  for letter in letters.filter(letter => afterward.is_unknown(letter)) {
+    link = smallest_derivation(afterward, letter) catch Stuck(_) { continue }
+    selection.extend(link.chosen)
+  }
+
+  if selection.size == found.chosen.size { return none }
+  wider = selection.keys().sorted()
+  solve.derive(problem, wider, found.wanted, found.route) catch Stuck(_) { return none }
+}
+
+fn used_letters(problem: Problem, found: Derivation) -> Set<Letter> {
+  Set.of(found.chosen.flat_map(at => problem.unknowns(problem.premises[at].value)))
+}
+
+fn distinct_roots(found: Derivation) -> List<Fraction> {
+  Set.of(found.roots.map(root => root.value)).keys()
+}
+
+// Solves again so as to put an assumption in known quantities, if that tells the roots apart.
+fn carried(
+  problem: Problem,
+  found: Derivation,
+  assumption: Condition,
+  edit verdicts: Verdicts,
+) -> Derivation? {
+  letters = found.roots.flat_map(root => reading(assumption, root).letters())
+  if not letters.any(letter => problem.is_unknown(letter)) { return none }
+
+  var afterward = knowing_roots(problem, found)
+  sought = Set.of(letters.filter(letter => afterward.is_unknown(letter)))
+  loop {
+    links = sought.map(letter => any_derivation(afterward, letter)) catch Stuck(_) { return none }
+    lines = links.flat_map(link => link.chosen)
+    wider = solve.continued(problem, found, lines) catch Stuck(_) { return none }
+    if is_telling(problem, found, wider, assumption) and not verdicts.is_void(problem, wider) {
+      return wider
+    }
+
+    // A line that gives the letter two values may leave it to others to choose between them.
+    unsure = links.filter(link => link.roots.size > 1).flat_map(link => link.chosen)
+    afterward.set_aside(try unsure.last())
+  }
+}
+
+// Returns the problem as it stands once a root is chosen. A used line has no more to say, unless it
+// ties together letters that are still open.
+fn knowing_roots(problem: Problem, found: Derivation) -> Problem {
+  settled =
+    used_letters(problem, found).filter(letter => found.roots.all(root => root.settled.has(letter)))
+
+  var afterward = Problem { ..problem, known: problem.known.union(settled) }
+  for at in found.chosen {
+    if afterward.unknowns(problem.premises[at].value).size < 2 { afterward.set_aside(at) }
+  }
+
+  afterward
+}
+
+// Returns what an assumption has come to for this root, in the same form wherever it says the same.
+fn reading(assumption: Condition, root: Root) -> Fraction {
+  at = root.trail.conditions.find_where(each => each.source == assumption.source)
+    else return assumption.stated
+  value = root.trail.conditions[at].current.without_numbers()
+  is_flipped = assumption.relation == :unequal and value.numerator.starts_negative()
+  if is_flipped { value.negated() } else { value }
+}
+
+// Returns true if `wider` has dropped a root, or has the assumption differently for some of them.
+fn is_telling(
+  problem: Problem,
+  found: Derivation,
+  wider: Derivation,
+  assumption: Condition,
+) -> Bool {
+  // The added lines mustn't just tie the known quantities together.
+  most_ties = found.roots.map(root => ties(root)).max() else panic("there are several roots")
+  is_tied = not wider.roots.is_empty() and wider.roots.all(root => ties(root) > most_ties)
+  if is_tied or is_hollow(wider) { return false }
+
+  values = distinct_roots(wider)
+  readings = values.map(value => {
+    alike = wider.roots.filter(root => root.value == value).map(root => reading(assumption, root))
+    Set.of(alike.filter(each => not each.letters().any(letter => problem.is_unknown(letter))))
+  })
+
+  values.size < distinct_roots(found).size or readings.any(each => each != readings[0])
+}
+
+fn ties(root: Root) -> Int {
+  root.trail.conditions.count(each => each.source is :left_over(_))
+}
