@@ -302,3 +302,29 @@ test "an answer that nothing fits lists what wasn't checked, and a refusal doesn
     .contains("Not checked\n  p > 0\n")
   expect not answered("p = m*x\nassume p > 0", "", "x").text.contains("Not checked")
 }
+
+fn formula_for(text: Str, known: Str, wanted: Str) -> Text {
+  answered(text, known, wanted).text.cut('\n').0
+}
+
+test "a high power of a sum of known quantities is kept whole" {
+  expect answered("A = P*(1 + r/365)^3650", "A r", "P").text == """
+    P = A/(1 + r/365)^3650
+
+    Conditions
+      (1 + r/365)^3650 != 0  [divided by in step 3]
+
+    Steps
+      (1) Take line 1: A = P*(1 + r/365)^3650
+      (2) Collect P in (1): (1 + r/365)^3650*P = A
+      (3) Divide (2) by (1 + r/365)^3650: P = A/(1 + r/365)^3650
+
+    """
+
+  expect formula_for("x = (r + 2)^1200*(r + 1)^2", "r", "x") == "x = (r + 2)^1200*(r + 1)^2"
+}
+
+test "a loan's formula is short" {
+  expect formula_for("M = P*r/(1 - (1 + r)^-360)", "M r", "P")
+    == "P = M*((1 + r)^360 - 1)/(r*(1 + r)^360)"
+}
