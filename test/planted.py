@@ -26,6 +26,7 @@ from sheets import (
     factored_sheet,
     nested_sheet,
     pipe_sheet,
+    power_sheet,
     quadratic_sheet,
     random_sheet,
     textbook_sheet,
@@ -368,6 +369,7 @@ KINDS = [
     (quadratic_sheet, 400, 358),
     (cubic_sheet, 200, 200),
     (nested_sheet, 100, 100),
+    (power_sheet, 200, 145),
     (cancelling_sheet, 200, 0),
 ]
 

@@ -155,6 +155,23 @@ def nested_sheet(rng):
     return point, ["a"], [(each, []) for each in rng.sample(equations, 3)], assumptions
 
 
+def power_sheet(rng):
+    """Sums of known letters stand to high powers and low ones. They're often related, or zero."""
+    point = {name: rng.choice([-2, -1, 0, 1, 1, 2]) for name in "xyab"}
+    sums = rng.sample(["a + b", "b + a", "a - b", "b - a", "2*a + 2*b", "a^2 - b^2", "a + 1", "1 + a/2"], 2)
+    equations = []
+    for name, other in [("x", "y"), ("y", "x")][: rng.randint(1, 2)]:
+        first, second, third = (f"({rng.choice(sums)})^{rng.choice([1, 2, 5, 5, 6])}" for _ in range(3))
+        left = rng.choice([name, name, f"{name}^2", f"{name}*({name} - {third})", f"{name}*{other}"])
+        left += rng.choice(["", f"*{first}", f"*({first} - {third})"])
+        divisors = [third] if rng.random() < 0.3 and value(third, point) else []
+        right = "/".join([rng.choice([second, f"a*{second}", f"x*{second}"])] + divisors)
+        equations.append((f"{left} = {right} + ({value(f'{left} - {right}', point, Fraction)})", divisors))
+    compared = ["x", "x", "a", "b", sums[0], f"({sums[1]})^5"]
+    assumptions = [f"{each} {rng.choice(['>', '<', '>='])} 0" for each in compared if rng.random() < 0.5]
+    return point, ["a", "b"], equations, [each for each in assumptions if holds(each, point)]
+
+
 def cancelling_sheet(rng):
     """x is refused for want of z, and the letters in a factor that's divided by may or may not be needed."""
     point = {name: rng.choice([1, 2, 3, 5]) for name in "xyzab"}
