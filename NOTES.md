@@ -2,6 +2,7 @@
 
 ## Open questions about the spec
 1. Is a sum of plain numbers a "sum of known quantities"? It's taken not to be, so `(1 + 0.05/12)^360` is worked out to one long fraction, and `(1 + 1)^9999999` is too large. Naming the rate as a known letter keeps the power whole.
+2. Should a sum be kept whole if its letters are only found from known ones? It isn't, so `i = r/12` with `(1 + i)^360` is still multiplied out, though `(1 + r/12)^360` isn't.
 
 ## Rules that must always hold
 1. The formula is right: where its conditions hold, it satisfies the equations that it came from.
@@ -31,6 +32,8 @@
 - A number that multiplies a step's whole divisor is left out of its condition, so dividing by `2*a` lists `a != 0`.
 - It prefers equations that leave no spare letter in one such as `u^4 + u^2 = a`, which may have no real root.
 - A letter that takes more than substitution may be refused, as x is in `x^4 = a`. There's no time limit.
+- A sum of known quantities is kept whole where it stands to a power of 5 or more, or -5 or less, even by way of a product or another power, as in `(x*(1 + r)^2)^3`. It's printed as the sheet first writes it.
+- A kept sum cancels with an equal sum, or with a multiple unless that makes a number of 20 digits or more. Other common factors stay if they're inside it, or if cancelling would make the formula longer. So `((1 + r)^360 - 1)/r` keeps its r, and lists it as a divisor.
 - Anything to the power 0 is 1.
 - A wanted or assumed name that's in no equation is a mistake, as is a name that's both known and wanted, a divisor that's always zero, and assumptions that are seen to contradict each other. A spare known name is ignored.
 - Parentheses nest less than 1,000 deep, and a power has to fit in 63 bits.

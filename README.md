@@ -49,6 +49,7 @@ it prints:
 
 ## Reading the answer
 - Each root has its own line. Those under "Conditions" apply to every root, and an indented `if` applies to the root above it.
+- A sum of known quantities to a power of 5 or more, or -5 or less, is kept whole, as in `P = A/(1 + r/365)^3650`.
 - A condition can mention something that you don't know, such as a mass that cancelled. Where it comes down to known quantities, it's also given in those, marked `so that`.
 - An assumption that isn't among the conditions is under "Not checked". The formula may break it.
 - A condition marked `for some real u` is an equation in a spare letter that it can't solve. The formula holds only if that has a real root.
@@ -71,7 +72,7 @@ it prints:
 
 **Only tested**
 
-test/planted.py checks the printed answers to about 3,800 random sheets of up to four unknowns. It shares no code with the program. test/model.py solves each sheet by another method, for three sets of known values, and gives every real solution, or a sample if they're endless.
+test/planted.py checks the printed answers to about 4,000 random sheets of up to four unknowns. It shares no code with the program. test/model.py solves each sheet by another method, for three sets of known values, and gives every real solution, or a sample if they're endless.
 - A root that meets its conditions is part of a real solution. In 5 of about 7,800 trials the solutions are endless and the sample doesn't confirm it.
 - Every solution that the assumptions allow is given, unless a divisor in its own steps is zero there. Each of those steps is true of it.
 - Each root, and each that's ruled out, lists the divisors of its own steps.
@@ -87,8 +88,10 @@ test/restated.py asks 6,000 questions about 11 textbook sheets that state their 
 
 test/assumed.py draws 300 sheets with several roots, and assumptions about letters that other lines give from them. The roots that meet their printed conditions have to be those that the model allows.
 
+test/powers.py draws 600 sheets with sums to powers of up to 3,650, each written in several ways. The answer has to be short, give the right values by true steps, and have a value wherever its conditions hold. A divisor that's zero in one of 10 disguises has to be seen, and one that's nearly zero mustn't be taken for it. The proofs treat a kept sum as any other letter, so all that depends on what's inside it is only tested.
+
 test/surds.py draws 600 divisors from square roots of numbers, some of them nested, that are zero or very nearly so. No root may be over one that's zero, or be lost to one that isn't.
 
 A letter that a quick look shows to be open is refused without a search. That's compared with the full search on 560 small sheets, and isn't proved. It does pass over a formula that holds for only some of an open letter's solutions: `x*y = 0` and `x*(y - a) = z - b` give no z, though it's b if `y != 0`.
 
-Ordinary sheets take well under a second, and a chain of 1,000 equations takes a few seconds. There's no time limit, and a tangle of cubes and higher powers can take much longer, since other letters are tried before yours is refused. slow/tangles.py has a four-line one that takes over a minute. A power of a sum is multiplied out, so `(1 + r)^1560` takes under a second, but `(1 + r/365)^3650` and `(r + 2)^1200*(r + 1)^2` take about a minute or more. Now and then a refusal takes a few seconds on a sheet of dozens of lines that states its laws in several ways.
+Ordinary sheets take well under a second, and a chain of 1,000 equations takes a few seconds. There's no time limit, and a tangle of cubes and higher powers can take much longer, since other letters are tried before yours is refused. slow/tangles.py has a four-line one that takes over a minute. A power of a sum that has an unknown in it is multiplied out, so `(1 + i/365)^3650` takes about a minute if i has to be found. So can a number near the limit of a million digits, or a huge power of one that comes from another line. Now and then a refusal takes a few seconds on a sheet of dozens of lines that states its laws in several ways.

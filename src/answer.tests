@@ -328,3 +328,46 @@ test "a loan's formula is short" {
   expect formula_for("M = P*r/(1 - (1 + r)^-360)", "M r", "P")
     == "P = M*((1 + r)^360 - 1)/(r*(1 + r)^360)"
 }
+
+test "a kept sum still cancels with an equal one, however that's written" {
+  expect formula_for("x*(a + b)^5 = c*(b + a)^4", "a b c", "x") == "x = c/(a + b)"
+  expect formula_for("x*(a + b)^5 = c*y^4\ny = b + a", "a b c", "x") == "x = c/(a + b)"
+  expect formula_for("x*(a - b)^5 = c*(b - a)^5", "a b c", "x") == "x = -c"
+  expect formula_for("x*(2*a + 2*b)^5 = c*(a + b)^6", "a b c", "x") == "x = c*(a + b)/32"
+  expect formula_for("x = ((1 + r)^360 - 1)*(1 + r)", "r", "x") == "x = (1 + r)*((1 + r)^360 - 1)"
+  expect formula_for("x = (1 + r)^-5 + (1 + r)^-4", "r", "x") == "x = (r + 2)/(1 + r)^5"
+}
+
+test "a lower power is multiplied out, and so is a sum that has an unknown or no letter" {
+  expect formula_for("x = (1 + r)^4 - 1", "r", "x") == "x = r*(r^3 + 4*r^2 + 6*r + 4)"
+  expect formula_for("x = (1 + y)^5 - 1\ny = r", "r", "x")
+    == "x = r*(r^4 + 5*r^3 + 10*r^2 + 10*r + 5)"
+  expect formula_for("x = (1 + 1)^5*r", "r", "x") == "x = 32*r"
+}
+
+test "a sum's divisors don't come in from an unused line" {
+  text = answered("y = (1 + r/n)^5 + (1 + r*n/n)^5\nx = (n + r)^5 + (1 + r)^5", "r n", "x").text
+  expect text.starts_with("x = (n + r)^5 + (1 + r)^5\n\nConditions\n  none\n")
+  expect answered("y = (1 + 1/n^2)^5\nx^2 = n\nassume n <= 0", "n", "x").is_complete
+}
+
+test "an assumption about what's in a kept sum still excludes a root" {
+  gain = each("(1 + r)^360", "(1 + r)^360 - 1", "(1 + r)^360 - (1 + r)^12", "(1 + r)^5 - 1 - r^5")
+  text = answered("x^2 = 2\nv = x*({gain})\nassume v > 0\nassume r > 0", "r", "x").text
+  expect text.starts_with("x = sqrt(2)\n\n")
+  expect answered("x^2 = (1 + r)^2\nassume x > 0\nassume (r + 1)^361 > 0", "r", "x").text
+    .starts_with("x = r + 1\n\n")
+}
+
+test "a kept sum doesn't hide that other lines make a divisor zero" {
+  lines = each(
+    "x*((1 + r)^360 - (1 + s)^360) = c\nr = s",
+    "x*((1 + r)^360 - 1) = c\nr = 0",
+    "x*(r + s)^360 = c\ny = r\ny = -s",
+    "x*(r + s) = c\n(r + s)^360 = 0",
+    "x*((r + s)^5 - c) = 1\ny = r + s\nc = y^5",
+    "x*(y - z) = c\ny^2 = (r + s)^5\nz^2 = w^5\nw = r + s\nassume y > 0\nassume z > 0",
+  )
+
+  expect not answered(lines, "r s c", "x").is_complete
+}

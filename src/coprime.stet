@@ -1,6 +1,8 @@
-// A quick way to see that two polynomials have no factor in common, which is the usual case.
+// A quick way to see that two polynomials have no factor in common, which is the usual case, or
+// that one isn't zero.
 import big { Integer }
-import ./polynomial { Letter, Polynomial }
+import ./fraction { Fraction }
+import ./polynomial { Letter, Polynomial, Term }
 
 const prime = 2_147_483_647
 
@@ -24,20 +26,41 @@ pub fn cannot_share(a: Polynomial, b: Polynomial, letter: Letter) -> Bool {
   larger.size == 1
 }
 
+// Returns true only if the value isn't always zero, where some letters stand for fractions in
+// earlier ones. One that was would be zero modulo a prime, with any numbers for the other letters.
+pub fn cannot_be_zero(value: Polynomial, standing_for: Map<Letter, Fraction>) -> Bool {
+  var fixed = Map<Letter, Int>()
+  for letter, each in standing_for {
+    bottom = total(each.denominator, fixed)
+    if bottom == 0 { return false }
+    fixed[letter] = total(each.numerator, fixed) * inverse(bottom) % prime
+  }
+
+  total(value, fixed) != 0
+}
+
+fn total(value: Polynomial, fixed: Map<Letter, Int>) -> Int {
+  value.terms.sum(term => term_image(term, fixed)) % prime
+}
+
+// Works out a term, with an arbitrary number for each letter that isn't `fixed`.
+fn term_image(term: Term, fixed: Map<Letter, Int>) -> Int {
+  var product = residue(term.coefficient)
+  for power in term.powers {
+    number = fixed.get(power.letter) else raised(48_271, 1000 + power.letter * power.letter)
+    product = product * raised(number, power.exponent) % prime
+  }
+
+  product
+}
+
 // Returns the coefficients of `kept` from the lowest power up, with no zeros at the end.
 fn image(value: Polynomial, kept: Letter) -> List<Int> {
   var coefficients = List.filled(value.degree(kept) + 1, 0)
+  fixed = Map.of_pairs([(kept, 1)])
   for term in value.terms {
-    var product = residue(term.coefficient)
-    for power in term.powers {
-      if power.letter == kept { continue }
-
-      arbitrary = raised(48_271, 1000 + power.letter * power.letter)
-      product = product * raised(arbitrary, power.exponent) % prime
-    }
-
     edit sum = coefficients[term.degree(kept)]
-    sum = (sum + product) % prime
+    sum = (sum + term_image(term, fixed)) % prime
   }
 
   drop_zeros(edit coefficients)
@@ -48,10 +71,9 @@ fn image(value: Polynomial, kept: Letter) -> List<Int> {
 fn reduce(edit dividend: List<Int>, divisor: [Int]) {
   require not divisor.is_empty()
 
-  inverse = raised(divisor[divisor.size - 1], prime - 2)  // Fermat's little theorem
+  scale = inverse(divisor[divisor.size - 1])
   while dividend.size >= divisor.size {
-    (multiple, shift) =
-      (dividend[dividend.size - 1] * inverse % prime, dividend.size - divisor.size)
+    (multiple, shift) = (dividend[dividend.size - 1] * scale % prime, dividend.size - divisor.size)
     for at, coefficient in divisor {
       dividend[shift + at] = (dividend[shift + at] - multiple * coefficient).floor_mod(prime)
     }
@@ -68,6 +90,8 @@ fn residue(number: Integer) -> Int {
   number.div_rem_floor(Integer.from_int(prime))?.remainder.to_int()
     else panic("it's below the prime")
 }
+
+fn inverse(number: Int) -> Int { raised(number, prime - 2) }  // Fermat's little theorem
 
 fn raised(base: Int, exponent: Int) -> Int {
   var result = 1, square = base, rest = exponent

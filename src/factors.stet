@@ -3,8 +3,30 @@ import big { Integer }
 import ./coprime
 import ./polynomial { Letter, Polynomial, Power, Term }
 
-// Returns the greatest common divisor, which starts with a positive term.
+// Returns the greatest common divisor, less any part that isn't worth cancelling. It starts with a
+// positive term.
 pub fn common_factor(a: Polynomial, b: Polynomial) -> Polynomial {
+  common = greatest_factor(a, b)
+  if common.has_kept_sum() { worth_cancelling(common, [copy a, copy b]) } else { common }
+}
+
+// With s for a kept sum, s^360 - 1 and s^119 - 1 have s - 1 in common. But cancelling that would
+// leave hundreds of terms, so then the kept sums are only cancelled as whole factors.
+fn worth_cancelling(common: Polynomial, values: [Polynomial]) -> Polynomial {
+  if values.sum(value => quotient(value, common).terms.size - value.terms.size) <= 0 {
+    return copy common
+  }
+
+  term = common_term(common.terms)
+  var rest = quotient(common, term)
+  for letter in rest.letters().filter(letter => letter >= polynomial.first_kept_sum) {
+    rest = full_content(rest, letter)
+  }
+
+  term.times(rest)
+}
+
+fn greatest_factor(a: Polynomial, b: Polynomial) -> Polynomial {
   if a.is_zero() { return b.upright() }
   if b.is_zero() { return a.upright() }
 
@@ -15,8 +37,13 @@ pub fn common_factor(a: Polynomial, b: Polynomial) -> Polynomial {
   both.times(common_sum(quotient(a, term_of_a).upright(), quotient(b, term_of_b).upright()))
 }
 
-// Returns the largest factor that doesn't mention `letter`.
+// Returns the largest factor that doesn't mention `letter`, and is worth cancelling.
 pub fn content(value: Polynomial, letter: Letter) -> Polynomial {
+  common = full_content(value, letter)
+  if common.has_kept_sum() { worth_cancelling(common, [copy value]) } else { common }
+}
+
+fn full_content(value: Polynomial, letter: Letter) -> Polynomial {
   common_to_all(coefficients(value, letter))
 }
 
@@ -47,7 +74,7 @@ fn common_to_all(take values: List<Polynomial>) -> Polynomial {
   values.sort_by(value => value.terms.size)  // A short one is likely to settle it cheaply.
   var common = polynomial.whole(0)
   for value in values {
-    common = common_factor(common, value)
+    common = greatest_factor(common, value)
     if common.is_one() { break }
   }
 
@@ -55,7 +82,7 @@ fn common_to_all(take values: List<Polynomial>) -> Polynomial {
 }
 
 // Returns the largest single term that divides all of these.
-fn common_term(terms: [Term]) -> Polynomial {
+pub fn common_term(terms: [Term]) -> Polynomial {
   require not terms.is_empty()
 
   var number = terms[0].coefficient.magnitude, powers = terms[0].powers
@@ -94,7 +121,7 @@ fn common_sum(a: Polynomial, b: Polynomial) -> Polynomial {
 
   if by_evaluating(a, b, letter) is some(common) { return common }
 
-  common_factor(content(a, letter), content(b, letter)).times(euclid(a, b, letter))
+  greatest_factor(full_content(a, letter), full_content(b, letter)).times(euclid(a, b, letter))
 }
 
 // The numbers in `by_evaluating` have about as many digits as there could be terms.
@@ -114,7 +141,7 @@ fn by_evaluating(a: Polynomial, b: Polynomial, letter: Letter) -> Polynomial? {
   bits = try (a.terms + b.terms).map(term => term.coefficient.magnitude.bit_length()).max()
   for offset in [1, 27, 115] {
     base = Integer.from_int(1).shl(bits + 10).add_int(offset)
-    digits = common_factor(evaluated(a, letter, base), evaluated(b, letter, base))
+    digits = greatest_factor(evaluated(a, letter, base), evaluated(b, letter, base))
     guess = from_digits(digits, letter, base)
     common = quotient(guess, common_number(guess)).upright()
     if a.divided_by(common) is not none and b.divided_by(common) is not none { return common }
@@ -152,7 +179,7 @@ fn from_digits(value: Polynomial, letter: Letter, base: Integer) -> Polynomial {
 fn euclid(a: Polynomial, b: Polynomial, letter: Letter) -> Polynomial {
   var larger = a, smaller = b
   while not smaller.is_zero() {
-    smaller = quotient(smaller, content(smaller, letter))
+    smaller = quotient(smaller, full_content(smaller, letter))
     larger = scaled_remainder(larger, smaller, letter)
     swap(edit larger, edit smaller)
   }
@@ -205,7 +232,14 @@ fn factors_of_sum(value: Polynomial) -> List<Factor> {
     }
   }
 
-  by_exponent(value, first).reversed()
+  if not value.has_kept_sum() { return by_exponent(value, first).reversed() }
+
+  // As in `worth_cancelling`, this is left whole if its factors would be longer.
+  whole: List<Factor> = [Factor { base: value, exponent: 1 }]
+  if not full_content(value, first).is_one() { return whole }
+
+  found = by_exponent(value, first).reversed()
+  if found.any(factor => factor.base.terms.size > value.terms.size) { whole } else { found }
 }
 
 // Returns the product of the factors that appear once, then of those that appear twice, and so on
@@ -214,13 +248,13 @@ fn factors_of_sum(value: Polynomial) -> List<Factor> {
 fn by_exponent(value: Polynomial, letter: Letter) -> List<Factor> {
   // `rest` has each factor once. `slope` is like its derivative, but with each factor's part
   // multiplied by how often that factor is still to appear.
-  repeated = common_factor(value, derivative(value, letter))
+  repeated = greatest_factor(value, derivative(value, letter))
   var rest = quotient(value, repeated), slope = quotient(derivative(value, letter), repeated)
   var found = List<Factor>(), exponent = 0
   while not rest.is_one() {
     exponent += 1
     lowered = slope.minus(derivative(rest, letter))
-    base = common_factor(rest, lowered)
+    base = greatest_factor(rest, lowered)
     rest = quotient(rest, base)
     slope = quotient(lowered, base)
     if not base.is_one() { found.push(Factor { base, exponent }) }

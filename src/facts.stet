@@ -20,26 +20,47 @@ pub type Facts {
   of_others: List<Fact> = [],
 }
 
-pub fn Facts.new(take alphabet: Alphabet) -> Facts { Facts { alphabet } }
+pub fn Facts.new(take alphabet: Alphabet) -> Facts {
+  var facts = Facts { alphabet }
+  facts.learn_of_sums()
+  facts
+}
 
 // Says that all that's been learned is true of these values, and that no square root is negative.
 spec fn Facts.hold_at(self, point: Values) -> Bool {
   (every fact in @of_others { fact.signs.allows(fact.value.at(point)) })
     and (every letter, known in @of_letters { known.allows(point.of(letter)) })
     and every letter: Int {
-      if letter >= @alphabet.names.size { point.of(letter) >= 0 }
+      if 0 <= letter - @alphabet.names.size < @alphabet.radicands.size { point.of(letter) >= 0 }
     }
 }
 
 // Learns that `value` exists, and compares with zero in this way.
 pub fn Facts.add(edit self, value: Fraction, relation: Relation) {
-  (top, bottom) = (factors.factored(value.numerator), factors.factored(value.denominator))
-  nonzero = if relation.signs.zero { bottom.factors } else { bottom.factors + top.factors }
-  for factor in nonzero { @record(factor.base, Relation.unequal.signs) }
-  if relation == :unequal or value.is_zero() { return }
+  @learn(value, relation.signs)
+  @learn_of_sums()
+}
 
-  parts = @separate(top.factors + bottom.factors)
-  @record(parts.rest, relation.signs.times(parts.settled).times(signs.of(top.number.sign())))
+fn Facts.learn(edit self, value: Fraction, allowed: Signs) {
+  (top, bottom) = (factors.factored(value.numerator), factors.factored(value.denominator))
+  nonzero = if allowed.zero { bottom.factors } else { bottom.factors + top.factors }
+  for factor in nonzero { @record(factor.base, Relation.unequal.signs) }
+  if not (allowed.negative and allowed.positive) and not value.is_zero() {
+    parts = @separate(top.factors + bottom.factors)
+    @record(parts.rest, allowed.times(parts.settled).times(signs.of(top.number.sign())))
+  }
+
+  // What's true of a kept sum's letter is true of the sum.
+  for sum in @alphabet.sums_in(value) { @learn(copy @alphabet.sums[sum], @of_letter(sum)) }
+  if @alphabet.opened(value) is some(same) { @learn(same, allowed) }
+}
+
+// Gives each kept sum's letter the signs that the sum can have.
+fn Facts.learn_of_sums(edit self) {
+  for sum, value in copy @alphabet.sums {
+    found = @signs_of(value)
+    if found != signs.anything { @record(polynomial.power_of(sum), found) }
+  }
 }
 
 pub fn Facts.implies(self, value: Fraction, relation: Relation) -> Bool {
@@ -82,7 +103,9 @@ type Parts { settled: Signs, rest: Polynomial, of_rest: Signs }
 fn Facts.separate(self, product: [Factor]) -> Parts {
   var parts = Parts { settled: signs.of(1), rest: polynomial.whole(1), of_rest: signs.of(1) }
   for factor in product {
-    of_base = @by_comparing(factor.base, longest_chain).narrowed(@by_squaring(factor.base))
+    of_base = @by_comparing(factor.base, longest_chain)
+      .narrowed(@by_squaring(factor.base))
+      .narrowed(@by_opening(factor.base))
     of_factor = of_base.power(factor.exponent)
     if of_factor == signs.of(1) or of_factor == signs.of(-1) {
       parts.settled = parts.settled.times(of_factor)
@@ -154,7 +177,7 @@ fn Fact.taken_from(self, value: Polynomial) -> (Signs, Polynomial)? {
 
 // Finds the signs of x + y*sqrt(z) by comparing x^2 with y^2*z.
 fn Facts.by_squaring(self, value: Polynomial) -> Signs {
-  root = value.letters().last() else return signs.anything
+  root = @alphabet.last_root(value) else return signs.anything
   radicand = @alphabet.radicand(root) else return signs.anything
   roots = value.letters().count(letter => @alphabet.radicand(letter) is not none)
   if value.degree(root) > 1 or roots > most_roots_squared { return signs.anything }
@@ -167,6 +190,27 @@ fn Facts.by_squaring(self, value: Polynomial) -> Signs {
   }  // Only if some radicand doesn't exist.
 
   @signs_of(x).plus_by_size(@signs_of(y).times(of_root), @signs_of(squares))
+}
+
+// Finds signs by looking inside a kept sum s. If it's too long to multiply out, a*s^9 + b*s^5 is
+// taken as a*(s^9 - s^5) + (a + b)*s^5, and for a positive s, the difference has the sign of s - 1.
+fn Facts.by_opening(self, value: Polynomial) -> Signs {
+  sums = @alphabet.sums_in(Fraction.of(value))
+  if sums.is_empty() or value.terms.size == 1 { return signs.anything }
+  if @alphabet.opened(Fraction.of(value)) is some(same) { return @signs_of(same) }
+
+  // Each sum doubles the work, so a value with many is left in doubt.
+  sum = sums[sums.size - 1]
+  if sums.size > most_roots_squared or @of_letter(sum) != signs.of(1) { return signs.anything }
+
+  of_differences = @signs_of(@alphabet.sums[sum].minus(Fraction.of(polynomial.whole(1))))
+  var found = signs.of(0), total = Fraction.of(polynomial.whole(0))
+  for (_, coefficient) in value.collected(sum) {
+    found = found.plus(@signs_of(total).times(of_differences))
+    total = total.plus(Fraction.of(coefficient))
+  }
+
+  found.plus(@signs_of(total))
 }
 
 fn Facts.of_term(self, term: Term) -> Signs {

@@ -31,6 +31,10 @@ pub fn Fraction.mentions(self, letter: Letter) -> Bool {
   @numerator.mentions(letter) or @denominator.mentions(letter)
 }
 
+pub fn Fraction.degree(self, letter: Letter) -> Int {
+  max(@numerator.degree(letter), @denominator.degree(letter))
+}
+
 pub fn Fraction.letters(self) -> List<Letter> {
   Set.of(@numerator.letters() + @denominator.letters()).keys()
 }
@@ -101,14 +105,14 @@ pub fn solved_for(letter: Letter, zero: Polynomial) -> Substitution {
 }
 
 pub fn Substitution.applies_to(self, target: Fraction) -> Bool {
-  max(target.numerator.degree(@letter), target.denominator.degree(@letter)) >= @exponent
+  target.degree(@letter) >= @exponent
 }
 
 // Substitutes until only lower powers of the letter are left.
 pub fn Substitution.applied_to(self, target: Fraction) -> Fraction {
   var result = copy target
   while @applies_to(result) {
-    scale = max(result.numerator.degree(@letter), result.denominator.degree(@letter)) / @exponent
+    scale = result.degree(@letter) / @exponent
     result = ratio(@applied_once(result.numerator, scale), @applied_once(result.denominator, scale))
   }
 

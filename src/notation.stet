@@ -1,16 +1,23 @@
 // Converts between expressions, which people read, and fractions, which are calculated with.
 import big { Integer }
+import ./coprime
 import ./expression { Expression, Number }
 import ./factors { Factor }
 import ./fraction { DividesByZero, Fraction, Substitution }
 import ./number_limit { NumberTooLarge }
 import ./polynomial { Letter, Polynomial, Term }
 
-part surds
+part kept_sums, surds
 
 // What each letter stands for. The sheet's names come first, and the letters after those stand for
-// the square roots of `radicands`. A radicand has only known letters and earlier roots in it.
-pub data Alphabet { names: List<Text>, radicands: List<Fraction> = [] }
+// the square roots of `radicands`. A radicand has only known letters and earlier roots in it. Kept
+// sums come last. `spellings` has each way that they're written, and the first is what's printed.
+pub data Alphabet {
+  names: List<Text>,
+  radicands: List<Fraction> = [],
+  sums: Map<Letter, Fraction> = Map(),
+  spellings: List<(Expression, Letter)> = [],
+}
 
 pub fn Alphabet.letter(self, name: Str) -> Letter {
   @names.find_where(each => each == name) else panic("every name was checked against the sheet")
@@ -36,6 +43,7 @@ pub fn Alphabet.letters_behind(self, letters: [Letter]) -> Set<Letter> {
 
     all.add(letter)
     if @radicand(letter) is some(radicand) { waiting.append(radicand.letters()) }
+    if @sums.get(letter) is some(sum) { waiting.append(sum.letters()) }
   }
 
   all
@@ -43,7 +51,11 @@ pub fn Alphabet.letters_behind(self, letters: [Letter]) -> Set<Letter> {
 
 // Returns the letter for the square root of `radicand`, and adds one if there's none yet.
 pub fn Alphabet.square_root(edit self, radicand: Fraction) -> Letter {
-  if @radicands.find(radicand) is some(at) { return @names.size + at }
+  same = @radicands.find_where(each => {
+    each == radicand or (not @sums.is_empty() and @are_equal(each, radicand))
+  })
+
+  if same is some(at) { return @names.size + at }
 
   @radicands.push(radicand)
   @names.size + @radicands.size - 1
@@ -52,7 +64,7 @@ pub fn Alphabet.square_root(edit self, radicand: Fraction) -> Letter {
 // Returns the same value, using what its letters stand for. Every new value has to come through
 // here before it's tested for zero.
 pub fn Alphabet.reduced(self, value: Fraction) -> Fraction {
-  @without_zero_surds(@with_squares_replaced(value))
+  @with_sums_tidied(@without_zero_surds(@with_squares_replaced(value)))
 }
 
 pub fn Alphabet.are_equal(self, a: Fraction, b: Fraction) -> Bool {
@@ -77,7 +89,7 @@ pub fn Alphabet.times_conjugates(self, value: Polynomial) -> Polynomial {
   for root in reverse @names.size..@names.size + @radicands.size {
     if not product.mentions(root) { continue }
 
-    squares = @difference_of_squares(product, root) catch DividesByZero {} {
+    squares = @reduced(@difference_of_squares(product, root)) catch DividesByZero {} {
       return polynomial.whole(0)  // Some choice of signs makes a radicand's own divisor zero.
     }
 
@@ -87,25 +99,44 @@ pub fn Alphabet.times_conjugates(self, value: Polynomial) -> Polynomial {
   product
 }
 
-pub fn Alphabet.value_of(self, written: Expression) -> Fraction {
-  number_limit.checked(match written {
+// `power` is the power that it stands to, which decides whether a sum is kept whole.
+pub fn Alphabet.value_of(self, written: Expression, power: Int = 1) -> Fraction {
+  if power >= lowest_kept_power and @kept_letter(written) is some(letter) {
+    return Fraction.of(polynomial.power_of(letter))
+  }
+
+  value = match written {
     :number(number) => value_of_number(number)
     :letter(name) => Fraction.of(polynomial.power_of(@letter(name)))
     :sum(terms) => {
       var total = Fraction.of(polynomial.whole(0))
-      for term in terms { total = total.plus(@value_of(term)) }
+      for term in terms {
+        total = total.plus(@value_of(term))
+
+        // This keeps a common denominator from having one sum both kept and multiplied out.
+        if total.denominator.has_kept_sum() { total = @with_sums_matched(total) }
+      }
+
       total
     }
     :product(parts) => {
       var total = Fraction.of(polynomial.whole(1))
-      for part in parts { total = number_limit.checked(total.times(@value_of(part))) }
+      for part in parts {
+        total = number_limit.checked(total.times(@value_of(part, power)))
+      }
+
       total
     }
-    :negative(inner) => @value_of(inner).negated()
-    :reciprocal(inner) => Fraction.of(polynomial.whole(1)).over(@value_of(inner))
-    :power(base, exponent) => number_limit.power(@value_of(base), exponent)
+    :negative(inner) => @value_of(inner, power).negated()
+    :reciprocal(inner) => Fraction.of(polynomial.whole(1)).over(@value_of(inner, power))
+    :power(base, exponent) =>
+      number_limit.power(@value_of(base, power_within(power, exponent)), exponent)
     :square_root(_) => panic("a sheet has no square roots")
-  })
+  }
+
+  // Tidying would multiply out a kept sum that's still to be raised to its power.
+  is_complete = power == 1 or written is :sum(_)
+  number_limit.checked(if is_complete { @with_sums_tidied(value) } else { value })
 }
 
 fn value_of_number(number: Number) -> Fraction {
@@ -167,6 +198,8 @@ fn Alphabet.written_term(self, term: Term) -> Expression {
 }
 
 fn Alphabet.written_letter(self, letter: Letter) -> Expression {
+  if @spellings.first_where(spelling => spelling.1 == letter) is some((sum, _)) { return sum }
+
   radicand = @radicand(letter) else return :letter(@names[letter])
   :square_root(@formula(radicand))
 }

@@ -28,9 +28,13 @@ const margin_bits = 64
 
 // Raises a value to a power, but fails without doing so if that's well over the limit.
 pub fn power(base: Fraction, exponent: Int) -> Fraction {
-  bits = max(bits_in_total(base.numerator), bits_in_total(base.denominator)) * F64(exponent)
-  if bits > F64(bits_at_limit + margin_bits) { fail NumberTooLarge {} }
+  if bits_in_power(base, exponent) > F64(bits_at_limit + margin_bits) { fail NumberTooLarge {} }
   base.power(exponent)
+}
+
+// Returns a bound on the size of the numbers in a power.
+pub fn bits_in_power(base: Fraction, exponent: Int) -> F64 {
+  max(bits_in_total(base.numerator), bits_in_total(base.denominator)) * F64(exponent)
 }
 
 // Returns the logarithm of the sum of the coefficients' sizes, which a power multiplies.

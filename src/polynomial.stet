@@ -6,6 +6,9 @@ part polynomial_lemmas
 // A letter is its position in a list of names.
 pub type Letter = Int
 
+// Letters from here up stand for sums that are kept whole.
+pub const first_kept_sum = 1 << 30
+
 pub type Exponent = Int where it >= 0
 
 pub data Power { letter: Letter, exponent: Exponent }
@@ -159,6 +162,10 @@ pub fn Polynomial.starts_negative(self) -> Bool {
 
 pub fn Polynomial.mentions(self, letter: Letter) -> Bool {
   @terms.any(term => term.degree(letter) > 0)
+}
+
+pub fn Polynomial.has_kept_sum(self) -> Bool {
+  @terms.any(term => term.powers.last() is some(last) and last.letter >= first_kept_sum)
 }
 
 // Returns the letters that appear, in order.

@@ -35,7 +35,7 @@ pub data Invalid { message: Text }
 
 // A known name that isn't on the sheet does no harm, and is left out.
 pub fn Problem.new(given: Sheet, known: [Text]) -> Problem {
-  alphabet = Alphabet { names: given.letters() }
+  alphabet = alphabet_of(given, known)
   premises = given.equations.map(equation => {
     (difference, divisors) = evaluate(equation.sides, equation.line, alphabet)
     Premise { equation, value: difference.numerator, divisors }
@@ -44,6 +44,17 @@ pub fn Problem.new(given: Sheet, known: [Text]) -> Problem {
   known_letters = Set.of(known.filter_map(name => alphabet.names.find(name)).map(at => Int(at)))
   assumptions = assumed(given.assumptions, alphabet)
   Problem { alphabet, known: known_letters, premises, assumptions }
+}
+
+fn alphabet_of(given: Sheet, known: [Text]) -> Alphabet {
+  var alphabet = Alphabet { names: given.letters() }
+  known_names = Set.of(known.filter(name => alphabet.names.has(name)))
+  for sides in given.equations.map(equation => equation.sides) + given.assumptions {
+    alphabet.keep_sums(sides.left, known_names)
+    alphabet.keep_sums(sides.right, known_names)
+  }
+
+  alphabet
 }
 
 // Returns the letter of a quantity to solve for.
@@ -65,8 +76,21 @@ pub fn Problem.with_definition(self, name: Text, value: Polynomial) -> Problem {
     divisors: [],
   }
 
-  alphabet = Alphabet { names: @alphabet.names + [name] }
+  alphabet = Alphabet { ..@alphabet, names: @alphabet.names + [name] }
   Problem { ..self, alphabet, premises: @premises + [definition] }
+}
+
+// Returns the problem with only these letters known, and no assumptions. A kept sum of other
+// letters becomes a known quantity that has nothing to do with them, since they may now be
+// substituted.
+pub fn Problem.knowing_only(self, known: [Letter]) -> Problem {
+  var loosened = Problem { ..self, known: Set.of(known), assumptions: [] }
+  still_known = @alphabet.sums.filter((sum, _) => {
+    not @alphabet.letters_behind([sum]).any(letter => loosened.is_unknown(letter))
+  })
+
+  loosened.alphabet.sums = still_known
+  loosened
 }
 
 // Makes a premise say nothing, and leaves the others in their positions.
@@ -75,7 +99,7 @@ pub fn Problem.set_aside(edit self, at: Int) { @premises[at].value = polynomial.
 // Returns what each premise says is zero.
 pub fn Problem.equations(self) -> List<Polynomial> { @premises.map(premise => premise.value) }
 
-// Square roots are only ever taken of known quantities, so they count as known.
+// Square roots and kept sums only ever have known quantities in them, so they count as known.
 pub fn Problem.is_unknown(self, letter: Letter) -> Bool {
   letter < @alphabet.names.size and not @known.has(letter)
 }
@@ -88,11 +112,15 @@ pub fn Problem.unknowns(self, value: Polynomial) -> List<Letter> {
 pub fn Problem.assumptions_about(self, letters: [Letter]) -> List<Condition> {
   var reached = Set.of(letters)
   loop {
-    found = @assumptions.filter(each => reached.has_any(Set.of(each.stated.letters())))
+    found = @assumptions.filter(each => reached.has_any(@letters_of(each)))
     size_before = reached.size
-    reached.extend(found.flat_map(assumption => assumption.stated.letters()))
+    for assumption in found { reached.add_all(@letters_of(assumption)) }
     if reached.size == size_before { return found }
   }
+}
+
+fn Problem.letters_of(self, assumption: Condition) -> Set<Letter> {
+  @alphabet.letters_behind(assumption.stated.letters())
 }
 
 fn assumed(assumptions: [Comparison], alphabet: Alphabet) -> List<Condition> {
@@ -137,7 +165,8 @@ fn evaluate(sides: Comparison, line: Int?, alphabet: Alphabet) -> (Fraction, Lis
       Condition(:written_divisor(divisor, line), :unequal, alphabet.value_of(divisor))
     })
 
-    (alphabet.value_of(sides.left).minus(alphabet.value_of(sides.right)), divisors)
+    difference = alphabet.value_of(sides.left).minus(alphabet.value_of(sides.right))
+    (alphabet.reduced(difference), divisors)
   } catch failure {
     fail Invalid {
       message: match failure {

@@ -244,7 +244,10 @@ fn Solver.explore_zero_case(edit self, take case: Case) {
     return
   }
 
-  is_news = @record.roots.any(root => not before.roots.any(earlier => earlier.value == root.value))
+  is_news = @record.roots[before.roots.size..].any(root => {
+    not before.roots.any(earlier => @record.alphabet.are_equal(earlier.value, root.value))
+  })
+
   if is_news { return }
 
   @record = Derivation { ..before, gaps: @record.gaps, suspects: before.suspects + [suspect] }
@@ -543,7 +546,8 @@ fn Solver.divide_by_leading(
 ) -> (Substitution, StepNumber) {
   (exponent, divisor) = (equation.value.degree(letter), equation.value.leading(letter))
   other_side = divisor.times(polynomial.power_of(letter, exponent)).minus(equation.value)
-  substitution = Substitution { letter, exponent, value: fraction.ratio(other_side, divisor) }
+  value = @record.alphabet.with_sums_tidied(fraction.ratio(other_side, divisor))
+  substitution = Substitution { letter, exponent, value }
   if divisor.is_one() { return (substitution, equation.step) }
 
   step = @record.steps.next()

@@ -12,7 +12,8 @@ pub fn step(done: Step, alphabet: Alphabet) -> Text {
     :taken(equation, result) => {
       sides = equation.sides
       is_plain = sides.left.is_multiplied_out() and sides.right.is_multiplied_out()
-      ending = if is_plain { "" } else { ", which multiplies out to {balanced(result, alphabet)}" }
+      worked = if is_plain { sides.written() } else { balanced(result, alphabet) }
+      ending = if worked == sides.written() { "" } else { ", which multiplies out to {worked}" }
       "Take line {equation.line}: {sides.written()}{ending}"
     }
     :collected(from, letter, result) =>

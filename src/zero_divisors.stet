@@ -117,32 +117,59 @@ fn comes_to_zero(problem: Problem, value: Polynomial) -> Bool {
 fn is_tied_to_zero(problem: Problem, value: Polynomial) -> Bool {
   if value.is_constant() { return value.is_zero() }
 
-  is_on_a_line = problem.premises.any(premise => {
-    not premise.value.is_constant()
-      and problem.unknowns(premise.value).is_empty()
-      and value.divided_by(Fraction.of(premise.value).without_numbers().numerator) is not none
-  })
+  if problem.premises.any(premise => follows_from(problem, premise.value, value)) { return true }
+  if problem.alphabet.opened(Fraction.of(value)) is some(same)
+      and is_tied_to_zero(problem, same.numerator) {
+    return true
+  }
 
-  if is_on_a_line { return true }
+  factors.factored(value).factors.any(factor => is_factor_tied_to_zero(problem, factor.base))
+}
 
-  // If several lines make a sum zero, then they give any one of its letters from the rest. A lone
-  // letter isn't searched for, which spares most formulas the time. Nor is a sum with only cubes
-  // and higher powers, which can take minutes.
-  factors.factored(value).factors.filter(factor => factor.base.terms.size > 1).any(factor => {
-    letters = factor.base.letters()
-    freed = letters.min_by(letter => factor.base.degree(letter)) else panic("a factor has a letter")
-    if factor.base.degree(freed) > 2 { return false }
+// If several lines make a sum zero, then they give any one of its letters from the rest. A lone
+// letter isn't searched for, which spares most formulas the time. Nor is a sum with only cubes and
+// higher powers, which can take minutes.
+fn is_factor_tied_to_zero(problem: Problem, base: Polynomial) -> Bool {
+  sums = problem.alphabet.sums_in(Fraction.of(copy base))
+  if base.terms.size == 1 {
+    return sums is [sum] and is_tied_to_zero(problem, problem.alphabet.sums[sum].numerator)
+  }
 
-    // The rest may be tied together too, and then it's only seen to be zero with nothing known.
-    comes_to_zero_knowing(letters.filter(letter => letter != freed), problem, factor.base)
-      or comes_to_zero_knowing([], problem, factor.base)
-  })
+  inside = problem.alphabet.letters_behind(sums).intersection(problem.known)
+  outside = base.letters().filter(letter => problem.known.has(letter) and not inside.has(letter))
+  freed = outside.min_by(letter => base.degree(letter)) else return false
+  if base.degree(freed) > 2 { return false }
+
+  // The rest may be tied together too, and then it's only seen to be zero with nothing known.
+  rest = outside.filter(letter => letter != freed) + inside.keys()
+  comes_to_zero_knowing(rest, problem, base) or comes_to_zero_knowing([], problem, base)
+}
+
+// Returns true if an equation has only known letters, and is seen to make `value` zero.
+fn follows_from(problem: Problem, equation: Polynomial, value: Polynomial) -> Bool {
+  if equation.is_constant() or not problem.unknowns(equation).is_empty() { return false }
+
+  line = Fraction.of(copy equation).without_numbers().numerator
+  if value.divided_by(line) is not none { return true }
+  if not value.has_kept_sum() and not line.has_kept_sum() { return false }
+
+  if line.terms.size == 1 and line.letters() is [sum] and problem.alphabet.sums.has(sum) {
+    return follows_from(problem, problem.alphabet.sums[sum].numerator, value)
+  }
+
+  // Division can't see that r = s makes (1 + r)^360 - (1 + s)^360 zero, but substituting can.
+  inside = problem.alphabet.letters_behind(problem.alphabet.sums_in(Fraction.of(line)))
+  letter = problem.known.difference(inside).keys().first_where(letter => {
+    line.degree(letter) == 1 and factors.content(line, letter).is_one()
+  }) else return false
+
+  problem.alphabet.is_zero_given(line, letter, value)
 }
 
 // Lines that tie the known quantities together are only put to use once some of those are unknown.
 // The assumptions are left out, so that x > 0 doesn't turn a*x = b*x into a reason for a = b.
 fn comes_to_zero_knowing(known: [Letter], problem: Problem, value: Polynomial) -> Bool {
-  loosened = Problem { ..problem, known: Set.of(known), assumptions: [] }
+  loosened = problem.knowing_only(known)
   not is_left_open(loosened.with_definition("(divisor)", value), problem.alphabet.names.size)
     and comes_to_zero(loosened, value)
 }

@@ -29,7 +29,20 @@ assert formulas(["x*a^1000000000 = b"], ["a", "b"], "x") == ["x = b/a^1000000000
 assert formulas(["x = " + "(" * 999 + "a" + ")" * 999], ["a"], "x") == ["x = a"]
 
 # Thirty years of weekly interest. This takes well under a second.
-assert formulas(["A = P*(1 + r)^1560"], ["A", "r"], "P", seconds=15) == ["P = A/(r + 1)^1560"]
+assert formulas(["A = P*(1 + r)^1560"], ["A", "r"], "P", seconds=15) == ["P = A/(1 + r)^1560"]
+
+# These take a few milliseconds, as does a power that could never be multiplied out.
+assert formulas(["A = P*(1 + r/365)^3650"], ["A", "r"], "P", seconds=5) == ["P = A/(1 + r/365)^3650"]
+for power in ["(r + 2)^1200*(r + 1)^2", "(r + 2)^999999999999"]:
+    assert formulas([f"x = {power}"], ["r"], "x", seconds=5) == [f"x = {power}"]
+
+# The present value of thirty years of monthly payments, and a hundred accounts with their own rates.
+payments = " + ".join(f"c/(1 + r)^{month}" for month in range(1, 361))
+[payment] = formulas([f"v = {payments}"], ["v", "r"], "c", seconds=30)
+assert len(payment) < len(payments)
+rates = [f"r{i}" for i in range(100)]
+accounts = " + ".join(f"(1 + {rate})^360" for rate in rates)
+assert formulas([f"x = {accounts}", "assume x > 0"], rates, "x", seconds=30) == [f"x = {accounts}"]
 
 # A high power of a sum is as quick wherever it stands, and comes back out whole.
 for power in ["(r + 1)^1200", "(r - f)^1200", "(r + 1)^800*(f + 1)"]:

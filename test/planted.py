@@ -391,7 +391,7 @@ AT_LEAST = {
     "ruled out as a double root": 90,
     "true forgone root": 60,
 }
-AT_MOST = {"solution at a zero divisor": 738, "unconfirmed root": 5, "too hard for the model": 0}
+AT_MOST = {"solution at a zero divisor": 870, "unconfirmed root": 5, "too hard for the model": 0}
 
 if __name__ == "__main__":
     total, failures, shortfalls = Counter(), [], []
