@@ -73,7 +73,7 @@ it prints:
 **Only tested**
 
 test/planted.py checks the printed answers to about 4,000 random sheets of up to four unknowns. It shares no code with the program. test/model.py solves each sheet by another method, for three sets of known values, and gives every real solution, or a sample if they're endless.
-- A root that meets its conditions is part of a real solution. In 5 of about 7,800 trials the solutions are endless and the sample doesn't confirm it.
+- A root that meets its conditions is part of a real solution. In 5 of about 8,800 trials the solutions are endless and the sample doesn't confirm it.
 - Every solution that the assumptions allow is given, unless a divisor in its own steps is zero there. Each of those steps is true of it.
 - Each root, and each that's ruled out, lists the divisors of its own steps.
 - No solution is ruled out unless it breaks a listed condition, is a double root that's still given, or needs special values of the known quantities. The `which rules out` lines give the values that really go with it.
