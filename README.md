@@ -62,9 +62,9 @@ it prints:
 - Every divisor with a letter in it, at any depth of a parsed line or assumption, becomes a condition. Parsing, and handing a line's conditions to each root that uses the line, are only tested.
 - Whatever a step divides by, unless it's a plain number, is listed as nonzero for the case that took the step, and nothing later removes it. That a step names what it really divided by, that a root keeps its own case's list, and that it takes on those of the letters that were found first, are only tested.
 - Each of a root's conditions appears in the answer's text. How it's worded, that it has a line of its own under the right root, and the conditions under "Ruled out" are only tested.
-- Every assumption that was read appears in the text of any answer but a "No formula" refusal. That it's under the right heading, once and in order, is only tested.
+- Each assumption that the solver is given appears somewhere in the text of any answer but a "No formula" refusal. That it's given all of yours, and that each has a line of its own under the right heading, are only tested.
 - Adding, subtracting and multiplying polynomials, raising them to a power and collecting like terms give the right value. That's proved for all whole values of the letters, which settles it for real ones. Gathering a letter's powers, division, common factors, fractions and substitution are only tested.
-- The signs that are worked out for a polynomial, from its terms and from true facts about other polynomials, include the sign that it really has. So do the rules for the sign of a sum, a product and a power. That's proved for whole values only. Whether an assumption excludes a root also rests on factoring both of them and on squaring away square roots, and those are only tested.
+- The signs that are worked out for a polynomial, from its terms and from true facts about other polynomials, include the sign that it really has. So do the rules for the sign of a sum, a product and a power. That's proved for whole values only. Whether an assumption excludes a root also rests on factoring both of them, on squaring away square roots and on looking inside kept sums, and those are only tested.
 
 **Checked on every run**, which stops the program rather than print a bad answer
 - The formula mentions only known quantities.
