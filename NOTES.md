@@ -1,8 +1,9 @@
 # Notes
 
 ## Open questions about the spec
-1. Is a sum of plain numbers a "sum of known quantities"? It's taken not to be, so `(1 + 0.05/12)^360` is worked out to one long fraction, and `(1 + 1)^9999999` is too large. Naming the rate as a known letter keeps the power whole.
-2. Should a sum be kept whole if its letters are only found from known ones? It isn't, so `i = r/12` with `(1 + i)^360` is still multiplied out, though `(1 + r/12)^360` isn't.
+1. Does a spare name's value count as giving "any value"? It's taken to, so `--know V,R,spare=1` has a Figures section, and exits with 1.
+2. Is a solution "a figure that they didn't give" if it only rounds to the same digits as another? It's taken to be, so that no root is lost. Solutions are compared exactly.
+3. When do values break an assumption "by themselves"? It's taken to be when one comparison is seen to be false whatever its other letters are, or divides by zero, as `m*a > 0` and `x > 1/a` do at a = 0. If it takes two, as in `0 < x < L` at L = -1, they're judged as conditions.
 
 ## Rules that must always hold
 1. The formula is right: where its conditions hold, it satisfies the equations that it came from.
@@ -13,6 +14,9 @@
 6. If it can find every other unknown in a line from what I know, and that line then gives my letter to the first or second power, it doesn't tell me that no way was found. Rules 2 and 3 cover the way to those unknowns too.
 7. Unless I'm refused, every assumption appears, as a condition or as not checked.
 8. Keeping a power whole never changes a formula's value, loses a root or hides a divisor.
+9. Every digit is right. Where its `if` lines hold, a figure is a true solution of the used lines at my values, correctly rounded, and breaks no assumption that's listed as a condition.
+10. A root whose conditions hold at my values always gets its figure, however near it comes to failing.
+11. Values only add the Figures section. The rest of an answer is the same without them.
 
 ## Other rules
 - Quantities are real numbers. A root that isn't real, or makes a divisor zero, is dropped with its reason. Square roots of plain numbers are always seen to cancel, but those of letters aren't, so a divisor such as `sqrt(2*a) - 2*sqrt(a/2)` may just be listed.
@@ -33,8 +37,17 @@
 - It prefers equations that leave no spare letter in one such as `u^4 + u^2 = a`, which may have no real root.
 - A letter that takes more than substitution may be refused, as x is in `x^4 = a`. There's no time limit.
 - A sum of known quantities is kept whole where it stands to a power of 5 or more, or -5 or less, even by way of a product or another power, as in `(x*(1 + r)^2)^3`. It's printed as the sheet first writes it.
+- A sum of plain numbers is worked out, so `(1 + 0.05/12)^360` is one long fraction. A sum with an unknown in it is multiplied out, as `(1 + i)^360` is with `i = r/12`.
 - A kept sum cancels with an equal sum, or with a multiple unless that makes a number of 20 digits or more. Other common factors stay if they're inside it, or if cancelling would make the formula longer. So `((1 + r)^360 - 1)/r` keeps its r, and lists it as a divisor.
 - Anything to the power 0 is 1.
 - A wanted or assumed name that's in no equation is a mistake, as is a name that's both known and wanted, a divisor that's always zero, and assumptions that are seen to contradict each other. A spare known name is ignored.
 - Parentheses nest less than 1,000 deep, and a power has to fit in 63 bits.
 - A number of over a million digits is a mistake, on any line or in any assumption. That covers the top and bottom of a fraction, as in `1e-1000000`, a part that later cancels, and the numbers that a line would multiply out to. A number that only arises from putting one line into another has no limit.
+- That limit also covers a value, and each number on the way to a figure or to judging a condition, as a fraction in lowest terms. The extra digits that it takes to settle a close call don't count.
+- These are mistakes in `--know`: any `=` but one between a name and plain arithmetic, two different values for a name, even a spare one, and values that break an assumption. So is something other than a name straight after a value, as in `V=1,000` or `V=1 + 2`.
+- A root's line under Figures names its first false condition, taking the shared ones first. Failing that it names the formula's letters that have no value, and failing that it gives the figure.
+- A condition is passed over if it, or the formula for one of its unknowns, divides by zero or isn't real. Another condition then fails.
+- A figure's `if` lines are worded as the conditions are, without the values put in. A letter that the values cancel doesn't count, so `m*a != 0` fails at a = 0.
+- A letter that's only found as a whole power has no one value, so `s > 0` stays as an `if` line with `V = s^3`. So does an equation that's marked `for some real u`.
+- A printed root that stands for several cases gets its figure if any of them allows it.
+- The lines are solved again if the values make a step's divisor zero, even in a case that was ruled out, and every known letter on the used lines has a value. What's found has to fit all of the used lines, their divisors and the assumptions.
