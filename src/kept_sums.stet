@@ -60,6 +60,19 @@ fn Alphabet.keep(edit self, written: Expression) {
   @spellings.push((copy written, letter))
 }
 
+// Returns what to raise to this power in place of `base`, which is a letter if it's to be kept.
+// That has no spelling, so it can be calculated with but not printed.
+pub fn Alphabet.kept_for(edit self, take base: Fraction, exponent: Int) -> Fraction {
+  has_root = @has_square_root(base.numerator) or @has_square_root(base.denominator)
+  if exponent < lowest_kept_power or is_one_term(base) or has_root { return base }
+
+  letter = @sums.keys().first_where(sum => @sums[sum] == base)
+    else (polynomial.first_kept_sum + @sums.size)
+
+  @sums[letter] = base
+  Fraction.of(polynomial.power_of(letter))
+}
+
 fn Alphabet.kept_letter(self, written: Expression) -> Letter? {
   @spellings.first_where(spelling => spelling.0 == written)?.1
 }

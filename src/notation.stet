@@ -72,7 +72,7 @@ pub fn Alphabet.are_equal(self, a: Fraction, b: Fraction) -> Bool {
 }
 
 // Replaces the square of each square root by its radicand.
-fn Alphabet.with_squares_replaced(self, value: Fraction) -> Fraction {
+pub fn Alphabet.with_squares_replaced(self, value: Fraction) -> Fraction {
   var result = value
   for at, radicand in reverse @radicands {
     square = Substitution { letter: @names.size + at, exponent: 2, value: radicand }
