@@ -6,15 +6,19 @@ import ./polynomial { Letter, PowerTooLarge }
 import ./problem { Invalid, Problem }
 import ./report
 import ./sheet
+import ./values
 
+// A known name may have a value, as in R=4.7e3.
 pub data Question { known: List<Text>, wanted: List<Text>, assumptions: List<Text> = [] }
 
 // `is_complete` is true if every wanted letter has a formula.
 pub data Answer { text: Text, is_complete: Bool }
 
 pub fn answer(sheet_text: Str, question: Question) -> Answer {
-  problem = problem_from(sheet_text, question)
+  known = values.read_known(question.known)
+  problem = problem_from(sheet_text, known.names, question.assumptions)
   letters = question.wanted.map(name => problem.wanted(name))
+  known.check_assumptions(problem)
   parts = letters.map(letter => answer_for(problem, letter))
   Answer {
     text: parts.map(part => part.text).join("\n----\n\n"),
@@ -22,12 +26,12 @@ pub fn answer(sheet_text: Str, question: Question) -> Answer {
   }
 }
 
-fn problem_from(sheet_text: Str, question: Question) -> Problem {
+fn problem_from(sheet_text: Str, known: [Text], assumptions: [Text]) -> Problem {
   var given = sheet.parse_sheet(sheet_text) catch ParseError(e) {
     fail Invalid { message: "line {e.line}, column {e.column}: {e.message}" }
   }
 
-  for text in question.assumptions {
+  for text in assumptions {
     links = sheet.parse_assumptions(text) catch ParseError(e) {
       fail Invalid { message: "the assumption {text}, column {e.column}: {e.message}" }
     }
@@ -35,7 +39,7 @@ fn problem_from(sheet_text: Str, question: Question) -> Problem {
     given.assumptions.append(links)
   }
 
-  Problem(given, question.known) catch PowerTooLarge {} {
+  Problem(given, known) catch PowerTooLarge {} {
     fail Invalid { message: "an assumption has a power that's too large" }
   }
 }

@@ -2,7 +2,7 @@
 // Bounds on it are tightened until they settle the question. They never would for a value that's
 // just on the line, so that's tested exactly.
 import big { Integer, Nat }
-import ./fraction { Fraction }
+import ./fraction { DividesByZero, Fraction }
 import ./notation { Alphabet }
 import ./polynomial { Letter, Polynomial }
 import ./rounding { Digits }
@@ -22,8 +22,14 @@ fn sign_of_sum(value: Polynomial, alphabet: Alphabet) -> Int {
   var bits = first_bits
   loop {
     if bounds(value, alphabet, bits) is some(found) { return found.sign }
-    if bits == first_bits and alphabet.reduced(Fraction.of(copy value)).is_zero() { return 0 }
+    if bits == first_bits and is_zero(value, alphabet) { return 0 }
     bits *= 2
+  }
+}
+
+fn is_zero(value: Polynomial, alphabet: Alphabet) -> Bool {
+  alphabet.reduced(Fraction.of(value)).is_zero() catch DividesByZero {} {
+    panic("every radicand has a value")
   }
 }
 

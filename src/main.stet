@@ -9,7 +9,7 @@ import ./answer { Question }
 // standard input if none is named.
 data Options {
   sheet: cli.FileOrDash?,
-  know: List<Text>,    // the quantities that you know, as in V,R
+  know: List<Text>,    // the quantities that you know, as in V,R or V=12,R=4.7e3
   want: List<Text>,    // the quantities to find formulas for
   assume: List<Text>,  // something to take as true, as in "t > 0"
 } where not names_in(want).is_empty(), "--want has to name a quantity"
@@ -30,7 +30,7 @@ table Exit    | code: u8 {
 
 // Splits lists of names at commas and spaces.
 fn names_in(lists: [Text]) -> List<Text> {
-  Set.of(lists.join(" ").replace(",", " ").words().map(name => copy name)).keys()
+  lists.join(" ").replace(",", " ").words().map(name => copy name)
 }
 
 fn complain(exit: Exit, message: Str) -> u8 {
@@ -46,7 +46,7 @@ fn main() -> u8 {
   text = bytes.utf8() else return complain(:bad_input, "the sheet isn't UTF-8 text")
   question = Question {
     known: names_in(options.know),
-    wanted: names_in(options.want),
+    wanted: Set.of(names_in(options.want)).keys(),
     assumptions: options.assume,
   }
 

@@ -57,3 +57,15 @@ test "a mistake in the question exits with 2" with scenarios {
     expect run_command("--help").stdout.contains("usage")
   })
 }
+
+test "a mistake in the values exits with 2" with scenarios {
+  with_tool(() => {
+    sheet = "v = u + a*t\nF = mass*a\nassume mass > 0\n"
+    expect run_command("--know u=1,a=2,t=3,mass=-2 --want v", input: sheet)
+      == refusal("the assumption mass > 0 is broken by what's given for mass")
+
+    expect run_command("lens -k f=1,u=2 -k f=3 -w v") == refusal("f is given two different values")
+    expect run_command("lens -k f=1,v=2 -w v") == refusal("v can't be both known and wanted")
+    expect run_command("lens -k f,u -w v=2") == refusal("no equation has v=2 in it")
+  })
+}

@@ -13,6 +13,11 @@ fn continues_name(character: Char) -> Bool {
   starts_name(character) or character.is_digit() or character == '_'
 }
 
+pub fn is_name(text: Str) -> Bool {
+  characters = text.char_list()
+  characters.first() is some(first) and starts_name(first) and characters.all(continues_name)
+}
+
 // Reads an expression, and stops at the first thing that can't continue it.
 pub fn read_expression(edit input: Scanner) -> Expression {
   read_sum(edit input) catch TooDeep {} { fail input.error("too many nested parentheses") }
