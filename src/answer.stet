@@ -1,17 +1,25 @@
 // Answers a question about a sheet, from text to text.
 import scan { ParseError }
 import ./choose
-import ./derivation { Stuck }
+import ./derivation { Derivation, Stuck }
+import ./figures { Section }
+import ./number_limit { NumberTooLarge }
 import ./polynomial { Letter, PowerTooLarge }
 import ./problem { Invalid, Problem }
 import ./report
+import ./rounding { Digits }
 import ./sheet
-import ./values
+import ./values { Known }
 
 // A known name may have a value, as in R=4.7e3.
-pub data Question { known: List<Text>, wanted: List<Text>, assumptions: List<Text> = [] }
+pub data Question {
+  known: List<Text>,
+  wanted: List<Text>,
+  assumptions: List<Text> = [],
+  digits: Digits = rounding.usual_digits,
+}
 
-// `is_complete` is true if every wanted letter has a formula.
+// `is_complete` is true if every wanted letter has a formula, or with values, a figure.
 pub data Answer { text: Text, is_complete: Bool }
 
 pub fn answer(sheet_text: Str, question: Question) -> Answer {
@@ -19,7 +27,7 @@ pub fn answer(sheet_text: Str, question: Question) -> Answer {
   problem = problem_from(sheet_text, known.names, question.assumptions)
   letters = question.wanted.map(name => problem.wanted(name))
   known.check_assumptions(problem)
-  parts = letters.map(letter => answer_for(problem, letter))
+  parts = letters.map(letter => answer_for(problem, letter, known, question.digits))
   Answer {
     text: parts.map(part => part.text).join("\n----\n\n"),
     is_complete: parts.all(part => part.is_complete),
@@ -44,15 +52,34 @@ fn problem_from(sheet_text: Str, known: [Text], assumptions: [Text]) -> Problem 
   }
 }
 
-fn answer_for(problem: Problem, wanted: Letter) -> Answer {
+fn answer_for(problem: Problem, wanted: Letter, known: Known, digits: Digits) -> Answer {
   {
     found = choose.best_derivation(problem, wanted) catch Stuck(stuck) {
       return refusal(problem, wanted, explanation(problem, wanted, stuck))
     }
 
-    Answer { text: report.written(problem, found), is_complete: not found.roots.is_empty() }
+    if known.values.is_empty() or found.roots.is_empty() {
+      return Answer {
+        text: report.written(problem, found, ""),
+        is_complete: not found.roots.is_empty(),
+      }
+    }
+
+    section = figures_for(problem, found, known, digits)
+    Answer { text: report.written(problem, found, section.text), is_complete: section.has_figure }
   } catch PowerTooLarge {} {
     refusal(problem, wanted, "a power grew too large.\n")
+  }
+}
+
+fn figures_for(problem: Problem, found: Derivation, known: Known, digits: Digits) -> Section {
+  figures.section(problem, found, known.values, digits) catch failure {
+    name = problem.alphabet.names[found.wanted]
+    match failure {
+      NumberTooLarge(_) | PowerTooLarge(_) => fail Invalid {
+        message: "the figure for {name} takes a number that's too large",
+      }
+    }
   }
 }
 

@@ -32,6 +32,18 @@ pub fn Condition.is_divisor(self) -> Bool { @source is :written_divisor(_, _) | 
 
 pub fn Condition.is_unchanged(self) -> Bool { @current == @stated }
 
+// Returns the letters that the condition is printed with. That goes by how it's written, since a
+// divisor such as x/(x*b) shows a letter that its value doesn't have.
+pub fn Condition.letters(self, alphabet: Alphabet) -> List<Letter> {
+  names: List<Text> = match @source {
+    :assumed(comparison) => comparison.letters()
+    :written_divisor(divisor, _) => divisor.letters()
+    :divisor(_) | :real_root(_) | :real_value(_, _) | :left_over(_) => []
+  }
+
+  @stated.letters() + names.map(name => alphabet.letter(name))
+}
+
 // Says that all of the earlier conditions are still there, just as they were stated.
 pub spec fn keeps(all: [Condition], earlier: [Condition]) -> Bool {
   all.size >= earlier.size and every at in 0..earlier.size {

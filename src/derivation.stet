@@ -44,6 +44,7 @@ pub data Root {
   trail: Trail = Trail(),
   sources: Set<Int> = Set(),
   settled: Set<Letter> = Set(),
+  substitutions: List<Substitution> = [],
 }
 
 // `tried` is the last root that the case took, if it took any.

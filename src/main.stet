@@ -1,24 +1,27 @@
-// rearrange [SHEET] --know NAMES --want NAMES [--assume COMPARISON]
+// rearrange [SHEET] --know NAMES --want NAMES [--assume COMPARISON] [--digits N]
 import cli
 import io
 import system
 import ./answer { Question }
+import ./rounding { Digits }
 
 // Isolates a letter across a sheet of formulas, and lists the steps and the conditions. The sheet
 // has an equation such as V = I*R, or a line such as `assume R > 0`, on each line. It's read from
 // standard input if none is named.
 data Options {
   sheet: cli.FileOrDash?,
-  know: List<Text>,    // the quantities that you know, as in V,R or V=12,R=4.7e3
-  want: List<Text>,    // the quantities to find formulas for
+  know: List<Text>,  // the quantities that you know, as in V,R or V=12,R=4.7e3
+  want: List<Text>,  // the quantities to find formulas for
   assume: List<Text>,  // something to take as true, as in "t > 0"
+  digits: Digits = rounding.usual_digits,  // how many significant digits a figure has
 } where not names_in(want).is_empty(), "--want has to name a quantity"
 
 Options is cli.Cli {
   sheet as "SHEET",
   know as "-k --know NAMES",
   want as "-w --want NAMES",
-  assume as "-a --assume COMPARISON"
+  assume as "-a --assume COMPARISON",
+  digits as "--digits N"
 }
 
 table Exit    | code: u8 {
@@ -48,6 +51,7 @@ fn main() -> u8 {
     known: names_in(options.know),
     wanted: Set.of(names_in(options.want)).keys(),
     assumptions: options.assume,
+    digits: options.digits,
   }
 
   found = answer.answer(text, question) catch e { return complain(:bad_input, e.message) }

@@ -69,3 +69,19 @@ test "a mistake in the values exits with 2" with scenarios {
     expect run_command("lens -k f,u -w v=2") == refusal("no equation has v=2 in it")
   })
 }
+
+test "figures have the digits that are asked for, and decide the exit code" with scenarios {
+  with_tool(() => {
+    done = run_command("lens -k f=1,u=4 -w v --digits 12")
+    expect done.exit_code == 0
+    expect done.stdout.starts_with(
+      "v = f*u/(u - f)\n\nFigures\n  v = 1.33333333333\n\nConditions\n"
+    )
+    expect run_command("lens -k f=1,u=1 -w v").exit_code == 1
+
+    for digits in ["0", "51", "-1", "1.5", "six"] {
+      refused = run_command("lens -k f,u -w v --digits {digits}")
+      expect refused.exit_code == 2 and refused.stderr.contains("--digits")
+    }
+  })
+}

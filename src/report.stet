@@ -1,5 +1,5 @@
-// Lays out an answer: the formulas, their conditions, what was ruled out, what wasn't checked and
-// the steps.
+// Lays out an answer: the formulas, any figures, their conditions, what was ruled out, what wasn't
+// checked and the steps.
 import ./conditions { Condition }
 import ./derivation { Derivation, Root }
 import ./expression { Expression }
@@ -10,7 +10,7 @@ import ./wording
 // A condition as it's printed. A restated one is another condition, put in known quantities.
 data Entry { statement: Text, origin: Text, is_restated: Bool = false }
 
-pub fn written(problem: Problem, found: Derivation) -> Text {
+pub fn written(problem: Problem, found: Derivation, figures: Str) -> Text {
   // Every condition of every root is printed.
   claim every root in found.roots {
     every condition in root.trail.conditions {
@@ -35,7 +35,28 @@ pub fn written(problem: Problem, found: Derivation) -> Text {
   shared = if everywhere.is_empty() { "  none\n" } else { lines(everywhere, "  ") }
   ruled_out = ruled_out_section(found, of_dead_ends, everywhere)
   unchecked = unchecked_section(problem, of_roots + of_dead_ends)
-  "{formulas}\nConditions\n{shared}{ruled_out}{unchecked}{steps_section(found)}"
+  "{formulas}{figures}\nConditions\n{shared}{ruled_out}{unchecked}{steps_section(found)}"
+}
+
+// A root with its conditions in the order of the answer, which has the shared ones first.
+pub data Listing { root: Root, conditions: List<Condition> }
+
+// Returns, for each root that's printed, all of the roots that read the same as it.
+pub fn printed_roots(problem: Problem, found: Derivation) -> List<List<Listing>> {
+  of_roots = entries_of_roots(problem, found)
+  everywhere = in_all(of_roots)
+  var alike = Map<(Text, Text), List<Listing>>()
+  for at, root in found.roots {
+    in_order = root.trail.conditions.sorted_by(condition => {
+      statement = wording.statement(condition, found.alphabet)
+      everywhere.find_where(entry => entry.statement == statement) else everywhere.size
+    })
+
+    block = (found.alphabet.formula(root.value).written(), provisos(of_roots[at], everywhere))
+    alike.get_or_insert(block, []).push(Listing { root, conditions: in_order })
+  }
+
+  alike.values()
 }
 
 fn entries_of_roots(problem: Problem, found: Derivation) -> List<List<Entry>> {
@@ -203,17 +224,9 @@ fn entries(problem: Problem, all: [Condition], alphabet: Alphabet) -> List<Entry
   without_repeats(listed)
 }
 
-// Returns true if the condition is printed in known quantities alone. That goes by how it's
-// written, since a divisor such as x/(x*b) shows a letter that its value doesn't have.
+// Returns true if the condition is printed in known quantities alone.
 fn is_checkable(problem: Problem, condition: Condition) -> Bool {
-  names: List<Text> = match condition.source {
-    :assumed(comparison) => comparison.letters()
-    :written_divisor(divisor, _) => divisor.letters()
-    :divisor(_) | :real_root(_) | :real_value(_, _) | :left_over(_) => []
-  }
-
-  letters = condition.stated.letters() + names.map(name => problem.alphabet.letter(name))
-  not letters.any(letter => problem.is_unknown(letter))
+  not condition.letters(problem.alphabet).any(letter => problem.is_unknown(letter))
 }
 
 // Lists what the ruling out of a case rests on: the assumptions, and the divisors on the way to it.

@@ -400,6 +400,7 @@ fn Solver.work_through(edit self, edit case: Case) -> List<Case> {
     trail: case.trail,
     sources: case.answer_sources,
     settled: @settled_by(case.substitutions),
+    substitutions: case.substitutions,
   })
 
   []

@@ -6,12 +6,7 @@ import ./polynomial { Polynomial }
 
 // Returns what's left of an equation, which is zero if the substitutions satisfy it.
 pub fn residue(value: Polynomial, substitutions: [Substitution], alphabet: Alphabet) -> Polynomial {
-  var rest = Fraction.of(value)
-  for substitution in substitutions {
-    if substitution.applies_to(rest) { rest = substitution.applied_to(rest) }
-  }
-
-  alphabet.reduced(rest).numerator
+  alphabet.reduced(fraction.substituted(Fraction.of(value), substitutions)).numerator
 }
 
 // More than one round is only needed where a divisor is zero at a repeated root.

@@ -1,0 +1,99 @@
+import ./answer { Question }
+import ./problem { Invalid }
+import ./sheet
+import ./solve
+import ./values
+
+// Returns the lines of the Figures sections, and the exit code. The rest of the answer has to be as
+// it is without values.
+fn shown(text: Str, known: Str, wanted: Str, digits: Digits = 6) -> Text {
+  (items, letters) = (known.words().map(item => copy item), wanted.words().map(name => copy name))
+  found = answer.answer(text, Question { known: items, wanted: letters, digits })
+  var lines = List<Text>(), rest = ""
+  for at, part in found.text.split_text("\nFigures\n") {
+    (section, after) = if at == 0 { ("", some(part)) } else { part.cut_text("\n\n") }
+    lines.extend(section.lines().map(line => copy line.trim_prefix("  ")))
+    rest.add("{if at == 0 { "" } else { "\n" }}{after else ""}")
+  }
+
+  names = items.map(item => copy item.cut('=').0)
+  expect rest == answer.answer(text, Question { known: names, wanted: letters }).text
+  "{lines.join("; ")} ({if found.is_complete { 0 } else { 1 }})"
+}
+
+const motion = "s = u*t + a*t^2/2\nassume t > 0"
+
+test "each wanted letter gets a figure, or the names that it lacks" {
+  expect shown("V = I*R\nP = V*I\nE = P*t", "V=12 R=4.7e3 t", "I P E")
+    == "I = 0.00255319; P = 0.0306383; no figure: no value for t (1)"
+
+  expect shown("v = u + a*t", "t=0 a u", "v") == "no figure: no value for u, a (1)"
+  expect shown("v = u + a*t", "t a u spare=1", "v") == "no figure: no value for u, a, t (1)"
+  expect shown("M = P*r/(1 - (1 + r)^-360)", "P=250000 r=0.05/12", "M", 8) == "M = 1342.0541 (0)"
+}
+
+test "an answer with no formula has no figures" {
+  expect shown(each("x = a + y", "x^2 + a^2 = -1"), "a=1", "x") == " (1)"
+}
+
+test "each root is judged by its own value" {
+  expect shown(motion, "s=20 u=3 a=2", "t") == "t = 3.21699; no figure: t > 0 fails (0)"
+  expect shown(motion, "s=20 u=3 a=-2", "t")
+    == "no figure: 2*s*a + u^2 >= 0 fails; no figure: 2*s*a + u^2 >= 0 fails (1)"
+
+  expect shown(motion, "s=2 u=2 a=-1", "t") == "t = 2; t = 2 (0)"
+}
+
+test "judging and rounding are exact" {
+  expect shown("s = u*t + a*t^2/2", "s=10 u=3 a=1e-30", "t", 12)
+    == "t = 3.33333333333; t = -6e30 (0)"
+  expect shown("x*(a + b - c) = d\ny^2 = d/16\nz = 999999*d", "a=0.1 b=0.2 c=0.3 d=1", "x y z", 1)
+    == "no figure: a + b - c != 0 fails; y = 0.3; y = -0.3; z = 1e6 (1)"
+
+  surds = "x*(y - 2*z) = 1\ny^2 = 2*a\nz^2 = b/2\nassume y > 0\nassume z > 0"
+  expect shown(surds, "a=1 b=1", "x") == "no figure: sqrt(2*a) - 2*sqrt(b/2) != 0 fails (1)"
+  expect shown(surds, "a=1+1e-300 b=1", "x") == "x = 1.41421e300 (0)"
+}
+
+test "a false condition comes before a missing value, and a shared one before a root's own" {
+  expect shown("x = b/a", "a=0 b", "x") == "no figure: a != 0 fails (1)"
+  expect shown("x*a*m = b", "a=0 b=1 m", "x") == "no figure: a*m != 0 fails (1)"
+
+  forked = "y^2 = a\n(y - b)*(x^2 - c) = y^2 - a\nassume x > 0"
+  expect shown(forked, "a=1 b=1 c=4", "x") == "no figure: b - sqrt(a) != 0 fails; x = 2 (0)"
+  expect shown(forked, "a=1 b=1 c=-4", "x")
+    == "no figure: c >= 0 fails; no figure: c >= 0 fails (1)"
+}
+
+test "a condition is passed over if its letter has no value, even where that cancels" {
+  expect shown("x^2 = a\nassume x^2 > 1", "a=-4", "x")
+    == "no figure: a >= 0 fails; no figure: a >= 0 fails (1)"
+
+  expect shown("1/f = 1/u + 1/v", "f=2 u=2", "v") == "no figure: u - f != 0 fails (1)"
+}
+
+test "a condition that still has a letter goes under the figure" {
+  expect shown(
+    "m*g*h = m*v^2/2\nassume m > 0\nassume v > 0",
+    each("g=9.81 h=2", "g=9.81 h=2 m"),
+    "v",
+  ) == "v = 6.26418;   if m > 0;   if m != 0 (0)"
+
+  expect shown("m*x = m*a", "a=1 m=2", "x") == "x = 1 (0)"
+  expect shown("x = a\ny = b\nassume x < b", "a=1 b", "x") == "x = 1;   if x < b (0)"
+}
+
+test "an equation that may have no real root isn't taken to be met" {
+  problem = Problem(sheet.parse_sheet("x = a\nu^4 + u^2 = x"), ["a"])
+  found = solve.derive(problem, [0, 1], problem.wanted("x"))
+  expect section(problem, found, values.read_known(["a=-1"]).values, 6).text
+    == "\nFigures\n  x = -1\n    if u^4 - a + u^2 = 0\n"
+}
+
+test "the working of a figure keeps to the limit" {
+  expect shown("x = a^999999999999", "a=2", "x") fails Invalid {
+    message: "the figure for x takes a number that's too large",
+  }
+
+  expect shown("x = a^999999999999", "a=-1", "x") == "x = -1 (0)"
+}
