@@ -46,6 +46,17 @@ pub fn Calculator.refutes(self, value: Fraction, relation: Relation) -> Bool {
   not signs.of(estimate.sign(value, @alphabet)).is_within(relation.signs)
 }
 
+// Returns the sign of a - b.
+pub fn Calculator.compare(self, a: Fraction, b: Fraction) -> Int {
+  require not @has_letter(a), not @has_letter(b)
+
+  difference = @alphabet.with_squares_replaced(a.minus(b)) catch DividesByZero {} {
+    panic("both have values")
+  }
+
+  estimate.sign(difference, @alphabet)
+}
+
 pub fn Calculator.figure(self, value: Fraction, digits: Digits) -> Text {
   require not @has_letter(value)
 

@@ -69,6 +69,12 @@ pub fn best_derivation(problem: Problem, wanted: Letter) -> Derivation {
   if best.route is none { best } else { solve.with_forgone_roots(problem, best) }
 }
 
+// Finds the roots that fit all of the lines, even if fewer would give the letter.
+pub fn using_every_line(problem: Problem, wanted: Letter) -> Derivation {
+  all = List.filled_by(problem.premises.size, at => at)
+  solve.continued(problem, any_derivation(problem, wanted), all)
+}
+
 fn any_derivation(problem: Problem, wanted: Letter) -> Derivation {
   smallest_derivation(problem, wanted) catch Stuck(obstacle) {
     by_a_route(problem, wanted) else fail obstacle

@@ -1,14 +1,18 @@
 // Puts the user's values into an answer. Each root gets a figure, or the reason that it has none.
 import ./calculator { Calculator }
+import ./choose
 import ./conditions { Condition }
-import ./derivation { Derivation, Root }
+import ./derivation { Derivation, Root, Stuck }
+import ./expression { Expression }
 import ./fraction { DividesByZero, Fraction }
 import ./notation { Alphabet }
-import ./polynomial { Letter }
-import ./problem { Problem }
+import ./polynomial { Letter, PowerTooLarge }
+import ./problem { Premise, Problem }
 import ./report
 import ./rounding { Digits }
 import ./wording
+
+part solve_again
 
 pub data Section { text: Text, has_figure: Bool }
 
@@ -39,6 +43,13 @@ pub fn section(
         given.push(figure)
       }
     }
+  }
+
+  for figure in solved_again(edit calculator, problem, found) {
+    if given.any(earlier => calculator.compare(earlier.value, figure.value) == 0) { continue }
+
+    text.add("  {name} = {calculator.figure(figure.value, digits)}  [solved again]\n{figure.ifs()}")
+    given.push(figure)
   }
 
   Section { text, has_figure: not given.is_empty() }

@@ -97,3 +97,50 @@ test "the working of a figure keeps to the limit" {
 
   expect shown("x = a^999999999999", "a=-1", "x") == "x = -1 (0)"
 }
+
+test "where a step divides by zero, the lines are solved again" {
+  lost = "no figure: a != 0 fails; no figure: a != 0 fails"
+  expect shown(motion, "s=20 u=4 a=0", "t") == "{lost}; t = 5  [solved again] (0)"
+  expect shown("{motion}\nassume m > s\nF = m*a", "s=20 u=4 a=0", "t")
+    == "{lost}; t = 5  [solved again];   if m > s (0)"
+
+  expect shown("m*s = m*(u*t + a*t^2/2)", "s=20 u=4 a=0", "t")
+    == "{lost}; t = 5  [solved again];   if m != 0 (0)"
+
+  // It breaks the assumption, nothing fits, t is open, and a value is missing.
+  expect shown(motion, each("s=-20 u=4 a=0", "s=20 u=0 a=0", "s=0 u=0 a=0", "s u=4 a=0"), "t")
+    == "{lost} (1)"
+}
+
+test "a line's own divisors still apply when it's solved again" {
+  expect shown("M = P*r/(1 - (1 + r)^-360)", "P=250000 r=0", "M")
+    == "no figure: 1 - 1/(1 + r)^360 != 0 fails (1)"
+
+  expect shown("(a*x^2 + x)/(x - b) = 2/(x - b)", "a=0 b=2", "x").ends_with("fails (1)")
+  expect shown("(a*x^2 + x)/(x - b) = 2/(x - b)", "a=0 b=3", "x")
+    .ends_with("x = 2  [solved again] (0)")
+}
+
+test "what's solved again has to fit every used line" {
+  both = "x + a*y = b\nc*y + x = d"
+  expect shown(both, "a=0 b=1 c=0 d=1", "x").ends_with("fails; x = 1  [solved again] (0)")
+  expect shown(both, "a=0 b=1 c=0 d=2", "x").ends_with("fails (1)")
+
+  squared = "a*x^2 + x + a*y^2 = 1\ny^2 = b + x"
+  expect shown(squared, "a=0 b=0", "x").ends_with("fails; x = 1  [solved again] (0)")
+  expect shown(squared, "a=0 b=-2", "x").ends_with("fails (1)")
+  expect shown("{squared}\nassume y > 2", "a=0 b=0", "x").ends_with("fails (1)")
+}
+
+test "only new figures are added, from the lowest" {
+  forked = "y^2 = b\na*x^2 + x = y + a*y^3"
+  expect shown(forked, "a=0 b=2", "x")
+    .ends_with("fails; x = -1.41421  [solved again]; x = 1.41421  [solved again] (0)")
+
+  mixed = "y^2 = b\n(y - a)*x^2 + x = -1"
+  expect shown(mixed, "a=1 b=1", "x")
+    .ends_with("fails; x = 1; x = -0.5; x = -1  [solved again] (0)")
+  expect shown("y^2 = b\n(y - a)*x^2 + x = 0", "a=1 b=1", "x").count("[solved again]") == 0
+  expect shown("y^2 = b\na*x^2 + x = 1 + y + a*y^3", "a=0 b=1e-60", "x")
+    .ends_with("fails; x = 1  [solved again]; x = 1  [solved again] (0)")
+}

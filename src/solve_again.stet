@@ -1,0 +1,90 @@
+part of figures
+
+// A formula says nothing where one of its steps divides by zero, though the lines may still have a
+// solution there. So they're solved again, with the values put in.
+
+// Returns the figures that this gives, from the lowest. A value may come more than once.
+fn solved_again(edit calculator: Calculator, problem: Problem, found: Derivation) -> List<Figure> {
+  names = found.chosen.flat_map(at => problem.premises[at].equation.sides.letters())
+  if lacks_values(calculator, problem, names) or not divides_by_zero(edit calculator, found) {
+    return []
+  }
+
+  valued = with_values(edit calculator, problem, found.chosen) else return []
+  again = choose.using_every_line(valued, found.wanted) catch failure {
+    match failure {
+      Stuck(_) | PowerTooLarge(_) => return []
+    }
+  }
+
+  var figures = List<Figure>()
+  for root in again.roots {
+    outcome = outcome_of(edit calculator, root, root.trail.conditions, again.alphabet)
+    if outcome is :figure(figure) { figures.push(figure) }
+  }
+
+  // Of two that are equal, the one that asks for less comes first.
+  figures.sort_by(figure => figure.provisos.size)
+  figures.sort_with((a, b) => calculator.compare(a.value, b.value) < 0)
+  figures
+}
+
+fn lacks_values(calculator: Calculator, problem: Problem, names: [Text]) -> Bool {
+  names.any(
+    name => problem.known.has(problem.alphabet.letter(name)) and not calculator.has_value(name)
+  )
+}
+
+// Returns true if the values make a step's divisor zero, in any of the cases. One that's zero
+// whatever they are was already dealt with.
+fn divides_by_zero(edit calculator: Calculator, found: Derivation) -> Bool {
+  all = found.roots.flat_map(root => root.trail.conditions)
+    + found.dead_ends.flat_map(end => end.trail.conditions)
+
+  divisors =
+    all.filter(each => each.source is :divisor(_)).flat_map(each => [each.stated, each.current])
+  Set.of(divisors).keys().any(divisor => {
+    not divisor.is_zero()
+      and calculator.value_of(found.alphabet.formula(divisor)) is some(value)
+      and calculator.is_zero(value)
+  })
+}
+
+// Returns a problem that has just the chosen lines, or none if the values break one's divisor.
+fn with_values(edit calculator: Calculator, problem: Problem, chosen: [Int]) -> Problem? {
+  var premises = List<Premise>()
+  for at in chosen {
+    Premise { equation, value, divisors } = problem.premises[at]
+    premises.push(Premise {
+      equation,
+      value: (try calculator.value_of(problem.alphabet.expanded(value))).numerator,
+      divisors: try conditions_with_values(edit calculator, problem, divisors),
+    })
+  }
+
+  assumptions = try conditions_with_values(edit calculator, problem, problem.assumptions)
+  Problem { ..problem, premises, assumptions }
+}
+
+// Each is still stated as it was, so it reads the same, and bears on the same letters. One that
+// lacks a value is left for when the roots are judged.
+fn conditions_with_values(
+  edit calculator: Calculator,
+  problem: Problem,
+  take all: List<Condition>,
+) -> List<Condition>? {
+  for edit condition in all {
+    (top, bottom) = (condition.stated.numerator, condition.stated.denominator)
+
+    // Multiplied out, it has no power of an unknown sum for the calculator to keep whole.
+    written: Expression =
+      :product([problem.alphabet.expanded(top), :reciprocal(problem.alphabet.expanded(bottom))])
+
+    if lacks_values(calculator, problem, written.letters()) { continue }
+
+    condition.current = try calculator.value_of(written)
+    if condition.is_divisor() and condition.current.is_zero() { return none }
+  }
+
+  all
+}
