@@ -179,3 +179,19 @@ def cancelling_sheet(rng):
     left, right = rng.choice(["x", "x^2", "x*y", "y", "a"]), rng.choice(["z", "z^2", "b*z", "y*z"])
     right += f" + ({value(f'{left} - {right}', point, Fraction)})"
     return point, ["a", "b"], [(f"{left}*{factor} = ({right})*({factor})^2/({factor})", [factor])], []
+
+
+def vanishing_sheet(rng):
+    """Known letters multiply the highest powers, so a step's divisor is often zero at small values."""
+    point = {name: rng.choice([-2, -1, 0, 0, 1, 2, 3]) for name in "xyzabc"}
+    unknown, equations = ["x", "y", "z"][: rng.randint(1, 3)], []
+    for name in unknown:
+        other = rng.choice(unknown)
+        scale = rng.choice(["a", "a", "b", "(a - b)", "(a + c)^5", f"({other} - c)"])
+        left = f"{scale}*{rng.choice([name, f'{name}^2'])} + {rng.choice([name, other, f'{other}^2', f'c*{other}'])}"
+        divisors = [each for each in [rng.choice([other, "b", f"{name} - c"])] if rng.random() < 0.2 and value(each, point)]
+        right = "/".join([rng.choice(["b", "c", other])] + [f"({each})" for each in divisors])
+        equations.append((f"{left} = {right} + ({value(f'{left} - {right}', point, Fraction)})", divisors))
+    compared = [name + rng.choice(["", "", "^2"]) for name in unknown if rng.random() < 0.4]
+    assumptions = [f"{each} {rng.choice(list(RELATIONS)[:5])} {rng.choice(['0', '1', 'c'])}" for each in compared]
+    return point, ["a", "b", "c"], equations, [each for each in assumptions if holds(each, point)]
