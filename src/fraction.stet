@@ -27,6 +27,8 @@ fn in_lowest_terms(numerator: Polynomial, denominator: Polynomial) -> Fraction {
 
 pub fn Fraction.is_zero(self) -> Bool { @numerator.is_zero() }
 
+fn Fraction.is_number(self) -> Bool { @numerator.is_constant() and @denominator.is_constant() }
+
 pub fn Fraction.mentions(self, letter: Letter) -> Bool {
   @numerator.mentions(letter) or @denominator.mentions(letter)
 }
@@ -74,16 +76,35 @@ pub fn Fraction.plus(self, other: Fraction) -> Fraction {
   common = common_factor(@denominator, other.denominator)
   (mine, theirs) = (quotient(@denominator, common), quotient(other.denominator, common))
   numerator = @numerator.times(theirs).plus(other.numerator.times(mine))
+  if common.is_one() and @is_number() and other.is_number() {
+    return Fraction { numerator, denominator: @denominator.times(theirs) }
+  }
+
   in_lowest_terms(numerator, @denominator.times(theirs))
 }
 
 pub fn Fraction.minus(self, other: Fraction) -> Fraction { @plus(other.negated()) }
 
 pub fn Fraction.times(self, other: Fraction) -> Fraction {
+  if @is_number() and other.is_number() { return @times_number(other.numerator, other.denominator) }
   in_lowest_terms(@numerator.times(other.numerator), @denominator.times(other.denominator))
 }
 
+// Looking for a common factor of two long numbers is slow, and there's none between a fraction's
+// own top and bottom. So this cancels before it multiplies.
+fn Fraction.times_number(self, top: Polynomial, bottom: Polynomial) -> Fraction {
+  (a, b) = (in_lowest_terms(@numerator, bottom), in_lowest_terms(top, @denominator))
+  Fraction {
+    numerator: a.numerator.times(b.numerator),
+    denominator: a.denominator.times(b.denominator),
+  }
+}
+
 pub fn Fraction.over(self, other: Fraction) -> Fraction {
+  if @is_number() and other.is_number() and not other.is_zero() {
+    return @times_number(other.denominator, other.numerator)
+  }
+
   ratio(@numerator.times(other.denominator), @denominator.times(other.numerator))
 }
 
