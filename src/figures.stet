@@ -35,7 +35,9 @@ pub fn section(
   for cases in report.printed_roots(problem, found) {
     outcomes =
       cases.map(case => outcome_of(edit calculator, case.root, case.conditions, found.alphabet))
-    match outcomes.first_where(outcome => outcome is :figure(_)) else outcomes[0] {
+
+    // A printed root only fails if all of the cases that it stands for do.
+    match outcomes.first_where(outcome => outcome is not :broken(_)) else outcomes[0] {
       :broken(statement) => text.add("  no figure: {statement} fails\n")
       :lacking(names) => text.add("  no figure: no value for {names.join(", ")}\n")
       :figure(figure) => {

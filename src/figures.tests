@@ -83,6 +83,13 @@ test "a condition that still has a letter goes under the figure" {
   expect shown("x = a\ny = b\nassume x < b", "a=1 b", "x") == "x = 1;   if x < b (0)"
 }
 
+test "a root that stands for two cases only fails if both do" {
+  // y is 1 or -2 where x is 1.
+  text = "x^2 = c\ny^2 + y = x + a\nk = m*b\nassume y^2 + y > 0\nassume (y - b)*m != 0"
+  b = each(1, -2)
+  expect shown(text, "a=1 c=1 b={b}", "x").starts_with("x = 1;   if (y - b)*m != 0")
+}
+
 test "an equation that may have no real root isn't taken to be met" {
   problem = Problem(sheet.parse_sheet("x = a\nu^4 + u^2 = x"), ["a"])
   found = solve.derive(problem, [0, 1], problem.wanted("x"))
