@@ -50,3 +50,28 @@ for power in ["(r + 1)^1200", "(r - f)^1200", "(r + 1)^800*(f + 1)"]:
     assert formulas([f"x*{power} = a"], ["a", "r", "f"], "x", seconds=15)[0].count(power) == 1
     assert formulas([f"x^2 = a*{power}"], ["a", "r", "f"], "x", seconds=15)[0] == f"x = sqrt(a*{power})"
     assert formulas(["x = a + r + f", f"assume {power} > 0"], ["a", "r", "f"], "x", seconds=15) == ["x = a + r + f"]
+
+
+def figures(lines, known, wanted, seconds):
+    command = [os.environ["PROGRAM"], "--know", known, "--want", wanted]
+    run = subprocess.run(command, input="\n".join(lines), text=True, capture_output=True, timeout=seconds)
+    return run.stderr or [line.strip() for line in run.stdout.split("\n\n")[1].splitlines()[1:]]
+
+
+# These take a few milliseconds, and are promised in under a second.
+assert figures(["A = P*(1 + r/365)^3650"], "P=1000,r=0.05", "A", 1) == ["A = 1648.66"]
+assert figures(["A = P*(1 + r/365)^3650"], "A=1000,r=0.05+1e-100", "P", 1) == ["P = 606.551"]
+
+# Values and working may go right up to a million digits, however many more a close call takes.
+assert figures(["x = a^999999"], "a=10", "x", 15) == ["x = 1e999999"]
+assert figures(["x = a + b"], "a=1e-999999,b=1e-999999", "x", 15) == ["x = 2e-999999"]
+motion = ["s = u*t + a*t^2/2", "assume t > 0"]
+assert figures(motion, "s=10,u=3,a=1e-999990", "t", 60) == ["t = 3.33333", "no figure: t > 0 fails"]
+for line, known in [("x = a^1000000", "a=10"), ("x = a*b", "a=1e-500000,b=1e-500000"), ("x = a", "a=1e1000000")]:
+    assert "too large" in figures([line], known, "x", 15), line
+
+# The sum is zero for eight choices of sign, though no two square roots are the same.
+values = ",".join(f"a{i}={n}" for i, n in enumerate([2, 8, 18, 3, 12, 27, 5, 20]))
+cancelling = squares[:-1] + ["x = u0 + u1 + u2 + u3 + u4 + u5 + 2*u6 + u7"]
+assert figures(cancelling, values, "x", 60).count("x = 0") == 8
+assert figures(chain[:300] + ["a*x^2 + x = x300"], "a=0,x0=2", "x", 60)[-1] == "x = 2  [solved again]"
