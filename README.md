@@ -1,6 +1,6 @@
 # rearrange
 
-Isolates a letter across a sheet of formulas. You say what you know and what you want. It chooses the equations, substitutes, collects and cancels, and prints the new formula, the conditions under which it holds, and the steps. It solves for a letter that comes out to the first or second power, and all of its arithmetic is exact. If the equations tangle when they're solved together, it finds the other unknowns in a line first, and then your letter from that line.
+Isolates a letter across a sheet of formulas. You say what you know and what you want. It chooses the equations, substitutes, collects and cancels, and prints the new formula, the conditions under which it holds, and the steps. It solves for a letter that comes out to the first or second power, and all of its arithmetic is exact. Give it values, and it gives the figures too. If the equations tangle when they're solved together, it finds the other unknowns in a line first, and then your letter from that line.
 
 Build it with `stet release -o out/rearrange`. With this sheet, examples/motion.txt:
 
@@ -41,6 +41,35 @@ it prints:
       (9) From (7), try t = -(u*m + sqrt(m*(u^2*m + 2*s*F)))/F
       (10) Rule this out: it breaks t > 0 (assumed)
 
+## Putting your numbers in
+Give a known name a value, and the answer gains a line for each root, with its conditions checked:
+
+    $ out/rearrange examples/motion.txt --know F=6,m=3,u=3,s=20 --want t --assume "t > 0"
+    t = (sqrt(m*(u^2*m + 2*s*F)) - u*m)/F
+        if (sqrt(m*(u^2*m + 2*s*F)) - u*m)/F > 0  [so that t > 0]
+    or t = -(u*m + sqrt(m*(u^2*m + 2*s*F)))/F
+        if (u*m + sqrt(m*(u^2*m + 2*s*F)))/F < 0  [so that t > 0]
+
+    Figures
+      t = 3.21699
+      no figure: t > 0 fails
+
+    Conditions
+      ...
+
+With `F=0,m=3,u=4,s=20` the formula divides by zero, so the lines are solved again at those values:
+
+    Figures
+      no figure: F != 0 fails
+      no figure: F != 0 fails
+      t = 5  [solved again]
+
+- A value is any arithmetic of plain numbers, without spaces, such as `-4.7e3` or `0.05/12`. It's exact, so `0.1+0.2-0.3` is zero and `1e-300` isn't. Values that break an assumption by themselves are a mistake.
+- A root with no figure names its first false condition, or else the letters that still need a value. An indented `if m > 0` is a condition that the values don't settle, which is left for you to check.
+- A figure has six significant digits, or `--digits N` from 1 to 50. Halves round away from zero. Below 0.001 and from a million up, it's written like `-2.5e-7`.
+- Solving again needs a value for every known letter on the used lines. Your assumptions and the lines' own divisors still apply.
+- The limit of a million digits covers values, and the working of a figure.
+
 ## Writing a sheet
 - Each line is an equation, or an assumption such as `assume 0 < x <= L`, with `>`, `>=`, `<`, `<=` or `!=`. A `#` starts a comment. With no file named, the sheet is read from standard input.
 - Use `+ - * / ( )` and whole powers such as `r^2` or `r^-2`. Always write the `*`. Numbers may be like `9.81` or `6.674e-11`. One of over a million digits is a mistake, however it's written.
@@ -55,7 +84,7 @@ it prints:
 - A condition marked `for some real u` is an equation in a spare letter that it can't solve. The formula holds only if that has a real root.
 - Where there are several roots, lines that give an assumed letter from them are used too. So with `v = u + a*t` and `t > 0`, each root for v gets its own `if`.
 - If other letters were found first, the steps to each come first too. An indented `which rules out` gives the root of your letter that's lost with one of theirs, unless it needs special values of the known quantities.
-- The exit code is 0 if every wanted letter has a formula, 1 if one hasn't, 2 for a mistake in the sheet or the options, and 3 if the output was lost.
+- The exit code is 0 if every wanted letter has a formula, or with values a figure, 1 if one hasn't, 2 for a mistake in the sheet or the options, and 3 if the output was lost.
 
 ## How sure it is
 **Proved**
@@ -65,10 +94,12 @@ it prints:
 - Each assumption that the solver is given appears somewhere in the text of any answer but a "No formula" refusal. That it's given all of yours, and that each has a line of its own under the right heading, are only tested.
 - Adding, subtracting and multiplying polynomials, raising them to a power and collecting like terms give the right value. That's proved for all whole values of the letters, which settles it for real ones. Gathering a letter's powers, division, common factors, fractions and substitution are only tested.
 - The signs that are worked out for a polynomial, from its terms and from true facts about other polynomials, include the sign that it really has. So do the rules for the sign of a sum, a product and a power. That's proved for whole values only. Whether an assumption excludes a root also rests on factoring both of them, on squaring away square roots and on looking inside kept sums, and those are only tested.
+- A fraction is rounded at the right significant digit, to the nearest, with a half going away from zero. Working out the fraction, closing in on square roots and writing the digits out are only tested.
 
 **Checked on every run**, which stops the program rather than print a bad answer
 - The formula mentions only known quantities.
 - Each root, put back into the equations that were used, satisfies them exactly. If those equations also tie the known quantities together, what's left over is listed as a condition instead. This check shares the solver's fractions and substitution, and doesn't see whether the other unknowns are real.
+- No figure is given for a root whose formula, or one of whose conditions, divides by zero or isn't real at your values.
 
 **Only tested**
 
@@ -86,6 +117,11 @@ test/restated.py asks 6,000 questions about 11 textbook sheets that state their 
 - It's written on a line and cancels there, so no step divides by it: `x = (a^2 - b^2)/(a - b); a = b`.
 - It has different square roots of letters that happen to cancel: `sqrt(2*a) - 2*sqrt(a/2)`.
 
+test/figures.py gives small values to about 2,000 random sheets, so that divisors are often zero, and compares each line under "Figures" with the printed conditions and the model's solutions.
+- A figure is a solution of the used lines that the listed assumptions allow, correctly rounded. 9 of about 4,900 aren't confirmed, since they have `if` lines or the solutions are endless.
+- A root only goes without its figure if a condition is false, and no earlier one in known quantities is.
+- Where a step divides by known quantities that come to zero and the solutions are few, solving again adds just the missing ones, unless it gives `if` lines.
+
 test/assumed.py draws 300 sheets with several roots, and assumptions about letters that other lines give from them. The roots that meet their printed conditions have to be those that the model allows.
 
 test/powers.py draws 600 sheets with sums to powers of up to 3,650, each written in several ways. The answer has to be short, give the right values by true steps, and have a value wherever its conditions hold. A divisor that's zero in one of 10 disguises has to be seen, and one that's nearly zero mustn't be taken for it. The proofs treat a kept sum as any other letter, so all that depends on what's inside it is only tested.
@@ -94,4 +130,4 @@ test/surds.py draws 600 divisors from square roots of numbers, some of them nest
 
 A letter that a quick look shows to be open is refused without a search. That's compared with the full search on 560 small sheets, and isn't proved. It does pass over a formula that holds for only some of an open letter's solutions: `x*y = 0` and `x*(y - a) = z - b` give no z, though it's b if `y != 0`.
 
-Ordinary sheets take well under a second, and a chain of 1,000 equations takes a few seconds. There's no time limit, and a tangle of cubes and higher powers can take much longer, since other letters are tried before yours is refused. slow/tangles.py has a four-line one that takes over a minute. A power of a sum that has an unknown in it is multiplied out, so `(1 + i/365)^3650` takes about a minute if i has to be found. So can a number near the limit of a million digits, or a huge power of one that comes from another line. Now and then a refusal takes a few seconds on a sheet of dozens of lines that states its laws in several ways.
+Ordinary sheets take well under a second, and a chain of 1,000 equations takes a few seconds. There's no time limit, and a tangle of cubes and higher powers can take much longer, since other letters are tried before yours is refused. slow/tangles.py has a four-line one that takes over a minute. A power of a sum that has an unknown in it is multiplied out, so `(1 + i/365)^3650` takes about a minute if i has to be found. So can a number near the limit of a million digits, or a huge power of one that comes from another line. A figure whose working is near that limit can take 15 seconds. Now and then a refusal takes a few seconds on a sheet of dozens of lines that states its laws in several ways.
