@@ -5,7 +5,6 @@ The values are small, so that divisors and radicands are often zero and figures 
 usage: figures.py [FIRST_SEED COUNT]
 """
 import decimal
-import functools
 import os
 import re
 import subprocess
@@ -178,13 +177,14 @@ AT_LEAST = {"true figure": 4900, "false condition": 2900, "figure without a valu
 AT_MOST = {"unconfirmed figure": 9, "too hard for the model": 0}
 
 if __name__ == "__main__":
-    total, failures = Counter(), []
+    total, failures, drawn = Counter(), [], []
+    for kind, usual_count in KINDS:
+        first, count = map(int, sys.argv[1:] or [0, usual_count])
+        drawn += [(kind, seed) for seed in range(first, first + count)]
     with Pool(4) as pool:
-        for kind, usual_count in KINDS:
-            first, count = map(int, sys.argv[1:] or [0, usual_count])
-            for seen, failed in pool.map(functools.partial(check, kind), range(first, first + count), 10):
-                total += seen
-                failures += failed
+        for seen, failed in pool.starmap(check, drawn, 5):
+            total += seen
+            failures += failed
 
     # The counts only apply to the gate's own seeds.
     if not sys.argv[1:]:
