@@ -1,9 +1,9 @@
 # Notes
 
 ## Open questions about the spec
-1. Does a spare name's value count as giving "any value"? It's taken to, so `--know V,R,spare=1` has a Figures section, and exits with 1.
-2. Is a solution "a figure that they didn't give" if it only rounds to the same digits as another? It's taken to be, so that no root is lost. Solutions are compared exactly.
-3. When do values break an assumption "by themselves"? It's taken to be when one comparison is seen to be false whatever its other letters are, or divides by zero, as `m*a > 0` and `x > 1/a` do at a = 0. If it takes two, as in `0 < x < L` at L = -1, they're judged as conditions.
+1. May a short answer leave out an assumption that wasn't checked? The ticket says that it ends after Conditions, but rule 7 says that every assumption appears. The rule is kept, so "Not checked" follows whenever there's one.
+2. May it leave out a divisor that only a ruled-out case has? Rule 2 is kept, so that case stays under "Ruled out", with its `if` lines. Otherwise `y^2 = y`, `(a*y + 1 - y)*x = 1 - y` and `x > 0` would give just `x = 1`, with no sign that any x fits at a = 0.
+3. Is "No real value of x fits" a "No formula" message? It's taken not to be, so it's shortened like any other answer. That line counts as rule 5's reason, and the reasons for each case go.
 
 ## Rules that must always hold
 1. The formula is right: where its conditions hold, it satisfies the equations that it came from.
@@ -17,6 +17,7 @@
 9. Every digit is right. Where its `if` lines hold, a figure is a true solution of the used lines at my values, correctly rounded, and breaks no assumption that's listed as a condition.
 10. A root whose conditions hold at my values always gets its figure, however near it comes to failing.
 11. Values only add the Figures section. The rest of an answer is the same without them.
+12. The formulas, the figures and the exit code are the same with `--short` as without.
 
 ## Other rules
 - Quantities are real numbers. A root that isn't real, or makes a divisor zero, is dropped with its reason. Square roots of plain numbers are always seen to cancel, but those of letters aren't, so a divisor such as `sqrt(2*a) - 2*sqrt(a/2)` may just be listed.
@@ -40,14 +41,18 @@
 - A sum of plain numbers is worked out, so `(1 + 0.05/12)^360` is one long fraction. A sum with an unknown in it is multiplied out, as `(1 + i)^360` is with `i = r/12`.
 - A kept sum cancels with an equal sum, or with a multiple unless that makes a number of 20 digits or more. Other common factors stay if they're inside it, or if cancelling would make the formula longer. So `((1 + r)^360 - 1)/r` keeps its r, and lists it as a divisor.
 - Anything to the power 0 is 1.
-- A wanted or assumed name that's in no equation is a mistake, as is a name that's both known and wanted, a divisor that's always zero, and assumptions that are seen to contradict each other. A spare known name is ignored.
+- A wanted or assumed name that's in no equation is a mistake, as is a name that's both known and wanted, a divisor that's always zero, and assumptions that are seen to contradict each other. A spare known name is ignored, but its value counts as a value. So `--know V,R,spare=1` has a Figures section, and exits with 1.
 - Parentheses nest less than 1,000 deep, and a power has to fit in 63 bits.
 - A number of over a million digits is a mistake, on any line or in any assumption. That covers the top and bottom of a fraction, as in `1e-1000000`, a part that later cancels, and the numbers that a line would multiply out to. A number that only arises from putting one line into another has no limit.
 - That limit also covers a value, and each number on the way to a figure or to judging a condition, as a fraction in lowest terms. The extra digits that it takes to settle a close call don't count.
 - These are mistakes in `--know`: any `=` but one between a name and plain arithmetic, two different values for a name, even a spare one, and values that break an assumption. So is something other than a name straight after a value, as in `V=1,000` or `V=1 + 2`.
+- Values break an assumption by themselves when one comparison is seen to be false whatever its other letters are, or divides by zero, as `m*a > 0` and `x > 1/a` do at a = 0. If it takes two, as in `0 < x < L` at L = -1, they're judged as conditions.
 - A root's line under Figures names its first false condition, taking the shared ones first. Failing that it names the formula's letters that have no value, and failing that it gives the figure.
 - A condition is passed over if it, or the formula for one of its unknowns, divides by zero or isn't real. Another condition then fails.
 - A figure's `if` lines are worded as the conditions are, without the values put in. A letter that the values cancel doesn't count, so `m*a != 0` fails at a = 0.
 - A letter that's only found as a whole power has no one value, so `s > 0` stays as an `if` line with `V = s^3`. So does an equation that's marked `for some real u`.
 - A printed root that stands for several cases gets its figure if any of them allows it.
 - The lines are solved again if the values make a step's divisor zero, even in a case that was ruled out, and every known letter on the used lines has a value. What's found has to fit all of the used lines, their divisors and the assumptions.
+- Solutions that are found by solving again are compared exactly, so two that only round alike both appear.
+- A ruled-out case that stays in a short answer is worded as in the full one, step numbers and all, but for the notes on its `if` lines.
+- Two roots that differ only in their notes both stay in a short answer, so that each still has its line under Figures.
