@@ -6,7 +6,7 @@ import ./figures { Section }
 import ./number_limit { NumberTooLarge }
 import ./polynomial { Letter, PowerTooLarge }
 import ./problem { Invalid, Problem }
-import ./report
+import ./report { Length }
 import ./rounding { Digits }
 import ./sheet
 import ./values { Known }
@@ -17,6 +17,7 @@ pub data Question {
   wanted: List<Text>,
   assumptions: List<Text> = [],
   digits: Digits = rounding.usual_digits,
+  length: Length = :full,
 }
 
 // `is_complete` is true if every wanted letter has a formula, or with values, a figure.
@@ -27,7 +28,7 @@ pub fn answer(sheet_text: Str, question: Question) -> Answer {
   problem = problem_from(sheet_text, known.names, question.assumptions)
   letters = question.wanted.map(name => problem.wanted(name))
   known.check_assumptions(problem)
-  parts = letters.map(letter => answer_for(problem, letter, known, question.digits))
+  parts = letters.map(letter => answer_for(problem, letter, known, question))
   Answer {
     text: parts.map(part => part.text).join("\n----\n\n"),
     is_complete: parts.all(part => part.is_complete),
@@ -52,7 +53,7 @@ fn problem_from(sheet_text: Str, known: [Text], assumptions: [Text]) -> Problem 
   }
 }
 
-fn answer_for(problem: Problem, wanted: Letter, known: Known, digits: Digits) -> Answer {
+fn answer_for(problem: Problem, wanted: Letter, known: Known, question: Question) -> Answer {
   {
     found = choose.best_derivation(problem, wanted) catch Stuck(stuck) {
       return refusal(problem, wanted, explanation(problem, wanted, stuck))
@@ -60,13 +61,16 @@ fn answer_for(problem: Problem, wanted: Letter, known: Known, digits: Digits) ->
 
     if known.values.is_empty() or found.roots.is_empty() {
       return Answer {
-        text: report.written(problem, found, ""),
+        text: report.written(problem, found, "", question.length),
         is_complete: not found.roots.is_empty(),
       }
     }
 
-    section = figures_for(problem, found, known, digits)
-    Answer { text: report.written(problem, found, section.text), is_complete: section.has_figure }
+    section = figures_for(problem, found, known, question.digits)
+    Answer {
+      text: report.written(problem, found, section.text, question.length),
+      is_complete: section.has_figure,
+    }
   } catch PowerTooLarge {} {
     refusal(problem, wanted, "a power grew too large.\n")
   }

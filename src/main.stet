@@ -1,4 +1,4 @@
-// rearrange [SHEET] --know NAMES --want NAMES [--assume COMPARISON] [--digits N]
+// rearrange [SHEET] --know NAMES --want NAMES [--assume COMPARISON] [--digits N] [--short]
 import cli
 import io
 import system
@@ -14,6 +14,7 @@ data Options {
   want: List<Text>,  // the quantities to find formulas for
   assume: List<Text>,  // something to take as true, as in "t > 0"
   digits: Digits = rounding.usual_digits,  // how many significant digits a figure has
+  short: Bool,  // leave out the steps, and the notes after conditions
 } where not names_in(want).is_empty(), "--want has to name a quantity"
 
 Options is cli.Cli {
@@ -21,7 +22,8 @@ Options is cli.Cli {
   know as "-k --know NAMES",
   want as "-w --want NAMES",
   assume as "-a --assume COMPARISON",
-  digits as "--digits N"
+  digits as "--digits N",
+  short as "-s --short"
 }
 
 table Exit    | code: u8 {
@@ -52,6 +54,7 @@ fn main() -> u8 {
     wanted: Set.of(names_in(options.want)).keys(),
     assumptions: options.assume,
     digits: options.digits,
+    length: if options.short { :short } else { :full },
   }
 
   found = answer.answer(text, question) catch e { return complain(:bad_input, e.message) }

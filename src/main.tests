@@ -85,3 +85,185 @@ test "figures have the digits that are asked for, and decide the exit code" with
     }
   })
 }
+
+test "a short answer ends with its conditions, which have no notes" with scenarios {
+  sheet = "V = I*R\nP = V*I\n"
+  expected = """
+    P = V^2/R
+
+    Conditions
+      R != 0
+
+    """
+
+  with_tool(() => {
+    expect run_command("--know V,R --want P --short", input: sheet)
+      == CommandResult { stdout: expected }
+  })
+}
+
+test "a short answer with no conditions still says none" with scenarios {
+  sheet = "V = I*R\n"
+  expected = """
+    V = I*R
+
+    Figures
+      V = 9.4
+
+    Conditions
+      none
+
+    """
+
+  with_tool(() => {
+    expect run_command("-s --know I=0.002,R=4.7e3 --want V", input: sheet)
+      == CommandResult { stdout: expected }
+  })
+}
+
+test "a short answer keeps each root's if lines and its figure" with scenarios {
+  sheet = "s = u*t + a*t^2/2\nF = m*a\nassume m > 0\n"
+  expected = """
+    t = (sqrt(m*(2*s*F + u^2*m)) - u*m)/F
+        if (sqrt(m*(2*s*F + u^2*m)) - u*m)/F > 0
+    or t = -(u*m + sqrt(m*(2*s*F + u^2*m)))/F
+        if (u*m + sqrt(m*(2*s*F + u^2*m)))/F < 0
+
+    Figures
+      t = 3.21699
+      no figure: t > 0 fails
+
+    Conditions
+      m > 0
+      t > 0
+      m != 0
+      F != 0
+      m*(2*s*F + u^2*m) >= 0
+
+    """
+
+  with_tool(() => {
+    expect run_command("--know F=6,m=3,u=3,s=20 --want t --assume t>0 --short", input: sheet)
+      == CommandResult { stdout: expected }
+  })
+}
+
+test "a short answer leaves out the root that was ruled out" with scenarios {
+  sheet = "A = pi*d^2/4\nQ = A*v\nassume d > 0\n"
+  expected = """
+    d = 2*sqrt(Q/(pi*v))
+
+    Conditions
+      d > 0
+      v != 0
+      pi*v != 0
+      Q/(pi*v) >= 0
+      sqrt(Q/(pi*v)) > 0
+
+    """
+
+  with_tool(() => {
+    expect run_command("--know pi,Q,v --want d --short", input: sheet)
+      == CommandResult { stdout: expected }
+  })
+}
+
+test "a short answer still marks a figure that was solved again" with scenarios {
+  sheet = "s = u*t + a*t^2/2\n"
+  expected = """
+    t = (sqrt(2*s*a + u^2) - u)/a
+    or t = -(u + sqrt(2*s*a + u^2))/a
+
+    Figures
+      no figure: a != 0 fails
+      no figure: a != 0 fails
+      t = 5  [solved again]
+
+    Conditions
+      a != 0
+      2*s*a + u^2 >= 0
+
+    """
+
+  with_tool(() => {
+    expect run_command("--know a=0,u=4,s=20 --want t --short", input: sheet)
+      == CommandResult { stdout: expected }
+  })
+}
+
+test "a short answer keeps a figure's digits and its if lines" with scenarios {
+  sheet = "m*g*h = m*v^2/2\n"
+  expected = """
+    h = v^2/(2*g)
+
+    Figures
+      h = 9.99
+        if m != 0
+
+    Conditions
+      m != 0
+      g != 0
+
+    """
+
+  with_tool(() => {
+    expect run_command("--know g=9.81,v=14 --want h --digits 3 -s", input: sheet)
+      == CommandResult { stdout: expected }
+  })
+}
+
+test "each wanted letter's answer is shortened, and a refusal stays as it is" with scenarios {
+  sheet = "V = I*R\nP = V*I\nE = P*t\n"
+  expected = """
+    I = V/R
+
+    Conditions
+      R != 0
+
+    ----
+
+    No formula for E: no way was found to get it from the known quantities.
+      Line 3 also needs P, t.
+
+    ----
+
+    P = V^2/R
+
+    Conditions
+      R != 0
+
+    """
+
+  with_tool(() => {
+    expect run_command("--know V,R --want I,E,P --short", input: sheet)
+      == CommandResult { exit_code: 1, stdout: expected }
+  })
+}
+
+test "a short answer with no figure still exits with 1" with scenarios {
+  sheet = "V = I*R\n"
+  expected = """
+    I = V/R
+
+    Figures
+      no figure: R != 0 fails
+
+    Conditions
+      R != 0
+
+    """
+
+  with_tool(() => {
+    expect run_command("--know V=12,R=0 --want I --short", input: sheet)
+      == CommandResult { exit_code: 1, stdout: expected }
+  })
+}
+
+test "--short is in the help, takes no value and leaves a mistake's message alone" with scenarios {
+  with_tool(() => {
+    expect run_command("--help").stdout.contains("-s, --short")
+    expect run_command("-s lens -k f,u -w v") == run_command("lens -k f,u -w v --short")
+    expect run_command("lens -k f,u -w v --short=yes").exit_code == 2
+    expect run_command("lens -w V -s") == refusal("no equation has V in it")
+  })
+}

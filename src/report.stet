@@ -10,7 +10,11 @@ import ./wording
 // A condition as it's printed. A restated one is another condition, put in known quantities.
 data Entry { statement: Text, origin: Text, is_restated: Bool = false }
 
-pub fn written(problem: Problem, found: Derivation, figures: Str) -> Text {
+// A short answer has no steps, and no notes after its conditions. It still has every divisor and
+// every assumption, even if that takes a section after the conditions.
+pub type Length = full | short
+
+pub fn written(problem: Problem, found: Derivation, figures: Str, length: Length) -> Text {
   // Every condition of every root is printed.
   claim every root in found.roots {
     every condition in root.trail.conditions {
@@ -27,15 +31,28 @@ pub fn written(problem: Problem, found: Derivation, figures: Str) -> Text {
     }
   }
 
+  // And so is every divisor of a case that was ruled out.
+  claim every end in found.dead_ends {
+    every condition in end.trail.conditions {
+      if succeeds and condition.is_divisor() {
+        result.contains(entry_for(condition, found.alphabet).statement)
+      }
+    }
+  }
+
   of_roots = entries_of_roots(problem, found)
   of_dead_ends = found.dead_ends.map(end => grounds(end.trail.conditions, found.alphabet))
   everywhere = in_all(if of_roots.is_empty() { of_dead_ends } else { of_roots })
 
-  formulas = roots_section(problem, found, of_roots, everywhere)
-  shared = if everywhere.is_empty() { "  none\n" } else { lines(everywhere, "  ") }
-  ruled_out = ruled_out_section(found, of_dead_ends, everywhere)
+  formulas = roots_section(problem, found, of_roots, everywhere, length)
+  shared = if everywhere.is_empty() { "  none\n" } else { lines(everywhere, "  ", length) }
+  ruled_out = ruled_out_section(found, of_dead_ends, of_roots, everywhere, length)
   unchecked = unchecked_section(problem, of_roots + of_dead_ends)
-  "{formulas}{figures}\nConditions\n{shared}{ruled_out}{unchecked}{steps_section(found)}"
+
+  // Wording a step can fail, and a short answer has to be refused whenever the full one is.
+  steps = steps_section(found)
+  working = if length == :full { steps } else { "" }
+  "{formulas}{figures}\nConditions\n{shared}{ruled_out}{unchecked}{working}"
 }
 
 // A root with its conditions in the order of the answer, which has the shared ones first.
@@ -52,7 +69,8 @@ pub fn printed_roots(problem: Problem, found: Derivation) -> List<List<Listing>>
       everywhere.find_where(entry => entry.statement == statement) else everywhere.size
     })
 
-    block = (found.alphabet.formula(root.value).written(), provisos(of_roots[at], everywhere))
+    formula = found.alphabet.formula(root.value)
+    block = (formula.written(), provisos(of_roots[at], everywhere, :full))
     alike.get_or_insert(block, []).push(Listing { root, conditions: in_order })
   }
 
@@ -77,12 +95,13 @@ fn entries_of_roots(problem: Problem, found: Derivation) -> List<List<Entry>> {
   all
 }
 
-// Roots that read just the same, conditions and all, are only shown once.
+// Roots that read just the same in a full answer, conditions and all, are only shown once.
 fn roots_section(
   problem: Problem,
   found: Derivation,
   of_roots: [List<Entry>],
   everywhere: [Entry],
+  length: Length,
 ) -> Text {
   claim every listed in of_roots {
     every entry in listed {
@@ -98,36 +117,44 @@ fn roots_section(
   }
 
   known = problem.known.map(letter => problem.alphabet.names[letter])
-  var text = "", shown = Set<Text>()
+  var text = "", shown = Set<(Text, Text)>()
   for at, listed in of_roots {
-    invariant every block: Text, part: Text {
-      if shown.has(block) and block.contains(part) { text.contains(part) }
+    invariant every key: (Text, Text), part: Text {
+      if shown.has(key) and key.0.contains(part) { text.contains(part) }
     }
 
     formula = final_formula(found.roots[at], found.alphabet, known)
-    block = "{name} = {formula.written()}\n{provisos(listed, everywhere)}"
-    if not shown.has(block) {
+    block = "{name} = {formula.written()}\n{provisos(listed, everywhere, length)}"
+    key = (block, provisos(listed, everywhere, :full))
+    if not shown.has(key) {
       text.add(if at == 0 { block } else { "or {block}" })
     }
 
-    shown.add(block)
+    shown.add(key)
   }
 
   text
 }
 
-fn ruled_out_section(found: Derivation, of_dead_ends: [List<Entry>], everywhere: [Entry]) -> Text {
+// A short answer only keeps the cases that rest on something which isn't listed above them.
+fn ruled_out_section(
+  found: Derivation,
+  of_dead_ends: [List<Entry>],
+  of_roots: [List<Entry>],
+  everywhere: [Entry],
+  length: Length,
+) -> Text {
   claim if succeeds and of_dead_ends.size == found.dead_ends.size {
     every listed in of_dead_ends {
       every entry in listed {
-        is_among(entry, everywhere) or result.contains(entry.statement)
+        is_among(entry, everywhere)
+          or (length == :short and is_listed(entry.statement, of_roots))
+          or result.contains(entry.statement)
       }
     }
   }
 
-  if found.dead_ends.is_empty() { return "" }
-
-  var text = "\nRuled out\n"
+  var text = ""
   for at, end in found.dead_ends {
     what = if end.tried is some(root) {
       wording.equality(root, found.alphabet)
@@ -135,16 +162,22 @@ fn ruled_out_section(found: Derivation, of_dead_ends: [List<Entry>], everywhere:
       "Any value"
     }
 
-    text.add("  {what}, in step {end.step}: {wording.objection(end.objection, found.alphabet)}\n")
+    var block = "  {what}, in step {end.step}: {wording.objection(end.objection, found.alphabet)}\n"
     name = found.alphabet.names[found.wanted]
     for value in end.forgone {
-      text.add("    which rules out {name} = {found.alphabet.formula(value).written()}\n")
+      block.add("    which rules out {name} = {found.alphabet.formula(value).written()}\n")
     }
 
-    text.add(provisos(of_dead_ends[at], everywhere))
+    adds_nothing = of_dead_ends[at].all(entry => {
+      is_among(entry, everywhere) or is_listed(entry.statement, of_roots)
+    })
+
+    if length == :short and adds_nothing { continue }
+
+    text.add("{block}{provisos(of_dead_ends[at], everywhere, length)}")
   }
 
-  text
+  if text.is_empty() { text } else { "\nRuled out\n{text}" }
 }
 
 // Lists the assumptions that no case has as a condition.
@@ -273,19 +306,22 @@ fn in_all(cases: [List<Entry>]) -> List<Entry> {
 }
 
 // Writes the conditions that one case has beyond those that are listed for all.
-fn provisos(listed: [Entry], everywhere: [Entry]) -> Text {
+fn provisos(listed: [Entry], everywhere: [Entry], length: Length) -> Text {
   claim every entry in listed {
     is_among(entry, everywhere) or result.contains(entry.statement)
   }
 
-  lines(listed.filter(entry => not is_among(entry, everywhere)), "    if ")
+  lines(listed.filter(entry => not is_among(entry, everywhere)), "    if ", length)
 }
 
-fn lines(listed: [Entry], opening: Str) -> Text {
+fn lines(listed: [Entry], opening: Str, length: Length) -> Text {
   claim every entry in listed { result.contains(entry.statement) }
 
   var text = ""
-  for entry in listed { text.add("{opening}{entry.statement}  [{entry.origin}]\n") }
+  for entry in listed {
+    note = if length == :full { "  [{entry.origin}]" } else { "" }
+    text.add("{opening}{entry.statement}{note}\n")
+  }
 
   text
 }
