@@ -25,6 +25,12 @@ known = [f"a{i}" for i in range(8)]
 assert len(formulas(squares, known, "x")) == 256
 assert len(formulas(squares + ["assume x > 0"], known, "x")) == 255
 
+# A short answer drops the steps for all of those choices, and the case that's ruled out.
+command = [os.environ["PROGRAM"], "--know", ",".join(known), "--want", "x", "--assume", "x > 0", "--short"]
+short = subprocess.run(command, input="\n".join(squares), text=True, capture_output=True, check=True).stdout
+roots, conditions = short.split("\n\n")
+assert roots.count("x = ") == 255 and conditions.startswith("Conditions\n") and "[" not in short
+
 assert formulas(["x*a^1000000000 = b"], ["a", "b"], "x") == ["x = b/a^1000000000"]
 assert formulas(["x = " + "(" * 999 + "a" + ")" * 999], ["a"], "x") == ["x = a"]
 

@@ -1,0 +1,91 @@
+#!/usr/bin/env python3
+"""Asks about random sheets with and without --short, and shortens the full answer by the ticket's words.
+
+usage: short.py [FIRST_SEED COUNT]
+"""
+import os
+import re
+import subprocess
+import sys
+from collections import Counter
+from multiprocessing import Pool
+
+import sheets
+from planted import MOST_SECONDS, Sheet
+from printed import conditions_in
+
+
+def without_notes(text):
+    return re.sub(r"  \[(?!solved again\]).*\]$", "", text, flags=re.M)
+
+
+def shortened(full):
+    """The ticket ends it after Conditions, but no divisor or assumption may go missing."""
+    if full.startswith("No formula"):
+        return full
+    head, heading, unchecked = full.partition("\nSteps\n")[0].partition("\nNot checked\n")
+    head, _, ruled_out = head.partition("\nRuled out\n")
+    listed = {each.text for each in conditions_in(head)}
+    cases = re.findall(r"^  \S.*\n(?:    .*\n)*", ruled_out, re.M)
+    kept = "".join(case for case in cases if any(each.text not in listed for each in conditions_in(case)))
+    return without_notes(head + (kept and f"\nRuled out\n{kept}")) + heading + unchecked
+
+
+def ask(sheet, known, *options):
+    command = [os.environ["PROGRAM"], "--want", "x", "--know", ",".join(known), *options]
+    return subprocess.run(command, input="\n".join(sheet.lines), text=True, capture_output=True, timeout=MOST_SECONDS)
+
+
+def check_question(sheet, known):
+    full, short = ask(sheet, known), ask(sheet, known, "--short")
+    assert (short.returncode, short.stderr) == (full.returncode, full.stderr), "it ends differently"
+    assert short.stdout == shortened(full.stdout), f"it should be\n{shortened(full.stdout)}"
+
+    lines = {line.strip().removeprefix("if ") for line in short.stdout.splitlines()}
+    for each in conditions_in(full.stdout):
+        assert each.text in lines or each.origin == "solved again", f"{each.text} is lost"
+
+    yield f"exit {short.returncode}"
+    yield from (mark for mark in MARKS if mark in short.stdout)
+    if "Ruled out" in full.stdout and "Ruled out" not in short.stdout:
+        yield "dropped cases"
+
+
+def check(kind, seed):
+    sheet, seen, failures = Sheet(kind, seed), Counter(), []
+    values = [f"{name}={sheet.rng.choice([-1, 0, 0, 1, 2.5])}" for name in sheet.known]
+    for known in [sheet.known, values]:
+        try:
+            seen.update(check_question(sheet, known))
+        except AssertionError as failure:
+            failures.append("\n".join([f"{kind.__name__} {seed}, knowing {known}: {failure}", *sheet.lines]))
+    return seen, failures
+
+
+KINDS = [
+    (sheets.random_sheet, 500),
+    (sheets.vanishing_sheet, 200),
+    (sheets.quadratic_sheet, 100),
+    (sheets.power_sheet, 100),
+    (sheets.factored_sheet, 50),
+    (sheets.cubic_sheet, 50),
+]
+
+# Every kind of answer has to be reached.
+MARKS = ["No formula", "No real value", "    if ", "Figures", "[solved again]", "Ruled out", "Not checked"]
+REACHED = [*MARKS, "dropped cases", "exit 0", "exit 1", "exit 2"]
+
+if __name__ == "__main__":
+    total, failures, drawn = Counter(), [], []
+    for kind, usual_count in KINDS:
+        first, count = map(int, sys.argv[1:] or [0, usual_count])
+        drawn += [(kind, seed) for seed in range(first, first + count)]
+    with Pool(4) as pool:
+        for seen, failed in pool.starmap(check, drawn, 5):
+            total += seen
+            failures += failed
+
+    if not sys.argv[1:]:
+        failures += [f"never reached: {name}" for name in REACHED if not total[name]]
+    print(*failures, dict(total), sep="\n")
+    sys.exit(bool(failures))
