@@ -70,6 +70,23 @@ With `F=0,m=3,u=4,s=20` the formula divides by zero, so the lines are solved aga
 - Solving again needs a value for every known letter on the used lines. Your assumptions and the lines' own divisors still apply.
 - The limit of a million digits covers values, and the working of a figure.
 
+## A short answer
+Once you trust a sheet, add `--short` or `-s`, with or without values. It leaves out the steps, what was ruled out, and the notes after conditions:
+
+    $ out/rearrange examples/motion.txt --know F=6,m=3,u=3,t=4 --want v --short
+    v = (u*m + t*F)/m
+
+    Figures
+      v = 11
+
+    Conditions
+      m > 0
+      m != 0
+
+The formulas, the figures and the exit code are the same as without it. It never hides an assumption or a divisor, so two things can still follow the conditions:
+- A case stays under "Ruled out" if it rests on a condition that isn't listed above it. Its step numbers are those of the full answer.
+- "Not checked" stays if an assumption wasn't checked, since the formula may break it.
+
 ## Writing a sheet
 - Each line is an equation, or an assumption such as `assume 0 < x <= L`, with `>`, `>=`, `<`, `<=` or `!=`. A `#` starts a comment. With no file named, the sheet is read from standard input.
 - Use `+ - * / ( )` and whole powers such as `r^2` or `r^-2`. Always write the `*`. Numbers may be like `9.81` or `6.674e-11`. One of over a million digits is a mistake, however it's written.
@@ -90,8 +107,8 @@ With `F=0,m=3,u=4,s=20` the formula divides by zero, so the lines are solved aga
 **Proved**
 - Every divisor with a letter in it, at any depth of a parsed line or assumption, becomes a condition. Parsing, and handing a line's conditions to each root that uses the line, are only tested.
 - Whatever a step divides by, unless it's a plain number, is listed as nonzero for the case that took the step, and nothing later removes it. That a step names what it really divided by, that a root keeps its own case's list, and that it takes on those of the letters that were found first, are only tested.
-- Each of a root's conditions appears in the answer's text. How it's worded, that it has a line of its own under the right root, and the conditions under "Ruled out" are only tested.
-- Each assumption that the solver is given appears somewhere in the text of any answer but a "No formula" refusal. That it's given all of yours, and that each has a line of its own under the right heading, are only tested.
+- Each of a root's conditions appears in the answer's text, full or short, and so does each divisor that's listed for a case that was ruled out. How they're worded, and that each has a line of its own in the right place, are only tested.
+- Each assumption that the solver is given appears somewhere in the text of any answer, full or short, but a "No formula" refusal. That it's given all of yours, and that each has a line of its own under the right heading, are only tested.
 - Adding, subtracting and multiplying polynomials, raising them to a power and collecting like terms give the right value. That's proved for all whole values of the letters, which settles it for real ones. Gathering a letter's powers, division, common factors, fractions and substitution are only tested.
 - The signs that are worked out for a polynomial, from its terms and from true facts about other polynomials, include the sign that it really has. So do the rules for the sign of a sum, a product and a power. That's proved for whole values only. Whether an assumption excludes a root also rests on factoring both of them, on squaring away square roots and on looking inside kept sums, and those are only tested.
 - A fraction is rounded at the right significant digit, to the nearest, with a half going away from zero. Working out the fraction, closing in on square roots and writing the digits out are only tested.
@@ -121,6 +138,8 @@ test/figures.py gives small values to about 2,000 random sheets, so that divisor
 - A figure is a solution of the used lines that the listed assumptions allow, correctly rounded. 9 of about 4,900 aren't confirmed, since they have `if` lines or the solutions are endless.
 - A root only goes without its figure if a condition is false, and no earlier one in known quantities is.
 - Where a step divides by known quantities that come to zero and the solutions are few, solving again adds just the missing ones, unless it gives `if` lines.
+
+test/short.py asks about 1,000 random sheets, with and without values. Each short answer has to be the full one with just the right parts left out, lose none of its conditions, and have the same exit code.
 
 test/assumed.py draws 300 sheets with several roots, and assumptions about letters that other lines give from them. The roots that meet their printed conditions have to be those that the model allows.
 
