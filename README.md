@@ -105,13 +105,14 @@ The formulas, the figures and the exit code are the same as without it. It never
 
 ## How sure it is
 **Proved**
-- Every divisor with a letter in it, at any depth of a parsed line or assumption, becomes a condition. Parsing, and handing a line's conditions to each root that uses the line, are only tested.
-- Whatever a step divides by, unless it's a plain number, is listed as nonzero for the case that took the step, and nothing later removes it. That a step names what it really divided by, that a root keeps its own case's list, and that it takes on those of the letters that were found first, are only tested.
-- Each of a root's conditions appears in the answer's text, full or short, and so does each divisor that's listed for a case that was ruled out. How they're worded, and that each has a line of its own in the right place, are only tested.
-- Each assumption that the solver is given appears somewhere in the text of any answer, full or short, but a "No formula" refusal. That it's given all of yours, and that each has a line of its own under the right heading, are only tested.
-- Adding, subtracting and multiplying polynomials, raising them to a power and collecting like terms give the right value. That's proved for all whole values of the letters, which settles it for real ones. Gathering a letter's powers, division, common factors, fractions and substitution are only tested.
-- The signs that are worked out for a polynomial, from its terms and from true facts about other polynomials, include the sign that it really has. So do the rules for the sign of a sum, a product and a power. That's proved for whole values only. Whether an assumption excludes a root also rests on factoring both of them, on squaring away square roots and on looking inside kept sums, and those are only tested.
-- A fraction is rounded at the right significant digit, to the nearest, with a half going away from zero. Working out the fraction, closing in on square roots and writing the digits out are only tested.
+
+These cover parts of the work. That a formula is right and that no root is lost aren't proved, and nor is reading the sheet.
+- Every divisor with a letter in it, however deep in a line or an assumption, is made into a "not zero" condition. That a root gets those of its own lines and assumptions is only tested. Those of unused lines, and of assumptions under "Not checked", aren't listed.
+- Whatever a step divides by, unless it's a plain number, is recorded as nonzero, and no later step removes it. That a step names what it really divided by, and that each root gets the records of all the steps that led to it, are only tested.
+- Every condition that's recorded for a root is somewhere in the answer, full or short. So is every divisor that's recorded for a case that was ruled out, and every assumption that the solver is given, unless the answer is "No formula". It's only tested that each is worded rightly on its own line in the right place, and that the solver is given all of your assumptions. So are the `so that` lines, and that each square root gets its `>= 0` condition.
+- Adding, subtracting and multiplying polynomials, raising them to a power and collecting like terms give the right value. Gathering a letter's powers, division, common factors, fractions and substitution are only tested.
+- When it works out whether a sum, a product, a power or a polynomial can be negative, zero or positive, it never leaves out the true sign, provided that the facts it starts from are true. That's proved only where the letters are whole numbers. The rest of deciding that an assumption excludes a root is only tested: turning assumptions into those facts, factoring, and handling square roots and sums that are kept whole.
+- A positive fraction is rounded at the right significant digit, to the nearest, with a half going up. The rest of a figure is only tested: putting in your values, judging its conditions, closing in on square roots, and writing its sign and digits.
 
 **Checked on every run**, which stops the program rather than print a bad answer
 - The formula mentions only known quantities.
