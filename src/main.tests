@@ -267,3 +267,15 @@ test "--short is in the help, takes no value and leaves a mistake's message alon
     expect run_command("lens -w V -s") == refusal("no equation has V in it")
   })
 }
+
+test "a unit after a value is a mistake, and not a spare name" with scenarios {
+  with_tool(() => {
+    for rest in ["k", "e3"] {
+      refused = run_command("--know 'V=12,R=4.7 {rest}' --want I", input: "V = I*R\n")
+      expect refused.exit_code == 2 and refused.stdout == "" and refused.stderr.contains("R=4.7")
+    }
+
+    expect run_command("--know 'V=12 R=4.7' --want I --short", input: "V = I*R\n")
+      == CommandResult { stdout: "I = V/R\n\nFigures\n  I = 2.55319\n\nConditions\n  R != 0\n" }
+  })
+}
