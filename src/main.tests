@@ -279,3 +279,18 @@ test "a unit after a value is a mistake, and not a spare name" with scenarios {
       == CommandResult { stdout: "I = V/R\n\nFigures\n  I = 2.55319\n\nConditions\n  R != 0\n" }
   })
 }
+
+test "whatever follows a value has a comma before it, or a value of its own" with scenarios {
+  (first, second) = (each("f", "f=2"), each("u", "u=3", "k", "k=3", "e3", "Ω"))
+  gap = each(" ", " \t ", ",", ", ", " ,", "' --know '")
+  is_cut_short = first.has('=') and gap.is_blank() and not second.has('=')
+  with_tool(() => {
+    done = run_command("lens --want v --know 'spare,{first}{gap}{second}'")
+    if is_cut_short {
+      expect done.exit_code == 2 and done.stdout == "" and done.stderr.contains(first)
+    } else {
+      expect done == run_command("lens --want v --know spare --know {first} --know {second}")
+      expect done.exit_code != 2
+    }
+  })
+}
