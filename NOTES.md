@@ -46,6 +46,7 @@
 - A number of over a million digits is a mistake, on any line or in any assumption. That covers the top and bottom of a fraction, as in `1e-1000000`, a part that later cancels, and the numbers that a line would multiply out to. A number that only arises from putting one line into another has no limit.
 - That limit also covers a value, and each number on the way to a figure or to judging a condition, as a fraction in lowest terms. The extra digits that it takes to settle a close call don't count.
 - These are mistakes in `--know`: any `=` but one between a name and plain arithmetic, two different values for a name, even a spare one, and values that break an assumption. So is something other than a name straight after a value, as in `V=1,000` or `V=1 + 2`.
+- Within one `--know`, a name that follows a value with no comma between must have a value of its own, right there. So `L=2 m` is a mistake even if m is on the sheet, or is given a value elsewhere.
 - Values break an assumption by themselves when one comparison is seen to be false whatever its other letters are, or divides by zero, as `m*a > 0` and `x > 1/a` do at a = 0. If it takes two, as in `0 < x < L` at L = -1, they're judged as conditions.
 - A root's line under Figures names its first false condition, taking the shared ones first. Failing that it names the formula's letters that have no value, and failing that it gives the figure.
 - A condition is passed over if it, or the formula for one of its unknowns, divides by zero or isn't real. Another condition then fails.

@@ -11,7 +11,7 @@ import ./rounding { Digits }
 import ./sheet
 import ./values { Known }
 
-// A known name may have a value, as in R=4.7e3.
+// `known` has the text of each --know, such as V,R=4.7e3.
 pub data Question {
   known: List<Text>,
   wanted: List<Text>,

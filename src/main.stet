@@ -50,7 +50,7 @@ fn main() -> u8 {
 
   text = bytes.utf8() else return complain(:bad_input, "the sheet isn't UTF-8 text")
   question = Question {
-    known: names_in(options.know),
+    known: options.know,
     wanted: Set.of(names_in(options.want)).keys(),
     assumptions: options.assume,
     digits: options.digits,

@@ -12,17 +12,11 @@ import ./sheet { Comparison }
 
 pub data Known { names: List<Text> = [], values: Map<Text, Fraction> = Map() }
 
-// Each item is like R or R=4.7e3.
-pub fn read_known(items: [Text]) -> Known {
+// Each list has items like R or R=4.7e3, with commas or spaces between them.
+pub fn read_known(lists: [Text]) -> Known {
   var known = Known {}
-  for at, item in items {
+  for item in items_in(lists) {
     (name, written) = item.cut('=')
-
-    // Taking the rest of V=1,000 or V=1 + 2 for spare names would give figures for the wrong V.
-    if at > 0 and not parse.is_name(name) and (name.is_empty() or items[at - 1].has('=')) {
-      fail malformed("{item} after {items[at - 1]}")
-    }
-
     known.names.push(name)
     text = written else continue
     if not parse.is_name(name) { fail malformed(item) }
@@ -34,6 +28,26 @@ pub fn read_known(items: [Text]) -> Known {
   }
 
   known
+}
+
+// Taking the rest of V=1,000, V=1 + 2 or V=1 k for spare names would give figures for the wrong V.
+fn items_in(lists: [Text]) -> List<Text> {
+  var items = List<Text>()
+  for between_commas in lists.join(",").split(',') {
+    for at, item in between_commas.words().list() {
+      (name, written) = item.cut('=')
+      if items.last() is some(before) {
+        is_own_item = parse.is_name(name) and (at == 0 or written is not none)
+        if name.is_empty() or (before.has('=') and not is_own_item) {
+          fail malformed("{item} after {before}")
+        }
+      }
+
+      items.push(item)
+    }
+  }
+
+  items
 }
 
 fn malformed(what: Str) -> Invalid {
