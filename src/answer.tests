@@ -421,12 +421,15 @@ test "a short answer drops a ruled-out case whose divisor is listed under a root
     """
 }
 
-test "a short answer that nothing fits has no reasons for each case" {
-  expect short_answer("x^2 = -3", "") == """
+test "a short answer that nothing fits says why" {
+  expect short_answer("x^2 = -1 - a^2", "a") == """
     No real value of x fits, given the conditions below.
 
     Conditions
       none
+
+    Ruled out
+      Any value, in step 4: -(a^2 + 1) is negative, so step 3 has no real root
 
     """
 }
