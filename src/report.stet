@@ -40,6 +40,13 @@ pub fn written(problem: Problem, found: Derivation, figures: Str, length: Length
     }
   }
 
+  // If no root is left, the reason for each case is given, however short the answer.
+  claim every end in found.dead_ends {
+    if succeeds and found.roots.is_empty() {
+      result.contains(wording.objection(end.objection, found.alphabet))
+    }
+  }
+
   of_roots = entries_of_roots(problem, found)
   of_dead_ends = found.dead_ends.map(end => grounds(end.trail.conditions, found.alphabet))
   everywhere = in_all(if of_roots.is_empty() { of_dead_ends } else { of_roots })

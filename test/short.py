@@ -20,14 +20,16 @@ def without_notes(text):
 
 
 def shortened(full):
-    """The ticket ends it after Conditions, but no divisor or assumption may go missing."""
+    """The ticket ends it after Conditions, but no divisor, assumption or reason that nothing fits may go missing."""
     if full.startswith("No formula"):
         return full
     head, heading, unchecked = full.partition("\nSteps\n")[0].partition("\nNot checked\n")
     head, _, ruled_out = head.partition("\nRuled out\n")
     listed = {each.text for each in conditions_in(head)}
     cases = re.findall(r"^  \S.*\n(?:    .*\n)*", ruled_out, re.M)
-    kept = "".join(case for case in cases if any(each.text not in listed for each in conditions_in(case)))
+    if not full.startswith("No real value"):
+        cases = [case for case in cases if any(each.text not in listed for each in conditions_in(case))]
+    kept = "".join(cases)
     return without_notes(head + (kept and f"\nRuled out\n{kept}")) + heading + unchecked
 
 
@@ -40,6 +42,9 @@ def check_question(sheet, known):
     full, short = ask(sheet, known), ask(sheet, known, "--short")
     assert (short.returncode, short.stderr) == (full.returncode, full.stderr), "it ends differently"
     assert short.stdout == shortened(full.stdout), f"it should be\n{shortened(full.stdout)}"
+    if short.returncode == 1:
+        reasons = r"^No formula for x: .|^  no figure: .|^Ruled out\n  .*, in step \d+: ."
+        assert re.search(reasons, short.stdout, re.M), "it doesn't say why there's no answer"
 
     lines = {line.strip().removeprefix("if ") for line in short.stdout.splitlines()}
     for each in conditions_in(full.stdout):
