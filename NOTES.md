@@ -1,16 +1,14 @@
 # Notes
 
 ## Open questions about the spec
-1. May a short answer leave out an assumption that wasn't checked? The ticket says that it ends after Conditions, but rule 7 says that every assumption appears. The rule is kept, so "Not checked" follows whenever there's one.
-2. May it leave out a divisor that only a ruled-out case has? Rule 2 is kept, so that case stays under "Ruled out", with its `if` lines. Otherwise `y^2 = y`, `(a*y + 1 - y)*x = 1 - y` and `x > 0` would give just `x = 1`, with no sign that any x fits at a = 0.
-3. Is "No real value of x fits" a "No formula" message? It's taken not to be, so it's shortened like any other answer. That line counts as rule 5's reason, and the reasons for each case go.
+None.
 
 ## Rules that must always hold
 1. The formula is right: where its conditions hold, it satisfies the equations that it came from.
 2. Every expression that's divided by, on the sheet or in a step, is listed as having to be nonzero, even if it later cancels.
 3. No root is lost. Both are kept unless one of my assumptions rules one out, or it's no real solution at all.
 4. The formula mentions only quantities that I said I know.
-5. If there's no formula, I'm told so and why, and never given a guess.
+5. If there's no formula, or no value fits, I'm told so and why, with `--short` or without, and never given a guess.
 6. If it can find every other unknown in a line from what I know, and that line then gives my letter to the first or second power, it doesn't tell me that no way was found. Rules 2 and 3 cover the way to those unknowns too.
 7. Unless I'm refused, every assumption appears, as a condition or as not checked.
 8. Keeping a power whole never changes a formula's value, loses a root or hides a divisor.

@@ -83,8 +83,8 @@ Once you trust a sheet, add `--short` or `-s`, with or without values. It leaves
       m > 0
       m != 0
 
-The formulas, the figures and the exit code are the same as without it. It never hides an assumption or a divisor, so two things can still follow the conditions:
-- A case stays under "Ruled out" if it rests on a condition that isn't listed above it. Its step numbers are those of the full answer.
+The formulas, the figures and the exit code are the same as without it. It never hides an assumption, a divisor or why nothing fits, so two things can still follow the conditions:
+- A case stays under "Ruled out" if it rests on a condition that isn't listed above it, and every case does if no root is left. Its step numbers are those of the full answer.
 - "Not checked" stays if an assumption wasn't checked, since the formula may break it.
 
 ## Writing a sheet
@@ -109,7 +109,7 @@ The formulas, the figures and the exit code are the same as without it. It never
 These cover parts of the work. That a formula is right and that no root is lost aren't proved, and nor is reading the sheet.
 - Every divisor with a letter in it, however deep in a line or an assumption, is made into a "not zero" condition. That a root gets those of its own lines and assumptions is only tested. Those of unused lines, and of assumptions under "Not checked", aren't listed.
 - Whatever a step divides by, unless it's a plain number, is recorded as nonzero, and no later step removes it. That a step names what it really divided by, and that each root gets the records of all the steps that led to it, are only tested.
-- Every condition that's recorded for a root is somewhere in the answer, full or short. So is every divisor that's recorded for a case that was ruled out, and every assumption that the solver is given, unless the answer is "No formula". It's only tested that each is worded rightly on its own line in the right place, and that the solver is given all of your assumptions. So are the `so that` lines, and that each square root gets its `>= 0` condition.
+- Every condition that's recorded for a root is somewhere in the answer, full or short. So is every divisor that's recorded for a case that was ruled out, and every assumption that the solver is given, unless the answer is "No formula". If no root is left, so is the reason for each case that was ruled out. It's only tested that each is worded rightly on its own line in the right place, and that the solver is given all of your assumptions. So are the `so that` lines, and that each square root gets its `>= 0` condition.
 - Adding, subtracting and multiplying polynomials, raising them to a power and collecting like terms give the right value. Gathering a letter's powers, division, common factors, fractions and substitution are only tested.
 - When it works out whether a sum, a product, a power or a polynomial can be negative, zero or positive, it never leaves out the true sign, provided that the facts it starts from are true. That's proved only where the letters are whole numbers. The rest of deciding that an assumption excludes a root is only tested: turning assumptions into those facts, factoring, and handling square roots and sums that are kept whole.
 - A positive fraction is rounded at the right significant digit, to the nearest, with a half going up. The rest of a figure is only tested: putting in your values, judging its conditions, closing in on square roots, and writing its sign and digits.

@@ -143,7 +143,8 @@ fn roots_section(
   text
 }
 
-// A short answer only keeps the cases that rest on something which isn't listed above them.
+// A short answer that has a root only keeps the cases that rest on something which isn't listed
+// above them.
 fn ruled_out_section(
   found: Derivation,
   of_dead_ends: [List<Entry>],
@@ -161,17 +162,34 @@ fn ruled_out_section(
     }
   }
 
+  claim every end in found.dead_ends {
+    if succeeds and found.roots.is_empty() {
+      wording.objection(end.objection, found.alphabet) succeeds
+        and result.contains(wording.objection(end.objection, found.alphabet))
+    }
+  }
+
   var text = ""
   for at, end in found.dead_ends {
+    invariant every earlier in found.dead_ends[..at] {
+      if found.roots.is_empty() {
+        wording.objection(earlier.objection, found.alphabet) succeeds
+          and text.contains(wording.objection(earlier.objection, found.alphabet))
+      }
+    }
+
     what = if end.tried is some(root) {
       wording.equality(root, found.alphabet)
     } else {
       "Any value"
     }
 
-    var block = "  {what}, in step {end.step}: {wording.objection(end.objection, found.alphabet)}\n"
+    reason = wording.objection(end.objection, found.alphabet)
+    var block = "  {what}, in step {end.step}: {reason}\n"
     name = found.alphabet.names[found.wanted]
     for value in end.forgone {
+      invariant block.contains(reason)
+
       block.add("    which rules out {name} = {found.alphabet.formula(value).written()}\n")
     }
 
@@ -179,7 +197,7 @@ fn ruled_out_section(
       is_among(entry, everywhere) or is_listed(entry.statement, of_roots)
     })
 
-    if length == :short and adds_nothing { continue }
+    if length == :short and adds_nothing and not found.roots.is_empty() { continue }
 
     text.add("{block}{provisos(of_dead_ends[at], everywhere, length)}")
   }
