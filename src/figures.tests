@@ -151,3 +151,12 @@ test "only new figures are added, from the lowest" {
   expect shown("y^2 = b\na*x^2 + x = 1 + y + a*y^3", "a=0 b=1e-60", "x")
     .ends_with("fails; x = 1  [solved again]; x = 1  [solved again] (0)")
 }
+
+const flywheel = "I = m*r^2/2\nE = I*w^2/2\nv = w*r\na = v^2/r\nH = I*w"
+
+test "knowing a flywheel's energy doesn't stop an assumption from reaching each root" {
+  known = each("m=4 I=2 v=3", "m=4 I=2 v=3 E=9")
+  expect shown("{flywheel}\nassume H > 0", known, "a") == "a = 9; no figure: H > 0 fails (0)"
+  expect shown("{flywheel}\nassume H > 7", known, "a")
+    == "no figure: H > 7 fails; no figure: H > 7 fails (1)"
+}
