@@ -3,6 +3,7 @@
 
 A user who tests the conditions that are in known quantities has to be left with just the roots that model.py
 allows. An assumption may only go unchecked if it can't tell the roots apart, or if no root is allowed at all.
+That has to hold too when more is known, which gives those letters in other ways.
 usage: assumed.py [FIRST_SEED COUNT]
 """
 import random
@@ -40,10 +41,19 @@ FOR_OTHERS = [
     ["{0} = c - b"],
 ]
 
+# Each gives one more known quantity from a letter, and so that letter or its size from the known quantities.
+MEASURED = ["{0}^2", "b*{0}^2 + c", "{0}", "{0} + a", "{0}^2 + {0}", "c/({0}^2 + 1)"]
 
-def check_trial(answer, equations, assumptions, known):
+
+def check_trial(answer, equations, assumptions, known, measured):
     # A root where a cancelled y is zero is only promised if it's easy to find.
     solutions = [each for each in System(equations, known).solutions() if sign(each.get("y", 1))]
+
+    # What's measured is of one solution, so only that one has to be given.
+    wanted = [each for each in solutions if all(holds(one, each) for one in assumptions)][:1] if measured else solutions
+    if measured and not wanted:
+        return
+    known = {**known, **{name: value(formula, wanted[0]) for name, formula in measured.items()}}
 
     def allowed(these, x):
         return any(sign(each["x"] - x) == 0 and all(holds(one, each) for one in these) for each in solutions)
@@ -54,21 +64,25 @@ def check_trial(answer, equations, assumptions, known):
         assumptions = [each for each in assumptions if each not in answer.unchecked]
     for x in xs:
         is_given = any(sign(x - each) == 0 for each in given)
-        assert is_given or not allowed(assumptions, x), f"x = {float(x)} is lost at {known}"
+        is_wanted = any(sign(x - each["x"]) == 0 for each in wanted)
+        assert is_given or not (is_wanted and allowed(assumptions, x)), f"x = {float(x)} is lost at {known}"
         for each in assumptions if len(answer.roots) > 1 else []:
             is_telling = any(allowed([each], other) for other in xs) and not allowed([each], x)
             assert not (is_given and is_telling), f"x = {float(x)} breaks {each} at {known}"
 
 
-def check(seed):
+def check(extra, seed):
     rng = random.Random(seed)
     equations, assumptions = list(rng.choice(FOR_X)), []
     for name in ["t", "w"][: rng.randint(1, 2)]:
         earlier = rng.choice(sorted(letters(" ".join(equations)) - set(KNOWN)) + ["x"])
         equations += [line.format(name, earlier) for line in rng.choice(FOR_OTHERS)]
         assumptions.append(f"{name} {rng.choice(['>', '>=', '<'])} {rng.choice(['0', '0', '1', 'a', 'x'])}")
-    lines = rng.sample(equations, len(equations)) + [f"assume {each}" for each in assumptions]
-    run = ask(lines, KNOWN, "x")
+    others = sorted(letters(" ".join(equations)) - {*KNOWN, "x", "y"})
+    measured = {name: rng.choice(MEASURED).format(rng.choice(others)) for name in extra}
+    lines = equations + [f"{name} = {formula}" for name, formula in measured.items()]
+    lines = rng.sample(lines, len(lines)) + [f"assume {each}" for each in assumptions]
+    run = ask(lines, [*KNOWN, *extra], "x")
     try:
         assert "\nSteps\n" in run.stdout, "it's refused"
         answer = Answer(run.stdout, "x")
@@ -76,14 +90,15 @@ def check(seed):
         for _ in range(3):
             a, b, c = rng.sample([2, 3, 5, 11, 19], 3)
             known = {"a": a + 12, "b": b * rng.choice([1, -1]), "c": c * rng.choice([7, -7])}
-            check_trial(answer, equations, assumptions, known)
+            check_trial(answer, equations, assumptions, known, measured)
     except AssertionError as failure:
-        return "\n".join([f"{seed}: {failure}", *lines, "", run.stdout + run.stderr])
+        return "\n".join([f"{seed}, also knowing [{extra}]: {failure}", *lines, "", run.stdout + run.stderr])
 
 
 if __name__ == "__main__":
     first, count = map(int, sys.argv[1:] or [0, 300])
+    drawn = [(extra, seed) for extra in ["", "d", "def"] for seed in range(first, first + count)]
     with Pool(4) as pool:
-        failures = list(filter(None, pool.map(check, range(first, first + count), 10)))
-    print(*failures, f"{len(failures)} of {count} failed", sep="\n")
+        failures = list(filter(None, pool.starmap(check, drawn, 10)))
+    print(*failures, f"{len(failures)} of {len(drawn)} failed", sep="\n")
     sys.exit(bool(failures))
