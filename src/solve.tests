@@ -117,6 +117,16 @@ test "dividing by an unknown doesn't lose the root where it's zero" {
   expect roots("x^3 = 0", "", "x") == ["0"]
 }
 
+test "a divisor is tried at zero after the answer is found, too" {
+  expect roots("x = a\ny*z = x - a\nassume {each("y", "z")} > 0", "a", "x") == ["a"]
+}
+
+test "a zero case is kept if it gives the same root on other terms" {
+  // Where y isn't 0 it's b, so the first root needs b >= 0.
+  expect roots("y*(x - a) = 0\ny*(y - b) = x - a\nassume y >= 0", "a b", "x") == ["a", "a"]
+  expect roots("y*(x - a) = 0\ny*(y - b) = x - a", "a b", "x") == ["a"]
+}
+
 test "a zero case that says nothing about the wanted letter is a gap" {
   expect derived("m*a = m*g", "g", "a").gaps == [polynomial.power_of(0)]
   expect derived("m*a = m*g\nassume m > 0", "g", "a").gaps.is_empty()
