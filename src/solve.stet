@@ -236,6 +236,8 @@ fn Solver.explore(edit self, take start: Case) {
 // on it.
 fn Solver.explore_zero_case(edit self, take case: Case) {
   :zero(divisor, _) = copy case.opening else panic("a zero case opens with its divisor")
+  if case.answer is some(value) and @is_covered(value, case.trail, @record.roots) { return }
+
   before = copy @record
   suspect = Suspect { divisor: divisor.value, found: case.substitutions }
   @explore(case) catch Stuck(_) {
@@ -244,13 +246,27 @@ fn Solver.explore_zero_case(edit self, take case: Case) {
     return
   }
 
-  is_news = @record.roots[before.roots.size..].any(root => {
-    not before.roots.any(earlier => @record.alphabet.are_equal(earlier.value, root.value))
-  })
-
-  if is_news { return }
+  added = @record.roots[before.roots.size..]
+  if added.any(root => not @is_covered(root.value, root.trail, before.roots)) { return }
 
   @record = Derivation { ..before, gaps: @record.gaps, suspects: before.suspects + [suspect] }
+}
+
+// Returns true if one of the roots has this value, and holds wherever this case does. That leaves
+// aside what only has to be nonzero, since it takes special values to break that.
+fn Solver.is_covered(self, value: Fraction, case: Trail, roots: [Root]) -> Bool {
+  roots.filter(root => @record.alphabet.are_equal(root.value, value)).any(root => {
+    more = root.trail.conditions.filter(each => {
+      each.relation != :unequal
+        and not each.current.letters().any(letter => @problem.is_unknown(letter))
+        and not case.conditions.has(each)
+    })
+
+    if more.is_empty() { return true }
+
+    known = conditions.facts_from(case.conditions, @record.alphabet)
+    more.all(each => known.implies(each.current, each.relation))
+  })
 }
 
 // Takes a case as far as a root, an objection or a fork. Returns the cases that it forks into.
@@ -504,7 +520,7 @@ fn Solver.admit(edit self, edit case: Case, take equation: Pending) {
 // Leaves a divisor's zero case for later. This comes before the step that divides, which lists the
 // divisor as nonzero. `rest` is what the equation comes to in that case, if it says anything more.
 fn Solver.leave_zero_case(edit self, case: Case, divisor: Pending, rest: Pending?) {
-  if case.answer is not none or @problem.unknowns(divisor.value).is_empty() { return }
+  if @problem.unknowns(divisor.value).is_empty() { return }
   @zero_cases.push(Case { ..case, opening: :zero(divisor, rest), is_zero_case: true })
 }
 
