@@ -26,10 +26,11 @@ None.
 - Of the sets of equations that work, it prefers one that covers every case, then the fewest equations, then the fewest roots. On a very tangled sheet it stops looking for the smallest set. "No way was found" isn't a proof that there's none.
 - A root that an assumption may or may not exclude is kept, with the condition under which it applies.
 - Where two or more different roots remain, and other lines give an assumed letter from the known quantities and the root, those lines are used too, and each root gets the assumption in known quantities. If the letter has two values, a root is shown for each that's allowed.
-- Such lines aren't added if the assumption is the same for every root, or if they only tie the known quantities together. It's then not checked, unless one of its letters is on a used line.
+- Knowing more doesn't stop that. Lines that give the letter one value from the root are preferred to nearer ones that give it two, or give it from known quantities alone. On a very tangled sheet it stops looking for them.
+- Such lines aren't added if the assumption is the same for every root by any of them, or if they only tie the known quantities together. It's then not checked, unless one of its letters is on a used line.
 - An assumption isn't put in known quantities if its letter is only used as a whole power. So `x = y^2`, `y^2 = 4` and `y > 3` give `x = 4`, with `y > 3` listed.
 - With `x >= 0`, the root `-sqrt(a)` is dropped, since the other root covers `a = 0`.
-- After dividing by something unknown, it also tries that divisor being zero, and shows the case if it has a new root. So `x^3 = a*x` has three roots. Otherwise a third or higher power is refused, unless it's only ever used whole, as `s^3` is in `V = s^3` and `m = d*s^3`, or another letter can be found first, as u can in `x^4 = a` and `u = x^2`.
+- After dividing by something unknown, it also tries that divisor being zero, and shows the case if it has a new root, or the same root where the first one's conditions may fail. So `x^3 = a*x` has three roots. Otherwise a third or higher power is refused, unless it's only ever used whole, as `s^3` is in `V = s^3` and `m = d*s^3`, or another letter can be found first, as u can in `x^4 = a` and `u = x^2`.
 - A formula, or a finding that nothing fits, is passed over if other lines are seen to make one of its divisors zero, even a divisor in known quantities alone or in their square roots. So is one that cancels a factor which is zero for some choice of its square roots' signs. That search isn't complete, so on a sheet that says the same thing in several ways, a listed condition may be one that the other lines rule out.
 - If several equations only give "zero, unless some unknown factor is zero", there's no formula.
 - A number that multiplies a step's whole divisor is left out of its condition, so dividing by `2*a` lists `a != 0`.

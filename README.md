@@ -142,7 +142,7 @@ test/figures.py gives small values to about 2,000 random sheets, so that divisor
 
 test/short.py asks about 1,000 random sheets, with and without values. Each short answer has to be the full one with just the right parts left out, lose none of its conditions, and have the same exit code.
 
-test/assumed.py draws 300 sheets with several roots, and assumptions about letters that other lines give from them. The roots that meet their printed conditions have to be those that the model allows.
+test/assumed.py draws 300 sheets with several roots, and assumptions about letters that other lines give from them. The roots that meet their printed conditions have to be those that the model allows. It asks twice more, knowing further quantities that give those letters in other ways.
 
 test/powers.py draws 600 sheets with sums to powers of up to 3,650, each written in several ways. The answer has to be short, give the right values by true steps, and have a value wherever its conditions hold. A divisor that's zero in one of 10 disguises has to be seen, and one that's nearly zero mustn't be taken for it. The proofs treat a kept sum as any other letter, so all that depends on what's inside it is only tested.
 

@@ -53,20 +53,77 @@ fn carried(
   letters = found.roots.flat_map(root => reading(assumption, root).letters())
   if not letters.any(letter => problem.is_unknown(letter)) { return none }
 
-  var afterward = knowing_roots(problem, found)
-  sought = Set.of(letters.filter(letter => afterward.is_unknown(letter)))
-  loop {
-    links = sought.map(letter => any_derivation(afterward, letter)) catch Stuck(_) { return none }
+  afterward = knowing_roots(problem, found)
+  sought = Set.of(letters.filter(letter => afterward.is_unknown(letter))).keys()
+  var ways = Ways { problem: afterward, sought }, best: (Int, Derivation)? = none
+  while ways.next() is some(links) {
+    doubts = links.count(link => not follows_the_root(problem, link))
+    if best is some((fewest, _)) and fewest <= doubts { continue }
+
     lines = links.flat_map(link => link.chosen)
-    wider = solve.continued(problem, found, lines) catch Stuck(_) { return none }
+    wider = solve.continued(problem, found, lines) catch Stuck(_) { continue }
     if is_telling(problem, found, wider, assumption) and not verdicts.is_void(problem, wider) {
-      return wider
+      if doubts == 0 { return wider }
+      best = (doubts, wider)
+    }
+  }
+
+  best?.1
+}
+
+// The nearest lines may give a letter two values, or give it from known quantities and not from the
+// root. Other lines may then say more.
+fn follows_the_root(problem: Problem, link: Derivation) -> Bool {
+  link.roots is [only]
+    and link.alphabet.letters_behind(only.value.letters()).any(each => problem.is_unknown(each))
+}
+
+// Goes through the ways to find some letters, from the nearest. Any other way does without one of
+// the lines of those so far, so each of them is set aside in turn.
+type Ways {
+  problem: Problem,
+  sought: List<Letter>,
+  to_set_aside: List<Selection> = [[]],
+  turns: Int = 0,
+  used: List<Selection> = [],      // the lines of each way so far
+  hopeless: List<Selection> = [],  // there's no way without these
+}
+
+// Returns a derivation for each letter.
+fn Ways.next(edit self) -> List<Derivation>? {
+  if @used is [lines] and @turns == 1 and not @has_lines_besides(lines) { return none }
+
+  while @turns < min(@to_set_aside.size, most_attempts) {
+    aside = copy @to_set_aside[@turns]
+    @turns += 1
+    if @hopeless.any(fewer => fewer.all(at => aside.has(at))) { continue }
+    if copy @used.first_where(lines => not lines.any(at => aside.has(at))) is some(lines) {
+      @also_set_aside(aside, lines)
+      continue
     }
 
-    // A line that gives the letter two values may leave it to others to choose between them.
-    unsure = links.filter(link => link.roots.size > 1).flat_map(link => link.chosen)
-    afterward.set_aside(try unsure.last())
+    var rest = copy @problem
+    for at in aside { rest.set_aside(at) }
+    links = @sought.map(letter => any_derivation(rest, letter)) catch Stuck(_) {
+      @hopeless.push(aside)
+      continue
+    }
+
+    lines = links.flat_map(link => link.chosen)
+    @used.push(lines)
+    @also_set_aside(aside, lines)
+    return links
   }
+
+  none
+}
+
+fn Ways.also_set_aside(edit self, aside: Selection, lines: Selection) {
+  for at in reverse lines { @to_set_aside.push_unique(((copy aside) + [at]).sorted()) }
+}
+
+fn Ways.has_lines_besides(self, lines: Selection) -> Bool {
+  @sought.any(letter => lines_bearing_on(@problem, letter).any(at => not lines.has(at)))
 }
 
 // Returns the problem as it stands once a root is chosen. A used line has no more to say, unless it

@@ -97,6 +97,10 @@ fn searched(problem: Problem, wanted: Letter) -> Search {
   search
 }
 
+fn lines_bearing_on(problem: Problem, letter: Letter) -> Selection {
+  Search(problem, letter, outlines_of(problem, problem.equations())).connected()
+}
+
 fn Search.new(problem: Problem, wanted: Letter, take outlines: List<Outline>) -> Search {
   usable = List.filled_by(outlines.size, at => at)
   var search = Search { problem, wanted, outlines, usable }
