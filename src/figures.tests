@@ -160,3 +160,22 @@ test "knowing a flywheel's energy doesn't stop an assumption from reaching each 
   expect shown("{flywheel}\nassume H > 7", known, "a")
     == "no figure: H > 7 fails; no figure: H > 7 fails (1)"
 }
+
+// Returns the figures alone, each once and in order of their text.
+fn figures_only(text: Str, known: Str, wanted: Str) -> Text {
+  lines = shown(text, known, wanted).cut_text(" (0)").0.split_text("; ")
+  values =
+    lines.filter_map(line => line.trim_suffix("  [solved again]").strip_prefix("{wanted} = "))
+  Set.of(values.map(value => copy value)).keys().sorted().join(" ")
+}
+
+test "a spinning mass needn't be at rest on the axis" {
+  spinning = each("m*w^2*r = k*r\nL = (J + m*r^2)*w", "L = (J + m*r^2)*w\nm*w^2*r = k*r")
+  expect figures_only(spinning, "m=1 k=16 J=2 L=12", "r") == "-1 0 1"
+}
+
+test "another line gives the root where a cancelled factor is zero" {
+  lines = each("x^2*y = a*y\nx - y = b", "x^2*y = 16*y\nx - y = 1")
+  expect figures_only(lines, "a=16 b=1", "x") == "-4 1 4"
+  expect figures_only("{lines}\nassume 0 < x < 2", "a=16 b=1", "x") == "1"
+}
