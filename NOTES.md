@@ -6,7 +6,7 @@ None.
 ## Rules that must always hold
 1. The formula is right: where its conditions hold, it satisfies the equations that it came from.
 2. Every expression that's divided by, on the sheet or in a step, is listed as having to be nonzero, even if it later cancels.
-3. No root is lost. Both are kept unless one of my assumptions rules one out, or it's no real solution at all.
+3. No root is lost. Both are kept unless one of my assumptions rules one out, or it's no real solution at all. Nor is a solution lost just because a step's divisor is zero there, when the sheet's other lines give it by first or second powers. A case that leaves my letter open, or needs special values of the known quantities, needn't add a root.
 4. The formula mentions only quantities that I said I know.
 5. If there's no formula, or no value fits, I'm told so and why, with `--short` or without, and never given a guess.
 6. If it can find every other unknown in a line from what I know, and that line then gives my letter to the first or second power, it doesn't tell me that no way was found. Rules 2 and 3 cover the way to those unknowns too.
@@ -31,6 +31,7 @@ None.
 - An assumption isn't put in known quantities if its letter is only used as a whole power. So `x = y^2`, `y^2 = 4` and `y > 3` give `x = 4`, with `y > 3` listed.
 - With `x >= 0`, the root `-sqrt(a)` is dropped, since the other root covers `a = 0`.
 - After dividing by something unknown, it also tries that divisor being zero, and shows the case if it has a new root, or the same root where the first one's conditions may fail. So `x^3 = a*x` has three roots. Otherwise a third or higher power is refused, unless it's only ever used whole, as `s^3` is in `V = s^3` and `m = d*s^3`, or another letter can be found first, as u can in `x^4 = a` and `u = x^2`.
+- If the used lines don't give the letter where an unknown divisor is zero, the rest of the sheet is tried. Lines are only added if they give a new root, and every root then has to fit them. A part of that case which still can't be solved is listed under "Ruled out", and says that it may have solutions. Past 300 such cases it stops looking.
 - A formula, or a finding that nothing fits, is passed over if other lines are seen to make one of its divisors zero, even a divisor in known quantities alone or in their square roots. So is one that cancels a factor which is zero for some choice of its square roots' signs. That search isn't complete, so on a sheet that says the same thing in several ways, a listed condition may be one that the other lines rule out.
 - If several equations only give "zero, unless some unknown factor is zero", there's no formula.
 - A number that multiplies a step's whole divisor is left out of its condition, so dividing by `2*a` lists `a != 0`.

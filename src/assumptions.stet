@@ -32,7 +32,11 @@ fn extended(problem: Problem, found: Derivation, letters: [Letter]) -> Derivatio
 
   if selection.size == found.chosen.size { return none }
   wider = selection.keys().sorted()
-  solve.derive(problem, wider, found.wanted, found.route) catch Stuck(_) { return none }
+  again = solve.derive(problem, wider, found.wanted, found.route, found.reserve) catch Stuck(_) {
+    return none
+  }
+
+  with_gaps_filled(problem, again)
 }
 
 fn used_letters(problem: Problem, found: Derivation) -> Set<Letter> {
@@ -61,7 +65,10 @@ fn carried(
     if best is some((fewest, _)) and fewest <= doubts { continue }
 
     lines = links.flat_map(link => link.chosen)
-    wider = solve.continued(problem, found, lines) catch Stuck(_) { continue }
+    wider = with_gaps_filled(problem, solve.continued(problem, found, lines)) catch Stuck(_) {
+      continue
+    }
+
     if is_telling(problem, found, wider, assumption) and not verdicts.is_void(problem, wider) {
       if doubts == 0 { return wider }
       best = (doubts, wider)

@@ -9,7 +9,7 @@ import ./problem { Problem }
 import ./solve
 import ./trail { Trail }
 
-part assumptions, routes, zero_divisors
+part assumptions, gaps, routes, zero_divisors
 
 // Positions in the problem's premises, in order.
 type Selection = List<Int>
@@ -59,6 +59,7 @@ type Search {
   outlines: List<Outline>,
   usable: Selection,
   found: List<Derivation> = [],
+  hollow: Derivation? = none,  // the first that was passed over for that
   obstacle: Stuck = :undetermined,
   attempts: Int = 0,
   verdicts: Verdicts = Verdicts {},
@@ -76,18 +77,26 @@ pub fn using_every_line(problem: Problem, wanted: Letter) -> Derivation {
 }
 
 fn any_derivation(problem: Problem, wanted: Letter) -> Derivation {
-  smallest_derivation(problem, wanted) catch Stuck(obstacle) {
-    by_a_route(problem, wanted) else fail obstacle
+  var search = searched(problem, wanted)
+  if (search.best() else by_a_route(problem, wanted)) is some(found) {
+    return with_gaps_filled(problem, found)
   }
+
+  hollow = search.hollow else fail search.obstacle
+  filled(problem, hollow) else fail search.obstacle
 }
 
 fn smallest_derivation(problem: Problem, wanted: Letter) -> Derivation {
   var search = searched(problem, wanted)
-  for found in search.found.sorted_by(found => rank(found)) {
-    if not search.verdicts.has_zero_gap(problem, found.gaps, found.alphabet) { return found }
+  search.best() else fail search.obstacle
+}
+
+fn Search.best(edit self) -> Derivation? {
+  for found in @found.sorted_by(found => rank(found)) {
+    if not @verdicts.has_zero_gap(@problem, found.gaps, found.alphabet) { return found }
   }
 
-  fail search.obstacle
+  none
 }
 
 fn searched(problem: Problem, wanted: Letter) -> Search {
@@ -175,7 +184,12 @@ fn Search.derived(edit self, selection: Selection) -> Derivation? {
     return none
   }
 
-  if is_hollow(found) or @verdicts.is_void(@problem, found) { none } else { found }
+  if is_hollow(found) {
+    if @hollow is none { @hollow = found }
+    return none
+  }
+
+  if @verdicts.is_void(@problem, found) { none } else { found }
 }
 
 // Dropping an equation with a loose letter can leave others loose, so this repeats.

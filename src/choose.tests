@@ -36,6 +36,21 @@ test "more equations are used if they show another root" {
   expect solved("y*(x - 2) = 0\nx + y = 5", "", "x") == "1 2: 5, 2"
 }
 
+test "only the lines that give a new root are added for a zero case" {
+  cancelling = "x^2*y = a*y\np = x*y\nd = a + b"
+  expect solved(cancelling, "a b d", "x") == "1: sqrt(a), -sqrt(a)"
+  expect solved("{cancelling}\nx = b + y*z", "a b d", "x") == "1 4: sqrt(a), -sqrt(a), b"
+}
+
+test "a zero case adds no root if another line rules it out" {
+  other = each("y*w = c", "w = c/y")
+  expect solved("y*x = y*a\nx = b + y*z\n{other}", "a b c", "x") == "1: a"
+}
+
+test "a zero case keeps one root though another leaves the letter open" {
+  expect solved("(y^2 - y)*(x - a) = 0\nx*y = b*y^3", "a b", "x").ends_with(", b")
+}
+
 test "equations that are too tangled to search are solved together" {
   // Each line has the sum of all 12 letters and one of them again, so every letter is `a`.
   total = List.filled_by(12, at => "x{at}").join(" + ")

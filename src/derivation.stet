@@ -28,13 +28,14 @@ pub fn Step.divisor(self) -> Polynomial? {
   }
 }
 
-// Why a case has no solution.
+// Why a case has no root.
 pub type Objection =
   | breaks(Condition)
   | breaks_unless_double(Condition)  // It can only be met where this root equals the other one.
   | false_equation(StepNumber)
   | needs_coincidence(StepNumber)
   | zero_divisor
+  | left_open  // It may have solutions, but no way was found to them.
 
 // `step` is where the value was reached. `sources` has the positions of the premises that went into
 // it. `settled` has the unknowns that its case left with at most two values.
@@ -45,6 +46,7 @@ pub data Root {
   sources: Set<Int> = Set(),
   settled: Set<Letter> = Set(),
   substitutions: List<Substitution> = [],
+  uses_reserve: Bool = false,
 }
 
 // `tried` is the last root that the case took, if it took any.
@@ -77,6 +79,16 @@ pub data Derivation {
   // If the assumed letters are to be found from each root, the premises that were only chosen for
   // that.
   afterward: Set<Int>? = none,
+
+  // If gaps are to be filled, the premises that were only chosen for that. A case leaves them alone
+  // until it has its answer, unless it can't get one without them.
+  reserve: Set<Int>? = none,
+
+  // This is only to see which of the reserve's premises are needed, so its roots aren't checked.
+  is_scouting: Bool = false,
+
+  // There's no case that works without the reserve, so even the first one uses it.
+  starts_with_reserve: Bool = false,
 
   steps: Steps = Steps(),
   roots: List<Root> = [],

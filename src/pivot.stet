@@ -8,6 +8,7 @@ import ./problem { Problem }
 pub type Move =
   | direct      // The letter is to the first power, and it's the only unknown.
   | early_root  // As for `root`, but under the plan `roots_first`.
+  | split       // An unknown factor is cancelled, and no more, under the plan `factors_first`.
   | linear      // The letter is to the first power, and other unknowns take its place.
   | pure_power  // The letter only ever appears as this power, so the power is substituted whole.
   | root        // The letter is squared, and it's the only unknown.
@@ -17,8 +18,9 @@ pub type Move =
 
 // Leaving square roots till last gives tidier formulas, but can end in a fourth power. `no_roots`
 // stops once nothing can simply be substituted. `every_root` solves for a letter that could be set
-// aside, too.
-pub type Plan = roots_last | roots_first | no_roots | every_root
+// aside, too. `factors_first` is like `roots_first`, but parts an equation's factors before a
+// substitution can multiply them into a cube.
+pub type Plan = roots_last | roots_first | factors_first | no_roots | every_root
 
 pub data Pivot { equation: Int, letter: Letter, move: Move }
 
@@ -34,12 +36,12 @@ pub data Position {
 
 // Something to sort pivots by, with the best first.
 data Rank {
-  is_last_resort: Bool,
-  divides_by_unknown: Bool,
+  is_last_resort: Bool = false,
+  divides_by_unknown: Bool = false,
   move: Int,
-  other_unknowns: Int,
-  has_wanted: Bool,
-  divisor_terms: Int,
+  other_unknowns: Int = 0,
+  has_wanted: Bool = false,
+  divisor_terms: Int = 0,
   terms: Int,
 }
 
@@ -64,6 +66,14 @@ pub fn choose(problem: Problem, position: Position) -> Pivot? {
       content = factors.content(value, letter)
       core = factors.quotient(value, content)
       is_alone = problem.unknowns(core).size == 1
+      if position.plan == :factors_first and not problem.unknowns(content).is_empty() {
+        // A product that's a cube already has to be parted while its factors can still be seen.
+        is_urgent = problem.unknowns(content).any(each => value.degree(each) > 2)
+        rank = Rank { move: if is_urgent { -1 } else { Int(Move.split) }, terms: value.terms.size }
+        options.push((rank, Pivot { equation: at, letter, move: :split }))
+        continue
+      }
+
       move = move_for(position, letter, core, is_alone, usage[letter]) else continue
       if move == :lowering and (letter != to_lower or letter != earliest) { continue }
 
@@ -107,7 +117,10 @@ fn move_for(
   }
 
   if is_alone and degree == 1 { return :direct }
-  if is_alone and degree == 2 and position.plan == :roots_first { return :early_root }
+  if is_alone and degree == 2 and position.plan is :roots_first | :factors_first {
+    return :early_root
+  }
+
   if not is_wanted and degree == 1 { return :linear }
   if not is_wanted and degree == usage.common_exponent { return :pure_power }
   if position.plan == :no_roots { return none }

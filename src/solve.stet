@@ -12,6 +12,8 @@ import ./quadratic
 import ./trail { Trail }
 import ./verify
 
+part reserve
+
 // An equation that's still to be used: `value` is zero, as was last shown in `step`. `sources` has
 // the positions of the premises that went into it.
 data Pending { value: Polynomial, step: StepNumber, sources: Set<Int> }
@@ -30,6 +32,7 @@ type Opening =
 // quantity leaves a *zero case*, in which that divisor is zero after all.
 type Case {
   is_zero_case: Bool = false,
+  uses_reserve: Bool = false,  // If so, it's only this case that ends when it's stuck.
   opening: Opening = :sheet,
   findings: List<Finding> = [],  // those that are still to be put in
   equations: List<Pending> = [],
@@ -46,11 +49,18 @@ type Solver {
   plan: Plan,
   record: Derivation,
   zero_cases: List<Case> = [],
+  reserve_cases: Int = 0,  // how many cases have used the reserve
 }
 
 // `chosen` has positions in the problem's premises, and includes those of any waypoints.
-pub fn derive(problem: Problem, chosen: [Int], wanted: Letter, route: Route? = none) -> Derivation {
-  carry_on(problem, Derivation { wanted, chosen, alphabet: problem.alphabet, route })
+pub fn derive(
+  problem: Problem,
+  chosen: [Int],
+  wanted: Letter,
+  route: Route? = none,
+  reserve: Set<Int>? = none,
+) -> Derivation {
+  carry_on(problem, Derivation { wanted, chosen, alphabet: problem.alphabet, route, reserve })
 }
 
 // Solves again with more premises, and goes on from each root to find the other letters.
@@ -62,6 +72,7 @@ pub fn continued(problem: Problem, found: Derivation, more: [Int]) -> Derivation
     alphabet: problem.alphabet,
     route: found.route,
     afterward: added.union(found.afterward else Set()),
+    reserve: found.reserve,
   })
 }
 
@@ -83,6 +94,8 @@ fn carry_on(problem: Problem, start: Derivation, given: [Finding] = []) -> Deriv
         chosen: waypoint.chosen,
         route: waypoint.route,
         afterward: none,
+        reserve: none,
+        is_scouting: false,
       },
       given,
     )
@@ -114,7 +127,7 @@ fn by_plan(
 ) -> Derivation {
   premises = record.chosen.map(at => problem.premises[at])
   var solver = Solver { problem, premises, plan, record }
-  solver.explore(Case { findings })
+  solver.explore(Case { findings, uses_reserve: solver.record.starts_with_reserve })
   take solver.record
 }
 
@@ -140,6 +153,7 @@ pub fn with_forgone_roots(problem: Problem, found: Derivation) -> Derivation {
       chosen: copy found.chosen,
       alphabet: copy noted.alphabet,
       afterward: copy found.afterward,
+      reserve: copy found.reserve,
     }
 
     relaxed = by_plan(without, start, :roots_first, given) catch Stuck(_) {
@@ -242,8 +256,13 @@ fn Solver.explore_zero_case(edit self, take case: Case) {
   suspect = Suspect { divisor: divisor.value, found: case.substitutions }
   @explore(case) catch Stuck(_) {
     @zero_cases.clear()
-    @record = Derivation { ..before, gaps: before.gaps + [divisor.value] }
-    return
+    @record = before
+    if before.reserve is none { return @record.gaps.push(divisor.value) }
+    @explore(Case { ..case, uses_reserve: true })
+  }
+
+  if @record.dead_ends[before.dead_ends.size..].any(end => end.objection is :left_open) {
+    @record.gaps.push(divisor.value)
   }
 
   added = @record.roots[before.roots.size..]
@@ -279,6 +298,7 @@ fn Solver.follow(edit self, take case: Case) -> List<Case> {
       Objection(objection) => objection
       Broken(broken) => :breaks(broken.condition)
       DividesByZero(_) => :zero_divisor
+      Stuck(_) if case.uses_reserve => :left_open
       else => fail failure
     }
   }
@@ -324,10 +344,15 @@ fn Solver.open(edit self, edit case: Case) {
       supposed = Condition(:left_over(divisor.step), :equal, Fraction.of(divisor.value))
       conditions.check(case.trail.conditions + [supposed], @record.alphabet)
       step = @note(edit case, :supposed_zero(divisor.step, divisor.value))
-      @admit(edit case, Pending { ..divisor, step })
+      sources = if @record.is_scouting { Set.of([supposition]) } else { Set<Int>() }
+      @admit(edit case, Pending { ..divisor, step, sources: sources.union(divisor.sources) })
       if rest is some(equation) {
         remaining_step = @note(edit case, :remaining(equation.step, equation.value))
-        @admit(edit case, Pending { ..equation, step: remaining_step })
+        @admit(edit case, Pending {
+          ..equation,
+          step: remaining_step,
+          sources: sources.union(equation.sources),
+        })
       }
     }
   }
@@ -398,10 +423,12 @@ fn Solver.work_through(edit self, edit case: Case) -> List<Case> {
     return roots.map(root => Case { ..case, opening: :found(letter, root, roots.size == 1) })
   }
 
+  if case.uses_reserve { @count_reserve_case() }
   while pivot.choose(@problem, @position(case)) is some(next) {
     equation = @collect(edit case, case.equations.remove(next.equation), next.letter)
     match next.move {
       :root | :early_root => return @solve_square(edit case, equation, next.letter)
+      :split => @admit(edit case, equation)
       :zero_root => @cancel_letter(edit case, equation, next.letter)
       :direct | :linear | :pure_power | :lowering | :set_aside =>
         @isolate(edit case, equation, next)
@@ -409,7 +436,7 @@ fn Solver.work_through(edit self, edit case: Case) -> List<Case> {
   }
 
   value = case.answer else fail @obstacle(case)
-  @check_answer(edit case)
+  if not @record.is_scouting { @check_answer(edit case) }
   @record.roots.push(Root {
     value,
     step: case.answer_step,
@@ -417,6 +444,7 @@ fn Solver.work_through(edit self, edit case: Case) -> List<Case> {
     sources: case.answer_sources,
     settled: @settled_by(case.substitutions),
     substitutions: case.substitutions,
+    uses_reserve: case.uses_reserve,
   })
 
   []
@@ -469,8 +497,11 @@ fn Solver.position(self, case: Case) -> Position {
     plan: @plan,
   }
 
+  @allow_for_reserve(case, edit position)
   afterward = @record.afterward else return position
-  if position.has_answer { return Position { ..position, plan: :every_root } }
+  if position.has_answer and not @record.is_scouting {
+    return Position { ..position, plan: :every_root }
+  }
 
   for at, equation in case.equations {
     if equation.sources.has_any(afterward) { position.deferred.add(at) }
@@ -507,8 +538,9 @@ fn Solver.admit(edit self, edit case: Case, take equation: Pending) {
     equation.step = @note(edit case, :cancelled(equation.step, factor, none, rest))
   }
 
-  if rest.is_constant() { fail Objection.false_equation(equation.step) }
   if not @problem.unknowns(rest).is_empty() { return case.equations.push(equation) }
+  if @is_beside_the_point(equation) { return }
+  if rest.is_constant() { fail Objection.false_equation(equation.step) }
 
   // A zero case that needs a coincidence among the known quantities is no general answer.
   if case.is_zero_case { fail Objection.needs_coincidence(equation.step) }
@@ -594,6 +626,11 @@ fn Solver.isolate(edit self, edit case: Case, equation: Pending, next: Pivot) {
   }
 
   @commit(edit case, substitution, equation.sources)
+
+  // A line that's held in reserve may keep a lower power too, so this one is held along with it.
+  if copy case.equations.first_where(each => each.value.mentions(letter)) is some(held) {
+    case.equations.push(Pending { ..equation, sources: equation.sources.union(held.sources) })
+  }
 }
 
 // Substitutes into the equations that are still to be used.

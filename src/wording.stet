@@ -59,6 +59,7 @@ pub fn objection(reason: Objection, alphabet: Alphabet) -> Text {
     :false_equation(step) => "({step}) can't be true"
     :needs_coincidence(step) => "({step}) is only true for special values of the known quantities"
     :zero_divisor => "it makes a divisor zero"
+    :left_open => "no way was found to solve this case, which may still have solutions"
   }
 }
 

@@ -33,6 +33,7 @@ from sheets import (
 )
 
 MOST_SECONDS = 60
+LEFT_OPEN = "no way was found to solve this case"
 
 
 class Sheet:
@@ -246,6 +247,10 @@ def check_solution(answer, point):
         yield "solution given"
         return
 
+    if any(LEFT_OPEN in step.text for step in passed):
+        yield "solution in a case that's left open"
+        return
+
     # A divisor is no excuse if the steps go on to try it being zero, unless that takes a coincidence.
     is_special = any("only true for special values" in step.text for step in passed)
     retried = [] if is_special else [step.fork for step in passed]
@@ -273,6 +278,10 @@ def check_ruled_out(sheet, answer, end, point):
         cited = answer.steps[int(re.match(r"\((\d+)\)", end.reason)[1])].result
         assert letters(cited) <= set(sheet.known) and not is_same(*cited.split(" = "), sheet.rng), where
         yield "ruled out as a coincidence"
+        return
+
+    if LEFT_OPEN in end.reason:
+        assert any(step.kind == "zero" for step in end.step.path), f"no divisor is zero in {where}"
         return
 
     # A real solution disproves any other reason, such as that there's no real root.
@@ -361,10 +370,10 @@ def check(kind, seed):
 
 # How many sheets of each kind the gate draws, and in how many of those the planted root is found today.
 KINDS = [
-    (random_sheet, 1500, 834),
+    (random_sheet, 1500, 835),
     (textbook_sheet, 500, 210),
     (chain_sheet, 200, 200),
-    (factored_sheet, 500, 154),
+    (factored_sheet, 500, 157),
     (pipe_sheet, 200, 136),
     (quadratic_sheet, 400, 358),
     (cubic_sheet, 200, 200),
@@ -391,7 +400,12 @@ AT_LEAST = {
     "ruled out as a double root": 90,
     "true forgone root": 60,
 }
-AT_MOST = {"solution at a zero divisor": 870, "unconfirmed root": 5, "too hard for the model": 0}
+AT_MOST = {
+    "solution at a zero divisor": 783,
+    "solution in a case that's left open": 21,
+    "unconfirmed root": 5,
+    "too hard for the model": 0,
+}
 
 if __name__ == "__main__":
     total, failures, shortfalls = Counter(), [], []

@@ -1,0 +1,41 @@
+part of choose
+
+// x^2*y = a*y says nothing about x where y is 0, but x - y = b does. So where an answer has a gap,
+// the rest of the sheet is asked for more roots.
+
+fn with_gaps_filled(problem: Problem, take found: Derivation) -> Derivation {
+  if found.gaps.is_empty() { found } else { filled(problem, found) else found }
+}
+
+// Solves again with the lines that give a new root, if there is one.
+fn filled(problem: Problem, found: Derivation) -> Derivation? {
+  wider = {
+    needed = try solve.scouted(problem, found, spare_lines(problem, found))
+    solve.reinforced(problem, found, needed)
+  } catch failure {
+    match failure {
+      Stuck(_) | PowerTooLarge(_) => return none
+    }
+  }
+
+  if not wider.roots.any(root => root.uses_reserve) or is_hollow(wider) { return none }
+
+  var verdicts = Verdicts {}
+  if verdicts.is_void(problem, wider) { none } else { wider }
+}
+
+// Returns the unused lines that could bear on the wanted letter once something unknown is zero. Any
+// letter that's multiplied by an unknown may then drop out, as z does from x = b + y*z.
+fn spare_lines(problem: Problem, found: Derivation) -> Selection {
+  outlines = List.filled_by(problem.premises.size, at => {
+    value = problem.premises[at].value
+    unknowns = problem.unknowns(value)
+    has_product = value.terms.any(term => {
+      term.powers.count(power => problem.is_unknown(power.letter)) > 1
+    })
+
+    Outline { unknowns, may_cancel: has_product or found.chosen.has(at) }
+  })
+
+  Search(problem, found.wanted, outlines).connected().filter(at => not found.chosen.has(at))
+}
