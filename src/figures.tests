@@ -179,3 +179,11 @@ test "another line gives the root where a cancelled factor is zero" {
   expect figures_only(lines, "a=16 b=1", "x") == "-4 1 4"
   expect figures_only("{lines}\nassume 0 < x < 2", "a=16 b=1", "x") == "1"
 }
+
+test "a cart has both distances, whatever the order of its lines" {
+  var lines: List<Text> = ["v = u + a*t", "v^2 = u^2 + 2*a*s", "s = u*t + a*t^2/2", "K = m*v^2/2"]
+  for at in 0..3 { lines.swap(at, each(at..4)) }
+  cart = lines.join("\n")
+  expect figures_only(cart, "u=3 t=3 m=2 K=9", "s") == "0 9"
+  expect figures_only("{cart}\nassume v > 0", "u=3 t=3 m=2 K=9", "s") == "9"
+}
