@@ -7,6 +7,7 @@ usage: whole_sheet.py [FIRST_SEED COUNT]
 import random
 import re
 import sys
+from fractions import Fraction
 from multiprocessing import Pool
 
 from arithmetic import holds, value
@@ -49,6 +50,25 @@ def factored_sheet(rng):
     return equations, assumptions, {"a": a, "b": b, "c": c, "d": a + b}, "x"
 
 
+# Each has its free quantities, laws that give the others in turn, and laws that follow from those.
+TOPICS = [
+    ("u a t m", "v = u + a*t; s = u*t + a*t^2/2; k = m*v^2/2", "v^2 = u^2 + 2*a*s; s = (u + v)*t/2"),
+    ("i r t", "v = i*r; p = v*i; q = i*t; w = p*t", "p = i^2*r; w = q*v"),
+    ("k x y", "f = k*x; g = k*y; w = k*(y^2 - x^2)/2", "w = (f + g)*(y - x)/2; f*y = g*x"),
+]
+
+
+def restated_sheet(rng):
+    """A law is stated in several ways, and the values are so small that one way often divides by zero."""
+    free, laws, restated = rng.choice(TOPICS)
+    point = {name: Fraction(rng.choice([0, 1, 2, 2, -2])) for name in free.split()}
+    for name, formula in (law.split(" = ") for law in laws.split("; ")):
+        point[name] = value(formula, point, Fraction)
+    wanted, *known = rng.sample(sorted(point), len(free.split()) + 1)
+    assumptions = [f"{name} > 0" for name in point if point[name] > 0 and rng.random() < 0.1]
+    return f"{laws}; {restated}".split("; "), assumptions, {name: float(point[name]) for name in known}, wanted
+
+
 def check_formulas(lines, assumptions, known, wanted, expected):
     """Without values, the roots that meet their printed conditions are the same ones."""
     run = ask(lines, known, wanted)
@@ -63,19 +83,23 @@ def check(kind, seed):
     rng = random.Random(seed)
     equations, assumptions, known, wanted = kind(rng)
     lines = rng.sample(equations, len(equations)) + [f"assume {each}" for each in assumptions]
-    solutions = System(equations, known).solutions()
+    system = System(equations, known)
+    solutions = [] if system.leaves_open(wanted) else system.solutions()
     expected = {rounded(each[wanted], 6) for each in solutions if all(holds(one, each) for one in assumptions)}
-    if not expected:
-        return None
-
     items = [f"{name}={x}" for name, x in known.items()]
     run = ask(lines, items, wanted)
+
+    # A letter that only special values settle has no formula, and so no figures.
+    if not expected or (kind is restated_sheet and "\nFigures\n" not in run.stdout):
+        return None
+
     section = re.search(r"\nFigures\n((?:  .*\n)+)", run.stdout)
     figures = re.findall(rf"^  {wanted} = (\S+).*\n(    if)?", section[1] if section else "", re.M)
     given, sure = {x for x, _ in figures}, {x for x, has_if in figures if not has_if}
     try:
         assert expected <= given, f"{expected - given} is lost"
-        check_formulas(lines, assumptions, known, wanted, expected)
+        if kind is factored_sheet:
+            check_formulas(lines, assumptions, known, wanted, expected)
 
         # Unused lines aren't checked, so a figure only has to fit the others, and only where its `if` lines hold.
         used = [lines[int(number) - 1] for number in set(re.findall(r"Take line (\d+)", run.stdout))]
@@ -86,11 +110,13 @@ def check(kind, seed):
         return f"{kind.__name__} {seed}: {failure}, for {wanted} at {','.join(items)} in {'; '.join(lines)}"
 
 
-KINDS = [factored_sheet]
+KINDS = [(factored_sheet, 400), (restated_sheet, 1200)]
 
 if __name__ == "__main__":
-    first, count = map(int, sys.argv[1:] or [0, 400])
-    drawn = [(kind, seed) for kind in KINDS for seed in range(first, first + count)]
+    drawn = []
+    for kind, usual_count in KINDS:
+        first, count = map(int, sys.argv[1:] or [0, usual_count])
+        drawn += [(kind, seed) for seed in range(first, first + count)]
     with Pool(4) as pool:
         failures = list(filter(None, pool.starmap(check, drawn, 5)))
     print(*failures, f"{len(failures)} of {len(drawn)} failed", sep="\n")
