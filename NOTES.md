@@ -54,6 +54,7 @@ None.
 - A letter that's only found as a whole power has no one value, so `s > 0` stays as an `if` line with `V = s^3`. So does an equation that's marked `for some real u`.
 - A printed root that stands for several cases gets its figure if any of them allows it.
 - The lines are solved again if the values make a step's divisor zero, even in a case that was ruled out, and every known letter on the used lines has a value. What's found has to fit all of the used lines, their divisors and the assumptions.
+- Where the used lines then leave the letter open, any others that have all of their values may settle it. A figure has to fit those that it took, and their divisors, though the answer doesn't list them.
 - Solutions that are found by solving again are compared exactly, so two that only round alike both appear.
 - A ruled-out case that stays in a short answer is worded as in the full one, step numbers and all, but for the notes on its `if` lines.
 - Two roots that differ only in their notes both stay in a short answer, so that each still has its line under Figures.

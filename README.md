@@ -67,7 +67,7 @@ With `F=0,m=3,u=4,s=20` the formula divides by zero, so the lines are solved aga
 - A value is any arithmetic of plain numbers, without spaces, such as `-4.7e3` or `0.05/12`. It's exact, so `0.1+0.2-0.3` is zero and `1e-300` isn't. Values that break an assumption by themselves are a mistake. So is a unit, as in `R=4.7 k`, since a bare name after a value needs a comma before it.
 - A root with no figure names its first false condition, or else the letters that still need a value. An indented `if m > 0` is a condition that the values don't settle, which is left for you to check.
 - A figure has six significant digits, or `--digits N` from 1 to 50. Halves round away from zero. Below 0.001 and from a million up, it's written like `-2.5e-7`.
-- Solving again needs a value for every known letter on the used lines. Your assumptions and the lines' own divisors still apply.
+- Solving again needs a value for every known letter on the used lines. If those leave your letter open, it turns to the other lines that have their values. Your assumptions and the lines' own divisors still apply.
 - The limit of a million digits covers values, and the working of a figure.
 
 ## A short answer

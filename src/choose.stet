@@ -70,10 +70,26 @@ pub fn best_derivation(problem: Problem, wanted: Letter) -> Derivation {
   if best.route is none { best } else { solve.with_forgone_roots(problem, best) }
 }
 
-// Finds the roots that fit all of the lines, even if fewer would give the letter.
-pub fn using_every_line(problem: Problem, wanted: Letter) -> Derivation {
-  all = List.filled_by(problem.premises.size, at => at)
-  solve.continued(problem, any_derivation(problem, wanted), all)
+// Finds the roots that fit all of these lines, even if fewer would give the letter. The others are
+// only used in a case that these leave open.
+pub fn using_lines(problem: Problem, lines: [Int], wanted: Letter) -> Derivation? {
+  var alone = copy problem
+  for at in 0..problem.premises.size {
+    if not lines.has(at) { alone.set_aside(at) }
+  }
+
+  found = solve.continued(problem, any_derivation(alone, wanted), lines) catch Stuck(_) {
+    start = Derivation {
+      wanted,
+      chosen: lines,
+      alphabet: problem.alphabet,
+      starts_with_reserve: true,
+    }
+
+    return filled(problem, start)
+  }
+
+  with_gaps_filled(problem, found)
 }
 
 fn any_derivation(problem: Problem, wanted: Letter) -> Derivation {

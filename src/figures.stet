@@ -2,10 +2,11 @@
 import ./calculator { Calculator }
 import ./choose
 import ./conditions { Condition }
-import ./derivation { Derivation, Root, Stuck }
+import ./derivation { Derivation, Root }
 import ./expression { Expression }
 import ./fraction { DividesByZero, Fraction }
 import ./notation { Alphabet }
+import ./number_limit { NumberTooLarge }
 import ./polynomial { Letter, PowerTooLarge }
 import ./problem { Premise, Problem }
 import ./report

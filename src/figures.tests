@@ -187,3 +187,18 @@ test "a cart has both distances, whatever the order of its lines" {
   expect figures_only(cart, "u=3 t=3 m=2 K=9", "s") == "0 9"
   expect figures_only("{cart}\nassume v > 0", "u=3 t=3 m=2 K=9", "s") == "9"
 }
+
+test "another line is only used to solve again where the used ones leave the letter open" {
+  lines = "V = I*R\nP = I^2*S"
+  expect shown(lines, "V=0 R=0 P=4 S=1", "I")
+    == "no figure: R != 0 fails; I = -2  [solved again]; I = 2  [solved again] (0)"
+
+  // Line 1 is false, line 2 lacks a value, and a line's own divisor is zero.
+  expect shown(lines, each("V=1 R=0 P=4 S=1", "V=0 R=0 P=4 S"), "I")
+    == "no figure: R != 0 fails (1)"
+  expect shown("V = I*R\nI^2 = P/S", "V=0 R=0 P=4 S=0", "I") == "no figure: R != 0 fails (1)"
+
+  // One line is a little out, and the other is too large to work out.
+  spare = each("t^2 = y\ny = 12.5*g + 0.01", "y = t*g^999999999999")
+  expect shown("{motion}\n{spare}", "s=20 u=4 a=0 g=2", "t").ends_with("t = 5  [solved again] (0)")
+}

@@ -1,7 +1,8 @@
 part of figures
 
 // A formula says nothing where one of its steps divides by zero, though the lines may still have a
-// solution there. So they're solved again, with the values put in.
+// solution there. So they're solved again, with the values put in, and with the rest of the sheet
+// wherever they leave the letter open.
 
 // Returns the figures that this gives, from the lowest. A value may come more than once.
 fn solved_again(edit calculator: Calculator, problem: Problem, found: Derivation) -> List<Figure> {
@@ -11,11 +12,8 @@ fn solved_again(edit calculator: Calculator, problem: Problem, found: Derivation
   }
 
   valued = with_values(edit calculator, problem, found.chosen) else return []
-  again = choose.using_every_line(valued, found.wanted) catch failure {
-    match failure {
-      Stuck(_) | PowerTooLarge(_) => return []
-    }
-  }
+  solved = choose.using_lines(valued, found.chosen, found.wanted) catch PowerTooLarge {} { none }
+  again = solved else return []
 
   var figures = List<Figure>()
   for root in again.roots {
@@ -50,20 +48,42 @@ fn divides_by_zero(edit calculator: Calculator, found: Derivation) -> Bool {
   })
 }
 
-// Returns a problem that has just the chosen lines, or none if the values break one's divisor.
+// Returns none if the values break a chosen line's divisor. Any other line is just set aside if it
+// can't be given its values.
 fn with_values(edit calculator: Calculator, problem: Problem, chosen: [Int]) -> Problem? {
-  var premises = List<Premise>()
-  for at in chosen {
-    Premise { equation, value, divisors } = problem.premises[at]
-    premises.push(Premise {
-      equation,
-      value: (try calculator.value_of(problem.alphabet.expanded(value))).numerator,
-      divisors: try conditions_with_values(edit calculator, problem, divisors),
-    })
+  var valued = copy problem
+  for at, premise in problem.premises {
+    if chosen.has(at) {
+      valued.premises[at] = try premise_with_values(edit calculator, problem, premise)
+      continue
+    }
+
+    valued.set_aside(at)
+    if lacks_values(calculator, problem, premise.equation.sides.letters()) { continue }
+
+    spare = premise_with_values(edit calculator, problem, premise) catch failure {
+      match failure {
+        NumberTooLarge(_) | PowerTooLarge(_) => continue
+      }
+    }
+
+    valued.premises[at] = spare else continue
   }
 
-  assumptions = try conditions_with_values(edit calculator, problem, problem.assumptions)
-  Problem { ..problem, premises, assumptions }
+  valued.assumptions = try conditions_with_values(edit calculator, problem, problem.assumptions)
+  valued
+}
+
+fn premise_with_values(
+  edit calculator: Calculator,
+  problem: Problem,
+  premise: Premise,
+) -> Premise? {
+  Premise {
+    equation: premise.equation,
+    value: (try calculator.value_of(problem.alphabet.expanded(premise.value))).numerator,
+    divisors: try conditions_with_values(edit calculator, problem, premise.divisors),
+  }
 }
 
 // Each is still stated as it was, so it reads the same, and bears on the same letters. One that

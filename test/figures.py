@@ -136,7 +136,9 @@ def check_values(sheet, plain, known, digits):
     for root, line in zip(answer.roots, lines):
         yield from check_root(root, line, known, solutions, digits)
     for line in figures:
-        yield check_figure(line, assumed, system, solutions, digits)
+        # Where the used lines leave x open, solving again may settle it by the others.
+        more = System(sheet.equations, known).solutions() if line.is_again and not system.is_finite() else []
+        yield check_figure(line, assumed, system, solutions + more, digits)
     allowed = [point for point in solutions if not any(is_false(each, point) for each in assumed)]
     given = [value(root.formula, known) for root, line in zip(answer.roots, lines) if line in figures]
     yield from check_again(answer, lines[count:], known, allowed, system, digits, given)
