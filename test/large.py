@@ -81,3 +81,10 @@ values = ",".join(f"a{i}={n}" for i, n in enumerate([2, 8, 18, 3, 12, 27, 5, 20]
 cancelling = squares[:-1] + ["x = u0 + u1 + u2 + u3 + u4 + u5 + 2*u6 + u7"]
 assert figures(cancelling, values, "x", 60).count("x = 0") == 8
 assert figures(chain[:300] + ["a*x^2 + x = x300"], "a=0,x0=2", "x", 60)[-1] == "x = 2  [solved again]"
+
+# A loan's rate may come from another line, and its formula is as short as on one.
+loan = "M = P*i/(1 - (1 + i)^-360)"
+for rate, values in [("(r + m)/12", "r=0.04,m=0.01"), ("r/12", "r=0.05")]:
+    assert figures([f"i = {rate}", loan], f"P=200000,{values}", "M", 1) == ["M = 1073.64"]
+    [payment] = formulas([f"i = {rate}", loan], ["P", "r", "m"], "M", seconds=1)
+    assert len(payment) < 200
