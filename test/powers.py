@@ -1,5 +1,6 @@
 #!/usr/bin/env python3
 """Checks that a high power of a sum stays short and quick, and that keeping it whole changes nothing else.
+That has to hold whether the sum is written in known quantities, or other lines give its letters.
 
 usage: powers.py [FIRST_SEED COUNT]
 """
@@ -69,10 +70,35 @@ DIVISIONS = [
     ("x = a/(y - r); y = r + {z}", 1),
 ]
 
+# In each, the lines make i equal to r, some of them by way of j.
+RATES = [
+    (["i = r"], "0"),
+    (["j = (r + b)/12", "i = 12*j - b"], "(r + b)/12"),
+    (["3*j = r + a", "i + a = 3*j"], "(r + a)/3"),
+    (["j/r = a", "i*a = j"], "a*r"),
+    (["j*r = a", "a/i = j"], "a/r"),
+]
 
-def check_roots(rng, parts):
+
+def in_place(rng, line, parts):
+    return line.format(**parts).split("; "), {}
+
+
+def from_other_lines(rng, line, parts):
+    """Other lines give the rate, or the whole of a sum."""
+    lines, j = rng.choice(RATES)
+    moved = {name: parts[name].replace("r", "i") for name in "stdo"}
+    if rng.random() < 0.3:
+        lines, moved["s"] = [*lines, f"g = {moved['s']}"], "g"
+    lines = lines + line.format(**{**parts, **moved}).split("; ")
+    return rng.sample(lines, len(lines)), {"i": "r", "j": j, "g": parts["s"]}
+
+
+def check_roots(rng, parts, written):
     line, formulas = rng.choice(LINES)
-    run = ask(line.format(**parts).split("; "), KNOWN, "x")
+    lines, others = written(rng, line, parts)
+    run = ask(lines, KNOWN, "x")
+    line, template = "; ".join(lines), line
     assert run.returncode == 0, line
     assert max(map(len, run.stdout.splitlines())) <= LONGEST_LINE, f"{line} is multiplied out"
 
@@ -83,12 +109,12 @@ def check_roots(rng, parts):
     assert len(answer.roots) == len(formulas), f"{line} has other roots"
     for formula in formulas:
         x, y = (value(each.format(**parts), point) for each in [formula, "a/({o})^{q}"])
-        solution = {**point, "x": x, "y": y}
+        solution = {**point, "x": x, "y": y, **{name: value(each, point) for name, each in others.items()}}
         assert gives(answer, "x", solution), f"{line} doesn't give {formula}"
         follow(answer, solution)
 
     # Where a sum is zero or has no value, a root that meets its conditions still has to have one.
-    used = [parts[each] for each in "sto" if f"{{{each}}}" in line]
+    used = [parts[each] for each in "sto" if f"{{{each}}}" in template]
     for odd in [{"r": -1}, {"r": -365}, {"r": -2, "n": 2}, {"n": 0}, {"r": 0}, {"r": 1, "b": 1}]:
         place = {**point, **odd}
         for root in answer.roots:
@@ -110,8 +136,9 @@ def check(seed):
     p, q = rng.sample([5, 6, 12, 119, 360, 3650], 2)
     parts = dict(s=rng.choice(ways[:3]), t=rng.choice(ways[:3]), d=ways[3], o=others[0], p=p, q=q)
     try:
-        check_roots(rng, parts)
+        check_roots(rng, parts, in_place)
         check_zero(rng, parts)
+        check_roots(rng, parts, from_other_lines)
     except AssertionError as failure:
         return f"{seed}: {failure}, with {parts}"
 
