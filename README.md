@@ -95,7 +95,7 @@ The formulas, the figures and the exit code are the same as without it. It never
 
 ## Reading the answer
 - Each root has its own line. Those under "Conditions" apply to every root, and an indented `if` applies to the root above it.
-- A sum of known quantities to a power of 5 or more, or -5 or less, is kept whole, as in `P = A/(1 + r/365)^3650`.
+- A sum of known quantities to a power of 5 or more, or -5 or less, is kept whole, as in `P = A/(1 + r/365)^3650`. So is `(1 + i)^360`, if a line such as `i = r/12` gives i.
 - A condition can mention something that you don't know, such as a mass that cancelled. Where it comes down to known quantities, it's also given in those, marked `so that`.
 - An assumption that isn't among the conditions is under "Not checked". The formula may break it.
 - A condition marked `for some real u` is an equation in a spare letter that it can't solve. The formula holds only if that has a real root.
@@ -144,7 +144,7 @@ test/short.py asks about 1,000 random sheets, with and without values. Each shor
 
 test/assumed.py draws 300 sheets with several roots, and assumptions about letters that other lines give from them. The roots that meet their printed conditions have to be those that the model allows. It asks twice more, knowing further quantities that give those letters in other ways.
 
-test/powers.py draws 600 sheets with sums to powers of up to 3,650, each written in several ways. The answer has to be short, give the right values by true steps, and have a value wherever its conditions hold. A divisor that's zero in one of 10 disguises has to be seen, and one that's nearly zero mustn't be taken for it. The proofs treat a kept sum as any other letter, so all that depends on what's inside it is only tested.
+test/powers.py draws 600 sheets with sums to powers of up to 3,650, each written in several ways, and again with its letters given by other lines. The answer has to be short, give the right values by true steps, and have a value wherever its conditions hold. A divisor that's zero in one of 10 disguises has to be seen, and one that's nearly zero mustn't be taken for it. The proofs treat a kept sum as any other letter, so all that depends on what's inside it is only tested.
 
 test/surds.py draws 600 divisors from square roots of numbers, some of them nested, that are zero or very nearly so. No root may be over one that's zero, or be lost to one that isn't.
 

@@ -338,9 +338,33 @@ test "a kept sum still cancels with an equal one, however that's written" {
   expect formula_for("x = (1 + r)^-5 + (1 + r)^-4", "r", "x") == "x = (r + 2)/(1 + r)^5"
 }
 
-test "a lower power is multiplied out, and so is a sum that has an unknown or no letter" {
+test "a sum is kept whole if other lines give its letters, and their divisors are listed" {
+  expect formula_for("x = (1 + y)^5 - 1\ny = r", "r", "x") == "x = (1 + r)^5 - 1"
+  expect answered("A = P*(1 + i)^360\ni*n = r", "A r n", "P").text == """
+    P = A/(1 + r/n)^360
+
+    Conditions
+      n != 0  [divided by in step 4]
+      (1 + r/n)^360 != 0  [divided by in step 6]
+
+    Steps
+      (1) Take line 1: A = P*(1 + i)^360 with i = r/n, which multiplies out to A = P*(1 + r/n)^360
+      (2) Take line 2: i*n = r
+      (3) Collect i in (2): n*i = r
+      (4) Divide (3) by n: i = r/n
+      (5) Collect P in (1): (1 + r/n)^360*P = A
+      (6) Divide (5) by (1 + r/n)^360: P = A/(1 + r/n)^360
+
+    """
+
+  assumed = answered("x = r + n\ni*n = r\nassume (1 + i)^360 > 2", "r n", "x").text
+  expect assumed.contains("  n != 0  [divided by")
+    and assumed.contains("(1 + r/n)^360 - 2 > 0  [so")
+}
+
+test "a lower power is multiplied out, and so is a sum with no letter or one that takes a root" {
   expect formula_for("x = (1 + r)^4 - 1", "r", "x") == "x = r*(r^3 + 4*r^2 + 6*r + 4)"
-  expect formula_for("x = (1 + y)^5 - 1\ny = r", "r", "x")
+  expect formula_for("x = (1 + y)^5 - 1\n(y - r)^2 = 0", "r", "x")
     == "x = r*(r^4 + 5*r^3 + 10*r^2 + 10*r + 5)"
   expect formula_for("x = (1 + 1)^5*r", "r", "x") == "x = 32*r"
 }

@@ -126,7 +126,9 @@ fn Ways.next(edit self) -> List<Derivation>? {
 }
 
 fn Ways.also_set_aside(edit self, aside: Selection, lines: Selection) {
-  for at in reverse lines { @to_set_aside.push_unique(((copy aside) + [at]).sorted()) }
+  for at in reverse lines.filter(at => not aside.has(at)) {
+    @to_set_aside.push_unique(((copy aside) + [at]).sorted())
+  }
 }
 
 fn Ways.has_lines_besides(self, lines: Selection) -> Bool {

@@ -8,7 +8,7 @@ import ./trail { Steps, Trail }
 
 // A polynomial named `result` stands for the equation which says that it's zero.
 pub type Step =
-  | taken(Equation, result: Polynomial)
+  | taken(Equation, given: List<Substitution>, result: Polynomial)
   | collected(from: StepNumber, Letter, result: Polynomial)
   | cancelled(from: StepNumber, factor: Polynomial, Letter?, result: Polynomial)
   | isolated(from: StepNumber, divisor: Polynomial, Substitution)
@@ -23,7 +23,7 @@ pub fn Step.divisor(self) -> Polynomial? {
   match self {
     :cancelled(_, divisor, _, _) | :isolated(_, divisor, _) | :solved_square(_, divisor, _, _) =>
       divisor
-    :taken(_, _) | :collected(_, _, _) | :substituted(_, _, _) | :tried_root(_, _) => none
+    :taken(_, _, _) | :collected(_, _, _) | :substituted(_, _, _) | :tried_root(_, _) => none
     :supposed_zero(_, _) | :remaining(_, _) | :dead_end(_) => none
   }
 }

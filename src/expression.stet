@@ -64,6 +64,23 @@ pub fn Expression.letters(self) -> List<Text> {
   }
 }
 
+// Puts formulas in place of some of the letters.
+pub fn Expression.given(self, formulas: Map<Text, Expression>) -> Expression {
+  match self {
+    :number(_) => self
+    :letter(name) => formulas.get(name) else self
+    :sum(terms) => :sum(terms.flat_map(term => match term.given(formulas) {
+      :sum(inner) if term is :letter(_) => inner
+      whole => [whole]
+    }))
+    :product(parts) => :product(parts.map(part => part.given(formulas)))
+    :negative(inner) => :negative(inner.given(formulas))
+    :reciprocal(inner) => :reciprocal(inner.given(formulas))
+    :power(base, exponent) => :power(base.given(formulas), exponent)
+    :square_root(inner) => :square_root(inner.given(formulas))
+  }
+}
+
 // Returns everything that's divided by, at any depth.
 pub fn Expression.divisors(self) -> List<Expression> {
   claim every divisor: Expression { result.has(divisor) == @divides_by(divisor) }

@@ -34,6 +34,43 @@ pub fn Alphabet.keep_sums(edit self, written: Expression, known: Set<Text>, powe
   }
 }
 
+// Returns each part that stands to a high power, from the innermost.
+pub fn high_bases(written: Expression, power: Int = 1) -> List<Expression> {
+  within: List<Expression> = match written {
+    :number(_) | :letter(_) => []
+    :sum(terms) => terms.flat_map(term => high_bases(term))
+    :product(parts) => parts.flat_map(part => high_bases(part, power))
+    :negative(inner) | :reciprocal(inner) | :square_root(inner) => high_bases(inner, power)
+    :power(base, exponent) => high_bases(base, power_within(power, exponent))
+  }
+
+  if power >= lowest_kept_power { within + [written] } else { within }
+}
+
+// If the `formulas` put a sum in known quantities, or make one of a letter, then it's read that way
+// wherever it stands to a high power.
+pub fn Alphabet.keep_given(
+  edit self,
+  base: Expression,
+  known: Set<Text>,
+  formulas: Map<Text, Expression>,
+) {
+  same = base.given(formulas)
+  if same == base or not same.letters().all(name => known.has(name)) { return }
+
+  is_sum = match base {
+    :sum(_) => true
+    :product(parts) => is_scaled_sum(parts)
+    :letter(_) => high_bases(same, lowest_kept_power).any(part => part is :sum(_))
+    else => false
+  }
+
+  if not is_sum { return }
+
+  @keep_sums(same, known, lowest_kept_power)
+  @aliases[base] = same
+}
+
 // Returns true for a product such as (365 + r)/365 or (n + r)/n. It's kept as one, since the powers
 // of its parts are too large to use.
 fn is_scaled_sum(parts: [Expression]) -> Bool {

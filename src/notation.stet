@@ -12,11 +12,13 @@ part kept_sums, surds
 // What each letter stands for. The sheet's names come first, and the letters after those stand for
 // the square roots of `radicands`. A radicand has only known letters and earlier roots in it. Kept
 // sums come last. `spellings` has each way that they're written, and the first is what's printed.
+// `aliases` puts in known quantities those that are written with a letter which another line gives.
 pub data Alphabet {
   names: List<Text>,
   radicands: List<Fraction> = [],
   sums: Map<Letter, Fraction> = Map(),
   spellings: List<(Expression, Letter)> = [],
+  aliases: Map<Expression, Expression> = Map(),
 }
 
 pub fn Alphabet.letter(self, name: Str) -> Letter {
@@ -101,6 +103,10 @@ pub fn Alphabet.times_conjugates(self, value: Polynomial) -> Polynomial {
 
 // `power` is the power that it stands to, which decides whether a sum is kept whole.
 pub fn Alphabet.value_of(self, written: Expression, power: Int = 1) -> Fraction {
+  if power >= lowest_kept_power and @aliases.get(written) is some(same) {
+    return @value_of(same, power)
+  }
+
   if power >= lowest_kept_power and @kept_letter(written) is some(letter) {
     return Fraction.of(polynomial.power_of(letter))
   }

@@ -2,14 +2,23 @@
 import ./conditions { Broken, Condition }
 import ./expression { Expression }
 import ./factors
-import ./fraction { DividesByZero, Fraction }
+import ./fraction { DividesByZero, Fraction, Substitution }
 import ./notation { Alphabet }
 import ./number_limit { NumberTooLarge }
 import ./polynomial { Letter, Polynomial, PowerTooLarge }
 import ./sheet { Comparison, Equation, Sheet }
 
+part definitions
+
 // An equation from the sheet. Wherever its divisors aren't zero, it says that `value` is zero.
-pub data Premise { equation: Equation, value: Polynomial, divisors: List<Condition> }
+// `given` has what was put into its high powers, from other lines that it's then never used
+// without.
+pub data Premise {
+  equation: Equation,
+  value: Polynomial,
+  divisors: List<Condition>,
+  given: List<Substitution> = [],
+}
 
 // Returns what the equation comes to once the factors that it divides by are cancelled.
 pub fn Premise.cancelled(self) -> Polynomial {
@@ -28,6 +37,7 @@ pub data Problem {
   known: Set<Letter>,
   premises: List<Premise>,
   assumptions: List<Condition>,
+  definitions: List<Definition>,
 }
 
 // A mistake in what the user gave.
@@ -35,21 +45,25 @@ pub data Invalid { message: Text }
 
 // A known name that isn't on the sheet does no harm, and is left out.
 pub fn Problem.new(given: Sheet, known: [Text]) -> Problem {
-  alphabet = alphabet_of(given, known)
-  premises = given.equations.map(equation => {
-    (difference, divisors) = evaluate(equation.sides, equation.line, alphabet)
-    Premise { equation, value: difference.numerator, divisors }
-  })
+  known_names = Set.of(given.letters()).intersection(Set.of(known))
+  var alphabet = alphabet_of(given, known_names)
+  definitions = define(given, known_names, edit alphabet)
+  premises = given.equations.map(equation => premise_of(equation, alphabet, definitions))
 
   known_letters = Set.of(known.filter_map(name => alphabet.names.find(name)).map(at => Int(at)))
   assumptions = assumed(given.assumptions, alphabet)
-  Problem { alphabet, known: known_letters, premises, assumptions }
+  Problem { alphabet, known: known_letters, premises, assumptions, definitions }
 }
 
-fn alphabet_of(given: Sheet, known: [Text]) -> Alphabet {
+fn premise_of(equation: Equation, alphabet: Alphabet, definitions: [Definition] = []) -> Premise {
+  (difference, divisors) = evaluate(equation.sides, equation.line, alphabet)
+  given = put_into(equation.sides, alphabet, definitions)
+  Premise { equation, value: difference.numerator, divisors, given }
+}
+
+fn alphabet_of(given: Sheet, known_names: Set<Text>) -> Alphabet {
   var alphabet = Alphabet { names: given.letters() }
-  known_names = Set.of(known.filter(name => alphabet.names.has(name)))
-  for sides in given.equations.map(equation => equation.sides) + given.assumptions {
+  for sides in given.comparisons() {
     alphabet.keep_sums(sides.left, known_names)
     alphabet.keep_sums(sides.right, known_names)
   }

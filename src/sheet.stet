@@ -21,6 +21,10 @@ pub fn Sheet.letters(self) -> List<Text> {
   Set.of(@equations.flat_map(equation => equation.sides.letters())).keys()
 }
 
+pub fn Sheet.comparisons(self) -> List<Comparison> {
+  @equations.map(equation => equation.sides) + @assumptions
+}
+
 pub fn parse_sheet(text: Str) -> Sheet {
   var sheet = Sheet {}
   for index, line in text.trim_prefix("\u{feff}").lines() {

@@ -125,6 +125,7 @@ fn by_plan(
   plan: Plan,
   findings: [Finding] = [],
 ) -> Derivation {
+  record.chosen = problem.with_lines_behind(record.chosen)
   premises = record.chosen.map(at => problem.premises[at])
   var solver = Solver { problem, premises, plan, record }
   solver.explore(Case { findings, uses_reserve: solver.record.starts_with_reserve })
@@ -329,6 +330,7 @@ fn Solver.open(edit self, edit case: Case) {
   match copy case.opening {
     :sheet => {
       @take_premises(edit case)
+      @use_definitions(edit case)
       @leave_earlier_zero_cases(case)
       if @record.route?.isolating is some(at) { @isolate_in_advance(edit case, at) }
     }
@@ -367,8 +369,25 @@ fn Solver.take_premises(edit self, edit case: Case) {
   case.trail.add(@premises.flat_map(premise => premise.divisors))
 
   for at, premise in copy @premises {
-    step = @note(edit case, :taken(premise.equation, premise.value))
+    step = @note(edit case, :taken(premise.equation, premise.given, premise.value))
     @admit(edit case, Pending { value: premise.value, step, sources: Set.of([@record.chosen[at]]) })
+  }
+}
+
+// A letter that was put into a high power has to come from the same line here, so that whatever
+// that divides by is listed. Doing so doesn't draw on the reserve, even if the line is in it.
+fn Solver.use_definitions(edit self, edit case: Case) {
+  for definition in @problem.definitions_behind(@record.chosen) {
+    letter = definition.found.letter
+    at = case.equations.find_where(each => {
+      each.sources.has(definition.at)
+        and @problem.unknowns(each.value) == [letter]
+        and each.value.degree(letter) == 1
+    }) else continue
+
+    var equation = @collect(edit case, case.equations.remove(at), letter)
+    equation.sources = equation.sources.difference(@record.reserve else Set())
+    @isolate(edit case, equation, Pivot { equation: at, letter, move: :direct })
   }
 }
 

@@ -80,7 +80,7 @@ fn premise_with_values(
   premise: Premise,
 ) -> Premise? {
   Premise {
-    equation: premise.equation,
+    ..premise,
     value: (try calculator.value_of(problem.alphabet.expanded(premise.value))).numerator,
     divisors: try conditions_with_values(edit calculator, problem, premise.divisors),
   }

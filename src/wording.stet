@@ -9,12 +9,15 @@ import ./signs { Relation }
 
 pub fn step(done: Step, alphabet: Alphabet) -> Text {
   match done {
-    :taken(equation, result) => {
+    :taken(equation, given, result) => {
       sides = equation.sides
-      is_plain = sides.left.is_multiplied_out() and sides.right.is_multiplied_out()
+      is_plain =
+        given.is_empty() and sides.left.is_multiplied_out() and sides.right.is_multiplied_out()
       worked = if is_plain { sides.written() } else { balanced(result, alphabet) }
       ending = if worked == sides.written() { "" } else { ", which multiplies out to {worked}" }
-      "Take line {equation.line}: {sides.written()}{ending}"
+      put_in = given.map(each => equality(each, alphabet)).join(" and ")
+      how = if given.is_empty() { "" } else { " with {put_in}" }
+      "Take line {equation.line}: {sides.written()}{how}{ending}"
     }
     :collected(from, letter, result) =>
       "Collect {alphabet.names[letter]} in ({from}): {gathered(result, letter, alphabet)}"
