@@ -88,3 +88,14 @@ for rate, values in [("(r + m)/12", "r=0.04,m=0.01"), ("r/12", "r=0.05")]:
     assert figures([f"i = {rate}", loan], f"P=200000,{values}", "M", 1) == ["M = 1073.64"]
     [payment] = formulas([f"i = {rate}", loan], ["P", "r", "m"], "M", seconds=1)
     assert len(payment) < 200
+
+# Growth over many years takes under a second, whichever end is known, on one line or on many.
+for years, seconds, values in [(20, 1, ["672.971", "1485.95"]), (60, 10, ["304.782", "3281.03"])]:
+    growth = ["A = P*" + "*".join(f"(1 + r{i})" for i in range(years))]
+    rates = ",".join(f"r{i}=0.02" for i in range(years))
+    assert figures(growth, f"A=1000,{rates}", "P", seconds) == [f"P = {values[0]}"]
+    assert figures(growth, f"P=1000,{rates}", "A", seconds) == [f"A = {values[1]}"]
+for count, seconds, value in [(16, 1, "1381.6"), (60, 10, "3360.74")]:
+    stages = [f"N{i + 1} = N{i}*(1 - p{i + 1})" for i in range(count)]
+    losses = ",".join(f"p{i + 1}=0.02" for i in range(count))
+    assert figures(stages, f"N{count}=1000,{losses}", "N0", seconds) == [f"N0 = {value}"]
