@@ -11,7 +11,7 @@ None.
 5. If there's no formula, or no value fits, I'm told so and why, with `--short` or without, and never given a guess.
 6. If it can find every other unknown in a line from what I know, and that line then gives my letter to the first or second power, it doesn't tell me that no way was found. Rules 2 and 3 cover the way to those unknowns too.
 7. Unless I'm refused, every assumption appears, as a condition or as not checked.
-8. Keeping a power whole never changes a formula's value, loses a root or hides a divisor.
+8. Keeping a power or a product whole never changes a formula's value, loses a root or hides a divisor.
 9. Every digit is right. Where its `if` lines hold, a figure is a true solution of the used lines at my values, correctly rounded, and breaks no assumption that's listed as a condition.
 10. A root whose conditions hold at my values always gets its figure, however near it comes to failing.
 11. Values only add the Figures section. The rest of an answer is the same without them.
@@ -40,6 +40,7 @@ None.
 - A sum of known quantities is kept whole where it stands to a power of 5 or more, or -5 or less, even by way of a product or another power, as in `(x*(1 + r)^2)^3`. It's printed as the sheet first writes it.
 - A sum of plain numbers is worked out, so `(1 + 0.05/12)^360` is one long fraction. A sum with an unknown in it is multiplied out, unless lines give that unknown from known quantities, one letter at a time and each to the first power.
 - It's then read as if it were written on one line, so `(1 + i)^360` with `i = r/12` is `(1 + r/12)^360`. So is `g^360` with `g = 1 + i`. Those lines are the first that will do, and they're used wherever that power is.
+- A product of five or more different sums of known quantities is kept as one, if it could multiply out to over 200 terms, as eight like `1 + r1` would. That holds however many lines it comes from. Shorter ones are multiplied out in the steps.
 - A kept sum cancels with an equal sum, or with a multiple unless that makes a number of 20 digits or more. Other common factors stay if they're inside it, or if cancelling would make the formula longer. So `((1 + r)^360 - 1)/r` keeps its r, and lists it as a divisor.
 - Anything to the power 0 is 1.
 - A wanted or assumed name that's in no equation is a mistake, as is a name that's both known and wanted, a divisor that's always zero, and assumptions that are seen to contradict each other. A spare known name is ignored, but its value counts as a value. So `--know V,R,spare=1` has a Figures section, and exits with 1.

@@ -95,7 +95,7 @@ The formulas, the figures and the exit code are the same as without it. It never
 
 ## Reading the answer
 - Each root has its own line. Those under "Conditions" apply to every root, and an indented `if` applies to the root above it.
-- A sum of known quantities to a power of 5 or more, or -5 or less, is kept whole, as in `P = A/(1 + r/365)^3650`. So is `(1 + i)^360`, if a line such as `i = r/12` gives i.
+- A sum of known quantities to a power of 5 or more, or -5 or less, is kept whole, as in `P = A/(1 + r/365)^3650`. So is `(1 + i)^360`, if a line such as `i = r/12` gives i, and so is a long product such as `(1 + r1)*(1 + r2)*...*(1 + r20)`.
 - A condition can mention something that you don't know, such as a mass that cancelled. Where it comes down to known quantities, it's also given in those, marked `so that`.
 - An assumption that isn't among the conditions is under "Not checked". The formula may break it.
 - A condition marked `for some real u` is an equation in a spare letter that it can't solve. The formula holds only if that has a real root.

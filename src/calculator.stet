@@ -76,6 +76,10 @@ fn Calculator.worked_out(edit self, written: Expression) -> Fraction {
       var total = Fraction.of(polynomial.whole(1))
       for part in parts {
         factor = @worked_out(part)
+        if parts.size >= notation.fewest_factor_sums and @has_letter(factor) {
+          @alphabet.keep_factors_of(factor)
+        }
+
         total = @tidied(total.times(factor))
       }
 

@@ -22,7 +22,7 @@ pub type Facts {
 
 pub fn Facts.new(take alphabet: Alphabet) -> Facts {
   var facts = Facts { alphabet }
-  facts.learn_of_sums()
+  facts.learn_of_sums(facts.alphabet.sums.keys())
   facts
 }
 
@@ -38,7 +38,12 @@ spec fn Facts.hold_at(self, point: Values) -> Bool {
 // Learns that `value` exists, and compares with zero in this way.
 pub fn Facts.add(edit self, value: Fraction, relation: Relation) {
   @learn(value, relation.signs)
-  @learn_of_sums()
+
+  // There may be scores of factors, so only those that this says something about are looked at.
+  about = @alphabet.letters_behind(value.letters())
+  @learn_of_sums(@alphabet.sums.keys().filter(sum => {
+    not @alphabet.factor_sums.has(sum) or about.has_any(@alphabet.letters_behind([sum]))
+  }))
 }
 
 fn Facts.learn(edit self, value: Fraction, allowed: Signs) {
@@ -56,9 +61,9 @@ fn Facts.learn(edit self, value: Fraction, allowed: Signs) {
 }
 
 // Gives each kept sum's letter the signs that the sum can have.
-fn Facts.learn_of_sums(edit self) {
-  for sum, value in copy @alphabet.sums {
-    found = @signs_of(value)
+fn Facts.learn_of_sums(edit self, sums: [Letter]) {
+  for sum in sums {
+    found = @signs_of(@alphabet.sums[sum])
     if found != signs.anything { @record(polynomial.power_of(sum), found) }
   }
 }

@@ -134,6 +134,7 @@ const most_terms_opened = 200
 // show more factors and signs. A value with a square root would be too slow to factor.
 pub fn Alphabet.opened(self, value: Fraction) -> Fraction? {
   sum = try @sums_in(value).last()
+  if @has_long_product(value) { return none }
   if @has_square_root(value.numerator) or @has_square_root(value.denominator) { return none }
 
   (top, bottom) = (@sums[sum].numerator, @sums[sum].denominator)
@@ -147,6 +148,8 @@ pub fn Alphabet.opened(self, value: Fraction) -> Fraction? {
 // Returns the value as it's best shown, with its sums matched. (1 + r) - 1 reads better as r.
 pub fn Alphabet.with_sums_tidied(self, take value: Fraction) -> Fraction {
   value = @with_sums_matched(value)
+  if @as_long_product(value) is some(product) { return product }
+
   for sum in @sums_in(value).reversed() {
     if value.numerator.degree(sum) != 1 and value.denominator.degree(sum) != 1 { continue }
 

@@ -7,7 +7,7 @@ import ./fraction { DividesByZero, Fraction, Substitution }
 import ./number_limit { NumberTooLarge }
 import ./polynomial { Letter, Polynomial, Term }
 
-part kept_sums, surds
+part kept_sums, long_products, surds
 
 // What each letter stands for. The sheet's names come first, and the letters after those stand for
 // the square roots of `radicands`. A radicand has only known letters and earlier roots in it. Kept
@@ -19,6 +19,7 @@ pub data Alphabet {
   sums: Map<Letter, Fraction> = Map(),
   spellings: List<(Expression, Letter)> = [],
   aliases: Map<Expression, Expression> = Map(),
+  factor_sums: Set<Letter> = Set(),  // the kept sums that may be brought into a long product
 }
 
 pub fn Alphabet.letter(self, name: Str) -> Letter {
@@ -129,6 +130,7 @@ pub fn Alphabet.value_of(self, written: Expression, power: Int = 1) -> Fraction 
       var total = Fraction.of(polynomial.whole(1))
       for part in parts {
         total = number_limit.checked(total.times(@value_of(part, power)))
+        total = @as_long_product(total) else total
       }
 
       total

@@ -49,8 +49,8 @@ pub fn Problem.new(given: Sheet, known: [Text]) -> Problem {
   var alphabet = alphabet_of(given, known_names)
   definitions = define(given, known_names, edit alphabet)
   premises = given.equations.map(equation => premise_of(equation, alphabet, definitions))
-
-  known_letters = Set.of(known.filter_map(name => alphabet.names.find(name)).map(at => Int(at)))
+  alphabet = with_factors(alphabet, given, known_names, premises)
+  known_letters = Set.of(known_names.map(name => alphabet.letter(name)))
   assumptions = assumed(given.assumptions, alphabet)
   Problem { alphabet, known: known_letters, premises, assumptions, definitions }
 }
@@ -68,7 +68,36 @@ fn alphabet_of(given: Sheet, known_names: Set<Text>) -> Alphabet {
     alphabet.keep_sums(sides.right, known_names)
   }
 
-  alphabet
+  with_factors(alphabet, given, known_names)
+}
+
+// Adds the sums that may be factors of a long product, if there are enough to make one. Those that
+// are written as factors are needed to work the lines out, and the premises then show the rest.
+fn with_factors(
+  take alphabet: Alphabet,
+  given: Sheet,
+  known: Set<Text>,
+  premises: [Premise] = [],
+) -> Alphabet {
+  var wider = alphabet
+  for sides in given.comparisons() {
+    wider.keep_factors(sides.left, known)
+    wider.keep_factors(sides.right, known)
+  }
+
+  // Putting one line into another makes a factor of what multiplies an unknown, as in y = x - x*p,
+  // or of what a lone unknown comes to, as in g = 1 + r.
+  for premise in premises {
+    letters = premise.value.letters()
+    inside = Set.of(letters.filter(each => wider.sums.has(each) or known.has(wider.names[each])))
+    for product, coefficient in premise.value.parts_in(inside) {
+      if not product.is_one() or letters.size == inside.size + 1 {
+        wider.keep_factors_of(Fraction.of(coefficient))
+      }
+    }
+  }
+
+  if wider.factor_sums.size >= notation.fewest_factor_sums { wider } else { alphabet }
 }
 
 // Returns the letter of a quantity to solve for.
@@ -103,6 +132,7 @@ pub fn Problem.knowing_only(self, known: [Letter]) -> Problem {
     not @alphabet.letters_behind([sum]).any(letter => loosened.is_unknown(letter))
   })
 
+  loosened.alphabet.factor_sums.retain(sum => still_known.has(sum))
   loosened.alphabet.sums = still_known
   loosened
 }

@@ -6,7 +6,15 @@ import ./polynomial { Polynomial }
 
 // Returns what's left of an equation, which is zero if the substitutions satisfy it.
 pub fn residue(value: Polynomial, substitutions: [Substitution], alphabet: Alphabet) -> Polynomial {
-  alphabet.reduced(fraction.substituted(Fraction.of(value), substitutions)).numerator
+  var rest = Fraction.of(value)
+  for substitution in substitutions {
+    if not substitution.applies_to(rest) { continue }
+
+    rest = substitution.applied_to(rest)
+    rest = alphabet.as_long_product(rest) else rest
+  }
+
+  alphabet.reduced(rest).numerator
 }
 
 // More than one round is only needed where a divisor is zero at a repeated root.

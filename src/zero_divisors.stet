@@ -91,6 +91,15 @@ fn known_factor(problem: Problem, value: Polynomial) -> Polynomial {
 
 // `value` has no square roots.
 fn Verdicts.is_forced_to_zero(edit self, problem: Problem, value: Polynomial) -> Bool {
+  // The divisors in a long chain of lines share most of their factors, so each is judged alone.
+  if value.terms.size == 1 and problem.alphabet.has_long_product(Fraction.of(value)) {
+    for letter in value.letters() {
+      if @is_forced_to_zero(problem, polynomial.power_of(letter)) { return true }
+    }
+
+    return false
+  }
+
   @is_zero.get_or_insert_by(value, () => {
     if problem.unknowns(value).is_empty() {
       is_tied_to_zero(problem, value)
