@@ -4,8 +4,26 @@ part of problem
 // before its line is worked out, or it would be multiplied out.
 
 // The premise at this position gives a letter in known quantities, once the earlier definitions are
-// put into it.
-pub data Definition { at: Int, found: Substitution }
+// put into it, and provided that `divisor` isn't zero.
+pub data Definition { at: Int, found: Substitution, divisor: Polynomial }
+
+// Returns the problem with nothing put into its high powers.
+pub fn Problem.as_written(self) -> Problem {
+  alphabet = Alphabet { ..@alphabet, aliases: Map() }
+  comparisons = @assumptions.filter_map(each => if each.source is :assumed(comparison) {
+    some(comparison)
+  } else {
+    none
+  })
+
+  Problem {
+    alphabet,
+    known: @known,
+    premises: @premises.map(premise => premise_of(premise.equation, alphabet)),
+    assumptions: assumed(comparisons, alphabet),
+    definitions: [],
+  }
+}
 
 // Returns the definitions that these premises and their assumptions rely on, in order.
 pub fn Problem.definitions_behind(self, chosen: [Int]) -> List<Definition> {
@@ -62,32 +80,34 @@ fn define(given: Sheet, known: Set<Text>, edit alphabet: Alphabet) -> List<Defin
   for (name, at) in lines_towards(sought, given, known) {
     for base in high_bases(given.equations[at].sides) { alphabet.keep_given(base, known, formulas) }
 
-    found = solved(given.equations[at], name, alphabet, definitions) else continue
+    (found, divisor) = solved(given.equations[at], name, alphabet, definitions) else continue
     formula = alphabet.formula(found.value)
     if not formula.letters().all(each => known.has(each)) { continue }
 
     formulas[name] = formula
-    definitions.push(Definition { at, found })
+    definitions.push(Definition { at, found, divisor })
   }
 
   for base in bases { alphabet.keep_given(base, known, formulas) }
   definitions
 }
 
-// Returns none if the letter drops out once the earlier ones are put in. A mistake is met again
-// when the line is worked out for good.
+// Returns what the letter is and what that divides by, or none if it drops out once the earlier
+// ones are put in. A mistake is met again when the line is worked out for good.
 fn solved(
   equation: Equation,
   name: Text,
   alphabet: Alphabet,
   earlier: [Definition],
-) -> Substitution? {
+) -> (Substitution, Polynomial)? {
   letter = alphabet.letter(name)
   {
     line = Fraction.of(premise_of(equation, alphabet).cancelled())
     zero = alphabet.reduced(fraction.substituted(line, earlier.map(each => each.found))).numerator
     if zero.degree(letter) != 1 { return none }
-    Substitution { letter, value: alphabet.reduced(fraction.solved_for(letter, zero).value) }
+
+    value = alphabet.reduced(fraction.solved_for(letter, zero).value)
+    (Substitution { letter, value }, zero.leading(letter))
   } catch _ {
     return none
   }

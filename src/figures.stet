@@ -8,7 +8,7 @@ import ./fraction { DividesByZero, Fraction }
 import ./notation { Alphabet }
 import ./number_limit { NumberTooLarge }
 import ./polynomial { Letter, PowerTooLarge }
-import ./problem { Premise, Problem }
+import ./problem { Invalid, Premise, Problem }
 import ./report
 import ./rounding { Digits }
 import ./wording

@@ -202,3 +202,17 @@ test "another line is only used to solve again where the used ones leave the let
   spare = each("t^2 = y\ny = 12.5*g + 0.01", "y = t*g^999999999999")
   expect shown("{motion}\n{spare}", "s=20 u=4 a=0 g=2", "t").ends_with("t = 5  [solved again] (0)")
 }
+
+test "a high power is solved again as it's written, if the line that gave its letter says nothing" {
+  // At a = b, line 2 allows any i, and not just a + b.
+  lines = "x = (1 + i)^5\ni*(a - b) = a^2 - b^2\ni*j = 2\nj = c"
+  expect shown(lines, "a=3 b=3 c=2", "x")
+    == "no figure: a - b != 0 fails; x = 32  [solved again] (0)"
+  expect shown("x = (1 + i)^5\ni*n = r\ni*j = 2\nj = c", "r=0 n=0 c=2", "x")
+    == "no figure: n != 0 fails; x = 32  [solved again] (0)"
+}
+
+test "a line isn't used to solve again if a letter in its high power lacks a value" {
+  expect shown("x*a = b\nx = (1 + i)^5\ni = r/12", "a=0 b=0 r", "x")
+    == "no figure: a != 0 fails (1)"
+}

@@ -6,12 +6,13 @@ part of figures
 
 // Returns the figures that this gives, from the lowest. A value may come more than once.
 fn solved_again(edit calculator: Calculator, problem: Problem, found: Derivation) -> List<Figure> {
-  names = found.chosen.flat_map(at => problem.premises[at].equation.sides.letters())
-  if lacks_values(calculator, problem, names) or not divides_by_zero(edit calculator, found) {
+  if lines_lack_values(calculator, problem, found.chosen)
+      or not divides_by_zero(edit calculator, found) {
     return []
   }
 
-  valued = with_values(edit calculator, problem, found.chosen) else return []
+  sound = without_false_definitions(edit calculator, problem) else return []
+  valued = with_values(edit calculator, sound, found.chosen) else return []
   solved = choose.using_lines(valued, found.chosen, found.wanted) catch PowerTooLarge {} { none }
   again = solved else return []
 
@@ -25,6 +26,12 @@ fn solved_again(edit calculator: Calculator, problem: Problem, found: Derivation
   figures.sort_by(figure => figure.provisos.size)
   figures.sort_with((a, b) => calculator.compare(a.value, b.value) < 0)
   figures
+}
+
+fn lines_lack_values(calculator: Calculator, problem: Problem, lines: [Int]) -> Bool {
+  problem.with_lines_behind(lines).any(at => {
+    lacks_values(calculator, problem, problem.premises[at].equation.sides.letters())
+  })
 }
 
 fn lacks_values(calculator: Calculator, problem: Problem, names: [Text]) -> Bool {
@@ -48,6 +55,21 @@ fn divides_by_zero(edit calculator: Calculator, found: Derivation) -> Bool {
   })
 }
 
+// With i*n = r, a high power has r/n in place of i. If n is 0, it has to be read as it's written.
+// Returns none if that takes too large a number, or shows that the assumptions can't be met.
+fn without_false_definitions(edit calculator: Calculator, problem: Problem) -> Problem? {
+  are_sound = problem.definitions.all(each => {
+    calculator.value_of(problem.alphabet.expanded(each.divisor)) is some(value)
+      and not calculator.is_zero(value)
+  })
+
+  if are_sound {
+    problem
+  } else {
+    problem.as_written() catch Invalid { .. } { return none }
+  }
+}
+
 // Returns none if the values break a chosen line's divisor. Any other line is just set aside if it
 // can't be given its values.
 fn with_values(edit calculator: Calculator, problem: Problem, chosen: [Int]) -> Problem? {
@@ -59,7 +81,7 @@ fn with_values(edit calculator: Calculator, problem: Problem, chosen: [Int]) -> 
     }
 
     valued.set_aside(at)
-    if lacks_values(calculator, problem, premise.equation.sides.letters()) { continue }
+    if lines_lack_values(calculator, problem, [at]) { continue }
 
     spare = premise_with_values(edit calculator, problem, premise) catch failure {
       match failure {
