@@ -492,3 +492,8 @@ test "roots that differ only in their notes both stay in a short answer, with th
 
     """
 }
+
+test "a large value that's no long product is left multiplied out, so its square is still seen" {
+  product = "(g - 1)*(1 - h)*(1 + d)*(g^2 - 1)*(1 + d/a)*(d^2 - 1)*(h + a)"
+  expect formula_for("x - y = (1 + c)^2\ny*x = y*{product}", "a c d g h", "x") == "x = (c + 1)^2"
+}

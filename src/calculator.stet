@@ -80,7 +80,8 @@ fn Calculator.worked_out(edit self, written: Expression) -> Fraction {
           @alphabet.keep_factors_of(factor)
         }
 
-        total = @tidied(total.times(factor))
+        total = total.times(factor)
+        total = @tidied(@alphabet.as_long_product(total) else total)
       }
 
       total

@@ -103,7 +103,7 @@ fn solved(
   letter = alphabet.letter(name)
   {
     line = Fraction.of(premise_of(equation, alphabet).cancelled())
-    zero = alphabet.reduced(fraction.substituted(line, earlier.map(each => each.found))).numerator
+    zero = alphabet.reduced(alphabet.substituted(line, earlier.map(each => each.found))).numerator
     if zero.degree(letter) != 1 { return none }
 
     value = alphabet.reduced(fraction.solved_for(letter, zero).value)

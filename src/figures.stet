@@ -112,7 +112,7 @@ fn verdict(
 // Returns false if what a letter comes to for this root divides by zero or isn't real.
 fn exists(edit calculator: Calculator, letter: Letter, root: Root, alphabet: Alphabet) -> Bool {
   value = alphabet.reduced(
-    fraction.substituted(Fraction.of(polynomial.power_of(letter)), root.substitutions)
+    alphabet.substituted(Fraction.of(polynomial.power_of(letter)), root.substitutions)
   ) catch DividesByZero {} {
     return false
   }

@@ -140,15 +140,6 @@ pub fn Substitution.applied_to(self, target: Fraction) -> Fraction {
   result
 }
 
-// Makes each substitution in turn.
-pub fn substituted(take value: Fraction, substitutions: [Substitution]) -> Fraction {
-  for substitution in substitutions {
-    if substitution.applies_to(value) { value = substitution.applied_to(value) }
-  }
-
-  value
-}
-
 // Substitutes, and clears fractions by multiplying by the value's denominator to the power `scale`.
 fn Substitution.applied_once(self, target: Polynomial, scale: Int) -> Polynomial {
   var total = polynomial.whole(0)

@@ -148,7 +148,7 @@ pub fn Alphabet.opened(self, value: Fraction) -> Fraction? {
 // Returns the value as it's best shown, with its sums matched. (1 + r) - 1 reads better as r.
 pub fn Alphabet.with_sums_tidied(self, take value: Fraction) -> Fraction {
   value = @with_sums_matched(value)
-  if @as_long_product(value) is some(product) { return product }
+  if @has_long_product(value) and @as_long_product(value) is some(product) { return product }
 
   for sum in @sums_in(value).reversed() {
     if value.numerator.degree(sum) != 1 and value.denominator.degree(sum) != 1 { continue }

@@ -6,6 +6,9 @@ part of notation
 // A product with fewer different sums than this is never long.
 pub const fewest_factor_sums = 5
 
+// How many times shorter a value has to get, if it's to be taken for a long product.
+const least_saving = 64
+
 // Anything larger isn't likely to be one factor of many, and could be slow to look at.
 const most_terms_in_factor = 16
 const most_sums_in_factor = 3
@@ -90,17 +93,40 @@ fn Alphabet.keep_factor(edit self, value: Fraction, written: Expression) {
   @factor_sums.add(letter)
 }
 
+// Makes each substitution in turn, and keeps any long product that they build up.
+pub fn Alphabet.substituted(self, take value: Fraction, substitutions: [Substitution]) -> Fraction {
+  for substitution in substitutions {
+    if not substitution.applies_to(value) { continue }
+
+    value = substitution.applied_to(value)
+    value = @as_long_product(value) else value
+  }
+
+  value
+}
+
 // Returns the value with letters for all of its factors, if that shows it to have a long product.
+// A product only becomes long where factors are brought together, and not in a step such as
+// squaring a coefficient, whose result has to be matched with values that are multiplied out.
 pub fn Alphabet.as_long_product(self, value: Fraction) -> Fraction? {
   if @factor_sums.size < fewest_factor_sums { return none }
 
   terms = value.numerator.terms + value.denominator.terms
-  may_be_long = terms.size > most_terms_opened or terms.any(term => @is_long(term))
-  if not may_be_long or terms.all(term => term.powers.size < fewest_factor_sums) { return none }
+  was_long = @has_long_product(value)
+  is_large =
+    terms.size > most_terms_opened and terms.any(term => term.powers.size >= fewest_factor_sums)
+  if not was_long and not is_large { return none }
 
   var product = copy value
   for sum in @factor_sums { product = @with_sum_taken_out(product, sum) }
-  if @has_long_product(product) { product } else { none }
+
+  // Taking factors out of just a few of the terms would hide a square, or a factor of the whole.
+  size = product.numerator.terms.size + product.denominator.terms.size
+  if @has_long_product(product) and (was_long or size * least_saving <= terms.size) {
+    product
+  } else {
+    none
+  }
 }
 
 pub fn Alphabet.has_long_product(self, value: Fraction) -> Bool {

@@ -6,15 +6,7 @@ import ./polynomial { Polynomial }
 
 // Returns what's left of an equation, which is zero if the substitutions satisfy it.
 pub fn residue(value: Polynomial, substitutions: [Substitution], alphabet: Alphabet) -> Polynomial {
-  var rest = Fraction.of(value)
-  for substitution in substitutions {
-    if not substitution.applies_to(rest) { continue }
-
-    rest = substitution.applied_to(rest)
-    rest = alphabet.as_long_product(rest) else rest
-  }
-
-  alphabet.reduced(rest).numerator
+  alphabet.reduced(alphabet.substituted(Fraction.of(value), substitutions)).numerator
 }
 
 // More than one round is only needed where a divisor is zero at a repeated root.
