@@ -67,9 +67,9 @@ pub fn substitute(edit all: List<Condition>, substitution: Substitution, alphabe
     if not substitution.applies_to(condition.current) { continue }
 
     has_changed = true
-    condition.current = alphabet.reduced(alphabet.substituted(condition.current, [
-      substitution,
-    ])) catch DividesByZero {} {
+    condition.current = alphabet.reduced(
+      alphabet.put_into(condition.current, substitution)
+    ) catch DividesByZero {} {
       fail Broken { condition }
     }
 

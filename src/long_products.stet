@@ -93,13 +93,16 @@ fn Alphabet.keep_factor(edit self, value: Fraction, written: Expression) {
   @factor_sums.add(letter)
 }
 
-// Makes each substitution in turn, and keeps any long product that they build up.
+// Makes a substitution, and keeps any long product that it builds up.
+pub fn Alphabet.put_into(self, target: Fraction, substitution: Substitution) -> Fraction {
+  value = substitution.applied_to(target)
+  @as_long_product(value) else value
+}
+
+// Makes each substitution in turn.
 pub fn Alphabet.substituted(self, take value: Fraction, substitutions: [Substitution]) -> Fraction {
   for substitution in substitutions {
-    if not substitution.applies_to(value) { continue }
-
-    value = substitution.applied_to(value)
-    value = @as_long_product(value) else value
+    if substitution.applies_to(value) { value = @put_into(value, substitution) }
   }
 
   value

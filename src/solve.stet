@@ -664,7 +664,7 @@ fn Solver.substitute(edit self, edit case: Case, substitution: Substitution, sou
       continue
     }
 
-    value = @record.alphabet.reduced(@record.alphabet.substituted(before, [substitution])).numerator
+    value = @record.alphabet.reduced(@record.alphabet.put_into(before, substitution)).numerator
     step = @note(edit case, :substituted(equation.step, substitution, value))
     @admit(edit case, Pending { value, step, sources: equation.sources.union(sources) })
   }
