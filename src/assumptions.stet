@@ -59,80 +59,63 @@ fn carried(
 
   afterward = knowing_roots(problem, found)
   sought = Set.of(letters.filter(letter => afterward.is_unknown(letter))).keys()
-  var ways = Ways { problem: afterward, sought }, best: (Int, Derivation)? = none
-  while ways.next() is some(links) {
-    doubts = links.count(link => not follows_the_root(problem, link))
-    if best is some((fewest, _)) and fewest <= doubts { continue }
+  var links = sought.map(letter => any_derivation(afterward, letter)) catch Stuck(_) { return none }
+  var best = carried_by(problem, found, assumption, links, edit verdicts)
 
-    lines = links.flat_map(link => link.chosen)
-    wider = with_gaps_filled(problem, solve.continued(problem, found, lines)) catch Stuck(_) {
-      continue
-    }
+  // The nearest lines may give a letter two values, or give it from known quantities and not from
+  // the root. Other lines may then say more.
+  for at, letter in sought {
+    if best is not none and follows_the_root(problem, links[at]) { continue }
 
-    if is_telling(problem, found, wider, assumption) and not verdicts.is_void(problem, wider) {
-      if doubts == 0 { return wider }
-      best = (doubts, wider)
+    nearest = copy links[at]
+    for other in other_ways(afterward, letter, nearest.chosen) {
+      if best is not none and not follows_the_root(problem, other) { continue }
+
+      links[at] = other
+      wider = carried_by(problem, found, assumption, links, edit verdicts)
+      if wider is none { links[at] = nearest } else { best = wider }
+      if wider is not none and follows_the_root(problem, other) { break }
     }
   }
 
-  best?.1
+  best
 }
 
-// The nearest lines may give a letter two values, or give it from known quantities and not from the
-// root. Other lines may then say more.
+fn carried_by(
+  problem: Problem,
+  found: Derivation,
+  assumption: Condition,
+  links: [Derivation],
+  edit verdicts: Verdicts,
+) -> Derivation? {
+  lines = links.flat_map(link => link.chosen)
+  again = solve.continued(problem, found, lines) catch Stuck(_) { return none }
+  wider = with_gaps_filled(problem, again)
+  if is_telling(problem, found, wider, assumption) and not verdicts.is_void(problem, wider) {
+    wider
+  } else {
+    none
+  }
+}
+
+// Returns true if a link gives one value from the root, with no help from an assumption.
 fn follows_the_root(problem: Problem, link: Derivation) -> Bool {
   link.roots is [only]
+    and link.dead_ends.is_empty()
     and link.alphabet.letters_behind(only.value.letters()).any(each => problem.is_unknown(each))
 }
 
-// Goes through the ways to find some letters, from the nearest. Any other way does without one of
-// the lines of those so far, so each of them is set aside in turn.
-type Ways {
-  problem: Problem,
-  sought: List<Letter>,
-  to_set_aside: List<Selection> = [[]],
-  turns: Int = 0,
-  used: List<Selection> = [],      // the lines of each way so far
-  hopeless: List<Selection> = [],  // there's no way without these
-}
+// A sheet that states its laws in several ways has hundreds, and the long ones are slow to solve.
+const most_attempts_at_other_ways = 50
 
-// Returns a derivation for each letter.
-fn Ways.next(edit self) -> List<Derivation>? {
-  if @used is [lines] and @turns == 1 and not @has_lines_besides(lines) { return none }
+// Returns other sets of lines that give a letter and have none to spare, from the smallest.
+fn other_ways(problem: Problem, letter: Letter, nearest: Selection) -> List<Derivation> {
+  var search = Search(problem, letter, outlines_of(problem, problem.equations()))
+  if search.connected().all(at => nearest.has(at)) { return [] }
 
-  while @turns < min(@to_set_aside.size, most_attempts) {
-    aside = copy @to_set_aside[@turns]
-    @turns += 1
-    if @hopeless.any(fewer => fewer.all(at => aside.has(at))) { continue }
-    if copy @used.first_where(lines => not lines.any(at => aside.has(at))) is some(lines) {
-      @also_set_aside(aside, lines)
-      continue
-    }
-
-    var rest = copy @problem
-    for at in aside { rest.set_aside(at) }
-    links = @sought.map(letter => any_derivation(rest, letter)) catch Stuck(_) {
-      @hopeless.push(aside)
-      continue
-    }
-
-    lines = links.flat_map(link => link.chosen)
-    @used.push(lines)
-    @also_set_aside(aside, lines)
-    return links
-  }
-
-  none
-}
-
-fn Ways.also_set_aside(edit self, aside: Selection, lines: Selection) {
-  for at in reverse lines.filter(at => not aside.has(at)) {
-    @to_set_aside.push_unique(((copy aside) + [at]).sorted())
-  }
-}
-
-fn Ways.has_lines_besides(self, lines: Selection) -> Bool {
-  @sought.any(letter => lines_bearing_on(@problem, letter).any(at => not lines.has(at)))
+  search.wants_every_way = true
+  search.try_smallest_first(most_attempts_at_other_ways)
+  search.found.filter(way => way.chosen != nearest and flaw(way) is :flawless | :has_gap)
 }
 
 // Returns the problem as it stands once a root is chosen. A used line has no more to say, unless it

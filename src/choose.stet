@@ -58,6 +58,7 @@ type Search {
   wanted: Letter,
   outlines: List<Outline>,
   usable: Selection,
+  wants_every_way: Bool = false,  // If so, it's up to the caller to see that one isn't void.
   found: List<Derivation> = [],
   hollow: Derivation? = none,  // the first that was passed over for that
   obstacle: Stuck = :undetermined,
@@ -122,10 +123,6 @@ fn searched(problem: Problem, wanted: Letter) -> Search {
   search
 }
 
-fn lines_bearing_on(problem: Problem, letter: Letter) -> Selection {
-  Search(problem, letter, outlines_of(problem, problem.equations())).connected()
-}
-
 fn Search.new(problem: Problem, wanted: Letter, take outlines: List<Outline>) -> Search {
   usable = List.filled_by(outlines.size, at => at)
   var search = Search { problem, wanted, outlines, usable }
@@ -147,15 +144,20 @@ fn outlines_of(problem: Problem, equations: [Polynomial]) -> List<Outline> {
   })
 }
 
-fn Search.is_settled(self) -> Bool { @found.any(found => flaw(found) == :flawless) }
+fn Search.is_settled(self) -> Bool {
+  if @wants_every_way { return false }
+  @found.any(found => flaw(found) == :flawless)
+}
 
-fn Search.try_smallest_first(edit self) {
+fn Search.try_smallest_first(edit self, attempts: Int = most_attempts) {
   var level = Set.of(@having([@wanted]).map(at => List.filled(1, at))), visits = 0
   while not level.is_empty() and not @is_settled() {
     var next = Set<Selection>()
     for selection in level {
       visits += 1
-      if visits > most_visits or @attempts >= most_attempts { return }
+      if visits > most_visits or @attempts >= attempts { return }
+
+      if @wants_every_way and @has_more_than_a_way(selection) { continue }
 
       // A loose letter has to be in the next equation. Otherwise any shared letter will do.
       loose = @loose_letters(selection)
@@ -168,6 +170,14 @@ fn Search.try_smallest_first(edit self) {
 
     level = next
   }
+}
+
+fn Search.has_more_than_a_way(self, selection: Selection) -> Bool {
+  @found.any(way => {
+    way.chosen.size < selection.size
+      and way.chosen.all(at => selection.has(at))
+      and flaw(way) == :flawless
+  })
 }
 
 // Solves all of the connected equations at once, to see which of them the answer comes from.
@@ -205,7 +215,7 @@ fn Search.derived(edit self, selection: Selection) -> Derivation? {
     return none
   }
 
-  if @verdicts.is_void(@problem, found) { none } else { found }
+  if not @wants_every_way and @verdicts.is_void(@problem, found) { none } else { found }
 }
 
 // Dropping an equation with a loose letter can leave others loose, so this repeats.

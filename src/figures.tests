@@ -216,3 +216,9 @@ test "a line isn't used to solve again if a letter in its high power lacks a val
   expect shown("x*a = b\nx = (1 + i)^5\ni = r/12", "a=0 b=0 r", "x")
     == "no figure: a != 0 fails (1)"
 }
+
+test "an assumption reaches each root by lines that are solved together, or past a square root" {
+  lines = each("p + q = 2*x\np - q = b\nE = p^2", "p = q + b\nq = x - b\nE*x^2 = 9*p^2")
+  known = each("a=9 b=0", "a=9 b=0 E=9")
+  expect figures_only("x^2 = a\n{lines}\nassume p > 0", known, "x") == "3"
+}

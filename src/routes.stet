@@ -47,7 +47,7 @@ fn by_a_route(problem: Problem, wanted: Letter, skips_open: Bool = true) -> Deri
 // Returns true if the whole sheet is seen to allow a letter endlessly many values, so that nothing
 // can give it. This takes one pass, where a search may take hundreds.
 fn is_left_open(problem: Problem, letter: Letter) -> Bool {
-  chosen = lines_bearing_on(problem, letter)
+  chosen = Search(problem, letter, outlines_of(problem, problem.equations())).connected()
   left = solve.left_after_substituting(problem, chosen, letter) else return false
 
   // A law that's stated in two ways leaves one equation twice, give or take a term as a factor.
