@@ -1,7 +1,7 @@
 # Notes
 
 ## Open questions about the spec
-None.
+1. Should the divisors of a line that's only used to solve again be listed? Rule 2 asks for every divisor, but rule 11 lets values add nothing outside Figures. So they're checked at the values, and only shown, as `if` lines, where the values don't settle them.
 
 ## Rules that must always hold
 1. The formula is right: where its conditions hold, it satisfies the equations that it came from.
@@ -26,7 +26,7 @@ None.
 - Of the sets of equations that work, it prefers one that covers every case, then the fewest equations, then the fewest roots. On a very tangled sheet it stops looking for the smallest set. "No way was found" isn't a proof that there's none.
 - A root that an assumption may or may not exclude is kept, with the condition under which it applies.
 - Where two or more different roots remain, and other lines give an assumed letter from the known quantities and the root, those lines are used too, and each root gets the assumption in known quantities. If the letter has two values, a root is shown for each that's allowed.
-- Knowing more doesn't stop that. Lines that give the letter one value from the root are preferred to nearer ones that give it two, or give it from known quantities alone. On a very tangled sheet it stops looking for them.
+- Knowing more doesn't stop that. Lines that give the letter one value from the root are preferred to nearer ones that give it two, or give it from known quantities alone. It looks at up to 50 sets of lines for them. If every way gives the letter from known quantities alone, the assumption is the same for every root.
 - Such lines aren't added if the assumption is the same for every root by any of them, or if they only tie the known quantities together. It's then not checked, unless one of its letters is on a used line.
 - An assumption isn't put in known quantities if its letter is only used as a whole power. So `x = y^2`, `y^2 = 4` and `y > 3` give `x = 4`, with `y > 3` listed.
 - With `x >= 0`, the root `-sqrt(a)` is dropped, since the other root covers `a = 0`.
@@ -39,7 +39,7 @@ None.
 - A letter that takes more than substitution may be refused, as x is in `x^4 = a`. There's no time limit.
 - A sum of known quantities is kept whole where it stands to a power of 5 or more, or -5 or less, even by way of a product or another power, as in `(x*(1 + r)^2)^3`. It's printed as the sheet first writes it.
 - A sum of plain numbers is worked out, so `(1 + 0.05/12)^360` is one long fraction. A sum with an unknown in it is multiplied out, unless lines give that unknown from known quantities, one letter at a time and each to the first power.
-- It's then read as if it were written on one line, so `(1 + i)^360` with `i = r/12` is `(1 + r/12)^360`. So is `g^360` with `g = 1 + i`. Those lines are the first that will do, and they're used wherever that power is.
+- It's then read as if it were written on one line, so `(1 + i)^360` with `i = r/12` is `(1 + r/12)^360`. So is `g^360` with `g = 1 + i`. Those lines are the first that will do, and they're used wherever that power is, even in an assumption.
 - A product of five or more different sums of known quantities is kept as one, if it could multiply out to over 200 terms, as eight like `1 + r1` would. That holds however many lines it comes from. Shorter ones are multiplied out in the steps.
 - A kept sum cancels with an equal sum, or with a multiple unless that makes a number of 20 digits or more. Other common factors stay if they're inside it, or if cancelling would make the formula longer. So `((1 + r)^360 - 1)/r` keeps its r, and lists it as a divisor.
 - Anything to the power 0 is 1.

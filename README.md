@@ -99,6 +99,7 @@ The formulas, the figures and the exit code are the same as without it. It never
 - A condition can mention something that you don't know, such as a mass that cancelled. Where it comes down to known quantities, it's also given in those, marked `so that`.
 - An assumption that isn't among the conditions is under "Not checked". The formula may break it.
 - A condition marked `for some real u` is an equation in a spare letter that it can't solve. The formula holds only if that has a real root.
+- Where an unknown factor is cancelled, it's also tried at zero, with any other lines that then give your letter. So `x^2*y = a*y` and `x - y = b` give `x = b` as well as the square roots of a. If part of such a case can't be solved, it's under "Ruled out" and says that it may still have solutions.
 - Where there are several roots, lines that give an assumed letter from them are used too. So with `v = u + a*t` and `t > 0`, each root for v gets its own `if`.
 - If other letters were found first, the steps to each come first too. An indented `which rules out` gives the root of your letter that's lost with one of theirs, unless it needs special values of the known quantities.
 - The exit code is 0 if every wanted letter has a formula, or with values a figure, 1 if one hasn't, 2 for a mistake in the sheet or the options, and 3 if the output was lost.
@@ -123,10 +124,12 @@ These cover parts of the work. That a formula is right and that no root is lost 
 
 test/planted.py checks the printed answers to about 4,000 random sheets of up to four unknowns. It shares no code with the program. test/model.py solves each sheet by another method, for three sets of known values, and gives every real solution, or a sample if they're endless.
 - A root that meets its conditions is part of a real solution. In 5 of about 8,800 trials the solutions are endless and the sample doesn't confirm it.
-- Every solution that the assumptions allow is given, unless a divisor in its own steps is zero there. Each of those steps is true of it.
+- Every solution that the assumptions allow is given, unless a divisor in its own steps is zero there, or it's in a case that says it wasn't solved. That only goes by the used lines. Each of those steps is true of it.
 - Each root, and each that's ruled out, lists the divisors of its own steps.
 - No solution is ruled out unless it breaks a listed condition, is a double root that's still given, or needs special values of the known quantities. The `which rules out` lines give the values that really go with it.
 - A refusal names just the letters that each line needs, or a power that some of the lines really give. A letter isn't refused when it's one line from letters that can be found. 13 of the sheets are refused though the model gets the letter to the first or second power, and the test fails if another joins them.
+
+test/whole_sheet.py compares the figures with the solutions of all of the lines, in a random order. In 400 sheets a cancelled factor is zero at some solutions, which other lines give by first or second powers. In 1,200 textbook ones, small values often make one way divide by zero. No solution may be missing, and the first kind has to have its formulas too.
 
 test/restated.py asks 6,000 questions about 11 textbook sheets that state their laws in several ways, often knowing more than is needed. Each answer has to give the sheet's solution, so it can't rest on a divisor that other lines make zero. None of 120,000 other such questions fails either. But the search isn't complete, and these kinds of zero divisor are still just listed. In each, a, b and c are known.
 - It's only zero because of an assumption: `u^2 = b; b = a^2; x*(a - u) = c`, with a and u positive.
@@ -146,8 +149,30 @@ test/assumed.py draws 300 sheets with several roots, and assumptions about lette
 
 test/powers.py draws 600 sheets with sums to powers of up to 3,650, each written in several ways, and again with its letters given by other lines. The answer has to be short, give the right values by true steps, and have a value wherever its conditions hold. A divisor that's zero in one of 10 disguises has to be seen, and one that's nearly zero mustn't be taken for it. The proofs treat a kept sum as any other letter, so all that depends on what's inside it is only tested.
 
+test/products.py draws 100 products of up to 30 known sums, on one line or on many. The answer has to be quick and short, give the right figure by true steps, and see a factor that's zero.
+
 test/surds.py draws 600 divisors from square roots of numbers, some of them nested, that are zero or very nearly so. No root may be over one that's zero, or be lost to one that isn't.
 
 A letter that a quick look shows to be open is refused without a search. That's compared with the full search on 560 small sheets, and isn't proved. It does pass over a formula that holds for only some of an open letter's solutions: `x*y = 0` and `x*(y - a) = z - b` give no z, though it's b if `y != 0`.
 
-Ordinary sheets take well under a second, and a chain of 1,000 equations takes a few seconds. There's no time limit, and a tangle of cubes and higher powers can take much longer, since other letters are tried before yours is refused. slow/tangles.py has a four-line one that takes over a minute. A power of a sum that has an unknown in it is multiplied out, so `(1 + i/365)^3650` takes about a minute if i has to be found. So can a number near the limit of a million digits, or a huge power of one that comes from another line. A figure whose working is near that limit can take 15 seconds. Now and then a refusal takes a few seconds on a sheet of dozens of lines that states its laws in several ways.
+## Limits
+**Answers that can mislead**
+- Unused lines aren't checked against your values. `V = I*R` and `P = V*I` give `P = 12` at `V=12,R=4,I=1`, though 12 isn't 1*4. A short answer doesn't show which lines were used.
+- A figure can break an assumption and still exit with 0. That's so if the assumption is under "Not checked", or is left as an `if` line, as `s > 0` is under `V = -0.5` with `V = s^3` and `m = d*s^3`.
+- "No real value fits" ignores your values. `a*x^2 + x + a = 0`, with `x >= 0` and `a >= 0`, says so given `a != 0`. It isn't solved again at a = 0, where x = 0 fits.
+- With `--want a,b`, the figures for the two letters don't pair up. `P = 2*(a + b)` and `A = a*b`, at `P=10,A=6`, give 3 and then 2 for both.
+- A bare carriage return doesn't end a line, so a comment then hides the rest of the sheet.
+- A solution at which a divisor is zero can still be missed, if it needs special values of the known quantities, or if the lines tangle into a cube there. The divisor is listed.
+
+**Time**
+
+Ordinary sheets take well under a second, as does a product of 60 known sums, and a chain of 1,000 equations takes a few seconds. So, now and then, does a sheet of dozens of lines that states its laws in several ways. But there's no time limit and no sign of life, and these can run for minutes or more:
+- A tangle of cubes and higher powers, since other letters are tried before yours is refused. slow/tangles.py has a four-line one.
+- Some tangles of squares. A collision's four lines for momentum, bounce and the two energies take 9 minutes for v2 from m1, u1, e and the energies.
+- A kept power in a tangle. `b = (x*y + a)/(c + x)` and `(y*x - 2*a^2)*(c + a)^10 = 2*c + c*b` take 2 minutes for x, though powers of 4 and 360 take no time.
+- Four pipes in parallel, with `h = k1*Q1^2` and so on and `Q = Q1 + Q2 + Q3 + Q4`, asked for h.
+- A dozen branches in parallel, as in `1/R = 1/(R1 + S1) + ... + 1/(R12 + S12)`.
+- A curve of degree 5 through six known points.
+- A high power of a sum whose unknown isn't given by first powers, one line at a time. It's multiplied out, as `(1 + i)^360` is if `i = (r + m)/12` and m is wanted. So is a long product of sums that have unknowns in them.
+- Sixty lines that each add something as well as multiply, as in `B1 = B0*(1 + r1) + d`. Twenty take under a second.
+- A number near the limit of a million digits, or a huge power of one that comes from another line. A figure whose working is near that limit can take 15 seconds.
