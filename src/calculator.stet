@@ -77,7 +77,7 @@ fn Calculator.worked_out(edit self, written: Expression) -> Fraction {
       for part in parts {
         factor = @worked_out(part)
         if parts.size >= notation.fewest_factor_sums and @has_letter(factor) {
-          @alphabet.keep_factors_of(factor)
+          @alphabet.keep_unspelled_factor(factor)
         }
 
         total = total.times(factor)

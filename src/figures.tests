@@ -222,3 +222,10 @@ test "an assumption reaches each root by lines that are solved together, or past
   known = each("a=9 b=0", "a=9 b=0 E=9")
   expect figures_only("x^2 = a\n{lines}\nassume p > 0", known, "x") == "3"
 }
+
+test "a kept sum that lacks a value may be one of many factors" {
+  expect shown("x*(a + c)^5*(a + 1)*b*d*e = 1", "a b=2 c=1 d=1 e=1", "x")
+    == "no figure: no value for a (1)"
+  expect shown("x*(a + c)^5*((a + c)^5 + 1)*b*d*e = 1", "a b=2 c=1 d=1 e=1", "x")
+    == "no figure: no value for a (1)"
+}

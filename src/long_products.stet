@@ -50,8 +50,7 @@ fn count_of_sums(written: Expression) -> Int {
 // Gives a letter to each sum that's a factor of the value's top. It's printed as it was `written`,
 // unless that has more to it, or a divisor that may not be listed where it's used.
 pub fn Alphabet.keep_factors_of(edit self, value: Fraction, written: read Expression? = none) {
-  if value.numerator.terms.size > most_terms_in_factor { return }
-  if @has_square_root(value.numerator) or @has_long_product(value) { return }
+  if not @may_be_factor(value.numerator) { return }
 
   whole = value.without_numbers()
   for factor in factors.factored(value.numerator).factors.filter(each => each.base.terms.size > 1) {
@@ -71,6 +70,18 @@ pub fn Alphabet.keep_factors_of(edit self, value: Fraction, written: read Expres
       @keep_factor(Fraction.of(base), @expanded(base))
     }
   }
+}
+
+// Gives a letter to the top of a factor that's only to be calculated with, so it has no spelling.
+pub fn Alphabet.keep_unspelled_factor(edit self, value: Fraction) {
+  if not @may_be_factor(value.numerator) { return }
+  @factor_sums.extend(@kept_for(Fraction.of(value.numerator), lowest_kept_power).letters())
+}
+
+fn Alphabet.may_be_factor(self, value: Polynomial) -> Bool {
+  1 < value.terms.size <= most_terms_in_factor
+    and not @has_square_root(value)
+    and not value.terms.any(term => @is_long(term))
 }
 
 fn has_letter_divisor(written: Expression) -> Bool {
