@@ -40,7 +40,7 @@
 - A sum of known quantities is kept whole where it stands to a power of 5 or more, or -5 or less, even by way of a product or another power, as in `(x*(1 + r)^2)^3`. It's printed as the sheet first writes it.
 - A sum of plain numbers is worked out, so `(1 + 0.05/12)^360` is one long fraction. A sum with an unknown in it is multiplied out, unless lines give that unknown from known quantities, one letter at a time and each to the first power.
 - It's then read as if it were written on one line, so `(1 + i)^360` with `i = r/12` is `(1 + r/12)^360`. So is `g^360` with `g = 1 + i`. Those lines are the first that will do, and they're used wherever that power is, even in an assumption.
-- A product of five or more different sums of known quantities is kept as one, if it could multiply out to over 200 terms, as eight like `1 + r1` would. That holds however many lines it comes from. Shorter ones are multiplied out in the steps.
+- A product of five or more different sums of known quantities is kept as one, if it could multiply out to over 200 terms, as eight like `1 + r1` would. That holds however many lines it comes from. Shorter ones are multiplied out in the steps. Where a long product's factors share letters with the rest of a formula, a common factor or a square may be missed.
 - A kept sum cancels with an equal sum, or with a multiple unless that makes a number of 20 digits or more. Other common factors stay if they're inside it, or if cancelling would make the formula longer. So `((1 + r)^360 - 1)/r` keeps its r, and lists it as a divisor.
 - Anything to the power 0 is 1.
 - A wanted or assumed name that's in no equation is a mistake, as is a name that's both known and wanted, a divisor that's always zero, and assumptions that are seen to contradict each other. A spare known name is ignored, but its value counts as a value. So `--know V,R,spare=1` has a Figures section, and exits with 1.
