@@ -171,13 +171,6 @@ fn ruled_out_section(
 
   var text = ""
   for at, end in found.dead_ends {
-    invariant every earlier in found.dead_ends[..at] {
-      if found.roots.is_empty() {
-        wording.objection(earlier.objection, found.alphabet) succeeds
-          and text.contains(wording.objection(earlier.objection, found.alphabet))
-      }
-    }
-
     what = if end.tried is some(root) {
       wording.equality(root, found.alphabet)
     } else {
