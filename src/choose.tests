@@ -47,6 +47,11 @@ test "a zero case adds no root if another line rules it out" {
   expect solved("y*x = y*a\nx = b + y*z\n{other}", "a b c", "x") == "1: a"
 }
 
+test "a zero case parts a product even if both of its factors have every unknown" {
+  lines = "(y - x)*x^2 = (y - x)*(b + y^2)\n(y - a)*x^2 = (y - a)*c"
+  expect solved(lines, "a b c", "x") == "1 2: sqrt(c), -sqrt(c), sqrt(b + a^2), -sqrt(b + a^2), a"
+}
+
 test "a zero case keeps one root though another leaves the letter open" {
   expect solved("(y^2 - y)*(x - a) = 0\nx*y = b*y^3", "a b", "x").ends_with(", b")
 }

@@ -51,6 +51,10 @@ Rank is Ordered
 data Usage { equations: Int = 0, common_exponent: Int = 0, lowest_degree: Int = Int.max_value() }
 
 pub fn choose(problem: Problem, position: Position) -> Pivot? {
+  if position.plan == :factors_first and urgent_split(problem, position.equations) is some(split) {
+    return split
+  }
+
   usage = usage_of(problem, position.equations)
 
   // Lowering one letter can raise another, so it keeps to a fixed order to be sure of ending. It
@@ -67,9 +71,7 @@ pub fn choose(problem: Problem, position: Position) -> Pivot? {
       core = factors.quotient(value, content)
       is_alone = problem.unknowns(core).size == 1
       if position.plan == :factors_first and not problem.unknowns(content).is_empty() {
-        // A product that's a cube already has to be parted while its factors can still be seen.
-        is_urgent = problem.unknowns(content).any(each => value.degree(each) > 2)
-        rank = Rank { move: if is_urgent { -1 } else { Int(Move.split) }, terms: value.terms.size }
+        rank = Rank { move: Int(Move.split), terms: value.terms.size }
         options.push((rank, Pivot { equation: at, letter, move: :split }))
         continue
       }
@@ -83,6 +85,25 @@ pub fn choose(problem: Problem, position: Position) -> Pivot? {
   }
 
   options.min_by(((rank, pivot)) => (position.deferred.has(pivot.equation), rank))?.1
+}
+
+// A product that's a cube already has to be parted while its factors can still be seen. Any name
+// that's in just one of them will show it, even a known one.
+fn urgent_split(problem: Problem, equations: [Polynomial]) -> Pivot? {
+  for at, value in equations {
+    high = problem.unknowns(value).filter(letter => value.degree(letter) > 2)
+    if high.is_empty() { continue }
+
+    for letter in value.letters().filter(letter => letter < problem.alphabet.names.size) {
+      content = factors.content(value, letter)
+      rest = factors.quotient(value, content)
+      if high.any(each => content.mentions(each)) and not problem.unknowns(rest).is_empty() {
+        return Pivot { equation: at, letter, move: :split }
+      }
+    }
+  }
+
+  none
 }
 
 fn usage_of(problem: Problem, equations: [Polynomial]) -> Map<Letter, Usage> {
