@@ -229,3 +229,26 @@ test "a kept sum that lacks a value may be one of many factors" {
   expect shown("x*(a + c)^5*((a + c)^5 + 1)*b*d*e = 1", "a b=2 c=1 d=1 e=1", "x")
     == "no figure: no value for a (1)"
 }
+
+test "solving again gives no figure when any value fits" {
+  log = "V = I*R\nP = V^2/R\nP = V*I\nP = I^2*R\nE = P*t"
+  expect shown(log, "E=0 R=3 t=0", "I") == "no figure: t != 0 fails; no figure: t != 0 fails (1)"
+
+  cart = "v = u + a*t\ns = u*t + a*t^2/2"
+  expect shown(cart, "u=0 v=0 s=0", "t") == "no figure: v + u != 0 fails (1)"
+  expect shown("{cart}\nv^2 = u^2 + 2*a*s\nK = m*v^2/2", "m=0 K=0 u=3 t=2", "s")
+    == "no figure: m != 0 fails; no figure: m != 0 fails (1)"
+
+  expect shown("M = F*L\nd = F*L^3/(3*E*I)", "M=0 d=0 E=200 I=5", "L")
+    == "no figure: M != 0 fails; no figure: M != 0 fails (1)"
+}
+
+const spring = "F = k*x\nU = k*x^2/2"
+
+test "a figure that its `if` lines or the other lines settle is still given" {
+  expect shown("{spring}\nassume k > 0", "F=0 U=0", "x")
+    == "no figure: F != 0 fails; x = 0  [solved again];   if k > 0 (0)"
+
+  cart = "v = u + a*t\ns = u*t + a*t^2/2\nv^2 = u^2 + 2*a*s\ns = (u + v)*t/2"
+  expect shown(cart, "s=0 u=2 t=0", "v") == "no figure: t != 0 fails; v = 2  [solved again] (0)"
+}
