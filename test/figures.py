@@ -66,6 +66,24 @@ def check_figure(line, assumed, system, solutions, digits):
     return "unconfirmed figure"
 
 
+ODD_VALUES = [f"{n}/101" for size in [7, 37, 137, 1009] for n in [size, -size]]
+
+
+def check_settled(line, equations, assumptions, known, wanted):
+    """Where the `if` lines of a figure that's solved again hold, the sheet has to allow only a few values."""
+    conditions = assumptions + line.ifs
+    sides = [re.split(" (?:!=|<|>) ", each) for each in conditions if "sqrt" not in each]
+    nonzero = ["{} - ({})".format(*each) for each in sides if len(each) == 2]
+    if not System(equations, known, nonzero).leaves_open(wanted):
+        return "settled figure"
+
+    # The model's algebra knows nothing of signs, so those are left to a search for another solution.
+    for odd in ODD_VALUES:
+        for point in System([*equations, f"{wanted} = {odd}"], known, nonzero).solutions():
+            assert not all(holds(each, point) for each in conditions), f"{line.text} is a guess, since {odd} fits too"
+    return "figure that only signs settle"
+
+
 def check_again(answer, again, known, allowed, system, digits, given):
     divisors = [f"{step.divisor} != 0" for step in answer.steps.values() if step.divisor]
     figures = [Decimal(line.text.removeprefix("x = ")) for line in again]
@@ -91,9 +109,13 @@ def ask_with(sheet, known, digits):
 def lines_in(output, plain):
     section = re.search(r"\nFigures\n((?:  .*\n)+)(?=\nConditions\n)", output)
     assert section and output.replace(section[0], "") == plain, "the rest has changed"
+    return lines_of(section[1])
+
+
+def lines_of(section):
     return [
         Line(text, bool(again), re.findall("if (.*)", ifs))
-        for text, again, ifs in re.findall(r"^  (\S.*?)(  \[solved again\])?\n((?:    if .*\n)*)", section[1], re.M)
+        for text, again, ifs in re.findall(r"^  (\S.*?)(  \[solved again\])?\n((?:    if .*\n)*)", section, re.M)
     ]
 
 
@@ -139,6 +161,8 @@ def check_values(sheet, plain, known, digits):
         # Where the used lines leave x open, solving again may settle it by the others.
         more = System(sheet.equations, known).solutions() if line.is_again and not system.is_finite() else []
         yield check_figure(line, assumed, system, solutions + more, digits)
+        if line.is_again and system.leaves_open("x"):
+            yield check_settled(line, sheet.equations, sheet.assumptions, known, "x")
     allowed = [point for point in solutions if not any(is_false(each, point) for each in assumed)]
     given = [value(root.formula, known) for root, line in zip(answer.roots, lines) if line in figures]
     yield from check_again(answer, lines[count:], known, allowed, system, digits, given)
