@@ -1,7 +1,7 @@
 # Notes
 
 ## Open questions about the spec
-1. Should the divisors of a line that's only used to solve again be listed? Rule 2 asks for every divisor, but rule 11 lets values add nothing outside Figures. So they're checked at the values, and only shown, as `if` lines, where the values don't settle them.
+None.
 
 ## Rules that must always hold
 1. The formula is right: where its conditions hold, it satisfies the equations that it came from.
@@ -16,6 +16,7 @@
 10. A root whose conditions hold at my values always gets its figure, however near it comes to failing.
 11. Values only add the Figures section. The rest of an answer is the same without them.
 12. The formulas, the figures and the exit code are the same with `--short` as without.
+13. A figure that's solved again is never a guess: where its `if` lines hold, the sheet allows my letter only a few values.
 
 ## Other rules
 - Quantities are real numbers. A root that isn't real, or makes a divisor zero, is dropped with its reason. Square roots of plain numbers are always seen to cancel, but those of letters aren't, so a divisor such as `sqrt(2*a) - 2*sqrt(a/2)` may just be listed.
@@ -56,7 +57,10 @@
 - A letter that's only found as a whole power has no one value, so `s > 0` stays as an `if` line with `V = s^3`. So does an equation that's marked `for some real u`.
 - A printed root that stands for several cases gets its figure if any of them allows it.
 - The lines are solved again if the values make a step's divisor zero, even in a case that was ruled out, and every known letter on the used lines has a value. What's found has to fit all of the used lines, their divisors and the assumptions.
-- Where the used lines then leave the letter open, any others that have all of their values may settle it. A figure has to fit those that it took, and their divisors, though the answer doesn't list them.
+- Where the used lines then leave the letter open, any others that have all of their values may settle it. A figure has to fit those that it took, and their divisors.
+- The divisors of a line that's only used to solve again aren't listed under Conditions. They're checked at the values, and shown as `if` lines where the values don't settle them.
+- A figure that would be a guess is left out, with no line in its place. It isn't given more `if` lines to settle it.
+- Any line or assumption may show that the letter is settled, even one that isn't needed for the figure. A line that the figure doesn't fit can't, so one that's a little out neither brings a guess back nor costs a figure that the others settle.
 - Solutions that are found by solving again are compared exactly, so two that only round alike both appear.
 - A ruled-out case that stays in a short answer is worded as in the full one, step numbers and all, but for the notes on its `if` lines.
 - Two roots that differ only in their notes both stay in a short answer, so that each still has its line under Figures.

@@ -68,6 +68,7 @@ With `F=0,m=3,u=4,s=20` the formula divides by zero, so the lines are solved aga
 - A root with no figure names its first false condition, or else the letters that still need a value. An indented `if m > 0` is a condition that the values don't settle, which is left for you to check.
 - A figure has six significant digits, or `--digits N` from 1 to 50. Halves round away from zero. Below 0.001 and from a million up, it's written like `-2.5e-7`.
 - Solving again needs a value for every known letter on the used lines. If those leave your letter open, it turns to the other lines that have their values. Your assumptions and the lines' own divisors still apply.
+- It never guesses. If endlessly many values of your letter fit, as for t in `v = u + a*t` and `s = u*t + a*t^2/2` at `u=0,v=0,s=0`, it only adds a figure whose `if` lines are enough to settle the letter.
 - The limit of a million digits covers values, and the working of a figure.
 
 ## A short answer
@@ -129,7 +130,7 @@ test/planted.py checks the printed answers to about 4,000 random sheets of up to
 - No solution is ruled out unless it breaks a listed condition, is a double root that's still given, or needs special values of the known quantities. The `which rules out` lines give the values that really go with it.
 - A refusal names just the letters that each line needs, or a power that some of the lines really give. A letter isn't refused when it's one line from letters that can be found. 13 of the sheets are refused though the model gets the letter to the first or second power, and the test fails if another joins them.
 
-test/whole_sheet.py compares the figures with the solutions of all of the lines, in a random order. In 400 sheets a cancelled factor is zero at some solutions, which other lines give by first or second powers. In 1,200 textbook ones, small values often make one way divide by zero. No solution may be missing, and the first kind has to have its formulas too.
+test/whole_sheet.py compares the figures with the solutions of all of the lines, in a random order. In 400 sheets a cancelled factor is zero at some solutions, which other lines give by first or second powers. In 1,200 textbook ones, small values often make one way divide by zero. In 4,000 more, half of the values are zero, so the letter is often open. No solution may be missing, but for one that the script names, and the first kind has to have its formulas too. A figure that's solved again has to be one of only a few values that the sheet allows, where its `if` lines hold.
 
 test/restated.py asks 6,000 questions about 11 textbook sheets that state their laws in several ways, often knowing more than is needed. Each answer has to give the sheet's solution, so it can't rest on a divisor that other lines make zero. None of 120,000 other such questions fails either. But the search isn't complete, and these kinds of zero divisor are still just listed. In each, a, b and c are known.
 - It's only zero because of an assumption: `u^2 = b; b = a^2; x*(a - u) = c`, with a and u positive.
@@ -142,6 +143,7 @@ test/figures.py gives small values to about 2,000 random sheets, so that divisor
 - A figure is a solution of the used lines that the listed assumptions allow, correctly rounded. 9 of about 4,900 aren't confirmed, since they have `if` lines or the solutions are endless.
 - A root only goes without its figure if a condition is false, and no earlier one in known quantities is.
 - Where a step divides by known quantities that come to zero and the solutions are few, solving again adds just the missing ones, unless it gives `if` lines.
+- A figure that's solved again isn't one of endless solutions, where its `if` lines hold.
 
 test/short.py asks about 1,000 random sheets, with and without values. Each short answer has to be the full one with just the right parts left out, lose none of its conditions, and have the same exit code.
 
@@ -163,6 +165,13 @@ A letter that a quick look shows to be open is refused without a search. That's 
 - With `--want a,b`, the figures for the two letters don't pair up. `P = 2*(a + b)` and `A = a*b`, at `P=10,A=6`, give 3 and then 2 for both.
 - A bare carriage return doesn't end a line, so a comment then hides the rest of the sheet.
 - A solution at which a divisor is zero can still be missed, if it needs special values of the known quantities, or if the lines tangle into a cube there. The divisor is listed.
+
+**Figures that are left out**
+
+Where solving again can't tell whether your letter is settled, it gives no figure, even if only a few values fit. That's so if:
+- It takes a line that has a known letter with no value, as `k*y = c^2 + 1` has if c is only named. Only that line's divisors count.
+- It takes more reasoning about signs than the program has. It sees that `x^2 + y^2 = 0` settles x, but not that `x^2 + y^4 + y^2 = 0` does.
+- The lines split into over 300 cases, or tangle into an equation of over 30 terms that has a cube or a higher power.
 
 **Time**
 

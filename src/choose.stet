@@ -9,7 +9,7 @@ import ./problem { Problem }
 import ./solve
 import ./trail { Trail }
 
-part assumptions, gaps, routes, zero_divisors
+part assumptions, gaps, routes, settled, zero_divisors
 
 // Positions in the problem's premises, in order.
 type Selection = List<Int>
@@ -51,7 +51,8 @@ fn rank(found: Derivation) -> (Int, Int, Int, Int) {
 }
 
 // An equation as the search sees it. `may_cancel` says that an unknown might drop out of it.
-data Outline { unknowns: List<Letter>, may_cancel: Bool }
+// A letter in `never_loose` doesn't make it useless, even if no other equation has that letter.
+data Outline { unknowns: List<Letter>, may_cancel: Bool, never_loose: List<Letter> = [] }
 
 type Search {
   problem: read Problem,
@@ -237,7 +238,9 @@ fn Search.loose_letters(self, selection: Selection) -> List<Letter> {
 
   selection
     .filter(at => not @outlines[at].may_cancel)
-    .flat_map(at => @outlines[at].unknowns.filter(each => each != @wanted and counts[each] == 1))
+    .flat_map(at => @outlines[at].unknowns.filter(each => {
+      each != @wanted and counts[each] == 1 and not @outlines[at].never_loose.has(each)
+    }))
 }
 
 fn Search.unknowns_in(self, selection: Selection) -> List<Letter> {

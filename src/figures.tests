@@ -252,3 +252,40 @@ test "a figure that its `if` lines or the other lines settle is still given" {
   cart = "v = u + a*t\ns = u*t + a*t^2/2\nv^2 = u^2 + 2*a*s\ns = (u + v)*t/2"
   expect shown(cart, "s=0 u=2 t=0", "v") == "no figure: t != 0 fails; v = 2  [solved again] (0)"
 }
+
+const at_rest = "no figure: F != 0 fails; x = 0  [solved again]"
+
+test "a line that isn't needed for a figure may still settle it" {
+  // Each keeps k from being zero, or leaves x only a few values if it is.
+  more = each("k^3 + k = 1", "k*y = 1", "y^2 = k - 1", "y = k - 1\nassume y > 0", "x^3 + x = k")
+  expect shown("{spring}\n{more}", "F=0 U=0", "x").starts_with(at_rest)
+  expect shown("{spring}\ny = c/k", each("F=0 U=0 c=0", "F=0 U=0 c"), "x").starts_with(at_rest)
+}
+
+test "a line or an assumption that leaves endless values doesn't settle a figure" {
+  more = each("y = k*x", "y^2 = k + 1", "assume k >= 0", "assume 0 <= x < 1e-9", "assume k > c")
+  expect shown("{spring}\n{more}\nd = c", "F=0 U=0 c", "x") == "no figure: F != 0 fails (1)"
+}
+
+test "a line that's a little out neither settles a figure nor costs it" {
+  out = "y = k + z\nz = 5\nz = 5.01\nassume y > 0"
+  expect shown("{spring}\n{out}", "F=0 U=0", "x") == "no figure: F != 0 fails (1)"
+  expect shown("{spring}\n{out}\nk^3 + k = 1", "F=0 U=0", "x").starts_with(at_rest)
+
+  // This allows only one x, but it isn't 0.
+  expect shown("{spring}\nx^3 + x = 1", "F=0 U=0", "x") == "no figure: F != 0 fails (1)"
+}
+
+test "squares that add up to zero settle a figure" {
+  expect shown("{spring}\nW = x^2 + y^2", "F=0 U=0 W=0", "x").starts_with(at_rest)
+  expect shown("{spring}\nW = x^2 + y^2", "F=0 U=0 W=1", "x") == "no figure: F != 0 fails (1)"
+}
+
+test "there's no figure where it can't tell whether the letter is settled" {
+  expect shown("{spring}\nk*y = c^2 + 1", "F=0 U=0 c", "x") == "no figure: F != 0 fails (1)"
+
+  // Putting each of these into the next would make a power of 2^40.
+  squares = List.filled_by(40, at => "z{at + 1} = z{at}^2 + 1").join("\n")
+  expect shown("{spring}\nz0 = x + k\n{squares}\nassume z40 > 0", "F=0 U=0", "x")
+    == "no figure: F != 0 fails (1)"
+}

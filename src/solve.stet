@@ -12,7 +12,7 @@ import ./quadratic
 import ./trail { Trail }
 import ./verify
 
-part reserve
+part probe, reserve
 
 // An equation that's still to be used: `value` is zero, as was last shown in `step`. `sources` has
 // the positions of the premises that went into it.
@@ -50,6 +50,10 @@ type Solver {
   record: Derivation,
   zero_cases: List<Case> = [],
   reserve_cases: Int = 0,  // how many cases have used the reserve
+
+  // If so, a case ends once it limits the wanted letter to a few values. Any other is taken as far
+  // as if it had its answer, to see whether it holds.
+  seeks_open_case: Bool = false,
 }
 
 // `chosen` has positions in the problem's premises, and includes those of any waypoints.
@@ -448,6 +452,8 @@ fn Solver.work_through(edit self, edit case: Case) -> List<Case> {
   if case.uses_reserve { @count_reserve_case() }
   while pivot.choose(@problem, @position(case)) is some(next) {
     equation = @collect(edit case, case.equations.remove(next.equation), next.letter)
+    @end_if_settled(equation)
+    @give_up_if_tangled(equation)
     match next.move {
       :root | :early_root => return @solve_square(edit case, equation, next.letter)
       :split => @admit(edit case, equation)
@@ -456,6 +462,8 @@ fn Solver.work_through(edit self, edit case: Case) -> List<Case> {
         @isolate(edit case, equation, next)
     }
   }
+
+  if @seeks_open_case { return [@with_hidden_equation(case)] }
 
   value = case.answer else fail @obstacle(case)
   if not @record.is_scouting { @check_answer(edit case) }
@@ -515,7 +523,7 @@ fn Solver.position(self, case: Case) -> Position {
     equations: case.equations.map(equation => equation.value),
     deferred: Set(),
     wanted: @record.wanted,
-    has_answer: case.answer is not none,
+    has_answer: case.answer is not none or @seeks_open_case,
     plan: @plan,
   }
 
@@ -560,6 +568,7 @@ fn Solver.admit(edit self, edit case: Case, take equation: Pending) {
     equation.step = @note(edit case, :cancelled(equation.step, factor, none, rest))
   }
 
+  @end_if_settled(equation)
   if not @problem.unknowns(rest).is_empty() { return case.equations.push(equation) }
   if @is_beside_the_point(equation) { return }
   if rest.is_constant() { fail Objection.false_equation(equation.step) }

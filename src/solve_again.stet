@@ -19,7 +19,12 @@ fn solved_again(edit calculator: Calculator, problem: Problem, found: Derivation
   var figures = List<Figure>()
   for root in again.roots {
     outcome = outcome_of(edit calculator, root, root.trail.conditions, again.alphabet)
-    if outcome is :figure(figure) { figures.push(figure) }
+    :figure(figure) = outcome else continue
+    provisos = root.trail.conditions.filter(
+      each => figure.provisos.has(wording.statement(each, again.alphabet))
+    )
+
+    if choose.is_settled(valued, again, root, provisos) { figures.push(figure) }
   }
 
   // Of two that are equal, the one that asks for less comes first.

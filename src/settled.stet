@@ -1,0 +1,79 @@
+part of choose
+
+// Solving x*y = 0 finds x = 0 in one case, but where y is 0 any x fits. That root is only one of
+// endless solutions, unless y != 0 is asked for, or the rest of the sheet sees to it.
+
+// Returns true if the sheet is seen to allow the wanted letter only a few values, wherever the
+// `provisos` hold. They're some of the root's conditions. The lines have had their values put in.
+pub fn is_settled(problem: Problem, found: Derivation, root: Root, provisos: [Condition]) -> Bool {
+  if covers_every_case(found) { return true }
+
+  // The problem has the assumptions and the lines' own divisors already.
+  of_steps = provisos
+    .filter(each => each.source is not :assumed(_) | :written_divisor(_, _))
+    .map(each => Condition(copy each.source, each.relation, each.stated))
+
+  assumptions = problem.assumptions + of_steps
+  granted = Problem { ..problem, alphabet: found.alphabet, assumptions }
+  if not solve.may_leave_open(granted, found.chosen, found.wanted) { return true }
+
+  others = restricting_lines(granted, found)
+  all = found.chosen + others
+  if others.is_empty() or solve.may_leave_open(granted, all, found.wanted) { return false }
+
+  // A line that's a little out leaves no solution at all, and that doesn't settle the letter.
+  fitting = with_fitting(granted, found.chosen, others, found.wanted, root)
+  fitting == all or not solve.may_leave_open(granted, fitting, found.wanted)
+}
+
+// A waypoint's own gaps aren't recorded, so a route may have left cases out.
+fn covers_every_case(found: Derivation) -> Bool {
+  found.gaps.is_empty()
+    and found.route is none
+    and not found.dead_ends.any(end => end.objection is :left_open)
+}
+
+// Returns the unused lines that could rule out a case. One with a loose letter still can, by its
+// divisors, by an assumption on that letter, or because the letter may have no value.
+fn restricting_lines(problem: Problem, found: Derivation) -> Selection {
+  of_lines = List.filled_by(problem.premises.size, at => {
+    value = problem.premises[at].value
+    in_divisors = problem.premises[at].divisors.flat_map(each => unknowns_of(problem, each))
+    Outline {
+      unknowns: Set.of(problem.unknowns(value) + in_divisors).keys(),
+      may_cancel: not in_divisors.is_empty(),
+      never_loose: problem.unknowns(value)
+        .filter(letter => value.degree(letter) > 1 or not value.leading(letter).is_constant()),
+    }
+  })
+
+  of_assumptions = problem.assumptions.map(each => Outline {
+    unknowns: unknowns_of(problem, each),
+    may_cancel: true,
+  })
+
+  Search(problem, found.wanted, of_lines + of_assumptions)
+    .connected()
+    .filter(at => at < problem.premises.size and not found.chosen.has(at))
+}
+
+fn unknowns_of(problem: Problem, condition: Condition) -> List<Letter> {
+  condition.current.letters().filter(letter => problem.is_unknown(letter))
+}
+
+// Adds the other lines, but for any that the root doesn't fit.
+fn with_fitting(
+  problem: Problem,
+  lines: [Int],
+  others: [Int],
+  wanted: Letter,
+  root: Root,
+) -> Selection {
+  all = (copy lines) + others
+  if solve.may_allow(problem, all, wanted, root) { return all }
+  if others.size == 1 { return copy lines }
+
+  half = others.size / 2
+  earlier = with_fitting(problem, lines, others[..half], wanted, root)
+  with_fitting(problem, earlier, others[half..], wanted, root)
+}
