@@ -85,7 +85,7 @@ Once you trust a sheet, add `--short` or `-s`, with or without values. It leaves
       m != 0
 
 The formulas, the figures and the exit code are the same as without it. It never hides an assumption, a divisor or why nothing fits, so two things can still follow the conditions:
-- A case stays under "Ruled out" if it rests on a condition that isn't listed above it, and every case does if no root is left. Its step numbers are those of the full answer.
+- A case stays under "Ruled out" if it rests on a condition that isn't listed above it, and every case does if no root is left. It's worded as in the full answer, step numbers and all, but for the notes on its `if` lines.
 - "Not checked" stays if an assumption wasn't checked, since the formula may break it.
 
 ## Writing a sheet
@@ -158,6 +158,15 @@ test/surds.py draws 600 divisors from square roots of numbers, some of them nest
 A letter that a quick look shows to be open is refused without a search. That's compared with the full search on 560 small sheets, and isn't proved. It does pass over a formula that holds for only some of an open letter's solutions: `x*y = 0` and `x*(y - a) = z - b` give no z, though it's b if `y != 0`.
 
 ## Limits
+**What it can't solve**
+- A third or higher power of your letter is refused, as in `x^4 = a`. There are three ways round that: the letter is a factor, as in `x^3 = a*x`, which has three roots; the power is only ever used whole, as `s^3` is in `V = s^3` and `m = d*s^3`; or another letter can be found first, as u can in `x^4 = a` and `u = x^2`.
+- A letter that takes more than substitution may be refused, so "no way was found" isn't a proof that there's none.
+- Parentheses nest less than 1,000 deep, and a power has to fit in 63 bits.
+
+**Formulas that could be simpler**
+- A common factor stays if it's inside a sum that's kept whole, or if cancelling it would make the formula longer. So `((1 + r)^360 - 1)/r` keeps its r, and lists it as a divisor.
+- Where a long product's factors share letters with the rest of a formula, a common factor or a square may be missed.
+
 **Answers that can mislead**
 - Unused lines aren't checked against your values. `V = I*R` and `P = V*I` give `P = 12` at `V=12,R=4,I=1`, though 12 isn't 1*4. A short answer doesn't show which lines were used.
 - A figure can break an assumption and still exit with 0. That's so if the assumption is under "Not checked", or is left as an `if` line, as `s > 0` is under `V = -0.5` with `V = s^3` and `m = d*s^3`.
