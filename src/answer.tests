@@ -1,11 +1,4 @@
-fn answered(text: Str, known: Str, wanted: Str) -> Answer {
-  question = Question {
-    known: known.words().map(name => copy name),
-    wanted: wanted.words().map(name => copy name),
-  }
-
-  answer(text, question)
-}
+import ./asking { answered, pipe, question, shaft, short_answer }
 
 test "a root that's ruled out is shown with the reason" {
   expect answered("E = m*g*h\nE = m*v^2/2\nassume v >= 0", "g h", "v").text == """
@@ -95,8 +88,6 @@ test "each wanted letter gets its own answer" {
   }
 }
 
-const shaft = "J = pi*d^4/32\ntau = T*d/(2*J)\nth = T*L/(G*J)"
-
 test "a letter that the known quantities don't settle is refused" {
   expect answered(shaft, "tau L G pi", "T") == Answer {
     is_complete: false,
@@ -157,8 +148,7 @@ test "roots of two letters on the way aren't paired up if one letter gives the o
 }
 
 test "an assumption about a letter on the way shows which root it rules out" {
-  pipe = "A = pi*D^2/4\nQ = A*v\nRe = rho*v*D/mu\nf = 64/Re\ndp = f*L*rho*v^2/(2*D)\nassume D > 0"
-  text = answered(pipe, "A L rho dp mu pi", "Re").text
+  text = answered("{pipe}\nassume D > 0", "A L rho dp mu pi", "Re").text
   expect text.starts_with("Re = A*rho*dp*sqrt(A/pi)/(4*pi*mu^2*L)\n\nConditions\n")
   expect text.contains("Ruled out\n  D = -2*sqrt(A/pi), in step 20: it breaks D > 0 (assumed)\n")
   expect text.contains("\n    which rules out Re = -A*rho*dp*sqrt(A/pi)/(4*pi*mu^2*L)\n")
@@ -239,8 +229,8 @@ test "each root gets an assumption about a letter that other lines give from it"
 }
 
 test "an assumption that isn't a condition is listed once as not checked, the sheet's first" {
-  question = Question { known: ["g", "h"], wanted: ["v"], assumptions: ["m>0", "g > 0", "p > 0"] }
-  expect answer("v^2 = 2*g*h\np = m*v\nassume p > 0\n", question).text == """
+  asked = Question { ..question("g h", "v"), assumptions: ["m>0", "g > 0", "p > 0"] }
+  expect answer("v^2 = 2*g*h\np = m*v\nassume p > 0\n", asked).text == """
     v = sqrt(2*g*h)
     or v = -sqrt(2*g*h)
 
@@ -396,13 +386,8 @@ test "a kept sum doesn't hide that other lines make a divisor zero" {
   expect not answered(lines, "r s c", "x").is_complete
 }
 
-fn short_answer(text: Str, known: Str) -> Text {
-  items = known.words().map(item => copy item)
-  answer(text, Question { known: items, wanted: ["x"], length: :short }).text
-}
-
 test "a short answer still lists the assumptions that weren't checked" {
-  expect short_answer("x = u + a*t\np = m*x\nassume p > 0\nassume t > 0", "u a t m") == """
+  expect short_answer("x = u + a*t\np = m*x\nassume p > 0\nassume t > 0", "u a t m", "x") == """
     x = u + a*t
 
     Conditions
@@ -416,7 +401,7 @@ test "a short answer still lists the assumptions that weren't checked" {
 
 // At a = 0, any positive x fits.
 test "a short answer keeps a ruled-out case that has a divisor of its own" {
-  expect short_answer("y^2 = y\n(a*y + 1 - y)*x = 1 - y\nassume x > 0", "a") == """
+  expect short_answer("y^2 = y\n(a*y + 1 - y)*x = 1 - y\nassume x > 0", "a", "x") == """
     x = 1
 
     Conditions
@@ -433,6 +418,7 @@ test "a short answer drops a ruled-out case whose divisor is listed under a root
   expect short_answer(
     "y^2 = 1\nz^2 = z\n(a*y*z + 1 - z)*x = z + (1 - z)*2\nassume x > 0\nassume a > 0",
     "a",
+    "x",
   ) == """
     x = 1/a
         if a != 0
@@ -446,7 +432,7 @@ test "a short answer drops a ruled-out case whose divisor is listed under a root
 }
 
 test "a short answer that nothing fits says why" {
-  expect short_answer("x^2 = -1 - a^2", "a") == """
+  expect short_answer("x^2 = -1 - a^2", "a", "x") == """
     No real value of x fits, given the conditions below.
 
     Conditions
@@ -459,7 +445,7 @@ test "a short answer that nothing fits says why" {
 }
 
 test "a short answer that nothing fits keeps the divisors that it rests on" {
-  expect short_answer("y^2 = 1\n(a + y)*x = 0\nassume x > 0", "a") == """
+  expect short_answer("y^2 = 1\n(a + y)*x = 0\nassume x > 0", "a", "x") == """
     No real value of x fits, given the conditions below.
 
     Conditions
@@ -475,7 +461,7 @@ test "a short answer that nothing fits keeps the divisors that it rests on" {
 }
 
 test "roots that differ only in their notes both stay in a short answer, with their figures" {
-  expect short_answer("y^2 = 1\nz^2 = z\n(a*y*z + 1 - z)*x = y*z", "a=4") == """
+  expect short_answer("y^2 = 1\nz^2 = z\n(a*y*z + 1 - z)*x = y*z", "a=4", "x") == """
     x = 1/a
         if a != 0
     or x = 0

@@ -1,9 +1,10 @@
+import ./asking { pipe, problem_of, shaft }
 import ./notation { Alphabet }
 import ./sheet
 
 // Returns the lines that were used, and the roots.
 fn solved(text: Str, known: Str, wanted: Str) -> Text {
-  given = Problem(sheet.parse_sheet(text), known.words().map(name => copy name))
+  given = problem_of(text, known)
   found = best_derivation(given, given.wanted(wanted))
   lines = found.chosen.map(at => "{given.premises[at].equation.line}").join(" ")
   "{lines}: {found.roots.map(root => found.alphabet.formula(root.value).written()).join(", ")}"
@@ -92,9 +93,7 @@ test "a tangle in which a divisor is zero at one root of a spare letter passes t
   expect solved(tangle, "", "x") == "1: 0"
 }
 
-const shaft = "J = pi*d^4/32\ntau = T*d/(2*J)\nth = T*L/(G*J)"
 const spring = "k = G*d^4/(8*D^3*n)\nF = k*x\ntau = 8*F*D/(pi*d^3)"
-const pipe = "A = pi*D^2/4\nQ = A*v\nRe = rho*v*D/mu\nf = 64/Re\ndp = f*L*rho*v^2/(2*D)"
 
 fn every_order(lines: [Str]) -> List<Text> {
   if lines is [only] { return [copy only] }
@@ -108,7 +107,7 @@ fn every_order(lines: [Str]) -> List<Text> {
 // a square root that they may have, which they write as `r`.
 fn expect_roots(text: Str, known: Str, wanted: Str, roots: [Str], root: Str = "0") {
   for ordered in every_order(text.lines()) {
-    given = Problem(sheet.parse_sheet(ordered), known.words().map(name => copy name))
+    given = problem_of(ordered, known)
     found = best_derivation(given, given.wanted(wanted))
     with_root = Alphabet { names: given.alphabet.names + ["r"] }
     expect found.alphabet.radicands.all(radicand => radicand == value_of(root, with_root))
@@ -171,7 +170,7 @@ test "a line is added to a route if it lets an assumption exclude a root" {
 }
 
 fn is_open(text: Str, known: Str, name: Str) -> Bool {
-  given = Problem(sheet.parse_sheet(text), known.words().map(each => copy each))
+  given = problem_of(text, known)
   is_left_open(given, given.wanted(name))
 }
 
@@ -214,7 +213,7 @@ test "the quick refusal of an open letter agrees with a full search, on any thre
     for second in 0..third {
       for first in 0..second {
         text = "{small_lines[first]}\n{small_lines[second]}\n{small_lines[third]}"
-        given = Problem(sheet.parse_sheet(text), ["a", "b"])
+        given = problem_of(text, "a b")
         for letter, name in given.alphabet.names {
           if not given.is_unknown(letter) or not is_left_open(given, letter) { continue }
 

@@ -1,14 +1,13 @@
 import ./answer { Question }
+import ./asking { answered, items, problem_of, question }
 import ./problem { Invalid }
-import ./sheet
 import ./solve
 import ./values
 
 // Returns the lines of the Figures sections, and the exit code. The rest of the answer has to be as
 // it is without values.
 fn shown(text: Str, known: Str, wanted: Str, digits: Digits = 6) -> Text {
-  (items, letters) = (known.words().map(item => copy item), wanted.words().map(name => copy name))
-  found = answer.answer(text, Question { known: items, wanted: letters, digits })
+  found = answer.answer(text, Question { ..question(known, wanted), digits })
   var lines = List<Text>(), rest = ""
   for at, part in found.text.split_text("\nFigures\n") {
     (section, after) = if at == 0 { ("", some(part)) } else { part.cut_text("\n\n") }
@@ -16,8 +15,8 @@ fn shown(text: Str, known: Str, wanted: Str, digits: Digits = 6) -> Text {
     rest.add("{if at == 0 { "" } else { "\n" }}{after else ""}")
   }
 
-  names = items.map(item => copy item.cut('=').0)
-  expect rest == answer.answer(text, Question { known: names, wanted: letters }).text
+  names = items(known).map(item => copy item.cut('=').0).join(" ")
+  expect rest == answered(text, names, wanted).text
   "{lines.join("; ")} ({if found.is_complete { 0 } else { 1 }})"
 }
 
@@ -91,7 +90,7 @@ test "a root that stands for two cases only fails if both do" {
 }
 
 test "an equation that may have no real root isn't taken to be met" {
-  problem = Problem(sheet.parse_sheet("x = a\nu^4 + u^2 = x"), ["a"])
+  problem = problem_of("x = a\nu^4 + u^2 = x", "a")
   found = solve.derive(problem, [0, 1], problem.wanted("x"))
   expect section(problem, found, values.read_known(["a=-1"]).values, 6).text
     == "\nFigures\n  x = -1\n    if u^4 - a + u^2 = 0\n"

@@ -1,9 +1,9 @@
-import ./sheet
+import ./asking { problem_of }
 import ./wording
 
 // Solves all of the sheet's equations together.
 fn derived(text: Str, known: Str, wanted: Str) -> Derivation {
-  given = Problem(sheet.parse_sheet(text), known.words().map(name => copy name))
+  given = problem_of(text, known)
   derive(given, List.filled_by(given.premises.size, at => at), given.wanted(wanted))
 }
 
@@ -133,7 +133,7 @@ test "a zero case that says nothing about the wanted letter is a gap" {
 }
 
 test "the check passes a right answer and catches a wrong one" {
-  given = Problem(sheet.parse_sheet("x^2 = 4"), [])
+  given = problem_of("x^2 = 4", "")
   x = each(-3..=3)
   guess = Substitution { letter: 0, value: Fraction.of(polynomial.whole(x)) }
   expect verify.residue(given.premises[0].value, [guess], given.alphabet).is_zero()
@@ -153,7 +153,7 @@ test "equations with high powers that are left after the answer are still used u
 }
 
 test "the check allows for a divisor, but only where it accounts for what's left" {
-  given = Problem(sheet.parse_sheet("u + 1 = 0/(u - 1)\nu + 2 = 0"), [])
+  given = problem_of("u + 1 = 0/(u - 1)\nu + 2 = 0", "")
   square = Substitution { letter: 0, exponent: 2, value: Fraction.of(polynomial.whole(1)) }
   (first, second) = (given.premises[0], given.premises[1])
   expect verify.is_zero_given(first.value, first.divisors, [square], given.alphabet)

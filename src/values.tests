@@ -1,13 +1,11 @@
-import ./sheet
+import ./asking { problem_of }
 
-fn known(items: Str) -> Known { read_known(items.words().map(item => copy item)) }
+fn known(items: Str) -> Known { read_known(asking.items(items)) }
 
 fn complaint(items: Str, assumption: Str = "x != 1") -> Text {
   {
     given = known(items)
-    given.check_assumptions(
-      Problem(sheet.parse_sheet("x = a + b + m\nassume {assumption}"), given.names)
-    )
+    given.check_assumptions(problem_of("x = a + b + m\nassume {assumption}", given.names.join(" ")))
     "none"
   } catch failure {
     match failure {
