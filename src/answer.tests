@@ -98,3 +98,43 @@ test "no root is over square roots of numbers that come to zero" {
 
   expect not answered("{text}\nassume y > 0\nassume z > 0", "a", "x").is_complete
 }
+
+test "the steps go on to the case in which a cancelled factor is zero" {
+  expect answered("x^2*y = a*y\nx - y = b", "a=9 b=5", "x").text == """
+    x = sqrt(a)
+        if y != 0  [divided by in step 4]
+        if a >= 0  [for a real root in step 5]
+        if sqrt(a) - b != 0  [so that y != 0]
+    or x = -sqrt(a)
+        if y != 0  [divided by in step 4]
+        if a >= 0  [for a real root in step 5]
+        if b + sqrt(a) != 0  [so that y != 0]
+    or x = b
+
+    Figures
+      x = 3
+      x = -3
+      x = 5
+
+    Conditions
+      none
+
+    Steps
+      (1) Take line 1: x^2*y = a*y
+      (2) Take line 2: x - y = b
+      (3) Collect x in (1): y*x^2 = y*a
+      (4) Cancel the common factor y in (3): x^2 = a
+      (5) Solve the quadratic (4): x = sqrt(a) or x = -sqrt(a)
+      (6) From (5), try x = sqrt(a)
+      (7) Put x = sqrt(a) into (2): sqrt(a) = y + b
+      (8) Collect y in (7): y = sqrt(a) - b
+      (9) From (5), try x = -sqrt(a)
+      (10) Put x = -sqrt(a) into (2): 0 = y + b + sqrt(a)
+      (11) Collect y in (10): y = -b - sqrt(a)
+      (12) Step 4 divided by y, so now try y = 0
+      (13) Collect y in (12): y = 0
+      (14) Put y = 0 into (2): x = b
+      (15) Collect x in (14): x = b
+
+    """
+}

@@ -1,5 +1,5 @@
 import ./answer { Question }
-import ./asking { answered, items, problem_of, question }
+import ./asking { answered, items, problem_of, question, short_answer }
 import ./problem { Invalid }
 import ./solve
 import ./values
@@ -287,4 +287,44 @@ test "there's no figure where it can't tell whether the letter is settled" {
   squares = List.filled_by(40, at => "z{at + 1} = z{at}^2 + 1").join("\n")
   expect shown("{spring}\nz0 = x + k\n{squares}\nassume z40 > 0", "F=0 U=0", "x")
     == "no figure: F != 0 fails (1)"
+}
+
+test "an assumption that only settles a figure is still listed as not checked" {
+  expect short_answer("{spring}\nk = m*w^2\nassume m > 0", "F=0 U=0 w=3", "x") == """
+    x = 2*U/F
+
+    Figures
+      no figure: F != 0 fails
+      x = 0  [solved again]
+
+    Conditions
+      x != 0
+      F != 0
+      U/F != 0
+
+    Not checked
+      m > 0
+
+    """
+}
+
+test "each figure is in the place of its root" {
+  expect short_answer("{flywheel}\nassume H > 0", "m=4 I=2 v=3 E=9", "a") == """
+    a = v^2/sqrt(2*I/m)
+        if I*v/sqrt(2*I/m) > 0
+    or a = -v^2/sqrt(2*I/m)
+        if I*v/sqrt(2*I/m) < 0
+
+    Figures
+      a = 9
+      no figure: H > 0 fails
+
+    Conditions
+      H > 0
+      r != 0
+      m != 0
+      I/m >= 0
+      sqrt(2*I/m) != 0
+
+    """
 }

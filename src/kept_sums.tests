@@ -1,5 +1,6 @@
 // Which sums are kept whole, and that keeping them changes nothing else.
-import ./asking { answered }
+import ./answer { Question }
+import ./asking { answered, question, short_answer }
 
 fn formula_for(text: Str, known: Str, wanted: Str) -> Text {
   answered(text, known, wanted).text.cut('\n').0
@@ -97,4 +98,53 @@ test "a kept sum doesn't hide that other lines make a divisor zero" {
 test "a large value that's no long product is left multiplied out, so its square is still seen" {
   product = "(g - 1)*(1 - h)*(1 + d)*(g^2 - 1)*(1 + d/a)*(d^2 - 1)*(h + a)"
   expect formula_for("x - y = (1 + c)^2\ny*x = y*{product}", "a c d g h", "x") == "x = (c + 1)^2"
+}
+
+test "a loan whose rate is on another line has its conditions as they're written" {
+  asked = Question { ..question("M=1200 r=0.06", "P"), digits: 8 }
+  expect answer.answer("i = r/12\nM = P*i/(1 - (1 + i)^-360)", asked).text == """
+    P = 12*M*((1 + r/12)^360 - 1)/(r*(1 + r/12)^360)
+
+    Figures
+      P = 200149.94
+
+    Conditions
+      (1 + i)^360 != 0  [divided by on line 2]
+      1 - 1/(1 + i)^360 != 0  [divided by on line 2]
+      r*(1 + r/12)^360 != 0  [divided by in step 7]
+      ((1 + r/12)^360 - 1)/(1 + r/12)^360 != 0  [so that 1 - 1/(1 + i)^360 != 0]
+
+    Steps
+      (1) Take line 1: i = r/12, which multiplies out to 12*i = r
+      (2) Take line 2: M = P*i/(1 - 1/(1 + i)^360) with i = r/12, which multiplies out to M*(1 + r/12)^360 = i*P*(1 + r/12)^360 + M
+      (3) Collect i in (1): 12*i = r
+      (4) Divide (3) by 12: i = r/12
+      (5) Put i = r/12 into (2): 12*M*(1 + r/12)^360 = r*P*(1 + r/12)^360 + 12*M
+      (6) Collect P in (5): r*(1 + r/12)^360*P = 12*M*(1 + r/12)^360 - 12*M
+      (7) Divide (6) by r*(1 + r/12)^360: P = 12*M*((1 + r/12)^360 - 1)/(r*(1 + r/12)^360)
+
+    """
+}
+
+test "a long product is kept whole though each factor has a line of its own" {
+  years = List.filled_by(9, at => "B{at + 1} = B{at}*(1 + r{at + 1})").join("\n")
+  rates = "r1=0.01 r2=0.02 r3=0.03 r4=0.04 r5=0.05 r6=-0.06 r7=0.07 r8=0.08 r9=0.09"
+  expect short_answer(years, "B9=1000 {rates}", "B0") == """
+    B0 = B9/((1 + r1)*(1 + r2)*(1 + r3)*(1 + r4)*(1 + r5)*(1 + r6)*(1 + r7)*(1 + r8)*(1 + r9))
+
+    Figures
+      B0 = 728.881
+
+    Conditions
+      r9 + 1 != 0
+      (r8 + 1)*(r9 + 1) != 0
+      (r7 + 1)*(r8 + 1)*(r9 + 1) != 0
+      (r6 + 1)*(r7 + 1)*(r8 + 1)*(r9 + 1) != 0
+      (r5 + 1)*(r6 + 1)*(r7 + 1)*(r8 + 1)*(r9 + 1) != 0
+      (r4 + 1)*(r5 + 1)*(r6 + 1)*(r7 + 1)*(r8 + 1)*(r9 + 1) != 0
+      (r3 + 1)*(r4 + 1)*(r5 + 1)*(r6 + 1)*(r7 + 1)*(r8 + 1)*(r9 + 1) != 0
+      (1 + r2)*(1 + r3)*(1 + r4)*(1 + r5)*(1 + r6)*(1 + r7)*(1 + r8)*(1 + r9) != 0
+      (1 + r1)*(1 + r2)*(1 + r3)*(1 + r4)*(1 + r5)*(1 + r6)*(1 + r7)*(1 + r8)*(1 + r9) != 0
+
+    """
 }

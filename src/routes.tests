@@ -83,3 +83,47 @@ test "a value that needs special known values isn't said to be ruled out" {
         if z^2 - z - 2 != 0
     """)
 }
+
+test "the steps to a letter on the way come first, and each of its roots is tried" {
+  expect answered("{pipe}\nassume D > 0", "A L rho dp mu pi", "Re").text == """
+    Re = A*rho*dp*sqrt(A/pi)/(4*pi*mu^2*L)
+
+    Conditions
+      D > 0  [assumed]
+      mu != 0  [divided by on line 3]
+      Re != 0  [divided by on line 4]
+      2*D != 0  [divided by on line 5]
+      pi != 0  [divided by in step 6]
+      A/pi >= 0  [for a real root in step 6]
+      rho*sqrt(A/pi) != 0  [divided by in step 11]
+      pi*mu^2*L != 0  [divided by in step 18]
+      A*rho*dp*sqrt(A/pi)/(pi*mu^2*L) != 0  [so that Re != 0]
+
+    Ruled out
+      D = -2*sqrt(A/pi), in step 20: it breaks D > 0 (assumed)
+        which rules out Re = -A*rho*dp*sqrt(A/pi)/(4*pi*mu^2*L)
+
+    Steps
+      (1) Take line 1: A = pi*D^2/4, which multiplies out to 4*A = pi*D^2
+      (2) Take line 3: Re = rho*v*D/mu, which multiplies out to Re*mu = D*v*rho
+      (3) Take line 4: f = 64/Re, which multiplies out to Re*f = 64
+      (4) Take line 5: dp = f*L*rho*v^2/(2*D), which multiplies out to 2*D*dp = v^2*rho*f*L
+      (5) Collect D in (1): pi*D^2 = 4*A
+      (6) Solve the quadratic (5), dividing by pi: D = 2*sqrt(A/pi) or D = -2*sqrt(A/pi)
+      (7) From (6), try D = 2*sqrt(A/pi)
+      (8) Put D = 2*sqrt(A/pi) into (2): Re*mu = 2*v*rho*sqrt(A/pi)
+      (9) Put D = 2*sqrt(A/pi) into (4): 4*dp*sqrt(A/pi) = v^2*rho*f*L
+      (10) Collect v in (8): 2*rho*sqrt(A/pi)*v = Re*mu
+      (11) Divide (10) by 2*rho*sqrt(A/pi): v = Re*mu/(2*rho*sqrt(A/pi))
+      (12) Put v = Re*mu/(2*rho*sqrt(A/pi)) into (9): 16*A*rho*dp*sqrt(A/pi) = pi*Re^2*mu^2*f*L
+      (13) Collect f in (3): Re*f = 64
+      (14) Divide (13) by Re: f = 64/Re
+      (15) Put f = 64/Re into (12): 16*A*rho*dp*sqrt(A/pi) = 64*pi*Re*mu^2*L
+      (16) Collect Re in (15): 64*pi*mu^2*L*Re = 16*A*rho*dp*sqrt(A/pi)
+      (17) Cancel the common factor 16 in (16): 4*pi*mu^2*L*Re = A*rho*dp*sqrt(A/pi)
+      (18) Divide (17) by 4*pi*mu^2*L: Re = A*rho*dp*sqrt(A/pi)/(4*pi*mu^2*L)
+      (19) From (6), try D = -2*sqrt(A/pi)
+      (20) Rule this out: it breaks D > 0 (assumed)
+
+    """
+}

@@ -93,3 +93,22 @@ test "roots that differ only in their notes both stay in a short answer, with th
 
     """
 }
+
+test "a short answer with figures still lists an assumption that no root decides" {
+  expect short_answer("V = I*R\nP = V*I\nE = P*t\nassume t > 0", "P=18 R=2", "I") == """
+    I = sqrt(P/R)
+    or I = -sqrt(P/R)
+
+    Figures
+      I = 3
+      I = -3
+
+    Conditions
+      R != 0
+      P/R >= 0
+
+    Not checked
+      t > 0
+
+    """
+}
