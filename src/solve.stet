@@ -12,14 +12,11 @@ import ./quadratic
 import ./trail { Trail }
 import ./verify
 
-part probe, reserve
+part forgone, probe, quick_look, reserve, waypoints, zero_cases
 
 // An equation that's still to be used: `value` is zero, as was last shown in `step`. `sources` has
 // the positions of the premises that went into it.
 data Pending { value: Polynomial, step: StepNumber, sources: Set<Int> }
-
-// What a waypoint came to.
-data Finding { letter: Letter, roots: List<Root> }
 
 // How a case begins.
 type Opening =
@@ -136,164 +133,11 @@ fn by_plan(
   take solver.record
 }
 
-// Where an assumption rules out another letter's root, works out which of the wanted letter's roots
-// go with it.
-pub fn with_forgone_roots(problem: Problem, found: Derivation) -> Derivation {
-  var noted = found
-  for at, end in found.dead_ends {
-    tried = end.tried else continue
-    source = match end.objection {
-      :breaks(broken) | :breaks_unless_double(broken) => copy broken.source
-      else => continue
-    }
-
-    if tried.letter == found.wanted or source is not :assumed(_) { continue }
-
-    assumptions = problem.assumptions.filter(each => each.source != source)
-    root = Root { value: copy tried.value, step: end.step }
-    given = [Finding { letter: tried.letter, roots: [root] }]
-    without = Problem { ..copy problem, assumptions }
-    start = Derivation {
-      wanted: found.wanted,
-      chosen: copy found.chosen,
-      alphabet: copy noted.alphabet,
-      afterward: copy found.afterward,
-      reserve: copy found.reserve,
-    }
-
-    relaxed = by_plan(without, start, :roots_first, given) catch Stuck(_) {
-      carry_on(without, Derivation { ..start, route: copy found.route }, given) catch Stuck(_) {
-        continue
-      }
-    }
-
-    fixed = relaxed.alphabet.letters_behind(tried.value.letters())
-    values =
-      Set.of(relaxed.roots.filter_map(each => general_value(each, fixed, relaxed.alphabet))).keys()
-    noted.dead_ends[at].forgone = values.filter(
-      value => not found.roots.any(kept => relaxed.alphabet.are_equal(kept.value, value))
-    )
-    noted.alphabet = relaxed.alphabet
-  }
-
-  noted
-}
-
-// Returns a root's value in a form that can be shown without the equations that were left over, or
-// none if those take special values of the known quantities.
-//
-// An equation such as sqrt(z^2) = z is true over a whole range. It has a factor that's always zero
-// for some choice of signs, which says what that square root comes to. But a `fixed` square root
-// has to keep its own sign, so an equation in one has to be seen to hold.
-fn general_value(root: Root, fixed: Set<Letter>, alphabet: Alphabet) -> Fraction? {
-  all = root.trail.conditions
-  var value = root.value
-  for equation in all.filter(each => each.source is :left_over(_) and not each.current.is_zero()) {
-    known = conditions.facts_from(all.filter(each => each.relation != :equal), alphabet)
-    bases = factors.factored(equation.current.numerator).factors.map(factor => factor.base)
-    zero = try bases.first_where(base => {
-      alphabet.times_conjugates(base).is_zero() and not known.contradicts(Fraction.of(base), :equal)
-    })
-
-    letter = try alphabet.last_root(zero)
-    if fixed.has(letter) {
-      if known.implies(Fraction.of(zero), :equal) { continue }
-      return none
-    }
-
-    value = alphabet.reduced(
-      fraction.solved_for(letter, zero).applied_to(value)
-    ) catch DividesByZero {} {
-      return none
-    }
-  }
-
-  value
-}
-
-// Substitutes away all that it can without taking a root, and returns the equations that are left.
-// Returns none if that's enough to give the wanted letter, or to show that nothing fits. It also
-// gives up rather than cancel an unknown factor, since the answer may be where that factor is zero.
-pub fn left_after_substituting(
-  problem: Problem,
-  chosen: [Int],
-  wanted: Letter,
-) -> List<Polynomial>? {
-  premises = chosen.map(at => problem.premises[at])
-  record = Derivation { wanted, chosen, alphabet: problem.alphabet }
-  var solver = Solver { problem, premises, plan: :no_roots, record }, case = Case {}
-  {
-    solver.open(edit case)
-    while pivot.choose(problem, solver.position(case)) is some(next) {
-      if next.letter == wanted { return none }
-
-      taken = case.equations.remove(next.equation)
-      if not problem.unknowns(factors.content(taken.value, next.letter)).is_empty() { return none }
-
-      equation = solver.collect(edit case, taken, next.letter)
-      solver.isolate(edit case, equation, next)
-    }
-  } catch failure {
-    match failure {
-      Objection(_) | Broken(_) | DividesByZero(_) => return none
-      else => fail failure
-    }
-  }
-
-  case.equations.map(equation => equation.value)
-}
-
 // Follows a case and all of its forks, each to its end before the next begins.
 fn Solver.explore(edit self, take start: Case) {
   var waiting: List<Case> = [start]
   while waiting.pop() is some(case) { waiting.append(@follow(case).reversed()) }
   for case in take replace(edit @zero_cases, []) { @explore_zero_case(case) }
-}
-
-// Dividing x*y = a*x by x would lose any root where x is 0. So that case is tried too, but it's
-// only shown if it has a new root. Either way, the divisor stays listed for the roots that relied
-// on it.
-fn Solver.explore_zero_case(edit self, take case: Case) {
-  :zero(divisor, _) = copy case.opening else panic("a zero case opens with its divisor")
-  if case.answer is some(value) and @is_covered(value, case.trail, @record.roots) { return }
-
-  before = copy @record
-  suspect = Suspect { divisor: divisor.value, found: case.substitutions }
-  @explore(case) catch Stuck(_) {
-    @zero_cases.clear()
-    @record = before
-    if before.reserve is none { return @record.gaps.push(divisor.value) }
-    @explore(Case { ..case, uses_reserve: true })
-  }
-
-  if @record.dead_ends[before.dead_ends.size..].any(end => end.objection is :left_open) {
-    @record.gaps.push(divisor.value)
-  }
-
-  // Within a case that uses the reserve, a line is needed even if it only confirms a root.
-  if @record.is_scouting and case.uses_reserve { return }
-
-  added = @record.roots[before.roots.size..]
-  if added.any(root => not @is_covered(root.value, root.trail, before.roots)) { return }
-
-  @record = Derivation { ..before, gaps: @record.gaps, suspects: before.suspects + [suspect] }
-}
-
-// Returns true if one of the roots has this value, and holds wherever this case does. That leaves
-// aside what only has to be nonzero, since it takes special values to break that.
-fn Solver.is_covered(self, value: Fraction, case: Trail, roots: [Root]) -> Bool {
-  roots.filter(root => @record.alphabet.are_equal(root.value, value)).any(root => {
-    more = root.trail.conditions.filter(each => {
-      each.relation != :unequal
-        and not each.current.letters().any(letter => @problem.is_unknown(letter))
-        and not case.conditions.has(each)
-    })
-
-    if more.is_empty() { return true }
-
-    known = conditions.facts_from(case.conditions, @record.alphabet)
-    more.all(each => known.implies(each.current, each.relation))
-  })
 }
 
 // Takes a case as far as a root, an objection or a fork. Returns the cases that it forks into.
@@ -395,54 +239,6 @@ fn Solver.use_definitions(edit self, edit case: Case) {
   }
 }
 
-// Takes on the conditions of the steps to a waypoint's root. The case has the sheet's own already.
-// They're taken as they first arose, since this case may give their other unknowns different
-// values.
-fn Solver.rely_on(self, edit case: Case, root: Root) {
-  var added = root.trail.conditions
-    .filter(condition => condition.source is :divisor(_) | :real_root(_) | :left_over(_))
-    .map(condition => Condition(copy condition.source, condition.relation, condition.stated))
-
-  for substitution in case.substitutions {
-    conditions.substitute(edit added, substitution, @record.alphabet)
-  }
-
-  case.trail.add(added)
-  conditions.check(case.trail.conditions, @record.alphabet)
-}
-
-// Where a divisor on the way to a waypoint is zero, the wanted letter may have another root, even
-// if the waypoint hasn't. So that case is tried again, without the findings that rely on it.
-fn Solver.leave_earlier_zero_cases(edit self, case: Case) {
-  for condition in case.findings.flat_map(finding => finding.divisors()) {
-    value = condition.stated.numerator
-    :divisor(step) = condition.source else panic("these divisors are from steps")
-    if @record.earlier_divisors.has(value) { continue }
-
-    @record.earlier_divisors.push(value)
-    var without = copy case
-    without.findings.retain(finding => {
-      finding.divisors().all(divisor => divisor.stated.numerator != value)
-    })
-
-    @leave_zero_case(without, Pending { value, step, sources: Set() }, none)
-  }
-}
-
-// If u is a or 0, then x*u = b gives no x for the second root. Dividing by u first lists u != 0,
-// which rules that root out.
-fn Solver.isolate_in_advance(edit self, edit case: Case, premise: Int) {
-  wanted = @record.wanted
-  equation = copy case.equations.first_where(each => each.sources.has(premise)) else return
-  if equation.value.mentions(wanted) { _ = @divide_by_leading(edit case, equation, wanted) }
-}
-
-fn Finding.divisors(self) -> List<Condition> {
-  @roots.flat_map(
-    root => root.trail.conditions.filter(condition => condition.source is :divisor(_))
-  )
-}
-
 fn Solver.work_through(edit self, edit case: Case) -> List<Case> {
   if not case.findings.is_empty() {
     Finding { letter, roots } = case.findings.remove(0)
@@ -466,7 +262,10 @@ fn Solver.work_through(edit self, edit case: Case) -> List<Case> {
   if @seeks_open_case { return [@with_hidden_equation(case)] }
 
   value = case.answer else fail @obstacle(case)
-  if not @record.is_scouting { @check_answer(edit case) }
+  if not @record.is_scouting {
+    verify.check_root(@premises, case.substitutions, edit case.trail, @record.alphabet)
+  }
+
   @record.roots.push(Root {
     value,
     step: case.answer_step,
@@ -489,33 +288,6 @@ fn Solver.settled_by(self, substitutions: [Substitution]) -> Set<Letter> {
   }
 
   settled
-}
-
-// Puts what was found back into the sheet's own equations, as a check on all of the steps.
-fn Solver.check_answer(self, edit case: Case) {
-  left_over = case.trail.conditions.find_where(condition => condition.source is :left_over(_))
-  for premise in @premises {
-    rest = verify.residue(premise.value, case.substitutions, @record.alphabet)
-    if rest.is_zero() { continue }
-
-    at = left_over else {
-      if verify.is_zero_given(rest, case.trail.conditions, case.substitutions, @record.alphabet) {
-        continue
-      }
-
-      panic("the answer doesn't satisfy line {premise.equation.line}")
-    }
-
-    // Where the known quantities have to obey an equation, what remains is zero only if they do.
-    if not case.trail.conditions.any(condition => makes_zero(condition, rest)) {
-      case.trail.add([Condition(copy case.trail.conditions[at].source, :equal, Fraction.of(rest))])
-    }
-  }
-}
-
-fn makes_zero(condition: Condition, value: Polynomial) -> Bool {
-  condition.relation == :equal
-    and value.divided_by(condition.current.without_numbers().numerator) is not none
 }
 
 fn Solver.position(self, case: Case) -> Position {
@@ -578,13 +350,6 @@ fn Solver.admit(edit self, edit case: Case, take equation: Pending) {
 
   case.trail.add([Condition(:left_over(equation.step), :equal, Fraction.of(rest))])
   conditions.check(case.trail.conditions, @record.alphabet)
-}
-
-// Leaves a divisor's zero case for later. This comes before the step that divides, which lists the
-// divisor as nonzero. `rest` is what the equation comes to in that case, if it says anything more.
-fn Solver.leave_zero_case(edit self, case: Case, divisor: Pending, rest: Pending?) {
-  if @problem.unknowns(divisor.value).is_empty() { return }
-  @zero_cases.push(Case { ..case, opening: :zero(divisor, rest), is_zero_case: true })
 }
 
 // Gathers the powers of `letter`, and cancels what all of the terms have in common.
