@@ -78,7 +78,7 @@ fn answer_for(problem: Problem, wanted: Letter, known: Known, question: Question
 
 fn figures_for(problem: Problem, found: Derivation, known: Known, digits: Digits) -> Section {
   figures.section(problem, found, known.values, digits) catch failure {
-    name = problem.alphabet.names[found.wanted]
+    name = problem.alphabet.names[found.request.wanted]
     match failure {
       NumberTooLarge(_) | PowerTooLarge(_) => fail Invalid {
         message: "the figure for {name} takes a number that's too large",

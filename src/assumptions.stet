@@ -24,23 +24,20 @@ fn with_assumptions(problem: Problem, take best: Derivation) -> Derivation {
 // Solves again with the equations that give these letters, if there are any to add.
 fn extended(problem: Problem, found: Derivation, letters: [Letter]) -> Derivation? {
   afterward = Problem { ..problem, known: problem.known.union(used_letters(problem, found)) }
-  var selection = Set.of(found.chosen)
+  var lines = List<Int>()
   for letter in letters.filter(letter => afterward.is_unknown(letter)) {
     link = smallest_derivation(afterward, letter) catch Stuck(_) { continue }
-    selection.extend(link.chosen)
+    lines.extend(link.request.chosen)
   }
 
-  if selection.size == found.chosen.size { return none }
-  wider = selection.keys().sorted()
-  again = solve.derive(problem, wider, found.wanted, found.route, found.reserve) catch Stuck(_) {
-    return none
-  }
-
+  request = found.request.with_premises(lines)
+  if request.chosen.size == found.request.chosen.size { return none }
+  again = solve.derive(problem, request) catch Stuck(_) { return none }
   with_gaps_filled(problem, again)
 }
 
 fn used_letters(problem: Problem, found: Derivation) -> Set<Letter> {
-  Set.of(found.chosen.flat_map(at => problem.unknowns(problem.premises[at].value)))
+  Set.of(found.request.chosen.flat_map(at => problem.unknowns(problem.premises[at].value)))
 }
 
 fn distinct_roots(found: Derivation) -> List<Fraction> {
@@ -68,7 +65,7 @@ fn carried(
     if best is not none and follows_the_root(problem, links[at]) { continue }
 
     nearest = copy links[at]
-    for other in other_ways(afterward, letter, nearest.chosen) {
+    for other in other_ways(afterward, letter, nearest.request.chosen) {
       if best is not none and not follows_the_root(problem, other) { continue }
 
       links[at] = other
@@ -88,8 +85,8 @@ fn carried_by(
   links: [Derivation],
   edit verdicts: Verdicts,
 ) -> Derivation? {
-  lines = links.flat_map(link => link.chosen)
-  again = solve.continued(problem, found, lines) catch Stuck(_) { return none }
+  request = found.request.with_afterward(links.flat_map(link => link.request.chosen))
+  again = solve.derive(problem, request) catch Stuck(_) { return none }
   wider = with_gaps_filled(problem, again)
   if is_telling(problem, found, wider, assumption) and not verdicts.is_void(problem, wider) {
     wider
@@ -115,7 +112,7 @@ fn other_ways(problem: Problem, letter: Letter, nearest: Selection) -> List<Deri
 
   search.wants_every_way = true
   search.try_smallest_first(most_attempts_at_other_ways)
-  search.found.filter(way => way.chosen != nearest and flaw(way) is :flawless | :has_gap)
+  search.found.filter(way => way.request.chosen != nearest and flaw(way) is :flawless | :has_gap)
 }
 
 // Returns the problem as it stands once a root is chosen. A used line has no more to say, unless it
@@ -125,7 +122,7 @@ fn knowing_roots(problem: Problem, found: Derivation) -> Problem {
     used_letters(problem, found).filter(letter => found.roots.all(root => root.settled.has(letter)))
 
   var afterward = Problem { ..problem, known: problem.known.union(settled) }
-  for at in found.chosen {
+  for at in found.request.chosen {
     if afterward.unknowns(problem.premises[at].value).size < 2 { afterward.set_aside(at) }
   }
 

@@ -1,11 +1,12 @@
 // Chooses which of a sheet's equations to use: the fewest that give a good answer.
 import ./conditions { Condition }
-import ./derivation { Derivation, Root, Route, Stuck, Suspect, Waypoint }
+import ./derivation { Derivation, Root, Stuck, Suspect }
 import ./factors
 import ./fraction { DividesByZero, Fraction }
 import ./notation { Alphabet }
 import ./polynomial { Letter, Polynomial, PowerTooLarge }
 import ./problem { Problem }
+import ./request { Request, Reserve, Route, Waypoint }
 import ./solve
 import ./trail { Trail }
 
@@ -41,13 +42,13 @@ fn own_gaps(found: Derivation) -> List<Polynomial> {
 fn is_hollow(found: Derivation) -> Bool {
   not own_gaps(found).is_empty()
     and found.roots.all(root => root.value.is_zero())
-    and (found.roots.is_empty() or found.chosen.size > 1)
+    and (found.roots.is_empty() or found.request.chosen.size > 1)
 }
 
 // Something to sort answers by, with the best first.
 fn rank(found: Derivation) -> (Int, Int, Int, Int) {
   conditions = found.roots.sum(root => root.trail.conditions.size)
-  (Int(flaw(found)), found.chosen.size, found.roots.size, conditions)
+  (Int(flaw(found)), found.request.chosen.size, found.roots.size, conditions)
 }
 
 // An equation as the search sees it. `may_cancel` says that an unknown might drop out of it.
@@ -69,7 +70,7 @@ type Search {
 
 pub fn best_derivation(problem: Problem, wanted: Letter) -> Derivation {
   best = with_assumptions(problem, any_derivation(problem, wanted))
-  if best.route is none { best } else { solve.with_forgone_roots(problem, best) }
+  if best.request.route is none { best } else { solve.with_forgone_roots(problem, best) }
 }
 
 // Finds the roots that fit all of these lines, even if fewer would give the letter. The others are
@@ -80,15 +81,12 @@ pub fn using_lines(problem: Problem, lines: [Int], wanted: Letter) -> Derivation
     if not lines.has(at) { alone.set_aside(at) }
   }
 
-  found = solve.continued(problem, any_derivation(alone, wanted), lines) catch Stuck(_) {
-    start = Derivation {
-      wanted,
-      chosen: lines,
-      alphabet: problem.alphabet,
-      starts_with_reserve: true,
-    }
-
-    return filled(problem, start)
+  found = {
+    fewest = any_derivation(alone, wanted).request
+    solve.derive(problem, fewest.with_afterward(lines))
+  } catch Stuck(_) {
+    reserve = Reserve { is_used_from_the_start: true }
+    return filled(problem, Request { wanted, chosen: lines, reserve })
   }
 
   with_gaps_filled(problem, found)
@@ -101,7 +99,7 @@ fn any_derivation(problem: Problem, wanted: Letter) -> Derivation {
   }
 
   hollow = search.hollow else fail search.obstacle
-  filled(problem, hollow) else fail search.obstacle
+  filled(problem, hollow.request) else fail search.obstacle
 }
 
 fn smallest_derivation(problem: Problem, wanted: Letter) -> Derivation {
@@ -175,8 +173,8 @@ fn Search.try_smallest_first(edit self, attempts: Int = most_attempts) {
 
 fn Search.has_more_than_a_way(self, selection: Selection) -> Bool {
   @found.any(way => {
-    way.chosen.size < selection.size
-      and way.chosen.all(at => selection.has(at))
+    way.request.chosen.size < selection.size
+      and way.request.chosen.all(at => selection.has(at))
       and flaw(way) == :flawless
   })
 }
@@ -206,7 +204,10 @@ fn Search.attempt(edit self, selection: Selection) {
 
 fn Search.derived(edit self, selection: Selection) -> Derivation? {
   @attempts += 1
-  found = solve.derive(@problem, selection, @wanted) catch Stuck(obstacle) {
+  found = solve.derive(@problem, Request {
+    wanted: @wanted,
+    chosen: selection,
+  }) catch Stuck(obstacle) {
     if @obstacle == :undetermined { @obstacle = obstacle }
     return none
   }

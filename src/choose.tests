@@ -6,7 +6,7 @@ import ./sheet
 fn solved(text: Str, known: Str, wanted: Str) -> Text {
   given = problem_of(text, known)
   found = best_derivation(given, given.wanted(wanted))
-  lines = found.chosen.map(at => "{given.premises[at].equation.line}").join(" ")
+  lines = found.request.chosen.map(at => "{given.premises[at].equation.line}").join(" ")
   "{lines}: {found.roots.map(root => found.alphabet.formula(root.value).written()).join(", ")}"
 }
 

@@ -3,6 +3,7 @@ import ./conditions { Condition, StepNumber }
 import ./fraction { Fraction, Substitution }
 import ./notation { Alphabet }
 import ./polynomial { Letter, Polynomial }
+import ./request { Request }
 import ./sheet { Equation }
 import ./trail { Steps, Trail }
 
@@ -58,38 +59,14 @@ pub data DeadEnd {
   forgone: List<Fraction> = [],  // what another letter's root would have made the wanted one
 }
 
-// A letter to find on the way to the wanted one, and how it's found.
-pub data Waypoint { letter: Letter, chosen: List<Int>, route: Route? }
-
-// The letters to find before the chosen equations are solved together. `isolating` is the position
-// of a premise in which the wanted letter is isolated before their roots are put in.
-pub data Route { waypoints: List<Waypoint>, isolating: Int? = none }
-
 // A divisor that has square roots in it, or whose zero case gave nothing new. That case takes the
 // known quantities to be unrelated, which the sheet may deny. `found` has the substitutions that
 // had been made, which say what each square root was taken for.
 pub data Suspect { divisor: Polynomial, found: List<Substitution> }
 
 pub data Derivation {
-  wanted: Letter,
-  chosen: List<Int>,  // positions in the problem's premises
+  request: Request,  // with any lines added that its high powers rely on
   alphabet: Alphabet,
-  route: Route? = none,
-
-  // If the assumed letters are to be found from each root, the premises that were only chosen for
-  // that.
-  afterward: Set<Int>? = none,
-
-  // If gaps are to be filled, the premises that were only chosen for that. A case leaves them alone
-  // until it has its answer, unless it can't get one without them.
-  reserve: Set<Int>? = none,
-
-  // This is only to see which of the reserve's premises are needed, so its roots aren't checked.
-  is_scouting: Bool = false,
-
-  // There's no case that works without the reserve, so even the first one uses it.
-  starts_with_reserve: Bool = false,
-
   steps: Steps = Steps(),
   roots: List<Root> = [],
   dead_ends: List<DeadEnd> = [],

@@ -32,7 +32,7 @@ pub fn section(
 ) -> Section {
   var calculator = Calculator(problem.alphabet.names, values)
   var text = "\nFigures\n", given = List<Figure>()
-  name = problem.alphabet.names[found.wanted]
+  name = problem.alphabet.names[found.request.wanted]
   for cases in report.printed_roots(problem, found) {
     outcomes =
       cases.map(case => outcome_of(edit calculator, case.root, case.conditions, found.alphabet))

@@ -1,6 +1,7 @@
 import ./answer { Question }
 import ./asking { answered, items, problem_of, question, short_answer }
 import ./problem { Invalid }
+import ./request { Request }
 import ./solve
 import ./values
 
@@ -91,7 +92,7 @@ test "a root that stands for two cases only fails if both do" {
 
 test "an equation that may have no real root isn't taken to be met" {
   problem = problem_of("x = a\nu^4 + u^2 = x", "a")
-  found = solve.derive(problem, [0, 1], problem.wanted("x"))
+  found = solve.derive(problem, Request { wanted: problem.wanted("x"), chosen: [0, 1] })
   expect section(problem, found, values.read_known(["a=-1"]).values, 6).text
     == "\nFigures\n  x = -1\n    if u^4 - a + u^2 = 0\n"
 }

@@ -13,24 +13,18 @@ pub fn with_forgone_roots(problem: Problem, found: Derivation) -> Derivation {
       else => continue
     }
 
-    if tried.letter == found.wanted or source is not :assumed(_) { continue }
+    if tried.letter == found.request.wanted or source is not :assumed(_) { continue }
 
     assumptions = problem.assumptions.filter(each => each.source != source)
     root = Root { value: copy tried.value, step: end.step }
     given = [Finding { letter: tried.letter, roots: [root] }]
     without = Problem { ..copy problem, assumptions }
-    start = Derivation {
-      wanted: found.wanted,
-      chosen: copy found.chosen,
-      alphabet: copy noted.alphabet,
-      afterward: copy found.afterward,
-      reserve: copy found.reserve,
-    }
+    prelude = Prelude { alphabet: copy noted.alphabet }
 
-    relaxed = by_plan(without, start, :roots_first, given) catch Stuck(_) {
-      carry_on(without, Derivation { ..start, route: copy found.route }, given) catch Stuck(_) {
-        continue
-      }
+    // With that root given, the other waypoints may not be needed.
+    direct = Request { ..found.request, route: none }
+    relaxed = by_plan(without, direct, :roots_first, prelude, given) catch Stuck(_) {
+      carry_out(without, found.request, prelude, given) catch Stuck(_) { continue }
     }
 
     fixed = relaxed.alphabet.letters_behind(tried.value.letters())

@@ -4,14 +4,14 @@ part of choose
 // the rest of the sheet is asked for more roots.
 
 fn with_gaps_filled(problem: Problem, take found: Derivation) -> Derivation {
-  if found.gaps.is_empty() { found } else { filled(problem, found) else found }
+  if found.gaps.is_empty() { found } else { filled(problem, found.request) else found }
 }
 
-// Solves again with the lines that give a new root, if there is one.
-fn filled(problem: Problem, found: Derivation) -> Derivation? {
+// Carries out the request with the lines that give a new root in reserve, if there is such a root.
+fn filled(problem: Problem, request: Request) -> Derivation? {
   wider = {
-    needed = try solve.scouted(problem, found, spare_lines(problem, found))
-    solve.reinforced(problem, found, needed)
+    needed = try solve.scouted(problem, request, spare_lines(problem, request))
+    solve.derive(problem, request.with_reserve(needed))
   } catch failure {
     match failure {
       Stuck(_) | PowerTooLarge(_) => return none
@@ -26,7 +26,7 @@ fn filled(problem: Problem, found: Derivation) -> Derivation? {
 
 // Returns the unused lines that could bear on the wanted letter once something unknown is zero. Any
 // letter that's multiplied by an unknown may then drop out, as z does from x = b + y*z.
-fn spare_lines(problem: Problem, found: Derivation) -> Selection {
+fn spare_lines(problem: Problem, request: Request) -> Selection {
   outlines = List.filled_by(problem.premises.size, at => {
     value = problem.premises[at].value
     unknowns = problem.unknowns(value)
@@ -34,8 +34,8 @@ fn spare_lines(problem: Problem, found: Derivation) -> Selection {
       term.powers.count(power => problem.is_unknown(power.letter)) > 1
     })
 
-    Outline { unknowns, may_cancel: has_product or found.chosen.has(at) }
+    Outline { unknowns, may_cancel: has_product or request.chosen.has(at) }
   })
 
-  Search(problem, found.wanted, outlines).connected().filter(at => not found.chosen.has(at))
+  Search(problem, request.wanted, outlines).connected().filter(at => not request.chosen.has(at))
 }

@@ -25,8 +25,10 @@ pub fn may_allow(problem: Problem, lines: [Int], wanted: Letter, root: Root) -> 
 }
 
 fn prober(problem: Problem, lines: [Int], wanted: Letter) -> Solver {
-  record = Derivation { wanted, chosen: lines, alphabet: problem.alphabet, is_scouting: true }
-  Solver { problem, premises: lines.map(at => problem.premises[at]), plan: :every_root, record }
+  request = Request { wanted, chosen: lines }
+  var solver = Solver(problem, request, :every_root, Prelude { alphabet: problem.alphabet })
+  solver.is_scouting = true
+  solver
 }
 
 fn Solver.has_live_case(edit self, take findings: List<Finding>) -> Bool {
@@ -49,7 +51,7 @@ fn Solver.has_live_case(edit self, take findings: List<Finding>) -> Bool {
 
 // An equation in the wanted letter alone allows it only a few values, whatever its power.
 fn Solver.end_if_settled(self, equation: Pending) {
-  if @seeks_open_case and @problem.unknowns(equation.value) == [@record.wanted] {
+  if @seeks_open_case and @problem.unknowns(equation.value) == [@record.request.wanted] {
     fail Objection.needs_coincidence(equation.step)
   }
 }

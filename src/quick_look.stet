@@ -10,9 +10,8 @@ pub fn left_after_substituting(
   chosen: [Int],
   wanted: Letter,
 ) -> List<Polynomial>? {
-  premises = chosen.map(at => problem.premises[at])
-  record = Derivation { wanted, chosen, alphabet: problem.alphabet }
-  var solver = Solver { problem, premises, plan: :no_roots, record }, case = Case {}
+  prelude = Prelude { alphabet: problem.alphabet }
+  var solver = Solver(problem, Request { wanted, chosen }, :no_roots, prelude), case = Case {}
   {
     solver.open(edit case)
     while pivot.choose(problem, solver.position(case)) is some(next) {

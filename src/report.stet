@@ -118,7 +118,7 @@ fn roots_section(
     }
   }
 
-  name = found.alphabet.names[found.wanted]
+  name = found.alphabet.names[found.request.wanted]
   if of_roots.is_empty() {
     return "No real value of {name} fits, given the conditions below.\n"
   }
@@ -179,7 +179,7 @@ fn ruled_out_section(
 
     reason = wording.objection(end.objection, found.alphabet)
     var block = "  {what}, in step {end.step}: {reason}\n"
-    name = found.alphabet.names[found.wanted]
+    name = found.alphabet.names[found.request.wanted]
     for value in end.forgone {
       invariant block.contains(reason)
 

@@ -93,8 +93,8 @@ fn RouteSearch.look_for(edit self, letter: Letter) {
 fn RouteSearch.keep(edit self, found: Derivation) {
   if found.roots.is_empty() { return }
 
-  letter = found.wanted
-  @reached[letter] = Waypoint { letter, chosen: found.chosen, route: found.route }
+  letter = found.request.wanted
+  @reached[letter] = Waypoint { letter, chosen: found.request.chosen, route: found.request.route }
   @missing.retain(each => each != letter)
   @links.retain(link => link.letter != letter)
 }
@@ -105,7 +105,8 @@ fn RouteSearch.through(self, link: Link) -> Derivation? {
   chosen = Set.of(others.flat_map(other => other.chosen) + [link.at]).keys().sorted()
   var options = List<Derivation>()
   for route in routes_by(others, link.at) {
-    found = solve.derive(@problem, chosen, link.letter, route) catch Stuck(_) { continue }
+    request = Request { wanted: link.letter, chosen: copy chosen, route }
+    found = solve.derive(@problem, request) catch Stuck(_) { continue }
     if is_misleading(@problem, found) { continue }
     if flaw(found) is :flawless | :has_gap { return found }
     options.push(found)

@@ -15,21 +15,21 @@ pub fn is_settled(problem: Problem, found: Derivation, root: Root, provisos: [Co
 
   assumptions = problem.assumptions + of_steps
   granted = Problem { ..problem, alphabet: found.alphabet, assumptions }
-  if not solve.may_leave_open(granted, found.chosen, found.wanted) { return true }
+  if not solve.may_leave_open(granted, found.request.chosen, found.request.wanted) { return true }
 
   others = restricting_lines(granted, found)
-  all = found.chosen + others
-  if others.is_empty() or solve.may_leave_open(granted, all, found.wanted) { return false }
+  all = found.request.chosen + others
+  if others.is_empty() or solve.may_leave_open(granted, all, found.request.wanted) { return false }
 
   // A line that's a little out leaves no solution at all, and that doesn't settle the letter.
-  fitting = with_fitting(granted, found.chosen, others, found.wanted, root)
-  fitting == all or not solve.may_leave_open(granted, fitting, found.wanted)
+  fitting = with_fitting(granted, found.request.chosen, others, found.request.wanted, root)
+  fitting == all or not solve.may_leave_open(granted, fitting, found.request.wanted)
 }
 
 // A waypoint's own gaps aren't recorded, so a route may have left cases out.
 fn covers_every_case(found: Derivation) -> Bool {
   found.gaps.is_empty()
-    and found.route is none
+    and found.request.route is none
     and not found.dead_ends.any(end => end.objection is :left_open)
 }
 
@@ -52,9 +52,9 @@ fn restricting_lines(problem: Problem, found: Derivation) -> Selection {
     may_cancel: true,
   })
 
-  Search(problem, found.wanted, of_lines + of_assumptions)
+  Search(problem, found.request.wanted, of_lines + of_assumptions)
     .connected()
-    .filter(at => at < problem.premises.size and not found.chosen.has(at))
+    .filter(at => at < problem.premises.size and not found.request.chosen.has(at))
 }
 
 fn unknowns_of(problem: Problem, condition: Condition) -> List<Letter> {

@@ -1,6 +1,6 @@
 // Solves a chosen set of equations for one letter.
 import ./conditions { Broken, Condition, StepNumber }
-import ./derivation { DeadEnd, Derivation, Objection, Root, Route, Step, Stuck, Suspect }
+import ./derivation { DeadEnd, Derivation, Objection, Root, Step, Stuck, Suspect }
 import ./factors
 import ./facts { Facts }
 import ./fraction { DividesByZero, Fraction, Substitution }
@@ -9,7 +9,8 @@ import ./pivot { Pivot, Plan, Position }
 import ./polynomial { Letter, Polynomial }
 import ./problem { Premise, Problem }
 import ./quadratic
-import ./trail { Trail }
+import ./request { Request }
+import ./trail { Steps, Trail }
 import ./verify
 
 part forgone, probe, quick_look, reserve, waypoints, zero_cases
@@ -45,6 +46,7 @@ type Solver {
   premises: List<Premise>,
   plan: Plan,
   record: Derivation,
+  is_scouting: Bool = false,  // If so, it's only to see which of the reserve is needed.
   zero_cases: List<Case> = [],
   reserve_cases: Int = 0,  // how many cases have used the reserve
 
@@ -53,84 +55,73 @@ type Solver {
   seeks_open_case: Bool = false,
 }
 
-// `chosen` has positions in the problem's premises, and includes those of any waypoints.
-pub fn derive(
+// What's been worked out before a request is begun. The steps to any waypoints come first in it.
+data Prelude { alphabet: Alphabet, steps: Steps = Steps(), dead_ends: List<DeadEnd> = [] }
+
+pub fn derive(problem: Problem, request: Request) -> Derivation {
+  carry_out(problem, request, Prelude { alphabet: problem.alphabet })
+}
+
+// Anything that's `given` is put in first, on the way to each waypoint too.
+fn carry_out(
   problem: Problem,
-  chosen: [Int],
-  wanted: Letter,
-  route: Route? = none,
-  reserve: Set<Int>? = none,
+  request: Request,
+  take prelude: Prelude,
+  given: [Finding] = [],
+  is_scouting: Bool = false,
 ) -> Derivation {
-  carry_on(problem, Derivation { wanted, chosen, alphabet: problem.alphabet, route, reserve })
-}
+  route = request.route else return by_either_plan(problem, request, prelude, given, is_scouting)
 
-// Solves again with more premises, and goes on from each root to find the other letters.
-pub fn continued(problem: Problem, found: Derivation, more: [Int]) -> Derivation {
-  added = Set.of(more.filter(at => not found.chosen.has(at)))
-  carry_on(problem, Derivation {
-    wanted: found.wanted,
-    chosen: (found.chosen + added.keys()).sorted(),
-    alphabet: problem.alphabet,
-    route: found.route,
-    afterward: added.union(found.afterward else Set()),
-    reserve: found.reserve,
-  })
-}
-
-// `start` says what to derive, and has any steps that come before. Anything that's `given` is
-// put in first, on the way to each waypoint too.
-fn carry_on(problem: Problem, start: Derivation, given: [Finding] = []) -> Derivation {
-  route = start.route else return by_either_plan(problem, start, given)
-
-  // Each waypoint is found from the lines as they're written, just as if it had been asked for.
-  var record = start, findings = copy given
+  var findings = copy given
   for waypoint in route.waypoints {
     if given.any(finding => finding.letter == waypoint.letter) { continue }
 
-    found = carry_on(
-      problem,
-      Derivation {
-        ..record,
-        wanted: waypoint.letter,
-        chosen: waypoint.chosen,
-        route: waypoint.route,
-        afterward: none,
-        reserve: none,
-        is_scouting: false,
-      },
-      given,
-    )
-
+    found = carry_out(problem, waypoint.request(), prelude, given)
     findings.push(Finding { letter: waypoint.letter, roots: found.roots })
-    record = Derivation {
-      ..start,
-      alphabet: found.alphabet,
-      steps: found.steps,
-      dead_ends: found.dead_ends,
-    }
+    prelude = Prelude { alphabet: found.alphabet, steps: found.steps, dead_ends: found.dead_ends }
   }
 
   // This plan always uses a line as soon as it has one unknown left, to the first or second power.
-  by_plan(problem, record, :roots_first, findings)
+  by_plan(problem, request, :roots_first, prelude, findings, is_scouting)
 }
 
-fn by_either_plan(problem: Problem, record: Derivation, given: [Finding]) -> Derivation {
-  by_plan(problem, record, :roots_last, given) catch Stuck.too_high(_) {
-    by_plan(problem, record, :roots_first, given)
+fn by_either_plan(
+  problem: Problem,
+  request: Request,
+  prelude: Prelude,
+  given: [Finding],
+  is_scouting: Bool,
+) -> Derivation {
+  by_plan(problem, request, :roots_last, prelude, given, is_scouting) catch Stuck.too_high(_) {
+    by_plan(problem, request, :roots_first, prelude, given, is_scouting)
   }
 }
 
 fn by_plan(
   problem: Problem,
-  take record: Derivation,
+  take request: Request,
   plan: Plan,
-  findings: [Finding] = [],
+  take prelude: Prelude,
+  findings: [Finding],
+  is_scouting: Bool = false,
 ) -> Derivation {
-  record.chosen = problem.with_lines_behind(record.chosen)
-  premises = record.chosen.map(at => problem.premises[at])
-  var solver = Solver { problem, premises, plan, record }
-  solver.explore(Case { findings, uses_reserve: solver.record.starts_with_reserve })
+  request.chosen = problem.with_lines_behind(request.chosen)
+  uses_reserve = request.reserve?.is_used_from_the_start else false
+  var solver = Solver(problem, request, plan, prelude)
+  solver.is_scouting = is_scouting
+  solver.explore(Case { findings, uses_reserve })
   take solver.record
+}
+
+fn Solver.new(
+  problem: Problem,
+  take request: Request,
+  plan: Plan,
+  take prelude: Prelude,
+) -> Solver {
+  premises = request.chosen.map(at => problem.premises[at])
+  Prelude { alphabet, steps, dead_ends } = take prelude
+  Solver { problem, premises, plan, record: Derivation { request, alphabet, steps, dead_ends } }
 }
 
 // Follows a case and all of its forks, each to its end before the next begins.
@@ -180,7 +171,7 @@ fn Solver.open(edit self, edit case: Case) {
       @take_premises(edit case)
       @use_definitions(edit case)
       @leave_earlier_zero_cases(case)
-      if @record.route?.isolating is some(at) { @isolate_in_advance(edit case, at) }
+      if @record.request.route?.isolating is some(at) { @isolate_in_advance(edit case, at) }
     }
     :found(letter, root, is_only_root) => {
       substitution = Substitution { letter, value: root.value }
@@ -197,7 +188,7 @@ fn Solver.open(edit self, edit case: Case) {
       supposed = Condition(:left_over(divisor.step), :equal, Fraction.of(divisor.value))
       conditions.check(case.trail.conditions + [supposed], @record.alphabet)
       step = @note(edit case, :supposed_zero(divisor.step, divisor.value))
-      sources = if @record.is_scouting { Set.of([supposition]) } else { Set<Int>() }
+      sources = if @is_scouting { Set.of([supposition]) } else { Set<Int>() }
       @admit(edit case, Pending { ..divisor, step, sources: sources.union(divisor.sources) })
       if rest is some(equation) {
         remaining_step = @note(edit case, :remaining(equation.step, equation.value))
@@ -218,14 +209,18 @@ fn Solver.take_premises(edit self, edit case: Case) {
 
   for at, premise in copy @premises {
     step = @note(edit case, :taken(premise.equation, premise.given, premise.value))
-    @admit(edit case, Pending { value: premise.value, step, sources: Set.of([@record.chosen[at]]) })
+    @admit(edit case, Pending {
+      value: premise.value,
+      step,
+      sources: Set.of([@record.request.chosen[at]]),
+    })
   }
 }
 
 // A letter that was put into a high power has to come from the same line here, so that whatever
 // that divides by is listed. Doing so doesn't draw on the reserve, even if the line is in it.
 fn Solver.use_definitions(edit self, edit case: Case) {
-  for definition in @problem.definitions_behind(@record.chosen) {
+  for definition in @problem.definitions_behind(@record.request.chosen) {
     letter = definition.found.letter
     at = case.equations.find_where(each => {
       each.sources.has(definition.at)
@@ -234,7 +229,7 @@ fn Solver.use_definitions(edit self, edit case: Case) {
     }) else continue
 
     var equation = @collect(edit case, case.equations.remove(at), letter)
-    equation.sources = equation.sources.difference(@record.reserve else Set())
+    equation.sources = equation.sources.difference(@record.request.reserve?.premises else Set())
     @isolate(edit case, equation, Pivot { equation: at, letter, move: :direct })
   }
 }
@@ -262,7 +257,7 @@ fn Solver.work_through(edit self, edit case: Case) -> List<Case> {
   if @seeks_open_case { return [@with_hidden_equation(case)] }
 
   value = case.answer else fail @obstacle(case)
-  if not @record.is_scouting {
+  if not @is_scouting {
     verify.check_root(@premises, case.substitutions, edit case.trail, @record.alphabet)
   }
 
@@ -294,16 +289,14 @@ fn Solver.position(self, case: Case) -> Position {
   var position = Position {
     equations: case.equations.map(equation => equation.value),
     deferred: Set(),
-    wanted: @record.wanted,
+    wanted: @record.request.wanted,
     has_answer: case.answer is not none or @seeks_open_case,
     plan: @plan,
   }
 
   @allow_for_reserve(case, edit position)
-  afterward = @record.afterward else return position
-  if position.has_answer and not @record.is_scouting {
-    return Position { ..position, plan: :every_root }
-  }
+  afterward = @record.request.afterward else return position
+  if position.has_answer and not @is_scouting { return Position { ..position, plan: :every_root } }
 
   for at, equation in case.equations {
     if equation.sources.has_any(afterward) { position.deferred.add(at) }
@@ -314,7 +307,7 @@ fn Solver.position(self, case: Case) -> Position {
 
 // Says why a case that has no move left has no answer.
 fn Solver.obstacle(self, case: Case) -> Stuck {
-  wanted = @record.wanted
+  wanted = @record.request.wanted
   for equation in case.equations {
     core = factors.quotient(equation.value, factors.content(equation.value, wanted))
     if @problem.unknowns(core) == [wanted] { return :too_high(core.degree(wanted)) }
@@ -503,7 +496,7 @@ fn Solver.objection_if_distinct(
 // Makes a substitution everywhere, and for good.
 fn Solver.commit(edit self, edit case: Case, substitution: Substitution, sources: Set<Int>) {
   case.substitutions.push(substitution)
-  if substitution.letter == @record.wanted {
+  if substitution.letter == @record.request.wanted {
     case.answer = substitution.value
     case.answer_step = @record.steps.list.size
     case.answer_sources = sources

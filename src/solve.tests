@@ -4,7 +4,8 @@ import ./wording
 // Solves all of the sheet's equations together.
 fn derived(text: Str, known: Str, wanted: Str) -> Derivation {
   given = problem_of(text, known)
-  derive(given, List.filled_by(given.premises.size, at => at), given.wanted(wanted))
+  chosen = List.filled_by(given.premises.size, at => at)
+  derive(given, Request { wanted: given.wanted(wanted), chosen })
 }
 
 fn roots(text: Str, known: Str, wanted: Str) -> List<Text> {

@@ -6,14 +6,14 @@ part of figures
 
 // Returns the figures that this gives, from the lowest. A value may come more than once.
 fn solved_again(edit calculator: Calculator, problem: Problem, found: Derivation) -> List<Figure> {
-  if lines_lack_values(calculator, problem, found.chosen)
-      or not divides_by_zero(edit calculator, found) {
+  (used, wanted) = (found.request.chosen, found.request.wanted)
+  if lines_lack_values(calculator, problem, used) or not divides_by_zero(edit calculator, found) {
     return []
   }
 
   sound = without_false_definitions(edit calculator, problem) else return []
-  valued = with_values(edit calculator, sound, found.chosen) else return []
-  solved = choose.using_lines(valued, found.chosen, found.wanted) catch PowerTooLarge {} { none }
+  valued = with_values(edit calculator, sound, used) else return []
+  solved = choose.using_lines(valued, used, wanted) catch PowerTooLarge {} { none }
   again = solved else return []
 
   var figures = List<Figure>()

@@ -42,7 +42,7 @@ fn Solver.leave_earlier_zero_cases(edit self, case: Case) {
 // If u is a or 0, then x*u = b gives no x for the second root. Dividing by u first lists u != 0,
 // which rules that root out.
 fn Solver.isolate_in_advance(edit self, edit case: Case, premise: Int) {
-  wanted = @record.wanted
+  wanted = @record.request.wanted
   equation = copy case.equations.first_where(each => each.sources.has(premise)) else return
   if equation.value.mentions(wanted) { _ = @divide_by_leading(edit case, equation, wanted) }
 }

@@ -21,7 +21,7 @@ fn Solver.explore_zero_case(edit self, take case: Case) {
   @explore(case) catch Stuck(_) {
     @zero_cases.clear()
     @record = before
-    if before.reserve is none { return @record.gaps.push(divisor.value) }
+    if before.request.reserve is none { return @record.gaps.push(divisor.value) }
     @explore(Case { ..case, uses_reserve: true })
   }
 
@@ -30,7 +30,7 @@ fn Solver.explore_zero_case(edit self, take case: Case) {
   }
 
   // Within a case that uses the reserve, a line is needed even if it only confirms a root.
-  if @record.is_scouting and case.uses_reserve { return }
+  if @is_scouting and case.uses_reserve { return }
 
   added = @record.roots[before.roots.size..]
   if added.any(root => not @is_covered(root.value, root.trail, before.roots)) { return }
