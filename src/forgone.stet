@@ -23,8 +23,8 @@ pub fn with_forgone_roots(problem: Problem, found: Derivation) -> Derivation {
 
     // With that root given, the other waypoints may not be needed.
     direct = Request { ..found.request, route: none }
-    relaxed = by_plan(without, direct, :roots_first, prelude, given) catch Stuck(_) {
-      carry_out(without, found.request, prelude, given) catch Stuck(_) { continue }
+    relaxed = by_plan(without, direct, :answer, :roots_first, prelude, given) catch Stuck(_) {
+      carry_out(without, found.request, :answer, prelude, given) catch Stuck(_) { continue }
     }
 
     fixed = relaxed.alphabet.letters_behind(tried.value.letters())

@@ -10,40 +10,37 @@ const most_probed_cases = 300
 // Substituting a longer equation than this can take minutes, if it has a cube or a higher power.
 const most_tangled_terms = 30
 
-// Returns false if the lines are seen to allow the letter only a few values.
+// Returns false if the lines are seen to allow the letter only a few values. A case ends once it
+// limits the letter to those. Any other is taken as far as if it had its answer, to see whether it
+// holds.
 pub fn may_leave_open(problem: Problem, lines: [Int], wanted: Letter) -> Bool {
-  var solver = prober(problem, lines, wanted)
-  solver.seeks_open_case = true
-  solver.has_live_case([])
+  has_live_case(problem, Request { wanted, chosen: lines }, :probe_for_open_case, [])
 }
 
 // Returns false if the lines are seen to rule this root's value out.
 pub fn may_allow(problem: Problem, lines: [Int], wanted: Letter, root: Root) -> Bool {
-  var solver = prober(problem, lines, wanted)
-  bare = Root { value: root.value, step: root.step }
-  solver.has_live_case([Finding { letter: wanted, roots: [bare] }])
+  bare = Finding { letter: wanted, roots: [Root { value: root.value, step: root.step }] }
+  has_live_case(problem, Request { wanted, chosen: lines }, :probe_for_root, [bare])
 }
 
-fn prober(problem: Problem, lines: [Int], wanted: Letter) -> Solver {
-  request = Request { wanted, chosen: lines }
-  var solver = Solver(problem, request, :every_root, Prelude { alphabet: problem.alphabet })
-  solver.is_scouting = true
-  solver
-}
-
-fn Solver.has_live_case(edit self, take findings: List<Finding>) -> Bool {
-  // As in a zero case, an equation that's left with no unknown is false, and isn't a condition.
-  var waiting: List<Case> = [Case { is_zero_case: true, findings }]
+fn has_live_case(
+  problem: Problem,
+  take request: Request,
+  probe: Purpose,
+  take findings: List<Finding>,
+) -> Bool {
+  var solver = Solver(problem, request, probe, :every_root, Prelude { alphabet: problem.alphabet })
+  var waiting: List<Case> = [Case { findings }]
   for _count in 0..most_probed_cases {
     case = waiting.pop() else return false
-    forks = @follow(case) catch failure {
+    forks = solver.follow(case) catch failure {
       match failure {
         Stuck(_) | polynomial.PowerTooLarge(_) => return true
       }
     }
 
-    if not @record.roots.is_empty() { return true }
-    waiting.append(replace(edit @zero_cases, []) + forks)
+    if not solver.record.roots.is_empty() { return true }
+    waiting.append(replace(edit solver.zero_cases, []) + forks)
   }
 
   not waiting.is_empty()
@@ -51,14 +48,15 @@ fn Solver.has_live_case(edit self, take findings: List<Finding>) -> Bool {
 
 // An equation in the wanted letter alone allows it only a few values, whatever its power.
 fn Solver.end_if_settled(self, equation: Pending) {
-  if @seeks_open_case and @problem.unknowns(equation.value) == [@record.request.wanted] {
+  if @purpose == :probe_for_open_case
+      and @problem.unknowns(equation.value) == [@record.request.wanted] {
     fail Objection.needs_coincidence(equation.step)
   }
 }
 
 fn Solver.give_up_if_tangled(self, equation: Pending) {
   value = equation.value
-  if @seeks_open_case
+  if @purpose == :probe_for_open_case
       and value.terms.size > most_tangled_terms
       and value.letters().any(letter => value.degree(letter) > 2) {
     fail Stuck.undetermined

@@ -11,7 +11,8 @@ pub fn left_after_substituting(
   wanted: Letter,
 ) -> List<Polynomial>? {
   prelude = Prelude { alphabet: problem.alphabet }
-  var solver = Solver(problem, Request { wanted, chosen }, :no_roots, prelude), case = Case {}
+  var solver = Solver(problem, Request { wanted, chosen }, :answer, :no_roots, prelude)
+  var case = Case {}
   {
     solver.open(edit case)
     while pivot.choose(problem, solver.position(case)) is some(next) {

@@ -41,74 +41,71 @@ type Case {
   answer_sources: Set<Int> = Set(),
 }
 
+// Why the solver is run. Only the first purpose gives roots that are shown. A scout is described in
+// reserve.stet, and the two probes in probe.stet. Where an equation is left with only known
+// quantities in it, `may_tie_knowns` makes it a condition. Otherwise its case is ruled out.
+table Purpose         | checks_roots: Bool | may_tie_knowns: Bool {
+  answer              | true               | true
+  scout               | false              | true
+  probe_for_root      | false              | false
+  probe_for_open_case | false              | false
+}
+
 type Solver {
   problem: read Problem,
   premises: List<Premise>,
+  purpose: Purpose,
   plan: Plan,
   record: Derivation,
-  is_scouting: Bool = false,  // If so, it's only to see which of the reserve is needed.
   zero_cases: List<Case> = [],
   reserve_cases: Int = 0,  // how many cases have used the reserve
-
-  // If so, a case ends once it limits the wanted letter to a few values. Any other is taken as far
-  // as if it had its answer, to see whether it holds.
-  seeks_open_case: Bool = false,
 }
 
 // What's been worked out before a request is begun. The steps to any waypoints come first in it.
 data Prelude { alphabet: Alphabet, steps: Steps = Steps(), dead_ends: List<DeadEnd> = [] }
 
 pub fn derive(problem: Problem, request: Request) -> Derivation {
-  carry_out(problem, request, Prelude { alphabet: problem.alphabet })
+  carry_out(problem, request, :answer, Prelude { alphabet: problem.alphabet })
 }
 
 // Anything that's `given` is put in first, on the way to each waypoint too.
 fn carry_out(
   problem: Problem,
   request: Request,
+  purpose: Purpose,
   take prelude: Prelude,
   given: [Finding] = [],
-  is_scouting: Bool = false,
 ) -> Derivation {
-  route = request.route else return by_either_plan(problem, request, prelude, given, is_scouting)
+  route = request.route else {
+    return by_plan(problem, request, purpose, :roots_last, prelude, given) catch Stuck.too_high(_) {
+      by_plan(problem, request, purpose, :roots_first, prelude, given)
+    }
+  }
 
   var findings = copy given
   for waypoint in route.waypoints {
     if given.any(finding => finding.letter == waypoint.letter) { continue }
 
-    found = carry_out(problem, waypoint.request(), prelude, given)
+    found = carry_out(problem, waypoint.request(), :answer, prelude, given)
     findings.push(Finding { letter: waypoint.letter, roots: found.roots })
     prelude = Prelude { alphabet: found.alphabet, steps: found.steps, dead_ends: found.dead_ends }
   }
 
   // This plan always uses a line as soon as it has one unknown left, to the first or second power.
-  by_plan(problem, request, :roots_first, prelude, findings, is_scouting)
-}
-
-fn by_either_plan(
-  problem: Problem,
-  request: Request,
-  prelude: Prelude,
-  given: [Finding],
-  is_scouting: Bool,
-) -> Derivation {
-  by_plan(problem, request, :roots_last, prelude, given, is_scouting) catch Stuck.too_high(_) {
-    by_plan(problem, request, :roots_first, prelude, given, is_scouting)
-  }
+  by_plan(problem, request, purpose, :roots_first, prelude, findings)
 }
 
 fn by_plan(
   problem: Problem,
   take request: Request,
+  purpose: Purpose,
   plan: Plan,
   take prelude: Prelude,
   findings: [Finding],
-  is_scouting: Bool = false,
 ) -> Derivation {
   request.chosen = problem.with_lines_behind(request.chosen)
   uses_reserve = request.reserve?.is_used_from_the_start else false
-  var solver = Solver(problem, request, plan, prelude)
-  solver.is_scouting = is_scouting
+  var solver = Solver(problem, request, purpose, plan, prelude)
   solver.explore(Case { findings, uses_reserve })
   take solver.record
 }
@@ -116,12 +113,14 @@ fn by_plan(
 fn Solver.new(
   problem: Problem,
   take request: Request,
+  purpose: Purpose,
   plan: Plan,
   take prelude: Prelude,
 ) -> Solver {
   premises = request.chosen.map(at => problem.premises[at])
   Prelude { alphabet, steps, dead_ends } = take prelude
-  Solver { problem, premises, plan, record: Derivation { request, alphabet, steps, dead_ends } }
+  record = Derivation { request, alphabet, steps, dead_ends }
+  Solver { problem, premises, purpose, plan, record }
 }
 
 // Follows a case and all of its forks, each to its end before the next begins.
@@ -188,7 +187,7 @@ fn Solver.open(edit self, edit case: Case) {
       supposed = Condition(:left_over(divisor.step), :equal, Fraction.of(divisor.value))
       conditions.check(case.trail.conditions + [supposed], @record.alphabet)
       step = @note(edit case, :supposed_zero(divisor.step, divisor.value))
-      sources = if @is_scouting { Set.of([supposition]) } else { Set<Int>() }
+      sources = if @purpose == :scout { Set.of([supposition]) } else { Set<Int>() }
       @admit(edit case, Pending { ..divisor, step, sources: sources.union(divisor.sources) })
       if rest is some(equation) {
         remaining_step = @note(edit case, :remaining(equation.step, equation.value))
@@ -254,10 +253,10 @@ fn Solver.work_through(edit self, edit case: Case) -> List<Case> {
     }
   }
 
-  if @seeks_open_case { return [@with_hidden_equation(case)] }
+  if @purpose == :probe_for_open_case { return [@with_hidden_equation(case)] }
 
   value = case.answer else fail @obstacle(case)
-  if not @is_scouting {
+  if @purpose.checks_roots {
     verify.check_root(@premises, case.substitutions, edit case.trail, @record.alphabet)
   }
 
@@ -290,13 +289,15 @@ fn Solver.position(self, case: Case) -> Position {
     equations: case.equations.map(equation => equation.value),
     deferred: Set(),
     wanted: @record.request.wanted,
-    has_answer: case.answer is not none or @seeks_open_case,
+    has_answer: case.answer is not none or @purpose == :probe_for_open_case,
     plan: @plan,
   }
 
   @allow_for_reserve(case, edit position)
   afterward = @record.request.afterward else return position
-  if position.has_answer and not @is_scouting { return Position { ..position, plan: :every_root } }
+  if position.has_answer and @purpose != :scout {
+    return Position { ..position, plan: :every_root }
+  }
 
   for at, equation in case.equations {
     if equation.sources.has_any(afterward) { position.deferred.add(at) }
@@ -339,7 +340,9 @@ fn Solver.admit(edit self, edit case: Case, take equation: Pending) {
   if rest.is_constant() { fail Objection.false_equation(equation.step) }
 
   // A zero case that needs a coincidence among the known quantities is no general answer.
-  if case.is_zero_case { fail Objection.needs_coincidence(equation.step) }
+  if case.is_zero_case or not @purpose.may_tie_knowns {
+    fail Objection.needs_coincidence(equation.step)
+  }
 
   case.trail.add([Condition(:left_over(equation.step), :equal, Fraction.of(rest))])
   conditions.check(case.trail.conditions, @record.alphabet)

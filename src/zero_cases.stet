@@ -30,7 +30,7 @@ fn Solver.explore_zero_case(edit self, take case: Case) {
   }
 
   // Within a case that uses the reserve, a line is needed even if it only confirms a root.
-  if @is_scouting and case.uses_reserve { return }
+  if @purpose == :scout and case.uses_reserve { return }
 
   added = @record.roots[before.roots.size..]
   if added.any(root => not @is_covered(root.value, root.trail, before.roots)) { return }
