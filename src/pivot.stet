@@ -24,15 +24,12 @@ pub type Plan = roots_last | roots_first | factors_first | no_roots | every_root
 
 pub data Pivot { equation: Int, letter: Letter, move: Move }
 
-// Where the solver has got to. Each equation says that a polynomial is zero. `deferred` has the
-// positions of those that are only to be used if no other can be.
-pub data Position {
-  equations: List<Polynomial>,
-  deferred: Set<Int>,
-  wanted: Letter,
-  has_answer: Bool,
-  plan: Plan,
-}
+// An equation that may be used next, which says that `value` is zero. `at` is its position among
+// its case's equations. A deferred one is only used if no other can be.
+pub data Offer { at: Int, value: Polynomial, is_deferred: Bool }
+
+// Where the solver has got to.
+pub data Position { offers: List<Offer>, wanted: Letter, has_answer: Bool, plan: Plan }
 
 // Something to sort pivots by, with the best first.
 data Rank {
@@ -51,11 +48,11 @@ Rank is Ordered
 data Usage { equations: Int = 0, common_exponent: Int = 0, lowest_degree: Int = Int.max_value() }
 
 pub fn choose(problem: Problem, position: Position) -> Pivot? {
-  if position.plan == :factors_first and urgent_split(problem, position.equations) is some(split) {
+  if position.plan == :factors_first and urgent_split(problem, position.offers) is some(split) {
     return split
   }
 
-  usage = usage_of(problem, position.equations)
+  usage = usage_of(problem, position.offers)
 
   // Lowering one letter can raise another, so it keeps to a fixed order to be sure of ending. It
   // takes the earliest letter that's shared, and never an equation that would spread an earlier
@@ -63,8 +60,9 @@ pub fn choose(problem: Problem, position: Position) -> Pivot? {
   shared = usage.keys().filter(letter => letter != position.wanted and usage[letter].equations > 1)
   to_lower = shared.min()
 
-  var options = List<(Rank, Pivot)>()
-  for at, value in position.equations {
+  var options = List<(Bool, Rank, Pivot)>()
+  for offer in position.offers {
+    Offer { at, value, is_deferred } = offer
     earliest = problem.unknowns(value).filter(letter => letter != position.wanted).min()
     for letter in problem.unknowns(value) {
       content = factors.content(value, letter)
@@ -72,7 +70,7 @@ pub fn choose(problem: Problem, position: Position) -> Pivot? {
       is_alone = problem.unknowns(core).size == 1
       if position.plan == :factors_first and not problem.unknowns(content).is_empty() {
         rank = Rank { move: Int(Move.split), terms: value.terms.size }
-        options.push((rank, Pivot { equation: at, letter, move: :split }))
+        options.push((is_deferred, rank, Pivot { equation: at, letter, move: :split }))
         continue
       }
 
@@ -80,17 +78,18 @@ pub fn choose(problem: Problem, position: Position) -> Pivot? {
       if move == :lowering and (letter != to_lower or letter != earliest) { continue }
 
       rank = rank_of(problem, position.wanted, letter, move, content, core)
-      options.push((rank, Pivot { equation: at, letter, move }))
+      options.push((is_deferred, rank, Pivot { equation: at, letter, move }))
     }
   }
 
-  options.min_by(((rank, pivot)) => (position.deferred.has(pivot.equation), rank))?.1
+  options.min_by(((is_deferred, rank, _)) => (is_deferred, rank))?.2
 }
 
 // A product that's a cube already has to be parted while its factors can still be seen. Any name
 // that's in just one of them will show it, even a known one.
-fn urgent_split(problem: Problem, equations: [Polynomial]) -> Pivot? {
-  for at, value in equations {
+fn urgent_split(problem: Problem, offers: [Offer]) -> Pivot? {
+  for offer in offers {
+    value = offer.value
     high = problem.unknowns(value).filter(letter => value.degree(letter) > 2)
     if high.is_empty() { continue }
 
@@ -98,7 +97,7 @@ fn urgent_split(problem: Problem, equations: [Polynomial]) -> Pivot? {
       content = factors.content(value, letter)
       rest = factors.quotient(value, content)
       if high.any(each => content.mentions(each)) and not problem.unknowns(rest).is_empty() {
-        return Pivot { equation: at, letter, move: :split }
+        return Pivot { equation: offer.at, letter, move: :split }
       }
     }
   }
@@ -106,9 +105,10 @@ fn urgent_split(problem: Problem, equations: [Polynomial]) -> Pivot? {
   none
 }
 
-fn usage_of(problem: Problem, equations: [Polynomial]) -> Map<Letter, Usage> {
+fn usage_of(problem: Problem, offers: [Offer]) -> Map<Letter, Usage> {
   var all = Map<Letter, Usage>()
-  for value in equations {
+  for offer in offers {
+    value = offer.value
     for letter in problem.unknowns(value) {
       edit usage = all.get_or_insert(letter, Usage {})
       usage.equations += 1

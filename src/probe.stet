@@ -74,7 +74,7 @@ fn Solver.with_hidden_equation(self, case: Case) -> Case {
     if lacks_value or @problem.unknowns(value).is_empty() { continue }
 
     if known.implies(condition.current, :equal) {
-      equation = Pending { value, step: @record.steps.list.size, sources: Set() }
+      equation = Pending { value, step: @record.steps.list.size }
       return Case { ..case, opening: :zero(equation, none) }
     }
   }

@@ -4,9 +4,6 @@ part of solve
 // are held in reserve for those cases, so that the rest are solved just as they were without them.
 // A *scout* goes first, with every line that might help in reserve, to see which are needed.
 
-// Stands among an equation's sources for a divisor's being zero, while scouting.
-const supposition = -1
-
 // Each factor and each square root doubles the cases. Any beyond these are left open.
 const most_reserve_cases = 300
 
@@ -19,28 +16,21 @@ pub fn scouted(problem: Problem, request: Request, more: [Int]) -> List<Int>? {
   more.filter(at => trial.roots.any(root => root.sources.has(at)))
 }
 
-fn Solver.allow_for_reserve(self, case: Case, edit position: Position) {
-  reserve = @record.request.reserve else return
-  if position.has_answer {
-    // A scout only goes on in case the other lines simply rule a new root out.
-    if @purpose == :scout { position.plan = :no_roots }
-    if @purpose == :scout and not case.uses_reserve { position.equations.clear() }
-  } else if case.uses_reserve {
-    position.plan = :factors_first
-  } else {
-    for at, equation in case.equations {
-      if equation.sources.has_any(reserve.premises) { position.equations[at] = polynomial.whole(0) }
-    }
-  }
+// Returns true if the case may not use this equation as things stand. A scout needs nothing more of
+// a case that got its answer without the reserve.
+fn Solver.holds_back(self, case: Case, equation: Pending) -> Bool {
+  if case.uses_reserve { return false }
+  if case.answer is none { @draws_on_reserve(equation) } else { @purpose == :scout }
+}
+
+fn Solver.draws_on_reserve(self, equation: Pending) -> Bool {
+  @record.request.reserve is some(reserve) and equation.sources.premises.has_any(reserve.premises)
 }
 
 // A line that turns out not to be needed may tie the known quantities together. That only counts
 // against a zero case if it comes of the divisor's being zero.
 fn Solver.is_beside_the_point(self, equation: Pending) -> Bool {
-  @purpose == :scout
-    and @record.request.reserve is some(reserve)
-    and equation.sources.has_any(reserve.premises)
-    and not equation.sources.has(supposition)
+  @purpose == :scout and @draws_on_reserve(equation) and not equation.sources.has_supposition
 }
 
 fn Solver.count_reserve_case(edit self) {

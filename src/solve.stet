@@ -5,7 +5,7 @@ import ./factors
 import ./facts { Facts }
 import ./fraction { DividesByZero, Fraction, Substitution }
 import ./notation { Alphabet }
-import ./pivot { Pivot, Plan, Position }
+import ./pivot { Offer, Pivot, Plan, Position }
 import ./polynomial { Letter, Polynomial }
 import ./problem { Premise, Problem }
 import ./quadratic
@@ -15,9 +15,19 @@ import ./verify
 
 part forgone, probe, quick_look, reserve, waypoints, zero_cases
 
-// An equation that's still to be used: `value` is zero, as was last shown in `step`. `sources` has
-// the positions of the premises that went into it.
-data Pending { value: Polynomial, step: StepNumber, sources: Set<Int> }
+// An equation that's still to be used: `value` is zero, as was last shown in `step`.
+data Pending { value: Polynomial, step: StepNumber, sources: Sources = Sources {} }
+
+// What went into an equation: some premises, by their positions, and perhaps the supposition of a
+// zero case that its divisor is zero.
+data Sources { premises: Set<Int> = Set(), has_supposition: Bool = false }
+
+fn Sources.union(self, other: Sources) -> Sources {
+  Sources {
+    premises: @premises.union(other.premises),
+    has_supposition: @has_supposition or other.has_supposition,
+  }
+}
 
 // How a case begins.
 type Opening =
@@ -76,11 +86,7 @@ fn carry_out(
   take prelude: Prelude,
   given: [Finding] = [],
 ) -> Derivation {
-  route = request.route else {
-    return by_plan(problem, request, purpose, :roots_last, prelude, given) catch Stuck.too_high(_) {
-      by_plan(problem, request, purpose, :roots_first, prelude, given)
-    }
-  }
+  route = request.route else return by_either_plan(problem, request, purpose, prelude, given)
 
   var findings = copy given
   for waypoint in route.waypoints {
@@ -93,6 +99,18 @@ fn carry_out(
 
   // This plan always uses a line as soon as it has one unknown left, to the first or second power.
   by_plan(problem, request, purpose, :roots_first, prelude, findings)
+}
+
+fn by_either_plan(
+  problem: Problem,
+  request: Request,
+  purpose: Purpose,
+  prelude: Prelude,
+  given: [Finding],
+) -> Derivation {
+  by_plan(problem, request, purpose, :roots_last, prelude, given) catch Stuck.too_high(_) {
+    by_plan(problem, request, purpose, :roots_first, prelude, given)
+  }
 }
 
 fn by_plan(
@@ -176,7 +194,7 @@ fn Solver.open(edit self, edit case: Case) {
       substitution = Substitution { letter, value: root.value }
       if not is_only_root { _ = @note(edit case, :tried_root(root.step, substitution)) }
       @rely_on(edit case, root)
-      @commit(edit case, substitution, root.sources)
+      @commit(edit case, substitution, Sources { premises: root.sources })
     }
     :root(from, root, objection) => {
       _ = @note(edit case, :tried_root(from.step, root))
@@ -187,7 +205,7 @@ fn Solver.open(edit self, edit case: Case) {
       supposed = Condition(:left_over(divisor.step), :equal, Fraction.of(divisor.value))
       conditions.check(case.trail.conditions + [supposed], @record.alphabet)
       step = @note(edit case, :supposed_zero(divisor.step, divisor.value))
-      sources = if @purpose == :scout { Set.of([supposition]) } else { Set<Int>() }
+      sources = Sources { has_supposition: true }
       @admit(edit case, Pending { ..divisor, step, sources: sources.union(divisor.sources) })
       if rest is some(equation) {
         remaining_step = @note(edit case, :remaining(equation.step, equation.value))
@@ -208,11 +226,8 @@ fn Solver.take_premises(edit self, edit case: Case) {
 
   for at, premise in copy @premises {
     step = @note(edit case, :taken(premise.equation, premise.given, premise.value))
-    @admit(edit case, Pending {
-      value: premise.value,
-      step,
-      sources: Set.of([@record.request.chosen[at]]),
-    })
+    sources = Sources { premises: Set.of([@record.request.chosen[at]]) }
+    @admit(edit case, Pending { value: premise.value, step, sources })
   }
 }
 
@@ -222,13 +237,16 @@ fn Solver.use_definitions(edit self, edit case: Case) {
   for definition in @problem.definitions_behind(@record.request.chosen) {
     letter = definition.found.letter
     at = case.equations.find_where(each => {
-      each.sources.has(definition.at)
+      each.sources.premises.has(definition.at)
         and @problem.unknowns(each.value) == [letter]
         and each.value.degree(letter) == 1
     }) else continue
 
     var equation = @collect(edit case, case.equations.remove(at), letter)
-    equation.sources = equation.sources.difference(@record.request.reserve?.premises else Set())
+    if @record.request.reserve is some(reserve) {
+      equation.sources.premises = equation.sources.premises.difference(reserve.premises)
+    }
+
     @isolate(edit case, equation, Pivot { equation: at, letter, move: :direct })
   }
 }
@@ -285,25 +303,35 @@ fn Solver.settled_by(self, substitutions: [Substitution]) -> Set<Letter> {
 }
 
 fn Solver.position(self, case: Case) -> Position {
-  var position = Position {
-    equations: case.equations.map(equation => equation.value),
-    deferred: Set(),
+  var offers = List<Offer>()
+  for at, equation in case.equations {
+    if @holds_back(case, equation) { continue }
+    offers.push(Offer { at, value: equation.value, is_deferred: @defers(case, equation) })
+  }
+
+  Position {
+    offers,
     wanted: @record.request.wanted,
     has_answer: case.answer is not none or @purpose == :probe_for_open_case,
-    plan: @plan,
+    plan: @plan_for(case),
+  }
+}
+
+fn Solver.plan_for(self, case: Case) -> Plan {
+  if case.answer is none {
+    return if case.uses_reserve { :factors_first } else { @plan }
   }
 
-  @allow_for_reserve(case, edit position)
-  afterward = @record.request.afterward else return position
-  if position.has_answer and @purpose != :scout {
-    return Position { ..position, plan: :every_root }
-  }
+  // A scout only goes on in case the other lines simply rule a new root out.
+  if @purpose == :scout { return :no_roots }
+  if @record.request.afterward is none { @plan } else { :every_root }
+}
 
-  for at, equation in case.equations {
-    if equation.sources.has_any(afterward) { position.deferred.add(at) }
-  }
-
-  position
+// The premises for afterward wait until there's an answer. A scout has no use for them even then.
+fn Solver.defers(self, case: Case, equation: Pending) -> Bool {
+  (case.answer is none or @purpose == :scout)
+    and @record.request.afterward is some(afterward)
+    and equation.sources.premises.has_any(afterward)
 }
 
 // Says why a case that has no move left has no answer.
@@ -426,7 +454,7 @@ fn Solver.isolate(edit self, edit case: Case, equation: Pending, next: Pivot) {
 }
 
 // Substitutes into the equations that are still to be used.
-fn Solver.substitute(edit self, edit case: Case, substitution: Substitution, sources: Set<Int>) {
+fn Solver.substitute(edit self, edit case: Case, substitution: Substitution, sources: Sources) {
   for equation in take replace(edit case.equations, []) {
     before = Fraction.of(equation.value)
     if not substitution.applies_to(before) {
@@ -497,12 +525,12 @@ fn Solver.objection_if_distinct(
 }
 
 // Makes a substitution everywhere, and for good.
-fn Solver.commit(edit self, edit case: Case, substitution: Substitution, sources: Set<Int>) {
+fn Solver.commit(edit self, edit case: Case, substitution: Substitution, sources: Sources) {
   case.substitutions.push(substitution)
   if substitution.letter == @record.request.wanted {
     case.answer = substitution.value
     case.answer_step = @record.steps.list.size
-    case.answer_sources = sources
+    case.answer_sources = sources.premises
   }
 
   case.trail.substitute(substitution, @record.alphabet)

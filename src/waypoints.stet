@@ -35,7 +35,7 @@ fn Solver.leave_earlier_zero_cases(edit self, case: Case) {
       finding.divisors().all(divisor => divisor.stated.numerator != value)
     })
 
-    @leave_zero_case(without, Pending { value, step, sources: Set() }, none)
+    @leave_zero_case(without, Pending { value, step }, none)
   }
 }
 
@@ -43,7 +43,7 @@ fn Solver.leave_earlier_zero_cases(edit self, case: Case) {
 // which rules that root out.
 fn Solver.isolate_in_advance(edit self, edit case: Case, premise: Int) {
   wanted = @record.request.wanted
-  equation = copy case.equations.first_where(each => each.sources.has(premise)) else return
+  equation = copy case.equations.first_where(each => each.sources.premises.has(premise)) else return
   if equation.value.mentions(wanted) { _ = @divide_by_leading(edit case, equation, wanted) }
 }
 
