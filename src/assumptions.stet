@@ -105,14 +105,29 @@ fn follows_the_root(problem: Problem, link: Derivation) -> Bool {
 // A sheet that states its laws in several ways has hundreds, and the long ones are slow to solve.
 const most_attempts_at_other_ways = 50
 
-// Returns other sets of lines that give a letter and have none to spare, from the smallest.
+// Returns other sets of lines that give a letter and have none to spare, from the smallest. It's up
+// to the caller to see that one isn't void.
 fn other_ways(problem: Problem, letter: Letter, nearest: Selection) -> List<Derivation> {
-  var search = Search(problem, letter, outlines_of(problem, problem.equations()))
-  if search.connected().all(at => nearest.has(at)) { return [] }
+  lines = network.of_equations(problem, letter, problem.equations())
+  if lines.connected().all(at => nearest.has(at)) { return [] }
 
-  search.wants_every_way = true
-  search.try_smallest_first(most_attempts_at_other_ways)
-  search.found.filter(way => way.request.chosen != nearest and flaw(way) is :flawless | :has_gap)
+  var ways = List<Derivation>(), walk = lines.walk(most_attempts_at_other_ways)
+  while walk.next_size(selection => ways.any(way => is_more_than(selection, way)))
+      is some(selections) {
+    for chosen in take selections {
+      way = solve.derive(problem, Request { wanted: letter, chosen }) catch Stuck(_) { continue }
+      if not is_hollow(way) and flaw(way) is :flawless | :has_gap { ways.push(way) }
+    }
+  }
+
+  ways.filter(way => way.request.chosen != nearest)
+}
+
+// Returns true if the selection only adds lines to a way that needs no more.
+fn is_more_than(selection: Selection, way: Derivation) -> Bool {
+  way.request.chosen.size < selection.size
+    and way.request.chosen.all(at => selection.has(at))
+    and flaw(way) == :flawless
 }
 
 // Returns the problem as it stands once a root is chosen. A used line has no more to say, unless it

@@ -25,7 +25,8 @@ fn filled(problem: Problem, request: Request) -> Derivation? {
 }
 
 // Returns the unused lines that could bear on the wanted letter once something unknown is zero. Any
-// letter that's multiplied by an unknown may then drop out, as z does from x = b + y*z.
+// letter that's multiplied by an unknown may then drop out, as z does from x = b + y*z. The
+// used lines are kept whatever their letters, since others may be connected through them.
 fn spare_lines(problem: Problem, request: Request) -> Selection {
   outlines = List.filled_by(problem.premises.size, at => {
     value = problem.premises[at].value
@@ -34,8 +35,9 @@ fn spare_lines(problem: Problem, request: Request) -> Selection {
       term.powers.count(power => problem.is_unknown(power.letter)) > 1
     })
 
-    Outline { unknowns, may_cancel: has_product or request.chosen.has(at) }
+    is_kept = has_product or request.chosen.has(at)
+    Outline { unknowns, may_be_loose: if is_kept { [] } else { unknowns } }
   })
 
-  Search(problem, request.wanted, outlines).connected().filter(at => not request.chosen.has(at))
+  Network(request.wanted, outlines).connected().filter(at => not request.chosen.has(at))
 }

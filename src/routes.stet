@@ -47,12 +47,12 @@ fn by_a_route(problem: Problem, wanted: Letter, skips_open: Bool = true) -> Deri
 // Returns true if the whole sheet is seen to allow a letter endlessly many values, so that nothing
 // can give it. This takes one pass, where a search may take hundreds.
 fn is_left_open(problem: Problem, letter: Letter) -> Bool {
-  chosen = Search(problem, letter, outlines_of(problem, problem.equations())).connected()
+  chosen = network.of_equations(problem, letter, problem.equations()).connected()
   left = solve.left_after_substituting(problem, chosen, letter) else return false
 
   // A law that's stated in two ways leaves one equation twice, give or take a term as a factor.
   distinct = Map.of(left, value => (without_common_term(value), value)).values()
-  Search(problem, letter, outlines_of(problem, distinct)).connected().is_empty()
+  network.of_equations(problem, letter, distinct).connected().is_empty()
 }
 
 fn without_common_term(value: Polynomial) -> Polynomial {

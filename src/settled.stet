@@ -17,7 +17,7 @@ pub fn is_settled(problem: Problem, found: Derivation, root: Root, provisos: [Co
   granted = Problem { ..problem, alphabet: found.alphabet, assumptions }
   if not solve.may_leave_open(granted, found.request.chosen, found.request.wanted) { return true }
 
-  others = restricting_lines(granted, found)
+  others = restricting_lines(granted, found.request)
   all = found.request.chosen + others
   if others.is_empty() or solve.may_leave_open(granted, all, found.request.wanted) { return false }
 
@@ -33,28 +33,25 @@ fn covers_every_case(found: Derivation) -> Bool {
     and not found.dead_ends.any(end => end.objection is :left_open)
 }
 
-// Returns the unused lines that could rule out a case. One with a loose letter still can, by its
-// divisors, by an assumption on that letter, or because the letter may have no value.
-fn restricting_lines(problem: Problem, found: Derivation) -> Selection {
-  of_lines = List.filled_by(problem.premises.size, at => {
-    value = problem.premises[at].value
-    in_divisors = problem.premises[at].divisors.flat_map(each => unknowns_of(problem, each))
+// Returns the unused lines that could rule out a case. One with a letter of its own still can, by
+// its divisors, by an assumption on that letter, or because the letter may have no value.
+fn restricting_lines(problem: Problem, request: Request) -> Selection {
+  tied = problem.assumptions.map(each => unknowns_of(problem, each))
+  assumed = Set.of(tied.flat_map(letters => letters))
+  outlines = problem.premises.map(premise => {
+    (value, unknowns) = (premise.value, problem.unknowns(premise.value))
+    in_divisors = premise.divisors.flat_map(each => unknowns_of(problem, each))
+    free = unknowns.filter(letter => {
+      not assumed.has(letter) and value.degree(letter) == 1 and value.leading(letter).is_constant()
+    })
+
     Outline {
-      unknowns: Set.of(problem.unknowns(value) + in_divisors).keys(),
-      may_cancel: not in_divisors.is_empty(),
-      never_loose: problem.unknowns(value)
-        .filter(letter => value.degree(letter) > 1 or not value.leading(letter).is_constant()),
+      unknowns: Set.of(unknowns + in_divisors).keys(),
+      may_be_loose: if in_divisors.is_empty() { free } else { [] },
     }
   })
 
-  of_assumptions = problem.assumptions.map(each => Outline {
-    unknowns: unknowns_of(problem, each),
-    may_cancel: true,
-  })
-
-  Search(problem, found.request.wanted, of_lines + of_assumptions)
-    .connected()
-    .filter(at => at < problem.premises.size and not found.request.chosen.has(at))
+  Network(request.wanted, outlines).connected(tied).filter(at => not request.chosen.has(at))
 }
 
 fn unknowns_of(problem: Problem, condition: Condition) -> List<Letter> {
