@@ -3,14 +3,14 @@ part of choose
 // An assumption that p > 0 can exclude a root for v, or say when each root applies, though p = m*v
 // isn't needed to find v. So where there are several roots, lines are added for such letters.
 
+// There are two passes. The first only drops roots, and needn't find the assumed letters to do so.
+// The second has to find them, which shows a root twice if such a letter has two values. So it
+// comes last, and isn't needed where the first leaves one root.
 fn with_assumptions(problem: Problem, take best: Derivation) -> Derivation {
   var verdicts = Verdicts {}
   for assumption in problem.assumptions {
     if best.roots.size < 2 { break }
-
-    wider = extended(problem, best, assumption.stated.letters()) else continue
-    if is_hollow(wider) or flaw(wider) == :restricts_knowns { continue }
-    if wider.roots.size < best.roots.size and not verdicts.is_void(problem, wider) { best = wider }
+    if with_fewer_roots(problem, best, assumption, edit verdicts) is some(wider) { best = wider }
   }
 
   for assumption in problem.assumptions.filter(each => each.source is :assumed(_)) {
@@ -21,19 +21,28 @@ fn with_assumptions(problem: Problem, take best: Derivation) -> Derivation {
   best
 }
 
-// Solves again with the equations that give these letters, if there are any to add.
-fn extended(problem: Problem, found: Derivation, letters: [Letter]) -> Derivation? {
+// Solves the lines that give an assumption's letters together with the rest, if that drops a root.
+fn with_fewer_roots(
+  problem: Problem,
+  found: Derivation,
+  assumption: Condition,
+  edit verdicts: Verdicts,
+) -> Derivation? {
   afterward = Problem { ..problem, known: problem.known.union(used_letters(problem, found)) }
   var lines = List<Int>()
-  for letter in letters.filter(letter => afterward.is_unknown(letter)) {
+  for letter in assumption.stated.letters().filter(letter => afterward.is_unknown(letter)) {
     link = smallest_derivation(afterward, letter) catch Stuck(_) { continue }
     lines.extend(link.request.chosen)
   }
 
   request = found.request.with_premises(lines)
   if request.chosen.size == found.request.chosen.size { return none }
-  again = solve.derive(problem, request) catch Stuck(_) { return none }
-  with_gaps_filled(problem, again)
+
+  together = solve.derive(problem, request) catch Stuck(_) { return none }
+  wider = with_gaps_filled(problem, together)
+  if is_hollow(wider) or flaw(wider) == :restricts_knowns { return none }
+  if wider.roots.size >= found.roots.size or verdicts.is_void(problem, wider) { return none }
+  wider
 }
 
 fn used_letters(problem: Problem, found: Derivation) -> Set<Letter> {
@@ -44,7 +53,7 @@ fn distinct_roots(found: Derivation) -> List<Fraction> {
   Set.of(found.roots.map(root => root.value)).keys()
 }
 
-// Solves again so as to put an assumption in known quantities, if that tells the roots apart.
+// Goes on from each root to put an assumption in known quantities, if that tells the roots apart.
 fn carried(
   problem: Problem,
   found: Derivation,
@@ -86,8 +95,8 @@ fn carried_by(
   edit verdicts: Verdicts,
 ) -> Derivation? {
   request = found.request.with_afterward(links.flat_map(link => link.request.chosen))
-  again = solve.derive(problem, request) catch Stuck(_) { return none }
-  wider = with_gaps_filled(problem, again)
+  continued = solve.derive(problem, request) catch Stuck(_) { return none }
+  wider = with_gaps_filled(problem, continued)
   if is_telling(problem, found, wider, assumption) and not verdicts.is_void(problem, wider) {
     wider
   } else {
@@ -133,10 +142,10 @@ fn is_more_than(selection: Selection, way: Derivation) -> Bool {
 // Returns the problem as it stands once a root is chosen. A used line has no more to say, unless it
 // ties together letters that are still open.
 fn knowing_roots(problem: Problem, found: Derivation) -> Problem {
-  settled =
-    used_letters(problem, found).filter(letter => found.roots.all(root => root.settled.has(letter)))
+  solved = used_letters(problem, found)
+    .filter(letter => found.roots.all(root => root.solved_letters.has(letter)))
 
-  var afterward = Problem { ..problem, known: problem.known.union(settled) }
+  var afterward = Problem { ..problem, known: problem.known.union(solved) }
   for at in found.request.chosen {
     if afterward.unknowns(problem.premises[at].value).size < 2 { afterward.set_aside(at) }
   }

@@ -39,13 +39,13 @@ pub type Objection =
   | left_open  // It may have solutions, but no way was found to them.
 
 // `step` is where the value was reached. `sources` has the positions of the premises that went into
-// it. `settled` has the unknowns that its case left with at most two values.
+// it. `solved_letters` has the unknowns that its case left with at most two values.
 pub data Root {
   value: Fraction,
   step: StepNumber,
   trail: Trail = Trail(),
   sources: Set<Int> = Set(),
-  settled: Set<Letter> = Set(),
+  solved_letters: Set<Letter> = Set(),
   substitutions: List<Substitution> = [],
   uses_reserve: Bool = false,
 }

@@ -52,7 +52,7 @@ fn Facts.learn(edit self, value: Fraction, allowed: Signs) {
   for factor in nonzero { @record(factor.base, Relation.unequal.signs) }
   if not (allowed.negative and allowed.positive) and not value.is_zero() {
     parts = @separate(top.factors + bottom.factors)
-    @record(parts.rest, allowed.times(parts.settled).times(signs.of(top.number.sign())))
+    @record(parts.rest, allowed.times(parts.of_sure).times(signs.of(top.number.sign())))
   }
 
   // What's true of a kept sum's letter is true of the sum.
@@ -81,7 +81,7 @@ pub fn Facts.signs_of(self, value: Fraction) -> Signs {
   (top, bottom) = (factors.factored(value.numerator), factors.factored(value.denominator))
   parts = @separate(top.factors + bottom.factors)
   of_rest = parts.of_rest.narrowed(@by_comparing(parts.rest, longest_chain))
-  of_rest.times(parts.settled).times(signs.of(top.number.sign()))
+  of_rest.times(parts.of_sure).times(signs.of(top.number.sign()))
 }
 
 fn Facts.record(edit self, value: Polynomial, allowed: Signs) {
@@ -103,17 +103,17 @@ fn Facts.record(edit self, value: Polynomial, allowed: Signs) {
 }
 
 // A product, split into the factors that have one sure sign and the rest.
-type Parts { settled: Signs, rest: Polynomial, of_rest: Signs }
+type Parts { of_sure: Signs, rest: Polynomial, of_rest: Signs }
 
 fn Facts.separate(self, product: [Factor]) -> Parts {
-  var parts = Parts { settled: signs.of(1), rest: polynomial.whole(1), of_rest: signs.of(1) }
+  var parts = Parts { of_sure: signs.of(1), rest: polynomial.whole(1), of_rest: signs.of(1) }
   for factor in product {
     of_base = @by_comparing(factor.base, longest_chain)
       .narrowed(@by_squaring(factor.base))
       .narrowed(@by_opening(factor.base))
     of_factor = of_base.power(factor.exponent)
     if of_factor == signs.of(1) or of_factor == signs.of(-1) {
-      parts.settled = parts.settled.times(of_factor)
+      parts.of_sure = parts.of_sure.times(of_factor)
     } else {
       parts.rest = parts.rest.times(factor.base.power(2 - factor.exponent % 2))
       parts.of_rest = parts.of_rest.times(of_factor)

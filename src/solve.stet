@@ -283,7 +283,7 @@ fn Solver.work_through(edit self, edit case: Case) -> List<Case> {
     step: case.answer_step,
     trail: case.trail,
     sources: case.answer_sources,
-    settled: @settled_by(case.substitutions),
+    solved_letters: @letters_solved_by(case.substitutions),
     substitutions: case.substitutions,
     uses_reserve: case.uses_reserve,
   })
@@ -291,15 +291,15 @@ fn Solver.work_through(edit self, edit case: Case) -> List<Case> {
   []
 }
 
-fn Solver.settled_by(self, substitutions: [Substitution]) -> Set<Letter> {
-  var settled = Set<Letter>()
+fn Solver.letters_solved_by(self, substitutions: [Substitution]) -> Set<Letter> {
+  var solved = Set<Letter>()
   for each in reverse substitutions {
     others =
       each.value.letters().filter(letter => @problem.is_unknown(letter) and letter != each.letter)
-    if each.exponent <= 2 and others.all(letter => settled.has(letter)) { settled.add(each.letter) }
+    if each.exponent <= 2 and others.all(letter => solved.has(letter)) { solved.add(each.letter) }
   }
 
-  settled
+  solved
 }
 
 fn Solver.position(self, case: Case) -> Position {
