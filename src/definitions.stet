@@ -67,7 +67,7 @@ fn put_into(
 }
 
 fn high_bases(sides: Comparison) -> List<Expression> {
-  notation.high_bases(sides.left) + notation.high_bases(sides.right)
+  high_powers.bases(sides.left) + high_powers.bases(sides.right)
 }
 
 // Finds the unknowns that are in high powers, where it can, and keeps the sums that they make.

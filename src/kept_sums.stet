@@ -3,48 +3,12 @@ part of notation
 // A sum of known quantities that's written to a high power gets a letter of its own, so that it
 // needn't be multiplied out. A value then has more than one form, and this makes up for that.
 
-const lowest_kept_power = 5
-
 // A number with more bits than this makes a formula hard to use.
 const short_bits = 64.0
 
-// Returns the power that a base stands to, as far as that matters, given the power around it.
-fn power_within(outer: Int, exponent: Int) -> Int {
-  min(outer * min(exponent, lowest_kept_power), lowest_kept_power)
-}
-
-// Gives a letter to each sum in `written` that's to be kept. `power` is the power that it stands
-// to.
-pub fn Alphabet.keep_sums(edit self, written: Expression, known: Set<Text>, power: Int = 1) {
-  is_keepable = power >= lowest_kept_power and written.letters().all(name => known.has(name))
-  match written {
-    :number(_) | :letter(_) => {}
-    :sum(terms) => {
-      for term in terms { @keep_sums(term, known) }
-      if is_keepable { @keep(written) }
-    }
-
-    :product(parts) if is_keepable and is_scaled_sum(parts) => {
-      for part in parts { @keep_sums(part, known) }
-      @keep(written)
-    }
-    :product(parts) => for part in parts { @keep_sums(part, known, power) }
-    :negative(inner) | :reciprocal(inner) | :square_root(inner) => @keep_sums(inner, known, power)
-    :power(base, exponent) => @keep_sums(base, known, power_within(power, exponent))
-  }
-}
-
-// Returns each part that stands to a high power, from the innermost.
-pub fn high_bases(written: Expression, power: Int = 1) -> List<Expression> {
-  within: List<Expression> = match written {
-    :number(_) | :letter(_) => []
-    :sum(terms) => terms.flat_map(term => high_bases(term))
-    :product(parts) => parts.flat_map(part => high_bases(part, power))
-    :negative(inner) | :reciprocal(inner) | :square_root(inner) => high_bases(inner, power)
-    :power(base, exponent) => high_bases(base, power_within(power, exponent))
-  }
-
-  if power >= lowest_kept_power { within + [written] } else { within }
+// Gives a letter to each sum in `written` that's to be kept.
+pub fn Alphabet.keep_sums(edit self, written: Expression, known: Set<Text>) {
+  for sum in high_powers.known_sums(written, known) { @keep(sum) }
 }
 
 // If the `formulas` put a sum in known quantities, or make one of a letter, then it's read that way
@@ -57,29 +21,11 @@ pub fn Alphabet.keep_given(
 ) {
   same = base.given(formulas)
   if same == base or not same.letters().all(name => known.has(name)) { return }
+  if base is not :letter(_) and not high_powers.is_sum(base) { return }
 
-  is_sum = match base {
-    :sum(_) => true
-    :product(parts) => is_scaled_sum(parts)
-    :letter(_) => high_bases(same, lowest_kept_power).any(part => part is :sum(_))
-    else => false
-  }
-
-  if not is_sum { return }
-
-  @keep_sums(same, known, lowest_kept_power)
-  @aliases[base] = same
-}
-
-// Returns true for a product such as (365 + r)/365 or (n + r)/n. It's kept as one, since the powers
-// of its parts are too large to use.
-fn is_scaled_sum(parts: [Expression]) -> Bool {
-  others = parts.filter(part => not is_scale(part))
-  others is [:sum(_)]
-}
-
-fn is_scale(part: Expression) -> Bool {
-  part.letters().is_empty() or part is :reciprocal(:letter(_))
+  sums = high_powers.known_sums(same, known, power: high_powers.lowest)
+  for sum in sums { @keep(sum) }
+  if not sums.is_empty() { @aliases[base] = same }
 }
 
 fn Alphabet.keep(edit self, written: Expression) {
@@ -101,7 +47,7 @@ fn Alphabet.keep(edit self, written: Expression) {
 // That has no spelling, so it can be calculated with but not printed.
 pub fn Alphabet.kept_for(edit self, take base: Fraction, exponent: Int) -> Fraction {
   has_root = @has_square_root(base.numerator) or @has_square_root(base.denominator)
-  if exponent < lowest_kept_power or is_one_term(base) or has_root { return base }
+  if not high_powers.is_high(exponent) or is_one_term(base) or has_root { return base }
 
   letter = @sums.keys().first_where(sum => @sums[sum] == base)
     else (polynomial.first_kept_sum + @sums.size)

@@ -75,7 +75,7 @@ pub fn Alphabet.keep_factors_of(edit self, value: Fraction, written: read Expres
 // Gives a letter to the top of a factor that's only to be calculated with, so it has no spelling.
 pub fn Alphabet.keep_unspelled_factor(edit self, value: Fraction) {
   if not @may_be_factor(value.numerator) { return }
-  @factor_sums.extend(@kept_for(Fraction.of(value.numerator), lowest_kept_power).letters())
+  @factor_sums.extend(@kept_for(Fraction.of(value.numerator), high_powers.lowest).letters())
 }
 
 fn Alphabet.may_be_factor(self, value: Polynomial) -> Bool {

@@ -4,6 +4,7 @@ import ./coprime
 import ./expression { Expression, Number }
 import ./factors { Factor }
 import ./fraction { DividesByZero, Fraction, Substitution }
+import ./high_powers
 import ./number_limit { NumberTooLarge }
 import ./polynomial { Letter, Polynomial, Term }
 
@@ -104,11 +105,11 @@ pub fn Alphabet.times_conjugates(self, value: Polynomial) -> Polynomial {
 
 // `power` is the power that it stands to, which decides whether a sum is kept whole.
 pub fn Alphabet.value_of(self, written: Expression, power: Int = 1) -> Fraction {
-  if power >= lowest_kept_power and @aliases.get(written) is some(same) {
+  if high_powers.is_high(power) and @aliases.get(written) is some(same) {
     return @value_of(same, power)
   }
 
-  if power >= lowest_kept_power and @kept_letter(written) is some(letter) {
+  if high_powers.is_high(power) and @kept_letter(written) is some(letter) {
     return Fraction.of(polynomial.power_of(letter))
   }
 
@@ -138,7 +139,7 @@ pub fn Alphabet.value_of(self, written: Expression, power: Int = 1) -> Fraction 
     :negative(inner) => @value_of(inner, power).negated()
     :reciprocal(inner) => Fraction.of(polynomial.whole(1)).over(@value_of(inner, power))
     :power(base, exponent) =>
-      number_limit.power(@value_of(base, power_within(power, exponent)), exponent)
+      number_limit.power(@value_of(base, high_powers.power_within(power, exponent)), exponent)
     :square_root(_) => panic("a sheet has no square roots")
   }
 

@@ -3,6 +3,7 @@ import ./conditions { Broken, Condition }
 import ./expression { Expression }
 import ./factors
 import ./fraction { DividesByZero, Fraction, Substitution }
+import ./high_powers
 import ./notation { Alphabet }
 import ./number_limit { NumberTooLarge }
 import ./polynomial { Letter, Polynomial, PowerTooLarge }
