@@ -31,16 +31,7 @@ pub fn Alphabet.keep_given(
 fn Alphabet.keep(edit self, written: Expression) {
   // A mistake is met again when the whole line is worked out, and that can name the line.
   value = @value_of(written) catch _ { return }
-  if is_one_term(value) or @kept_letter(written) is not none { return }
-
-  // Equal sums only share a letter if either can be printed for the other, with no new divisor.
-  same = @spellings.first_where(((other, letter)) => {
-    @sums.get(letter) == value and other.divisors() == written.divisors()
-  })?.1
-
-  letter = same else (polynomial.first_kept_sum + @sums.size)
-  @sums[letter] = value
-  @spellings.push((copy written, letter))
+  if not is_one_term(value) and @kept_letter(written) is none { @keep_base(value, written) }
 }
 
 // Returns what to raise to this power in place of `base`, which is a letter if it's to be kept.
@@ -48,12 +39,7 @@ fn Alphabet.keep(edit self, written: Expression) {
 pub fn Alphabet.kept_for(edit self, take base: Fraction, exponent: Int) -> Fraction {
   has_root = @has_square_root(base.numerator) or @has_square_root(base.denominator)
   if not high_powers.is_high(exponent) or is_one_term(base) or has_root { return base }
-
-  letter = @sums.keys().first_where(sum => @sums[sum] == base)
-    else (polynomial.first_kept_sum + @sums.size)
-
-  @sums[letter] = base
-  Fraction.of(polynomial.power_of(letter))
+  Fraction.of(polynomial.power_of(@keep_unspelled(base)))
 }
 
 fn Alphabet.kept_letter(self, written: Expression) -> Letter? {

@@ -75,7 +75,9 @@ pub fn Alphabet.keep_factors_of(edit self, value: Fraction, written: read Expres
 // Gives a letter to the top of a factor that's only to be calculated with, so it has no spelling.
 pub fn Alphabet.keep_unspelled_factor(edit self, value: Fraction) {
   if not @may_be_factor(value.numerator) { return }
-  @factor_sums.extend(@kept_for(Fraction.of(value.numerator), high_powers.lowest).letters())
+
+  letter = @keep_unspelled(Fraction.of(value.numerator))
+  @factor_sums.add(letter)
 }
 
 fn Alphabet.may_be_factor(self, value: Polynomial) -> Bool {
@@ -86,22 +88,6 @@ fn Alphabet.may_be_factor(self, value: Polynomial) -> Bool {
 
 fn has_letter_divisor(written: Expression) -> Bool {
   written.divisors().any(divisor => not divisor.letters().is_empty())
-}
-
-// A multiple that already has a letter is used in its place, so that the two will cancel.
-fn Alphabet.keep_factor(edit self, value: Fraction, written: Expression) {
-  base = value.without_numbers().numerator.upright()
-  same = @sums.keys().first_where(sum => {
-    @sums[sum].without_numbers().numerator.upright() == base
-      and not has_letter_divisor(@written_letter(sum))
-  })
-
-  if same is some(letter) { return @factor_sums.add(letter) }
-
-  letter = polynomial.first_kept_sum + @sums.size
-  @sums[letter] = value
-  @spellings.push((copy written, letter))
-  @factor_sums.add(letter)
 }
 
 // Makes a substitution, and keeps any long product that it builds up.

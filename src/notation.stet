@@ -8,7 +8,7 @@ import ./high_powers
 import ./number_limit { NumberTooLarge }
 import ./polynomial { Letter, Polynomial, Term }
 
-part kept_sums, long_products, surds
+part kept_sums, long_products, sum_letters, surds
 
 // What each letter stands for. The sheet's names come first, and the letters after those stand for
 // the square roots of `radicands`. A radicand has only known letters and earlier roots in it. Kept
