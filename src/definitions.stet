@@ -33,7 +33,7 @@ pub fn Problem.definitions_behind(self, chosen: [Int]) -> List<Definition> {
   var given = chosen.flat_map(at => @premises[at].given)
   for assumption in @assumptions_about(names.map(name => @alphabet.letter(name))) {
     :assumed(comparison) = assumption.source else continue
-    given.append(put_into(comparison, @alphabet, @definitions))
+    given.append(given_for(comparison, @alphabet, @definitions))
   }
 
   var needed = Set.of(given.map(each => @alphabet.names[each.letter])), behind = List<Definition>()
@@ -54,7 +54,7 @@ pub fn Problem.with_lines_behind(self, chosen: [Int]) -> List<Int> {
 }
 
 // Returns what was put into the high powers on these sides.
-fn put_into(
+fn given_for(
   sides: Comparison,
   alphabet: Alphabet,
   definitions: [Definition],

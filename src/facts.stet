@@ -12,6 +12,9 @@ const longest_chain = 2
 // Squaring away each square root doubles the size of a sum, so one with many is left in doubt.
 const most_roots_squared = 2
 
+// Looking inside each kept sum doubles the work, so a value with many is left in doubt too.
+const most_sums_opened = 2
+
 type Fact { value: Polynomial, signs: Signs }
 
 pub type Facts {
@@ -204,9 +207,8 @@ fn Facts.by_opening(self, value: Polynomial) -> Signs {
   if sums.is_empty() or value.terms.size == 1 { return signs.anything }
   if @alphabet.opened(Fraction.of(value)) is some(same) { return @signs_of(same) }
 
-  // Each sum doubles the work, so a value with many is left in doubt.
   sum = sums[sums.size - 1]
-  if sums.size > most_roots_squared or @of_letter(sum) != signs.of(1) { return signs.anything }
+  if sums.size > most_sums_opened or @of_letter(sum) != signs.of(1) { return signs.anything }
 
   of_differences = @signs_of(@alphabet.sums[sum].minus(Fraction.of(polynomial.whole(1))))
   var found = signs.of(0), total = Fraction.of(polynomial.whole(0))

@@ -188,7 +188,7 @@ fn Alphabet.taken_out_of(self, value: Polynomial, sum: Letter) -> Fraction {
 }
 
 // Returns true if `value` is zero wherever `line` is, which has `letter` to the first power.
-pub fn Alphabet.is_zero_given(self, line: Polynomial, letter: Letter, value: Polynomial) -> Bool {
+pub fn Alphabet.is_zero_along(self, line: Polynomial, letter: Letter, value: Polynomial) -> Bool {
   var changed = copy self
   {
     substitution = fraction.solved_for(letter, line)

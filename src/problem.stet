@@ -58,7 +58,7 @@ pub fn Problem.new(given: Sheet, known: [Text]) -> Problem {
 
 fn premise_of(equation: Equation, alphabet: Alphabet, definitions: [Definition] = []) -> Premise {
   (difference, divisors) = evaluate(equation.sides, equation.line, alphabet)
-  given = put_into(equation.sides, alphabet, definitions)
+  given = given_for(equation.sides, alphabet, definitions)
   Premise { equation, value: difference.numerator, divisors, given }
 }
 

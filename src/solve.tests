@@ -157,8 +157,13 @@ test "the check allows for a divisor, but only where it accounts for what's left
   given = problem_of("u + 1 = 0/(u - 1)\nu + 2 = 0", "")
   square = Substitution { letter: 0, exponent: 2, value: Fraction.of(polynomial.whole(1)) }
   (first, second) = (given.premises[0], given.premises[1])
-  expect verify.is_zero_given(first.value, first.divisors, [square], given.alphabet)
-  expect not verify.is_zero_given(second.value, first.divisors, [square], given.alphabet)
+  expect verify.is_zero_apart_from_divisors(first.value, first.divisors, [square], given.alphabet)
+  expect not verify.is_zero_apart_from_divisors(
+    second.value,
+    first.divisors,
+    [square],
+    given.alphabet,
+  )
 }
 
 test "a spare letter's equation is listed if it may have no real root" {

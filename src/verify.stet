@@ -20,7 +20,7 @@ pub fn check_root(
     if rest.is_zero() { continue }
 
     at = left_over else {
-      if is_zero_given(rest, trail.conditions, substitutions, alphabet) { continue }
+      if is_zero_apart_from_divisors(rest, trail.conditions, substitutions, alphabet) { continue }
       panic("the answer doesn't satisfy line {premise.equation.line}")
     }
 
@@ -46,7 +46,7 @@ const most_rounds = 8
 
 // Returns true if a residue is zero wherever the divisors aren't. If u^2 = 1 and u - 1 was divided
 // by, then u + 1 is zero, and that shows once it's multiplied by the divisor.
-pub fn is_zero_given(
+pub fn is_zero_apart_from_divisors(
   value: Polynomial,
   listed: [Condition],
   substitutions: [Substitution],

@@ -172,7 +172,7 @@ fn follows_from(problem: Problem, equation: Polynomial, value: Polynomial) -> Bo
     line.degree(letter) == 1 and factors.content(line, letter).is_one()
   }) else return false
 
-  problem.alphabet.is_zero_given(line, letter, value)
+  problem.alphabet.is_zero_along(line, letter, value)
 }
 
 // Lines that tie the known quantities together are only put to use once some of those are unknown.
