@@ -65,23 +65,50 @@ pub fn written(problem: Problem, found: Derivation, figures: Str, length: Length
 // A root with its conditions in the order of the answer, which has the shared ones first.
 pub data Listing { root: Root, conditions: List<Condition> }
 
-// Returns, for each root that's printed, all of the roots that read the same as it.
+// Returns, for each root that's printed and in the same order, all of the roots that it stands for.
 pub fn printed_roots(problem: Problem, found: Derivation) -> List<List<Listing>> {
   of_roots = entries_of_roots(problem, found)
   everywhere = in_all(of_roots)
-  var alike = Map<(Text, Text), List<Listing>>()
-  for at, root in found.roots {
+  readings(problem, found, of_roots, everywhere).values().map(alike => alike.map(at => {
+    root = found.roots[at]
     in_order = root.trail.conditions.sorted_by(condition => {
       statement = wording.statement(condition, found.alphabet)
       everywhere.find_where(entry => entry.statement == statement) else everywhere.size
     })
 
-    formula = found.alphabet.formula(root.value)
-    block = (formula.written(), provisos(of_roots[at], everywhere, :full))
-    alike.get_or_insert(block, []).push(Listing { root, conditions: in_order })
+    Listing { root, conditions: in_order }
+  }))
+}
+
+// How a root reads in a full answer: its formula, and the conditions that not every root has.
+data Reading { formula: Text, provisos: List<Entry> }
+
+// Roots that read just the same are only printed once. This returns the readings in order, each
+// with the positions of its roots. The formulas and the figures both go by it, which is what keeps
+// each figure in the place of its root.
+fn readings(
+  problem: Problem,
+  found: Derivation,
+  of_roots: [List<Entry>],
+  everywhere: [Entry],
+) -> Map<Reading, List<Int>> {
+  claim every listed in of_roots {
+    every entry in listed {
+      if succeeds {
+        is_among(entry, everywhere) or any reading, _ in result { reading.provisos.has(entry) }
+      }
+    }
   }
 
-  alike.values()
+  known = problem.known.map(letter => problem.alphabet.names[letter])
+  var alike = Map<Reading, List<Int>>()
+  for at, listed in of_roots {
+    formula = final_formula(found.roots[at], found.alphabet, known).written()
+    reading = Reading { formula, provisos: listed.filter(entry => not is_among(entry, everywhere)) }
+    alike.get_or_insert(reading, []).push(at)
+  }
+
+  alike
 }
 
 fn entries_of_roots(problem: Problem, found: Derivation) -> List<List<Entry>> {
@@ -102,7 +129,6 @@ fn entries_of_roots(problem: Problem, found: Derivation) -> List<List<Entry>> {
   all
 }
 
-// Roots that read just the same in a full answer, conditions and all, are only shown once.
 fn roots_section(
   problem: Problem,
   found: Derivation,
@@ -123,21 +149,15 @@ fn roots_section(
     return "No real value of {name} fits, given the conditions below.\n"
   }
 
-  known = problem.known.map(letter => problem.alphabet.names[letter])
-  var text = "", shown = Set<(Text, Text)>()
-  for at, listed in of_roots {
-    invariant every key: (Text, Text), part: Text {
-      if shown.has(key) and key.0.contains(part) { text.contains(part) }
+  var text = ""
+  shown = readings(problem, found, of_roots, everywhere).keys()
+  for at, reading in shown {
+    invariant every earlier in shown[..at] {
+      every entry in earlier.provisos { text.contains(entry.statement) }
     }
 
-    formula = final_formula(found.roots[at], found.alphabet, known)
-    block = "{name} = {formula.written()}\n{provisos(listed, everywhere, length)}"
-    key = (block, provisos(listed, everywhere, :full))
-    if not shown.has(key) {
-      text.add(if at == 0 { block } else { "or {block}" })
-    }
-
-    shown.add(key)
+    block = "{name} = {reading.formula}\n{lines(reading.provisos, "    if ", length)}"
+    text.add(if at == 0 { block } else { "or {block}" })
   }
 
   text
