@@ -17,8 +17,8 @@ part solve_again
 
 pub data Section { text: Text, has_figure: Bool }
 
-// `provisos` are the conditions that still have a letter.
-data Figure { value: Fraction, provisos: List<Text> }
+// `provisos` are the conditions that still have a letter. `if_lines` words them, without repeats.
+data Figure { value: Fraction, provisos: List<Condition>, if_lines: List<Text> }
 
 type Outcome = figure(Figure) | broken(statement: Text) | lacking(names: List<Text>)
 
@@ -58,7 +58,7 @@ pub fn section(
   Section { text, has_figure: not given.is_empty() }
 }
 
-fn Figure.ifs(self) -> Text { @provisos.map(statement => "    if {statement}\n").join("") }
+fn Figure.ifs(self) -> Text { @if_lines.map(statement => "    if {statement}\n").join("") }
 
 // `listed` has the root's conditions, in the order in which they're to be tried.
 fn outcome_of(
@@ -67,12 +67,12 @@ fn outcome_of(
   listed: [Condition],
   alphabet: Alphabet,
 ) -> Outcome {
-  var provisos = Set<Text>(), has_passed_over = false
+  var provisos = List<Condition>(), has_passed_over = false
   for condition in listed {
     match verdict(edit calculator, condition, root, alphabet) {
       :met => {}
       :broken => return :broken(wording.statement(condition, alphabet))
-      :has_letter => provisos.add(wording.statement(condition, alphabet))
+      :has_letter => provisos.push(condition)
       :has_no_value => has_passed_over = true
     }
   }
@@ -87,7 +87,8 @@ fn outcome_of(
 
   value = calculator.value_of(formula)
     else panic("a formula has no value, though none of its conditions fails")
-  :figure(Figure { value, provisos: provisos.keys() })
+  if_lines = Set.of(provisos.map(each => wording.statement(each, alphabet))).keys()
+  :figure(Figure { value, provisos, if_lines })
 }
 
 fn verdict(

@@ -20,15 +20,11 @@ fn solved_again(edit calculator: Calculator, problem: Problem, found: Derivation
   for root in again.roots {
     outcome = outcome_of(edit calculator, root, root.trail.conditions, again.alphabet)
     :figure(figure) = outcome else continue
-    provisos = root.trail.conditions.filter(
-      each => figure.provisos.has(wording.statement(each, again.alphabet))
-    )
-
-    if choose.is_settled(valued, again, root, provisos) { figures.push(figure) }
+    if choose.is_settled(valued, again, root, figure.provisos) { figures.push(figure) }
   }
 
   // Of two that are equal, the one that asks for less comes first.
-  figures.sort_by(figure => figure.provisos.size)
+  figures.sort_by(figure => figure.if_lines.size)
   figures.sort_with((a, b) => calculator.compare(a.value, b.value) < 0)
   figures
 }
