@@ -4,10 +4,10 @@ import pathlib
 import sys
 
 sys.path.insert(0, str(pathlib.Path(__file__).resolve().parent.parent / "test"))
-import planted
+from support import answer_checks, sheets
 
-planted.MOST_SECONDS = 900
-for kind, seed in planted.TOO_SLOW:
-    seen, failure = planted.check(kind, seed)
+answer_checks.MOST_SECONDS = 900
+for kind, seed in sheets.TANGLES:
+    seen, failure = answer_checks.check(kind, seed)
     assert not failure, failure
     print(kind.__name__, seed, dict(seen))

@@ -10,10 +10,10 @@ import random
 import sys
 from multiprocessing import Pool
 
-from arithmetic import holds, letters, sign, value
-from model import System
-from planted import all_hold, ask, check_assumptions
-from printed import Answer
+from support.answer_checks import all_hold, ask, check_assumptions
+from support.arithmetic import holds, letters, sign, value
+from support.model import System
+from support.printed import Answer
 
 KNOWN = ["a", "b", "c"]
 FOR_X = [

@@ -4,30 +4,21 @@
 The values are small, so that divisors and radicands are often zero and figures often end in a half.
 usage: figures.py [FIRST_SEED COUNT]
 """
-import decimal
 import os
 import re
 import subprocess
 import sys
-from collections import Counter, namedtuple
+from collections import Counter
 from decimal import Decimal
 from multiprocessing import Pool
 
-import sheets
-from arithmetic import holds, letters, sign, value
-from model import System, TooHard
-from planted import MOST_SECONDS, Sheet, ask
-from printed import Answer
-
-Line = namedtuple("Line", "text is_again ifs")
-
-
-def rounded(x, digits):
-    """Rounding to 80 digits first keeps an exact half from looking like a little less."""
-    if sign(x) == 0:
-        return "0"
-    x = decimal.Context(digits, decimal.ROUND_HALF_UP).normalize(decimal.Context(80).plus(x))
-    return f"{x:f}" if Decimal("0.001") <= x.copy_abs() < 10**6 else f"{x:e}".replace("+", "")
+from support import sheets
+from support.answer_checks import MOST_SECONDS, ask
+from support.arithmetic import holds, letters, sign, value
+from support.figure_checks import check_settled, rounded
+from support.model import System, TooHard
+from support.printed import Answer, lines_of
+from support.sheets import Sheet
 
 
 def is_false(condition, point):
@@ -66,24 +57,6 @@ def check_figure(line, assumed, system, solutions, digits):
     return "unconfirmed figure"
 
 
-ODD_VALUES = [f"{n}/101" for size in [7, 37, 137, 1009] for n in [size, -size]]
-
-
-def check_settled(line, equations, assumptions, known, wanted):
-    """Where the `if` lines of a figure that's solved again hold, the sheet has to allow only a few values."""
-    conditions = assumptions + line.ifs
-    sides = [re.split(" (?:!=|<|>) ", each) for each in conditions if "sqrt" not in each]
-    nonzero = ["{} - ({})".format(*each) for each in sides if len(each) == 2]
-    if not System(equations, known, nonzero).leaves_open(wanted):
-        return "settled figure"
-
-    # The model's algebra knows nothing of signs, so those are left to a search for another solution.
-    for odd in ODD_VALUES:
-        for point in System([*equations, f"{wanted} = {odd}"], known, nonzero).solutions():
-            assert not all(holds(each, point) for each in conditions), f"{line.text} is a guess, since {odd} fits too"
-    return "figure that only signs settle"
-
-
 def check_again(answer, again, known, allowed, system, digits, given):
     divisors = [f"{step.divisor} != 0" for step in answer.steps.values() if step.divisor]
     figures = [Decimal(line.text.removeprefix("x = ")) for line in again]
@@ -110,13 +83,6 @@ def lines_in(output, plain):
     section = re.search(r"\nFigures\n((?:  .*\n)+)(?=\nConditions\n)", output)
     assert section and output.replace(section[0], "") == plain, "the rest has changed"
     return lines_of(section[1])
-
-
-def lines_of(section):
-    return [
-        Line(text, bool(again), re.findall("if (.*)", ifs))
-        for text, again, ifs in re.findall(r"^  (\S.*?)(  \[solved again\])?\n((?:    if .*\n)*)", section, re.M)
-    ]
 
 
 def check_one_missing(sheet, plain, roots, lines, known, digits):

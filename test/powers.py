@@ -9,12 +9,12 @@ import sys
 from decimal import Decimal
 from multiprocessing import Pool
 
-import planted
-from arithmetic import value
-from planted import ask, follow, gives
-from printed import Answer
+from support import answer_checks
+from support.answer_checks import all_hold, ask, follow, gives
+from support.arithmetic import value
+from support.printed import Answer
 
-planted.MOST_SECONDS = 10
+answer_checks.MOST_SECONDS = 10
 KNOWN = ["a", "b", "r", "n"]
 LONGEST_LINE = 400
 
@@ -118,7 +118,7 @@ def check_roots(rng, parts, written):
     for odd in [{"r": -1}, {"r": -365}, {"r": -2, "n": 2}, {"n": 0}, {"r": 0}, {"r": 1, "b": 1}]:
         place = {**point, **odd}
         for root in answer.roots:
-            if planted.all_hold(root.conditions, place):
+            if all_hold(root.conditions, place):
                 assert None not in [value(each, place) for each in [root.formula, *used]], f"{line} hides a divisor"
 
 

@@ -10,13 +10,13 @@ import sys
 from decimal import Decimal
 from multiprocessing import Pool
 
-import planted
-from arithmetic import value
-from figures import rounded
-from planted import ask, follow, gives
-from printed import Answer
+from support import answer_checks
+from support.answer_checks import ask, follow, gives
+from support.arithmetic import value
+from support.figure_checks import rounded
+from support.printed import Answer
 
-planted.MOST_SECONDS = 20
+answer_checks.MOST_SECONDS = 20
 
 # Each factor comes with the r at which it's zero.
 FACTORS = [("1 + {r}", "-1"), ("1 - {r}", "1"), ("1 + {r}/100", "-100"), ("2*{r} - b", "b/2"), ("1 + {r}/b", "-b")]

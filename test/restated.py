@@ -11,9 +11,9 @@ import sys
 from decimal import Decimal
 from multiprocessing import Pool
 
-from arithmetic import sign, sqrt, value
-from planted import ask, gives
-from printed import Answer
+from support.answer_checks import ask, gives
+from support.arithmetic import sign, sqrt, value
+from support.printed import Answer
 
 # Each has its free quantities, then laws that give the others in turn, and then laws that follow from those.
 TOPICS = [

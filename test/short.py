@@ -10,9 +10,10 @@ import sys
 from collections import Counter
 from multiprocessing import Pool
 
-import sheets
-from planted import MOST_SECONDS, Sheet
-from printed import conditions_in
+from support import sheets
+from support.answer_checks import MOST_SECONDS
+from support.printed import conditions_in
+from support.sheets import Sheet
 
 
 def without_notes(text):

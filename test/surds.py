@@ -11,9 +11,9 @@ import sys
 from fractions import Fraction
 from multiprocessing import Pool
 
-from arithmetic import holds, sign, sqrt, value
-from planted import all_hold, ask
-from printed import Answer
+from support.answer_checks import all_hold, ask
+from support.arithmetic import holds, sign, sqrt, value
+from support.printed import Answer
 
 
 def related_squares(rng):

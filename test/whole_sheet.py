@@ -12,11 +12,11 @@ from collections import Counter
 from fractions import Fraction
 from multiprocessing import Pool
 
-from arithmetic import holds, letters, value
-from figures import check_settled, lines_of, rounded
-from model import System
-from planted import all_hold, ask, check_assumptions
-from printed import Answer
+from support.answer_checks import all_hold, ask, check_assumptions
+from support.arithmetic import holds, letters, value
+from support.figure_checks import check_settled, rounded
+from support.model import System
+from support.printed import Answer, lines_of
 
 FACTORS = ["y", "y", "y^2", "(y - c)", "(y^2 - c)", "(y^2 - c*y)", "(a*y + 1)"]
 SIDES = [("x", "a"), ("x^2", "a"), ("x^2", "289"), ("x^2 + b*x", "a"), ("a*x", "0"), ("x^2", "-1 - a^2"), ("x^2", "v")]

@@ -4,11 +4,19 @@ from collections import namedtuple
 
 Condition = namedtuple("Condition", "text origin")
 Root = namedtuple("Root", "formula conditions")
+Line = namedtuple("Line", "text is_again ifs")
 RuledOut = namedtuple("RuledOut", "what step reason forgone conditions")
 
 
 def conditions_in(text):
     return [Condition(*each) for each in re.findall(r"^ +(?:if )?(.*)  \[(.*)\]$", text, re.M)]
+
+
+def lines_of(section):
+    return [
+        Line(text, bool(again), re.findall("if (.*)", ifs))
+        for text, again, ifs in re.findall(r"^  (\S.*?)(  \[solved again\])?\n((?:    if .*\n)*)", section, re.M)
+    ]
 
 
 # `source` is the step that this one works on, and `supposed` is what it takes to be true.

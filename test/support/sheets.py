@@ -1,7 +1,31 @@
 """Random sheets, each of which is made to be true at a planted point."""
+import random
 from fractions import Fraction
 
-from arithmetic import RELATIONS, holds, value
+from .arithmetic import RELATIONS, holds, letters, sign, value
+
+
+class Sheet:
+    """One sheet of a kind. Each kind is a function below."""
+
+    def __init__(self, kind, seed):
+        self.rng = random.Random(seed)
+        self.point, self.known, equations, assumptions = kind(self.rng)
+        self.equations, self.divisors = map(list, zip(*equations))
+        self.letters = letters(" ".join(self.equations))
+        self.assumptions = [each for each in assumptions if letters(each) <= self.letters]
+        self.lines = self.equations + [f"assume {each}" for each in self.assumptions]
+
+        # The planted values are full of coincidences, and the ordinary ones are meant to have none.
+        self.planted = {name: self.point[name] for name in self.known}
+        sizes = self.rng.sample([13, 29, 47, 71], len(self.known))
+        self.ordinary = {name: size * self.rng.choice([-1, 1]) for name, size in zip(self.known, sizes)}
+        alike = {name: abs(x) * (sign(self.point[name]) or 1) for name, x in self.ordinary.items()}
+        self.trials = [self.planted, alike, self.ordinary] if self.known else [{}]
+
+    def allows(self, point):
+        """Says whether a point meets the assumptions, with planted values for any letters that it lacks."""
+        return all(holds(each, {**self.point, **point}) for each in self.assumptions)
 
 
 def random_formula(rng, names, size, divisors):
@@ -195,3 +219,7 @@ def vanishing_sheet(rng):
     compared = [name + rng.choice(["", "", "^2"]) for name in unknown if rng.random() < 0.4]
     assumptions = [f"{each} {rng.choice(list(RELATIONS)[:5])} {rng.choice(['0', '1', 'c'])}" for each in compared]
     return point, ["a", "b", "c"], equations, [each for each in assumptions if holds(each, point)]
+
+
+# The program's polynomials swell on these tangles of cubes, so they're left to slow/tangles.py.
+TANGLES = [(factored_sheet, 81), (factored_sheet, 290)]
