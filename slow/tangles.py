@@ -6,8 +6,7 @@ import sys
 sys.path.insert(0, str(pathlib.Path(__file__).resolve().parent.parent / "test"))
 from support import answer_checks, sheets
 
-answer_checks.MOST_SECONDS = 900
 for kind, seed in sheets.TANGLES:
-    seen, failure = answer_checks.check(kind, seed)
+    seen, failure = answer_checks.check(kind, seed, seconds=900)
     assert not failure, failure
     print(kind.__name__, seed, dict(seen))

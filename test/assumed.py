@@ -10,10 +10,11 @@ import random
 import sys
 from multiprocessing import Pool
 
-from support.answer_checks import all_hold, ask, check_assumptions
+from support.answer_checks import all_hold, check_assumptions
 from support.arithmetic import holds, letters, sign, value
 from support.model import System
 from support.printed import Answer
+from support.program import ask
 
 KNOWN = ["a", "b", "c"]
 FOR_X = [

@@ -4,20 +4,18 @@
 The values are small, so that divisors and radicands are often zero and figures often end in a half.
 usage: figures.py [FIRST_SEED COUNT]
 """
-import os
 import re
-import subprocess
 import sys
 from collections import Counter
 from decimal import Decimal
 from multiprocessing import Pool
 
 from support import sheets
-from support.answer_checks import MOST_SECONDS, ask
 from support.arithmetic import holds, letters, sign, value
 from support.figure_checks import check_settled, rounded
 from support.model import System, TooHard
 from support.printed import Answer, lines_of
+from support.program import ask, with_values
 from support.sheets import Sheet
 
 
@@ -74,9 +72,7 @@ def check_again(answer, again, known, allowed, system, digits, given):
 
 
 def ask_with(sheet, known, digits):
-    items = [f"{name}={known[name]}" if name in known else name for name in sheet.known] + ["spare=1"]
-    command = [os.environ["PROGRAM"], "--want", "x", "--know", ",".join(items), "--digits", str(digits)]
-    return subprocess.run(command, input="\n".join(sheet.lines), text=True, capture_output=True, timeout=MOST_SECONDS)
+    return ask(sheet.lines, [*with_values(sheet.known, known), "spare=1"], "x", "--digits", str(digits))
 
 
 def lines_in(output, plain):

@@ -1,13 +1,17 @@
 #!/usr/bin/env python3
 """Runs the built program on sheets that are far larger than a technician's."""
-import os
-import subprocess
+from support.program import ask
+
+
+def answer(lines, known, wanted, *options, seconds=None):
+    run = ask(lines, known, wanted, *options, seconds=seconds)
+    run.check_returncode()
+    return run.stdout
 
 
 def formulas(lines, known, wanted, seconds=None):
-    command = [os.environ["PROGRAM"], "--know", ",".join(known), "--want", wanted]
-    run = subprocess.run(command, input="\n".join(lines), text=True, capture_output=True, check=True, timeout=seconds)
-    return [line for line in run.stdout.split("\n\n")[0].splitlines() if not line.startswith(" ")]
+    text = answer(lines, known, wanted, seconds=seconds)
+    return [line for line in text.split("\n\n")[0].splitlines() if not line.startswith(" ")]
 
 
 chain = [f"x{i + 1} = x{i} + a" for i in range(1000)]
@@ -26,8 +30,7 @@ assert len(formulas(squares, known, "x")) == 256
 assert len(formulas(squares + ["assume x > 0"], known, "x")) == 255
 
 # A short answer drops the steps for all of those choices, and the case that's ruled out.
-command = [os.environ["PROGRAM"], "--know", ",".join(known), "--want", "x", "--assume", "x > 0", "--short"]
-short = subprocess.run(command, input="\n".join(squares), text=True, capture_output=True, check=True).stdout
+short = answer(squares, known, "x", "--assume", "x > 0", "--short")
 roots, conditions = short.split("\n\n")
 assert roots.count("x = ") == 255 and conditions.startswith("Conditions\n") and "[" not in short
 
@@ -59,8 +62,7 @@ for power in ["(r + 1)^1200", "(r - f)^1200", "(r + 1)^800*(f + 1)"]:
 
 
 def figures(lines, known, wanted, seconds):
-    command = [os.environ["PROGRAM"], "--know", known, "--want", wanted]
-    run = subprocess.run(command, input="\n".join(lines), text=True, capture_output=True, timeout=seconds)
+    run = ask(lines, [known], wanted, seconds=seconds)
     return run.stderr or [line.strip() for line in run.stdout.split("\n\n")[1].splitlines()[1:]]
 
 

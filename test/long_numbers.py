@@ -1,7 +1,6 @@
 #!/usr/bin/env python3
 """A number of over a million digits is refused at once, however and wherever it's written. No other is."""
-import os
-import subprocess
+from support.program import ask
 
 LIMIT = 10**6
 
@@ -28,8 +27,7 @@ PLACES = ["y = {}*a", "{} = y", "y = a/(1 + 0*({}))", "y = ({})^0", "assume y > 
 
 
 def run(line, *options):
-    command = [os.environ["PROGRAM"], "--know", "a", "--want", "x", *options]
-    return subprocess.run(command, input=f"x = a\n{line}\ny = b", text=True, capture_output=True, timeout=20)
+    return ask(["x = a", line, "y = b"], ["a"], "x", *options, seconds=20)
 
 
 def expect_refusal(done, name):

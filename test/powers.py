@@ -4,17 +4,19 @@ That has to hold whether the sum is written in known quantities, or other lines 
 
 usage: powers.py [FIRST_SEED COUNT]
 """
+import functools
 import random
 import sys
 from decimal import Decimal
 from multiprocessing import Pool
 
-from support import answer_checks
-from support.answer_checks import all_hold, ask, follow, gives
+from support import program
+from support.answer_checks import all_hold, follow, gives
 from support.arithmetic import value
 from support.printed import Answer
 
-answer_checks.MOST_SECONDS = 10
+ask = functools.partial(program.ask, seconds=10)
+
 KNOWN = ["a", "b", "r", "n"]
 LONGEST_LINE = 400
 

@@ -4,19 +4,20 @@
 Each answer has to come in seconds, be short, give the right figure and see a factor that's zero.
 usage: products.py [FIRST_SEED COUNT]
 """
+import functools
 import random
 import re
 import sys
 from decimal import Decimal
 from multiprocessing import Pool
 
-from support import answer_checks
-from support.answer_checks import ask, follow, gives
+from support import program
+from support.answer_checks import follow, gives
 from support.arithmetic import value
 from support.figure_checks import rounded
 from support.printed import Answer
 
-answer_checks.MOST_SECONDS = 20
+ask = functools.partial(program.ask, seconds=20)
 
 # Each factor comes with the r at which it's zero.
 FACTORS = [("1 + {r}", "-1"), ("1 - {r}", "1"), ("1 + {r}/100", "-100"), ("2*{r} - b", "b/2"), ("1 + {r}/b", "-b")]
@@ -48,7 +49,7 @@ def name_for(number):
 
 
 def figures_for(lines, point, known, wanted):
-    run = ask(lines, [f"{name}={point[name]}" if name in point else name for name in known], wanted)
+    run = ask(lines, program.with_values(known, point), wanted)
     return re.search(r"\nFigures\n  (.*)", run.stdout)[1]
 
 

@@ -11,9 +11,10 @@ import sys
 from decimal import Decimal
 from multiprocessing import Pool
 
-from support.answer_checks import ask, gives
+from support.answer_checks import gives
 from support.arithmetic import sign, sqrt, value
 from support.printed import Answer
+from support.program import ask
 
 # Each has its free quantities, then laws that give the others in turn, and then laws that follow from those.
 TOPICS = [

@@ -3,16 +3,14 @@
 
 usage: short.py [FIRST_SEED COUNT]
 """
-import os
 import re
-import subprocess
 import sys
 from collections import Counter
 from multiprocessing import Pool
 
 from support import sheets
-from support.answer_checks import MOST_SECONDS
 from support.printed import conditions_in
+from support.program import ask
 from support.sheets import Sheet
 
 
@@ -34,13 +32,8 @@ def shortened(full):
     return without_notes(head + (kept and f"\nRuled out\n{kept}")) + heading + unchecked
 
 
-def ask(sheet, known, *options):
-    command = [os.environ["PROGRAM"], "--want", "x", "--know", ",".join(known), *options]
-    return subprocess.run(command, input="\n".join(sheet.lines), text=True, capture_output=True, timeout=MOST_SECONDS)
-
-
 def check_question(sheet, known):
-    full, short = ask(sheet, known), ask(sheet, known, "--short")
+    full, short = ask(sheet.lines, known, "x"), ask(sheet.lines, known, "x", "--short")
     assert (short.returncode, short.stderr) == (full.returncode, full.stderr), "it ends differently"
     assert short.stdout == shortened(full.stdout), f"it should be\n{shortened(full.stdout)}"
     if short.returncode == 1:

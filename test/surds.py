@@ -11,9 +11,10 @@ import sys
 from fractions import Fraction
 from multiprocessing import Pool
 
-from support.answer_checks import all_hold, ask
+from support.answer_checks import all_hold
 from support.arithmetic import holds, sign, sqrt, value
 from support.printed import Answer
+from support.program import ask
 
 
 def related_squares(rng):

@@ -12,11 +12,12 @@ from collections import Counter
 from fractions import Fraction
 from multiprocessing import Pool
 
-from support.answer_checks import all_hold, ask, check_assumptions
+from support.answer_checks import all_hold, check_assumptions
 from support.arithmetic import holds, letters, value
 from support.figure_checks import check_settled, rounded
 from support.model import System
 from support.printed import Answer, lines_of
+from support.program import ask, with_values
 
 FACTORS = ["y", "y", "y^2", "(y - c)", "(y^2 - c)", "(y^2 - c*y)", "(a*y + 1)"]
 SIDES = [("x", "a"), ("x^2", "a"), ("x^2", "289"), ("x^2 + b*x", "a"), ("a*x", "0"), ("x^2", "-1 - a^2"), ("x^2", "v")]
@@ -113,7 +114,7 @@ def check(kind, seed):
     system = System(equations, known)
     solutions = [] if system.leaves_open(wanted) else system.solutions()
     expected = {rounded(each[wanted], 6) for each in solutions if all(holds(one, each) for one in assumptions)}
-    items = [f"{name}={x}" for name, x in known.items()]
+    items = with_values(known, known)
     run = ask(lines, items, wanted)
     section = re.search(r"\nFigures\n((?:  .*\n)+)", run.stdout)
     figures = [line for line in lines_of(section[1] if section else "") if line.text.startswith(f"{wanted} = ")]

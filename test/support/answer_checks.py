@@ -4,17 +4,15 @@ The checks share no code with the program.
 """
 import functools
 import itertools
-import os
 import re
-import subprocess
 from collections import Counter
 
 from .arithmetic import holds, letters, sign, sqrt, value
 from .model import System, TooHard
 from .printed import Answer
+from .program import ask
 from .sheets import Sheet
 
-MOST_SECONDS = 60
 LEFT_OPEN = "no way was found to solve this case"
 
 
@@ -39,14 +37,6 @@ def is_same(formula, other, rng):
     return sign(value(f"{formula} - ({other})", point, root=lambda x: sqrt(abs(x)))) == 0
 
 
-def ask(lines, known, wanted):
-    command = [os.environ["PROGRAM"], "--want", wanted, "--know", ",".join(known)]
-    try:
-        return subprocess.run(command, input="\n".join(lines), text=True, capture_output=True, timeout=MOST_SECONDS)
-    except subprocess.TimeoutExpired:
-        raise AssertionError(f"too slow: {wanted} from {known} in {lines}") from None
-
-
 def all_hold(conditions, point):
     """Passes over a condition about a letter that the point lacks."""
     return all(holds(each.text, point) for each in conditions if letters(each.text) <= set(point))
@@ -56,12 +46,12 @@ def gives(answer, name, point):
     return any(holds(f"{name} = {root.formula}", point) and all_hold(root.conditions, point) for root in answer.roots)
 
 
-def check_one_line_away(sheet):
+def check_one_line_away(sheet, seconds):
     """x isn't refused if a user could get it by asking for a line's other unknowns, and then for x."""
 
     @functools.cache
     def answer_to(lines, known, name):
-        run = ask(lines, known, name)
+        run = ask(lines, known, name, seconds=seconds)
         return run.returncode == 0 and Answer(run.stdout, name)
 
     for line in sheet.equations:
@@ -113,8 +103,8 @@ def check_power(sheet, power):
     assert power > 2 and is_true, f"no lines give the power {power}"
 
 
-def check_refusal(sheet, text):
-    check_one_line_away(sheet)
+def check_refusal(sheet, text, seconds):
+    check_one_line_away(sheet, seconds)
     lowest = min(powers_of_x(sheet), default=None)
     verdict = "refused as open" if lowest is None else "refused as too high" if lowest > 2 else "missed"
     heading, *reasons = text.removeprefix("No formula for x: ").splitlines()
@@ -307,18 +297,18 @@ def check_answer(sheet, answer):
                 yield from check_forgone(answer, end, solutions, system.is_finite())
 
 
-def check(kind, seed):
+def check(kind, seed, seconds=60):
     """Returns a count of each thing that was checked, and a description of any failure."""
     sheet, seen = Sheet(kind, seed), Counter()
     if "x" not in sheet.letters:
         return seen, None
     output = ""
     try:
-        run = ask(sheet.lines, sheet.known, "x")
+        run = ask(sheet.lines, sheet.known, "x", seconds=seconds)
         output = run.stdout + run.stderr
         assert run.returncode == (0 if run.stdout.startswith("x = ") else 1), "the exit code is wrong"
         if run.stdout.startswith("No formula"):
-            seen.update(check_refusal(sheet, run.stdout))
+            seen.update(check_refusal(sheet, run.stdout, seconds))
         else:
             seen.update(check_answer(sheet, Answer(run.stdout, "x")))
     except TooHard:
