@@ -14,7 +14,7 @@ from support import sheets
 from support.arithmetic import holds, letters, sign, value
 from support.figure_checks import check_settled, rounded
 from support.model import System, TooHard
-from support.printed import Answer, lines_of
+from support.printed import Answer, figures_in, without_figures
 from support.program import ask, with_values
 from support.sheets import Sheet
 
@@ -76,9 +76,9 @@ def ask_with(sheet, known, digits):
 
 
 def lines_in(output, plain):
-    section = re.search(r"\nFigures\n((?:  .*\n)+)(?=\nConditions\n)", output)
-    assert section and output.replace(section[0], "") == plain, "the rest has changed"
-    return lines_of(section[1])
+    lines = figures_in(output)
+    assert lines and without_figures(output) == plain, "the rest has changed"
+    return lines
 
 
 def check_one_missing(sheet, plain, roots, lines, known, digits):

@@ -1,5 +1,6 @@
 #!/usr/bin/env python3
 """Runs the built program on sheets that are far larger than a technician's."""
+from support.printed import figures_section
 from support.program import ask
 
 
@@ -63,7 +64,7 @@ for power in ["(r + 1)^1200", "(r - f)^1200", "(r + 1)^800*(f + 1)"]:
 
 def figures(lines, known, wanted, seconds):
     run = ask(lines, [known], wanted, seconds=seconds)
-    return run.stderr or [line.strip() for line in run.stdout.split("\n\n")[1].splitlines()[1:]]
+    return run.stderr or [line.strip() for line in figures_section(run.stdout).splitlines()]
 
 
 # These take a few milliseconds, and are promised in under a second.

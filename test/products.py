@@ -15,7 +15,7 @@ from support import program
 from support.answer_checks import follow, gives
 from support.arithmetic import value
 from support.figure_checks import rounded
-from support.printed import Answer
+from support.printed import Answer, figures_in
 
 ask = functools.partial(program.ask, seconds=20)
 
@@ -48,9 +48,11 @@ def name_for(number):
     return "".join("cdefhijklm"[int(digit)] for digit in f"{number:02}")
 
 
-def figures_for(lines, point, known, wanted):
+def first_figure(lines, point, known, wanted):
     run = ask(lines, program.with_values(known, point), wanted)
-    return re.search(r"\nFigures\n  (.*)", run.stdout)[1]
+    first, *_ = figures_in(run.stdout)
+    assert not first.is_again, "its formula has no line under Figures"
+    return first.text
 
 
 def check_sheet(rng):
@@ -77,13 +79,13 @@ def check_sheet(rng):
     assert count < 9 or len(answer.roots[0].formula) < 50 * count, "its formula is multiplied out"
     assert gives(answer, wanted, point), "the solution isn't given"
     follow(answer, point)
-    assert figures_for(lines, point, known, wanted) == f"{wanted} = {rounded(point[wanted], 6)}"
-    assert figures_for(lines, {"b": -3}, known, wanted).startswith("no figure: no value for")
+    assert first_figure(lines, point, known, wanted) == f"{wanted} = {rounded(point[wanted], 6)}"
+    assert first_figure(lines, {"b": -3}, known, wanted).startswith("no figure: no value for")
 
     # Where a factor is zero, x could be anything.
     rate, (_, zero) = rng.choice(list(zip(rates, drawn)))
     if wanted == "x" and not any(line.startswith("assume") for line in lines):
-        assert figures_for(lines, {**point, rate: value(zero, point), "y": 0}, known, "x").endswith(" fails")
+        assert first_figure(lines, {**point, rate: value(zero, point), "y": 0}, known, "x").endswith(" fails")
         if not lines[0].startswith("x = y/"):
             assert ask([*lines, f"{rate} = {zero}"], known, "x").returncode == 1, f"{rate} makes a divisor zero"
 

@@ -1,5 +1,5 @@
 #!/usr/bin/env python3
-"""Asks about random sheets with and without --short, and shortens the full answer by the ticket's words.
+"""Asks about random sheets with and without --short, and compares the short answer with a shortened full one.
 
 usage: short.py [FIRST_SEED COUNT]
 """
@@ -19,7 +19,7 @@ def without_notes(text):
 
 
 def shortened(full):
-    """The ticket ends it after Conditions, but no divisor, assumption or reason that nothing fits may go missing."""
+    """A short answer ends after Conditions, unless that would hide a divisor, an assumption or why nothing fits."""
     if full.startswith("No formula"):
         return full
     head, heading, unchecked = full.partition("\nSteps\n")[0].partition("\nNot checked\n")

@@ -16,7 +16,7 @@ from support.answer_checks import all_hold, check_assumptions
 from support.arithmetic import holds, letters, value
 from support.figure_checks import check_settled, rounded
 from support.model import System
-from support.printed import Answer, lines_of
+from support.printed import Answer, figures_in
 from support.program import ask, with_values
 
 FACTORS = ["y", "y", "y^2", "(y - c)", "(y^2 - c)", "(y^2 - c*y)", "(a*y + 1)"]
@@ -38,7 +38,7 @@ LINKS = [
 SPARE = ["p = x*y", "p = x + y + a", "p*q = y + c", "d = a + b"]
 
 
-def factored_sheet(rng):
+def zero_factor_sheet(rng):
     """Line 1 gives x unless a factor in y is zero. Other lines lead from y to x."""
     factor, (left, right) = rng.choice(FACTORS), rng.choice(SIDES)
     equations = [f"{factor}*({left}) = {factor}*({right})"] + ["v = a + c"] * (right == "v")
@@ -116,8 +116,8 @@ def check(kind, seed):
     expected = {rounded(each[wanted], 6) for each in solutions if all(holds(one, each) for one in assumptions)}
     items = with_values(known, known)
     run = ask(lines, items, wanted)
-    section = re.search(r"\nFigures\n((?:  .*\n)+)", run.stdout)
-    figures = [line for line in lines_of(section[1] if section else "") if line.text.startswith(f"{wanted} = ")]
+    section = figures_in(run.stdout)
+    figures = [line for line in section if line.text.startswith(f"{wanted} = ")]
     given = {line.text.split(" = ")[1] for line in figures}
     sure = {line.text.split(" = ")[1] for line in figures if not line.ifs}
     seen = Counter()
@@ -127,11 +127,11 @@ def check(kind, seed):
             seen["open letter with no figure"] += 1
 
         # A letter that only special values settle has no formula, and so no figures.
-        if not expected or (kind is not factored_sheet and not section):
+        if not expected or (kind is not zero_factor_sheet and not section):
             return seen, None
 
         assert expected <= given or (kind, seed) in MISSED, f"{expected - given} is lost"
-        if kind is factored_sheet:
+        if kind is zero_factor_sheet:
             check_formulas(lines, assumptions, known, wanted, expected)
 
         # Unused lines aren't checked, so a figure only has to fit the others, and only where its `if` lines hold.
@@ -144,7 +144,7 @@ def check(kind, seed):
     return seen, None
 
 
-KINDS = [(factored_sheet, 400), (restated_sheet, 1200), (idle_sheet, 4000)]
+KINDS = [(zero_factor_sheet, 400), (restated_sheet, 1200), (idle_sheet, 4000)]
 
 # Giving no figure would never be a guess, so those that are settled are counted.
 AT_LEAST = {"settled figure": 689, "open letter with no figure": 1073}

@@ -12,11 +12,23 @@ def conditions_in(text):
     return [Condition(*each) for each in re.findall(r"^ +(?:if )?(.*)  \[(.*)\]$", text, re.M)]
 
 
-def lines_of(section):
-    return [
-        Line(text, bool(again), re.findall("if (.*)", ifs))
-        for text, again, ifs in re.findall(r"^  (\S.*?)(  \[solved again\])?\n((?:    if .*\n)*)", section, re.M)
-    ]
+FIGURES = re.compile(r"\nFigures\n((?:  .*\n)+)(?=\nConditions\n)")
+
+
+def figures_section(text):
+    """Returns what's under the heading, which is empty if the answer has no such section."""
+    section = FIGURES.search(text)
+    return section[1] if section else ""
+
+
+def figures_in(text):
+    """Returns a Line for each figure, and for each reason that there's none."""
+    entries = re.findall(r"^  (\S.*?)(  \[solved again\])?\n((?:    if .*\n)*)", figures_section(text), re.M)
+    return [Line(line, bool(again), re.findall("if (.*)", ifs)) for line, again, ifs in entries]
+
+
+def without_figures(text):
+    return FIGURES.sub("", text)
 
 
 # `source` is the step that this one works on, and `supposed` is what it takes to be true.
