@@ -7,9 +7,8 @@ That has to hold too when more is known, which gives those letters in other ways
 usage: assumed.py [FIRST_SEED COUNT]
 """
 import random
-import sys
-from multiprocessing import Pool
 
+from support import trials
 from support.answer_checks import all_hold, check_assumptions
 from support.arithmetic import holds, letters, sign, value
 from support.model import System
@@ -73,6 +72,7 @@ def check_trial(answer, equations, assumptions, known, measured):
 
 
 def check(extra, seed):
+    """Each letter of `extra` is one more known quantity."""
     rng = random.Random(seed)
     equations, assumptions = list(rng.choice(FOR_X)), []
     for name in ["t", "w"][: rng.randint(1, 2)]:
@@ -84,7 +84,7 @@ def check(extra, seed):
     lines = equations + [f"{name} = {formula}" for name, formula in measured.items()]
     lines = rng.sample(lines, len(lines)) + [f"assume {each}" for each in assumptions]
     run = ask(lines, [*KNOWN, *extra], "x")
-    try:
+    with trials.about(*lines, "", run.stdout + run.stderr):
         assert "\nSteps\n" in run.stdout, "it's refused"
         answer = Answer(run.stdout, "x")
         check_assumptions(assumptions, answer)
@@ -92,14 +92,7 @@ def check(extra, seed):
             a, b, c = rng.sample([2, 3, 5, 11, 19], 3)
             known = {"a": a + 12, "b": b * rng.choice([1, -1]), "c": c * rng.choice([7, -7])}
             check_trial(answer, equations, assumptions, known, measured)
-    except AssertionError as failure:
-        return "\n".join([f"{seed}, also knowing [{extra}]: {failure}", *lines, "", run.stdout + run.stderr])
 
 
 if __name__ == "__main__":
-    first, count = map(int, sys.argv[1:] or [0, 300])
-    drawn = [(extra, seed) for extra in ["", "d", "def"] for seed in range(first, first + count)]
-    with Pool(4) as pool:
-        failures = list(filter(None, pool.starmap(check, drawn, 10)))
-    print(*failures, f"{len(failures)} of {len(drawn)} failed", sep="\n")
-    sys.exit(bool(failures))
+    trials.run(check, trials.cases((extra, 300) for extra in ["", "d", "def"]))

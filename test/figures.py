@@ -5,12 +5,9 @@ The values are small, so that divisors and radicands are often zero and figures 
 usage: figures.py [FIRST_SEED COUNT]
 """
 import re
-import sys
-from collections import Counter
 from decimal import Decimal
-from multiprocessing import Pool
 
-from support import sheets
+from support import sheets, trials
 from support.arithmetic import holds, letters, sign, value
 from support.figure_checks import check_settled, rounded
 from support.model import System, TooHard
@@ -131,20 +128,18 @@ def check_values(sheet, plain, known, digits):
 
 
 def check(kind, seed):
-    sheet, seen, failures = Sheet(kind, seed), Counter(), []
+    sheet = Sheet(kind, seed)
     plain = ask(sheet.lines, sheet.known, "x")
     if plain.returncode != 0:
-        return seen, failures
+        return
     small = [{name: Decimal(sheet.rng.choice("-2 -1 -0.5 0 0 0 1 1 2.5 4".split())) for name in sheet.known} for _ in "12"]
     for known in [sheet.planted, *small] if sheet.known else [{}]:
         digits = sheet.rng.choice([1, 1, 2, 6, 50])
-        try:
-            seen.update(check_values(sheet, plain.stdout, known, digits))
-        except TooHard:
-            seen["too hard for the model"] += 1
-        except AssertionError as failure:
-            failures.append("\n".join([f"{kind.__name__} {seed}: {failure}, at {known}, {digits} digits", *sheet.lines]))
-    return seen, failures
+        with trials.about(f"at {known}, {digits} digits", *sheet.lines):
+            try:
+                yield from check_values(sheet, plain.stdout, known, digits)
+            except TooHard:
+                yield "too hard for the model"
 
 
 KINDS = [
@@ -165,18 +160,4 @@ AT_LEAST = {"true figure": 4900, "false condition": 2900, "figure without a valu
 AT_MOST = {"unconfirmed figure": 9, "too hard for the model": 0}
 
 if __name__ == "__main__":
-    total, failures, drawn = Counter(), [], []
-    for kind, usual_count in KINDS:
-        first, count = map(int, sys.argv[1:] or [0, usual_count])
-        drawn += [(kind, seed) for seed in range(first, first + count)]
-    with Pool(4) as pool:
-        for seen, failed in pool.starmap(check, drawn, 5):
-            total += seen
-            failures += failed
-
-    # The counts only apply to the gate's own seeds.
-    if not sys.argv[1:]:
-        failures += [f"too few: {name}" for name, least in AT_LEAST.items() if total[name] < least]
-        failures += [f"too many: {name}" for name, most in AT_MOST.items() if total[name] > most]
-    print(*failures, dict(total), sep="\n")
-    sys.exit(bool(failures))
+    trials.run(check, trials.cases(KINDS), AT_LEAST, AT_MOST)

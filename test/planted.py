@@ -5,13 +5,7 @@ Beyond the gate's seeds, about one sheet in 200 takes seconds or minutes, and on
 that's true in a way that these checks don't know.
 usage: planted.py [FIRST_SEED COUNT]
 """
-import functools
-import sys
-from collections import Counter
-from multiprocessing import Pool
-
-from support import sheets
-from support.answer_checks import check
+from support import answer_checks, sheets, trials
 
 # How many sheets of each kind the gate draws, and in how many of those the planted root is found today.
 KINDS = [
@@ -41,35 +35,26 @@ AT_LEAST = {
     "ruled out for its reason": 550,
     "ruled out as a double root": 90,
     "true forgone root": 60,
+    **{f"found in {kind.__name__}": least for kind, _, least in KINDS},
 }
 AT_MOST = {
     "solution at a zero divisor": 783,
     "solution in a case that's left open": 21,
     "unconfirmed root": 5,
     "too hard for the model": 0,
+    "missed, and not one of MISSED": 0,
 }
 
-if __name__ == "__main__":
-    total, failures, shortfalls = Counter(), [], []
-    with Pool(4) as pool:
-        for kind, usual_count, least in KINDS:
-            first, count = map(int, sys.argv[1:] or [0, usual_count])
-            seeds = [seed for seed in range(first, first + count) if (kind, seed) not in sheets.TANGLES]
-            seen = Counter()
-            for seed, (counts, failure) in zip(seeds, pool.map(functools.partial(check, kind), seeds, 10)):
-                seen += counts
-                if failure:
-                    failures.append(failure)
-                if counts["missed"] and seed not in MISSED.get(kind, []):
-                    shortfalls.append(f"{kind.__name__} {seed} is refused, though it has a formula")
-            print(f"found {seen['found']} of {len(seeds)} by {kind.__name__}")
-            if seen["found"] < least:
-                shortfalls.append(f"{kind.__name__}: fewer than {least} were solved")
-            total += seen
-    shortfalls += [f"too few: {name}" for name, least in AT_LEAST.items() if total[name] < least]
-    shortfalls += [f"too many: {name}" for name, most in AT_MOST.items() if total[name] > most]
 
-    # The counts only apply to the gate's own seeds.
-    failures += [] if sys.argv[1:] else shortfalls
-    print(*failures, dict(total), sep="\n")
-    sys.exit(bool(failures))
+def check(kind, seed):
+    for name in answer_checks.check(kind, seed):
+        yield name
+        if name == "found":
+            yield f"found in {kind.__name__}"
+        if name == "missed" and seed not in MISSED.get(kind, []):
+            yield "missed, and not one of MISSED"
+
+
+if __name__ == "__main__":
+    drawn = trials.cases((kind, count) for kind, count, _ in KINDS)
+    trials.run(check, [case for case in drawn if case not in sheets.TANGLES], AT_LEAST, AT_MOST)

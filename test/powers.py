@@ -6,11 +6,9 @@ usage: powers.py [FIRST_SEED COUNT]
 """
 import functools
 import random
-import sys
 from decimal import Decimal
-from multiprocessing import Pool
 
-from support import program
+from support import program, trials
 from support.answer_checks import all_hold, follow, gives
 from support.arithmetic import value
 from support.printed import Answer
@@ -137,17 +135,11 @@ def check(seed):
     ways, others = rng.sample(SUMS, 2)
     p, q = rng.sample([5, 6, 12, 119, 360, 3650], 2)
     parts = dict(s=rng.choice(ways[:3]), t=rng.choice(ways[:3]), d=ways[3], o=others[0], p=p, q=q)
-    try:
+    with trials.about(f"with {parts}"):
         check_roots(rng, parts, in_place)
         check_zero(rng, parts)
         check_roots(rng, parts, from_other_lines)
-    except AssertionError as failure:
-        return f"{seed}: {failure}, with {parts}"
 
 
 if __name__ == "__main__":
-    first, count = map(int, sys.argv[1:] or [0, 600])
-    with Pool(4) as pool:
-        failures = list(filter(None, pool.map(check, range(first, first + count), 5)))
-    print(*failures, f"{len(failures)} of {count} failed", sep="\n")
-    sys.exit(bool(failures))
+    trials.run(check, [(seed,) for seed in trials.seeds(600)])

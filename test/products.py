@@ -7,11 +7,9 @@ usage: products.py [FIRST_SEED COUNT]
 import functools
 import random
 import re
-import sys
 from decimal import Decimal
-from multiprocessing import Pool
 
-from support import program
+from support import program, trials
 from support.answer_checks import follow, gives
 from support.arithmetic import value
 from support.figure_checks import rounded
@@ -55,7 +53,8 @@ def first_figure(lines, point, known, wanted):
     return first.text
 
 
-def check_sheet(rng):
+def check(seed):
+    rng = random.Random(seed)
     count = rng.choice([7, 8, 9, 12, 20, 30])
     rates, sizes = [f"r{name_for(at)}" for at in range(count)], ["x", *(f"n{name_for(at)}" for at in range(1, count)), "y"]
     forms = rng.sample(FACTORS, rng.randint(1, 2))
@@ -70,38 +69,24 @@ def check_sheet(rng):
         point[after] = point[before] * point[f"g{after}"]
     wanted = rng.choice(["x", "x", "y", rng.choice(rates)])
     known = [name for name in ["x", "y", "b", *rates] if name != wanted]
-    yield f"{wanted} in {'; '.join(lines)}"
+    with trials.about(f"for {wanted} in {'; '.join(lines)}"):
+        # A step may still multiply out the first few factors.
+        text = ask(lines, known, wanted).stdout
+        assert max(len(re.findall(" [+-] ", line)) for line in text.splitlines()) < 1000, "it's multiplied out"
+        answer = Answer(text, wanted)
+        assert count < 9 or len(answer.roots[0].formula) < 50 * count, "its formula is multiplied out"
+        assert gives(answer, wanted, point), "the solution isn't given"
+        follow(answer, point)
+        assert first_figure(lines, point, known, wanted) == f"{wanted} = {rounded(point[wanted], 6)}"
+        assert first_figure(lines, {"b": -3}, known, wanted).startswith("no figure: no value for")
 
-    # A step may still multiply out the first few factors.
-    text = ask(lines, known, wanted).stdout
-    assert max(len(re.findall(" [+-] ", line)) for line in text.splitlines()) < 1000, "it's multiplied out"
-    answer = Answer(text, wanted)
-    assert count < 9 or len(answer.roots[0].formula) < 50 * count, "its formula is multiplied out"
-    assert gives(answer, wanted, point), "the solution isn't given"
-    follow(answer, point)
-    assert first_figure(lines, point, known, wanted) == f"{wanted} = {rounded(point[wanted], 6)}"
-    assert first_figure(lines, {"b": -3}, known, wanted).startswith("no figure: no value for")
-
-    # Where a factor is zero, x could be anything.
-    rate, (_, zero) = rng.choice(list(zip(rates, drawn)))
-    if wanted == "x" and not any(line.startswith("assume") for line in lines):
-        assert first_figure(lines, {**point, rate: value(zero, point), "y": 0}, known, "x").endswith(" fails")
-        if not lines[0].startswith("x = y/"):
-            assert ask([*lines, f"{rate} = {zero}"], known, "x").returncode == 1, f"{rate} makes a divisor zero"
-
-
-def check(seed):
-    question = None
-    try:
-        for question in check_sheet(random.Random(seed)):
-            pass
-    except AssertionError as failure:
-        return f"{seed}: {failure}, for {question}"
+        # Where a factor is zero, x could be anything.
+        rate, (_, zero) = rng.choice(list(zip(rates, drawn)))
+        if wanted == "x" and not any(line.startswith("assume") for line in lines):
+            assert first_figure(lines, {**point, rate: value(zero, point), "y": 0}, known, "x").endswith(" fails")
+            if not lines[0].startswith("x = y/"):
+                assert ask([*lines, f"{rate} = {zero}"], known, "x").returncode == 1, f"{rate} makes a divisor zero"
 
 
 if __name__ == "__main__":
-    first, count = map(int, sys.argv[1:] or [0, 100])
-    with Pool(4) as pool:
-        failures = list(filter(None, pool.map(check, range(first, first + count), 2)))
-    print(*failures, f"{len(failures)} of {count} failed", sep="\n")
-    sys.exit(bool(failures))
+    trials.run(check, [(seed,) for seed in trials.seeds(100)])

@@ -5,12 +5,10 @@ The known quantities are then tied together, so a divisor that looks harmless ma
 has a solution with no coincidences in it, and an answer is no use unless it gives that solution.
 usage: restated.py [FIRST_SEED COUNT]
 """
-import functools
 import random
-import sys
 from decimal import Decimal
-from multiprocessing import Pool
 
+from support import trials
 from support.answer_checks import gives
 from support.arithmetic import sign, sqrt, value
 from support.printed import Answer
@@ -81,7 +79,7 @@ MORE_TOPICS = [
 
 # How many of the gate's 3,000 questions have a formula today, by whether they were drawn to be tied. Refusing
 # them all would pass the other checks.
-LEAST_ANSWERED = {False: 1988, True: 2367}
+AT_LEAST = {"formula": 1988, "formula when tied": 2367}
 
 
 def worked_out(point, laws):
@@ -117,7 +115,6 @@ def tied_letters(free, laws, point, rng):
 
 
 def check(is_tied, seed):
-    """Returns whether there was a formula, and a description of any failure."""
     rng = random.Random(seed)
     free, laws, restated = rng.choice(TOPICS + MORE_TOPICS if is_tied else TOPICS)
     free, laws, restated = free.split(), laws.split("; "), restated.split("; ")
@@ -139,18 +136,10 @@ def check(is_tied, seed):
     else:
         is_right = run.returncode == 0 and gives(Answer(run.stdout, wanted), wanted, point)
         fault = "the solution isn't given"
-    report = "\n".join([f"{seed}: {wanted} from {','.join(known)}: {fault}", *lines, "", run.stdout + run.stderr])
-    return run.returncode == 0, None if is_right else report
+    assert is_right, "\n".join([f"{wanted} from {','.join(known)}: {fault}", *lines, "", run.stdout + run.stderr])
+    if run.returncode == 0:
+        yield "formula when tied" if is_tied else "formula"
 
 
 if __name__ == "__main__":
-    first, count = map(int, sys.argv[1:] or [0, 3000])
-    has_failed = False
-    for is_tied, least in LEAST_ANSWERED.items():
-        with Pool(4) as pool:
-            results = pool.map(functools.partial(check, is_tied), range(first, first + count), 10)
-        failures = [failure for _, failure in results if failure]
-        answered = sum(is_answered for is_answered, _ in results)
-        print(*failures, f"{answered} of {count} had a formula, and {len(failures)} failed", sep="\n")
-        has_failed |= bool(failures) or (not sys.argv[1:] and answered < least)
-    sys.exit(has_failed)
+    trials.run(check, trials.cases([(False, 3000), (True, 3000)]), AT_LEAST)

@@ -4,11 +4,8 @@
 usage: short.py [FIRST_SEED COUNT]
 """
 import re
-import sys
-from collections import Counter
-from multiprocessing import Pool
 
-from support import sheets
+from support import sheets, trials
 from support.printed import conditions_in
 from support.program import ask
 from support.sheets import Sheet
@@ -51,14 +48,11 @@ def check_question(sheet, known):
 
 
 def check(kind, seed):
-    sheet, seen, failures = Sheet(kind, seed), Counter(), []
+    sheet = Sheet(kind, seed)
     values = [f"{name}={sheet.rng.choice([-1, 0, 0, 1, 2.5])}" for name in sheet.known]
     for known in [sheet.known, values]:
-        try:
-            seen.update(check_question(sheet, known))
-        except AssertionError as failure:
-            failures.append("\n".join([f"{kind.__name__} {seed}, knowing {known}: {failure}", *sheet.lines]))
-    return seen, failures
+        with trials.about(f"knowing {known}", *sheet.lines):
+            yield from check_question(sheet, known)
 
 
 KINDS = [
@@ -75,16 +69,4 @@ MARKS = ["No formula", "No real value", "    if ", "Figures", "[solved again]", 
 REACHED = [*MARKS, "dropped cases", "exit 0", "exit 1", "exit 2"]
 
 if __name__ == "__main__":
-    total, failures, drawn = Counter(), [], []
-    for kind, usual_count in KINDS:
-        first, count = map(int, sys.argv[1:] or [0, usual_count])
-        drawn += [(kind, seed) for seed in range(first, first + count)]
-    with Pool(4) as pool:
-        for seen, failed in pool.starmap(check, drawn, 5):
-            total += seen
-            failures += failed
-
-    if not sys.argv[1:]:
-        failures += [f"never reached: {name}" for name in REACHED if not total[name]]
-    print(*failures, dict(total), sep="\n")
-    sys.exit(bool(failures))
+    trials.run(check, trials.cases(KINDS), at_least=dict.fromkeys(REACHED, 1))

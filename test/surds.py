@@ -7,10 +7,9 @@ usage: surds.py [FIRST_SEED COUNT]
 """
 import itertools
 import random
-import sys
 from fractions import Fraction
-from multiprocessing import Pool
 
+from support import trials
 from support.answer_checks import all_hold
 from support.arithmetic import holds, sign, sqrt, value
 from support.printed import Answer
@@ -81,12 +80,8 @@ def check(seed):
         and are_among(allowed, given)
         and are_among(given, possible)
     )
-    return None if is_right else "\n".join([f"{seed}:", *lines, "", run.stdout + run.stderr])
+    assert is_right, "\n".join(["its roots are wrong", *lines, "", run.stdout + run.stderr])
 
 
 if __name__ == "__main__":
-    first, count = map(int, sys.argv[1:] or [0, 600])
-    with Pool(4) as pool:
-        failures = list(filter(None, pool.map(check, range(first, first + count), 10)))
-    print(*failures, f"{len(failures)} of {count} failed", sep="\n")
-    sys.exit(bool(failures))
+    trials.run(check, [(seed,) for seed in trials.seeds(600)])

@@ -7,11 +7,9 @@ usage: whole_sheet.py [FIRST_SEED COUNT]
 """
 import random
 import re
-import sys
-from collections import Counter
 from fractions import Fraction
-from multiprocessing import Pool
 
+from support import trials
 from support.answer_checks import all_hold, check_assumptions
 from support.arithmetic import holds, letters, value
 from support.figure_checks import check_settled, rounded
@@ -120,15 +118,14 @@ def check(kind, seed):
     figures = [line for line in section if line.text.startswith(f"{wanted} = ")]
     given = {line.text.split(" = ")[1] for line in figures}
     sure = {line.text.split(" = ")[1] for line in figures if not line.ifs}
-    seen = Counter()
-    try:
-        seen.update(check_settled(line, equations, assumptions, known, wanted) for line in figures if line.is_again)
+    with trials.about(f"for {wanted} at {','.join(items)} in {'; '.join(lines)}"):
+        yield from (check_settled(line, equations, assumptions, known, wanted) for line in figures if line.is_again)
         if section and not figures and system.leaves_open(wanted):
-            seen["open letter with no figure"] += 1
+            yield "open letter with no figure"
 
         # A letter that only special values settle has no formula, and so no figures.
         if not expected or (kind is not zero_factor_sheet and not section):
-            return seen, None
+            return
 
         assert expected <= given or (kind, seed) in MISSED, f"{expected - given} is lost"
         if kind is zero_factor_sheet:
@@ -139,9 +136,6 @@ def check(kind, seed):
         system = System(used, known)
         fitting = {rounded(each[wanted], 6) for each in system.solutions()} | expected
         assert sure <= fitting or not system.is_finite(), f"{sure - fitting} is no solution"
-    except AssertionError as failure:
-        return seen, f"{kind.__name__} {seed}: {failure}, for {wanted} at {','.join(items)} in {'; '.join(lines)}"
-    return seen, None
 
 
 KINDS = [(zero_factor_sheet, 400), (restated_sheet, 1200), (idle_sheet, 4000)]
@@ -150,17 +144,4 @@ KINDS = [(zero_factor_sheet, 400), (restated_sheet, 1200), (idle_sheet, 4000)]
 AT_LEAST = {"settled figure": 689, "open letter with no figure": 1073}
 
 if __name__ == "__main__":
-    drawn = []
-    for kind, usual_count in KINDS:
-        first, count = map(int, sys.argv[1:] or [0, usual_count])
-        drawn += [(kind, seed) for seed in range(first, first + count)]
-    with Pool(4) as pool:
-        results = pool.starmap(check, drawn, 5)
-    total = sum((seen for seen, _ in results), Counter())
-    failures = [failure for _, failure in results if failure]
-
-    # The counts only apply to the gate's own seeds.
-    if not sys.argv[1:]:
-        failures += [f"too few: {name}" for name, least in AT_LEAST.items() if total[name] < least]
-    print(*failures, dict(total), f"{len(failures)} of {len(drawn)} failed", sep="\n")
-    sys.exit(bool(failures))
+    trials.run(check, trials.cases(KINDS), AT_LEAST)

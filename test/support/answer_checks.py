@@ -5,13 +5,13 @@ The checks share no code with the program.
 import functools
 import itertools
 import re
-from collections import Counter
 
 from .arithmetic import holds, letters, sign, sqrt, value
 from .model import System, TooHard
 from .printed import Answer
 from .program import ask
 from .sheets import Sheet
+from .trials import about
 
 LEFT_OPEN = "no way was found to solve this case"
 
@@ -298,22 +298,17 @@ def check_answer(sheet, answer):
 
 
 def check(kind, seed, seconds=60):
-    """Returns a count of each thing that was checked, and a description of any failure."""
-    sheet, seen = Sheet(kind, seed), Counter()
+    """Asks a sheet of this kind for x, and yields a name for each thing that was checked."""
+    sheet = Sheet(kind, seed)
     if "x" not in sheet.letters:
-        return seen, None
-    output = ""
-    try:
-        run = ask(sheet.lines, sheet.known, "x", seconds=seconds)
-        output = run.stdout + run.stderr
+        return
+    run = ask(sheet.lines, sheet.known, "x", seconds=seconds)
+    with about(f"planted {sheet.point}, knowing {sheet.known}", *sheet.lines, "", run.stdout + run.stderr):
         assert run.returncode == (0 if run.stdout.startswith("x = ") else 1), "the exit code is wrong"
-        if run.stdout.startswith("No formula"):
-            seen.update(check_refusal(sheet, run.stdout, seconds))
-        else:
-            seen.update(check_answer(sheet, Answer(run.stdout, "x")))
-    except TooHard:
-        seen["too hard for the model"] += 1
-    except AssertionError as failure:
-        heading = f"{kind.__name__} {seed}: {failure}\nplanted {sheet.point}, knowing {sheet.known}"
-        return seen, "\n".join([heading, *sheet.lines, "", output])
-    return seen, None
+        try:
+            if run.stdout.startswith("No formula"):
+                yield from check_refusal(sheet, run.stdout, seconds)
+            else:
+                yield from check_answer(sheet, Answer(run.stdout, "x"))
+        except TooHard:
+            yield "too hard for the model"
